@@ -1,0 +1,45 @@
+# Notes
+
+## Open questions
+The brief leaves these open. Each has the answer that the app gives today.
+
+- **Which lots does winning spend?** The extra ones. Everyone always has one lot of her own, so a borrower who won with no extra lots gets none back, though she is still owed a repeat loan.
+- **Is the priority draw a draw of its own?** No, since there's one gauge and each week is drawn once. Any week entered by someone who is owed a repeat loan is drawn among just those members. The others who entered it have lost, and earn a lot.
+- **What if one member has two loans in doubt?** She has two weeks' work to redo, so she gets both loans' lots back and is owed two repeat loans.
+- **Is a week drawn while the gauge stands failed?** Yes, since it may be mended in time. If it isn't, the winner gets back what she spent.
+- **What if a failure was a typing mistake?** It stands, since people have been told and may have acted. The page shows the verdict and asks before it's recorded. A passing check puts the gauge back in service.
+
+## Rules that always hold
+Who may see and do what:
+- A visitor sees nothing but the sign-in. People join by invitation, so that nobody gets more chances by making more accounts.
+- A member sees everyone's lots, odds and results, and every bench check. She enters and withdraws only herself.
+- Only its author can read or change a job note. That holds against custodians and admins too.
+- A custodian is a member who also hands the gauge over, takes it back, records bench checks, and invites or disables members. An admin is a custodian who also gives out roles.
+
+The draw:
+- Nobody enters or withdraws once a week has closed.
+- Each week is drawn once, by the server, among those entered at closing. Nobody can redraw it or change its result.
+- Every lot in a draw has the same chance.
+- Every lost draw earns one extra lot, and winning spends them all.
+- While someone who is owed a repeat loan is entered, nobody else can win that week.
+
+The gauge:
+- A week's loan goes only to its winner, and only one loan is out at a time.
+- No loan starts while the gauge stands failed.
+- A bench check is never changed or removed.
+- A failed check puts in doubt every loan since the last good check, and no other. Each of those borrowers is told, gets her spent lots back, and is owed a repeat loan.
+- Nobody is refunded twice for one loan, however often the failure is recorded.
+
+## Other rules
+- A loan week runs from Monday to Sunday, in UTC. Entries close at 12:00 UTC on the Friday before, and the next six weeks are open. The page shows times by the device's clock.
+- The odds for a later week are as things stand, since each draw before it changes people's lots. A chance is shown as 0% or 100% only when it's certain.
+- The gauge is checked at 0, 100 and 200 bar. It passes if every reading is within 0.050 bar, and exactly 0.050 passes.
+- It needs a passing check before its first loan, and after every third loan. It can't be checked while it's out.
+- Each check names its bench sheet, and a sheet is recorded only once.
+- The gauge is handed over only during the week that was won.
+- A failure enters its borrowers for the next week to close. They may withdraw, and they keep their priority in any week that they enter until they win.
+- A borrower is told of a failure by email, and by a notice that stays on her first screen until she says that she has read it. Everyone can see whether she has.
+- A winner who doesn't collect the gauge has still spent her lots. She gets them back, with any priority, if the gauge stood failed during her week or couldn't be lent as it ended, if the server drew her week after it began, or if a failure had entered her for it.
+- If the server was down at a closing, it makes the missed draws in order when it's back. No check or handover is recorded until it has caught up.
+- Disabling a member withdraws her from the weeks that are still open.
+- A custodian can load sample members and a made-up history, but only before anyone has entered or any check is recorded. It's the one change that may be dated in the past, it involves only sample members, and it can't be undone.
