@@ -1,0 +1,46 @@
+// One week's lottery: how many lots each entrant has in the drum, and whose a drawn lot is.
+
+// What one entrant brings to a draw. She has priority if she's owed a repeat loan.
+pub data Stake { member_id: Text, extra_lots: u32 = 0, has_priority: Bool = false }
+
+pub fn is_priority_draw(stakes: [Stake]) -> Bool { stakes.any(stake => stake.has_priority) }
+
+// Her own lot and her extra ones, unless she's left out of a priority draw.
+pub fn Stake.lots(self, is_priority_draw: Bool) -> Size {
+  if is_priority_draw and not @has_priority { 0 } else { 1 + Int(@extra_lots) }
+}
+
+// How many lots each entrant has in the draw.
+pub fn drum(stakes: [Stake]) -> List<Size> {
+  is_priority = is_priority_draw(stakes)
+  stakes.map(stake => stake.lots(is_priority))
+}
+
+// Lots are numbered from 0, in the entrants' order. This gives the position of the one who holds
+// `lot`, or none if there's no such lot.
+pub fn holder(lots: [Size], lot: Size) -> Size? {
+  claim (result is not none) == (lot < lots.sum())
+
+  // Each entrant wins on a run of numbers that's exactly as long as her count of lots.
+  claim if result is some(at) {
+    at < lots.size and lots[..at].sum() <= lot < lots[..at].sum() + lots[at]
+  }
+
+  var left: Size = lot
+  for at, count in lots {
+    if left < count { return at }
+    left -= count
+  }
+
+  none
+}
+
+pub fn winner(stakes: [Stake], lot: Size) -> Stake? {
+  // Nobody wins without entering, or ahead of someone who is owed a repeat loan.
+  claim if result is some(won) { stakes.has(won) }
+  claim if result is some(won) {
+    every other in stakes { won.has_priority or not other.has_priority }
+  }
+
+  stakes[try holder(drum(stakes), lot)]
+}
