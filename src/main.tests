@@ -14,3 +14,9 @@ pub fn play(scene: fn()) {
 
   scenarios.run(main, settings: settings, scene)
 }
+
+// Moves the clock on to `moment`, and gives the server's jobs five seconds to notice.
+pub fn go_to(moment: Moment) {
+  scenarios.move_clock(moment - Moment.from_ms(scenarios.checkpoint().at))
+  scenarios.wait(5s)
+}

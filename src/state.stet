@@ -3,8 +3,11 @@
 import server/members
 import server/saved_state
 import server/store
+import ../share/bench { Readings }
 import ../share/calendar { Week }
+import ./lottery { Stake }
 import ./roles { Role }
+import ./rules
 
 // A form shows the message that follows each `where`.
 pub type UserName = Text
@@ -13,10 +16,60 @@ pub type UserName = Text
 // A member's place in a week that hasn't been drawn yet.
 pub data Entry { entered_at: Moment }
 
+pub data EntryIndexes { closes: store.Due }
+
+pub EntryIndexes is store.Indexes<(Week, Text), Entry> {
+  fn add_keys(edit self, key: (Week, Text), _entry: Entry) { @closes.add(calendar.closes(key.0)) }
+}
+
+pub data Draw { drawn_at: Moment, stakes: List<Stake>, lot: Size, winner: Stake }
+  where lottery.winner(stakes, lot) == winner
+
+pub type LoanStatus = reserved | out | returned
+
+// `check_number` is the passing check that the gauge went out under.
+pub data Handover { at: Moment, check_number: Int }
+
+// Each draw reserves one of these for its winner.
+pub data Loan {
+  borrower_id: Text,
+  status: LoanStatus = :reserved,
+  handover: Handover? = none,
+  returned_at: Moment? = none,
+}
+
+pub data LoanIndexes { out: store.Index<Bool>, lent_under: store.Index<Int> }
+
+pub LoanIndexes is store.Indexes<Week, Loan> {
+  fn add_keys(edit self, _week: Week, loan: Loan) {
+    if loan.status is :out { @out.add_unique(true) }  // There's only one gauge.
+    if loan.handover is some(handover) { @lent_under.add(handover.check_number) }
+  }
+}
+
+pub type SheetName = Text
+  where not it.is_blank() and it.char_count() <= 30,
+    "Enter the sheet's number, in up to 30 characters."
+
+pub type Remark = Text where it.char_count() <= 300, "Keep the remark to 300 characters."
+
+pub data Check {
+  sheet: SheetName,
+  readings: Readings,
+  remark: Remark,
+  custodian_id: Text,
+  at: Moment,
+}
+
 pub type State {
   // By user id. Show these to others, and not email addresses.
   pub names: store.Table<Text, UserName> = store.Table(),
-  pub entries: store.Table<(Week, Text), Entry> = store.Table(),  // by week and member
+
+  // By week and member.
+  pub entries: store.Table<(Week, Text), Entry, store.InMemory, EntryIndexes> = store.Table(),
+  pub draws: store.Table<Week, Draw> = store.Table(),
+  pub loans: store.Table<Week, Loan, store.InMemory, LoanIndexes> = store.Table(),
+  pub checks: store.Table<Int, Check> = store.Table(),  // numbered from 1
 }
 
 pub State is store.Tables
@@ -39,24 +92,42 @@ pub State is saved_state.Stored {
   keeps_jobs = true
   staff_role = Role.custodian.rank()  // The lowest rank for an export that takes `Staff`.
 
-  // This runs after every change, whichever mutation, job or sign-up made it. If a rule is broken,
-  // nothing is saved. To add a rule, copy one of these, and test it in state.tests.
+  // This runs after every change, whichever mutation or job made it, and if a rule is broken,
+  // nothing is saved. Those with a `proved require` are also proved of every change.
   fn rules(before: State, after: State, edit tx: saved_state.Tx) {
-    // A new table won't compile until it's listed here. Give it a rule, or write `name: _`.
-    State { names, entries } = after
+    // A new table won't compile until it's listed here. Give it rules too.
+    State { names: _, entries: _, draws: _, loans: _, checks: _ } = after
 
-    only_own_name = names.all_changes(before.names, (member_id, _, _) => member_id == tx.user_id)
     tx.guard_rule(
       "only a custodian can set someone else's name",
-      only_own_name or tx.role >= Role.custodian.rank(),
+      rules.names_are_own(before, after, tx),
     )
 
-    in_time =
-      entries.all_changes(before.entries, ((week, _), _, _) => tx.now < calendar.closes(week))
-    kept_in_time = tx.keeps_rule("nobody enters or withdraws once a week has closed", in_time)
-    proved require kept_in_time
+    in_time = tx.keeps_rule(
+      "nobody enters or withdraws once a week has closed",
+      rules.entries_are_in_time(before, after, tx),
+    )
+    proved require in_time
 
-    only_own_entry = entries.all_changes(before.entries, ((_, id), _, _) => id == tx.user_id)
-    tx.guard_rule("a member enters and withdraws only herself", only_own_entry)
+    own_entries = tx.keeps_rule(
+      "a member enters and withdraws only herself",
+      rules.entries_are_own(before, after, tx),
+    )
+    proved require own_entries
+
+    final_draws = tx.keeps_rule("a week is never redrawn", rules.draws_are_final(before, after))
+    proved require final_draws
+
+    by_server = tx.keeps_rule(
+      "only the server draws, and only after closing",
+      rules.draws_are_by_the_server(before, after, tx),
+    )
+    proved require by_server
+
+    all_entrants = tx.keeps_rule(
+      "a draw is among those entered, with the lots that they hold",
+      rules.draws_have_the_entrants(before, after),
+    )
+    proved require all_entrants
   }
 }

@@ -1,0 +1,30 @@
+// Where the gauge stands, and whether it may be lent.
+import ../share/bench
+import ../share/calendar { Week }
+import ./state { Check, State }
+
+// A reason that no loan may start.
+pub type Hold = unchecked | failed | on_loan | check_due
+
+pub table Hold.reason(self) -> Str {
+  :unchecked => "The gauge needs a bench check before its first loan."
+  :failed    => "The gauge stands failed. No loan starts until it passes a bench check."
+  :on_loan   => "The gauge is still out on loan."
+  :check_due => "The gauge is due for a bench check before its next loan."
+}
+
+pub fn hold(db: State) -> Hold? {
+  check = latest_check(db) else return :unchecked
+  if not check.readings.passes() { return :failed }
+  if is_out(db) { return :on_loan }
+  if lent_since_check(db).size >= bench.loans_per_check { :check_due } else { none }
+}
+
+pub fn latest_check(db: State) -> Check? { db.checks.get(db.checks.size()) }
+
+pub fn is_out(db: State) -> Bool { db.loans.count_by(it => it.out, true) > 0 }
+
+// The weeks whose loans have started since the latest check.
+pub fn lent_since_check(db: State) -> List<Week> {
+  db.loans.all_with_key(it => it.lent_under, db.checks.size()).keys()
+}

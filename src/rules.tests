@@ -1,0 +1,98 @@
+// These tests break each rule on purpose. The mutations never do, so nothing else
+// would notice if a rule were weakened or removed.
+import ../share/calendar { date }
+import ./lottery { Stake }
+import ./schedule
+import ./state { Draw, Entry }
+
+// Who makes a change, and when.
+data Actor { id: Text, role: Role = :member, now: Moment = Moment.epoch() }
+
+fn is_allowed(before: State, actor: Actor, make_edit: fn(edit State)) -> Bool {
+  var after = copy before, tx = saved_state.fake_tx(actor.id, actor.now, actor.role.rank())
+  make_edit(edit after)
+  saved_state.run_rules(before, after, edit tx)
+  tx.broken_rule is none
+}
+
+const ann = Actor { id: "ann" }
+const bo = Actor { id: "bo" }
+const custodian = Actor { id: "cus", role: :custodian }
+const march_8 = date("2027-03-08")
+
+fn add_entry(edit db: State, id: Str) {
+  db.entries.put((march_8, id), Entry { entered_at: Moment.epoch() })
+}
+
+test "only a custodian can set someone else's name" {
+  expect is_allowed(State {}, ann, db => db.names.put("ann", "Ann"))
+  expect not is_allowed(State {}, bo, db => db.names.put("ann", "Ann"))
+  expect is_allowed(State {}, custodian, db => db.names.put("ann", "Ann"))
+}
+
+test "nobody enters or withdraws once a week has closed" {
+  var entered = State {}
+  add_entry(edit entered, "ann")
+  late = Actor { ..ann, now: calendar.closes(march_8) }
+  expect is_allowed(State {}, ann, db => add_entry(edit db, "ann"))
+  expect not is_allowed(State {}, late, db => add_entry(edit db, "ann"))
+  expect not is_allowed(entered, late, db => db.entries.remove((march_8, "ann")))
+}
+
+test "a member enters and withdraws only herself" {
+  var entered = State {}
+  add_entry(edit entered, "ann")
+  other = each(bo, custodian)
+  expect not is_allowed(State {}, other, db => add_entry(edit db, "ann"))
+  expect not is_allowed(entered, other, db => db.entries.remove((march_8, "ann")))
+}
+
+// ## Draws
+
+const server = Actor { id: "", now: calendar.closes(march_8) }
+
+fn ann_and_bo_entered() -> State {
+  var db = State {}
+  for id in ["ann", "bo"] { add_entry(edit db, id) }
+  db
+}
+
+// Ann wins.
+fn draw(edit db: State) { schedule.draw(edit db, march_8, 0, server.now) }
+
+fn rig(edit db: State, take stakes: List<Stake>, lot: Size) {
+  winner = lottery.winner(stakes, lot) else panic("the test chose a lot that's there")
+  db.draws.put(march_8, Draw { drawn_at: server.now, stakes, lot, winner })
+}
+
+test "only the server draws, and only after closing" {
+  expect is_allowed(ann_and_bo_entered(), server, draw)
+  expect not is_allowed(ann_and_bo_entered(), Actor { ..server, now: server.now - 1ms }, draw)
+  expect not is_allowed(ann_and_bo_entered(), Actor { ..custodian, now: server.now }, draw)
+}
+
+test "a week is never redrawn, or reopened if the clock goes back" {
+  var drawn = ann_and_bo_entered()
+  draw(edit drawn)
+  both: List<Stake> = [Stake { member_id: "ann" }, Stake { member_id: "bo" }]
+  expect not is_allowed(drawn, each(server, custodian), db => rig(edit db, both, 1))
+  expect not is_allowed(drawn, server, db => db.draws.remove(march_8))
+  expect not is_allowed(drawn, bo, db => add_entry(edit db, "bo"))
+}
+
+test "a draw can't leave anyone out, add anyone, or give anyone more than she holds" {
+  (anns, bos) = (Stake { member_id: "ann" }, Stake { member_id: "bo" })
+  rigged: List<List<Stake>> = [
+    [anns],
+    [anns, bos, Stake { member_id: "cy" }],
+    [Stake { ..anns, extra_lots: 1 }, bos],
+    [Stake { ..anns, has_priority: true }, bos],
+  ]
+
+  for stakes in rigged {
+    expect not is_allowed(ann_and_bo_entered(), server, db => {
+      draw(edit db)
+      rig(edit db, stakes, 0)
+    })
+  }
+}

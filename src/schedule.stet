@@ -1,0 +1,51 @@
+// What the server does by itself: it draws each week as it closes. No route leads here.
+import calls
+import error
+import server/backend
+import server/jobs
+import server/saved_state { Tx }
+import ../share/calendar { Week }
+import ./lottery
+import ./standings
+import ./state { database, Draw, Loan, State }
+
+pub fn add_jobs(edit router: backend.Router) {
+  router.background(() => {
+    jobs.when_due(database, db => db.entries.times(it => it.closes), draw_at_closing)
+  })
+}
+
+fn draw_at_closing(edit db: State, edit tx: Tx, entry: (Week, Text)) {
+  (week, _) = entry
+  wait_for_turn(db, calendar.closes(week), tx.now)
+  draw(edit db, week, Random.below(lottery.drum(standings.stakes(db, week)).sum()), tx.now)
+}
+
+// Gives the week to whoever holds `lot`.
+pub fn draw(edit db: State, week: Week, lot: Size, now: Moment) {
+  stakes = standings.stakes(db, week)
+  winner = lottery.winner(stakes, lot) else panic("the lot is one of those in the drum")
+  for stake in stakes { db.entries.remove((week, stake.member_id)) }
+  db.loans.insert(week, Loan { borrower_id: winner.member_id })
+  db.draws.insert(week, Draw { drawn_at: now, stakes, lot, winner })
+}
+
+// When the earliest of the work that's still to do is due.
+fn next_due(db: State) -> Moment? {
+  db.entries.all().limit(1).keys().map(((week, _)) => calendar.closes(week)).min()
+}
+
+// After an outage several steps are due at once, and each one changes the lots for the next. A step
+// that fails here is tried again.
+fn wait_for_turn(db: State, due: Moment, now: Moment) {
+  if now < due or (next_due(db) is some(earliest) and earliest < due) {
+    fail error.other("schedule: this step has to wait for its turn")
+  }
+}
+
+// A custodian's work waits for any step that's overdue, so that she can't change its outcome.
+pub fn check_caught_up(db: State, now: Moment) {
+  if next_due(db) is some(due) and due <= now {
+    fail calls.invalid("The server is still settling a week. Try again in a minute.")
+  }
+}

@@ -1,0 +1,108 @@
+import tasks
+import server/scenarios { TestClient, kill, move_clock, start, wait }
+import ./account { joined }
+import ./entries { enter, week, withdraw }
+import ./main { go_to, play }
+import ./weeks { Outcome }
+
+with scenarios
+
+pub fn close_week(number: Int) { go_to(calendar.closes(week(number))) }
+
+pub fn outcome(member: TestClient, number: Int) -> Outcome {
+  :drawn(found) = member.send(Server.weeks.one(week(number))).stage else panic("it isn't drawn")
+  found
+}
+
+// Each entrant's name and lots, as in "ann 2".
+pub fn lots_in(member: TestClient, number: Int) -> List<Text> {
+  member.send(Server.weeks.one(week(number))).entrants.map(it => "{it.name} {it.lots}").sorted()
+}
+
+test "a week is drawn at closing, among those who are still entered" {
+  play(() => {
+    (ann, bo, cy) = (joined("ann"), joined("bo"), joined("cy"))
+    enter(ann, 1)
+    enter(bo, 1)
+    enter(cy, 2)
+    withdraw(ann, 1)
+    go_to(calendar.closes(week(1)) - 1m)
+    expect ann.send(Server.weeks.one(week(1))).stage is :open
+    close_week(1)
+    expect outcome(ann, 1).winner == "bo" and lots_in(ann, 1) == ["bo 1"]
+    expect ann.send(Server.weeks.one(week(2))).stage is :open
+  })
+}
+
+test "a drawn week stays closed if the clock is set back" {
+  play(() => {
+    (ann, bo) = (joined("ann"), joined("bo"))
+    enter(ann, 1)
+    close_week(1)
+    move_clock(-1h)
+    expect enter(bo, 1) fails e and e.message == "Entries for that week have closed."
+  })
+}
+
+test "a week that nobody entered isn't drawn" {
+  play(() => {
+    ann = joined("ann")
+    close_week(1)
+    expect ann.send(Server.weeks.one(week(1))).stage is :closed
+    expect ann.send(Server.weeks.one(week(9))) fails e and e.kind is :not_found
+  })
+}
+
+test "losing earns a lot and winning spends them, in order, even after weeks of outage" {
+  play(() => {
+    members = ["ann", "bo", "cy"].map(name => joined(name))
+    for member in members {
+      for number in 1..=4 { enter(member, number) }
+    }
+
+    kill()
+    move_clock(24h * 26)
+    start([])
+    wait(3m)
+
+    var lots = Map.of(["ann", "bo", "cy"], name => (Text(name), 1))
+    for number in 1..=4 {
+      expect lots_in(members[0], number) == lots.map((name, count) => "{name} {count}")
+      for name in lots.keys() { lots.get_or_insert(name, 0) += 1 }
+      lots[outcome(members[0], number).winner] = 1
+    }
+  })
+}
+
+test "a result that anyone has seen survives crashes and a bad disk" {
+  set_time_limit(3m)
+  play(() => {
+    members = ["ann", "bo", "cy"].map(name => joined(name))
+    for member in members { enter(member, 1) }
+    seen = simulate(() => {
+      close_week(1)
+      members[0].send(Server.weeks.one(week(1))).stage catch _ { :closed }
+    })
+
+    wait(2m)
+    settled = outcome(members[0], 1)
+    if seen is :drawn(first) { expect first == settled }
+    expect lots_in(members[0], 1) == ["ann 1", "bo 1", "cy 1"]
+  })
+}
+
+test "of those who enter at the last moment, just those who were told so are in the draw" {
+  play(() => {
+    names = ["ann", "bo", "cy", "di"]
+    members = names.map(name => joined(name))
+    go_to(calendar.closes(week(1)) - 10s)
+    replies = tasks.map_index(4, i => {
+      wait(3s * i)
+      members[i].post_call(Server.entries.set_entered(week(1), true))
+    })
+
+    wait(5s)
+    expect replies.map(reply => reply.status()) == [200, 200, 400, 400]
+    expect lots_in(members[0], 1) == ["ann 1", "bo 1"]
+  })
+}
