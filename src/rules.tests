@@ -1,9 +1,11 @@
 // These tests break each rule on purpose. The mutations never do, so nothing else
 // would notice if a rule were weakened or removed.
+import ../share/bench { drifted, good, Readings }
 import ../share/calendar { date }
+import ./checks
 import ./lottery { Stake }
 import ./schedule
-import ./state { Draw, Entry }
+import ./state { Check, Draw, Entry, Handover, Loan }
 
 // Who makes a change, and when.
 data Actor { id: Text, role: Role = :member, now: Moment = Moment.epoch() }
@@ -95,4 +97,59 @@ test "a draw can't leave anyone out, add anyone, or give anyone more than she ho
       rig(edit db, stakes, 0)
     })
   }
+}
+
+// ## Loans and checks
+
+fn check_of(readings: Readings) -> Check {
+  Check { sheet: "B-1", readings, remark: "", custodian_id: "cus", at: Moment.epoch() }
+}
+
+// Ann has won, and the gauge has had these checks.
+fn won_after(results: [Readings]) -> State {
+  var db = ann_and_bo_entered()
+  draw(edit db)
+  for readings in results { checks.record(edit db, check_of(readings)) }
+  db
+}
+
+// Hands the gauge over without any of `loans.start`'s tests.
+fn force_out(edit db: State, check_number: Int) {
+  handover = Handover { at: Moment.epoch(), check_number }
+  db.loans.put(march_8, Loan { borrower_id: "ann", status: :out, handover })
+}
+
+fn set_status(edit db: State, status: LoanStatus) {
+  _ = db.loans.update(march_8, loan => { loan.status = status })
+}
+
+test "a week's loan goes only to its winner" {
+  week = each(march_8, date("2027-03-15"))
+  won = won_after([good])
+  expect not is_allowed(won, custodian, db => db.loans.put(week, Loan { borrower_id: "bo" }))
+  expect not is_allowed(won, custodian, db => db.loans.remove(march_8))
+}
+
+test "a loan only moves forward, and only a custodian hands it over" {
+  var lent = won_after([good])
+  expect not is_allowed(lent, each(ann, server), db => force_out(edit db, 1))
+  force_out(edit lent, 1)
+  expect is_allowed(lent, custodian, db => set_status(edit db, :returned))
+  expect not is_allowed(lent, custodian, db => set_status(edit db, :reserved))
+}
+
+test "no loan starts while the gauge stands failed" {
+  expect is_allowed(won_after([drifted, good]), custodian, db => force_out(edit db, 2))
+  expect not is_allowed(won_after([]), custodian, db => force_out(edit db, 0))
+  expect not is_allowed(won_after([good, good]), custodian, db => force_out(edit db, 1))
+  number = each(1, 2)
+  expect not is_allowed(won_after([good, drifted]), custodian, db => force_out(edit db, number))
+}
+
+test "only a custodian records a check, and it's never changed" {
+  failed = won_after([drifted])
+  expect is_allowed(failed, custodian, db => db.checks.put(2, check_of(good)))
+  expect not is_allowed(failed, ann, db => db.checks.put(2, check_of(good)))
+  expect not is_allowed(failed, custodian, db => db.checks.put(1, check_of(good)))
+  expect not is_allowed(failed, custodian, db => db.checks.remove(1))
 }

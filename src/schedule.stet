@@ -25,9 +25,16 @@ fn draw_at_closing(edit db: State, edit tx: Tx, entry: (Week, Text)) {
 pub fn draw(edit db: State, week: Week, lot: Size, now: Moment) {
   stakes = standings.stakes(db, week)
   winner = lottery.winner(stakes, lot) else panic("the lot is one of those in the drum")
-  for stake in stakes { db.entries.remove((week, stake.member_id)) }
   db.loans.insert(week, Loan { borrower_id: winner.member_id })
   db.draws.insert(week, Draw { drawn_at: now, stakes, lot, winner })
+  for stake in stakes {
+    invariant every key: (Week, Text) {
+      db.entries.row(key) == (old db).entries.row(key)
+        or (key.0 == week and db.entries.row(key) is none)
+    }
+
+    db.entries.remove((week, stake.member_id))
+  }
 }
 
 // When the earliest of the work that's still to do is due.

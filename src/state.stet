@@ -129,5 +129,29 @@ pub State is saved_state.Stored {
       rules.draws_have_the_entrants(before, after),
     )
     proved require all_entrants
+
+    to_winners = tx.keeps_rule(
+      "a week's loan goes only to its winner",
+      rules.loans_go_to_winners(before, after),
+    )
+    proved require to_winners
+
+    in_order = tx.keeps_rule(
+      "a loan only moves forward, and only by whoever may move it",
+      rules.loans_move_in_order(before, after, tx),
+    )
+    proved require in_order
+
+    after_a_pass = tx.keeps_rule(
+      "no loan starts while the gauge stands failed",
+      rules.loans_start_after_a_pass(before, after),
+    )
+    proved require after_a_pass
+
+    final_checks = tx.keeps_rule(
+      "only a custodian records a check, and it's never changed",
+      rules.checks_are_only_added(before, after, tx),
+    )
+    proved require final_checks
   }
 }
