@@ -1,8 +1,10 @@
-// Recording a bench check.
+// Recording a bench check, and what a failed one does for the members who relied on the gauge.
 import calls
 import unicode
+import ../share/calendar { Week }
+import ./access
 import ./gauge
-import ./state { Check, State }
+import ./state { Check, Entry, State }
 
 pub fn check_new_sheet(db: State, sheet: Str) {
   for number, earlier in db.checks.all().to_map() {
@@ -17,5 +19,25 @@ pub fn record(edit db: State, take check: Check) {
     fail calls.invalid("The gauge is out on loan. Take it back before you record a check.")
   }
 
+  // If the gauge already stood failed, no loan has started since, so there's nothing to do again.
+  if not check.readings.passes() {
+    for week in gauge.lent_since_check(db) { put_in_doubt(edit db, week, check.at) }
+  }
+
   db.checks.insert(db.checks.size() + 1, check)
+}
+
+// The loan's new status is itself the refund, and the debt of a repeat loan (see standings.stet).
+fn put_in_doubt(edit db: State, week: Week, now: Moment) {
+  var loan = db.loans.get(week) else panic("the index found it")
+  if loan.status is not :returned { panic("the gauge is on the bench, so its loans are back") }
+  loan.status = :in_doubt
+  db.loans.put(week, loan)
+  enter_for_repeat(edit db, loan.borrower_id, now)
+}
+
+fn enter_for_repeat(edit db: State, member_id: Str, now: Moment) {
+  week = calendar.next_to_close(now)
+  if access.has_closed(db, week, now) or db.entries.has((week, member_id)) { return }
+  db.entries.insert((week, member_id), Entry { is_automatic: true })
 }

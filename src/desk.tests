@@ -8,14 +8,14 @@ import ./schedule { close_week }
 
 with scenarios
 
-pub fn record(custodian: TestClient, sheet: SheetName, readings: Readings) {
+pub fn record_sheet(custodian: TestClient, sheet: SheetName, readings: Readings) {
   custodian.send(Server.desk.record_check(BenchSheet { sheet, readings }))
 }
 
 // Invites Cass as the custodian, and has her pass the gauge.
 pub fn open_desk() -> TestClient {
   (cass, _) = invited("cass", :custodian)
-  record(cass, "B-1", good)
+  record_sheet(cass, "B-1", good)
   cass
 }
 
@@ -61,7 +61,7 @@ test "a member can't do a custodian's work, even for her own loan" {
   play(() => {
     (cass, ann) = (open_desk(), joined("ann"))
     win(ann, 1)
-    expect record(ann, "B-2", drifted) fails e and e.kind is :forbidden
+    expect record_sheet(ann, "B-2", drifted) fails e and e.kind is :forbidden
     expect lend(ann, 1) fails e and e.kind is :forbidden
     lend(cass, 1)
     expect receive(ann, 1) fails e and e.kind is :forbidden
@@ -73,10 +73,10 @@ test "no loan starts before the first check, or while the gauge stands failed" {
     ((cass, _), ann) = (invited("cass", :custodian), joined("ann"))
     win(ann, 1)
     expect lend(cass, 1) fails e and e.message.contains("before its first loan")
-    record(cass, "B-1", good)
-    record(cass, "B-2", drifted)
+    record_sheet(cass, "B-1", good)
+    record_sheet(cass, "B-2", drifted)
     expect lend(cass, 1) fails e and e.message.starts_with("The gauge stands failed.")
-    record(cass, "B-3", good)
+    record_sheet(cass, "B-3", good)
     lend(cass, 1)
   })
 }
@@ -88,7 +88,7 @@ test "a gauge that's out can't be lent again or checked" {
     lend(cass, 1)
     win(bo, 2)
     expect lend(cass, 2) fails e and e.message == "The gauge is still out on loan."
-    expect record(cass, "B-2", good) fails e and e.message.contains("Take it back before")
+    expect record_sheet(cass, "B-2", good) fails e and e.message.contains("Take it back before")
     receive(cass, 1)
     lend(cass, 2)
   })
@@ -100,14 +100,14 @@ test "a fourth loan waits for a bench check" {
     for number in 1..=3 { borrow(ann, cass, number) }
     win(ann, 4)
     expect lend(cass, 4) fails e and e.message.contains("due for a bench check")
-    record(cass, "B-2", good)
+    record_sheet(cass, "B-2", good)
     lend(cass, 4)
   })
 }
 
 test "a sheet is recorded once, however it's spelled" {
   play(() => {
-    expect record(open_desk(), each("B-1", " b-1 "), drifted) fails e
+    expect record_sheet(open_desk(), each("B-1", " b-1 "), drifted) fails e
       and e.message == "That sheet is already recorded, as check 1."
   })
 }

@@ -9,7 +9,7 @@ import ./state { Entry, State }
 export mutation set_entered(user: User, edit db: State, edit tx: Tx, week: Week, is_entered: Bool) {
   access.check_open(db, week, tx.now)
   if is_entered {
-    db.entries.put((week, user.id), Entry { entered_at: tx.now })
+    db.entries.put((week, user.id), Entry {})
   } else {
     db.entries.remove((week, user.id))
   }

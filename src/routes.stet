@@ -5,6 +5,7 @@ import ./account
 import ./account_mail
 import ./desk
 import ./entries
+import ./lots
 import ./people
 import ./reset
 import ./schedule
@@ -23,6 +24,7 @@ pub fn add(edit router: backend.Router) {
   account.add_routes(edit router)
   desk.add_routes(edit router)
   entries.add_routes(edit router)
+  lots.add_routes(edit router)
   people.add_routes(edit router)
   reset.add_routes(edit router)
   weeks.add_routes(edit router)

@@ -25,8 +25,10 @@ pub fn entries_are_in_time(before: State, after: State, tx: Tx) -> Bool {
 }
 
 pub fn entries_are_own(before: State, after: State, tx: Tx) -> Bool {
-  after.entries.all_changes(before.entries, ((week, member_id), _, entry) => {
-    member_id == tx.user_id or (entry is none and after.draws.has(week))
+  after.entries.all_changes(before.entries, ((week, member_id), was, entry) => {
+    is_drawn = entry is none and after.draws.has(week)
+    is_for_repeat = was is none and entry?.is_automatic == true and adds_failure(before, after)
+    member_id == tx.user_id or is_drawn or is_for_repeat
   })
 }
 
@@ -63,6 +65,7 @@ type Mover = custodian | nobody
 table mover(from: LoanStatus, to: LoanStatus) -> Mover {
   :reserved | :out      => :custodian
   :out      | :returned => :custodian
+  :returned | :in_doubt => :custodian
   _         | _         => :nobody
 }
 
@@ -93,5 +96,26 @@ pub fn loans_start_after_a_pass(before: State, after: State) -> Bool {
 pub fn checks_are_only_added(before: State, after: State, tx: Tx) -> Bool {
   after.checks.all_changes(before.checks, (number, was, _) => {
     was is none and number == before.checks.size() + 1 and is_by_custodian(tx)
+  })
+}
+
+fn is_failure(db: State, number: Int) -> Bool {
+  db.checks.get(number) is some(check) and not check.readings.passes()
+}
+
+fn adds_failure(before: State, after: State) -> Bool { is_failure(after, before.checks.size() + 1) }
+
+pub fn doubts_follow_a_failure(before: State, after: State) -> Bool {
+  after.loans.all_changes(before.loans, (_, was, loan) => {
+    if loan?.status != :in_doubt or was?.status == :in_doubt { return true }
+    adds_failure(before, after) and loan?.handover?.check_number == before.checks.size()
+  })
+}
+
+// This looks at every loan, so that it doesn't depend on the index that the change used.
+pub fn failures_miss_nobody(before: State, after: State) -> Bool {
+  if not adds_failure(before, after) { return true }
+  after.loans.all().values().all(loan => {
+    loan.status is :in_doubt or loan.handover?.check_number != before.checks.size()
   })
 }

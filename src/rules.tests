@@ -22,9 +22,7 @@ const bo = Actor { id: "bo" }
 const custodian = Actor { id: "cus", role: :custodian }
 const march_8 = date("2027-03-08")
 
-fn add_entry(edit db: State, id: Str) {
-  db.entries.put((march_8, id), Entry { entered_at: Moment.epoch() })
-}
+fn add_entry(edit db: State, id: Str) { db.entries.put((march_8, id), Entry {}) }
 
 test "only a custodian can set someone else's name" {
   expect is_allowed(State {}, ann, db => db.names.put("ann", "Ann"))
@@ -152,4 +150,35 @@ test "only a custodian records a check, and it's never changed" {
   expect not is_allowed(failed, ann, db => db.checks.put(2, check_of(good)))
   expect not is_allowed(failed, custodian, db => db.checks.put(1, check_of(good)))
   expect not is_allowed(failed, custodian, db => db.checks.remove(1))
+}
+
+fn returned_under_check_1() -> State {
+  var db = won_after([good])
+  force_out(edit db, 1)
+  set_status(edit db, :returned)
+  db
+}
+
+test "a failure puts in doubt every loan since the last good check" {
+  returned = returned_under_check_1()
+  expect is_allowed(returned, custodian, db => checks.record(edit db, check_of(drifted)))
+  expect not is_allowed(returned, custodian, db => db.checks.put(2, check_of(drifted)))
+}
+
+test "no other loan is put in doubt, and a doubt is never lifted" {
+  var cleared = returned_under_check_1(), doubted = returned_under_check_1()
+  expect not is_allowed(cleared, custodian, db => set_status(edit db, :in_doubt))
+  checks.record(edit cleared, check_of(good))
+  expect not is_allowed(cleared, custodian, db => {
+    checks.record(edit db, check_of(drifted))
+    set_status(edit db, :in_doubt)
+  })
+
+  checks.record(edit doubted, check_of(drifted))
+  expect not is_allowed(doubted, custodian, db => set_status(edit db, :returned))
+}
+
+test "only a failure makes an entry for someone" {
+  automatic = Entry { is_automatic: true }
+  expect not is_allowed(State {}, custodian, db => db.entries.put((march_8, "ann"), automatic))
 }

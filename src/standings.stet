@@ -1,14 +1,36 @@
-// What each member holds. No balance is saved: it's counted from the record of draws each time, so
-// it can't disagree with that record.
+// What each member holds. No balance is saved: it's counted from the record of draws and loans each
+// time, so it can't disagree with that record, and there's no refund that could be paid twice.
 import ../share/calendar { Week }
 import ./lottery { Stake }
-import ./state { State }
+import ./state { LoanStatus, State }
 
 pub data Standing { extra_lots: Int = 0, repeats_owed: Int = 0 }
 
-// What one week has done to the standing of a member who brought `stake` to its draw.
-pub fn effect(stake: Stake, has_won: Bool) -> Standing {
-  if has_won { Standing { extra_lots: -Int(stake.extra_lots) } } else { Standing { extra_lots: 1 } }
+// What one week has done to the standing of a member who brought `stake` to its draw. `won` is how
+// her loan stands, or none if she lost.
+fn effect(stake: Stake, won: LoanStatus?) -> Standing {
+  claim if won is none { result.extra_lots == 1 and result.repeats_owed == 0 }
+  claim if won is some(:reserved | :out | :returned) { stake.extra_lots + result.extra_lots == 0 }
+  claim if won is some(:in_doubt) {
+    result.extra_lots == 0 and result.repeats_owed == (if stake.has_priority { 0 } else { 1 })
+  }
+
+  // Whatever becomes of a win, it never leaves her more lots than she had, or takes more.
+  claim if won is not none { -Int(stake.extra_lots) <= result.extra_lots <= 0 }
+
+  status = won else return Standing { extra_lots: 1 }
+  repeats_used = if stake.has_priority { 1 } else { 0 }
+  match status {
+    :in_doubt => Standing { repeats_owed: 1 - repeats_used }
+    :reserved | :out | :returned => Standing {
+      extra_lots: -Int(stake.extra_lots),
+      repeats_owed: -repeats_used,
+    }
+  }
+}
+
+pub fn loan_status(db: State, week: Week) -> LoanStatus {
+  db.loans.get(week)?.status else panic("each draw reserves a loan")
 }
 
 pub type Standings { by_member: Map<Text, Standing> }
@@ -16,9 +38,9 @@ pub type Standings { by_member: Map<Text, Standing> }
 pub fn Standings.new(db: State) -> Standings {
   var by_member = Map<Text, Standing>()
   for row in db.draws.all() {
-    draw = row.value()
+    (draw, status) = (row.value(), loan_status(db, row.key()))
     for stake in draw.stakes {
-      change = effect(stake, stake.member_id == draw.winner.member_id)
+      change = effect(stake, if stake.member_id == draw.winner.member_id { status } else { none })
       edit standing = by_member.get_or_insert(stake.member_id, Standing {})
       standing.extra_lots += change.extra_lots
       standing.repeats_owed += change.repeats_owed

@@ -13,8 +13,8 @@ import ./rules
 pub type UserName = Text
   where not it.is_blank() and it.char_count() <= 100, "Enter a name of up to 100 characters."
 
-// A member's place in a week that hasn't been drawn yet.
-pub data Entry { entered_at: Moment }
+// A member's place in a week that hasn't been drawn yet. It's automatic if a failed check made it.
+pub data Entry { is_automatic: Bool = false }
 
 pub data EntryIndexes { closes: store.Due }
 
@@ -25,7 +25,13 @@ pub EntryIndexes is store.Indexes<(Week, Text), Entry> {
 pub data Draw { drawn_at: Moment, stakes: List<Stake>, lot: Size, winner: Stake }
   where lottery.winner(stakes, lot) == winner
 
-pub type LoanStatus = reserved | out | returned
+// `is_refunded` says whether the winner has got back what she spent.
+pub table LoanStatus | is_refunded: Bool {
+  reserved           | false
+  out                | false
+  returned           | false
+  in_doubt           | true
+}
 
 // `check_number` is the passing check that the gauge went out under.
 pub data Handover { at: Moment, check_number: Int }
@@ -153,5 +159,17 @@ pub State is saved_state.Stored {
       rules.checks_are_only_added(before, after, tx),
     )
     proved require final_checks
+
+    only_failures = tx.keeps_rule(
+      "a failure puts in doubt only the loans since the last good check",
+      rules.doubts_follow_a_failure(before, after),
+    )
+    proved require only_failures
+
+    nobody_missed = tx.keeps_rule(
+      "a failure puts in doubt every loan since the last good check",
+      rules.failures_miss_nobody(before, after),
+    )
+    proved require nobody_missed
   }
 }

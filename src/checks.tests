@@ -1,0 +1,107 @@
+import tasks
+import server/scenarios { TestClient, kill, start }
+import ../share/bench { drifted, good }
+import ./account { joined }
+import ./desk { BenchSheet, borrow, lend, open_desk, receive, record_sheet }
+import ./entries { enter, week, withdraw }
+import ./lots
+import ./main { go_to, play }
+import ./people { invited }
+import ./schedule { close_week, lots_in, outcome }
+
+with scenarios
+
+// Her lots, and the repeat loans that she's owed.
+pub fn holding(member: TestClient) -> (Int, Int) {
+  mine = member.send(Server.lots.everyone()).first_where(it => it.is_me) else panic("she's listed")
+  expect mine.lots == 1 + member.send(Server.lots.my_statement()).sum(line => line.lots)
+  (mine.lots, mine.repeats_owed)
+}
+
+pub data Rival { client: TestClient, name: Text }
+
+// Two members enter week 1, and this returns its winner and then its loser, who has an extra lot.
+pub fn after_one_draw() -> (Rival, Rival) {
+  [ann, bo] = ["ann", "bo"].map(name => Rival { client: joined(name), name }) else panic("two")
+  enter(ann.client, 1)
+  enter(bo.client, 1)
+  close_week(1)
+  if outcome(ann.client, 1).is_mine { (ann, bo) } else { (bo, ann) }
+}
+
+test "a failure refunds a borrower, and she wins the next week ahead of everyone else" {
+  play(() => {
+    (cass, (other, borrower)) = (open_desk(), after_one_draw())
+    borrow(borrower.client, cass, 2)
+    enter(other.client, 3)
+    expect holding(borrower.client) == (1, 0)
+
+    record_sheet(cass, "B-2", drifted)
+    expect holding(borrower.client) == (2, 1) and holding(other.client) == (1, 0)
+    expect lots_in(cass, 3) == ["{borrower.name} 2", "{other.name} 0"].sorted()
+
+    close_week(3)
+    expect outcome(cass, 3).winner == borrower.name
+    expect holding(borrower.client) == (1, 0) and holding(other.client) == (2, 0)
+  })
+}
+
+test "a failure reaches back to the last good check, and no further" {
+  play(() => {
+    (cass, ann, bo, cy) = (open_desk(), joined("ann"), joined("bo"), joined("cy"))
+    borrow(ann, cass, 1)
+    record_sheet(cass, "B-2", good)
+    borrow(bo, cass, 2)
+    borrow(cy, cass, 3)
+    borrow(bo, cass, 4)
+    record_sheet(cass, "B-3", drifted)
+    expect [ann, bo, cy].map(member => holding(member)) == [(1, 0), (1, 2), (1, 1)]
+  })
+}
+
+test "a borrower who can't use the next week keeps her priority for one that she can" {
+  play(() => {
+    (cass, ann, bo) = (open_desk(), joined("ann"), joined("bo"))
+    borrow(ann, cass, 1)
+    record_sheet(cass, "B-2", drifted)
+    withdraw(ann, 2)
+    for number in [2, 3] { enter(bo, number) }
+    enter(ann, 3)
+    close_week(2)
+    close_week(3)
+    expect outcome(cass, 2).winner == "bo" and lots_in(cass, 3) == ["ann 1", "bo 0"]
+  })
+}
+
+test "a second failed check refunds nobody again, even once the refund has been spent" {
+  play(() => {
+    (cass, (_, borrower)) = (open_desk(), after_one_draw())
+    borrow(borrower.client, cass, 2)
+    record_sheet(cass, "B-2", drifted)
+    kill()
+    start([])
+    record_sheet(cass, "B-3", drifted)
+    expect holding(borrower.client) == (2, 1)
+    close_week(3)
+    record_sheet(cass, "B-4", drifted)
+    expect holding(borrower.client) == (1, 0) and lots_in(cass, 4).is_empty()
+  })
+}
+
+test "two custodians record one failure at once, through crashes, and it's refunded once" {
+  set_time_limit(5m)
+  play(() => {
+    (cass, (dee, _), (_, borrower)) = (open_desk(), invited("dee", :custodian), after_one_draw())
+    borrow(borrower.client, cass, 2)
+    custodians = [copy cass, dee]
+    simulate(() => {
+      _ = tasks.map_index(2, i => record_sheet(custodians[i], "B-2", drifted) catch _ {})
+    })
+
+    record_sheet(cass, "B-2", drifted) catch e {
+      expect e.message == "That sheet is already recorded, as check 2."
+    }
+
+    expect holding(borrower.client) == (2, 1)
+  })
+}
