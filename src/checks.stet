@@ -15,7 +15,7 @@ pub fn check_new_sheet(db: State, sheet: Str) {
 }
 
 pub fn record(edit db: State, take check: Check) {
-  if gauge.is_out(db) {
+  if gauge.loan_out(db) is not none {
     fail calls.invalid("The gauge is out on loan. Take it back before you record a check.")
   }
 

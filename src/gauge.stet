@@ -1,7 +1,7 @@
 // Where the gauge stands, and whether it may be lent.
 import ../share/bench
 import ../share/calendar { Week }
-import ./state { Check, State }
+import ./state { Check, Loan, State }
 
 // A reason that no loan may start.
 pub type Hold = unchecked | failed | on_loan | check_due
@@ -16,13 +16,24 @@ pub table Hold.reason(self) -> Str {
 pub fn hold(db: State) -> Hold? {
   check = latest_check(db) else return :unchecked
   if not check.readings.passes() { return :failed }
-  if is_out(db) { return :on_loan }
+  if loan_out(db) is not none { return :on_loan }
   if lent_since_check(db).size >= bench.loans_per_check { :check_due } else { none }
 }
 
 pub fn latest_check(db: State) -> Check? { db.checks.get(db.checks.size()) }
 
-pub fn is_out(db: State) -> Bool { db.loans.count_by(it => it.out, true) > 0 }
+pub fn loan_out(db: State) -> (Week, Loan)? { db.loans.find(it => it.out, true) }
+
+// Whether it has stood failed at any time from `moment` until now.
+pub fn has_stood_failed_since(db: State, moment: Moment) -> Bool {
+  for row in db.checks.all().reversed() {
+    check = row.value()
+    if not check.readings.passes() { return true }
+    if check.at <= moment { return false }
+  }
+
+  false
+}
 
 // The weeks whose loans have started since the latest check.
 pub fn lent_since_check(db: State) -> List<Week> {

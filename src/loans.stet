@@ -2,7 +2,7 @@
 import calls
 import ../share/calendar { Week }
 import ./gauge
-import ./state { Handover, State }
+import ./state { Handover, Loan, State }
 
 pub fn start(edit db: State, week: Week, now: Moment) {
   var loan = db.loans.get(week) else fail calls.not_found("Nobody has won that week.")
@@ -29,4 +29,23 @@ pub fn finish(edit db: State, week: Week, now: Moment) {
   loan.status = :returned
   loan.returned_at = now
   db.loans.put(week, loan)
+}
+
+// Closes a loan whose week has ended without a handover.
+pub fn lapse(edit db: State, week: Week) {
+  var loan = db.loans.get(week) else panic("a loan that's due is there")
+  if loan.status is not :reserved { panic("only a reserved loan is due to lapse") }
+
+  loan.status = if is_excused(db, week, loan) { :called_off } else { :uncollected }
+  db.loans.put(week, loan)
+}
+
+// Nobody loses her lots for a week that she couldn't have had, or didn't ask for.
+fn is_excused(db: State, week: Week, loan: Loan) -> Bool {
+  if gauge.loan_out(db) is some((_, earlier)) { return earlier.borrower_id != loan.borrower_id }
+
+  monday = calendar.starts(week)
+  was_drawn_late = db.draws.get(week) is some(draw) and draw.drawn_at >= monday
+  was_held = gauge.hold(db) is not none or gauge.has_stood_failed_since(db, monday)
+  loan.is_automatic or was_drawn_late or was_held
 }

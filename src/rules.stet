@@ -60,13 +60,14 @@ pub fn loans_go_to_winners(before: State, after: State) -> Bool {
 }
 
 // Who may take a loan from one status to another.
-type Mover = custodian | nobody
+type Mover = custodian | server | nobody
 
 table mover(from: LoanStatus, to: LoanStatus) -> Mover {
-  :reserved | :out      => :custodian
-  :out      | :returned => :custodian
-  :returned | :in_doubt => :custodian
-  _         | _         => :nobody
+  :reserved | :out                        => :custodian
+  :out      | :returned                   => :custodian
+  :returned | :in_doubt                   => :custodian
+  :reserved | :uncollected or :called_off => :server
+  _         | _                           => :nobody
 }
 
 pub fn loans_move_in_order(before: State, after: State, tx: Tx) -> Bool {
@@ -75,6 +76,7 @@ pub fn loans_move_in_order(before: State, after: State, tx: Tx) -> Bool {
     to = loan?.status else return false
     match mover(from, to) {
       :custodian => is_by_custodian(tx)
+      :server => is_by_server(tx)
       :nobody => from == to
     }
   })

@@ -131,6 +131,7 @@ test "a week's loan goes only to its winner" {
 test "a loan only moves forward, and only a custodian hands it over" {
   var lent = won_after([good])
   expect not is_allowed(lent, each(ann, server), db => force_out(edit db, 1))
+  expect not is_allowed(lent, custodian, db => set_status(edit db, :called_off))
   force_out(edit lent, 1)
   expect is_allowed(lent, custodian, db => set_status(edit db, :returned))
   expect not is_allowed(lent, custodian, db => set_status(edit db, :reserved))

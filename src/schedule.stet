@@ -1,10 +1,12 @@
-// What the server does by itself: it draws each week as it closes. No route leads here.
+// What the server does by itself: it draws each week as it closes, and lets a loan lapse if its
+// week ends without a handover.
 import calls
 import error
 import server/backend
 import server/jobs
 import server/saved_state { Tx }
 import ../share/calendar { Week }
+import ./loans
 import ./lottery
 import ./standings
 import ./state { database, Draw, Loan, State }
@@ -12,6 +14,10 @@ import ./state { database, Draw, Loan, State }
 pub fn add_jobs(edit router: backend.Router) {
   router.background(() => {
     jobs.when_due(database, db => db.entries.times(it => it.closes), draw_at_closing)
+  })
+
+  router.background(() => {
+    jobs.when_due(database, db => db.loans.times(it => it.lapses), lapse_at_end)
   })
 }
 
@@ -25,7 +31,8 @@ fn draw_at_closing(edit db: State, edit tx: Tx, entry: (Week, Text)) {
 pub fn draw(edit db: State, week: Week, lot: Size, now: Moment) {
   stakes = standings.stakes(db, week)
   winner = lottery.winner(stakes, lot) else panic("the lot is one of those in the drum")
-  db.loans.insert(week, Loan { borrower_id: winner.member_id })
+  is_automatic = db.entries.get((week, winner.member_id))?.is_automatic == true
+  db.loans.insert(week, Loan { borrower_id: winner.member_id, is_automatic })
   db.draws.insert(week, Draw { drawn_at: now, stakes, lot, winner })
   for stake in stakes {
     invariant every key: (Week, Text) {
@@ -37,9 +44,16 @@ pub fn draw(edit db: State, week: Week, lot: Size, now: Moment) {
   }
 }
 
+fn lapse_at_end(edit db: State, edit tx: Tx, week: Week) {
+  wait_for_turn(db, calendar.ends(week), tx.now)
+  loans.lapse(edit db, week)
+}
+
 // When the earliest of the work that's still to do is due.
 fn next_due(db: State) -> Moment? {
-  db.entries.all().limit(1).keys().map(((week, _)) => calendar.closes(week)).min()
+  closing = db.entries.all().limit(1).keys().map(key => calendar.closes(key.0))
+  lapsing = db.loans.all_by(it => it.reserved).limit(1).keys().map(calendar.ends)
+  (closing + lapsing).min()
 }
 
 // After an outage several steps are due at once, and each one changes the lots for the next. A step

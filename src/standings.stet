@@ -10,7 +10,11 @@ pub data Standing { extra_lots: Int = 0, repeats_owed: Int = 0 }
 // her loan stands, or none if she lost.
 fn effect(stake: Stake, won: LoanStatus?) -> Standing {
   claim if won is none { result.extra_lots == 1 and result.repeats_owed == 0 }
-  claim if won is some(:reserved | :out | :returned) { stake.extra_lots + result.extra_lots == 0 }
+  claim if won is some(:reserved | :out | :returned | :uncollected) {
+    stake.extra_lots + result.extra_lots == 0
+  }
+
+  claim if won is some(:called_off) { result == Standing {} }
   claim if won is some(:in_doubt) {
     result.extra_lots == 0 and result.repeats_owed == (if stake.has_priority { 0 } else { 1 })
   }
@@ -22,7 +26,8 @@ fn effect(stake: Stake, won: LoanStatus?) -> Standing {
   repeats_used = if stake.has_priority { 1 } else { 0 }
   match status {
     :in_doubt => Standing { repeats_owed: 1 - repeats_used }
-    :reserved | :out | :returned => Standing {
+    :called_off => Standing {}
+    :reserved | :out | :returned | :uncollected => Standing {
       extra_lots: -Int(stake.extra_lots),
       repeats_owed: -repeats_used,
     }

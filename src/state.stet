@@ -31,6 +31,8 @@ pub table LoanStatus | is_refunded: Bool {
   out                | false
   returned           | false
   in_doubt           | true
+  uncollected        | false
+  called_off         | true
 }
 
 // `check_number` is the passing check that the gauge went out under.
@@ -39,15 +41,26 @@ pub data Handover { at: Moment, check_number: Int }
 // Each draw reserves one of these for its winner.
 pub data Loan {
   borrower_id: Text,
+  is_automatic: Bool = false,  // as her entry was
   status: LoanStatus = :reserved,
   handover: Handover? = none,
   returned_at: Moment? = none,
 }
 
-pub data LoanIndexes { out: store.Index<Bool>, lent_under: store.Index<Int> }
+pub data LoanIndexes {
+  out: store.Index<Bool>,
+  lent_under: store.Index<Int>,
+  reserved: store.Index<Week>,
+  lapses: store.Due,
+}
 
 pub LoanIndexes is store.Indexes<Week, Loan> {
-  fn add_keys(edit self, _week: Week, loan: Loan) {
+  fn add_keys(edit self, week: Week, loan: Loan) {
+    if loan.status is :reserved {
+      @reserved.add(week)
+      @lapses.add(calendar.ends(week))
+    }
+
     if loan.status is :out { @out.add_unique(true) }  // There's only one gauge.
     if loan.handover is some(handover) { @lent_under.add(handover.check_number) }
   }

@@ -1,0 +1,87 @@
+// What happens to a win that never becomes a loan.
+import server/scenarios { TestClient, kill, move_clock, wait }
+import ../share/bench { drifted, good }
+import ./checks { after_one_draw, holding }
+import ./desk { borrow, lend, open_desk, record_sheet, win }
+import ./entries { enter, week }
+import ./main { go_to, play }
+import ./lots
+
+with scenarios
+
+fn end_of(number: Int) { go_to(calendar.ends(week(number))) }
+
+// Runs `scene` with the custodian, the winner of week 1, and a member who has two lots.
+fn play_second_week(scene: fn(TestClient, TestClient, TestClient) fails calls.CallError) {
+  play(() => {
+    (cass, (first, second)) = (open_desk(), after_one_draw())
+    scene(cass, first.client, second.client)
+  })
+}
+
+test "a winner who doesn't collect has spent her lots, and can't have the gauge later" {
+  play_second_week((cass, _, winner) => {
+    record_sheet(cass, "B-2", drifted)
+    record_sheet(cass, "B-3", good)
+    win(winner, 2)
+    end_of(2)
+    expect holding(winner) == (1, 0)
+    expect lend(cass, 2) fails e and e.message == "That week is over."
+  })
+}
+
+test "she gets them back if the gauge stood failed in her week, even if it was mended late" {
+  play_second_week((cass, _, winner) => {
+    record_sheet(cass, "B-2", drifted)
+    win(winner, 2)
+    if each(true, false) { record_sheet(cass, "B-3", good) }
+    expect holding(winner) == (1, 0)
+    end_of(2)
+    expect holding(winner) == (2, 0)
+  })
+}
+
+test "she gets them back if someone else kept the gauge" {
+  play_second_week((cass, first, winner) => {
+    go_to(calendar.starts(week(1)))
+    lend(cass, 1)
+    win(winner, 2)
+    end_of(2)
+    expect holding(winner) == (2, 0)
+  })
+}
+
+test "she gets nothing back if she kept the gauge herself" {
+  play_second_week((cass, first, _) => {
+    go_to(calendar.starts(week(1)))
+    lend(cass, 1)
+    win(first, 2)
+    end_of(2)
+    expect first.send(Server.lots.my_statement()).all(line => line.event is :won)
+  })
+}
+
+test "she gets them back if the server was down until her week had begun" {
+  play_second_week((_, _, winner) => {
+    enter(winner, 2)
+    kill()
+    move_clock(24h * 20)
+    scenarios.start([])
+    wait(3m)
+    expect holding(winner) == (2, 0)
+    expect winner.send(Server.lots.my_statement())[0].event is :refunded(:called_off)
+  })
+}
+
+test "a repeat loan that she doesn't collect is lost only if she asked for that week" {
+  play_second_week((cass, _, borrower) => {
+    has_asked = each(true, false)
+    borrow(borrower, cass, 2)
+    if has_asked { enter(borrower, 3) }
+    record_sheet(cass, "B-2", drifted)
+    record_sheet(cass, "B-3", good)
+    go_to(calendar.closes(week(3)))
+    end_of(3)
+    expect holding(borrower) == (if has_asked { (1, 0) } else { (2, 1) })
+  })
+}
