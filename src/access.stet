@@ -1,7 +1,10 @@
-// Who may see and do what.
+// Who may see and do what. Every member may see everything but other people's notes, and the
+// exports that are only for custodians take `Staff`.
 import calls
+import server/backend { User }
+import server/private_rows { Private }
 import ../share/calendar { Week }
-import ./state { State }
+import ./state { Loan, Note, NoteText, State }
 
 // A week that has been drawn stays closed, even if the server's clock is set back.
 pub fn has_closed(db: State, week: Week, now: Moment) -> Bool {
@@ -15,4 +18,27 @@ pub fn check_open(db: State, week: Week, now: Moment) {
   if not calendar.open_weeks(now).has(week) {
     fail calls.invalid("That isn't one of the weeks that are open.")
   }
+}
+
+// Returns none unless the user won that week.
+pub fn own_loan(db: State, user: User, week: Week) -> Loan? {
+  if db.loans.get(week) is some(loan) and loan.borrower_id == user.id { loan } else { none }
+}
+
+// Returns none if the note is someone else's, whatever the user's role.
+pub fn read_note(user: User, stored: Private<Note>) -> NoteText? {
+  claim if result is not none { stored.owner == user.id }
+
+  stored.read(private_rows.read_as(user.id))?.text
+}
+
+// The user's note for a week, which is "" if she has none.
+pub fn own_note(db: State, user: User, week: Week) -> NoteText {
+  stored = db.notes.get((user.id, week)) else return ""
+  read_note(user, stored) else panic("a note is kept under its owner's id")
+}
+
+// Notes are for weeks that have a draw, which also limits how many one member can save.
+pub fn takes_notes(db: State, week: Week, now: Moment) -> Bool {
+  db.draws.has(week) or calendar.open_weeks(now).has(week)
 }

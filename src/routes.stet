@@ -6,6 +6,7 @@ import ./account_mail
 import ./desk
 import ./entries
 import ./lots
+import ./notes
 import ./people
 import ./reset
 import ./schedule
@@ -25,6 +26,7 @@ pub fn add(edit router: backend.Router) {
   desk.add_routes(edit router)
   entries.add_routes(edit router)
   lots.add_routes(edit router)
+  notes.add_routes(edit router)
   people.add_routes(edit router)
   reset.add_routes(edit router)
   weeks.add_routes(edit router)

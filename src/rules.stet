@@ -15,6 +15,12 @@ pub fn names_are_own(before: State, after: State, tx: Tx) -> Bool {
   is_by_custodian(tx) or after.names.all_changes(before.names, (id, _, _) => id == tx.user_id)
 }
 
+pub fn notes_are_own(before: State, after: State, tx: Tx) -> Bool {
+  after.notes.all_changes(before.notes, ((member_id, _), _, note) => {
+    member_id == tx.user_id and (note is none or note?.owner == tx.user_id)
+  })
+}
+
 // ## Entries
 
 // A draw takes its week's entries with it, and `draws_have_the_entrants` sees that it has them all.

@@ -1,6 +1,7 @@
 // What the server saves, and the rules that it follows. Rows are held in memory, and each change is
 // synced to a log on disk before the reply is sent.
 import server/members
+import server/private_rows { Private }
 import server/saved_state
 import server/store
 import ../share/bench { Readings }
@@ -80,6 +81,11 @@ pub data Check {
   at: Moment,
 }
 
+pub type NoteText = Text where it.char_count() <= 2_000, "Keep the note to 2,000 characters."
+
+pub data Note { text: NoteText }
+
+// Every member may see all of this but the notes.
 pub type State {
   // By user id. Show these to others, and not email addresses.
   pub names: store.Table<Text, UserName> = store.Table(),
@@ -88,7 +94,8 @@ pub type State {
   pub entries: store.Table<(Week, Text), Entry, store.InMemory, EntryIndexes> = store.Table(),
   pub draws: store.Table<Week, Draw> = store.Table(),
   pub loans: store.Table<Week, Loan, store.InMemory, LoanIndexes> = store.Table(),
-  pub checks: store.Table<Int, Check> = store.Table(),  // numbered from 1
+  pub checks: store.Table<Int, Check> = store.Table(),                  // numbered from 1
+  pub notes: store.Table<(Text, Week), Private<Note>> = store.Table(),  // by member and week
 }
 
 pub State is store.Tables
@@ -115,7 +122,7 @@ pub State is saved_state.Stored {
   // nothing is saved. Those with a `proved require` are also proved of every change.
   fn rules(before: State, after: State, edit tx: saved_state.Tx) {
     // A new table won't compile until it's listed here. Give it rules too.
-    State { names: _, entries: _, draws: _, loans: _, checks: _ } = after
+    State { names: _, entries: _, draws: _, loans: _, checks: _, notes: _ } = after
 
     tx.guard_rule(
       "only a custodian can set someone else's name",
@@ -184,5 +191,9 @@ pub State is saved_state.Stored {
       rules.failures_miss_nobody(before, after),
     )
     proved require nobody_missed
+
+    own_notes =
+      tx.keeps_rule("only its author can change a job note", rules.notes_are_own(before, after, tx))
+    proved require own_notes
   }
 }

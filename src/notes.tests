@@ -1,0 +1,55 @@
+import server/scenarios { TestClient, anonymous }
+import server/two_worlds
+import ../share/bench { drifted }
+import ./account { joined, signed_in }
+import ./desk { borrow, open_desk, record_sheet }
+import ./entries { enter, week }
+import ./main { play }
+
+with scenarios
+
+pub fn write_note(member: TestClient, number: Int, text: NoteText, seen: NoteText = "") {
+  _ = member.send(Server.notes.save(week(number), Edit.of(seen, text)))
+}
+
+test "each member has her own note for a week, and a blank one is removed" {
+  play(() => {
+    (ann, bo) = (joined("ann"), joined("bo"))
+    write_note(ann, 1, "Boiler house")
+    write_note(ann, 2, "Dairy")
+    write_note(bo, 1, "Quarry")
+    expect ann.send(Server.notes.mine()).map(note => note.text) == ["Dairy", "Boiler house"]
+    write_note(ann, 1, " ", seen: "Boiler house")
+    expect ann.send(Server.notes.mine()).size == 1
+    expect bo.send(Server.notes.one(week(1))) == "Quarry"
+  })
+}
+
+test "a note isn't saved over one that she hasn't seen, or for a week with no draw" {
+  play(() => {
+    ann = joined("ann")
+    write_note(ann, 1, "Boiler house")
+    expect write_note(ann, 1, "Dairy") fails e and e.code == "changed_elsewhere"
+    expect write_note(ann, each(-5, 7), "Dairy") fails e
+      and e.message == "There's no draw for that week."
+  })
+}
+
+test "nobody else can tell that a note exists, even when its loan is in doubt" {
+  set_time_limit(5m)
+  two_worlds.run(play, worlds => {
+    (cass, ann, bo, admin) = (open_desk(), joined("ann"), joined("bo"), signed_in("admin"))
+    borrow(ann, cass, 1)
+    _ = worlds.secretly(
+      owner: ann,
+      outsiders: [bo, cass, admin, anonymous()],
+      () => ann.post_call(Server.notes.save(week(1), Edit.of("", "Boiler house"))),
+    )
+
+    record_sheet(cass, "B-2", drifted)
+    for outsider in [bo, cass, admin] {
+      enter(outsider, 2)
+      write_note(outsider, 1, "Quarry")
+    }
+  })
+}
