@@ -73,6 +73,16 @@ test "a borrower who can't use the next week keeps her priority for one that she
   })
 }
 
+test "a borrower who has left isn't put in the priority draw" {
+  play(() => {
+    (cass, (ann, ann_id)) = (open_desk(), invited("ann"))
+    borrow(ann, cass, 1)
+    cass.send(Server.people.set_disabled(ann_id, true))
+    record_sheet(cass, "B-2", drifted)
+    expect lots_in(cass, 2).is_empty()
+  })
+}
+
 test "a second failed check refunds nobody again, even once the refund has been spent" {
   play(() => {
     (cass, (_, borrower)) = (open_desk(), after_one_draw())

@@ -23,5 +23,6 @@ export mutation record_check(_: Staff, edit db: State, edit tx: Tx, written: Ben
   schedule.check_caught_up(db, tx.now)
   BenchSheet { sheet, readings, remark } = written
   checks.check_new_sheet(db, sheet)
-  checks.record(edit db, Check { sheet, readings, remark, custodian_id: tx.user_id, at: tx.now })
+  check = Check { sheet, readings, remark, custodian_id: tx.user_id, at: tx.now }
+  for week in checks.record(edit db, check) { checks.recall(edit db, edit tx, week) }
 }

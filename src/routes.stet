@@ -7,6 +7,7 @@ import ./desk
 import ./entries
 import ./lots
 import ./notes
+import ./notices
 import ./people
 import ./reset
 import ./schedule
@@ -27,9 +28,11 @@ pub fn add(edit router: backend.Router) {
   entries.add_routes(edit router)
   lots.add_routes(edit router)
   notes.add_routes(edit router)
+  notices.add_routes(edit router)
   people.add_routes(edit router)
   reset.add_routes(edit router)
   weeks.add_routes(edit router)
+  notices.add_jobs(edit router)
   schedule.add_jobs(edit router)
   backend.add_sign_out(edit router, database)
   router.background(() => account_mail.send_codes(database))

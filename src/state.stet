@@ -46,6 +46,7 @@ pub data Loan {
   status: LoanStatus = :reserved,
   handover: Handover? = none,
   returned_at: Moment? = none,
+  is_notice_read: Bool = false,  // for a loan that's in doubt
 }
 
 pub data LoanIndexes {
@@ -53,6 +54,7 @@ pub data LoanIndexes {
   lent_under: store.Index<Int>,
   reserved: store.Index<Week>,
   lapses: store.Due,
+  unread_by: store.Index<Text>,
 }
 
 pub LoanIndexes is store.Indexes<Week, Loan> {
@@ -63,6 +65,7 @@ pub LoanIndexes is store.Indexes<Week, Loan> {
     }
 
     if loan.status is :out { @out.add_unique(true) }  // There's only one gauge.
+    if loan.status is :in_doubt and not loan.is_notice_read { @unread_by.add(loan.borrower_id) }
     if loan.handover is some(handover) { @lent_under.add(handover.check_number) }
   }
 }

@@ -1,0 +1,87 @@
+// Telling a borrower that her work is in doubt, on her first screen and by email.
+import calls
+import error
+import smtp
+import time
+import server/backend { Tx, User }
+import server/jobs
+import server/mail
+import ../share/bench { Bar }
+import ../share/calendar { Week }
+import ./access
+import ./mail_settings
+import ./state { database, State }
+
+pub data Notice { key week: Week, found_at: Moment, error: Bar, lots_back: Int }
+
+// Returns none unless that week's loan is in doubt.
+fn notice(db: State, week: Week) -> Notice? {
+  loan = try db.loans.get(week)
+  if loan.status is not :in_doubt { return none }
+
+  failure = try db.checks.get((try loan.handover).check_number + 1)
+  lots_back = (try db.draws.get(week)).winner.extra_lots
+  Notice { week, found_at: failure.at, error: failure.readings.worst_error(), lots_back }
+}
+
+export query unread(user: User, db: State) -> List<Notice> {
+  db.loans.all_with_key(it => it.unread_by, user.id).keys().filter_map(week => notice(db, week))
+}
+
+export mutation mark_read(user: User, edit db: State, week: Week) {
+  var loan = access.own_loan(db, user, week) else fail calls.not_found("That isn't your loan.")
+  if loan.status is not :in_doubt { fail calls.invalid("That loan isn't in doubt.") }
+
+  loan.is_notice_read = true
+  db.loans.put(week, loan)
+}
+
+// ## By email
+
+// Each job holds the week of a loan that's in doubt.
+data Mails {}
+Mails is jobs.Queue { name = "doubt-mails" }
+
+pub inline fn queue_mail(edit tx: Tx, borrower_id: Str, week: Week) {
+  Mails {}.add(edit tx, borrower_id, "{week}")
+}
+
+pub fn add_jobs(edit router: backend.Router) {
+  // This has to arrive, so it's tried until it does, even if mail isn't set up yet.
+  options = jobs.Options { give_up: :not_ever }
+  router.background(() => Mails {}.run_calls(database, :one_peer, send, options))
+}
+
+fn send(job: jobs.Job<Text>) {
+  db = database.state()
+  week = time.Date.parse(job.value) else panic("queue_mail wrote a date")
+  (some(loan), some(found)) =
+    (db.loans.get(week), notice(db, week)) else panic("a doubt is never lifted")
+  borrower = database.members().get(loan.borrower_id) else return
+  address = smtp.Address.parse_international(borrower.name)
+    else fail jobs.give_up(error.other("the borrower's address can't be mailed"))
+
+  mailer = mail_settings.mailer()
+  message = smtp.Mail {
+    sender: smtp.Mailbox { name: "Reference Gauge Draw", address: mailer.sender },
+    to: [smtp.Mailbox { name: "", address }],
+    subject: "Your work in the week of {week} is in doubt",
+    text: mail_text(found, mail_settings.site_url()),
+  }
+
+  jobs.require_sent(mail.try_send_smtp(mailer.relay, job.idempotency_key, message))
+}
+
+// Her job note is left out, since mail passes through other people's hands.
+fn mail_text(found: Notice, site_url: Href) -> Text {
+  link: Href = "{site_url}/"
+  """
+    The reference gauge has failed a bench check. It was out by {found.error.abs()} bar, and the tolerance is {bench.tolerance}.
+
+    You borrowed it in the week of {found.week}, after its last good check, so the work that you did with it is in doubt.
+
+    You have back the {found.lots_back.with_noun("extra lot", "extra lots")} that you spent, and you have priority for a repeat loan. You're entered for the next draw, so please withdraw if you can't use that week:
+
+    {link}
+    """
+}

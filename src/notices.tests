@@ -1,0 +1,47 @@
+import server/scenarios { becomes_true, checkpoint, kill, last_as_reply, set_peer, start, wait }
+import ../share/bench { drifted }
+import ./account { joined }
+import ./checks { after_one_draw }
+import ./desk { borrow, open_desk, record_sheet }
+import ./entries { week }
+import ./main { play }
+import ./notes { write_note }
+
+with scenarios
+
+test "a borrower gets one mail, after an outage too, and her note isn't in it" {
+  play(() => {
+    (cass, (_, borrower)) = (open_desk(), after_one_draw())
+    borrow(borrower.client, cass, 2)
+    write_note(borrower.client, 2, "Boiler house")
+    set_peer("smtp", :down)
+    record_sheet(cass, "B-2", drifted)
+    record_sheet(cass, "B-3", drifted)
+    kill()
+    set_peer("smtp", :ok)
+    since = checkpoint()
+    start([])
+    wait(5m)
+
+    expect since.outgoing_calls("MAIL").size == 1
+    sent = last_as_reply(since.outgoing_calls("MAIL {borrower.name}@example.com"))
+    expect sent.header("subject") == "Your work in the week of 2027-03-15 is in doubt"
+    expect sent.contains("out by 0.083 bar") and sent.contains("the 1 extra lot that you spent")
+    expect since.places_reached("Boiler house").is_empty()
+  })
+}
+
+test "a notice stays until its own borrower has read it" {
+  play(() => {
+    (cass, ann) = (open_desk(), joined("ann"))
+    borrow(ann, cass, 1)
+    reading = Server.notices.mark_read(week(1))
+    expect ann.send(reading) fails e and e.message == "That loan isn't in doubt."
+    record_sheet(cass, "B-2", drifted)
+    expect cass.send(reading) fails e and e.message == "That isn't your loan."
+    expect cass.send(Server.notices.unread()).is_empty()
+    expect ann.send(Server.notices.unread()).map(it => it.week) == [week(1)]
+    ann.send(reading)
+    expect ann.send(Server.notices.unread()).is_empty()
+  })
+}
