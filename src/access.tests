@@ -1,10 +1,13 @@
 import server/access_test { Customer }
 import server/scenarios { anonymous }
 import server/two_worlds
+import ../share/bench { drifted, good }
 import ./account { joined, signed_in }
-import ./entries { enter }
+import ./desk { borrow, record_sheet }
+import ./entries { enter, week, withdraw }
 import ./main { play }
 import ./notes { write_note }
+import ./notices
 import ./people { invited }
 
 // This fails if a user can see or change what's another's, or use what's only for staff. It finds
@@ -48,16 +51,25 @@ const only_for_admins = """
 // prints a line to add here, and a release waits for that.
 fn set_up_users(name: Str) -> Customer {
   (user, signed_out, admin) = (joined(name), joined("old-{name}"), signed_in("admin"))
-  enter(user, 1)
-  write_note(user, 1, "{name}'s job")
+  put_a_loan_in_doubt(user, admin, name)
   expect signed_out.post("/_calls/sign_out", "").status() == 204
   ((clerk, _), (leaver, leaver_id)) =
     (invited("clerk-{name}", :custodian), invited("left-{name}", :custodian))
   Customer {
     people: [user],
     staff: [copy admin, copy clerk],  // They may see every user's data.
-    staff_only: ["/_calls/people/*", "/_calls/desk/*"],
+    staff_only: ["/_calls/people/*", "/_calls/desk/*", "/_calls/sample/*"],
     refused: [(signed_out, "/_calls/account/my_name"), (clerk, only_for_admins)],
     leavers: [(leaver, admin.new_call(Server.people.set_disabled(leaver_id, true)))],
   }
+}
+
+fn put_a_loan_in_doubt(user: scenarios.TestClient, admin: scenarios.TestClient, name: Str) {
+  number = scenarios.stored_rows("draws").size + 1
+  record_sheet(admin, "Pass {number}", good)
+  write_note(user, number, "{name}'s job")
+  borrow(user, admin, number)
+  record_sheet(admin, "Fail {number}", drifted)
+  withdraw(user, number + 1)
+  user.send(Server.notices.mark_read(week(number)))
 }

@@ -9,7 +9,7 @@ pub data Holding { key id: Text, name: Text, is_me: Bool, lots: Int, repeats_owe
 
 export query everyone(user: User, db: State) -> List<Holding> {
   held = Standings(db)
-  db.names.all().to_list().map(((id, name)) => Holding {
+  db.names.all().to_list().sorted_by(((_, name)) => copy name).map(((id, name)) => Holding {
     id,
     name,
     is_me: id == user.id,

@@ -10,6 +10,7 @@ import ./notes
 import ./notices
 import ./people
 import ./reset
+import ./sample
 import ./schedule
 import ./state { database }
 import ./weeks
@@ -31,6 +32,7 @@ pub fn add(edit router: backend.Router) {
   notices.add_routes(edit router)
   people.add_routes(edit router)
   reset.add_routes(edit router)
+  sample.add_routes(edit router)
   weeks.add_routes(edit router)
   notices.add_jobs(edit router)
   schedule.add_jobs(edit router)

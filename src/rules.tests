@@ -1,11 +1,12 @@
 // These tests break each rule on purpose. The mutations never do, so nothing else
 // would notice if a rule were weakened or removed.
+import server/private_rows { Private }
 import ../share/bench { drifted, good, Readings }
 import ../share/calendar { date }
 import ./checks
 import ./lottery { Stake }
 import ./schedule
-import ./state { Check, Draw, Entry, Handover, Loan }
+import ./state { Check, Draw, Entry, Handover, Loan, Note }
 
 // Who makes a change, and when.
 data Actor { id: Text, role: Role = :member, now: Moment = Moment.epoch() }
@@ -182,4 +183,22 @@ test "no other loan is put in doubt, and a doubt is never lifted" {
 test "only a failure makes an entry for someone" {
   automatic = Entry { is_automatic: true }
   expect not is_allowed(State {}, custodian, db => db.entries.put((march_8, "ann"), automatic))
+}
+
+test "a change can't escape the rules by calling itself the sample" {
+  expect not is_allowed(ann_and_bo_entered(), custodian, db => {
+    draw(edit db)
+    db.has_sample = true
+  })
+}
+
+test "only its author can change a job note" {
+  anns = Private("ann", Note { text: "Dairy" })
+  key = (Text("ann"), march_8)
+  var noted = State {}
+  noted.notes.put(key, anns)
+  other = each(bo, custodian, server)
+  expect is_allowed(State {}, ann, db => db.notes.put(key, anns))
+  expect not is_allowed(State {}, other, db => db.notes.put(key, anns))
+  expect not is_allowed(noted, other, db => db.notes.remove(key))
 }

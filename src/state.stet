@@ -99,9 +99,15 @@ pub type State {
   pub loans: store.Table<Week, Loan, store.InMemory, LoanIndexes> = store.Table(),
   pub checks: store.Table<Int, Check> = store.Table(),                  // numbered from 1
   pub notes: store.Table<(Text, Week), Private<Note>> = store.Table(),  // by member and week
+  pub has_sample: Bool = false,
 }
 
 pub State is store.Tables
+
+// Whether nobody has anything at stake yet.
+pub fn State.is_unused(self) -> Bool {
+  not @has_sample and @entries.size() == 0 and @draws.size() == 0 and @checks.size() == 0
+}
 
 pub const database = saved_state.Database<State>.new()
 
@@ -125,7 +131,11 @@ pub State is saved_state.Stored {
   // nothing is saved. Those with a `proved require` are also proved of every change.
   fn rules(before: State, after: State, edit tx: saved_state.Tx) {
     // A new table won't compile until it's listed here. Give it rules too.
-    State { names: _, entries: _, draws: _, loans: _, checks: _, notes: _ } = after
+    State { names: _, entries: _, draws: _, loans: _, checks: _, notes: _, has_sample } = after
+
+    // The sample is twelve past weeks in one change. It's the only change that these rules don't
+    // judge, and it can't happen once there's an entry, a draw or a check for it to disturb.
+    if has_sample and before.is_unused() { return }
 
     tx.guard_rule(
       "only a custodian can set someone else's name",

@@ -1,0 +1,54 @@
+import server/scenarios { TestClient, anonymous, as_user, move_clock, wait }
+import ./account { joined, signed_in }
+import ./desk { open_desk }
+import ./entries { enter }
+import ./lots
+import ./main { play }
+
+with scenarios
+
+// Loads the sample, and returns the admin who did so.
+pub fn load_sample() -> TestClient {
+  admin = signed_in("admin")
+  admin.send(Server.sample.load("a-password"))
+  admin
+}
+
+pub fn sample_member(name: Str) -> TestClient {
+  signing_in = Server.account.sign_in("{name}@sample.example", "a-password")
+  as_user(name).with_login(anonymous().post_call(signing_in))
+}
+
+// These figures were worked out by hand from the story.
+test "the sample's lots come out as its story says, on any day of the week" {
+  play(() => {
+    move_clock(each(0h, 99h, 158h))
+    _ = load_sample()
+    wait(10s)
+    held = sample_member("ines").send(Server.lots.everyone())
+    expect held.filter(it => it.name != "Admin").map(it => "{it.name} {it.lots} {it.repeats_owed}")
+      == [
+        "Amara Okafor 1 0",
+        "Ines Duarte 6 1",
+        "Joel Mensah 2 0",
+        "Ruth Adler 4 0",
+        "Sofia Rossi 4 0",
+        "Tomas Berg 5 0",
+        "Wei Chen 1 0",
+      ]
+  })
+}
+
+test "only a custodian loads the sample, and only before the draw is in use" {
+  play(() => {
+    ann = joined("ann")
+    expect ann.send(Server.sample.load("a-password")) fails e and e.kind is :forbidden
+    match each(0..3) {
+      0 => enter(ann, 1)
+      1 => _ = open_desk()
+      else => _ = load_sample()
+    }
+
+    expect load_sample() fails e and e.message.starts_with("The sample can only be loaded before")
+  })
+}
