@@ -6,7 +6,7 @@ import ../share/calendar { Week }
 import ./access
 import ./gauge
 import ./notices
-import ./state { Check, Entry, State }
+import ./state { Check, Entry, Loan, State }
 
 pub fn check_new_sheet(db: State, sheet: Str) {
   for number, earlier in db.checks.all().to_map() {
@@ -23,34 +23,69 @@ pub fn record(edit db: State, take check: Check) -> ignorable List<Week> {
   }
 
   // If the gauge already stood failed, no loan has started since, so there's nothing to do again.
-  doubted: List<Week> = if check.readings.passes() { [] } else { gauge.lent_since_check(db) }
-  for week in doubted { put_in_doubt(edit db, week) }
-
+  doubted: List<Week> = if check.readings.passes() { [] } else { put_in_doubt(edit db) }
   db.checks.insert(db.checks.size() + 1, check)
   doubted
 }
 
-// The loan's new status is itself the refund, and the debt of a repeat loan (see standings.stet).
-fn put_in_doubt(edit db: State, week: Week) {
-  var loan = db.loans.get(week) else panic("the index found it")
-  if loan.status is not :returned { panic("the gauge is on the bench, so its loans are back") }
-  loan.status = :in_doubt
-  db.loans.put(week, loan)
+// A loan's new status is itself the refund, and the debt of a repeat loan (see standings.stet).
+fn put_in_doubt(edit db: State) -> List<Week> {
+  claim identical(db, State { ..old db, loans: db.loans })
+    and db.loans.has_same_origin((old db).loans)
+  claim every week: Week {
+    was = (old db).loans.row(week)
+    is_affected = was?.handover?.check_number == db.checks.size()
+    db.loans.row(week) == (if is_affected { in_doubt(was) } else { was })
+      and (not is_affected or was?.status == :returned)
+  }
+
+  weeks = gauge.lent_since_check(db)
+  for done, week in weeks {
+    invariant every other: Week {
+      was = (old db).loans.row(other)
+      if weeks[..done].has(other) {
+        db.loans.row(other) == in_doubt(was) and was?.status == :returned
+      } else {
+        db.loans.row(other) == was
+      }
+    }
+
+    loan = db.loans.get(week) else panic("the index found it")
+    if loan.status is not :returned { panic("the gauge is on the bench, so its loans are back") }
+
+    db.loans.put(week, Loan { ..loan, status: :in_doubt })
+  }
+
+  weeks
 }
 
-// Tells the borrower of a loan that's in doubt, and puts her in the next draw.
-pub fn recall(edit db: State, edit tx: Tx, week: Week) {
-  borrower_id = db.loans.get(week)?.borrower_id else panic("it has just been put in doubt")
-  notices.queue_mail(edit tx, borrower_id, week)
+spec fn in_doubt(loan: Loan?) -> Loan? { loan.map(it => Loan { ..it, status: :in_doubt }) }
+
+// Tells the borrowers of these weeks that their work is in doubt, and puts them in the next draw.
+pub fn recall(edit db: State, edit tx: Tx, weeks: [Week]) {
+  borrowers = weeks.map(week => borrower_of(db, week))
 
   // Someone who has left would win a week that nobody could use.
-  if tx.members.get(borrower_id)?.disabled == false {
-    enter_for_repeat(edit db, borrower_id, tx.now)
-  }
+  enter_for_repeat(edit db, borrowers.filter(id => tx.members.get(id)?.disabled == false), tx.now)
+  for week in weeks { notices.queue_mail(edit tx, borrower_of(db, week), week) }
 }
 
-fn enter_for_repeat(edit db: State, member_id: Str, now: Moment) {
+fn borrower_of(db: State, week: Week) -> Text {
+  db.loans.get(week)?.borrower_id else panic("its loan has just been put in doubt")
+}
+
+fn enter_for_repeat(edit db: State, member_ids: [Text], now: Moment) {
   week = calendar.next_to_close(now)
-  if access.has_closed(db, week, now) or db.entries.has((week, member_id)) { return }
-  db.entries.insert((week, member_id), Entry { is_automatic: true })
+  if access.has_closed(db, week, now) { return }
+
+  for id in member_ids {
+    invariant every key: (Week, Text) {
+      (was, entry) = ((old db).entries.row(key), db.entries.row(key))
+      entry == was or (key.0 == week and was is none and entry?.is_automatic == true)
+    }
+
+    if not db.entries.has((week, id)) {
+      db.entries.insert((week, id), Entry { is_automatic: true })
+    }
+  }
 }

@@ -24,5 +24,6 @@ export mutation record_check(_: Staff, edit db: State, edit tx: Tx, written: Ben
   BenchSheet { sheet, readings, remark } = written
   checks.check_new_sheet(db, sheet)
   check = Check { sheet, readings, remark, custodian_id: tx.user_id, at: tx.now }
-  for week in checks.record(edit db, check) { checks.recall(edit db, edit tx, week) }
+  doubted = checks.record(edit db, check)
+  if not readings.passes() { checks.recall(edit db, edit tx, doubted) }
 }

@@ -111,7 +111,10 @@ fn is_failure(db: State, number: Int) -> Bool {
   db.checks.get(number) is some(check) and not check.readings.passes()
 }
 
-fn adds_failure(before: State, after: State) -> Bool { is_failure(after, before.checks.size() + 1) }
+fn adds_failure(before: State, after: State) -> Bool {
+  number = before.checks.size() + 1
+  not before.checks.has(number) and is_failure(after, number)
+}
 
 pub fn doubts_follow_a_failure(before: State, after: State) -> Bool {
   after.loans.all_changes(before.loans, (_, was, loan) => {
