@@ -65,7 +65,8 @@ pub fn Standings.stake(self, member_id: Str) -> Stake {
 }
 
 // What each of a week's entrants would bring to its draw, if that were made now.
-pub fn stakes(db: State, week: Week) -> List<Stake> {
-  everyone = Standings(db)
-  db.entries.all().under(week).keys().map(((_, member_id)) => everyone.stake(member_id))
+pub fn Standings.stakes_in(self, db: State, week: Week) -> List<Stake> {
+  db.entries.all().under(week).keys().map(((_, member_id)) => @stake(member_id))
 }
+
+pub fn stakes(db: State, week: Week) -> List<Stake> { Standings(db).stakes_in(db, week) }

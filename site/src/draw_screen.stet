@@ -1,12 +1,87 @@
-// The first screen.
-import ../../src/account
-import ./layout { Layout }
+// The first screen, made to be read at arm's length and pressed with a glove.
+import ../../share/calendar
+import ../../share/odds
+import ../../src/chances { Chance }
+import ../../src/entries
+import ./dial { Dial }
+import ./layout { Shell }
+import ./words
 
-view DrawScreen() at "/" in Layout {
-  live name = await Server.account.my_name()
+view DrawScreen() at "/" in Shell {
+  live mine = await Server.chances.mine()
 
-  <header>
-    <h1><a href="/account">{@name}</a></h1>
-    <button on.click={Server.sign_out("/")}>"Sign out"</button>
-  </header>
+  <div class="halves">
+    <NextDraw key={@mine.next.week} chance={@mine.next}/>
+    <div class="stack">
+      <hgroup>
+        <h2>"Later weeks"</h2>
+        <p>"Your chances as things stand. Each draw that you lose adds a lot."</p>
+      </hgroup>
+      <ul class="weeks">
+        for chance in @mine.later { <WeekRow chance={chance}/> }
+      </ul>
+    </div>
+  </div>
+}
+
+view NextDraw(chance: Chance) {
+  <article class="card next-draw">
+    <hgroup>
+      <p>
+        if chance.is_priority_draw { "Next: a priority draw for" } else { "Next draw, for" }
+      </p>
+      <h1>{words.week_span(chance.week)}</h1>
+    </hgroup>
+    <Dial
+      percent={odds.percent(chance.lots, chance.total)}
+      caption={if chance.is_entered { "You're in" } else { "if you enter" }}
+      is_live={chance.is_entered}
+    />
+    <p class="odds">{explanation(chance)}</p>
+    <EntryButton chance={chance} is_main={true}/>
+    <p class="muted">"Closes {words.day_and_time(calendar.closes(chance.week))}"</p>
+  </article>
+}
+
+fn explanation(chance: Chance) -> Text {
+  if chance.others == 0 { return "Nobody else has entered yet." }
+  if chance.lots == 0 {
+    return "A repeat loan comes first. Entering still earns you a lot."
+  }
+
+  if chance.lots == chance.total { return "Only you have priority so far." }
+  if chance.is_entered { return "You hold {chance.lots} of the {chance.total} lots." }
+  "You'd hold {chance.lots} of {chance.total} lots."
+}
+
+view WeekRow(chance: Chance) {
+  <li class="week-row" class.is-entered={chance.is_entered}>
+    <div class="about">
+      <h3>{words.week_span(chance.week)}</h3>
+      <span class="figure">"{odds.percent(chance.lots, chance.total)}%"</span>
+      <small>
+        "{if chance.is_entered { "You're in" } else { "If you enter" }}: {summary(chance)}"
+      </small>
+    </div>
+    <EntryButton chance={chance} is_main={false}/>
+  </li>
+}
+
+fn summary(chance: Chance) -> Text {
+  if chance.others == 0 { return "nobody else yet" }
+  if chance.lots == 0 { return "a priority draw for others" }
+  "{chance.lots} of {chance.total} {if chance.is_priority_draw { "priority lots" } else { "lots" }}"
+}
+
+view EntryButton(chance: Chance, is_main: Bool) {
+  live span = words.week_span(chance.week)
+
+  <button
+    class="glove"
+    class.primary={is_main and not chance.is_entered}
+    aria-label={if chance.is_entered { "Withdraw from {@span}" } else { "Enter for {@span}" }}
+    on.click={await Server.entries.set_entered(chance.week, not chance.is_entered)}
+  >
+    if chance.is_entered { "Withdraw" } else { "Enter" }
+  </button>
 }

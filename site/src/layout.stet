@@ -1,18 +1,58 @@
 // What the screens share.
+import avatar { Avatar }
+import icons { Icon }
+import router
+import widgets/dialog
+import widgets/toasts
+import ../../src/account
 import ./sign_in { SignInAgain }
 
 // Goes around every screen.
-pub view Layout(children: view()) {
+view Layout(children: view()) {
   <title>"Reference Gauge Draw"</title>
   if Server.session_ended { <SignInAgain/> }
 
-  // Put any header in here too. An invisible screen keeps its typing and its scroll position.
-  <div class.signed-out={Server.session_ended}>
-    <main class="flow narrow">children()</main>
-  </div>
+  // An invisible screen keeps its typing and its scroll position.
+  <div class.signed-out={Server.session_ended}>children()</div>
+  <dialog.ConfirmDialog/>
+  <toasts.ToastList/>
 
   // The last title wins, and the screen's may be private.
   if Server.session_ended { <title>"Sign in again"</title> }
+}
+
+// Goes around the screens that a visitor can see.
+pub view Doorway(children: view()) in Layout {
+  <main class="flow narrow doorway">children()</main>
+}
+
+// Goes around the screens that need an account.
+pub view Shell(children: view()) in Layout {
+  live name = await Server.account.my_name()
+
+  task live { await Server.follow_changes() }
+
+  <div class="shell">
+    <header>
+      <a class="brand" href="/"><Icon name={icons.gauge}/>"Reference Gauge Draw"</a>
+      <nav>
+        <NavLink section="" href="/"><Icon name={icons.ticket}/>"Draw"</NavLink>
+      </nav>
+      <a class="row me" href="/account" aria-label="Your account">
+        <Avatar name={@name}/>
+        <span class="wide-only">{@name}</span>
+      </a>
+    </header>
+    <main class="flow">children()</main>
+  </div>
+}
+
+view NavLink(section: Str, children: view(), ...a) {
+  live is_current = (router.segments().first() else "") == section
+
+  <a aria-current={if @is_current { "page" }} ...>
+    children()
+  </a>
 }
 
 // An input and its label. If what's typed is refused, Stet puts the reason after the label, inside

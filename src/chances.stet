@@ -1,0 +1,45 @@
+// A member's own chances in each of the open weeks.
+import server/backend { Now, User }
+import ../share/calendar { Week }
+import ./lottery
+import ./standings { Standings }
+import ./state { State }
+
+// The figures are for the draw with her in it, so if she hasn't entered, they're what she'd get.
+pub data Chance {
+  key week: Week,
+  is_entered: Bool,
+  lots: Size,
+  total: Size,
+  others: Size,
+  is_priority_draw: Bool,
+}
+
+pub data Chances { lots: Int, repeats_owed: Int, next: Chance, later: List<Chance> }
+
+export query mine(user: User, db: State, now: Now) -> Chances {
+  held = Standings(db)
+  chances = calendar.open_weeks(now).map(week => chance(db, held, user.id, week))
+  standing = held.of(user.id)
+  Chances {
+    lots: 1 + standing.extra_lots,
+    repeats_owed: standing.repeats_owed,
+    next: chances[0],
+    later: chances[1..],
+  }
+}
+
+fn chance(db: State, held: Standings, member_id: Str, week: Week) -> Chance {
+  hers = held.stake(member_id)
+  others = held.stakes_in(db, week).filter(stake => stake.member_id != member_id)
+  stakes = others + [hers]
+  is_priority_draw = lottery.is_priority_draw(stakes)
+  Chance {
+    week,
+    is_entered: db.entries.has((week, member_id)),
+    lots: hers.lots(is_priority_draw),
+    total: lottery.drum(stakes).sum(),
+    others: others.size,
+    is_priority_draw,
+  }
+}

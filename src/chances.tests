@@ -1,0 +1,67 @@
+// The first screen. In the sample, week 1 has Tomas's 5 lots, Ruth's 4, Joel's 2 and Amara's 1.
+import test_tabs { BrowserTab, css }
+import server/scenarios { becomes_true, wait }
+import ./account { joined }
+import ./entries { enter, week }
+import ./main { go_to, play }
+import ./sample { load_sample, sample_member }
+import ./schedule { lots_in }
+
+with scenarios, test_tabs
+
+fn headline(tab: BrowserTab) -> Text { tab.texts(css(".dial strong, .odds")).join(" ") }
+
+test "a member sees her chance in each week, and what it would be if she entered" {
+  play(() => {
+    _ = load_sample()
+    tab = sample_member("ruth").open_tab("/")
+    expect headline(tab) == "33% You hold 4 of the 12 lots."
+    expect tab.attribute(css(".dial .needle"), "transform") == "rotate(-40.8)"
+    expect tab.texts(css(".week-row .figure")) == ["40%", "0%", "29%", "100%", "100%"]
+    expect tab.texts(css(".week-row small")) == [
+      "If you enter: 4 of 10 lots",
+      "You're in: a priority draw for others",
+      "If you enter: 4 of 14 lots",
+      "If you enter: nobody else yet",
+      "If you enter: nobody else yet",
+    ]
+  })
+}
+
+test "she enters and withdraws with one press, and her chance follows other people's entries" {
+  play(() => {
+    (tab, bo) = (joined("ann").open_tab("/"), joined("bo"))
+    tab.click("Enter for Mar 8 – 14")
+    expect headline(tab) == "100% Nobody else has entered yet."
+    enter(bo, 1)
+    expect becomes_true(10s, () => headline(tab) == "50% You hold 1 of the 2 lots.")
+    wait(1s)
+    tab.click("Withdraw from Mar 8 – 14")
+    expect headline(tab) == "50% You'd hold 1 of 2 lots." and lots_in(bo, 1) == ["bo 1"]
+  })
+}
+
+test "an entry is saved over a bad connection" {
+  play(() => {
+    ann = joined("ann")
+    tab = ann.open_tab("/")
+    tab.set_network(each(:lost_request(1), :lost_reply(1), :repeat(5s)))
+    tab.click("Enter for Mar 29 – Apr 4")
+    wait(45s)
+    expect lots_in(ann, 4) == ["ann 1"] and tab.is_visible("Withdraw from Mar 29 – Apr 4")
+  })
+}
+
+test "an entry that arrives after closing is refused, and doesn't go to the next week" {
+  play(() => {
+    ann = joined("ann")
+    go_to(calendar.closes(week(1)) - 10s)
+    tab = ann.open_tab("/")
+    tab.set_network(:offline)
+    tab.click("Enter for Mar 8 – 14")
+    wait(8s)
+    tab.set_network(:ok)
+    expect becomes_true(20s, () => tab.has_text(css("body"), "Entries for that week have closed."))
+    expect lots_in(ann, 1).is_empty() and lots_in(ann, 2).is_empty()
+  })
+}
