@@ -8,7 +8,11 @@
 h1 { font-size: 1.9rem; font-weight: 400 }
 main.flow:not(.narrow) { max-width: 68rem }
 button.glove, .button.glove { min-height: 3.75rem; font-size: 1.1rem }
+.glove:not(.primary, .danger) { border: 1px solid var(--input); background: var(--card) }
+.glove:not(.primary, .danger):hover { background: var(--secondary) }
 
+.big-figure { font-size: 1.5rem; font-weight: 300 }
+.mine { font-weight: 600; color: var(--primary-text) }
 .me { color: inherit; text-decoration: none }
 .halves { display: grid; grid-template-columns: repeat(auto-fit, minmax(min(100%, 24rem), 1fr)); gap: 2rem; align-items: start }
 .doorway { padding-block-start: 8vh }

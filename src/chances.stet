@@ -15,18 +15,12 @@ pub data Chance {
   is_priority_draw: Bool,
 }
 
-pub data Chances { lots: Int, repeats_owed: Int, next: Chance, later: List<Chance> }
+pub data Chances { next: Chance, later: List<Chance> }
 
 export query mine(user: User, db: State, now: Now) -> Chances {
   held = Standings(db)
   chances = calendar.open_weeks(now).map(week => chance(db, held, user.id, week))
-  standing = held.of(user.id)
-  Chances {
-    lots: 1 + standing.extra_lots,
-    repeats_owed: standing.repeats_owed,
-    next: chances[0],
-    later: chances[1..],
-  }
+  Chances { next: chances[0], later: chances[1..] }
 }
 
 fn chance(db: State, held: Standings, member_id: Str, week: Week) -> Chance {

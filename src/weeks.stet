@@ -1,16 +1,30 @@
 // Each week as members see it: everyone's odds while it's open, and its result once it's drawn.
 import calls
+import fields
 import server/backend { Now, User }
 import ../share/calendar { Week }
+import ../share/odds
 import ./account
 import ./lottery { Stake }
 import ./standings
 import ./state { State }
 
-pub data Entrant { name: Text, is_me: Bool, lots: Size, has_priority: Bool }
+pub type LoanStatus = state.LoanStatus
 
-// `lot` counts from 1, as people do.
-pub data Outcome { drawn_at: Moment, lot: Int, winner: Text, is_mine: Bool }
+// On the page, lots are numbered from 1.
+pub data Entrant {
+  id: Text,
+  name: Text,
+  is_me: Bool,
+  has_priority: Bool,
+  first_lot: Int,
+  lots: Int,
+  percent: Int,
+}
+
+pub Entrant is fields.Fields
+
+pub data Outcome { drawn_at: Moment, lot: Int, winner: Text, is_mine: Bool, loan: LoanStatus }
 
 // A week is `closed` for the moment until it's drawn, and for good if nobody entered.
 pub data Stage = open | closed | drawn(Outcome)
@@ -24,6 +38,7 @@ export query one(user: User, db: State, now: Now, week: Week) -> WeekOdds {
       lot: draw.lot + 1,
       winner: account.name_of(db, draw.winner.member_id),
       is_mine: draw.winner.member_id == user.id,
+      loan: standings.loan_status(db, week),
     }
 
     return WeekOdds { week, stage: :drawn(outcome), entrants: entrants(db, user, draw.stakes) }
@@ -39,11 +54,42 @@ export query one(user: User, db: State, now: Now, week: Week) -> WeekOdds {
 }
 
 fn entrants(db: State, user: User, stakes: [Stake]) -> List<Entrant> {
-  is_priority_draw = lottery.is_priority_draw(stakes)
-  stakes.map(stake => Entrant {
-    name: account.name_of(db, stake.member_id),
-    is_me: stake.member_id == user.id,
-    lots: stake.lots(is_priority_draw),
-    has_priority: stake.has_priority,
+  lots = lottery.drum(stakes)
+  List.filled_by(stakes.size, at => Entrant {
+    id: stakes[at].member_id,
+    name: account.name_of(db, stakes[at].member_id),
+    is_me: stakes[at].member_id == user.id,
+    has_priority: stakes[at].has_priority,
+    first_lot: lots[..at].sum() + 1,
+    lots: lots[at],
+    percent: odds.percent(lots[at], lots.sum()),
+  })
+}
+
+// `percent` is the chance that the winner had.
+pub data WeekResult {
+  week: Week,
+  winner: Text,
+  is_mine: Bool,
+  is_priority_draw: Bool,
+  percent: Int,
+  entrants: Int,
+  loan: LoanStatus,
+}
+
+pub WeekResult is fields.Fields
+
+export query results(user: User, db: State) -> List<WeekResult> {
+  db.draws.all().to_list().map(((week, draw)) => {
+    is_priority_draw = lottery.is_priority_draw(draw.stakes)
+    WeekResult {
+      week,
+      winner: account.name_of(db, draw.winner.member_id),
+      is_mine: draw.winner.member_id == user.id,
+      is_priority_draw,
+      percent: odds.percent(draw.winner.lots(is_priority_draw), lottery.drum(draw.stakes).sum()),
+      entrants: draw.stakes.size,
+      loan: standings.loan_status(db, week),
+    }
   })
 }

@@ -7,7 +7,9 @@ import ./account_screen
 import ./draw_screen
 import ./people_screen
 import ./reset_screens
+import ./results_screen
 import ./sign_in { SignInForm }
+import ./week_screen
 
 // The page's settings, which an ordinary app leaves as they are.
 const config = site.Config {}

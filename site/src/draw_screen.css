@@ -1,6 +1,7 @@
 .next-draw { display: grid; justify-items: center; gap: .9rem; padding: 1.5rem 1.25rem; text-align: center }
 .next-draw h1 { font-size: 2.1rem; font-weight: 400 }
 .next-draw button { width: min(100%, 21rem); min-height: 4.25rem; font-size: 1.4rem }
+.more { margin-block: -1rem; padding: 1rem 2rem }
 .odds { font-size: 1.3rem; text-wrap: balance }
 
 .weeks { display: grid; gap: .6rem; padding: 0; list-style: none }

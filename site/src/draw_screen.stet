@@ -15,7 +15,7 @@ view DrawScreen() at "/" in Shell {
     <div class="stack">
       <hgroup>
         <h2>"Later weeks"</h2>
-        <p>"Your chances as things stand. Each draw that you lose adds a lot."</p>
+        <p>"As things stand. Open one for everyone's odds."</p>
       </hgroup>
       <ul class="weeks">
         for chance in @mine.later { <WeekRow chance={chance}/> }
@@ -25,7 +25,7 @@ view DrawScreen() at "/" in Shell {
 }
 
 view NextDraw(chance: Chance) {
-  <article class="card next-draw">
+  <div class="card next-draw">
     <hgroup>
       <p>
         if chance.is_priority_draw { "Next: a priority draw for" } else { "Next draw, for" }
@@ -40,7 +40,8 @@ view NextDraw(chance: Chance) {
     <p class="odds">{explanation(chance)}</p>
     <EntryButton chance={chance} is_main={true}/>
     <p class="muted">"Closes {words.day_and_time(calendar.closes(chance.week))}"</p>
-  </article>
+    <a class="more" href="/weeks/{chance.week}">"Everyone's odds"</a>
+  </div>
 }
 
 fn explanation(chance: Chance) -> Text {
@@ -56,13 +57,13 @@ fn explanation(chance: Chance) -> Text {
 
 view WeekRow(chance: Chance) {
   <li class="week-row" class.is-entered={chance.is_entered}>
-    <div class="about">
+    <a class="about" href="/weeks/{chance.week}">
       <h3>{words.week_span(chance.week)}</h3>
       <span class="figure">"{odds.percent(chance.lots, chance.total)}%"</span>
       <small>
         "{if chance.is_entered { "You're in" } else { "If you enter" }}: {summary(chance)}"
       </small>
-    </div>
+    </a>
     <EntryButton chance={chance} is_main={false}/>
   </li>
 }

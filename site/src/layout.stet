@@ -37,6 +37,7 @@ pub view Shell(children: view()) in Layout {
       <a class="brand" href="/"><Icon name={icons.gauge}/>"Reference Gauge Draw"</a>
       <nav>
         <NavLink section="" href="/"><Icon name={icons.ticket}/>"Draw"</NavLink>
+        <NavLink section="results" href="/results"><Icon name={icons.history}/>"Results"</NavLink>
       </nav>
       <a class="row me" href="/account" aria-label="Your account">
         <Avatar name={@name}/>

@@ -1,0 +1,17 @@
+// How a loan stands, in a word or two.
+import ../../src/weeks { LoanStatus }
+
+pub table label(status: LoanStatus) -> Str {
+  :reserved    => "To collect"
+  :out         => "Out on loan"
+  :returned    => "Returned"
+  :in_doubt    => "In doubt"
+  :uncollected => "Not collected"
+  :called_off  => "Called off"
+}
+
+pub view LoanBadge(status: LoanStatus) {
+  <span class="badge" class.primary={status is :reserved | :out} class.danger={status is :in_doubt}>
+    {label(status)}
+  </span>
+}

@@ -1,0 +1,70 @@
+// One week: everyone's odds, and the result once it's drawn.
+import extra/data_table
+import ../../share/calendar { Week }
+import ../../src/weeks { Entrant, Outcome }
+import ./layout { Shell }
+import ./loan_badge { LoanBadge }
+import ./words
+
+view WeekScreen(week: Week) at "/weeks/{week}" in Shell {
+  live odds = await Server.weeks.one(week)
+  live closing = words.day_and_time(calendar.closes(week))
+  live drawn_lot = if @odds.stage is :drawn(outcome) { some(outcome.lot) } else { none }
+
+  <title>{words.week_span(week)}</title>
+  <hgroup>
+    <h1>"{words.week_span(week)}, {week.year}"</h1>
+    <p>
+      match @odds.stage {
+        :open => "Entries close {@closing}. These odds are as things stand."
+        :closed => "Entries closed {@closing}."
+        :drawn(outcome) => "Drawn by the server on {words.day_and_time(outcome.drawn_at)}."
+      }
+    </p>
+  </hgroup>
+  if @odds.stage is :drawn(outcome) { <Winner outcome={outcome}/> }
+  if @odds.entrants.any(entrant => entrant.has_priority) {
+    <p class="alert">
+      "A priority draw: only those who are owed a repeat loan have lots in it. The others earn an extra lot."
+    </p>
+  }
+  <Entrants entrants={@odds.entrants} drawn_lot={@drawn_lot}/>
+}
+
+view Winner(outcome: Outcome) {
+  <div class="card winner">
+    <span class="lot is-drawn" aria-hidden="true">{outcome.lot}</span>
+    <p>"{if outcome.is_mine { "You" } else { outcome.winner }} won, with lot {outcome.lot}."</p>
+    <LoanBadge status={outcome.loan}/>
+  </div>
+}
+
+view Entrants(entrants: List<Entrant>, drawn_lot: Int?) {
+  live columns = [
+    data_table.column("name", "Member"),
+    data_table.column("lots", "Lots", cell_class: "wrap"),
+    data_table.column("percent", "Chance", cell_class: "card-top"),
+  ]
+  live table = data_table.table(entrants, entrant => copy entrant.id, @columns)
+
+  <data_table.Table table={@table} label="Entrants" empty="There are no entries for this week.">
+    view cell(entrant, field) {
+      match field {
+        "name" => <span class.mine={entrant.is_me}>{entrant.name}</span>
+        "lots" => <LotTags entrant={entrant} drawn_lot={drawn_lot}/>
+        else => <span class="big-figure">"{entrant.percent}%"</span>
+      }
+    }
+  </data_table.Table>
+  if @table.page_count > 1 { <data_table.Footer table={@table}/> }
+}
+
+// Her lots by number, like the brass tags in a drum.
+view LotTags(entrant: Entrant, drawn_lot: Int?) {
+  <span class="lots">
+    for number in entrant.first_lot..entrant.first_lot + entrant.lots {
+      <span class="lot" class.is-drawn={drawn_lot == number}>{number}</span>
+    }
+    if entrant.lots == 0 { <span class="muted">"None in this draw"</span> }
+  </span>
+}

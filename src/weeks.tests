@@ -1,0 +1,66 @@
+import test_tabs { BrowserTab, css }
+import server/scenarios
+import ./account { joined }
+import ./main { play }
+import ./sample { load_sample, sample_member }
+
+with scenarios, test_tabs
+
+// Each row of the table on the screen, with its cells joined by bars.
+pub fn table_rows(tab: BrowserTab) -> List<Text> {
+  List.filled_by(tab.count(css("tbody tr")), index => {
+    tab.texts(css("tbody tr:nth-child({index + 1}) > *")).join(" | ")
+  })
+}
+
+fn chances(tab: BrowserTab) -> List<Text> {
+  table_rows(tab).map(row => "{row.cut('|').0.trim()}{row.cut_last('|').1 else ""}").sorted()
+}
+
+test "an open week shows everyone's odds, and numbers each lot once" {
+  play(() => {
+    tab = load_sample().open_tab("/")
+    tab.click("Everyone's odds")
+    expect chances(tab)
+      == ["Amara Okafor 8%", "Joel Mensah 17%", "Ruth Adler 33%", "Tomas Berg 42%"]
+    expect tab.texts(css("tbody .lot")) == List.filled_by(12, index => "{index + 1}")
+  })
+}
+
+test "a drawn week keeps the odds that it closed with, and marks the winner's lot" {
+  play(() => {
+    tab = load_sample().open_tab("/weeks/2027-02-22")
+    expect chances(tab) == ["Amara Okafor 38%", "Ines Duarte 38%", "Ruth Adler 0%", "Wei Chen 23%"]
+    [lot] = tab.texts(css("tbody .is-drawn")) else panic("one lot is drawn")
+    expect tab.is_visible("Amara Okafor won, with lot {lot}.")
+    expect tab.has_text(css("tr:has(.is-drawn)"), "Amara Okafor")
+    expect tab.has_text(css(".alert"), "A priority draw")
+    expect sample_member("amara")
+      .open_tab("/weeks/2027-02-22")
+      .is_visible("You won, with lot {lot}.")
+  })
+}
+
+test "the results list each week's winner, her chance, and what became of her loan" {
+  play(() => {
+    rows = table_rows(load_sample().open_tab("/results"))
+    expect rows.size == 12
+    expect rows[..4] == [
+      "Mar 1 – 7, 2027 | Wei Chen · priority | 100% | 2 | To collect",
+      "Feb 22 – 28, 2027 | Amara Okafor · priority | 38% | 4 | Returned",
+      "Feb 15 – 21, 2027 | Tomas Berg | 57% | 2 | Called off",
+      "Feb 8 – 14, 2027 | Ines Duarte | 63% | 3 | In doubt",
+    ]
+  })
+}
+
+test "screens with nothing to list say so" {
+  play(() => {
+    tab = joined("ann").open_tab("/results")
+    expect tab.is_visible("No week has been drawn yet.")
+    tab.visit("/weeks/2027-03-08")
+    expect tab.is_visible("There are no entries for this week.")
+    tab.visit("/weeks/2027-03-09")
+    expect tab.is_visible("There's no draw for that date.")
+  })
+}
