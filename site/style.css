@@ -13,7 +13,9 @@ button.glove, .button.glove { min-height: 3.75rem; font-size: 1.1rem }
 
 .big-figure { font-size: 1.5rem; font-weight: 300 }
 .mine { font-weight: 600; color: var(--primary-text) }
-.me { color: inherit; text-decoration: none }
+.note { --gap: .5rem }
+.note-text { white-space: pre-wrap; overflow-wrap: anywhere }
+.me, .note { color: inherit; text-decoration: none }
 .halves { display: grid; grid-template-columns: repeat(auto-fit, minmax(min(100%, 24rem), 1fr)); gap: 2rem; align-items: start }
 .doorway { padding-block-start: 8vh }
 

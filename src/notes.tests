@@ -1,3 +1,4 @@
+import test_tabs { css }
 import server/scenarios { TestClient, anonymous }
 import server/two_worlds
 import ../share/bench { drifted }
@@ -51,5 +52,22 @@ test "nobody else can tell that a note exists, even when its loan is in doubt" {
       enter(outsider, 2)
       write_note(outsider, 1, "Quarry")
     }
+  })
+}
+
+test "she writes a note on a week's screen, and finds it beside how that loan stands"
+    with test_tabs {
+  play(() => {
+    (cass, ann) = (open_desk(), joined("ann"))
+    borrow(ann, cass, 1)
+    record_sheet(cass, "B-2", drifted)
+    write_note(ann, 2, "Dairy")
+    tab = ann.open_tab("/weeks/{week(1)}")
+    tab.type("Job note", "Boiler house")
+    tab.click("Save note")
+    tab.click("Notes")
+    expect tab.texts(css(".note :is(h2, .badge, p)"))
+      == ["Mar 15 – 21, 2027", "Dairy", "Mar 8 – 14, 2027", "In doubt", "Boiler house"]
+    expect cass.open_tab("/weeks/{week(1)}").value("Job note") == ""
   })
 }

@@ -1,13 +1,16 @@
 // One week: everyone's odds, and the result once it's drawn.
 import extra/data_table
 import ../../share/calendar { Week }
+import ../../src/notes
 import ../../src/weeks { Entrant, Outcome }
 import ./layout { Shell }
 import ./loan_badge { LoanBadge }
+import ./note_form { NoteForm }
 import ./words
 
 view WeekScreen(week: Week) at "/weeks/{week}" in Shell {
   live odds = await Server.weeks.one(week)
+  live note = await Server.notes.one(week)
   live closing = words.day_and_time(calendar.closes(week))
   live drawn_lot = if @odds.stage is :drawn(outcome) { some(outcome.lot) } else { none }
 
@@ -29,6 +32,9 @@ view WeekScreen(week: Week) at "/weeks/{week}" in Shell {
     </p>
   }
   <Entrants entrants={@odds.entrants} drawn_lot={@drawn_lot}/>
+  if @odds.stage is not :closed or not @note.is_empty() {
+    <section><NoteForm week={week} saved={@note}/></section>
+  }
 }
 
 view Winner(outcome: Outcome) {
