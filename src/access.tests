@@ -8,7 +8,7 @@ import ./entries { enter, week, withdraw }
 import ./main { play }
 import ./notes { write_note }
 import ./notices
-import ./people { invited }
+import ./people { id_of, invited }
 
 // This fails if a user can see or change what's another's, or use what's only for staff. It finds
 // each export by itself. If the app is meant to share
@@ -52,6 +52,8 @@ const only_for_admins = """
 fn set_up_users(name: Str) -> Customer {
   (user, signed_out, admin) = (joined(name), joined("old-{name}"), signed_in("admin"))
   put_a_loan_in_doubt(user, admin, name)
+  admin.send(Server.people.invite("New", "new-{name}@example.com", :member))
+  admin.send(Server.people.withdraw(id_of(admin, "new-{name}")))
   expect signed_out.post("/_calls/sign_out", "").status() == 204
   ((clerk, _), (leaver, leaver_id)) =
     (invited("clerk-{name}", :custodian), invited("left-{name}", :custodian))

@@ -1,4 +1,5 @@
 // Everyone's lots, and the statement that shows a member how she came by hers.
+import fields
 import server/backend { User }
 import ../share/calendar { Week }
 import ./standings
@@ -6,6 +7,8 @@ import ./standings { Standings }
 import ./state { LoanStatus, State }
 
 pub data Holding { key id: Text, name: Text, is_me: Bool, lots: Int, repeats_owed: Int }
+
+pub Holding is fields.Fields
 
 export query everyone(user: User, db: State) -> List<Holding> {
   held = Standings(db)

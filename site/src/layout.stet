@@ -38,6 +38,7 @@ pub view Shell(children: view()) in Layout {
       <nav>
         <NavLink section="" href="/"><Icon name={icons.ticket}/>"Draw"</NavLink>
         <NavLink section="results" href="/results"><Icon name={icons.history}/>"Results"</NavLink>
+        <NavLink section="lots" href="/lots"><Icon name={icons.coins}/>"Lots"</NavLink>
         <NavLink section="notes" href="/notes"><Icon name={icons.notebook_pen}/>"Notes"</NavLink>
       </nav>
       <a class="row me" href="/account" aria-label="Your account">

@@ -21,3 +21,7 @@ pub fn day_and_time(at: Moment) -> Text {
 }
 
 pub fn lots(count: Int) -> Text { count.with_noun("lot", "lots") }
+
+pub fn sign(number: Int) -> Str {
+  if number > 0 { "+" } else if number < 0 { "−" } else { "" }
+}
