@@ -17,6 +17,9 @@ button.glove, .button.glove { min-height: 3.75rem; font-size: 1.1rem }
 .note-text { white-space: pre-wrap; overflow-wrap: anywhere }
 .me, .note { color: inherit; text-decoration: none }
 .halves { display: grid; grid-template-columns: repeat(auto-fit, minmax(min(100%, 24rem), 1fr)); gap: 2rem; align-items: start }
+.callout { display: flex; flex-wrap: wrap; align-items: center; gap: .75rem 1.5rem }
+.callout > hgroup { flex: 1 1 15rem }
+.callout h2 { font-size: 1.5rem; font-weight: 400 }
 .doorway { padding-block-start: 8vh }
 
 .sign-in { width: 100%; max-width: 24rem; margin-inline: auto }

@@ -6,6 +6,7 @@ import ./account_mail
 import ./chances
 import ./desk
 import ./entries
+import ./gauge_report
 import ./lots
 import ./notes
 import ./notices
@@ -29,6 +30,7 @@ pub fn add(edit router: backend.Router) {
   chances.add_routes(edit router)
   desk.add_routes(edit router)
   entries.add_routes(edit router)
+  gauge_report.add_routes(edit router)
   lots.add_routes(edit router)
   notes.add_routes(edit router)
   notices.add_routes(edit router)

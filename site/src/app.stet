@@ -5,6 +5,7 @@ import site
 import ./layout { Doorway }
 import ./account_screen
 import ./draw_screen
+import ./gauge_screen
 import ./lots_screen
 import ./notes_screen
 import ./people_screen

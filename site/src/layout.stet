@@ -40,6 +40,7 @@ pub view Shell(children: view()) in Layout {
         <NavLink section="results" href="/results"><Icon name={icons.history}/>"Results"</NavLink>
         <NavLink section="lots" href="/lots"><Icon name={icons.coins}/>"Lots"</NavLink>
         <NavLink section="notes" href="/notes"><Icon name={icons.notebook_pen}/>"Notes"</NavLink>
+        <NavLink section="gauge" href="/gauge"><Icon name={icons.circle_gauge}/>"Gauge"</NavLink>
       </nav>
       <a class="row me" href="/account" aria-label="Your account">
         <Avatar name={@name}/>

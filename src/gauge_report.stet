@@ -1,0 +1,49 @@
+// The gauge as every member sees it: where it is, and how it has done on the bench.
+import server/backend { Now, User }
+import ../share/bench { Readings }
+import ../share/calendar { Week }
+import ./account
+import ./gauge { Hold }
+import ./state { LoanStatus, State }
+
+pub data LoanRow {
+  key week: Week,
+  borrower: Text,
+  is_mine: Bool,
+  status: LoanStatus,
+  is_notice_read: Bool,
+}
+
+// `to_collect` is this week's winner, and `upcoming` is next week's once that's drawn.
+pub data Status {
+  hold: Hold?,
+  out: LoanRow?,
+  to_collect: LoanRow?,
+  upcoming: LoanRow?,
+  since_check: List<LoanRow>,
+}
+
+export query status(user: User, db: State, now: Now) -> Status {
+  reserved = loan_rows(db, user, db.loans.all_by(it => it.reserved).keys())
+  since_check = loan_rows(db, user, gauge.lent_since_check(db))
+  Status {
+    hold: gauge.hold(db),
+    out: since_check.first_where(loan => loan.status is :out),
+    to_collect: reserved.last_where(loan => calendar.starts(loan.week) <= now),
+    upcoming: reserved.first_where(loan => now < calendar.starts(loan.week)),
+    since_check,
+  }
+}
+
+fn loan_rows(db: State, user: User, weeks: [Week]) -> List<LoanRow> {
+  weeks.map(week => {
+    loan = db.loans.get(week) else panic("an index found it")
+    LoanRow {
+      week,
+      borrower: account.name_of(db, loan.borrower_id),
+      is_mine: loan.borrower_id == user.id,
+      status: loan.status,
+      is_notice_read: loan.is_notice_read,
+    }
+  })
+}
