@@ -35,6 +35,30 @@ export query status(user: User, db: State, now: Now) -> Status {
   }
 }
 
+// `loans` are those between the check before and this one, which it clears or puts in doubt.
+pub data CheckRow {
+  key number: Int,
+  at: Moment,
+  sheet: Text,
+  custodian: Text,
+  readings: Readings,
+  remark: Text,
+  loans: List<LoanRow>,
+}
+
+// The latest comes first.
+export query checks(user: User, db: State) -> List<CheckRow> {
+  db.checks.all().reversed().to_list().map(((number, check)) => CheckRow {
+    number,
+    at: check.at,
+    sheet: check.sheet,
+    custodian: account.name_of(db, check.custodian_id),
+    readings: check.readings,
+    remark: check.remark,
+    loans: loan_rows(db, user, db.loans.all_with_key(it => it.lent_under, number - 1).keys()),
+  })
+}
+
 fn loan_rows(db: State, user: User, weeks: [Week]) -> List<LoanRow> {
   weeks.map(week => {
     loan = db.loans.get(week) else panic("an index found it")

@@ -3,8 +3,10 @@ import server/scenarios { becomes_true, wait }
 import ../share/bench { drifted }
 import ./account { joined }
 import ./desk { open_desk, record_sheet, win }
-import ./entries { enter }
+import ./entries { enter, week }
 import ./main { play }
+import ./notices
+import ./sample { load_sample, sample_member }
 import ./schedule { close_week }
 
 with scenarios, test_tabs
@@ -41,5 +43,25 @@ test "there's no handover to press while the gauge stands failed, or before Mond
     wait(5s)
     expect office.is_visible("The gauge stands failed") and not office.is_visible("Start the loan")
     expect office.is_visible("Waiting for the gauge") and not office.is_visible("Hand over")
+  })
+}
+
+test "each check shows its errors, and a failure shows whose work it put in doubt" {
+  play(() => {
+    _ = load_sample()
+    sample_member("wei").send(Server.notices.mark_read(week(-4)))
+    tab = sample_member("ruth").open_tab("/gauge")
+    expect tab.texts(css(".check > .row .badge"))
+      == ["Passed", "Failed", "Passed", "Passed", "Passed"]
+    expect tab.texts(css(".check dd"))[..6]
+      == ["0.000", "−0.002", "−0.005", "+0.012", "+0.044", "+0.081"]
+    expect tab.texts(css(".check dd.danger")) == ["+0.081"]
+    expect tab.texts(css(".doubted span"))
+      == ["Amara Okafor", "Not read yet", "Wei Chen", "Notice read", "Ines Duarte", "Not read yet"]
+
+    // The fourth of five points is 0.081 bar up, where the tolerance is 45 units.
+    expect tab.count(css(".drift circle")) == 5
+    expect tab.attribute(css(".drift .failed"), "cx") == "298"
+    expect tab.attribute(css(".drift .failed"), "cy") == "-72"
   })
 }

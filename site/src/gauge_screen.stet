@@ -4,11 +4,13 @@ import ../../share/bench
 import ../../src/account
 import ../../src/desk
 import ../../src/gauge_report { LoanRow, Status }
+import ./check_history { CheckHistory }
 import ./layout { Shell }
 import ./words
 
 view GaugeScreen() at "/gauge" in Shell {
   live status = await Server.gauge_report.status()
+  live checks = await Server.gauge_report.checks()
   live is_custodian = await Server.account.is_staff()
 
   <title>"The gauge"</title>
@@ -19,6 +21,7 @@ view GaugeScreen() at "/gauge" in Shell {
     </hgroup>
   </header>
   <Loans status={@status} is_custodian={@is_custodian}/>
+  <section><CheckHistory checks={@checks}/></section>
 }
 
 fn headline(status: Status) -> Text {

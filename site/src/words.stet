@@ -1,5 +1,6 @@
 // How the screens write dates and counts.
 import locale
+import ../../share/bench { Bar }
 import ../../share/calendar { Week }
 
 // As in "Mar 8 – 14", or "Mar 29 – Apr 4".
@@ -25,3 +26,5 @@ pub fn lots(count: Int) -> Text { count.with_noun("lot", "lots") }
 pub fn sign(number: Int) -> Str {
   if number > 0 { "+" } else if number < 0 { "−" } else { "" }
 }
+
+pub fn error(bar: Bar) -> Text { "{sign(bar.units)}{bar.abs()}" }

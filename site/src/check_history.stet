@@ -1,0 +1,73 @@
+// The bench checks so far, and whose work each failure put in doubt.
+import locale
+import ../../share/bench
+import ../../src/gauge_report { CheckRow }
+import ./drift_chart { DriftChart }
+import ./words
+
+const checks_at_first = 5
+
+pub view CheckHistory(checks: List<CheckRow>) {
+  var limit = checks_at_first
+
+  <div class="halves">
+    <div class="stack">
+      <hgroup>
+        <h2>"Bench checks"</h2>
+        <p>
+          "It passes if it reads within {bench.tolerance} bar at every test pressure. The chart has each check's worst error."
+        </p>
+      </hgroup>
+      <DriftChart checks={checks}/>
+    </div>
+    <div class="stack">
+      if checks.is_empty() { <p class="empty">"No check has been recorded yet."</p> }
+      for check in checks[..min(@limit, checks.size)] { <CheckCard check={check}/> }
+      if checks.size > @limit {
+        <button class="glove" on.click={@limit = checks.size}>"Show earlier checks"</button>
+      }
+    </div>
+  </div>
+}
+
+view CheckCard(check: CheckRow) {
+  live passes = check.readings.passes()
+
+  <div class="card stack check">
+    <div class="row">
+      <h3>"Check {check.number} · {locale.moment_date(check.at)}"</h3>
+      <span class="badge end" class.success={@passes} class.danger={not @passes}>
+        if @passes { "Passed" } else { "Failed" }
+      </span>
+    </div>
+    <dl>
+      for index, error in check.readings.errors() key index {
+        <div>
+          <dt>"At {bench.test_pressures[index]} bar"</dt>
+          <dd class.danger={not bench.is_within_tolerance(error)}>{words.error(error)}</dd>
+        </div>
+      }
+    </dl>
+    if not check.remark.is_blank() { <p class="note-text">{check.remark}</p> }
+    if not @passes and not check.loans.is_empty() { <Doubted check={check}/> }
+    <small class="muted">"Sheet {check.sheet}, recorded by {check.custodian}"</small>
+  </div>
+}
+
+view Doubted(check: CheckRow) {
+  <h4>"Work in doubt"</h4>
+  <ul class="list doubted">
+    for loan in check.loans {
+      <li>
+        <div>
+          <span class.mine={loan.is_mine}>{loan.borrower}</span> <small>
+            {words.week_span(loan.week)}
+          </small>
+        </div>
+        <span class="badge end" class.warning={not loan.is_notice_read}>
+          if loan.is_notice_read { "Notice read" } else { "Not read yet" }
+        </span>
+      </li>
+    }
+  </ul>
+}
