@@ -5,6 +5,7 @@ import server/backend { Tx }
 import ../share/calendar { Week }
 import ./access
 import ./gauge
+import ./loans
 import ./notices
 import ./state { Check, Entry, Loan, State }
 
@@ -63,15 +64,13 @@ spec fn in_doubt(loan: Loan?) -> Loan? { loan.map(it => Loan { ..it, status: :in
 
 // Tells the borrowers of these weeks that their work is in doubt, and puts them in the next draw.
 pub fn recall(edit db: State, edit tx: Tx, weeks: [Week]) {
-  borrowers = weeks.map(week => borrower_of(db, week))
+  borrowers = weeks.map(week => loans.borrower_of(db, week))
 
   // Someone who has left would win a week that nobody could use.
   enter_for_repeat(edit db, borrowers.filter(id => tx.members.get(id)?.disabled == false), tx.now)
-  for week in weeks { notices.queue_mail(edit tx, borrower_of(db, week), week) }
-}
-
-fn borrower_of(db: State, week: Week) -> Text {
-  db.loans.get(week)?.borrower_id else panic("its loan has just been put in doubt")
+  for week in weeks {
+    notices.queue_mail(edit tx, loans.borrower_of(db, week), week)
+  }
 }
 
 fn enter_for_repeat(edit db: State, member_ids: [Text], now: Moment) {

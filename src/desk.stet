@@ -1,8 +1,11 @@
 // What a custodian does: she hands the gauge over, takes it back and records its bench checks.
+import calls { Seen }
 import server/backend { Staff, Tx }
 import ../share/bench { Readings }
 import ../share/calendar { Week }
+import ./account
 import ./checks
+import ./gauge
 import ./loans
 import ./schedule
 import ./state { Check, Remark, SheetName, State }
@@ -17,12 +20,34 @@ export mutation take_back(_: Staff, edit db: State, edit tx: Tx, week: Week) {
   loans.finish(edit db, week, tx.now)
 }
 
+// What a check's verdict would bear on. `borrowers` has a name for each loan since the last check.
+pub data Bench { checks_so_far: Int, borrowers: List<Text> }
+
+fn Bench.new(db: State) -> Bench {
+  borrowers =
+    gauge.lent_since_check(db).map(week => account.name_of(db, loans.borrower_of(db, week)))
+  Bench { checks_so_far: db.checks.size(), borrowers }
+}
+
+export query bench_state(_: Staff, db: State) -> Bench { Bench(db) }
+
 pub data BenchSheet { sheet: SheetName, readings: Readings, remark: Remark = "" }
 
-export mutation record_check(_: Staff, edit db: State, edit tx: Tx, written: BenchSheet) {
+export mutation record_check(
+  _: Staff,
+  edit db: State,
+  edit tx: Tx,
+  seen: Seen<Bench>,
+  written: BenchSheet,
+) {
   schedule.check_caught_up(db, tx.now)
   BenchSheet { sheet, readings, remark } = written
   checks.check_new_sheet(db, sheet)
+  seen.check_unchanged(
+    Bench(db),
+    message: "The gauge has been lent or checked since you began. Look at the verdict again.",
+  )
+
   check = Check { sheet, readings, remark, custodian_id: tx.user_id, at: tx.now }
   doubted = checks.record(edit db, check)
   if not readings.passes() { checks.recall(edit db, edit tx, doubted) }

@@ -1,4 +1,5 @@
-import server/scenarios { TestClient }
+import test_tabs { BrowserTab, css }
+import server/scenarios { stored_rows, TestClient, wait }
 import ../share/bench { drifted, good }
 import ./account { joined }
 import ./entries { enter, week }
@@ -9,7 +10,8 @@ import ./schedule { close_week }
 with scenarios
 
 pub fn record_sheet(custodian: TestClient, sheet: SheetName, readings: Readings) {
-  custodian.send(Server.desk.record_check(BenchSheet { sheet, readings }))
+  seen = Seen.of(custodian.send(Server.desk.bench_state()))
+  custodian.send(Server.desk.record_check(seen, BenchSheet { sheet, readings }))
 }
 
 // Invites Cass as the custodian, and has her pass the gauge.
@@ -61,7 +63,9 @@ test "a member can't do a custodian's work, even for her own loan" {
   play(() => {
     (cass, ann) = (open_desk(), joined("ann"))
     win(ann, 1)
-    expect record_sheet(ann, "B-2", drifted) fails e and e.kind is :forbidden
+    seen = Seen.of(cass.send(Server.desk.bench_state()))
+    written = BenchSheet { sheet: "B-2", readings: drifted }
+    expect ann.send(Server.desk.record_check(seen, written)) fails e and e.kind is :forbidden
     expect lend(ann, 1) fails e and e.kind is :forbidden
     lend(cass, 1)
     expect receive(ann, 1) fails e and e.kind is :forbidden
@@ -109,5 +113,59 @@ test "a sheet is recorded once, however it's spelled" {
   play(() => {
     expect record_sheet(open_desk(), each("B-1", " b-1 "), drifted) fails e
       and e.message == "That sheet is already recorded, as check 1."
+  })
+}
+
+test "a pass from a screen that's behind doesn't clear a failure that it hasn't seen" {
+  play(() => {
+    cass = open_desk()
+    seen = Seen.of(cass.send(Server.desk.bench_state()))
+    record_sheet(cass, "B-2", drifted)
+    late = Server.desk.record_check(seen, BenchSheet { sheet: "B-3", readings: good })
+    expect cass.send(late) fails e and e.message.starts_with("The gauge has been lent or checked")
+  })
+}
+
+// ## Through the page
+
+fn fill_in(tab: BrowserTab, sheet: Str, at_200: Str) {
+  tab.type("Bench sheet number", sheet)
+  tab.type("Reading at 0 bar", "-0.01")
+  tab.type("Reading at 100 bar", "100.02")
+  tab.type("Reading at 200 bar", at_200)
+  tab.click("Review the verdict")
+}
+
+test "the form says whom a failure affects, and records it once if the reply is lost"
+    with test_tabs {
+  play(() => {
+    (cass, ann, bo) = (open_desk(), joined("ann"), joined("bo"))
+    for index, member in [ann, bo, ann] { borrow(member, cass, index + 1) }
+    tab = cass.open_tab("/gauge")
+    tab.click("Record a bench check")
+    fill_in(tab, "B-2", "199.93")
+    expect tab.has_text(css("dialog"), "Its worst error is −0.070 bar. ann and bo will be told")
+    tab.set_network(:lost_reply(1))
+    tab.click("Record the failure")
+    wait(45s)
+    expect tab.is_visible("The gauge stands failed") and stored_rows("checks").size == 2
+    expect tab.texts(css(".check dd"))[..3] == ["−0.010", "+0.020", "−0.070"]
+    tab.click("Record a bench check")
+    expect tab.value("Reading at 200 bar") == ""
+  })
+}
+
+test "the form explains a mistake, and records nothing" with test_tabs {
+  play(() => {
+    tab = open_desk().open_tab("/gauge/check")
+    fill_in(tab, "B-2", "2000")
+    expect tab.is_visible("Enter what the gauge shows, from -10 to 250 bar.")
+    fill_in(tab, "B-2", "20.01")
+    tab.press("escape")
+    fill_in(tab, "B-1", "200.01")
+    tab.click("Record the pass")
+    expect tab.is_visible("That sheet is already recorded, as check 1.")
+    expect stored_rows("checks").size == 1
+    expect not joined("ann").open_tab("/gauge/check").is_visible("Bench sheet number")
   })
 }

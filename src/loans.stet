@@ -4,6 +4,10 @@ import ../share/calendar { Week }
 import ./gauge
 import ./state { Handover, Loan, State }
 
+pub fn borrower_of(db: State, week: Week) -> Text {
+  db.loans.get(week)?.borrower_id else panic("the week came from its loan")
+}
+
 pub fn start(edit db: State, week: Week, now: Moment) {
   var loan = db.loans.get(week) else fail calls.not_found("Nobody has won that week.")
   if loan.handover is not none {

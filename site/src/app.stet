@@ -4,6 +4,7 @@ import calls { CallError }
 import site
 import ./layout { Doorway }
 import ./account_screen
+import ./check_screen
 import ./draw_screen
 import ./gauge_screen
 import ./lots_screen

@@ -19,6 +19,11 @@ view GaugeScreen() at "/gauge" in Shell {
       <h1 class.danger={@status.hold == :failed}>{headline(@status)}</h1>
       <p class="condition">{condition(@status)}</p>
     </hgroup>
+    if @is_custodian and @status.out is none {
+      <a class="button glove" class.primary={@status.hold is not none} href="/gauge/check">
+        "Record a bench check"
+      </a>
+    }
   </header>
   <Loans status={@status} is_custodian={@is_custodian}/>
   <section><CheckHistory checks={@checks}/></section>

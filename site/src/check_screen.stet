@@ -1,0 +1,76 @@
+// The custodian's form for a bench check.
+import calls
+import locale
+import router
+import widgets/dialog
+import widgets/toasts
+import ../../share/bench { Readings }
+import ../../src/desk { Bench, BenchSheet }
+import ./layout { Field, Shell }
+import ./words
+
+view CheckScreen() at "/gauge/check" in Shell {
+  live on_bench = await Server.desk.bench_state()
+  live decision = calls.deciding_on(@on_bench)
+
+  fn record(written: BenchSheet) {
+    if not await confirm_verdict(written.readings, @on_bench) { return }
+    await Server.desk.record_check(@decision.seen, written)
+    toasts.show("The check is recorded.", kind: :success)
+    router.push("/gauge")
+  }
+
+  <title>"Record a bench check"</title>
+  <hgroup>
+    <h1>"Record a bench check"</h1>
+    <p>
+      "Enter what the gauge reads at each test pressure. It passes if all three are within {bench.tolerance} bar."
+    </p>
+  </hgroup>
+  <form class="card" on.submit={await record(form)}>
+    <Field label="Bench sheet number" name="sheet" required autocomplete="off"/>
+    <div class="columns readings">
+      <Field label="Reading at 0 bar" name="readings.at_0" required autocomplete="off"/>
+      <Field
+        label="Reading at 100 bar"
+        name="readings.at_100"
+        inputmode="decimal"
+        required
+        autocomplete="off"
+      />
+      <Field
+        label="Reading at 200 bar"
+        name="readings.at_200"
+        inputmode="decimal"
+        required
+        autocomplete="off"
+      />
+    </div>
+    <Field label="Remark, which every member can read" name="remark" autocomplete="off"/>
+    <footer>
+      <button class="glove primary">"Review the verdict"</button>
+      <button class="glove" type="button" on.click={router.push("/gauge")}>"Cancel"</button>
+    </footer>
+  </form>
+}
+
+// A check can't be changed afterward, so a slip of the finger has to be caught here.
+fn confirm_verdict(readings: Readings, on_bench: Bench) -> Bool {
+  worst = "Its worst error is {words.error(readings.worst_error())} bar."
+  if readings.passes() {
+    return await dialog.confirm("The gauge passes", detail: worst, accept: "Record the pass")
+  }
+
+  await dialog.confirm(
+    "The gauge fails",
+    detail: "{worst} {consequence(on_bench)} This can't be undone.",
+    accept: "Record the failure",
+    is_destructive: true,
+  )
+}
+
+fn consequence(on_bench: Bench) -> Text {
+  if on_bench.borrowers.is_empty() { return "Nobody has borrowed it since its last check." }
+  names = locale.list(Map.of(on_bench.borrowers, name => (copy name, true)).keys())
+  "{names} will be told that their work is in doubt, refunded, and given priority."
+}
