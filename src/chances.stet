@@ -1,6 +1,7 @@
 // A member's own chances in each of the open weeks.
 import server/backend { Now, User }
 import ../share/calendar { Week }
+import ./account
 import ./lottery
 import ./standings { Standings }
 import ./state { State }
@@ -15,12 +16,14 @@ pub data Chance {
   is_priority_draw: Bool,
 }
 
-pub data Chances { next: Chance, later: List<Chance> }
+pub data Loss { week: Week, winner: Text }
+
+pub data Chances { next: Chance, later: List<Chance>, last_loss: Loss? }
 
 export query mine(user: User, db: State, now: Now) -> Chances {
   held = Standings(db)
   chances = calendar.open_weeks(now).map(week => chance(db, held, user.id, week))
-  Chances { next: chances[0], later: chances[1..] }
+  Chances { next: chances[0], later: chances[1..], last_loss: last_loss(db, user.id) }
 }
 
 fn chance(db: State, held: Standings, member_id: Str, week: Week) -> Chance {
@@ -36,4 +39,13 @@ fn chance(db: State, held: Standings, member_id: Str, week: Week) -> Chance {
     others: others.size,
     is_priority_draw,
   }
+}
+
+// The latest draw, if she entered it and lost.
+fn last_loss(db: State, member_id: Str) -> Loss? {
+  [(week, draw)] = db.draws.all().reversed().limit(1).to_list() else return none
+  has_entered = draw.stakes.any(stake => stake.member_id == member_id)
+  if not has_entered or draw.winner.member_id == member_id { return none }
+
+  Loss { week, winner: account.name_of(db, draw.winner.member_id) }
 }

@@ -2,6 +2,8 @@
 import test_tabs { BrowserTab, css }
 import server/scenarios { becomes_true, wait }
 import ./account { joined }
+import ./checks { after_one_draw }
+import ./desk { lend, open_desk }
 import ./entries { enter, week }
 import ./main { go_to, play }
 import ./sample { load_sample, sample_member }
@@ -63,5 +65,19 @@ test "an entry that arrives after closing is refused, and doesn't go to the next
     tab.set_network(:ok)
     expect becomes_true(20s, () => tab.has_text(css("body"), "Entries for that week have closed."))
     expect lots_in(ann, 1).is_empty() and lots_in(ann, 2).is_empty()
+  })
+}
+
+test "the first screen follows a winner's loan, and tells a loser who won" {
+  play(() => {
+    (cass, (winner, loser)) = (open_desk(), after_one_draw())
+    (won, lost) = (winner.client.open_tab("/"), loser.client.open_tab("/"))
+    expect won.is_visible("You've won next week") and won.count(css(".last-loss")) == 0
+    expect lost.is_visible("Mar 8 – 14 went to {winner.name}, so you earned one more lot.")
+    expect lost.count(css(".own-loan")) == 0 and cass.open_tab("/").count(css(".last-loss")) == 0
+    go_to(calendar.starts(week(1)))
+    expect becomes_true(10s, () => won.is_visible("This week is yours"))
+    lend(cass, 1)
+    expect becomes_true(10s, () => won.is_visible("You have the gauge"))
   })
 }

@@ -1,3 +1,4 @@
+import test_tabs { css }
 import server/scenarios { becomes_true, checkpoint, kill, last_as_reply, set_peer, start, wait }
 import ../share/bench { drifted }
 import ./account { joined }
@@ -43,5 +44,27 @@ test "a notice stays until its own borrower has read it" {
     expect ann.send(Server.notices.unread()).map(it => it.week) == [week(1)]
     ann.send(reading)
     expect ann.send(Server.notices.unread()).is_empty()
+  })
+}
+
+test "a notice reaches her open screen, with her refund and her own note" with test_tabs {
+  play(() => {
+    (cass, (other, borrower)) = (open_desk(), after_one_draw())
+    borrow(borrower.client, cass, 2)
+    write_note(borrower.client, 2, "Boiler house")
+    (hers, theirs) = (borrower.client.open_tab("/"), other.client.open_tab("/"))
+    record_sheet(cass, "B-2", drifted)
+    wait(5s)
+    expect hers.texts(css(".doubt :is(h2, p)")) == [
+      "Your work of Mar 15 – 21 is in doubt",
+      "On Mar 15, 2027, the gauge was out by +0.083 bar, against a tolerance of 0.050. You were given back your 1 lot, and priority for a repeat loan.",
+      "Your note: Boiler house",
+    ]
+    expect hers.is_visible("Next: a priority draw for") and hers.is_visible("You're in")
+    expect theirs.count(css(".doubt")) == 0
+      and theirs.has_text(css(".alert"), "The gauge stands failed.")
+
+    hers.click("I've read this, about Mar 15 – 21")
+    expect hers.count(css(".doubt")) == 0
   })
 }

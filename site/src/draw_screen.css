@@ -13,3 +13,4 @@
 .about small { width: 100%; color: var(--muted-foreground) }
 .figure { font-size: 1.7rem; font-weight: 300; line-height: 1.2; color: var(--muted-foreground) }
 .is-entered .figure { color: var(--foreground) }
+.last-loss { padding-block: .75rem }

@@ -3,13 +3,20 @@ import ../../share/calendar
 import ../../share/odds
 import ../../src/chances { Chance }
 import ../../src/entries
+import ../../src/gauge_report
+import ../../src/notices
 import ./dial { Dial }
 import ./layout { Shell }
+import ./news { DoubtNotice, GaugeNews }
 import ./words
 
 view DrawScreen() at "/" in Shell {
   live mine = await Server.chances.mine()
+  live unread = await Server.notices.unread()
+  live status = await Server.gauge_report.status()
 
+  for notice in @unread { <DoubtNotice notice={notice}/> }
+  <GaugeNews status={@status}/>
   <div class="halves">
     <NextDraw key={@mine.next.week} chance={@mine.next}/>
     <div class="stack">
@@ -20,6 +27,11 @@ view DrawScreen() at "/" in Shell {
       <ul class="weeks">
         for chance in @mine.later { <WeekRow chance={chance}/> }
       </ul>
+      if @mine.last_loss is some(loss) {
+        <a class="last-loss" href="/weeks/{loss.week}">
+          "{words.week_span(loss.week)} went to {loss.winner}, so you earned one more lot."
+        </a>
+      }
     </div>
   </div>
 }
@@ -47,7 +59,7 @@ view NextDraw(chance: Chance) {
 fn explanation(chance: Chance) -> Text {
   if chance.others == 0 { return "Nobody else has entered yet." }
   if chance.lots == 0 {
-    return "A repeat loan comes first. Entering still earns you a lot."
+    return "A repeat loan comes first. Entering still earns you one more lot."
   }
 
   if chance.lots == chance.total { return "Only you have priority so far." }

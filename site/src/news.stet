@@ -1,0 +1,76 @@
+// What a member has to know before her chances: work in doubt, her own loan, and a failed gauge.
+import locale
+import ../../share/bench
+import ../../src/gauge_report { LoanRow, Status }
+import ../../src/notes
+import ../../src/notices { Notice }
+import ./words
+
+pub view DoubtNotice(notice: Notice) {
+  live note = Server.notes.one(notice.week)
+  live span = words.week_span(notice.week)
+
+  <div class="card callout doubt" role="alert">
+    <hgroup>
+      <h2>"Your work of {@span} is in doubt"</h2>
+      <p>
+        "On {locale.moment_date(notice.found_at)}, the gauge was out by {words.error(notice.error)} bar, against a tolerance of {bench.tolerance}. {amends(notice.lots_back)}"
+      </p>
+      if @note is some(text) and not text.is_empty() {
+        <p class="note-text">"Your note: {text}"</p>
+      }
+    </hgroup>
+    <button
+      class="glove"
+      aria-label="I've read this, about {@span}"
+      on.click={await Server.notices.mark_read(notice.week)}
+    >
+      "I've read this"
+    </button>
+  </div>
+}
+
+fn amends(lots_back: Int) -> Text {
+  if lots_back == 0 {
+    return "You had spent no extra lots, and were given priority for a repeat loan."
+  }
+
+  "You were given back your {words.lots(lots_back)}, and priority for a repeat loan."
+}
+
+pub view GaugeNews(status: Status) {
+  if status.hold == :failed {
+    <p class="alert danger">
+      "The gauge stands failed. Draws go on, but no loan starts until it passes a bench check."
+    </p>
+  }
+  <OwnLoan
+    loan={status.out}
+    headline="You have the gauge"
+    advice="Bring it back by the end of that week."
+  />
+  <OwnLoan
+    loan={status.to_collect}
+    headline="This week is yours"
+    advice={
+      if status.hold is none {
+        "Collect the gauge from the custodian."
+      } else {
+        "The gauge isn't ready yet."
+      }
+    }
+  />
+  <OwnLoan
+    loan={status.upcoming}
+    headline="You've won next week"
+    advice="Your loan can start on Monday."
+  />
+}
+
+view OwnLoan(loan: LoanRow?, headline: Str, advice: Str) {
+  if loan is some(own) and own.is_mine {
+    <a class="card callout own-loan" href="/weeks/{own.week}">
+      <hgroup><h2>{headline}</h2> <p>"{words.week_span(own.week)}. {advice}"</p></hgroup>
+    </a>
+  }
+}
