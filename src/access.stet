@@ -4,7 +4,10 @@ import calls
 import server/backend { User }
 import server/private_rows { Private }
 import ../share/calendar { Week }
+import ./roles { Role }
 import ./state { Loan, Note, NoteText, State }
+
+pub fn is_custodian(user: User) -> Bool { user.role >= Role.custodian.rank() }
 
 // A week that has been drawn stays closed, even if the server's clock is set back.
 pub fn has_closed(db: State, week: Week, now: Moment) -> Bool {

@@ -1,9 +1,10 @@
 // Loads the sample members, and replays their story through the code that real weeks go through.
 import calls
-import server/backend { After, Password, Staff, Tx }
+import server/backend { After, Password, Staff, Tx, User }
 import server/members
 import server/private_rows { Private }
 import ../share/calendar { Week }
+import ./access
 import ./checks
 import ./gauge
 import ./loans
@@ -12,6 +13,10 @@ import ./sample_story { PastCheck, PastWeek, Technician }
 import ./schedule
 import ./standings
 import ./state { Check, database, Entry, Note, State }
+
+export query may_load(user: User, db: State) -> Bool {
+  access.is_custodian(user) and db.is_unused()
+}
 
 // Every sample member signs in with `password`, so that the custodian can try the app as each.
 export mutation load(_: Staff, password: Password) -> After<Sample, ()> {

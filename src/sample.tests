@@ -1,3 +1,4 @@
+import test_tabs
 import server/scenarios { TestClient, anonymous, as_user, move_clock, wait }
 import ./account { joined, signed_in }
 import ./desk { open_desk }
@@ -50,5 +51,16 @@ test "only a custodian loads the sample, and only before the draw is in use" {
     }
 
     expect load_sample() fails e and e.message.starts_with("The sample can only be loaded before")
+  })
+}
+
+test "a custodian is offered the sample once, and a member never" with test_tabs {
+  play(() => {
+    expect not joined("ann").open_tab("/").is_visible("Try sample data")
+    tab = signed_in("admin").open_tab("/")
+    tab.click("Try sample data")
+    tab.type("A password for the sample members", "a-password")
+    tab.click("Load the sample")
+    expect tab.is_visible("You'd hold 1 of 13 lots.") and not tab.is_visible("Try sample data")
   })
 }

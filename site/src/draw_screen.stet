@@ -5,7 +5,9 @@ import ../../src/chances { Chance }
 import ../../src/entries
 import ../../src/gauge_report
 import ../../src/notices
+import ../../src/sample
 import ./dial { Dial }
+import ./first_steps { FirstSteps }
 import ./layout { Shell }
 import ./news { DoubtNotice, GaugeNews }
 import ./words
@@ -14,7 +16,9 @@ view DrawScreen() at "/" in Shell {
   live mine = await Server.chances.mine()
   live unread = await Server.notices.unread()
   live status = await Server.gauge_report.status()
+  live is_new = await Server.sample.may_load()
 
+  if @is_new { <FirstSteps/> }
   for notice in @unread { <DoubtNotice notice={notice}/> }
   <GaugeNews status={@status}/>
   <div class="halves">

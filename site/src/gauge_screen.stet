@@ -11,7 +11,7 @@ import ./words
 view GaugeScreen() at "/gauge" in Shell {
   live status = await Server.gauge_report.status()
   live checks = await Server.gauge_report.checks()
-  live is_custodian = await Server.account.is_staff()
+  live is_custodian = await Server.account.is_custodian()
 
   <title>"The gauge"</title>
   <header>
