@@ -1,17 +1,42 @@
 // A user's own account.
+import editing { Draft }
+import widgets/toasts
 import ../../src/account
 import ./layout { Field, Shell }
 
 view AccountScreen() at "/account" in Shell {
   live is_custodian = await Server.account.is_custodian()
-  var is_changed = false
+  live name = await Server.account.my_name()
 
   <title>"Your account"</title>
   <header>
     <h1>"Your account"</h1>
-    if @is_custodian { <a class="button" href="/people">"People"</a> }
-    <button on.click={Server.sign_out("/")}>"Sign out"</button>
+    if @is_custodian { <a class="button glove" href="/people">"People"</a> }
+    <button class="glove" on.click={Server.sign_out("/")}>"Sign out"</button>
   </header>
+  <div class="halves"><NameForm saved={@name}/> <PasswordForm/></div>
+}
+
+view NameForm(saved: account.UserName) {
+  var draft = Draft.of(saved)
+
+  <form
+    class="card"
+    edits={edit @draft}
+    key={1}
+    on.submit={
+      await Server.account.rename(form)
+      toasts.show("Your name is saved.", kind: :success)
+    }
+  >
+    <Field label="Your name, as other members see it" value={edit @draft} required/>
+    <button class="glove">"Save name"</button>
+  </form>
+}
+
+view PasswordForm() {
+  var is_changed = false
+
   <form
     class="card"
     on.submit={
@@ -35,7 +60,7 @@ view AccountScreen() at "/account" in Shell {
       required
       autocomplete="new-password"
     />
-    <button class="primary">"Change password"</button>
+    <button class="glove">"Change password"</button>
     <p role="status">
       if @is_changed { "Your password has been changed." }
     </p>
