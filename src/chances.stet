@@ -10,6 +10,7 @@ import ./state { State }
 pub data Chance {
   key week: Week,
   is_entered: Bool,
+  is_automatic: Bool,
   lots: Size,
   total: Size,
   others: Size,
@@ -27,13 +28,15 @@ export query mine(user: User, db: State, now: Now) -> Chances {
 }
 
 fn chance(db: State, held: Standings, member_id: Str, week: Week) -> Chance {
+  entry = db.entries.get((week, member_id))
   hers = held.stake(member_id)
   others = held.stakes_in(db, week).filter(stake => stake.member_id != member_id)
   stakes = others + [hers]
   is_priority_draw = lottery.is_priority_draw(stakes)
   Chance {
     week,
-    is_entered: db.entries.has((week, member_id)),
+    is_entered: entry is not none,
+    is_automatic: entry?.is_automatic == true,
     lots: hers.lots(is_priority_draw),
     total: lottery.drum(stakes).sum(),
     others: others.size,

@@ -56,11 +56,12 @@ test "a notice reaches her open screen, with her refund and her own note" with t
     record_sheet(cass, "B-2", drifted)
     wait(5s)
     expect hers.texts(css(".doubt :is(h2, p)")) == [
-      "Your work of Mar 15 – 21 is in doubt",
-      "On Mar 15, 2027, the gauge was out by +0.083 bar, against a tolerance of 0.050. You were given back your 1 lot, and priority for a repeat loan.",
+      "Your work is in doubt",
+      "You had the gauge for Mar 15 – 21. On Mar 15, 2027, it was out by +0.083 bar, against a tolerance of 0.050. You were given back your 1 lot, and priority for a repeat loan.",
       "Your note: Boiler house",
     ]
-    expect hers.is_visible("Next: a priority draw for") and hers.is_visible("You're in")
+    expect hers.is_visible("Next: a priority draw for")
+      and hers.has_text(css(".next-draw"), "The failed check entered you")
     expect theirs.count(css(".doubt")) == 0
       and theirs.has_text(css(".alert"), "The gauge stands failed.")
 

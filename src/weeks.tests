@@ -20,7 +20,7 @@ fn chances(tab: BrowserTab) -> List<Text> {
 test "an open week shows everyone's odds, and numbers each lot once" {
   play(() => {
     tab = load_sample().open_tab("/")
-    tab.click("Everyone's odds")
+    tab.click("Everyone's odds, and your note")
     expect chances(tab)
       == ["Amara Okafor 8%", "Joel Mensah 17%", "Ruth Adler 33%", "Tomas Berg 42%"]
     expect tab.texts(css("tbody .lot")) == List.filled_by(12, index => "{index + 1}")
@@ -44,7 +44,7 @@ test "a drawn week keeps the odds that it closed with, and marks the winner's lo
 test "the results list each week's winner, her chance, and what became of her loan" {
   play(() => {
     rows = table_rows(load_sample().open_tab("/results"))
-    expect rows.size == 12
+    expect rows.size == 12 and rows[9].starts_with("Dec 28 – Jan 3, 2027")
     expect rows[..4] == [
       "Mar 1 – 7, 2027 | Wei Chen · priority | 100% | 2 | To collect",
       "Feb 22 – 28, 2027 | Amara Okafor · priority | 38% | 4 | Returned",

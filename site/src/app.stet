@@ -2,7 +2,7 @@
 // import that file here.
 import calls { CallError }
 import site
-import ./layout { Doorway }
+import ./layout { Entrance, Layout }
 import ./account_screen
 import ./check_screen
 import ./draw_screen
@@ -20,12 +20,17 @@ const config = site.Config {}
 
 // This takes a screen's place if there's no such address, or if a query that the screen awaits is
 // refused.
-view ErrorPage(error: CallError) at else in Doorway {
-  // If a session has just ended, the layout is already offering a sign-in.
-  if error.kind is :signed_out and not Server.session_ended {
-    <SignInForm/>
-  } else {
-    <h1>{error.message}</h1>
-    <a href="/">"Go to the draw"</a>
-  }
+view ErrorPage(error: CallError) at else in Layout {
+  <Entrance>
+    // If a session has just ended, the layout is already offering a sign-in.
+    if error.kind is :signed_out and not Server.session_ended {
+      <SignInForm/>
+      <p class="muted">
+        "The cooperative's weekly lottery for its reference gauge. To join, ask the custodian for an invitation."
+      </p>
+    } else {
+      <h1>{error.message}</h1>
+      <a class="button glove" href="/">"Go to the draw"</a>
+    }
+  </Entrance>
 }

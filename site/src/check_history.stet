@@ -18,7 +18,7 @@ pub view CheckHistory(checks: List<CheckRow>) {
           "It passes if it reads within {bench.tolerance} bar at every test pressure. The chart has each check's worst error."
         </p>
       </hgroup>
-      <DriftChart checks={checks}/>
+      if not checks.is_empty() { <DriftChart checks={checks}/> }
     </div>
     <div class="stack">
       if checks.is_empty() { <p class="empty">"No check has been recorded yet."</p> }

@@ -29,23 +29,21 @@ view CheckScreen() at "/gauge/check" in Shell {
   </hgroup>
   <form class="card" on.submit={await record(form)}>
     <Field label="Bench sheet number" name="sheet" required autocomplete="off"/>
-    <div class="columns readings">
-      <Field label="Reading at 0 bar" name="readings.at_0" required autocomplete="off"/>
-      <Field
-        label="Reading at 100 bar"
-        name="readings.at_100"
-        inputmode="decimal"
-        required
-        autocomplete="off"
-      />
-      <Field
-        label="Reading at 200 bar"
-        name="readings.at_200"
-        inputmode="decimal"
-        required
-        autocomplete="off"
-      />
-    </div>
+    <Field label="Reading at 0 bar" name="readings.at_0" required autocomplete="off"/>
+    <Field
+      label="Reading at 100 bar"
+      name="readings.at_100"
+      inputmode="decimal"
+      required
+      autocomplete="off"
+    />
+    <Field
+      label="Reading at 200 bar"
+      name="readings.at_200"
+      inputmode="decimal"
+      required
+      autocomplete="off"
+    />
     <Field label="Remark, which every member can read" name="remark" autocomplete="off"/>
     <footer>
       <button class="glove primary">"Review the verdict"</button>

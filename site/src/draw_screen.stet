@@ -44,7 +44,11 @@ view NextDraw(chance: Chance) {
   <div class="card next-draw">
     <hgroup>
       <p>
-        if chance.is_priority_draw { "Next: a priority draw for" } else { "Next draw, for" }
+        if chance.is_priority_draw and chance.is_entered {
+          "Next: a priority draw for"
+        } else {
+          "Next draw, for"
+        }
       </p>
       <h1>{words.week_span(chance.week)}</h1>
     </hgroup>
@@ -54,9 +58,14 @@ view NextDraw(chance: Chance) {
       is_live={chance.is_entered}
     />
     <p class="odds">{explanation(chance)}</p>
+    if chance.is_automatic {
+      <p>
+        "The failed check entered you. If you can't use this week, withdraw, and you'll keep your priority."
+      </p>
+    }
     <EntryButton chance={chance} is_main={true}/>
     <p class="muted">"Closes {words.day_and_time(calendar.closes(chance.week))}"</p>
-    <a class="more" href="/weeks/{chance.week}">"Everyone's odds"</a>
+    <a class="more" href="/weeks/{chance.week}">"Everyone's odds, and your note"</a>
   </div>
 }
 
@@ -66,7 +75,7 @@ fn explanation(chance: Chance) -> Text {
     return "A repeat loan comes first. Entering still earns you one more lot."
   }
 
-  if chance.lots == chance.total { return "Only you have priority so far." }
+  if chance.lots == chance.total { return "You're owed a repeat loan, so you come first." }
   if chance.is_entered { return "You hold {chance.lots} of the {chance.total} lots." }
   "You'd hold {chance.lots} of {chance.total} lots."
 }

@@ -8,7 +8,7 @@ import ../../src/account
 import ./sign_in { SignInAgain }
 
 // Goes around every screen.
-view Layout(children: view()) {
+pub view Layout(children: view()) {
   <title>"Reference Gauge Draw"</title>
   if Server.session_ended { <SignInAgain/> }
 
@@ -22,8 +22,13 @@ view Layout(children: view()) {
 }
 
 // Goes around the screens that a visitor can see.
-pub view Doorway(children: view()) in Layout {
-  <main class="flow narrow doorway">children()</main>
+pub view Doorway(children: view()) in Layout { <Entrance>children()</Entrance> }
+
+pub view Entrance(children: view()) {
+  <main class="flow entrance">
+    <p class="wordmark"><Icon name={icons.gauge}/> "Reference Gauge Draw"</p>
+    children()
+  </main>
 }
 
 // Goes around the screens that need an account.

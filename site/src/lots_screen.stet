@@ -54,9 +54,7 @@ view Statement(lines: List<Line>) {
     for index, line in lines[..min(@limit, lines.size)] key index {
       <li>
         <div>
-          <span>{describe(line.event)}</span> <small>
-            "{words.week_span(line.week)}, {line.week.year}"
-          </small>
+          <span>{describe(line.event)}</span> <small>{words.week_with_year(line.week)}</small>
         </div>
         <span class="big-figure end">"{words.sign(line.lots)}{line.lots.abs()}"</span>
       </li>

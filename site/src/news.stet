@@ -12,9 +12,9 @@ pub view DoubtNotice(notice: Notice) {
 
   <div class="card callout doubt" role="alert">
     <hgroup>
-      <h2>"Your work of {@span} is in doubt"</h2>
+      <h2>"Your work is in doubt"</h2>
       <p>
-        "On {locale.moment_date(notice.found_at)}, the gauge was out by {words.error(notice.error)} bar, against a tolerance of {bench.tolerance}. {amends(notice.lots_back)}"
+        "You had the gauge for {@span}. On {locale.moment_date(notice.found_at)}, it was out by {words.error(notice.error)} bar, against a tolerance of {bench.tolerance}. {amends(notice.lots_back)}"
       </p>
       if @note is some(text) and not text.is_empty() {
         <p class="note-text">"Your note: {text}"</p>

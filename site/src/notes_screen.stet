@@ -19,7 +19,7 @@ view NotesScreen() at "/notes" in Shell {
     for note in @mine {
       <a class="card stack note" href="/weeks/{note.week}">
         <div class="row">
-          <h2>"{words.week_span(note.week)}, {note.week.year}"</h2>
+          <h2>{words.week_with_year(note.week)}</h2>
           if note.loan is some(status) { <span class="end"><LoanBadge status={status}/></span> }
         </div>
         <p class="note-text">{note.text}</p>

@@ -26,7 +26,7 @@ view ResultsScreen() at "/results" in Shell {
     view cell(result, field) {
       match field {
         "week" => <a class="row-link" href="/weeks/{result.week}">
-          "{words.week_span(result.week)}, {result.week.year}"
+          {words.week_with_year(result.week)}
         </a>
         "winner" => {
           <span class.mine={result.is_mine}>{result.winner}</span>

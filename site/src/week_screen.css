@@ -3,4 +3,4 @@
 .lot.is-drawn { border-color: #9a7420; background: #e6c26a; color: #2b2005; font-weight: 600 }
 .winner { display: flex; flex-wrap: wrap; align-items: center; gap: 1rem }
 .winner .lot { font-size: 1.7rem; font-weight: 400 }
-.winner p { flex: 1 1 10rem; font-size: 1.5rem }
+.winner p { flex: 1 1 10rem; margin: 0; font-size: 1.5rem }

@@ -16,7 +16,7 @@ view WeekScreen(week: Week) at "/weeks/{week}" in Shell {
 
   <title>{words.week_span(week)}</title>
   <hgroup>
-    <h1>"{words.week_span(week)}, {week.year}"</h1>
+    <h1>{words.week_with_year(week)}</h1>
     <p>
       match @odds.stage {
         :open => "Entries close {@closing}. These odds are as things stand."

@@ -1,19 +1,19 @@
 // How the screens write dates and counts.
 import locale
+import time
 import ../../share/bench { Bar }
 import ../../share/calendar { Week }
 
-// As in "Mar 8 – 14", or "Mar 29 – Apr 4".
-pub fn week_span(week: Week) -> Text {
-  sunday = week.plus_days(6) else week
-  last = if sunday.month == week.month {
-    "{sunday.day}"
-  } else {
-    locale.date(sunday, :month_and_day)
-  }
+fn sunday(week: Week) -> time.Date { week.plus_days(6) else week }
 
-  "{locale.date(week, :month_and_day)} – {last}"
+// As in "Mar 8 – 14", "8 – 14 Mar" or "Mar 29 – Apr 4".
+pub fn week_span(week: Week) -> Text {
+  (first, last) = (locale.date(week, :month_and_day), locale.date(sunday(week), :month_and_day))
+  if sunday(week).month != week.month { return "{first} – {last}" }
+  if locale.is_month_first() { "{first} – {sunday(week).day}" } else { "{week.day} – {last}" }
 }
+
+pub fn week_with_year(week: Week) -> Text { "{week_span(week)}, {sunday(week).year}" }
 
 // As in "Fri, Mar 5 at 12:00 PM".
 pub fn day_and_time(at: Moment) -> Text {
