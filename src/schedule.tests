@@ -106,3 +106,39 @@ test "of those who enter at the last moment, just those who were told so are in 
     expect lots_in(members[0], 1) == ["ann 1", "bo 1"]
   })
 }
+
+// Ann has lost one draw, and Bo has won it. Both have entered week 2.
+fn two_lots_against_one() -> State {
+  var db = State {}
+  for number in [1, 2] {
+    for id in ["ann", "bo"] { db.entries.put((week(number), id), state.Entry {}) }
+  }
+
+  draw(edit db, week(1), 1, calendar.closes(week(1)))
+  db
+}
+
+test "two lots win about twice as often as one" {
+  var anns_wins = 0
+  for _ in 0..3_000 {
+    var db = two_lots_against_one(), tx = saved_state.fake_tx("", calendar.closes(week(2)))
+    draw_at_closing(edit db, edit tx, (week(2), "bo"))
+    if loans.borrower_of(db, week(2)) == "ann" { anns_wins += 1 }
+  }
+
+  // That's nearly six standard deviations either way.
+  expect 1_850 < anns_wins < 2_150
+}
+
+test "a custodian can't slip a check in between a closing and its draw" {
+  (db, closing) = (two_lots_against_one(), calendar.closes(week(2)))
+  check_caught_up(db, closing - 1ms)
+  expect check_caught_up(db, closing) fails e and e.message.contains("still settling a week")
+}
+
+test "a step that's tried out of turn waits" {
+  var db = two_lots_against_one(), tx = saved_state.fake_tx("", calendar.ends(week(2)))
+  expect lapse_at_end(edit db, edit tx, week(1)) fails _
+  draw_at_closing(edit db, edit tx, (week(2), "ann"))
+  lapse_at_end(edit db, edit tx, week(1))
+}

@@ -1,0 +1,99 @@
+// Plays generated seasons, and compares the standings with a ledger that's kept as a person would
+// keep one, by adding and subtracting as things happen.
+import ../share/bench { drifted, good }
+import ./checks
+import ./entries { week }
+import ./loans
+import ./schedule
+import ./state { Check, Entry }
+
+type Member = ann | bo | cy | di
+
+// `check_results` says whether each of the checks at the week's end passes.
+data Plan { entrants: List<Member>, luck: u8, is_collected: Bool, check_results: List<Bool> }
+
+data Ledger {
+  held: Map<Text, Standing> = Map(),
+  borrowed_since_check: List<(Text, Int)> = [],
+  is_failed: Bool = false,
+}
+
+// Returns what the winner spends.
+fn Ledger.draw(edit self, entrants: Set<Text>, winner: Str) -> Standing {
+  if entrants.any(id => @held[id].repeats_owed > 0) { expect @held[winner].repeats_owed > 0 }
+  expect entrants.has(winner)
+
+  for id in entrants {
+    if id != winner { @add(id, 1, 0) }
+  }
+
+  spent = Standing {
+    extra_lots: @held[winner].extra_lots,
+    repeats_owed: min(1, @held[winner].repeats_owed),
+  }
+
+  @add(winner, -spent.extra_lots, -spent.repeats_owed)
+  spent
+}
+
+fn Ledger.add(edit self, id: Str, lots: Int, repeats: Int) {
+  edit standing = @held.get_or_insert(id, Standing {})
+  standing.extra_lots += lots
+  standing.repeats_owed += repeats
+}
+
+fn Ledger.may_lend(self) -> Bool { not @is_failed and @borrowed_since_check.size < 3 }
+
+fn run_check(edit db: State, edit ledger: Ledger, passes: Bool, at: Moment) {
+  readings = if passes { good } else { drifted }
+  checks.record(edit db, Check { sheet: "B", readings, remark: "", custodian_id: "cass", at })
+
+  ledger.is_failed = not passes
+  for (id, spent) in replace(edit ledger.borrowed_since_check, []) {
+    if not passes { ledger.add(id, spent, 1) }
+  }
+}
+
+fn run_week(edit db: State, edit ledger: Ledger, monday: Week, plan: Plan) {
+  entrants = Set.of(plan.entrants.map(member => Text(member.name)))
+  for id in entrants { db.entries.put((monday, id), Entry {}) }
+  lot = Int(plan.luck) % lottery.drum(stakes(db, monday)).sum()
+  schedule.draw(edit db, monday, lot, calendar.closes(monday))
+  winner = loans.borrower_of(db, monday)
+  spent = ledger.draw(entrants, winner)
+
+  midweek = calendar.starts(monday) + 48h
+  is_lent = plan.is_collected and ledger.may_lend()
+  if plan.is_collected {
+    expect (loans.start(edit db, monday, midweek) fails _) != is_lent
+  }
+
+  if is_lent {
+    loans.finish(edit db, monday, midweek)
+    ledger.borrowed_since_check.push((winner, spent.extra_lots))
+  }
+
+  has_stood_failed = ledger.is_failed or plan.check_results.has(false)
+  for passes in plan.check_results { run_check(edit db, edit ledger, passes, midweek) }
+  if is_lent { return }
+
+  loans.lapse(edit db, monday)
+  if has_stood_failed or not ledger.may_lend() {
+    ledger.add(winner, spent.extra_lots, spent.repeats_owed)
+  }
+}
+
+test "the standings match a ledger that's kept by hand" (season: List<Plan>) {
+  var db = State {}, ledger = Ledger {}
+  for member in Member.all { ledger.add(member.name, 0, 0) }
+  run_check(edit db, edit ledger, true, Moment.epoch())
+
+  for number, plan in season {
+    if plan.entrants.is_empty() { continue }
+    run_week(edit db, edit ledger, week(number), plan)
+    counted = Standings(db)
+    for id, held in ledger.held {
+      expect counted.of(id) == held and held.extra_lots >= 0 and held.repeats_owed >= 0
+    }
+  }
+}
