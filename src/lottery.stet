@@ -12,6 +12,12 @@ pub fn Stake.lots(self, is_priority_draw: Bool) -> Size {
 
 // How many lots each entrant has in the draw.
 pub fn drum(stakes: [Stake]) -> List<Size> {
+  claim result.size == stakes.size
+  claim every at in 0..stakes.size {
+    is_passed_over = not stakes[at].has_priority and any other in stakes { other.has_priority }
+    result[at] == (if is_passed_over { 0 } else { 1 + stakes[at].extra_lots })
+  }
+
   is_priority = is_priority_draw(stakes)
   stakes.map(stake => stake.lots(is_priority))
 }
