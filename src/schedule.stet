@@ -29,6 +29,9 @@ fn draw_at_closing(edit db: State, edit tx: Tx, entry: (Week, Text)) {
 
 // Gives the week to whoever holds `lot`.
 pub fn draw(edit db: State, week: Week, lot: Size, now: Moment) {
+  claim db.draws.differs_only_at((old db).draws, week)
+  claim db.draws.row(week) is some(made) and made.stakes == standings.stakes(old db, week)
+
   stakes = standings.stakes(db, week)
   winner = lottery.winner(stakes, lot) else panic("the lot is one of those in the drum")
   is_automatic = db.entries.get((week, winner.member_id))?.is_automatic == true
