@@ -19,6 +19,8 @@ test "a member sees her chance in each week, and what it would be if she entered
     tab = sample_member("ruth").open_tab("/")
     expect headline(tab) == "33% You hold 4 of the 12 lots."
     expect tab.attribute(css(".dial .needle"), "transform") == "rotate(-40.8)"
+    expect tab.attribute(css(".dial .reading"), "stroke-dasharray") == "33 101"
+    expect tab.has_text(css(".next-draw"), "Closes Fri, Mar 5 at 12:00")
     expect tab.texts(css(".week-row .figure")) == ["40%", "0%", "29%", "100%", "100%"]
     expect tab.texts(css(".week-row small")) == [
       "If you enter: 4 of 10 lots",

@@ -126,6 +126,20 @@ test "a pass from a screen that's behind doesn't clear a failure that it hasn't 
   })
 }
 
+test "a failure that's sent just after a closing doesn't change that week's odds" {
+  play(() => {
+    (cass, ann, bo) = (open_desk(), joined("ann"), joined("bo"))
+    borrow(ann, cass, 1)
+    for member in [ann, bo] { enter(member, 2) }
+    go_to(calendar.closes(week(2)) - 1m)
+    scenarios.move_clock(1m)
+    expect record_sheet(cass, "B-2", drifted) fails e and e.message.contains("still settling")
+    wait(5s)
+    record_sheet(cass, "B-2", drifted)
+    expect schedule.lots_in(cass, 2) == ["ann 1", "bo 1"]
+  })
+}
+
 // ## Through the page
 
 fn fill_in(tab: BrowserTab, sheet: Str, at_200: Str) {

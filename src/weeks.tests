@@ -1,6 +1,7 @@
 import test_tabs { BrowserTab, css }
 import server/scenarios
 import ./account { joined }
+import ./desk { win }
 import ./main { play }
 import ./sample { load_sample, sample_member }
 
@@ -38,6 +39,16 @@ test "a drawn week keeps the odds that it closed with, and marks the winner's lo
     expect sample_member("amara")
       .open_tab("/weeks/2027-02-22")
       .is_visible("You won, with lot {lot}.")
+  })
+}
+
+test "the only lot in a draw is lot 1, and a member's own name is marked" {
+  play(() => {
+    (ann, bo) = (joined("ann"), joined("bo"))
+    win(ann, 1)
+    (hers, his) = (ann.open_tab("/weeks/2027-03-08"), bo.open_tab("/weeks/2027-03-08"))
+    expect hers.is_visible("You won, with lot 1.") and hers.texts(css("tbody .is-drawn")) == ["1"]
+    expect hers.texts(css(".mine")) == ["ann"] and his.count(css(".mine")) == 0
   })
 }
 
