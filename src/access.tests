@@ -11,8 +11,7 @@ import ./notices
 import ./people { id_of, invited }
 
 // This fails if a user can see or change what's another's, or use what's only for staff. It finds
-// each export by itself. If the app is meant to share
-// something, list that here.
+// each export by itself. What every member is meant to see is listed here.
 test "each route keeps users apart" with scenarios {
   set_time_limit(5m)
   access_test.run(play, set_up_users, [
@@ -25,8 +24,7 @@ test "each route keeps users apart" with scenarios {
 }
 
 // The test above lets a `:shared` route send anything. This one plays a scene twice, changing only
-// a secret, and fails if any route then sends an outsider something different. Copy it for each
-// thing that your app hides, such as a private title or a bid.
+// a secret, and fails if any route then sends an outsider something different.
 test "only staff can tell what a member's email address is" with scenarios {
   set_time_limit(5m)
   two_worlds.run(play, worlds => {
@@ -60,7 +58,7 @@ fn set_up_users(name: Str) -> Customer {
     (invited("clerk-{name}", :custodian), invited("left-{name}", :custodian))
   Customer {
     people: [user],
-    staff: [copy admin, copy clerk],  // They may see every user's data.
+    staff: [copy admin, copy clerk],  // notes.tests checks that they can't see notes.
     staff_only: ["/_calls/people/*", "/_calls/desk/*", "/_calls/sample/load"],
     refused: [(signed_out, "/_calls/account/my_name"), (clerk, only_for_admins)],
     leavers: [(leaver, admin.new_call(Server.people.set_disabled(leaver_id, true)))],
