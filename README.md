@@ -22,7 +22,7 @@ These hold for every change that the server can make, apart from loading the sam
 - Only its author can change a job note.
 
 These are proved of the functions that decide them:
-- An entrant has one lot and her extra ones, and wins on exactly that many numbers. Nobody wins ahead of an entrant who has priority.
+- An entrant has one lot and her extra ones, and wins on exactly that many numbers. If an entrant has priority, those who have none get no lots, and can't win.
 - A lost week adds one lot, a won week spends the extra ones, and a week in doubt gives back just what was spent.
 - A check passes exactly when all three readings are within 0.050 bar.
 - A chance is rounded by less than one point, and to 0% or 100% only when it's certain.

@@ -36,6 +36,7 @@ main.flow.entrance { max-width: 28rem; padding-block-start: 7vh }
   .shell > header nav a { font-size: .85rem }
   .person > button { flex: 1 1 auto; padding-inline: .5rem; font-size: .95rem }
   .callout > button { flex-grow: 1 }
+  .toasts { --toasts-inset: auto 1rem 5rem auto }
 }
 
 .sign-in { width: 100%; max-width: 24rem; margin-inline: auto }
