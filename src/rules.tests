@@ -1,5 +1,6 @@
 // These tests break each rule on purpose. The mutations never do, so nothing else
-// would notice if a rule were weakened or removed.
+// would notice if a rule were weakened or removed. Each says which rule has to refuse its change,
+// since another that happens to refuse it too would hide the loss.
 import server/private_rows { Private }
 import ../share/bench { drifted, good, Readings }
 import ../share/calendar { date }
@@ -11,11 +12,20 @@ import ./state { Check, Draw, Entry, Handover, Loan, Note }
 // Who makes a change, and when.
 data Actor { id: Text, role: Role = :member, now: Moment = Moment.epoch() }
 
-fn is_allowed(before: State, actor: Actor, make_edit: fn(edit State)) -> Bool {
+fn first_broken(before: State, actor: Actor, make_edit: fn(edit State)) -> Text? {
   var after = copy before, tx = saved_state.fake_tx(actor.id, actor.now, actor.role.rank())
   make_edit(edit after)
   saved_state.run_rules(before, after, edit tx)
-  tx.broken_rule is none
+  tx.broken_rule.map(broken => Text("{broken.text()}"))
+}
+
+fn is_allowed(before: State, actor: Actor, make_edit: fn(edit State)) -> Bool {
+  first_broken(before, actor, make_edit) is none
+}
+
+// `rule` is some words from the rule's name.
+fn breaks(rule: Str, before: State, actor: Actor, make_edit: fn(edit State)) -> Bool {
+  first_broken(before, actor, make_edit) is some(name) and name.contains(rule)
 }
 
 const ann = Actor { id: "ann" }
@@ -27,25 +37,27 @@ fn add_entry(edit db: State, id: Str) { db.entries.put((march_8, id), Entry {}) 
 
 test "only a custodian can set someone else's name" {
   expect is_allowed(State {}, ann, db => db.names.put("ann", "Ann"))
-  expect not is_allowed(State {}, bo, db => db.names.put("ann", "Ann"))
+  expect breaks("someone else's name", State {}, bo, db => db.names.put("ann", "Ann"))
   expect is_allowed(State {}, custodian, db => db.names.put("ann", "Ann"))
 }
 
 test "nobody enters or withdraws once a week has closed" {
+  rule = "once a week has closed"
   var entered = State {}
   add_entry(edit entered, "ann")
   late = Actor { ..ann, now: calendar.closes(march_8) }
   expect is_allowed(State {}, ann, db => add_entry(edit db, "ann"))
-  expect not is_allowed(State {}, late, db => add_entry(edit db, "ann"))
-  expect not is_allowed(entered, late, db => db.entries.remove((march_8, "ann")))
+  expect breaks(rule, State {}, late, db => add_entry(edit db, "ann"))
+  expect breaks(rule, entered, late, db => db.entries.remove((march_8, "ann")))
 }
 
 test "a member enters and withdraws only herself" {
+  rule = "only herself"
   var entered = State {}
   add_entry(edit entered, "ann")
   other = each(bo, custodian)
-  expect not is_allowed(State {}, other, db => add_entry(edit db, "ann"))
-  expect not is_allowed(entered, other, db => db.entries.remove((march_8, "ann")))
+  expect breaks(rule, State {}, other, db => add_entry(edit db, "ann"))
+  expect breaks(rule, entered, other, db => db.entries.remove((march_8, "ann")))
 }
 
 // ## Draws
@@ -67,18 +79,20 @@ fn rig(edit db: State, take stakes: List<Stake>, lot: Size) {
 }
 
 test "only the server draws, and only after closing" {
+  rule = "only the server draws"
   expect is_allowed(ann_and_bo_entered(), server, draw)
-  expect not is_allowed(ann_and_bo_entered(), Actor { ..server, now: server.now - 1ms }, draw)
-  expect not is_allowed(ann_and_bo_entered(), Actor { ..custodian, now: server.now }, draw)
+  expect breaks(rule, ann_and_bo_entered(), Actor { ..server, now: server.now - 1ms }, draw)
+  expect breaks(rule, ann_and_bo_entered(), Actor { ..custodian, now: server.now }, draw)
 }
 
 test "a week is never redrawn, or reopened if the clock goes back" {
+  rule = "never redrawn"
   var drawn = ann_and_bo_entered()
   draw(edit drawn)
   both: List<Stake> = [Stake { member_id: "ann" }, Stake { member_id: "bo" }]
-  expect not is_allowed(drawn, each(server, custodian), db => rig(edit db, both, 1))
-  expect not is_allowed(drawn, server, db => db.draws.remove(march_8))
-  expect not is_allowed(drawn, bo, db => add_entry(edit db, "bo"))
+  expect breaks(rule, drawn, each(server, custodian), db => rig(edit db, both, 1))
+  expect breaks(rule, drawn, server, db => db.draws.remove(march_8))
+  expect breaks("once a week has closed", drawn, bo, db => add_entry(edit db, "bo"))
 }
 
 test "a draw can't leave anyone out, add anyone, or give anyone more than she holds" {
@@ -91,7 +105,7 @@ test "a draw can't leave anyone out, add anyone, or give anyone more than she ho
   ]
 
   for stakes in rigged {
-    expect not is_allowed(ann_and_bo_entered(), server, db => {
+    expect breaks("among those entered", ann_and_bo_entered(), server, db => {
       draw(edit db)
       rig(edit db, stakes, 0)
     })
@@ -123,35 +137,39 @@ fn set_status(edit db: State, status: LoanStatus) {
 }
 
 test "a week's loan goes only to its winner" {
+  rule = "only to its winner"
   week = each(march_8, date("2027-03-15"))
   won = won_after([good])
-  expect not is_allowed(won, custodian, db => db.loans.put(week, Loan { borrower_id: "bo" }))
-  expect not is_allowed(won, custodian, db => db.loans.remove(march_8))
+  expect breaks(rule, won, custodian, db => db.loans.put(week, Loan { borrower_id: "bo" }))
+  expect breaks(rule, won, custodian, db => db.loans.remove(march_8))
 }
 
 test "a loan only moves forward, and only a custodian hands it over" {
+  rule = "only moves forward"
   var lent = won_after([good])
-  expect not is_allowed(lent, each(ann, server), db => force_out(edit db, 1))
-  expect not is_allowed(lent, custodian, db => set_status(edit db, :called_off))
+  expect breaks(rule, lent, each(ann, server), db => force_out(edit db, 1))
+  expect breaks(rule, lent, custodian, db => set_status(edit db, :called_off))
   force_out(edit lent, 1)
   expect is_allowed(lent, custodian, db => set_status(edit db, :returned))
-  expect not is_allowed(lent, custodian, db => set_status(edit db, :reserved))
+  expect breaks(rule, lent, custodian, db => set_status(edit db, :reserved))
 }
 
 test "no loan starts while the gauge stands failed" {
+  rule = "stands failed"
   expect is_allowed(won_after([drifted, good]), custodian, db => force_out(edit db, 2))
-  expect not is_allowed(won_after([]), custodian, db => force_out(edit db, 0))
-  expect not is_allowed(won_after([good, good]), custodian, db => force_out(edit db, 1))
+  expect breaks(rule, won_after([]), custodian, db => force_out(edit db, 0))
+  expect breaks(rule, won_after([good, good]), custodian, db => force_out(edit db, 1))
   number = each(1, 2)
-  expect not is_allowed(won_after([good, drifted]), custodian, db => force_out(edit db, number))
+  expect breaks(rule, won_after([good, drifted]), custodian, db => force_out(edit db, number))
 }
 
 test "only a custodian records a check, and it's never changed" {
+  rule = "records a check"
   failed = won_after([drifted])
   expect is_allowed(failed, custodian, db => db.checks.put(2, check_of(good)))
-  expect not is_allowed(failed, ann, db => db.checks.put(2, check_of(good)))
-  expect not is_allowed(failed, custodian, db => db.checks.put(1, check_of(good)))
-  expect not is_allowed(failed, custodian, db => db.checks.remove(1))
+  expect breaks(rule, failed, ann, db => db.checks.put(2, check_of(good)))
+  expect breaks(rule, failed, custodian, db => db.checks.put(1, check_of(good)))
+  expect breaks(rule, failed, custodian, db => db.checks.remove(1))
 }
 
 fn returned_under_check_1() -> State {
@@ -164,41 +182,53 @@ fn returned_under_check_1() -> State {
 test "a failure puts in doubt every loan since the last good check" {
   returned = returned_under_check_1()
   expect is_allowed(returned, custodian, db => checks.record(edit db, check_of(drifted)))
-  expect not is_allowed(returned, custodian, db => db.checks.put(2, check_of(drifted)))
+  expect breaks(
+    "in doubt every loan",
+    returned,
+    custodian,
+    db => db.checks.put(2, check_of(drifted)),
+  )
 }
 
 test "no other loan is put in doubt, and a doubt is never lifted" {
+  rule = "in doubt only"
   var cleared = returned_under_check_1(), doubted = returned_under_check_1()
-  expect not is_allowed(cleared, custodian, db => set_status(edit db, :in_doubt))
+  expect breaks(rule, cleared, custodian, db => set_status(edit db, :in_doubt))
   checks.record(edit cleared, check_of(good))
-  expect not is_allowed(cleared, custodian, db => {
+  expect breaks(rule, cleared, custodian, db => {
     checks.record(edit db, check_of(drifted))
     set_status(edit db, :in_doubt)
   })
 
   checks.record(edit doubted, check_of(drifted))
-  expect not is_allowed(doubted, custodian, db => set_status(edit db, :returned))
+  expect breaks("only moves forward", doubted, custodian, db => set_status(edit db, :returned))
 }
 
 test "only a failure makes an entry for someone" {
   automatic = Entry { is_automatic: true }
-  expect not is_allowed(State {}, custodian, db => db.entries.put((march_8, "ann"), automatic))
+  expect breaks(
+    "only herself",
+    State {},
+    custodian,
+    db => db.entries.put((march_8, "ann"), automatic),
+  )
 }
 
 test "a change can't escape the rules by calling itself the sample" {
-  expect not is_allowed(ann_and_bo_entered(), custodian, db => {
+  expect breaks("only the server draws", ann_and_bo_entered(), custodian, db => {
     draw(edit db)
     db.has_sample = true
   })
 }
 
 test "only its author can change a job note" {
+  rule = "job note"
   anns = Private("ann", Note { text: "Dairy" })
   key = (Text("ann"), march_8)
   var noted = State {}
   noted.notes.put(key, anns)
   other = each(bo, custodian, server)
   expect is_allowed(State {}, ann, db => db.notes.put(key, anns))
-  expect not is_allowed(State {}, other, db => db.notes.put(key, anns))
-  expect not is_allowed(noted, other, db => db.notes.remove(key))
+  expect breaks(rule, State {}, other, db => db.notes.put(key, anns))
+  expect breaks(rule, noted, other, db => db.notes.remove(key))
 }
