@@ -50,7 +50,15 @@ pub fn draws_are_by_the_server(before: State, after: State, tx: Tx) -> Bool {
   })
 }
 
+// This reads the entries itself, so a mistake in `standings.stakes` can't leave anyone out.
 pub fn draws_have_the_entrants(before: State, after: State) -> Bool {
+  after.draws.all_changes(before.draws, (week, _, draw) => {
+    entrants = before.entries.keys_in(:under(week)).map(((_, member_id)) => member_id)
+    draw is some(made) and made.stakes.map(stake => stake.member_id) == entrants
+  })
+}
+
+pub fn draws_have_the_lots_held(before: State, after: State) -> Bool {
   after.draws.all_changes(before.draws, (week, _, draw) => {
     draw is some(made) and made.stakes == standings.stakes(before, week)
   })

@@ -95,21 +95,37 @@ test "a week is never redrawn, or reopened if the clock goes back" {
   expect breaks("once a week has closed", drawn, bo, db => add_entry(edit db, "bo"))
 }
 
-test "a draw can't leave anyone out, add anyone, or give anyone more than she holds" {
-  (anns, bos) = (Stake { member_id: "ann" }, Stake { member_id: "bo" })
+const anns_stake = Stake { member_id: "ann" }
+const bos_stake = Stake { member_id: "bo" }
+
+fn draw_among(edit db: State, take stakes: List<Stake>) {
+  draw(edit db)
+  rig(edit db, stakes, 0)
+}
+
+test "a draw can't leave anyone out, add anyone, or have anyone twice" {
   rigged: List<List<Stake>> = [
-    [anns],
-    [anns, bos, Stake { member_id: "cy" }],
-    [Stake { ..anns, extra_lots: 1 }, bos],
-    [Stake { ..anns, has_priority: true }, bos],
+    [anns_stake],
+    [anns_stake, anns_stake],
+    [anns_stake, bos_stake, bos_stake],
+    [anns_stake, bos_stake, Stake { member_id: "cy" }],
   ]
 
   for stakes in rigged {
-    expect breaks("among those entered", ann_and_bo_entered(), server, db => {
-      draw(edit db)
-      rig(edit db, stakes, 0)
-    })
+    expect breaks(
+      "everyone who was entered",
+      ann_and_bo_entered(),
+      server,
+      db => draw_among(edit db, stakes),
+    )
   }
+}
+
+test "a draw can't give anyone more than she holds" {
+  favored = each(Stake { ..anns_stake, extra_lots: 1 }, Stake { ..anns_stake, has_priority: true })
+  expect breaks("lots that she holds", ann_and_bo_entered(), server, db => {
+    draw_among(edit db, [favored, bos_stake])
+  })
 }
 
 // ## Loans and checks

@@ -59,6 +59,8 @@ pub fn Standings.of(self, member_id: Str) -> Standing { @by_member.get(member_id
 
 // What she would bring to a draw that was made now.
 pub fn Standings.stake(self, member_id: Str) -> Stake {
+  claim result.member_id == member_id
+
   standing = @of(member_id)
   extra_lots = u32.of(standing.extra_lots) else panic("a win spends only the lots that she had")
   Stake { member_id, extra_lots, has_priority: standing.repeats_owed > 0 }
@@ -66,7 +68,9 @@ pub fn Standings.stake(self, member_id: Str) -> Stake {
 
 // What each of a week's entrants would bring to its draw, if that were made now.
 pub fn Standings.stakes_in(self, db: State, week: Week) -> List<Stake> {
-  db.entries.all().under(week).keys().map(((_, member_id)) => @stake(member_id))
+  claim result.map(stake => stake.member_id) == db.entries.keys_in(:under(week)).map(key => key.1)
+
+  db.entries.keys_in(:under(week)).map(((_, member_id)) => @stake(member_id))
 }
 
 pub fn stakes(db: State, week: Week) -> List<Stake> { Standings(db).stakes_in(db, week) }

@@ -164,10 +164,16 @@ pub State is saved_state.Stored {
     proved require by_server
 
     all_entrants = tx.keeps_rule(
-      "a draw is among those entered, with the lots that they hold",
+      "a draw has everyone who was entered, once, and nobody else",
       rules.draws_have_the_entrants(before, after),
     )
     proved require all_entrants
+
+    lots_held = tx.keeps_rule(
+      "each entrant is drawn with the lots that she holds",
+      rules.draws_have_the_lots_held(before, after),
+    )
+    proved require lots_held
 
     to_winners = tx.keeps_rule(
       "a week's loan goes only to its winner",
