@@ -4,7 +4,7 @@ import server/saved_state { Tx }
 import ../share/calendar
 import ./roles { Role }
 import ./standings
-import ./state { LoanStatus, State }
+import ./state { Loan, LoanStatus, State }
 
 fn is_by_custodian(tx: Tx) -> Bool { tx.role >= Role.custodian.rank() }
 
@@ -61,6 +61,15 @@ pub fn draws_have_the_entrants(before: State, after: State) -> Bool {
 pub fn draws_have_the_lots_held(before: State, after: State) -> Bool {
   after.draws.all_changes(before.draws, (week, _, draw) => {
     draw is some(made) and made.stakes == standings.stakes(before, week)
+  })
+}
+
+// Whether a loan is automatic decides a refund, so it has to be as the winner's entry was.
+pub fn draws_reserve_loans(before: State, after: State) -> Bool {
+  after.draws.all_changes(before.draws, (week, _, draw) => {
+    borrower_id = draw?.winner.member_id else return false
+    is_automatic = before.entries.get((week, borrower_id))?.is_automatic == true
+    after.loans.get(week) == Loan { borrower_id, is_automatic, status: :reserved }
   })
 }
 

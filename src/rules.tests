@@ -128,6 +128,20 @@ test "a draw can't give anyone more than she holds" {
   })
 }
 
+test "each draw reserves a loan for its winner, which is automatic only if her entry was" {
+  loan: Loan? = each(
+    none,
+    Loan { borrower_id: "bo" },
+    Loan { borrower_id: "ann", status: :called_off },
+    Loan { borrower_id: "ann", is_automatic: true },
+  )
+
+  expect breaks("reserves a loan", ann_and_bo_entered(), server, db => {
+    draw(edit db)
+    if loan is some(wrong) { db.loans.put(march_8, wrong) } else { db.loans.remove(march_8) }
+  })
+}
+
 // ## Loans and checks
 
 fn check_of(readings: Readings) -> Check {
@@ -247,4 +261,24 @@ test "only its author can change a job note" {
   expect is_allowed(State {}, ann, db => db.notes.put(key, anns))
   expect breaks(rule, State {}, other, db => db.notes.put(key, anns))
   expect breaks(rule, noted, other, db => db.notes.remove(key))
+}
+
+// ## Rows that no proof covers
+
+// The sample skips the rules, and its rows are tested as those of another build are at a start.
+fn fault_in_sample(make_edit: fn(edit State)) -> Text? {
+  first_broken(State {}, custodian, db => {
+    for id in ["ann", "bo"] { add_entry(edit db, id) }
+    draw(edit db)
+    make_edit(edit db)
+    db.has_sample = true
+  })
+}
+
+test "even the sample can't have a draw without its loan, or a loan without its draw" {
+  fault = "the loans are those of the draws' winners"
+  expect fault_in_sample(_ => {}) is none
+  expect fault_in_sample(db => db.loans.remove(march_8)) == fault
+  expect fault_in_sample(db => db.draws.remove(march_8)) == fault
+  expect fault_in_sample(db => db.loans.put(march_8, Loan { borrower_id: "bo" })) == fault
 }

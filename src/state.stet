@@ -6,6 +6,7 @@ import server/saved_state
 import server/store
 import ../share/bench { Readings }
 import ../share/calendar { Week }
+import ./invariants
 import ./lottery { Stake }
 import ./roles { Role }
 import ./rules
@@ -175,6 +176,12 @@ pub State is saved_state.Stored {
     )
     proved require lots_held
 
+    reserved = tx.keeps_rule(
+      "each draw reserves a loan for its winner",
+      rules.draws_reserve_loans(before, after),
+    )
+    proved require reserved
+
     to_winners = tx.keeps_rule(
       "a week's loan goes only to its winner",
       rules.loans_go_to_winners(before, after),
@@ -214,5 +221,21 @@ pub State is saved_state.Stored {
     own_notes =
       tx.keeps_rule("only its author can change a job note", rules.notes_are_own(before, after, tx))
     proved require own_notes
+
+    if not tx.skips_proof {
+      proved require if invariants.is_valid(before) { invariants.is_valid(after) }
+    }
+  }
+
+  // This runs after the rules. A start runs it too, with an empty `before`, if another build saved
+  // the rows.
+  fn invariants(before: State, after: State, edit checks: saved_state.Checks) {
+    // No proof covers the sample or another build's rows, so all of those are read.
+    is_sound = before.draws.size() > 0 or invariants.loans_match_draws(after)
+    checks.guard_rule("the loans are those of the draws' winners", is_sound)
+
+    proved require if invariants.is_valid(before) and is_sound and checks.have_passed() {
+      invariants.is_valid(after)
+    }
   }
 }
