@@ -282,3 +282,8 @@ test "even the sample can't have a draw without its loan, or a loan without its 
   expect fault_in_sample(db => db.draws.remove(march_8)) == fault
   expect fault_in_sample(db => db.loans.put(march_8, Loan { borrower_id: "bo" })) == fault
 }
+
+test "even the sample can't have anyone in one draw twice" {
+  expect fault_in_sample(db => rig(edit db, [anns_stake, bos_stake, anns_stake], 0))
+    == "nobody is in one draw twice"
+}

@@ -1,8 +1,10 @@
 // What each member holds. No balance is saved: it's counted from the record of draws and loans each
 // time, so it can't disagree with that record, and there's no refund that could be paid twice.
 import ../share/calendar { Week }
+import ./invariants
+import ./ledger
 import ./lottery { Stake }
-import ./state { LoanStatus, State }
+import ./state { Draw, LoanStatus, State }
 
 pub data Standing { extra_lots: Int = 0, repeats_owed: Int = 0 }
 
@@ -41,18 +43,63 @@ pub fn loan_status(db: State, week: Week) -> LoanStatus {
 pub type Standings { by_member: Map<Text, Standing> }
 
 pub fn Standings.new(db: State) -> Standings {
-  var by_member = Map<Text, Standing>()
-  for row in db.draws.all() {
-    (draw, status) = (row.value(), loan_status(db, row.key()))
-    for stake in draw.stakes {
-      change = effect(stake, if stake.member_id == draw.winner.member_id { status } else { none })
-      edit standing = by_member.get_or_insert(stake.member_id, Standing {})
-      standing.extra_lots += change.extra_lots
-      standing.repeats_owed += change.repeats_owed
+  claim if invariants.nobody_is_drawn_twice(db) {
+    every id: Text {
+      result.of(id).extra_lots == ledger.extra_lots(db, id)
+        and result.of(id).repeats_owed == ledger.repeats_owed(db, id)
     }
   }
 
-  Standings { by_member }
+  var held = Standings { by_member: Map() }
+  draws = db.draws.all().to_list()
+  for done, (week, draw) in draws {
+    invariant if invariants.nobody_is_drawn_twice(db) {
+      every id: Text {
+        held.of(id).extra_lots == ledger.lots_over(draws[..done], db, id)
+          and held.of(id).repeats_owed == ledger.repeats_over(draws[..done], db, id)
+      }
+    }
+
+    held.add_week(draw, loan_status(db, week))
+  }
+
+  held
+}
+
+fn Standings.add_week(edit self, draw: Draw, status: LoanStatus) {
+  spec is_each_once = draw.stakes.all_distinct(stake => stake.member_id)
+  claim if is_each_once {
+    every id: Text { has_added(old self, self, draw, status, id) }
+  }
+
+  for done, stake in draw.stakes {
+    invariant if is_each_once {
+      every id: Text {
+        is_done = any earlier in draw.stakes[..done] { earlier.member_id == id }
+        if is_done {
+          has_added(old self, self, draw, status, id)
+        } else {
+          @of(id) == (old self).of(id)
+        }
+      }
+    }
+
+    change = effect(stake, if stake.member_id == draw.winner.member_id { status } else { none })
+    edit standing = @by_member.get_or_insert(stake.member_id, Standing {})
+    standing.extra_lots += change.extra_lots
+    standing.repeats_owed += change.repeats_owed
+  }
+}
+
+spec fn has_added(
+  was: Standings,
+  now: Standings,
+  draw: Draw,
+  status: LoanStatus,
+  id: Text,
+) -> Bool {
+  now.of(id).extra_lots == was.of(id).extra_lots + ledger.lots_from(draw, status, id)
+    and now.of(id).repeats_owed == was.of(id).repeats_owed + ledger.repeats_from(draw, status, id)
 }
 
 pub fn Standings.of(self, member_id: Str) -> Standing { @by_member.get(member_id) else Standing {} }
@@ -60,6 +107,8 @@ pub fn Standings.of(self, member_id: Str) -> Standing { @by_member.get(member_id
 // What she would bring to a draw that was made now.
 pub fn Standings.stake(self, member_id: Str) -> Stake {
   claim result.member_id == member_id
+  claim result.extra_lots == @of(member_id).extra_lots
+  claim result.has_priority == (@of(member_id).repeats_owed > 0)
 
   standing = @of(member_id)
   extra_lots = u32.of(standing.extra_lots) else panic("a win spends only the lots that she had")
@@ -69,8 +118,20 @@ pub fn Standings.stake(self, member_id: Str) -> Stake {
 // What each of a week's entrants would bring to its draw, if that were made now.
 pub fn Standings.stakes_in(self, db: State, week: Week) -> List<Stake> {
   claim result.map(stake => stake.member_id) == db.entries.keys_in(:under(week)).map(key => key.1)
+  claim result.all_distinct(stake => stake.member_id)
 
-  db.entries.keys_in(:under(week)).map(((_, member_id)) => @stake(member_id))
+  keys = db.entries.keys_in(:under(week))
+  prove every key in keys { key.0 == week }
+  prove keys.all_distinct(key => key.1)
+  keys.map(((_, member_id)) => @stake(member_id))
 }
 
-pub fn stakes(db: State, week: Week) -> List<Stake> { Standings(db).stakes_in(db, week) }
+pub fn stakes(db: State, week: Week) -> List<Stake> {
+  claim result.map(stake => stake.member_id) == db.entries.keys_in(:under(week)).map(key => key.1)
+  claim result.all_distinct(stake => stake.member_id)
+  claim if invariants.nobody_is_drawn_twice(db) {
+    every stake in result { ledger.is_held(db, stake) }
+  }
+
+  Standings(db).stakes_in(db, week)
+}

@@ -231,10 +231,16 @@ pub State is saved_state.Stored {
   // the rows.
   fn invariants(before: State, after: State, edit checks: saved_state.Checks) {
     // No proof covers the sample or another build's rows, so all of those are read.
-    is_sound = before.draws.size() > 0 or invariants.loans_match_draws(after)
-    checks.guard_rule("the loans are those of the draws' winners", is_sound)
+    is_proved = before.draws.size() > 0
+    has_loans = is_proved or invariants.loans_match_draws(after)
+    checks.guard_rule("the loans are those of the draws' winners", has_loans)
+    each_once = is_proved or invariants.entrants_are_distinct(after)
+    checks.guard_rule("nobody is in one draw twice", each_once)
 
-    proved require if invariants.is_valid(before) and is_sound and checks.have_passed() {
+    proved require if invariants.is_valid(before)
+        and checks.have_passed()
+        and has_loans
+        and each_once {
       invariants.is_valid(after)
     }
   }
