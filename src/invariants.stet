@@ -1,10 +1,14 @@
 // What's true of the saved rows at all times. Every change is proved to keep it so, apart from the
 // sample. That, and the rows that a new build starts with, are tested by the functions here.
 import ../share/calendar { Week }
+import ./ledger
 import ./lottery { Stake }
+import ./standings { Standings }
 import ./state { State }
 
-pub spec fn is_valid(db: State) -> Bool { each_draw_has_its_loan(db) and nobody_is_drawn_twice(db) }
+pub spec fn is_valid(db: State) -> Bool {
+  each_draw_has_its_loan(db) and nobody_is_drawn_twice(db) and nobody_is_overdrawn(db)
+}
 
 pub proof fn new_state_is_valid() { claim is_valid(State {}) }
 
@@ -43,4 +47,65 @@ fn are_distinct(stakes: [Stake]) -> Bool {
   }
 
   true
+}
+
+// Nobody has spent a lot, or used a repeat loan, that she didn't have.
+pub spec fn nobody_is_overdrawn(db: State) -> Bool {
+  opaque
+  every id: Text {
+    ledger.extra_lots(db, id) >= 0 and ledger.repeats_owed(db, id) >= 0
+  }
+}
+
+pub fn standings_are_covered(db: State) -> Bool {
+  claim if result and nobody_is_drawn_twice(db) { nobody_is_overdrawn(db) }
+
+  Standings(db).has_nothing_below_zero()
+}
+
+// Without a draw, lots could only be lost by taking a refund back.
+pub proof fn only_a_draw_spends(before: State, after: State) {
+  spec keeps_refunds = every week: Week {
+    was = before.loans.row(week)?.status
+    was is not some(:in_doubt | :called_off) or after.loans.row(week)?.status == was
+  }
+
+  claim if identical(after.draws, before.draws) and keeps_refunds and nobody_is_overdrawn(before) {
+    nobody_is_overdrawn(after)
+  }
+}
+
+// A draw takes from its winner just what she holds, and from nobody else.
+pub proof fn a_draw_spends_what_is_held(before: State, after: State, week: Week) {
+  require before.draws.row(week) is none
+  require after.draws.differs_only_at(before.draws, week)
+  require after.loans.differs_only_at(before.loans, week)
+
+  spec is_fair = after.draws.row(week) is some(made) and ledger.is_held(before, made.winner)
+  claim if nobody_is_overdrawn(before) and is_fair { nobody_is_overdrawn(after) }
+
+  draw = after.draws.row(week) else return
+  earlier = before.draws.entries()
+  status = after.loans.row(week)?.status
+  prove every (other, _) in earlier {
+    after.loans.row(other)?.status == before.loans.row(other)?.status
+  }
+
+  prove every id: Text {
+    ledger.lots_over(earlier, after, id) == ledger.extra_lots(before, id)
+  }
+
+  prove every id: Text {
+    ledger.repeats_over(earlier, after, id) == ledger.repeats_owed(before, id)
+  }
+
+  prove every id: Text {
+    ledger.extra_lots(after, id)
+      == ledger.lots_over(earlier, after, id) + ledger.lots_from(draw, status, id)
+  }
+
+  prove every id: Text {
+    ledger.repeats_owed(after, id)
+      == ledger.repeats_over(earlier, after, id) + ledger.repeats_from(draw, status, id)
+  }
 }

@@ -41,3 +41,12 @@ pub spec fn repeats_from(draw: Draw, loan: LoanStatus?, id: Text) -> Int {
   used = if draw.winner.has_priority and loan is not some(:called_off) { 1 } else { 0 }
   earned - used
 }
+
+// However the loans stand, she never has more extra lots than the draws that she has lost, and is
+// never owed more repeats than she has loans in doubt.
+pub proof fn refunds_make_nothing(db: State, id: Text) {
+  claim extra_lots(db, id) <= db.draws.entries().count(((_, draw)) => has_lost(draw, id))
+  claim repeats_owed(db, id) <= db.draws.entries().count(((week, draw)) => {
+    draw.winner.member_id == id and db.loans.row(week)?.status == :in_doubt
+  })
+}

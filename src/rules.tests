@@ -287,3 +287,10 @@ test "even the sample can't have anyone in one draw twice" {
   expect fault_in_sample(db => rig(edit db, [anns_stake, bos_stake, anns_stake], 0))
     == "nobody is in one draw twice"
 }
+
+test "even the sample can't spend a lot or a priority that nobody had" {
+  overdrawn =
+    each(Stake { ..anns_stake, extra_lots: 1 }, Stake { ..anns_stake, has_priority: true })
+  expect fault_in_sample(db => rig(edit db, [overdrawn, bos_stake], 0))
+    == "nobody has spent what she didn't have"
+}

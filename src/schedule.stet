@@ -6,6 +6,7 @@ import server/backend
 import server/jobs
 import server/saved_state { Tx }
 import ../share/calendar { Week }
+import ./invariants
 import ./loans
 import ./lottery
 import ./standings
@@ -31,6 +32,7 @@ fn draw_at_closing(edit db: State, edit tx: Tx, entry: (Week, Text)) {
 pub fn draw(edit db: State, week: Week, lot: Size, now: Moment) {
   claim db.draws.differs_only_at((old db).draws, week)
   claim db.draws.row(week) is some(made) and made.stakes == standings.stakes(old db, week)
+  claim if invariants.is_valid(old db) { invariants.nobody_is_overdrawn(db) }
 
   stakes = standings.stakes(db, week)
   winner = lottery.winner(stakes, lot) else panic("the lot is one of those in the drum")
@@ -45,6 +47,8 @@ pub fn draw(edit db: State, week: Week, lot: Size, now: Moment) {
 
     db.entries.remove((week, stake.member_id))
   }
+
+  proof invariants.a_draw_spends_what_is_held(old db, db, week)
 }
 
 fn lapse_at_end(edit db: State, edit tx: Tx, week: Week) {

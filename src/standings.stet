@@ -50,6 +50,10 @@ pub fn Standings.new(db: State) -> Standings {
     }
   }
 
+  claim if invariants.is_valid(db) {
+    every id: Text { 0 <= result.of(id).extra_lots <= u32.max_value() }
+  }
+
   var held = Standings { by_member: Map() }
   draws = db.draws.all().to_list()
   for done, (week, draw) in draws {
@@ -104,6 +108,14 @@ spec fn has_added(
 
 pub fn Standings.of(self, member_id: Str) -> Standing { @by_member.get(member_id) else Standing {} }
 
+pub fn Standings.has_nothing_below_zero(self) -> Bool {
+  claim if result {
+    every id: Text { @of(id).extra_lots >= 0 and @of(id).repeats_owed >= 0 }
+  }
+
+  @by_member.all((_, standing) => standing.extra_lots >= 0 and standing.repeats_owed >= 0)
+}
+
 // What she would bring to a draw that was made now.
 pub fn Standings.stake(self, member_id: Str) -> Stake {
   claim result.member_id == member_id
@@ -134,4 +146,11 @@ pub fn stakes(db: State, week: Week) -> List<Stake> {
   }
 
   Standings(db).stakes_in(db, week)
+}
+
+// No saved rows can reach either of this file's panics, which would stop every later draw.
+pub proof fn valid_rows_reach_no_panic(db: State, week: Week, id: Text) {
+  require invariants.is_valid(db)
+  claim if db.draws.row(week) is not none { loan_status(db, week) returns _ }
+  claim if Standings(db) returns held { held.stake(id) returns _ }
 }

@@ -223,6 +223,7 @@ pub State is saved_state.Stored {
     proved require own_notes
 
     if not tx.skips_proof {
+      proof invariants.only_a_draw_spends(before, after)
       proved require if invariants.is_valid(before) { invariants.is_valid(after) }
     }
   }
@@ -236,11 +237,14 @@ pub State is saved_state.Stored {
     checks.guard_rule("the loans are those of the draws' winners", has_loans)
     each_once = is_proved or invariants.entrants_are_distinct(after)
     checks.guard_rule("nobody is in one draw twice", each_once)
+    is_covered = is_proved or (has_loans and invariants.standings_are_covered(after))
+    checks.guard_rule("nobody has spent what she didn't have", is_covered)
 
     proved require if invariants.is_valid(before)
         and checks.have_passed()
         and has_loans
-        and each_once {
+        and each_once
+        and is_covered {
       invariants.is_valid(after)
     }
   }
