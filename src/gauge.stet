@@ -1,6 +1,7 @@
 // Where the gauge stands, and whether it may be lent.
 import ../share/bench
 import ../share/calendar { Week }
+import ./rules
 import ./state { Check, Loan, State }
 
 // A reason that no loan may start.
@@ -22,12 +23,23 @@ pub fn hold(db: State) -> Hold? {
 
 pub fn latest_check(db: State) -> Check? { db.checks.get(db.checks.size()) }
 
-pub fn loan_out(db: State) -> (Week, Loan)? { db.loans.find(it => it.out, true) }
+pub fn loan_out(db: State) -> (Week, Loan)? {
+  claim if result is some((week, loan)) { db.loans.row(week) == loan and loan.status is :out }
+  claim every week: Week {
+    if db.loans.row(week)?.status == :out { result is some((found, _)) and found == week }
+  }
+
+  db.loans.find(it => it.out, true)
+}
 
 // Whether it has stood failed at any time from `moment` until now.
 pub fn has_stood_failed_since(db: State, moment: Moment) -> Bool {
-  for row in db.checks.all().reversed() {
-    check = row.value()
+  claim result == rules.has_failure_from(db.checks.all().values(), moment)
+
+  checks = db.checks.all().values()
+  for at, check in reverse checks {
+    invariant every later in checks[at..] { later.readings.passes() and later.at > moment }
+
     if not check.readings.passes() { return true }
     if check.at <= moment { return false }
   }
@@ -37,5 +49,7 @@ pub fn has_stood_failed_since(db: State, moment: Moment) -> Bool {
 
 // The weeks whose loans have started since the latest check.
 pub fn lent_since_check(db: State) -> List<Week> {
+  claim result.size == db.loans.count_by(it => it.lent_under, db.checks.size())
+
   db.loans.all_with_key(it => it.lent_under, db.checks.size()).keys()
 }

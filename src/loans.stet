@@ -2,6 +2,7 @@
 import calls
 import ../share/calendar { Week }
 import ./gauge
+import ./rules
 import ./state { Handover, Loan, State }
 
 pub fn borrower_of(db: State, week: Week) -> Text {
@@ -46,6 +47,8 @@ pub fn lapse(edit db: State, week: Week) {
 
 // Nobody loses her lots for a week that she couldn't have had, or didn't ask for.
 fn is_excused(db: State, week: Week, loan: Loan) -> Bool {
+  claim result == rules.is_owed_refund(db, week, loan)
+
   if gauge.loan_out(db) is some((_, earlier)) { return earlier.borrower_id != loan.borrower_id }
 
   monday = calendar.starts(week)

@@ -1,10 +1,10 @@
 // What each of the rules in `State.rules` means. Each compares the State before a change with the
 // State after it.
 import server/saved_state { Tx }
-import ../share/calendar
+import ../share/calendar { Week }
 import ./roles { Role }
 import ./standings
-import ./state { Loan, LoanStatus, State }
+import ./state { Check, Loan, LoanStatus, State }
 
 fn is_by_custodian(tx: Tx) -> Bool { tx.role >= Role.custodian.rank() }
 
@@ -110,10 +110,54 @@ pub fn loans_start_after_a_pass(before: State, after: State) -> Bool {
   latest = after.checks.size()
   after.loans.all_changes(before.loans, (_, was, loan) => {
     if loan?.status != :out or was?.status == :out { return loan?.handover == was?.handover }
-    after.checks.get(latest) is some(check)
-      and check.readings.passes()
-      and loan?.handover?.check_number == latest
+    is_pass(after, latest) and loan?.handover?.check_number == latest
   })
+}
+
+// ## Loans that lapse
+
+// Calling a loan off is a refund, so this says both when it may happen and when it must.
+pub fn lapses_are_fair(before: State, after: State, tx: Tx) -> Bool {
+  after.loans.all_changes(before.loans, (week, was, loan) => {
+    status = loan?.status
+    if status == was?.status or status is not some(:uncollected | :called_off) { return true }
+
+    was is some(reserved)
+      and tx.now >= calendar.ends(week)
+      and (status == :called_off) == is_owed_refund(before, week, reserved)
+  })
+}
+
+// This and its helper read the rows themselves. If they called loans.stet or gauge.stet, a mistake
+// there would be in the rule too.
+pub fn is_owed_refund(db: State, week: Week, loan: Loan) -> Bool {
+  loans = db.loans.all().values()
+  if loans.any(other => other.status is :out and other.borrower_id == loan.borrower_id) {
+    return false
+  }
+
+  (monday, latest) = (calendar.starts(week), db.checks.size())
+  needs_check = not is_pass(db, latest) or db.loans.count_by(it => it.lent_under, latest) >= 3
+  loans.any(other => other.status is :out)
+    or needs_check
+    or has_failure_from(db.checks.all().values(), monday)
+    or (db.draws.get(week) is some(draw) and draw.drawn_at >= monday)
+    or loan.is_automatic
+}
+
+// Whether the check that stood at `moment` failed, or any since.
+pub fn has_failure_from(checks: [Check], moment: Moment) -> Bool {
+  standing = checks.find_last_where(check => check.at <= moment) else 0
+  checks[standing..].any(check => not check.readings.passes())
+}
+
+// What a refund is decided by can't be backdated or changed.
+pub fn records_are_honest(before: State, after: State, tx: Tx) -> Bool {
+  after.draws.all_new_values(before.draws, draw => draw.drawn_at, at => at == tx.now)
+    and after.checks.all_new_values(before.checks, check => check.at, at => at == tx.now)
+    and after.loans.all_changes(before.loans, (_, was, loan) => {
+      was is none or loan?.is_automatic == was?.is_automatic
+    })
 }
 
 // ## Checks
@@ -122,6 +166,10 @@ pub fn checks_are_only_added(before: State, after: State, tx: Tx) -> Bool {
   after.checks.all_changes(before.checks, (number, was, _) => {
     was is none and number == before.checks.size() + 1 and is_by_custodian(tx)
   })
+}
+
+fn is_pass(db: State, number: Int) -> Bool {
+  db.checks.get(number) is some(check) and check.readings.passes()
 }
 
 fn is_failure(db: State, number: Int) -> Bool {

@@ -5,6 +5,7 @@ import server/private_rows { Private }
 import ../share/bench { drifted, good, Readings }
 import ../share/calendar { date }
 import ./checks
+import ./loans
 import ./lottery { Stake }
 import ./schedule
 import ./state { Check, Draw, Entry, Handover, Loan, Note }
@@ -261,6 +262,93 @@ test "only its author can change a job note" {
   expect is_allowed(State {}, ann, db => db.notes.put(key, anns))
   expect breaks(rule, State {}, other, db => db.notes.put(key, anns))
   expect breaks(rule, noted, other, db => db.notes.remove(key))
+}
+
+// ## Loans that lapse
+
+const monday = calendar.starts(march_8)
+const at_weeks_end = Actor { ..server, now: calendar.ends(march_8) }
+
+// Expects the rules to allow just one way of closing Ann's loan, which `loans.lapse` takes, and
+// returns whether that's a refund.
+fn is_refunded(won: State) -> Bool {
+  var lapsed = copy won
+  loans.lapse(edit lapsed, march_8)
+  is_called_off = standings.loan_status(lapsed, march_8) is :called_off
+  expect is_allowed(won, at_weeks_end, db => loans.lapse(edit db, march_8))
+  expect breaks("a lapsed loan", won, at_weeks_end, db => {
+    set_status(edit db, if is_called_off { :uncollected } else { :called_off })
+  })
+
+  is_called_off
+}
+
+fn won_with_checks(results: [(Readings, Moment)]) -> State {
+  var db = won_after([])
+  for (readings, at) in results { checks.record(edit db, Check { ..check_of(readings), at }) }
+  db
+}
+
+// Ann has won, and these loans of earlier weeks have started since the only check.
+fn won_after_loans(earlier: [(Str, LoanStatus)]) -> State {
+  var db = won_after([good])
+  handover = Handover { at: Moment.epoch(), check_number: 1 }
+  for index, (borrower_id, status) in earlier {
+    db.loans.put(calendar.weeks_after(march_8, -1 - index), Loan { borrower_id, status, handover })
+  }
+
+  db
+}
+
+test "a loan doesn't lapse until its week has ended" {
+  early = Actor { ..server, now: at_weeks_end.now - 1ms }
+  expect breaks(
+    "a lapsed loan",
+    won_after([each(good, drifted)]),
+    early,
+    db => loans.lapse(edit db, march_8),
+  )
+}
+
+test "a lapsed loan is refunded if the gauge stood failed at any time in its week" {
+  failed = (drifted, monday - 48h)
+  expect not is_refunded(won_with_checks([failed, (good, monday)]))
+  expect not is_refunded(won_with_checks([failed, (good, monday), (good, monday + 1h)]))
+  expect is_refunded(won_with_checks([failed]))
+  expect is_refunded(won_with_checks([failed, (good, monday + 1ms), (good, monday + 1h)]))
+  expect is_refunded(won_with_checks([(good, monday), (drifted, monday + 1h), (good, monday + 2h)]))
+}
+
+test "a lapsed loan is refunded if the gauge couldn't be lent, unless she had it herself" {
+  back = ("bo"[..], LoanStatus.returned)
+  expect is_refunded(won_after([]))
+  expect not is_refunded(won_after_loans([back, back]))
+  expect is_refunded(won_after_loans([back, back, back]))
+  expect is_refunded(won_after_loans([("bo", :out)]))
+  expect not is_refunded(won_after_loans([("ann", :out), back, back]))
+}
+
+test "a lapsed loan is refunded if it was drawn late, or if a failure entered her" {
+  (is_late, is_automatic) = (each(true, false), each(true, false))
+  var db = State {}
+  checks.record(edit db, check_of(good))
+  db.entries.put((march_8, "ann"), Entry { is_automatic })
+  schedule.draw(edit db, march_8, 0, if is_late { monday } else { monday - 1ms })
+  expect is_refunded(db) == (is_late or is_automatic)
+}
+
+test "nothing that decides a refund is backdated or changed" {
+  (rule, won) = ("backdated or changed", won_after([good]))
+  expect breaks(rule, ann_and_bo_entered(), Actor { ..server, now: monday }, draw)
+  expect breaks(rule, won, custodian, db => db.checks.put(2, Check {
+    ..check_of(good),
+    at: custodian.now - 1ms,
+  }))
+
+  expect breaks(rule, won, ann, db => db.loans.put(march_8, Loan {
+    borrower_id: "ann",
+    is_automatic: true,
+  }))
 }
 
 // ## Rows that no proof covers

@@ -218,6 +218,18 @@ pub State is saved_state.Stored {
     )
     proved require nobody_missed
 
+    fair_lapses = tx.keeps_rule(
+      "a lapsed loan is refunded just if she couldn't have had it, or didn't ask for it",
+      rules.lapses_are_fair(before, after, tx),
+    )
+    proved require fair_lapses
+
+    honest = tx.keeps_rule(
+      "nothing that decides a refund is backdated or changed",
+      rules.records_are_honest(before, after, tx),
+    )
+    proved require honest
+
     own_notes =
       tx.keeps_rule("only its author can change a job note", rules.notes_are_own(before, after, tx))
     proved require own_notes
