@@ -22,7 +22,11 @@ pub fn weeks_after(week: Week, count: Int) -> Week {
 }
 
 // The first week whose entries haven't closed.
-pub fn next_to_close(now: Moment) -> Week { weeks_after(time.date(now + notice).monday(), 1) }
+pub fn next_to_close(now: Moment) -> Week {
+  claim if now >= Moment.epoch() { is_week(result) and now < closes(result) <= now + 168h }
+
+  weeks_after(time.date(now + notice).monday(), 1)
+}
 
 // The weeks that can be entered, soonest first.
 pub fn open_weeks(now: Moment) -> List<Week> {

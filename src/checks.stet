@@ -40,6 +40,10 @@ fn put_in_doubt(edit db: State) -> List<Week> {
       and (not is_affected or was?.status == :returned)
   }
 
+  claim every week: Week {
+    result.has(week) == ((old db).loans.row(week)?.handover?.check_number == db.checks.size())
+  }
+
   weeks = gauge.lent_since_check(db)
   for done, week in weeks {
     invariant every other: Week {
@@ -64,27 +68,59 @@ spec fn in_doubt(loan: Loan?) -> Loan? { loan.map(it => Loan { ..it, status: :in
 
 // Tells the borrowers of these weeks that their work is in doubt, and puts them in the next draw.
 pub fn recall(edit db: State, edit tx: Tx, weeks: [Week]) {
-  borrowers = weeks.map(week => loans.borrower_of(db, week))
-
-  // Someone who has left would win a week that nobody could use.
-  enter_for_repeat(edit db, borrowers.filter(id => tx.members.get(id)?.disabled == false), tx.now)
   for week in weeks {
     notices.queue_mail(edit tx, loans.borrower_of(db, week), week)
   }
+
+  enter_for_repeat(edit db, tx, weeks)
 }
 
-fn enter_for_repeat(edit db: State, member_ids: [Text], now: Moment) {
-  week = calendar.next_to_close(now)
-  if access.has_closed(db, week, now) { return }
+fn enter_for_repeat(edit db: State, tx: Tx, weeks: [Week]) {
+  claim identical(db, State { ..old db, entries: db.entries })
+    and db.entries.has_same_origin((old db).entries)
+  claim if access.has_closed(db, calendar.next_to_close(tx.now), tx.now) {
+    identical(db, old db)
+  } else {
+    has_entered_borrowers(old db, db, tx, weeks, calendar.next_to_close(tx.now))
+  }
 
-  for id in member_ids {
-    invariant every key: (Week, Text) {
-      (was, entry) = ((old db).entries.row(key), db.entries.row(key))
-      entry == was or (key.0 == week and was is none and entry?.is_automatic == true)
+  next = calendar.next_to_close(tx.now)
+  if access.has_closed(db, next, tx.now) { return }
+
+  for done, week in weeks {
+    invariant has_entered_borrowers(old db, db, tx, weeks[..done], next)
+
+    // Someone who has left would win a week that nobody could use.
+    id = loans.borrower_of(db, week)
+    if tx.members.get(id)?.disabled == false and not db.entries.has((next, id)) {
+      db.entries.insert((next, id), Entry { is_automatic: true })
     }
+  }
+}
 
-    if not db.entries.has((week, id)) {
-      db.entries.insert((week, id), Entry { is_automatic: true })
+// The borrowers of `weeks` who haven't left are entered for `next`, and no other entry has changed.
+spec fn has_entered_borrowers(
+  before: State,
+  after: State,
+  tx: Tx,
+  weeks: [Week],
+  next: Week,
+) -> Bool {
+  nobody_else = every key: (Week, Text) {
+    (was, entry) = (before.entries.row(key), after.entries.row(key))
+    if entry != was {
+      was is none
+        and entry?.is_automatic == true
+        and key.0 == next
+        and tx.members.get(key.1)?.disabled == false
+        and any week in weeks { before.loans.row(week)?.borrower_id == key.1 }
+    }
+  }
+
+  nobody_else and every week in weeks {
+    if before.loans.row(week) is some(loan)
+        and tx.members.get(loan.borrower_id)?.disabled == false {
+      after.entries.row((next, loan.borrower_id)) is not none
     }
   }
 }

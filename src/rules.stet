@@ -38,6 +38,35 @@ pub fn entries_are_own(before: State, after: State, tx: Tx) -> Bool {
   })
 }
 
+// An automatic entry can earn a refund, so a member can't make one even for herself.
+pub fn failures_enter_only_borrowers(before: State, after: State, tx: Tx) -> Bool {
+  after.entries.all_changes(before.entries, ((week, member_id), _, entry) => {
+    if entry?.is_automatic != true { return true }
+
+    adds_failure(before, after)
+      and week == calendar.next_to_close(tx.now)
+      and is_active(tx, member_id)
+      and before.loans.all().values().any(loan => {
+        loan.borrower_id == member_id and is_since_check(before, loan)
+      })
+  })
+}
+
+// The next week to close can only have been drawn if the clock was set back.
+pub fn failures_enter_every_borrower(before: State, after: State, tx: Tx) -> Bool {
+  if not adds_failure(before, after) { return true }
+
+  week = calendar.next_to_close(tx.now)
+  after.draws.has(week) or before.loans.all().values().all(loan => {
+    is_owed = is_since_check(before, loan) and is_active(tx, loan.borrower_id)
+    not is_owed or after.entries.has((week, loan.borrower_id))
+  })
+}
+
+fn is_active(tx: Tx, member_id: Str) -> Bool { tx.members.get(member_id)?.disabled == false }
+
+fn is_since_check(db: State, loan: Loan) -> Bool { loan.handover?.check_number == db.checks.size() }
+
 // ## Draws
 
 pub fn draws_are_final(before: State, after: State) -> Bool {

@@ -1,6 +1,7 @@
 // These tests break each rule on purpose. The mutations never do, so nothing else
 // would notice if a rule were weakened or removed. Each says which rule has to refuse its change,
 // since another that happens to refuse it too would hide the loss.
+import server/members
 import server/private_rows { Private }
 import ../share/bench { drifted, good, Readings }
 import ../share/calendar { date }
@@ -8,13 +9,17 @@ import ./checks
 import ./loans
 import ./lottery { Stake }
 import ./schedule
-import ./state { Check, Draw, Entry, Handover, Loan, Note }
+import ./state { Check, database, Draw, Entry, Handover, Loan, Note }
 
 // Who makes a change, and when.
 data Actor { id: Text, role: Role = :member, now: Moment = Moment.epoch() }
 
 fn first_broken(before: State, actor: Actor, make_edit: fn(edit State)) -> Text? {
-  var after = copy before, tx = saved_state.fake_tx(actor.id, actor.now, actor.role.rank())
+  first_broken_in(before, saved_state.fake_tx(actor.id, actor.now, actor.role.rank()), make_edit)
+}
+
+fn first_broken_in(before: State, take tx: Tx, make_edit: fn(edit State)) -> Text? {
+  var after = copy before
   make_edit(edit after)
   saved_state.run_rules(before, after, edit tx)
   tx.broken_rule.map(broken => Text("{broken.text()}"))
@@ -243,6 +248,7 @@ test "only a failure makes an entry for someone" {
     custodian,
     db => db.entries.put((march_8, "ann"), automatic),
   )
+  expect breaks(only_borrowers, State {}, ann, db => db.entries.put((march_8, "ann"), automatic))
 }
 
 test "a change can't escape the rules by calling itself the sample" {
@@ -262,6 +268,56 @@ test "only its author can change a job note" {
   expect is_allowed(State {}, ann, db => db.notes.put(key, anns))
   expect breaks(rule, State {}, other, db => db.notes.put(key, anns))
   expect breaks(rule, noted, other, db => db.notes.remove(key))
+}
+
+// ## Whom a failure enters
+
+data Team { tx: saved_state.Tx, borrower_id: Text, other_id: Text }
+
+// It's the Wednesday of the borrower's week.
+fn Team.new() -> Team {
+  var tx = saved_state.fake_tx("cus", calendar.starts(march_8) + 48h, Role.custodian.rank())
+  borrower = members.add_account(edit tx, "ann@example.com", members.no_password(), database)
+  other = members.add_account(edit tx, "bo@example.com", members.no_password(), database)
+  Team { tx, borrower_id: borrower.id, other_id: other.id }
+}
+
+// Records a failure with these automatic entries, and returns the name of the rule that refuses it.
+// The other member's loan was cleared by the check before.
+fn Team.fail_and_enter(self, keys: [(Week, Text)]) -> Text? {
+  var before = State {}
+  for index, borrower_id in [@other_id, @borrower_id] {
+    week = calendar.weeks_after(march_8, index - 1)
+    checks.record(edit before, check_of(good))
+    before.entries.put((week, borrower_id), Entry {})
+    schedule.draw(edit before, week, 0, calendar.closes(week))
+    loans.start(edit before, week, calendar.starts(week))
+    loans.finish(edit before, week, calendar.starts(week))
+  }
+
+  first_broken_in(before, copy @tx, db => {
+    checks.record(edit db, Check { ..check_of(drifted), at: @tx.now })
+    for key in keys { db.entries.put(key, Entry { is_automatic: true }) }
+  })
+}
+
+const only_borrowers = "a failure enters only its borrowers, for the next week to close"
+const march_15 = date("2027-03-15")
+
+test "a failure enters each of its borrowers for the next week, and makes no other entry" {
+  team = Team()
+  hers = (march_15, team.borrower_id)
+  expect team.fail_and_enter([hers]) is none
+  expect team.fail_and_enter([]) == "a failure enters each of its borrowers who hasn't left"
+  expect team.fail_and_enter([hers, (march_15, team.other_id)]) == only_borrowers
+  expect team.fail_and_enter([hers, (date("2027-03-22"), team.borrower_id)]) == only_borrowers
+}
+
+test "a failure doesn't enter a borrower who has left" {
+  var team = Team()
+  members.disable(edit team.tx, team.borrower_id, members.allowed_by_app(), database)
+  expect team.fail_and_enter([]) is none
+  expect team.fail_and_enter([(march_15, team.borrower_id)]) == only_borrowers
 }
 
 // ## Loans that lapse

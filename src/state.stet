@@ -218,6 +218,18 @@ pub State is saved_state.Stored {
     )
     proved require nobody_missed
 
+    only_borrowers = tx.keeps_rule(
+      "a failure enters only its borrowers, for the next week to close",
+      rules.failures_enter_only_borrowers(before, after, tx),
+    )
+    proved require only_borrowers
+
+    every_borrower = tx.keeps_rule(
+      "a failure enters each of its borrowers who hasn't left",
+      rules.failures_enter_every_borrower(before, after, tx),
+    )
+    proved require every_borrower
+
     fair_lapses = tx.keeps_rule(
       "a lapsed loan is refunded just if she couldn't have had it, or didn't ask for it",
       rules.lapses_are_fair(before, after, tx),
