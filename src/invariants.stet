@@ -7,7 +7,10 @@ import ./standings { Standings }
 import ./state { State }
 
 pub spec fn is_valid(db: State) -> Bool {
-  each_draw_has_its_loan(db) and nobody_is_drawn_twice(db) and nobody_is_overdrawn(db)
+  each_draw_has_its_loan(db)
+    and nobody_is_drawn_twice(db)
+    and nobody_is_overdrawn(db)
+    and each_loan_followed_a_pass(db)
 }
 
 pub proof fn new_state_is_valid() { claim is_valid(State {}) }
@@ -24,6 +27,29 @@ pub fn loans_match_draws(db: State) -> Bool {
 
   weeks = db.draws.keys_in(:all) + db.loans.keys_in(:all)
   weeks.all(week => db.loans.get(week)?.borrower_id == db.draws.get(week)?.winner.member_id)
+}
+
+// The code and the rules both take the count of checks for the latest one's number.
+spec fn each_loan_followed_a_pass(db: State) -> Bool {
+  has_no_gaps = every number: Int {
+    if db.checks.row(number) is not none { 1 <= number <= db.checks.count_in(:all) }
+  }
+
+  has_no_gaps and every week: Week {
+    if db.loans.row(week)?.handover is some(handover) {
+      db.checks.row(handover.check_number) is some(check) and check.readings.passes()
+    }
+  }
+}
+
+pub fn checks_cover_loans(db: State) -> Bool {
+  claim if result { each_loan_followed_a_pass(db) }
+
+  db.checks.keys_in(:all).all(number => 1 <= number <= db.checks.size())
+    and db.loans.all().values().all(loan => {
+      handover = loan.handover else return true
+      db.checks.get(handover.check_number) is some(check) and check.readings.passes()
+    })
 }
 
 // Someone who was in one draw twice would be charged, and refunded, twice for it.

@@ -1,5 +1,6 @@
 // What each of the rules in `State.rules` means. Each compares the State before a change with the
 // State after it.
+import unicode
 import server/saved_state { Tx }
 import ../share/calendar { Week }
 import ./roles { Role }
@@ -223,4 +224,26 @@ pub fn failures_miss_nobody(before: State, after: State) -> Bool {
   after.loans.all().values().all(loan => {
     loan.status is :in_doubt or loan.handover?.check_number != before.checks.size()
   })
+}
+
+// ## The same failure twice
+
+pub fn sheets_are_new(before: State, after: State) -> Bool {
+  after.checks.all_new_values(
+    before.checks,
+    check => check.sheet,
+    sheet => {
+      before.checks.all()
+        .values()
+        .all(earlier => unicode.name_key(earlier.sheet) != unicode.name_key(sheet))
+    },
+  )
+}
+
+// This covers a failure that's recorded again under another sheet's name.
+pub fn second_failures_do_nothing(before: State, after: State) -> Bool {
+  if not (adds_failure(before, after) and is_failure(before, before.checks.size())) { return true }
+
+  after.loans.all_changes(before.loans, (_, was, loan) => loan == was)
+    and after.entries.all_changes(before.entries, (_, was, entry) => entry == was)
 }

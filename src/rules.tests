@@ -150,15 +150,26 @@ test "each draw reserves a loan for its winner, which is automatic only if her e
 
 // ## Loans and checks
 
-fn check_of(readings: Readings) -> Check {
-  Check { sheet: "B-1", readings, remark: "", custodian_id: "cus", at: Moment.epoch() }
+fn next_check(db: State, readings: Readings) -> Check {
+  Check {
+    sheet: "B-{db.checks.size() + 1}",
+    readings,
+    remark: "",
+    custodian_id: "cus",
+    at: Moment.epoch(),
+  }
+}
+
+fn record(edit db: State, readings: Readings, at: Moment = Moment.epoch()) {
+  check = Check { ..next_check(db, readings), at }
+  checks.record(edit db, check)
 }
 
 // Ann has won, and the gauge has had these checks.
 fn won_after(results: [Readings]) -> State {
   var db = ann_and_bo_entered()
   draw(edit db)
-  for readings in results { checks.record(edit db, check_of(readings)) }
+  for readings in results { record(edit db, readings) }
   db
 }
 
@@ -202,9 +213,9 @@ test "no loan starts while the gauge stands failed" {
 test "only a custodian records a check, and it's never changed" {
   rule = "records a check"
   failed = won_after([drifted])
-  expect is_allowed(failed, custodian, db => db.checks.put(2, check_of(good)))
-  expect breaks(rule, failed, ann, db => db.checks.put(2, check_of(good)))
-  expect breaks(rule, failed, custodian, db => db.checks.put(1, check_of(good)))
+  expect is_allowed(failed, custodian, db => db.checks.put(2, next_check(db, good)))
+  expect breaks(rule, failed, ann, db => db.checks.put(2, next_check(db, good)))
+  expect breaks(rule, failed, custodian, db => db.checks.put(1, next_check(db, good)))
   expect breaks(rule, failed, custodian, db => db.checks.remove(1))
 }
 
@@ -217,12 +228,12 @@ fn returned_under_check_1() -> State {
 
 test "a failure puts in doubt every loan since the last good check" {
   returned = returned_under_check_1()
-  expect is_allowed(returned, custodian, db => checks.record(edit db, check_of(drifted)))
+  expect is_allowed(returned, custodian, db => record(edit db, drifted))
   expect breaks(
     "in doubt every loan",
     returned,
     custodian,
-    db => db.checks.put(2, check_of(drifted)),
+    db => db.checks.put(2, next_check(db, drifted)),
   )
 }
 
@@ -230,14 +241,30 @@ test "no other loan is put in doubt, and a doubt is never lifted" {
   rule = "in doubt only"
   var cleared = returned_under_check_1(), doubted = returned_under_check_1()
   expect breaks(rule, cleared, custodian, db => set_status(edit db, :in_doubt))
-  checks.record(edit cleared, check_of(good))
+  record(edit cleared, good)
   expect breaks(rule, cleared, custodian, db => {
-    checks.record(edit db, check_of(drifted))
+    record(edit db, drifted)
     set_status(edit db, :in_doubt)
   })
 
-  checks.record(edit doubted, check_of(drifted))
+  record(edit doubted, drifted)
   expect breaks("only moves forward", doubted, custodian, db => set_status(edit db, :returned))
+}
+
+test "a sheet is recorded once, however it's spelled" {
+  expect breaks("recorded only once", won_after([drifted, good]), custodian, db => {
+    db.checks.put(3, Check { ..next_check(db, drifted), sheet: each("B-1", " b-1 ") })
+  })
+}
+
+// The other rules refuse every way of doing this to valid rows, so these have a loan that began
+// under the failure.
+test "a failure that's recorded again refunds nobody" {
+  var failed = won_after([drifted])
+  expect is_allowed(failed, custodian, db => record(edit db, drifted))
+  force_out(edit failed, 1)
+  set_status(edit failed, :returned)
+  expect breaks("recorded again", failed, custodian, db => record(edit db, drifted))
 }
 
 test "only a failure makes an entry for someone" {
@@ -288,7 +315,7 @@ fn Team.fail_and_enter(self, keys: [(Week, Text)]) -> Text? {
   var before = State {}
   for index, borrower_id in [@other_id, @borrower_id] {
     week = calendar.weeks_after(march_8, index - 1)
-    checks.record(edit before, check_of(good))
+    record(edit before, good)
     before.entries.put((week, borrower_id), Entry {})
     schedule.draw(edit before, week, 0, calendar.closes(week))
     loans.start(edit before, week, calendar.starts(week))
@@ -296,7 +323,7 @@ fn Team.fail_and_enter(self, keys: [(Week, Text)]) -> Text? {
   }
 
   first_broken_in(before, copy @tx, db => {
-    checks.record(edit db, Check { ..check_of(drifted), at: @tx.now })
+    record(edit db, drifted, at: @tx.now)
     for key in keys { db.entries.put(key, Entry { is_automatic: true }) }
   })
 }
@@ -341,7 +368,7 @@ fn is_refunded(won: State) -> Bool {
 
 fn won_with_checks(results: [(Readings, Moment)]) -> State {
   var db = won_after([])
-  for (readings, at) in results { checks.record(edit db, Check { ..check_of(readings), at }) }
+  for (readings, at) in results { record(edit db, readings, at: at) }
   db
 }
 
@@ -387,7 +414,7 @@ test "a lapsed loan is refunded if the gauge couldn't be lent, unless she had it
 test "a lapsed loan is refunded if it was drawn late, or if a failure entered her" {
   (is_late, is_automatic) = (each(true, false), each(true, false))
   var db = State {}
-  checks.record(edit db, check_of(good))
+  record(edit db, good)
   db.entries.put((march_8, "ann"), Entry { is_automatic })
   schedule.draw(edit db, march_8, 0, if is_late { monday } else { monday - 1ms })
   expect is_refunded(db) == (is_late or is_automatic)
@@ -397,7 +424,7 @@ test "nothing that decides a refund is backdated or changed" {
   (rule, won) = ("backdated or changed", won_after([good]))
   expect breaks(rule, ann_and_bo_entered(), Actor { ..server, now: monday }, draw)
   expect breaks(rule, won, custodian, db => db.checks.put(2, Check {
-    ..check_of(good),
+    ..next_check(db, good),
     at: custodian.now - 1ms,
   }))
 
@@ -437,4 +464,13 @@ test "even the sample can't spend a lot or a priority that nobody had" {
     each(Stake { ..anns_stake, extra_lots: 1 }, Stake { ..anns_stake, has_priority: true })
   expect fault_in_sample(db => rig(edit db, [overdrawn, bos_stake], 0))
     == "nobody has spent what she didn't have"
+}
+
+test "even the sample can't skip a check's number, or lend the gauge without a pass" {
+  fault = "the checks are numbered from 1, and each loan began after a pass"
+  expect fault_in_sample(db => db.checks.put(2, next_check(db, good))) == fault
+  expect fault_in_sample(db => {
+    record(edit db, drifted)
+    force_out(edit db, each(0, 1))
+  }) == fault
 }

@@ -230,6 +230,10 @@ pub State is saved_state.Stored {
     )
     proved require every_borrower
 
+    new_sheets =
+      tx.keeps_rule("a bench sheet is recorded only once", rules.sheets_are_new(before, after))
+    proved require new_sheets
+
     fair_lapses = tx.keeps_rule(
       "a lapsed loan is refunded just if she couldn't have had it, or didn't ask for it",
       rules.lapses_are_fair(before, after, tx),
@@ -246,7 +250,12 @@ pub State is saved_state.Stored {
       tx.keeps_rule("only its author can change a job note", rules.notes_are_own(before, after, tx))
     proved require own_notes
 
+    refunds_once = rules.second_failures_do_nothing(before, after)
+    tx.guard_rule("a failure that's recorded again refunds and enters nobody", refunds_once)
+
+    // These two rest on what's true of the rows that the change didn't touch.
     if not tx.skips_proof {
+      proved require if invariants.is_valid(before) { refunds_once }
       proof invariants.only_a_draw_spends(before, after)
       proved require if invariants.is_valid(before) { invariants.is_valid(after) }
     }
@@ -263,12 +272,14 @@ pub State is saved_state.Stored {
     checks.guard_rule("nobody is in one draw twice", each_once)
     is_covered = is_proved or (has_loans and invariants.standings_are_covered(after))
     checks.guard_rule("nobody has spent what she didn't have", is_covered)
+    has_passes = is_proved or invariants.checks_cover_loans(after)
+    checks.guard_rule(
+      "the checks are numbered from 1, and each loan began after a pass",
+      has_passes,
+    )
 
-    proved require if invariants.is_valid(before)
-        and checks.have_passed()
-        and has_loans
-        and each_once
-        and is_covered {
+    is_sound = has_loans and each_once and is_covered and has_passes
+    proved require if invariants.is_valid(before) and checks.have_passed() and is_sound {
       invariants.is_valid(after)
     }
   }
