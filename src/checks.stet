@@ -7,9 +7,12 @@ import ./access
 import ./gauge
 import ./loans
 import ./notices
+import ./rules
 import ./state { Check, Entry, Loan, State }
 
 pub fn check_new_sheet(db: State, sheet: Str) {
+  claim fails == rules.has_sheet(db, sheet)
+
   for number, earlier in db.checks.all().to_map() {
     if unicode.name_key(earlier.sheet) == unicode.name_key(sheet) {
       fail calls.invalid("That sheet is already recorded, as check {number}.", field: "sheet")

@@ -48,25 +48,25 @@ pub fn failures_enter_only_borrowers(before: State, after: State, tx: Tx) -> Boo
       and week == calendar.next_to_close(tx.now)
       and is_active(tx, member_id)
       and before.loans.all().values().any(loan => {
-        loan.borrower_id == member_id and is_since_check(before, loan)
+        loan.borrower_id == member_id and loan.handover?.check_number == before.checks.size()
       })
   })
 }
 
 // The next week to close can only have been drawn if the clock was set back.
 pub fn failures_enter_every_borrower(before: State, after: State, tx: Tx) -> Bool {
-  if not adds_failure(before, after) { return true }
+  after.loans.all_changes(before.loans, (_, was, loan) => {
+    if loan?.status != :in_doubt or was?.status == :in_doubt { return true }
 
-  week = calendar.next_to_close(tx.now)
-  after.draws.has(week) or before.loans.all().values().all(loan => {
-    is_owed = is_since_check(before, loan) and is_active(tx, loan.borrower_id)
-    not is_owed or after.entries.has((week, loan.borrower_id))
+    borrower_id = loan?.borrower_id else return false
+    week = calendar.next_to_close(tx.now)
+    after.entries.has((week, borrower_id))
+      or not is_active(tx, borrower_id)
+      or after.draws.has(week)
   })
 }
 
 fn is_active(tx: Tx, member_id: Str) -> Bool { tx.members.get(member_id)?.disabled == false }
-
-fn is_since_check(db: State, loan: Loan) -> Bool { loan.handover?.check_number == db.checks.size() }
 
 // ## Draws
 
@@ -144,6 +144,25 @@ pub fn loans_start_after_a_pass(before: State, after: State) -> Bool {
   })
 }
 
+pub fn loans_start_in_turn(before: State, after: State, tx: Tx) -> Bool {
+  after.loans.all_changes(before.loans, (week, was, loan) => {
+    if loan?.status != :out or was?.status == :out { return true }
+
+    calendar.starts(week) <= tx.now < calendar.ends(week)
+      and after.loans.all().to_list().all(((other, it)) => other == week or it.status != :out)
+      and after.loans.count_by(it => it.lent_under, after.checks.size()) <= 3
+  })
+}
+
+// A notice that anyone else marked, or that was marked early, would never be shown.
+pub fn notices_are_read_by_borrowers(before: State, after: State, tx: Tx) -> Bool {
+  after.loans.all_changes(before.loans, (_, was, loan) => {
+    if loan?.is_notice_read != true or was?.is_notice_read == true { return true }
+
+    was?.status == :in_doubt and was?.borrower_id == tx.user_id
+  })
+}
+
 // ## Loans that lapse
 
 // Calling a loan off is a refund, so this says both when it may happen and when it must.
@@ -198,6 +217,13 @@ pub fn checks_are_only_added(before: State, after: State, tx: Tx) -> Bool {
   })
 }
 
+// A pass during a loan would keep a later failure from reaching that loan.
+pub fn checks_wait_for_the_gauge(before: State, after: State) -> Bool {
+  after.checks.all_changes(before.checks, (_, _, _) => {
+    before.loans.all().values().all(loan => loan.status != :out)
+  })
+}
+
 fn is_pass(db: State, number: Int) -> Bool {
   db.checks.get(number) is some(check) and check.readings.passes()
 }
@@ -229,15 +255,11 @@ pub fn failures_miss_nobody(before: State, after: State) -> Bool {
 // ## The same failure twice
 
 pub fn sheets_are_new(before: State, after: State) -> Bool {
-  after.checks.all_new_values(
-    before.checks,
-    check => check.sheet,
-    sheet => {
-      before.checks.all()
-        .values()
-        .all(earlier => unicode.name_key(earlier.sheet) != unicode.name_key(sheet))
-    },
-  )
+  after.checks.all_new_values(before.checks, it => it.sheet, sheet => not has_sheet(before, sheet))
+}
+
+pub fn has_sheet(db: State, sheet: Str) -> Bool {
+  db.checks.all().values().any(check => unicode.name_key(check.sheet) == unicode.name_key(sheet))
 }
 
 // This covers a failure that's recorded again under another sheet's name.

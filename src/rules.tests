@@ -173,6 +173,9 @@ fn won_after(results: [Readings]) -> State {
   db
 }
 
+const monday = calendar.starts(march_8)
+const at_the_desk = Actor { ..custodian, now: monday }
+
 // Hands the gauge over without any of `loans.start`'s tests.
 fn force_out(edit db: State, check_number: Int) {
   handover = Handover { at: Moment.epoch(), check_number }
@@ -203,11 +206,35 @@ test "a loan only moves forward, and only a custodian hands it over" {
 
 test "no loan starts while the gauge stands failed" {
   rule = "stands failed"
-  expect is_allowed(won_after([drifted, good]), custodian, db => force_out(edit db, 2))
-  expect breaks(rule, won_after([]), custodian, db => force_out(edit db, 0))
-  expect breaks(rule, won_after([good, good]), custodian, db => force_out(edit db, 1))
+  expect is_allowed(won_after([drifted, good]), at_the_desk, db => force_out(edit db, 2))
+  expect breaks(rule, won_after([]), at_the_desk, db => force_out(edit db, 0))
+  expect breaks(rule, won_after([good, good]), at_the_desk, db => force_out(edit db, 1))
   number = each(1, 2)
-  expect breaks(rule, won_after([good, drifted]), custodian, db => force_out(edit db, number))
+  expect breaks(rule, won_after([good, drifted]), at_the_desk, db => force_out(edit db, number))
+}
+
+test "a loan starts only in its own week" {
+  now = each(monday - 1ms, calendar.ends(march_8))
+  expect breaks(
+    "in their own weeks",
+    won_after([good]),
+    Actor { ..custodian, now },
+    db => force_out(edit db, 1),
+  )
+}
+
+test "a loan doesn't start while another is out, or as the fourth since a check" {
+  rule = "one at a time"
+  back = ("bo"[..], LoanStatus.returned)
+  expect is_allowed(won_after_loans([back, back]), at_the_desk, db => force_out(edit db, 1))
+  expect breaks(rule, won_after_loans([back, back, back]), at_the_desk, db => force_out(edit db, 1))
+  expect breaks(rule, won_after_loans([("bo", :out)]), at_the_desk, db => force_out(edit db, 1))
+}
+
+test "the gauge isn't checked while it's out" {
+  expect breaks("while it's out", won_after_loans([("bo", :out)]), custodian, db => {
+    db.checks.put(2, next_check(db, good))
+  })
 }
 
 test "only a custodian records a check, and it's never changed" {
@@ -249,6 +276,19 @@ test "no other loan is put in doubt, and a doubt is never lifted" {
 
   record(edit doubted, drifted)
   expect breaks("only moves forward", doubted, custodian, db => set_status(edit db, :returned))
+}
+
+fn mark_read(edit db: State) {
+  _ = db.loans.update(march_8, loan => { loan.is_notice_read = true })
+}
+
+test "only its borrower marks a notice as read, and not before there is one" {
+  rule = "marks a notice as read"
+  var doubted = returned_under_check_1()
+  expect breaks(rule, doubted, ann, mark_read)
+  record(edit doubted, drifted)
+  expect is_allowed(doubted, ann, mark_read)
+  expect breaks(rule, doubted, each(bo, custodian, server), mark_read)
 }
 
 test "a sheet is recorded once, however it's spelled" {
@@ -349,7 +389,6 @@ test "a failure doesn't enter a borrower who has left" {
 
 // ## Loans that lapse
 
-const monday = calendar.starts(march_8)
 const at_weeks_end = Actor { ..server, now: calendar.ends(march_8) }
 
 // Expects the rules to allow just one way of closing Ann's loan, which `loans.lapse` takes, and

@@ -23,6 +23,13 @@ pub fn add_jobs(edit router: backend.Router) {
 }
 
 fn draw_at_closing(edit db: State, edit tx: Tx, entry: (Week, Text)) {
+  // The lot is one random number, which could have been any of those in the drum.
+  claim before draw(drawn_from, drawn_week, lot, _) {
+    last Random.below(count) returned picked
+      and picked == lot
+      and count == lottery.drum(standings.stakes(drawn_from, drawn_week)).sum()
+  }
+
   (week, _) = entry
   wait_for_turn(db, calendar.closes(week), tx.now)
   draw(edit db, week, Random.below(lottery.drum(standings.stakes(db, week)).sum()), tx.now)

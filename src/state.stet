@@ -200,11 +200,23 @@ pub State is saved_state.Stored {
     )
     proved require after_a_pass
 
+    in_turn = tx.keeps_rule(
+      "loans start one at a time, in their own weeks, and at most three to a check",
+      rules.loans_start_in_turn(before, after, tx),
+    )
+    proved require in_turn
+
     final_checks = tx.keeps_rule(
       "only a custodian records a check, and it's never changed",
       rules.checks_are_only_added(before, after, tx),
     )
     proved require final_checks
+
+    on_bench = tx.keeps_rule(
+      "the gauge isn't checked while it's out",
+      rules.checks_wait_for_the_gauge(before, after),
+    )
+    proved require on_bench
 
     only_failures = tx.keeps_rule(
       "a failure puts in doubt only the loans since the last good check",
@@ -245,6 +257,12 @@ pub State is saved_state.Stored {
       rules.records_are_honest(before, after, tx),
     )
     proved require honest
+
+    own_notices = tx.keeps_rule(
+      "only its borrower marks a notice as read",
+      rules.notices_are_read_by_borrowers(before, after, tx),
+    )
+    proved require own_notices
 
     own_notes =
       tx.keeps_rule("only its author can change a job note", rules.notes_are_own(before, after, tx))
