@@ -37,7 +37,7 @@ pub fn read_note(user: User, stored: Private<Note>) -> NoteText? {
 
 // The user's note for a week, which is "" if she has none.
 pub fn own_note(db: State, user: User, week: Week) -> NoteText {
-  stored = db.notes.get((user.id, week)) else return ""
+  stored = db.note((user.id, week)) else return ""
   read_note(user, stored) else panic("a note is kept under its owner's id")
 }
 

@@ -34,8 +34,7 @@ pub fn record(edit db: State, take check: Check) -> ignorable List<Week> {
 
 // A loan's new status is itself the refund, and the debt of a repeat loan (see standings.stet).
 fn put_in_doubt(edit db: State) -> List<Week> {
-  claim identical(db, State { ..old db, loans: db.loans })
-    and db.loans.has_same_origin((old db).loans)
+  claim db.differs_only_in_loans(old db)
   claim every week: Week {
     was = (old db).loans.row(week)
     is_affected = was?.handover?.check_number == db.checks.size()
@@ -79,8 +78,7 @@ pub fn recall(edit db: State, edit tx: Tx, weeks: [Week]) {
 }
 
 fn enter_for_repeat(edit db: State, tx: Tx, weeks: [Week]) {
-  claim identical(db, State { ..old db, entries: db.entries })
-    and db.entries.has_same_origin((old db).entries)
+  claim db.differs_only_in_entries(old db)
   claim if access.has_closed(db, calendar.next_to_close(tx.now), tx.now) {
     identical(db, old db)
   } else {

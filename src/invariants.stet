@@ -13,8 +13,6 @@ pub spec fn is_valid(db: State) -> Bool {
     and each_loan_followed_a_pass(db)
 }
 
-pub proof fn new_state_is_valid() { claim is_valid(State {}) }
-
 // Each draw has a loan, which is its winner's, and there are no other loans.
 pub spec fn each_draw_has_its_loan(db: State) -> Bool {
   every week: Week {

@@ -13,12 +13,18 @@ import server/http
 import server/private_rows
 import server/saved_state
 import ./access
+import ./notes
 import ./people
+import ./privacy
 import ./routes
 import ./state { database }
 
 // Nothing else can look inside a saved job note. This doesn't cover a copy of its text.
 claim never uses private_rows.read_as except [access.read_note]
+
+// No other route, job or mail can even ask whether there is one. privacy.stet covers these three.
+claim never uses state.State.note except [notes.one, notes.mine, notes.save]
+claim never uses state.State.note_keys except [notes.mine]
 
 fn main() {
   system.private_file_modes()  // so that this machine's other users can't read what it saves

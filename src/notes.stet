@@ -15,7 +15,7 @@ export query one(user: User, db: State, week: Week) -> NoteText { access.own_not
 
 // The latest week comes first.
 export query mine(user: User, db: State) -> List<JobNote> {
-  db.notes.all().under(user.id).reversed().keys().map(((_, week)) => JobNote {
+  db.note_keys(user.id).reversed().map(((_, week)) => JobNote {
     week,
     text: access.own_note(db, user, week),
     loan: access.own_loan(db, user, week)?.status,
@@ -37,10 +37,10 @@ export mutation save(
 
   text = change.over(saved)
   if text.is_blank() {
-    db.notes.remove((user.id, week))
+    db.set_note((user.id, week), none)
     return ""
   }
 
-  db.notes.put((user.id, week), Private(user.id, Note { text }))
+  db.set_note((user.id, week), Private(user.id, Note { text }))
   text
 }

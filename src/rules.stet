@@ -1,11 +1,13 @@
 // What each of the rules in `State.rules` means. Each compares the State before a change with the
 // State after it.
 import unicode
+import server/private_rows { Private }
 import server/saved_state { Tx }
+import server/store
 import ../share/calendar { Week }
 import ./roles { Role }
 import ./standings
-import ./state { Check, Loan, LoanStatus, State }
+import ./state { Check, Loan, LoanStatus, Note, State }
 
 fn is_by_custodian(tx: Tx) -> Bool { tx.role >= Role.custodian.rank() }
 
@@ -16,8 +18,10 @@ pub fn names_are_own(before: State, after: State, tx: Tx) -> Bool {
   is_by_custodian(tx) or after.names.all_changes(before.names, (id, _, _) => id == tx.user_id)
 }
 
-pub fn notes_are_own(before: State, after: State, tx: Tx) -> Bool {
-  after.notes.all_changes(before.notes, ((member_id, _), _, note) => {
+pub type Notes = store.Table<(Text, Week), Private<Note>>
+
+pub fn notes_are_own(before: Notes, after: Notes, tx: Tx) -> Bool {
+  after.all_changes(before, ((member_id, _), _, note) => {
     member_id == tx.user_id and (note is none or note?.owner == tx.user_id)
   })
 }

@@ -42,27 +42,27 @@ const march_8 = date("2027-03-08")
 fn add_entry(edit db: State, id: Str) { db.entries.put((march_8, id), Entry {}) }
 
 test "only a custodian can set someone else's name" {
-  expect is_allowed(State {}, ann, db => db.names.put("ann", "Ann"))
-  expect breaks("someone else's name", State {}, bo, db => db.names.put("ann", "Ann"))
-  expect is_allowed(State {}, custodian, db => db.names.put("ann", "Ann"))
+  expect is_allowed(State(), ann, db => db.names.put("ann", "Ann"))
+  expect breaks("someone else's name", State(), bo, db => db.names.put("ann", "Ann"))
+  expect is_allowed(State(), custodian, db => db.names.put("ann", "Ann"))
 }
 
 test "nobody enters or withdraws once a week has closed" {
   rule = "once a week has closed"
-  var entered = State {}
+  var entered = State()
   add_entry(edit entered, "ann")
   late = Actor { ..ann, now: calendar.closes(march_8) }
-  expect is_allowed(State {}, ann, db => add_entry(edit db, "ann"))
-  expect breaks(rule, State {}, late, db => add_entry(edit db, "ann"))
+  expect is_allowed(State(), ann, db => add_entry(edit db, "ann"))
+  expect breaks(rule, State(), late, db => add_entry(edit db, "ann"))
   expect breaks(rule, entered, late, db => db.entries.remove((march_8, "ann")))
 }
 
 test "a member enters and withdraws only herself" {
   rule = "only herself"
-  var entered = State {}
+  var entered = State()
   add_entry(edit entered, "ann")
   other = each(bo, custodian)
-  expect breaks(rule, State {}, other, db => add_entry(edit db, "ann"))
+  expect breaks(rule, State(), other, db => add_entry(edit db, "ann"))
   expect breaks(rule, entered, other, db => db.entries.remove((march_8, "ann")))
 }
 
@@ -71,7 +71,7 @@ test "a member enters and withdraws only herself" {
 const server = Actor { id: "", now: calendar.closes(march_8) }
 
 fn ann_and_bo_entered() -> State {
-  var db = State {}
+  var db = State()
   for id in ["ann", "bo"] { add_entry(edit db, id) }
   db
 }
@@ -311,11 +311,11 @@ test "only a failure makes an entry for someone" {
   automatic = Entry { is_automatic: true }
   expect breaks(
     "only herself",
-    State {},
+    State(),
     custodian,
     db => db.entries.put((march_8, "ann"), automatic),
   )
-  expect breaks(only_borrowers, State {}, ann, db => db.entries.put((march_8, "ann"), automatic))
+  expect breaks(only_borrowers, State(), ann, db => db.entries.put((march_8, "ann"), automatic))
 }
 
 test "a change can't escape the rules by calling itself the sample" {
@@ -329,12 +329,12 @@ test "only its author can change a job note" {
   rule = "job note"
   anns = Private("ann", Note { text: "Dairy" })
   key = (Text("ann"), march_8)
-  var noted = State {}
-  noted.notes.put(key, anns)
+  var noted = State()
+  noted.set_note(key, anns)
   other = each(bo, custodian, server)
-  expect is_allowed(State {}, ann, db => db.notes.put(key, anns))
-  expect breaks(rule, State {}, other, db => db.notes.put(key, anns))
-  expect breaks(rule, noted, other, db => db.notes.remove(key))
+  expect is_allowed(State(), ann, db => db.set_note(key, anns))
+  expect breaks(rule, State(), other, db => db.set_note(key, anns))
+  expect breaks(rule, noted, other, db => db.set_note(key, none))
 }
 
 // ## Whom a failure enters
@@ -352,7 +352,7 @@ fn Team.new() -> Team {
 // Records a failure with these automatic entries, and returns the name of the rule that refuses it.
 // The other member's loan was cleared by the check before.
 fn Team.fail_and_enter(self, keys: [(Week, Text)]) -> Text? {
-  var before = State {}
+  var before = State()
   for index, borrower_id in [@other_id, @borrower_id] {
     week = calendar.weeks_after(march_8, index - 1)
     record(edit before, good)
@@ -452,7 +452,7 @@ test "a lapsed loan is refunded if the gauge couldn't be lent, unless she had it
 
 test "a lapsed loan is refunded if it was drawn late, or if a failure entered her" {
   (is_late, is_automatic) = (each(true, false), each(true, false))
-  var db = State {}
+  var db = State()
   record(edit db, good)
   db.entries.put((march_8, "ann"), Entry { is_automatic })
   schedule.draw(edit db, march_8, 0, if is_late { monday } else { monday - 1ms })
@@ -477,7 +477,7 @@ test "nothing that decides a refund is backdated or changed" {
 
 // The sample skips the rules, and its rows are tested as those of another build are at a start.
 fn fault_in_sample(make_edit: fn(edit State)) -> Text? {
-  first_broken(State {}, custodian, db => {
+  first_broken(State(), custodian, db => {
     for id in ["ann", "bo"] { add_entry(edit db, id) }
     draw(edit db)
     make_edit(edit db)

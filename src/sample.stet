@@ -87,7 +87,7 @@ fn draw(edit db: State, cast: Cast, week: Week, story: PastWeek) {
   place = stakes.find_where(stake => stake.member_id == winner_id) else panic("she has entered")
   her_last_lot = lottery.drum(stakes)[..=place].sum() - 1
   schedule.draw(edit db, week, her_last_lot, calendar.closes(week))
-  db.notes.put((winner_id, week), Private(winner_id, Note { text: story.winner.job }))
+  db.set_note((winner_id, week), Private(winner_id, Note { text: story.winner.job }))
 }
 
 // From Monday morning to Friday morning.

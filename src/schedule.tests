@@ -109,7 +109,7 @@ test "of those who enter at the last moment, just those who were told so are in 
 
 // Ann has lost one draw, and Bo has won it. Both have entered week 2.
 fn two_lots_against_one() -> State {
-  var db = State {}
+  var db = State()
   for number in [1, 2] {
     for id in ["ann", "bo"] { db.entries.put((week(number), id), state.Entry {}) }
   }

@@ -84,7 +84,7 @@ fn run_week(edit db: State, edit ledger: Ledger, monday: Week, plan: Plan) {
 }
 
 test "the standings match a ledger that's kept by hand" (season: List<Plan>) {
-  var db = State {}, ledger = Ledger {}
+  var db = State(), ledger = Ledger {}
   for member in Member.all { ledger.add(member.name, 0, 0) }
   run_check(edit db, edit ledger, true, Moment.epoch())
 

@@ -98,17 +98,40 @@ pub type State {
   pub entries: store.Table<(Week, Text), Entry, store.InMemory, EntryIndexes> = store.Table(),
   pub draws: store.Table<Week, Draw> = store.Table(),
   pub loans: store.Table<Week, Loan, store.InMemory, LoanIndexes> = store.Table(),
-  pub checks: store.Table<Int, Check> = store.Table(),                  // numbered from 1
-  pub notes: store.Table<(Text, Week), Private<Note>> = store.Table(),  // by member and week
+  pub checks: store.Table<Int, Check> = store.Table(),              // numbered from 1
+  notes: store.Table<(Text, Week), Private<Note>> = store.Table(),  // by member and week
   pub has_sample: Bool = false,
 }
 
 pub State is store.Tables
 
+pub fn State.new() -> State { State {} }
+
 // Whether nobody has anything at stake yet.
 pub fn State.is_unused(self) -> Bool {
   not @has_sample and @entries.size() == 0 and @draws.size() == 0 and @checks.size() == 0
 }
+
+// Other modules reach the notes only by these three, and main.stet says who may read them.
+pub fn State.note(self, key: (Text, Week)) -> Private<Note>? { @notes.get(key) }
+
+pub fn State.note_keys(self, member_id: Str) -> List<(Text, Week)> {
+  @notes.keys_in(:under(member_id))
+}
+
+pub fn State.set_note(edit self, key: (Text, Week), take note: Private<Note>?) {
+  if note is some(written) { @notes.put(key, written) } else { @notes.remove(key) }
+}
+
+pub spec fn State.differs_only_in_loans(self, was: State) -> Bool {
+  identical(self, State { ..was, loans: @loans }) and @loans.has_same_origin(was.loans)
+}
+
+pub spec fn State.differs_only_in_entries(self, was: State) -> Bool {
+  identical(self, State { ..was, entries: @entries }) and @entries.has_same_origin(was.entries)
+}
+
+pub proof fn new_state_is_valid() { claim invariants.is_valid(State {}) }
 
 pub const database = saved_state.Database<State>.new()
 
@@ -264,8 +287,10 @@ pub State is saved_state.Stored {
     )
     proved require own_notices
 
-    own_notes =
-      tx.keeps_rule("only its author can change a job note", rules.notes_are_own(before, after, tx))
+    own_notes = tx.keeps_rule(
+      "only its author can change a job note",
+      rules.notes_are_own(before.notes, after.notes, tx),
+    )
     proved require own_notes
 
     refunds_once = rules.second_failures_do_nothing(before, after)
