@@ -273,3 +273,43 @@ pub fn second_failures_do_nothing(before: State, after: State) -> Bool {
   after.loans.all_changes(before.loans, (_, was, loan) => loan == was)
     and after.entries.all_changes(before.entries, (_, was, entry) => entry == was)
 }
+
+// ## After an outage
+
+// Each draw and lapse changes the lots for the next, and a custodian's work could change either.
+pub fn overdue_steps_come_first(before: State, after: State, tx: Tx) -> Bool {
+  draws_wait = after.draws.all_changes(before.draws, (week, _, _) => {
+    nothing_is_due_before(before, calendar.closes(week))
+  })
+
+  checks_wait =
+    after.checks.all_changes(before.checks, (_, _, _) => nothing_is_due_before(before, tx.now))
+
+  loans_wait = after.loans.all_changes(before.loans, (week, was, loan) => {
+    if was is none or loan?.status == was?.status { return true }
+
+    has_lapsed = loan?.status is some(:uncollected | :called_off)
+    nothing_is_due_before(before, if has_lapsed { calendar.ends(week) } else { tx.now })
+  })
+
+  draws_wait and checks_wait and loans_wait
+}
+
+fn nothing_is_due_before(db: State, moment: Moment) -> Bool {
+  claim result == is_settled_until(db, moment)
+
+  db.entries.keys_in(:all).all(((week, _)) => calendar.closes(week) >= moment)
+    and db.loans.all()
+      .to_list()
+      .all(((week, loan)) => loan.status != :reserved or calendar.ends(week) >= moment)
+}
+
+pub spec fn is_settled_until(db: State, moment: Moment) -> Bool {
+  is_drawn = every key: (Week, Text) {
+    db.entries.row(key) is none or calendar.closes(key.0) >= moment
+  }
+
+  is_drawn and every week: Week {
+    db.loans.row(week)?.status != :reserved or calendar.ends(week) >= moment
+  }
+}

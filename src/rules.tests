@@ -473,6 +473,35 @@ test "nothing that decides a refund is backdated or changed" {
   }))
 }
 
+// ## After an outage
+
+test "a draw, a lapse, a handover and a check each wait for an earlier draw" {
+  rule = "overdue draws and lapses come first"
+  var behind = won_after([good]), undrawn = ann_and_bo_entered()
+  behind.entries.put((march_15, "bo"), Entry {})
+  undrawn.entries.put((march_15, "bo"), Entry {})
+  late = Actor { ..custodian, now: calendar.closes(march_15) + 1ms }
+  expect breaks(
+    rule,
+    undrawn,
+    at_weeks_end,
+    db => schedule.draw(edit db, march_15, 0, at_weeks_end.now),
+  )
+  expect breaks(rule, behind, at_weeks_end, db => loans.lapse(edit db, march_8))
+  expect breaks(rule, behind, late, db => force_out(edit db, 1))
+  expect breaks(rule, behind, late, db => record(edit db, drifted, at: late.now))
+}
+
+test "a draw waits for an earlier loan to lapse, since that may be a refund" {
+  march_22 = date("2027-03-22")
+  late = Actor { ..server, now: calendar.closes(march_22) }
+  var behind = won_after([drifted])
+  behind.entries.put((march_22, "ann"), Entry {})
+  expect breaks("overdue", behind, late, db => schedule.draw(edit db, march_22, 0, late.now))
+  loans.lapse(edit behind, march_8)
+  expect is_allowed(behind, late, db => schedule.draw(edit db, march_22, 0, late.now))
+}
+
 // ## Rows that no proof covers
 
 // The sample skips the rules, and its rows are tested as those of another build are at a start.

@@ -9,6 +9,7 @@ import ../share/calendar { Week }
 import ./invariants
 import ./loans
 import ./lottery
+import ./rules
 import ./standings
 import ./state { database, Draw, Loan, State }
 
@@ -65,8 +66,12 @@ fn lapse_at_end(edit db: State, edit tx: Tx, week: Week) {
 
 // When the earliest of the work that's still to do is due.
 fn next_due(db: State) -> Moment? {
-  closing = db.entries.all().limit(1).keys().map(key => calendar.closes(key.0))
-  lapsing = db.loans.all_by(it => it.reserved).limit(1).keys().map(calendar.ends)
+  claim every moment: Moment {
+    if not (result is some(due) and due < moment) { rules.is_settled_until(db, moment) }
+  }
+
+  closing = db.entries.keys_in(:all).map(key => calendar.closes(key.0))
+  lapsing = db.loans.all_by(it => it.reserved).keys().map(calendar.ends)
   (closing + lapsing).min()
 }
 

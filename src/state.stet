@@ -281,6 +281,12 @@ pub State is saved_state.Stored {
     )
     proved require honest
 
+    caught_up = tx.keeps_rule(
+      "overdue draws and lapses come first, and in order",
+      rules.overdue_steps_come_first(before, after, tx),
+    )
+    proved require caught_up
+
     own_notices = tx.keeps_rule(
       "only its borrower marks a notice as read",
       rules.notices_are_read_by_borrowers(before, after, tx),
