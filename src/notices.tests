@@ -1,12 +1,13 @@
 import test_tabs { css }
 import server/scenarios { becomes_true, checkpoint, kill, last_as_reply, set_peer, start, wait }
-import ../share/bench { drifted }
+import ../share/bench { drifted, good }
 import ./account { joined }
 import ./checks { after_one_draw }
 import ./desk { borrow, open_desk, record_sheet }
 import ./entries { week }
 import ./main { play }
 import ./notes { write_note }
+import ./people { invited }
 
 with scenarios
 
@@ -29,6 +30,36 @@ test "a borrower gets one mail, after an outage too, and her note isn't in it" {
     expect sent.header("subject") == "Your work in the week of 2027-03-15 is in doubt"
     expect sent.contains("out by 0.083 bar") and sent.contains("the 1 extra lot that you spent")
     expect since.places_reached("Boiler house").is_empty()
+  })
+}
+
+test "each loan in doubt is mailed to its borrower, even if she has left, and no other loan is" {
+  play(() => {
+    (cass, ann, bo, (cy, cy_id)) = (open_desk(), joined("ann"), joined("bo"), invited("cy"))
+    borrow(ann, cass, 1)
+    record_sheet(cass, "B-2", good)
+    borrow(bo, cass, 2)
+    borrow(cy, cass, 3)
+    borrow(bo, cass, 4)
+    cass.send(Server.people.set_disabled(cy_id, true))
+    since = checkpoint()
+    record_sheet(cass, "B-3", drifted)
+    wait(1m)
+
+    mailed = ["ann", "bo", "cy"].map(name => since.outgoing_calls("MAIL {name}@example.com").size)
+    expect mailed == [0, 2, 1]
+  })
+}
+
+test "each of her loans has a notice, which still shows the failure once the gauge is mended" {
+  play(() => {
+    (cass, (_, borrower)) = (open_desk(), after_one_draw())
+    for number in [2, 3] { borrow(borrower.client, cass, number) }
+    record_sheet(cass, "B-2", drifted)
+    record_sheet(cass, "B-3", good)
+    shown = borrower.client.send(Server.notices.unread())
+    expect shown.map(it => "{it.week} {it.error} {it.lots_back}")
+      == ["2027-03-15 0.083 1", "2027-03-22 0.083 0"]
   })
 }
 
