@@ -41,5 +41,5 @@ The gauge:
 - A borrower is told of a failure by email, and by a notice that stays on her first screen until she says that she has read it. Everyone can see whether she has.
 - A winner who doesn't collect the gauge has still spent her lots. She gets them back, with any priority, if the gauge stood failed during her week or couldn't be lent as it ended, if the server drew her week after it began, or if a failure had entered her for it. She gets nothing back if she had the gauge all week from an earlier loan.
 - If the server was down at a closing, it makes the missed draws in order when it's back. No check or handover is recorded until it has caught up.
-- Disabling a member leaves her entries as they are, so that a custodian can't thin out a draw. A later failure mails her, but doesn't enter her.
+- Disabling a member leaves her entries as they are, so that a custodian can't thin out a draw. A later failure doesn't enter her, and its mail tells her to ask a custodian if she wants the repeat loan.
 - A custodian can load sample members and a made-up history, but only before anyone has entered or any check is recorded. It's the one change that may be dated in the past, it involves only sample members, and it can't be undone.

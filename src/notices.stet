@@ -66,21 +66,27 @@ fn send(job: jobs.Job<Text>) {
     sender: smtp.Mailbox { name: "Reference Gauge Draw", address: mailer.sender },
     to: [smtp.Mailbox { name: "", address }],
     subject: "Your work in the week of {week} is in doubt",
-    text: mail_text(found, mail_settings.site_url()),
+    text: mail_text(found, borrower.disabled, mail_settings.site_url()),
   }
 
   jobs.require_sent(mail.try_send_smtp(mailer.relay, job.idempotency_key, message))
 }
 
 // Her job note is left out, since mail passes through other people's hands.
-fn mail_text(found: Notice, site_url: Href) -> Text {
+fn mail_text(found: Notice, has_left: Bool, site_url: Href) -> Text {
   link: Href = "{site_url}/"
+  next_step = if has_left {
+    "Your account is disabled, so ask a custodian to enable it if you'd like that loan:"
+  } else {
+    "You're entered for the next draw, so please withdraw if you can't use that week:"
+  }
+
   """
     The reference gauge has failed a bench check. It was out by {found.error.abs()} bar, and the tolerance is {bench.tolerance}.
 
     You borrowed it in the week of {found.week}, after its last good check, so the work that you did with it is in doubt.
 
-    You have back the {found.lots_back.with_noun("extra lot", "extra lots")} that you spent, and you have priority for a repeat loan. You're entered for the next draw, so please withdraw if you can't use that week:
+    You have back the {found.lots_back.with_noun("extra lot", "extra lots")} that you spent, and you have priority for a repeat loan. {next_step}
 
     {link}
     """

@@ -48,6 +48,11 @@ test "each loan in doubt is mailed to its borrower, even if she has left, and no
 
     mailed = ["ann", "bo", "cy"].map(name => since.outgoing_calls("MAIL {name}@example.com").size)
     expect mailed == [0, 2, 1]
+    is_told_of_entry = ["bo", "cy"].map(name => {
+      last_as_reply(since.outgoing_calls("MAIL {name}@example.com")).contains("You're entered")
+    })
+
+    expect is_told_of_entry == [true, false]
   })
 }
 
