@@ -48,5 +48,9 @@ pub fn winner(stakes: [Stake], lot: Size) -> Stake? {
     every other in stakes { won.has_priority or not other.has_priority }
   }
 
+  // Each lot in the drum wins for the entrant who holds it.
+  claim (result is not none) == (lot < drum(stakes).sum())
+  claim if holder(drum(stakes), lot) is some(at) { result == stakes[at] }
+
   stakes[try holder(drum(stakes), lot)]
 }
