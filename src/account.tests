@@ -81,6 +81,14 @@ test "nobody joins without the code that was mailed to their address" with scena
   })
 }
 
+// The other tests follow `anyone_may_join`, so they'd pass if it were turned on.
+test "nobody joins without an invitation, since a second account is a second chance"
+    with scenarios {
+  play(() => {
+    expect post_join("ann", none).contains("You need an invitation to join.")
+  })
+}
+
 test "the first admin replaces the name that she was given" with scenarios, test_tabs {
   play(() => {
     tab = signed_in("admin").open_tab("/account")
