@@ -13,7 +13,7 @@ The brief leaves these open. Each has the answer that the app gives today.
 Who may see and do what:
 - A visitor sees nothing but the sign-in. People join by invitation, so that nobody gets more chances by making more accounts.
 - A member sees everyone's lots, odds and results, and every bench check. She enters and withdraws only herself.
-- Only its author can read or change a job note. That holds against custodians and admins too.
+- Only its author can read or change a job note, or tell that there is one. That holds against custodians and admins too.
 - A custodian is a member who also hands the gauge over, takes it back, records bench checks, and invites or disables members. An admin is a custodian who also gives out roles.
 
 The draw:
@@ -21,10 +21,11 @@ The draw:
 - Each week is drawn once, by the server, among those entered at closing. Nobody can redraw it or change its result.
 - Every lot in a draw has the same chance.
 - Every lost draw earns one extra lot, and winning spends them all.
+- Nobody's extra lots, or the repeat loans that she's owed, ever go below zero.
 - While someone who is owed a repeat loan is entered, nobody else can win that week.
 
 The gauge:
-- A week's loan goes only to its winner, and only one loan is out at a time.
+- Each draw reserves a loan, which goes only to its winner, and only one loan is out at a time.
 - No loan starts while the gauge stands failed.
 - A bench check is never changed or removed.
 - A failed check puts in doubt every loan since the last good check, and no other. Each of those borrowers is told, gets her spent lots back, and is owed a repeat loan.
@@ -43,3 +44,4 @@ The gauge:
 - If the server was down at a closing, it makes the missed draws in order when it's back. No check or handover is recorded until it has caught up.
 - Disabling a member leaves her entries as they are, so that a custodian can't thin out a draw. A later failure doesn't enter her, and its mail tells her to ask a custodian if she wants the repeat loan.
 - A custodian can load sample members and a made-up history, but only before anyone has entered or any check is recorded. It's the one change that may be dated in the past, it involves only sample members, and it can't be undone.
+- A new build doesn't start on data in which a draw lacks its loan, someone is in a draw twice or has spent what she didn't have, a check's number is skipped, or a loan began without a pass. Its log says which.

@@ -13,31 +13,51 @@ Open http://127.0.0.1:8080 and sign in. The admin is also a custodian. **Try sam
 `stet run --watch` serves it while you work, and `stet test` runs the tests. Both need Node 22.15 or later.
 
 ## What's proved
-These hold for every change that the server can make, apart from loading the sample, which the store allows only before the first entry, draw or check. They're also checked as each change is saved.
-- Nobody enters or withdraws once a week has closed. A member enters and withdraws only herself, though a failed check can add entries.
-- Only the server draws, and only after closing. A draw is never changed or removed.
-- A week's loan goes only to its winner, and only a custodian hands it over or takes it back.
-- No loan starts unless the latest bench check passed. Only a custodian records a check, and it's never changed.
-- A failed check puts in doubt every loan since the check before, and no other. A loan is put in doubt once, and stays so.
-- Only its author can change a job note.
+**Every change** that the server can make is proved to keep these, apart from loading the sample. They're also checked as each change is saved.
+- Nobody enters or withdraws once a week has closed. A member enters and withdraws only herself.
+- Only the server draws, and only after closing. A draw has everyone who was entered, once, and nobody else. It's never changed or removed.
+- After an outage, draws and lapses happen in order, and before any handover, return or check.
+- Each draw reserves a loan for its winner, and only a custodian hands it over or takes it back.
+- No loan starts unless the latest bench check passed. Nor does one start outside its week, while another is out, or as the fourth since a check.
+- Only a custodian records a check, and not while the gauge is out. A check is never changed, and its sheet is recorded once.
+- A failed check puts in doubt every loan since the check before, and no other. It enters those borrowers, unless they're disabled, for the next week to close, and makes no other entry. Only the borrower can mark her notice as read.
+- A failed check while the gauge already stands failed changes no loan and no entry.
+- An uncollected loan lapses only after its week, and is refunded in just the cases that NOTES.md lists.
+- A loan that's in doubt or called off stays so.
 
-These are proved of the functions that decide them:
-- An entrant has one lot and her extra ones, and wins on exactly that many numbers. If an entrant has priority, those who have none get no lots, and can't win.
-- A lost week adds one lot, a won week spends the extra ones, and a week in doubt gives back just what was spent.
+**Lots and refunds.**
+- A member's extra lots are her lost draws, less what she spent on wins that weren't refunded. So nobody is refunded twice, or has more extra lots than lost draws. She's owed one repeat loan for each loan in doubt, less those that she has used.
+- Neither count is ever below zero, and every draw has its loan, so neither of the panics in src/standings.stet can stop a draw.
+- Each entrant is drawn with just what she holds. She has one lot and her extra ones, and wins on exactly that many numbers. If an entrant has priority, those who have none get no lots. The drawn lot is a random number below the total.
+
+**Job notes.**
+- Only its author can change one, and only `notes.one`, `notes.mine` and `notes.save` can look one up.
+- Writing, changing or removing a note makes no difference to the reply or the refusal that anyone else gets from those three, or from the other queries that src/privacy.stet lists. That goes for custodians and admins too.
+
+**Figures.**
 - A check passes exactly when all three readings are within 0.050 bar.
+- The next week to close begins on a Monday, and closes within the coming seven days.
 - A chance is rounded by less than one point, and to 0% or 100% only when it's certain.
-- The only function that can open a saved note opens it only for its author.
+
+### Where the proofs stop
+- They take Stet's store, its sign-in, its random numbers and the server's clock on trust. If the clock is set back past a draw, a failure enters nobody.
+- The sample skips the rules, which the store allows only before the first entry, draw or check. Its rows, and those that another build saved, are checked at run time for what the proofs about lots rest on (src/invariants.stet). A build doesn't start on rows that fail.
+- The rules and the code share the calendar, the roles' ranks, and the index that counts the loans since a check.
+- The proof about notes says nothing of timing, of panics, or of someone who can read the server's disk. Nor does it cover a route that gets a member's own note from `notes.one` and then copies it somewhere public.
+- That only a custodian sets someone else's name is checked at run time.
 
 ## What's only tested
-- Finding a week's entrants, and adding up a member's weeks into her lots and her priority. The sum is compared with a plain ledger over generated seasons. "Nobody is refunded twice" rests on that sum, as well as on the proofs above.
-- That the drawn lot is unbiased, that the closing time is right, and that each week does get drawn, in order, after a crash or an outage.
-- That a rightful request succeeds, that only one loan is out, that a check is needed after three loans, and when an uncollected loan is refunded.
-- Notices, mail, and who is entered after a failure.
-- That no reply gives away someone else's note.
+- That a rightful request succeeds and saves what was asked, and that each week does get drawn, even after a crash or an outage.
+- That entries close at noon on Friday, and that two lots win twice as often as one.
+- That each borrower's notices are shown and her mail is sent, and that the mail leaves out her note.
+- That the odds, lots, statements and results which members are sent match the proved counts.
+- Accounts, invitations and roles, and that a visitor sees nothing.
 - The sample, and everything on the page.
 
+src/rules.tests breaks each rule on purpose, and src/standings.tests compares the lots with a plain ledger over generated seasons.
+
 ## The code
-Start at src/state.stet, which has the data and names the rules that src/rules.stet spells out. No balance of lots is saved: src/standings.stet counts it from the draws and loans, so a refund is a loan's status and not a payment. src/lottery.stet and src/schedule.stet make the draws, and src/checks.stet handles a failure. The screens are in site/src/, and share/ has the closing times and the tolerance.
+Start at src/state.stet, which has the data and names the rules that src/rules.stet spells out. No balance of lots is saved: src/standings.stet counts it from the draws and loans, so a refund is a loan's status and not a payment. src/ledger.stet says what that count should be, and src/invariants.stet what's always true of the rows. src/lottery.stet and src/schedule.stet make the draws, and src/checks.stet handles a failure. The screens are in site/src/, and share/ has the closing times and the tolerance.
 
 The page uses Stet's look, data_table, dialog, toasts, avatar and icons. The dial and the drift chart are SVG of its own, since there's no part for charts. It leaves relative_time, because a closing needs an exact time, and tabs, because each screen has its own address.
 

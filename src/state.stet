@@ -313,7 +313,8 @@ pub State is saved_state.Stored {
   // This runs after the rules. A start runs it too, with an empty `before`, if another build saved
   // the rows.
   fn invariants(before: State, after: State, edit checks: saved_state.Checks) {
-    // No proof covers the sample or another build's rows, so all of those are read.
+    // No proof covers the sample or another build's rows. Both begin with no draws, so every row is
+    // read then.
     is_proved = before.draws.size() > 0
     has_loans = is_proved or invariants.loans_match_draws(after)
     checks.guard_rule("the loans are those of the draws' winners", has_loans)
