@@ -2,8 +2,9 @@ import tasks
 import server/scenarios { TestClient, kill, start }
 import ../share/bench { drifted, good }
 import ./account { joined }
-import ./desk { BenchSheet, borrow, lend, open_desk, receive, record_sheet }
+import ./desk { BenchSheet, borrow, lend, open_desk, receive, record_sheet, win }
 import ./entries { enter, week, withdraw }
+import ./gauge_report
 import ./lots
 import ./main { go_to, play }
 import ./people { invited }
@@ -56,6 +57,22 @@ test "a failure reaches back to the last good check, and no further" {
     borrow(bo, cass, 4)
     record_sheet(cass, "B-3", drifted)
     expect [ann, bo, cy].map(member => holding(member)) == [(1, 0), (1, 2), (1, 1)]
+  })
+}
+
+test "a failure refunds a week that she won while she still had the gauge" {
+  play(() => {
+    (cass, ann) = (open_desk(), joined("ann"))
+    win(ann, 1)
+    lend(cass, 1)
+    win(ann, 2)
+    go_to(calendar.starts(week(2)) + 106h)
+    receive(cass, 1)
+    go_to(calendar.ends(week(2)))
+    record_sheet(cass, "B-2", drifted)
+    expect outcome(ann, 2).loan is :in_doubt and holding(ann) == (1, 2)
+    expect ann.send(Server.notices.unread()).map(it => it.week) == [week(1), week(2)]
+    expect cass.send(Server.gauge_report.checks())[0].loans.map(it => it.week) == [week(1), week(2)]
   })
 }
 
