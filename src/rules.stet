@@ -251,8 +251,23 @@ pub fn doubts_follow_a_failure(before: State, after: State) -> Bool {
 // This looks at every loan, so that it doesn't depend on the index that the change used.
 pub fn failures_miss_nobody(before: State, after: State) -> Bool {
   if not adds_failure(before, after) { return true }
-  after.loans.all().values().all(loan => {
-    loan.status is :in_doubt or loan.handover?.check_number != before.checks.size()
+  before.loans.all().to_list().all(((week, loan)) => {
+    not relies_on_latest_check(before, week, loan) or after.loans.get(week)?.status == :in_doubt
+  })
+}
+
+// Whether a week's winner has spent her lots on the gauge as it has been since the latest check.
+// If she still had it from an earlier loan, she needed no handover to use it.
+pub fn relies_on_latest_check(db: State, week: Week, loan: Loan) -> Bool {
+  latest = db.checks.size()
+  if loan.handover is some(handover) { return handover.check_number == latest }
+
+  loan.status is :uncollected and db.loans.all().values().any(earlier => {
+    earlier.borrower_id == loan.borrower_id
+      and earlier.handover is some(handover)
+      and handover.check_number == latest
+      and earlier.returned_at is some(returned_at)
+      and handover.at < calendar.starts(week) < returned_at
   })
 }
 

@@ -9,12 +9,23 @@ import ./state { Check, Entry }
 
 type Member = ann | bo | cy | di
 
-// `check_results` says whether each of the checks at the week's end passes.
-data Plan { entrants: List<Member>, luck: u8, is_collected: Bool, check_results: List<Bool> }
+// `check_results` says whether each of the checks at the week's end passes. With `is_kept`, whoever
+// has the gauge doesn't bring it back that week, so there are none.
+data Plan {
+  entrants: List<Member>,
+  luck: u8,
+  is_collected: Bool,
+  is_kept: Bool,
+  check_results: List<Bool>,
+}
 
 data Ledger {
   held: Map<Text, Standing> = Map(),
-  borrowed_since_check: List<(Text, Int)> = [],
+  holder: (Text, Week)? = none,
+  loans_since_check: Int = 0,
+
+  // Each week that someone paid for and had the gauge in, with the lots that she paid.
+  used_since_check: List<(Text, Int)> = [],
   is_failed: Bool = false,
 }
 
@@ -42,14 +53,21 @@ fn Ledger.add(edit self, id: Str, lots: Int, repeats: Int) {
   standing.repeats_owed += repeats
 }
 
-fn Ledger.may_lend(self) -> Bool { not @is_failed and @borrowed_since_check.size < 3 }
+fn Ledger.may_lend(self) -> Bool {
+  @holder is none and not @is_failed and @loans_since_check < 3
+}
+
+fn bring_back(edit db: State, edit ledger: Ledger, at: Moment) {
+  if ledger.holder.take() is some((_, lent_for)) { loans.finish(edit db, lent_for, at) }
+}
 
 fn run_check(edit db: State, edit ledger: Ledger, passes: Bool, at: Moment) {
   readings = if passes { good } else { drifted }
   checks.record(edit db, Check { sheet: "B", readings, remark: "", custodian_id: "cass", at })
 
   ledger.is_failed = not passes
-  for (id, spent) in replace(edit ledger.borrowed_since_check, []) {
+  ledger.loans_since_check = 0
+  for (id, spent) in replace(edit ledger.used_since_check, []) {
     if not passes { ledger.add(id, spent, 1) }
   }
 }
@@ -63,23 +81,30 @@ fn run_week(edit db: State, edit ledger: Ledger, monday: Week, plan: Plan) {
   spent = ledger.draw(entrants, winner)
 
   midweek = calendar.starts(monday) + 48h
+  had_it_on_monday = ledger.holder?.0 == winner
+  if not plan.is_kept { bring_back(edit db, edit ledger, midweek) }
   is_lent = plan.is_collected and ledger.may_lend()
   if plan.is_collected {
     expect (loans.start(edit db, monday, midweek) fails _) != is_lent
   }
 
   if is_lent {
-    loans.finish(edit db, monday, midweek)
-    ledger.borrowed_since_check.push((winner, spent.extra_lots))
+    ledger.holder = (winner, monday)
+    ledger.loans_since_check += 1
+    ledger.used_since_check.push((winner, spent.extra_lots))
   }
 
-  has_stood_failed = ledger.is_failed or plan.check_results.has(false)
-  for passes in plan.check_results { run_check(edit db, edit ledger, passes, midweek) }
+  if not plan.is_kept { bring_back(edit db, edit ledger, midweek) }
+  check_results: List<Bool> = if ledger.holder is none { plan.check_results } else { [] }
+  has_stood_failed = ledger.is_failed or check_results.has(false)
+  for passes in check_results { run_check(edit db, edit ledger, passes, midweek) }
   if is_lent { return }
 
   loans.lapse(edit db, monday)
-  if has_stood_failed or not ledger.may_lend() {
+  if ledger.holder?.0 != winner and (has_stood_failed or not ledger.may_lend()) {
     ledger.add(winner, spent.extra_lots, spent.repeats_owed)
+  } else if had_it_on_monday and check_results.is_empty() {
+    ledger.used_since_check.push((winner, spent.extra_lots))
   }
 }
 
