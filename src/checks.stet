@@ -5,6 +5,7 @@ import server/backend { Tx }
 import ../share/calendar { Week }
 import ./access
 import ./gauge
+import ./invariants
 import ./loans
 import ./notices
 import ./rules
@@ -36,37 +37,48 @@ pub fn record(edit db: State, take check: Check) -> ignorable List<Week> {
 fn put_in_doubt(edit db: State) -> List<Week> {
   claim db.differs_only_in_loans(old db)
   claim every week: Week {
-    was = (old db).loans.row(week)
-    is_affected = was?.handover?.check_number == db.checks.size()
-    db.loans.row(week) == (if is_affected { in_doubt(was) } else { was })
-      and (not is_affected or was?.status == :returned)
+    result.has(week) == (gauge.handover_since_check(old db, week) is not none)
   }
 
-  claim every week: Week {
-    result.has(week) == ((old db).loans.row(week)?.handover?.check_number == db.checks.size())
+  claim every week: Week { has_doubted_just(old db, db, result, week) }
+  claim every (week, loan) in (old db).loans.entries() {
+    if rules.relies_on_latest_check(old db, week, loan) { db.loans.row(week)?.status == :in_doubt }
   }
 
-  weeks = gauge.lent_since_check(db)
+  claim every week in result {
+    db.loans.row(week) is some(loan) and rules.has_borrowed_since_check(old db, loan.borrower_id)
+  }
+
+  claim if invariants.is_valid(old db) and rules.is_failure(old db, db.checks.size()) {
+    result.is_empty()
+  }
+
+  before = copy db
+  weeks = db.loans.keys_in(:all).filter(week => gauge.handover_since_check(db, week) is not none)
   for done, week in weeks {
-    invariant every other: Week {
-      was = (old db).loans.row(other)
-      if weeks[..done].has(other) {
-        db.loans.row(other) == in_doubt(was) and was?.status == :returned
-      } else {
-        db.loans.row(other) == was
-      }
+    invariant every other: Week { has_doubted_just(before, db, weeks[..done], other) }
+
+    loan = before.loans.get(week) else panic("it has a handover")
+    if loan.status is not (:returned | :uncollected) {
+      panic("the gauge is on the bench, so its loans are over")
     }
 
-    loan = db.loans.get(week) else panic("the index found it")
-    if loan.status is not :returned { panic("the gauge is on the bench, so its loans are back") }
-
-    db.loans.put(week, Loan { ..loan, status: :in_doubt })
+    handover = gauge.handover_since_check(before, week)
+    db.loans.put(week, Loan { ..loan, status: :in_doubt, handover })
   }
 
   weeks
 }
 
-spec fn in_doubt(loan: Loan?) -> Loan? { loan.map(it => Loan { ..it, status: :in_doubt }) }
+// This week's loan has been put in doubt if it's one of `weeks`, and is otherwise as it was.
+spec fn has_doubted_just(before: State, after: State, weeks: [Week], week: Week) -> Bool {
+  if not weeks.has(week) { return after.loans.row(week) == before.loans.row(week) }
+
+  handover = gauge.handover_since_check(before, week)
+  before.loans.row(week) is some(was)
+    and was.status is :returned | :uncollected
+    and after.loans.row(week) == Loan { ..was, status: :in_doubt, handover }
+}
 
 // Tells the borrowers of these weeks that their work is in doubt, and puts them in the next draw.
 pub fn recall(edit db: State, edit tx: Tx, weeks: [Week]) {

@@ -2,7 +2,7 @@
 import ../share/bench
 import ../share/calendar { Week }
 import ./rules
-import ./state { Check, Loan, State }
+import ./state { Check, Handover, Loan, State }
 
 // A reason that no loan may start.
 pub type Hold = unchecked | failed | on_loan | check_due
@@ -52,4 +52,31 @@ pub fn lent_since_check(db: State) -> List<Week> {
   claim result.size == db.loans.count_by(it => it.lent_under, db.checks.size())
 
   db.loans.all_with_key(it => it.lent_under, db.checks.size()).keys()
+}
+
+// The handover by which a week's winner had the gauge, if that was since the latest check. It's an
+// earlier loan's if she never collected the gauge because she still had it.
+pub fn handover_since_check(db: State, week: Week) -> Handover? {
+  claim (result is not none)
+    == (db.loans.row(week) is some(won) and rules.relies_on_latest_check(db, week, won))
+
+  claim if result is some(found) { found.check_number == db.checks.size() }
+  claim if result is not none and db.loans.row(week)?.handover is some(own) { result == own }
+
+  loan = try db.loans.get(week)
+  if loan.handover is some(own) {
+    return if own.check_number == db.checks.size() { own } else { none }
+  }
+
+  if loan.status is not :uncollected { return none }
+
+  lent = db.loans.all_with_key(it => it.lent_under, db.checks.size()).values()
+  lent.first_where(
+    it => it.borrower_id == loan.borrower_id and was_out_as_week_began(it, week)
+  )?.handover
+}
+
+fn was_out_as_week_began(loan: Loan, week: Week) -> Bool {
+  (some(handover), some(returned_at)) = (loan.handover, loan.returned_at) else return false
+  handover.at < calendar.starts(week) < returned_at
 }

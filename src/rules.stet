@@ -51,9 +51,13 @@ pub fn failures_enter_only_borrowers(before: State, after: State, tx: Tx) -> Boo
     adds_failure(before, after)
       and week == calendar.next_to_close(tx.now)
       and is_active(tx, member_id)
-      and before.loans.all().values().any(loan => {
-        loan.borrower_id == member_id and loan.handover?.check_number == before.checks.size()
-      })
+      and has_borrowed_since_check(before, member_id)
+  })
+}
+
+pub fn has_borrowed_since_check(db: State, member_id: Str) -> Bool {
+  db.loans.all().values().any(loan => {
+    loan.borrower_id == member_id and loan.handover?.check_number == db.checks.size()
   })
 }
 
@@ -120,11 +124,11 @@ pub fn loans_go_to_winners(before: State, after: State) -> Bool {
 type Mover = custodian | server | nobody
 
 table mover(from: LoanStatus, to: LoanStatus) -> Mover {
-  :reserved | :out                        => :custodian
-  :out      | :returned                   => :custodian
-  :returned | :in_doubt                   => :custodian
-  :reserved | :uncollected or :called_off => :server
-  _         | _                           => :nobody
+  :reserved                 | :out                        => :custodian
+  :out                      | :returned                   => :custodian
+  :returned or :uncollected | :in_doubt                   => :custodian
+  :reserved                 | :uncollected or :called_off => :server
+  _                         | _                           => :nobody
 }
 
 pub fn loans_move_in_order(before: State, after: State, tx: Tx) -> Bool {
@@ -143,6 +147,9 @@ pub fn loans_move_in_order(before: State, after: State, tx: Tx) -> Bool {
 pub fn loans_start_after_a_pass(before: State, after: State) -> Bool {
   latest = after.checks.size()
   after.loans.all_changes(before.loans, (_, was, loan) => {
+    // `doubts_follow_a_failure` judges the handover that such a loan is given.
+    if was?.status == :uncollected and loan?.status == :in_doubt { return true }
+
     if loan?.status != :out or was?.status == :out { return loan?.handover == was?.handover }
     is_pass(after, latest) and loan?.handover?.check_number == latest
   })
@@ -209,7 +216,12 @@ pub fn records_are_honest(before: State, after: State, tx: Tx) -> Bool {
   after.draws.all_new_values(before.draws, draw => draw.drawn_at, at => at == tx.now)
     and after.checks.all_new_values(before.checks, check => check.at, at => at == tx.now)
     and after.loans.all_changes(before.loans, (_, was, loan) => {
-      was is none or loan?.is_automatic == was?.is_automatic
+      (some(from), some(to)) = (was, loan) else return true
+      goes_out = from.status is not :out and to.status is :out
+      comes_back = from.status is :out and to.status is not :out
+      to.is_automatic == from.is_automatic
+        and (not goes_out or to.handover?.at == tx.now)
+        and to.returned_at == (if comes_back { some(tx.now) } else { from.returned_at })
     })
 }
 
@@ -232,7 +244,7 @@ fn is_pass(db: State, number: Int) -> Bool {
   db.checks.get(number) is some(check) and check.readings.passes()
 }
 
-fn is_failure(db: State, number: Int) -> Bool {
+pub fn is_failure(db: State, number: Int) -> Bool {
   db.checks.get(number) is some(check) and not check.readings.passes()
 }
 
@@ -242,9 +254,13 @@ fn adds_failure(before: State, after: State) -> Bool {
 }
 
 pub fn doubts_follow_a_failure(before: State, after: State) -> Bool {
-  after.loans.all_changes(before.loans, (_, was, loan) => {
+  after.loans.all_changes(before.loans, (week, was, loan) => {
     if loan?.status != :in_doubt or was?.status == :in_doubt { return true }
-    adds_failure(before, after) and loan?.handover?.check_number == before.checks.size()
+
+    adds_failure(before, after)
+      and was is some(earlier)
+      and relies_on_latest_check(before, week, earlier)
+      and loan?.handover?.check_number == before.checks.size()
   })
 }
 

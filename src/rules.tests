@@ -178,7 +178,7 @@ const at_the_desk = Actor { ..custodian, now: monday }
 
 // Hands the gauge over without any of `loans.start`'s tests.
 fn force_out(edit db: State, check_number: Int) {
-  handover = Handover { at: Moment.epoch(), check_number }
+  handover = Handover { at: monday, check_number }
   db.loans.put(march_8, Loan { borrower_id: "ann", status: :out, handover })
 }
 
@@ -200,7 +200,7 @@ test "a loan only moves forward, and only a custodian hands it over" {
   expect breaks(rule, lent, each(ann, server), db => force_out(edit db, 1))
   expect breaks(rule, lent, custodian, db => set_status(edit db, :called_off))
   force_out(edit lent, 1)
-  expect is_allowed(lent, custodian, db => set_status(edit db, :returned))
+  expect is_allowed(lent, at_the_desk, db => loans.finish(edit db, march_8, monday))
   expect breaks(rule, lent, custodian, db => set_status(edit db, :reserved))
 }
 
@@ -276,6 +276,29 @@ test "no other loan is put in doubt, and a doubt is never lifted" {
 
   record(edit doubted, drifted)
   expect breaks("only moves forward", doubted, custodian, db => set_status(edit db, :returned))
+}
+
+// Ann has left her week uncollected, and the loan of the week before came back at `returned_at`.
+fn uncollected_after(borrower_id: Str, returned_at: Moment) -> State {
+  var db = won_after_loans([(borrower_id, :out)])
+  loans.finish(edit db, calendar.weeks_after(march_8, -1), returned_at)
+  set_status(edit db, :uncollected)
+  db
+}
+
+test "an uncollected week is put in doubt if she still had the gauge in it, and only then" {
+  kept = uncollected_after("ann", monday + 1ms)
+  expect breaks("in doubt every loan", kept, custodian, db => {
+    record(edit db, drifted)
+    db.loans.put(march_8, Loan { borrower_id: "ann", status: :uncollected })
+  })
+
+  unused = each(uncollected_after("ann", monday), uncollected_after("bo", monday + 1ms))
+  expect breaks("in doubt only", unused, custodian, db => {
+    record(edit db, drifted)
+    force_out(edit db, 1)
+    set_status(edit db, :in_doubt)
+  })
 }
 
 fn mark_read(edit db: State) {
@@ -473,6 +496,18 @@ test "nothing that decides a refund is backdated or changed" {
   }))
 }
 
+test "a handover and a return are dated as they happen, and stay so" {
+  (rule, later) = ("backdated or changed", Actor { ..custodian, now: monday + 1h })
+  var lent = won_after([good])
+  expect breaks(rule, lent, later, db => loans.start(edit db, march_8, monday))
+  loans.start(edit lent, march_8, monday)
+  expect breaks(rule, lent, later, db => loans.finish(edit db, march_8, monday))
+  loans.finish(edit lent, march_8, monday)
+  expect breaks(rule, lent, later, db => {
+    _ = db.loans.update(march_8, loan => { loan.returned_at = later.now })
+  })
+}
+
 // ## After an outage
 
 test "a draw, a lapse, a handover and a check each wait for an earlier draw" {
@@ -488,7 +523,7 @@ test "a draw, a lapse, a handover and a check each wait for an earlier draw" {
     db => schedule.draw(edit db, march_15, 0, at_weeks_end.now),
   )
   expect breaks(rule, behind, at_weeks_end, db => loans.lapse(edit db, march_8))
-  expect breaks(rule, behind, late, db => force_out(edit db, 1))
+  expect breaks(rule, behind, late, db => loans.start(edit db, march_8, late.now))
   expect breaks(rule, behind, late, db => record(edit db, drifted, at: late.now))
 }
 

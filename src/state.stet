@@ -40,7 +40,8 @@ pub table LoanStatus | is_refunded: Bool {
 // `check_number` is the passing check that the gauge went out under.
 pub data Handover { at: Moment, check_number: Int }
 
-// Each draw reserves one of these for its winner.
+// Each draw reserves one of these for its winner. If she never collects it because she still has
+// the gauge from an earlier loan, a failure gives it that loan's handover as it puts both in doubt.
 pub data Loan {
   borrower_id: Text,
   is_automatic: Bool = false,  // as her entry was
