@@ -3,9 +3,9 @@ import server/scenarios { becomes_true, checkpoint, kill, last_as_reply, set_pee
 import ../share/bench { drifted, good }
 import ./account { joined }
 import ./checks { after_one_draw }
-import ./desk { borrow, open_desk, record_sheet }
+import ./desk { borrow, lend, open_desk, receive, record_sheet, win }
 import ./entries { week }
-import ./main { play }
+import ./main { go_to, play }
 import ./notes { write_note }
 import ./people { invited }
 
@@ -65,6 +65,25 @@ test "each of her loans has a notice, which still shows the failure once the gau
     shown = borrower.client.send(Server.notices.unread())
     expect shown.map(it => "{it.week} {it.error} {it.lots_back}")
       == ["2027-03-15 0.083 1", "2027-03-22 0.083 0"]
+  })
+}
+
+test "a borrower who brought the gauge back late is told so" with test_tabs {
+  play(() => {
+    (cass, ann) = (open_desk(), joined("ann"))
+    win(ann, 1)
+    lend(cass, 1)
+    go_to(calendar.starts(week(2)) + 106h)
+    receive(cass, 1)
+    since = checkpoint()
+    record_sheet(cass, "B-2", drifted)
+    wait(1m)
+    expect ann.open_tab("/")
+      .has_text(css(".doubt"), "You had the gauge for Mar 8 – 14, and until Mar 19, 2027. On")
+
+    sent = last_as_reply(since.outgoing_calls("MAIL"))
+    expect sent.header("subject") == "Your work from 2027-03-08 to 2027-03-19 is in doubt"
+    expect sent.contains("in the week of 2027-03-08, and had it until 2027-03-19.")
   })
 }
 
