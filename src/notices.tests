@@ -87,6 +87,35 @@ test "a borrower who brought the gauge back late is told so" with test_tabs {
   })
 }
 
+// The last day of March that a text names, where a week of the mail's stands for its Sunday.
+fn last_day_in(text: Str) -> Int {
+  days = text.replace("week of 2027-03-08", "14").replace("2027-03-", "").replace(",", "")
+  days.words().list().filter_map(word => word.to_int()).filter(day => day <= 31).max() else 0
+}
+
+test "her notice and her mail reach to the end of her week, or to her return if that's later"
+    with test_tabs {
+  play(() => {
+    (cass, ann) = (open_desk(), joined("ann"))
+    win(ann, 1)
+    lend(cass, 1)
+    returned_at = calendar.starts(week(1)) + 24h * each(0..16) + each(9h, 23h + 59m)
+    go_to(returned_at)
+    receive(cass, 1)
+    go_to(returned_at + 48h)
+    since = checkpoint()
+    record_sheet(cass, "B-2", drifted)
+    wait(1m)
+
+    shown = ann.open_tab("/").texts(css(".doubt p"))[0]
+    sent = last_as_reply(since.outgoing_calls("MAIL"))
+    last_day = max(14, Int(time.date(returned_at).day))
+    expect last_day_in(shown.cut('.').0) == last_day
+    expect last_day_in(sent.header("subject")) == last_day
+    expect last_day_in(sent.body.lines()[2].cut('.').0) == last_day
+  })
+}
+
 test "a notice stays until its own borrower has read it" {
   play(() => {
     (cass, ann) = (open_desk(), joined("ann"))
