@@ -4,6 +4,7 @@ import ../share/bench { Readings }
 import ../share/calendar { Week }
 import ./account
 import ./gauge { Hold }
+import ./loans
 import ./state { LoanStatus, State }
 
 pub data LoanRow {
@@ -11,6 +12,7 @@ pub data LoanRow {
   borrower: Text,
   is_mine: Bool,
   status: LoanStatus,
+  kept_until: Moment?,
   is_notice_read: Bool,
 }
 
@@ -67,6 +69,7 @@ fn loan_rows(db: State, user: User, weeks: [Week]) -> List<LoanRow> {
       borrower: account.name_of(db, loan.borrower_id),
       is_mine: loan.borrower_id == user.id,
       status: loan.status,
+      kept_until: loans.kept_until(week, loan),
       is_notice_read: loan.is_notice_read,
     }
   })

@@ -9,6 +9,11 @@ pub fn borrower_of(db: State, week: Week) -> Text {
   db.loans.get(week)?.borrower_id else panic("the week came from its loan")
 }
 
+// When the gauge came back, if that was after the loan's week.
+pub fn kept_until(week: Week, loan: Loan) -> Moment? {
+  if loan.returned_at is some(at) and at >= calendar.ends(week) { at } else { none }
+}
+
 pub fn start(edit db: State, week: Week, now: Moment) {
   var loan = db.loans.get(week) else fail calls.not_found("Nobody has won that week.")
   if loan.handover is not none {

@@ -9,10 +9,17 @@ import server/mail
 import ../share/bench { Bar }
 import ../share/calendar { Week }
 import ./access
+import ./loans
 import ./mail_settings
 import ./state { database, State }
 
-pub data Notice { key week: Week, found_at: Moment, error: Bar, lots_back: Int }
+pub data Notice {
+  key week: Week,
+  kept_until: Moment?,
+  found_at: Moment,
+  error: Bar,
+  lots_back: Int,
+}
 
 // Returns none unless that week's loan is in doubt.
 fn notice(db: State, week: Week) -> Notice? {
@@ -21,7 +28,14 @@ fn notice(db: State, week: Week) -> Notice? {
 
   failure = try db.checks.get((try loan.handover).check_number + 1)
   lots_back = (try db.draws.get(week)).winner.extra_lots
-  Notice { week, found_at: failure.at, error: failure.readings.worst_error(), lots_back }
+  kept_until = loans.kept_until(week, loan)
+  Notice {
+    week,
+    kept_until,
+    found_at: failure.at,
+    error: failure.readings.worst_error(),
+    lots_back,
+  }
 }
 
 export query unread(user: User, db: State) -> List<Notice> {
@@ -65,16 +79,27 @@ fn send(job: jobs.Job<Text>) {
   message = smtp.Mail {
     sender: smtp.Mailbox { name: "Reference Gauge Draw", address: mailer.sender },
     to: [smtp.Mailbox { name: "", address }],
-    subject: "Your work in the week of {week} is in doubt",
+    subject: mail_subject(found),
     text: mail_text(found, borrower.disabled, mail_settings.site_url()),
   }
 
   jobs.require_sent(mail.try_send_smtp(mailer.relay, job.idempotency_key, message))
 }
 
+fn mail_subject(found: Notice) -> Text {
+  at = found.kept_until else return "Your work in the week of {found.week} is in doubt"
+  "Your work from {found.week} to {time.date(at)} is in doubt"
+}
+
 // Her job note is left out, since mail passes through other people's hands.
 fn mail_text(found: Notice, has_left: Bool, site_url: Href) -> Text {
   link: Href = "{site_url}/"
+  overrun: Text = if found.kept_until is some(at) {
+    ", and had it until {time.date(at)}"
+  } else {
+    ""
+  }
+
   next_step = if has_left {
     "Your account is disabled, so ask a custodian to enable it if you'd like that loan:"
   } else {
@@ -84,7 +109,7 @@ fn mail_text(found: Notice, has_left: Bool, site_url: Href) -> Text {
   """
     The reference gauge has failed a bench check. It was out by {found.error.abs()} bar, and the tolerance is {bench.tolerance}.
 
-    You borrowed it in the week of {found.week}, after its last good check, so the work that you did with it is in doubt.
+    You borrowed it in the week of {found.week}{overrun}. That was after its last good check, so the work that you did with it is in doubt.
 
     You have back the {found.lots_back.with_noun("extra lot", "extra lots")} that you spent, and you have priority for a repeat loan. {next_step}
 

@@ -84,6 +84,7 @@ test "a borrower who brought the gauge back late is told so" with test_tabs {
     sent = last_as_reply(since.outgoing_calls("MAIL"))
     expect sent.header("subject") == "Your work from 2027-03-08 to 2027-03-19 is in doubt"
     expect sent.contains("in the week of 2027-03-08, and had it until 2027-03-19.")
+    expect cass.open_tab("/gauge").has_text(css(".doubted"), "Mar 8 – 14, and until Mar 19, 2027")
   })
 }
 

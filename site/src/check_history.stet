@@ -61,7 +61,7 @@ view Doubted(check: CheckRow) {
       <li>
         <div>
           <span class.mine={loan.is_mine}>{loan.borrower}</span> <small>
-            {words.week_span(loan.week)}
+            {words.loan_span(loan.week, loan.kept_until)}
           </small>
         </div>
         <span class="badge end" class.warning={not loan.is_notice_read}>

@@ -8,7 +8,7 @@ import ./words
 
 pub view DoubtNotice(notice: Notice) {
   live note = Server.notes.one(notice.week)
-  live span = words.week_span(notice.week)
+  live span = words.loan_span(notice.week, notice.kept_until)
 
   <div class="card callout doubt" role="alert">
     <hgroup>

@@ -13,6 +13,12 @@ pub fn week_span(week: Week) -> Text {
   if locale.is_month_first() { "{first} – {sunday(week).day}" } else { "{week.day} – {last}" }
 }
 
+// A loan's week, and when it came back if that was later.
+pub fn loan_span(week: Week, kept_until: Moment?) -> Text {
+  at = kept_until else return week_span(week)
+  "{week_span(week)}, and until {locale.moment_date(at)}"
+}
+
 pub fn week_with_year(week: Week) -> Text { "{week_span(week)}, {sunday(week).year}" }
 
 // As in "Fri, Mar 5 at 12:00 PM".
