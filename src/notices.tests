@@ -8,6 +8,7 @@ import ./entries { week }
 import ./main { go_to, play }
 import ./notes { write_note }
 import ./people { invited }
+import ./schedule { lots_in }
 
 with scenarios
 
@@ -54,6 +55,27 @@ test "each loan in doubt is mailed to its borrower, even if she has left, and no
 
     expect is_told_of_entry == [true, false]
   })
+}
+
+test "a borrower who is enabled before her mail goes isn't told that the failure entered her" {
+  play(() => {
+    (cass, (ann, ann_id)) = (open_desk(), invited("ann"))
+    borrow(ann, cass, 1)
+    cass.send(Server.people.set_disabled(ann_id, true))
+    set_peer("smtp", :down)
+    record_sheet(cass, "B-2", drifted)
+    cass.send(Server.people.set_disabled(ann_id, false))
+    expect lots_in(cass, 2).is_empty()
+    expect held_up_mail().contains("You aren't entered for the next draw")
+  })
+}
+
+// Brings the relay back, and returns the text of the mail that was waiting for it.
+fn held_up_mail() -> Text {
+  since = checkpoint()
+  set_peer("smtp", :ok)
+  expect becomes_true(15m, () => not since.outgoing_calls("MAIL").is_empty())
+  copy last_as_reply(since.outgoing_calls("MAIL")).body
 }
 
 test "each of her loans has a notice, which still shows the failure once the gauge is mended" {
