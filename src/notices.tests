@@ -2,13 +2,14 @@ import test_tabs { css }
 import server/scenarios { becomes_true, checkpoint, kill, last_as_reply, set_peer, start, wait }
 import ../share/bench { drifted, good }
 import ./account { joined }
+import ./chances
 import ./checks { after_one_draw }
 import ./desk { borrow, lend, open_desk, receive, record_sheet, win }
-import ./entries { week }
+import ./entries { enter, week, withdraw }
 import ./main { go_to, play }
 import ./notes { write_note }
 import ./people { invited }
-import ./schedule { lots_in }
+import ./schedule { close_week, lots_in }
 
 with scenarios
 
@@ -67,6 +68,38 @@ test "a borrower who is enabled before her mail goes isn't told that the failure
     cass.send(Server.people.set_disabled(ann_id, false))
     expect lots_in(cass, 2).is_empty()
     expect held_up_mail().contains("You aren't entered for the next draw")
+  })
+}
+
+type Meanwhile =
+  | nothing_happens
+  | she_withdraws
+  | her_week_is_drawn
+  | she_is_disabled
+  | she_is_enabled
+
+test "whatever happens while a mail waits, it says that she's entered just if she is, and can withdraw" {
+  play(() => {
+    (cass, (ann, ann_id)) = (open_desk(), invited("ann"))
+    borrow(ann, cass, 1)
+    if each(true, false) { enter(ann, 3) }
+    meanwhile = Meanwhile.all[each(0..Meanwhile.all.size)]
+    if meanwhile is :she_is_enabled { cass.send(Server.people.set_disabled(ann_id, true)) }
+    set_peer("smtp", :down)
+    record_sheet(cass, "B-2", drifted)
+    match meanwhile {
+      :nothing_happens => {}
+      :she_withdraws => withdraw(ann, 2)
+      :her_week_is_drawn => close_week(2)
+      :she_is_disabled => cass.send(Server.people.set_disabled(ann_id, true))
+      :she_is_enabled => cass.send(Server.people.set_disabled(ann_id, false))
+    }
+
+    // Nobody else enters, so any entrant that the custodian is shown is Ann.
+    text = held_up_mail()
+    next = cass.send(Server.chances.mine()).next
+    is_in = next.others == 1 and meanwhile is not :she_is_disabled
+    expect text.contains("You're entered") == is_in
   })
 }
 
