@@ -39,7 +39,7 @@ The gauge:
 - Each check names its bench sheet, and a sheet is recorded only once.
 - The gauge is handed over only during the week that was won.
 - A failure enters its borrowers for the next week to close. They may withdraw, and they keep their priority in any week that they enter until they win.
-- A borrower is told of a failure by email, and by a notice that stays on her first screen until she says that she has read it. Everyone can see whether she has. If she brought the gauge back late, both say until when she had it.
+- A borrower is told of a failure by email, and by a notice that stays on her first screen until she says that she has read it. Everyone can see whether she has. If she brought the gauge back late, both say until when she had it. The mail says whether she's entered for the next draw, as things stand when it's sent.
 - A winner who doesn't collect the gauge has still spent her lots. She gets them back, with any priority, if the gauge stood failed during her week or couldn't be lent as it ended, if the server drew her week after it began, or if a failure had entered her for it. She gets nothing back if she still has the gauge from an earlier loan as her week ends.
 - A week that she didn't collect and wasn't refunded for counts as a loan if she still had the gauge as it began. So a failure puts it in doubt along with the earlier loan. It isn't one of the three loans between checks.
 - If the server was down at a closing, it makes the missed draws in order when it's back. No check or handover is recorded until it has caught up.

@@ -6,6 +6,7 @@ import time
 import server/backend { Tx, User }
 import server/jobs
 import server/mail
+import server/members { Member }
 import ../share/bench { Bar }
 import ../share/calendar { Week }
 import ./access
@@ -80,7 +81,7 @@ fn send(job: jobs.Job<Text>) {
     sender: smtp.Mailbox { name: "Reference Gauge Draw", address: mailer.sender },
     to: [smtp.Mailbox { name: "", address }],
     subject: mail_subject(found),
-    text: mail_text(found, borrower.disabled, mail_settings.site_url()),
+    text: mail_text(found, next_step(db, borrower, Clock.now()), mail_settings.site_url()),
   }
 
   jobs.require_sent(mail.try_send_smtp(mailer.relay, job.idempotency_key, message))
@@ -91,8 +92,22 @@ fn mail_subject(found: Notice) -> Text {
   "Your work from {found.week} to {time.date(at)} is in doubt"
 }
 
+// A mail can wait for days, so this goes by how things stand as it's sent.
+fn next_step(db: State, borrower: Member, now: Moment) -> Text {
+  if borrower.disabled {
+    return "Your account is disabled, so ask a custodian to enable it if you'd like that loan:"
+  }
+
+  next = calendar.next_to_close(now)
+  if db.entries.has((next, borrower.id)) {
+    "You're entered for the week of {next}, so please withdraw if you can't use it:"
+  } else {
+    "You aren't entered for the next draw. You can see your chances, and enter, here:"
+  }
+}
+
 // Her job note is left out, since mail passes through other people's hands.
-fn mail_text(found: Notice, has_left: Bool, site_url: Href) -> Text {
+fn mail_text(found: Notice, advice: Str, site_url: Href) -> Text {
   link: Href = "{site_url}/"
   overrun: Text = if found.kept_until is some(at) {
     ", and had it until {time.date(at)}"
@@ -100,18 +115,12 @@ fn mail_text(found: Notice, has_left: Bool, site_url: Href) -> Text {
     ""
   }
 
-  next_step = if has_left {
-    "Your account is disabled, so ask a custodian to enable it if you'd like that loan:"
-  } else {
-    "You're entered for the next draw, so please withdraw if you can't use that week:"
-  }
-
   """
     The reference gauge has failed a bench check. It was out by {found.error.abs()} bar, and the tolerance is {bench.tolerance}.
 
     You borrowed it in the week of {found.week}{overrun}. That was after its last good check, so the work that you did with it is in doubt.
 
-    You have back the {found.lots_back.with_noun("extra lot", "extra lots")} that you spent, and you have priority for a repeat loan. {next_step}
+    You were given back the {found.lots_back.with_noun("extra lot", "extra lots")} that you spent, and priority for a repeat loan. {advice}
 
     {link}
     """

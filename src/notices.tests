@@ -100,6 +100,7 @@ test "whatever happens while a mail waits, it says that she's entered just if sh
     next = cass.send(Server.chances.mine()).next
     is_in = next.others == 1 and meanwhile is not :she_is_disabled
     expect text.contains("You're entered") == is_in
+    if is_in { expect text.contains("entered for the week of {next.week}") }
   })
 }
 
