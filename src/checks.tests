@@ -1,7 +1,8 @@
 import tasks
-import server/scenarios { TestClient, kill, start }
+import server/scenarios { TestClient, kill, move_clock, start }
 import ../share/bench { drifted, good }
 import ./account { joined }
+import ./chances
 import ./desk { BenchSheet, borrow, lend, open_desk, receive, record_sheet, win }
 import ./entries { enter, week, withdraw }
 import ./gauge_report
@@ -97,6 +98,20 @@ test "a borrower who has left isn't put in the priority draw" {
     cass.send(Server.people.set_disabled(ann_id, true))
     record_sheet(cass, "B-2", drifted)
     expect lots_in(cass, 2).is_empty()
+  })
+}
+
+test "if the clock is set back past a draw, a failure enters its borrower for the week after" {
+  play(() => {
+    (cass, ann, bo) = (open_desk(), joined("ann"), joined("bo"))
+    borrow(ann, cass, 1)
+    enter(bo, 2)
+    close_week(2)
+    move_clock(-1h)
+    record_sheet(cass, "B-2", drifted)
+    expect lots_in(cass, 2) == ["bo 1"] and lots_in(cass, 3) == ["ann 1"]
+    next = ann.send(Server.chances.mine()).next
+    expect next.week == week(3) and next.is_automatic
   })
 }
 
