@@ -61,17 +61,21 @@ pub fn has_borrowed_since_check(db: State, member_id: Str) -> Bool {
   })
 }
 
-// The next week to close can only have been drawn if the clock was set back.
 pub fn failures_enter_every_borrower(before: State, after: State, tx: Tx) -> Bool {
   after.loans.all_changes(before.loans, (_, was, loan) => {
     if loan?.status != :in_doubt or was?.status == :in_doubt { return true }
 
     borrower_id = loan?.borrower_id else return false
-    week = calendar.next_to_close(tx.now)
-    after.entries.has((week, borrower_id))
-      or not is_active(tx, borrower_id)
-      or after.draws.has(week)
+    not is_active(tx, borrower_id) or after.entries.keys_in(:all).any(((week, member_id)) => {
+      member_id == borrower_id and is_next_draw(before, week, tx.now)
+    })
   })
+}
+
+// The next week to close has only been drawn if the clock was set back. Any that's open will do then.
+fn is_next_draw(db: State, week: Week, now: Moment) -> Bool {
+  next = calendar.next_to_close(now)
+  now < calendar.closes(week) and not db.draws.has(week) and (week == next or db.draws.has(next))
 }
 
 fn is_active(tx: Tx, member_id: Str) -> Bool { tx.members.get(member_id)?.disabled == false }

@@ -1,8 +1,10 @@
 import tasks
 import server/scenarios { TestClient, kill, move_clock, start, wait }
 import ./account { joined }
+import ./chances
 import ./entries { enter, week, withdraw }
 import ./main { go_to, play }
+import ./notes { write_note }
 import ./weeks { Outcome }
 
 with scenarios
@@ -41,6 +43,28 @@ test "a drawn week stays closed if the clock is set back" {
     close_week(1)
     move_clock(-1h)
     expect enter(bo, 1) fails e and e.message == "Entries for that week have closed."
+  })
+}
+
+test "wherever the clock is set back to, she's offered just the weeks that she can enter" {
+  play(() => {
+    (ann, bo) = (joined("ann"), joined("bo"))
+    for number in 1..=3 {
+      if each(true, false) { enter(ann, number) }
+    }
+
+    close_week(3)
+    wait(3m)
+    move_clock(-1h - 168h * each(0..3))
+    chances = bo.send(Server.chances.mine())
+    offered = ([chances.next] + chances.later).map(it => it.week)
+    for number in 0..=10 {
+      expect (enter(bo, number) succeeds) == offered.has(week(number))
+      if offered.has(week(number)) {
+        expect bo.send(Server.weeks.one(week(number))).stage is :open
+        write_note(bo, number, "Dairy")
+      }
+    }
   })
 }
 
