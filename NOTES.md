@@ -33,6 +33,7 @@ The gauge:
 
 ## Other rules
 - A loan week runs from Monday to Sunday, in UTC. Entries close at 12:00 UTC on the Friday before, and the next six weeks are open. The page shows times by the device's clock.
+- If the server's clock is set back, a week that has been drawn stays closed. The open weeks, and the next week to close, then start from the first that hasn't been drawn.
 - The odds for a later week are as things stand, since each draw before it changes people's lots. A chance is shown as 0% or 100% only when it's certain.
 - The gauge is checked at 0, 100 and 200 bar. It passes if every reading is within 0.050 bar, and exactly 0.050 passes.
 - It needs a passing check before its first loan, and after every third loan. It can't be checked while it's out.

@@ -40,7 +40,7 @@ Open http://127.0.0.1:8080 and sign in. The admin is also a custodian. **Try sam
 - A chance is rounded by less than one point, and to 0% or 100% only when it's certain.
 
 ### Where the proofs stop
-- They take Stet's store, its sign-in, its random numbers and the server's clock on trust. If the clock is set back past a draw, a failure enters nobody.
+- They take Stet's store, its sign-in, its random numbers and the server's clock on trust.
 - The sample skips the rules, which the store allows only before the first entry, draw or check. Its rows, and those that another build saved, are checked at run time for what the proofs about lots rest on (src/invariants.stet). A build doesn't start on rows that fail.
 - The rules and the code share the calendar, the roles' ranks, and the index that counts the loans since a check.
 - The proof about notes says nothing of timing, of panics, or of someone who can read the server's disk. Nor does it cover a route that gets a member's own note from `notes.one` and then copies it somewhere public.

@@ -28,7 +28,7 @@ pub fn next_to_close(now: Moment) -> Week {
   weeks_after(time.date(now + notice).monday(), 1)
 }
 
-// The weeks that can be entered, soonest first.
-pub fn open_weeks(now: Moment) -> List<Week> {
-  List.filled_by(weeks_open, count => weeks_after(next_to_close(now), count))
+// As many weeks as are open at once, beginning with `first`.
+pub fn weeks_from(first: Week) -> List<Week> {
+  List.filled_by(weeks_open, count => weeks_after(first, count))
 }

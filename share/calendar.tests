@@ -15,7 +15,7 @@ test "a week is closed from the very moment of its closing" {
 
 test "the open weeks are the next six to close" (seconds: u32) {
   now = Moment.epoch() + 1s * Int(seconds)
-  weeks = open_weeks(now)
+  weeks = weeks_from(next_to_close(now))
   expect weeks.size == 6 and weeks.all(week => is_week(week) and now < closes(week))
   expect closes(weeks[0]) <= now + 168h and closes(weeks[5]) == closes(weeks[0]) + 168h * 5
 }

@@ -3,22 +3,38 @@
 import calls
 import server/backend { User }
 import server/private_rows { Private }
+import server/store
 import ../share/calendar { Week }
 import ./roles { Role }
-import ./state { Loan, Note, NoteText, State }
+import ./state { Draw, Loan, Note, NoteText, State }
 
 pub fn is_custodian(user: User) -> Bool { user.role >= Role.custodian.rank() }
 
 // A week that has been drawn stays closed, even if the server's clock is set back.
-pub fn has_closed(db: State, week: Week, now: Moment) -> Bool {
+fn has_closed(db: State, week: Week, now: Moment) -> Bool {
   now >= calendar.closes(week) or db.draws.has(week)
+}
+
+// The first week that can be entered.
+pub fn next_open(draws: store.Table<Week, Draw>, now: Moment) -> Week {
+  claim now < calendar.closes(result) and draws.row(result) is none
+  claim result == calendar.next_to_close(now) or draws.row(calendar.next_to_close(now)) is not none
+
+  var week = calendar.next_to_close(now)
+  while now >= calendar.closes(week) or draws.has(week) { week = calendar.weeks_after(week, 1) }
+  week
+}
+
+// The weeks that can be entered, soonest first. There's always at least one.
+pub fn open_weeks(db: State, now: Moment) -> List<Week> {
+  calendar.weeks_from(next_open(db.draws, now)).filter(week => not db.draws.has(week))
 }
 
 // Refuses unless members may still enter this week, or withdraw from it.
 pub fn check_open(db: State, week: Week, now: Moment) {
   if has_closed(db, week, now) { fail calls.invalid("Entries for that week have closed.") }
 
-  if not calendar.open_weeks(now).has(week) {
+  if not open_weeks(db, now).has(week) {
     fail calls.invalid("That isn't one of the weeks that are open.")
   }
 }
@@ -43,5 +59,5 @@ pub fn own_note(db: State, user: User, week: Week) -> NoteText {
 
 // Notes are for weeks that have a draw, which also limits how many one member can save.
 pub fn takes_notes(db: State, week: Week, now: Moment) -> Bool {
-  db.draws.has(week) or calendar.open_weeks(now).has(week)
+  db.draws.has(week) or open_weeks(db, now).has(week)
 }

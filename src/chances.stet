@@ -1,6 +1,7 @@
 // A member's own chances in each of the open weeks.
 import server/backend { Now, User }
 import ../share/calendar { Week }
+import ./access
 import ./account
 import ./lottery
 import ./standings { Standings }
@@ -23,7 +24,7 @@ pub data Chances { next: Chance, later: List<Chance>, last_loss: Loss? }
 
 export query mine(user: User, db: State, now: Now) -> Chances {
   held = Standings(db)
-  chances = calendar.open_weeks(now).map(week => chance(db, held, user.id, week))
+  chances = access.open_weeks(db, now).map(week => chance(db, held, user.id, week))
   Chances { next: chances[0], later: chances[1..], last_loss: last_loss(db, user.id) }
 }
 

@@ -49,8 +49,8 @@ fn put_in_doubt(edit db: State) -> List<Week> {
     db.loans.row(week) is some(loan) and rules.has_borrowed_since_check(old db, loan.borrower_id)
   }
 
-  claim if invariants.is_valid(old db) and rules.is_failure(old db, db.checks.size()) {
-    result.is_empty()
+  claim if invariants.each_loan_followed_a_pass(old db) and not result.is_empty() {
+    rules.is_pass(old db, db.checks.size())
   }
 
   before = copy db
@@ -86,19 +86,13 @@ pub fn recall(edit db: State, edit tx: Tx, weeks: [Week]) {
     notices.queue_mail(edit tx, loans.borrower_of(db, week), week)
   }
 
-  enter_for_repeat(edit db, tx, weeks)
+  next = access.next_open(db.draws, tx.now)
+  enter_for_repeat(edit db, tx, weeks, next)
 }
 
-fn enter_for_repeat(edit db: State, tx: Tx, weeks: [Week]) {
+fn enter_for_repeat(edit db: State, tx: Tx, weeks: [Week], next: Week) {
   claim db.differs_only_in_entries(old db)
-  claim if access.has_closed(db, calendar.next_to_close(tx.now), tx.now) {
-    identical(db, old db)
-  } else {
-    has_entered_borrowers(old db, db, tx, weeks, calendar.next_to_close(tx.now))
-  }
-
-  next = calendar.next_to_close(tx.now)
-  if access.has_closed(db, next, tx.now) { return }
+  claim has_entered_borrowers(old db, db, tx, weeks, next)
 
   for done, week in weeks {
     invariant has_entered_borrowers(old db, db, tx, weeks[..done], next)

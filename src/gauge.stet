@@ -1,6 +1,7 @@
 // Where the gauge stands, and whether it may be lent.
 import ../share/bench
 import ../share/calendar { Week }
+import ./invariants
 import ./rules
 import ./state { Check, Handover, Loan, State }
 
@@ -62,6 +63,9 @@ pub fn handover_since_check(db: State, week: Week) -> Handover? {
 
   claim if result is some(found) { found.check_number == db.checks.size() }
   claim if result is not none and db.loans.row(week)?.handover is some(own) { result == own }
+  claim if result is not none and invariants.each_loan_followed_a_pass(db) {
+    rules.is_pass(db, db.checks.size())
+  }
 
   loan = try db.loans.get(week)
   if loan.handover is some(own) {

@@ -28,7 +28,7 @@ pub fn loans_match_draws(db: State) -> Bool {
 }
 
 // The code and the rules both take the count of checks for the latest one's number.
-spec fn each_loan_followed_a_pass(db: State) -> Bool {
+pub spec fn each_loan_followed_a_pass(db: State) -> Bool {
   has_no_gaps = every number: Int {
     if db.checks.row(number) is not none { 1 <= number <= db.checks.count_in(:all) }
   }

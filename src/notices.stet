@@ -98,7 +98,7 @@ fn next_step(db: State, borrower: Member, now: Moment) -> Text {
     return "Your account is disabled, so ask a custodian to enable it if you'd like that loan:"
   }
 
-  next = calendar.next_to_close(now)
+  next = access.next_open(db.draws, now)
   if db.entries.has((next, borrower.id)) {
     "You're entered for the week of {next}, so please withdraw if you can't use it:"
   } else {

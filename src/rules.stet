@@ -5,6 +5,7 @@ import server/private_rows { Private }
 import server/saved_state { Tx }
 import server/store
 import ../share/calendar { Week }
+import ./access
 import ./roles { Role }
 import ./standings
 import ./state { Check, Loan, LoanStatus, Note, State }
@@ -49,7 +50,7 @@ pub fn failures_enter_only_borrowers(before: State, after: State, tx: Tx) -> Boo
     if entry?.is_automatic != true { return true }
 
     adds_failure(before, after)
-      and week == calendar.next_to_close(tx.now)
+      and week == access.next_open(before.draws, tx.now)
       and is_active(tx, member_id)
       and has_borrowed_since_check(before, member_id)
   })
@@ -66,16 +67,9 @@ pub fn failures_enter_every_borrower(before: State, after: State, tx: Tx) -> Boo
     if loan?.status != :in_doubt or was?.status == :in_doubt { return true }
 
     borrower_id = loan?.borrower_id else return false
-    not is_active(tx, borrower_id) or after.entries.keys_in(:all).any(((week, member_id)) => {
-      member_id == borrower_id and is_next_draw(before, week, tx.now)
-    })
+    week = access.next_open(before.draws, tx.now)
+    after.entries.has((week, borrower_id)) or not is_active(tx, borrower_id)
   })
-}
-
-// The next week to close has only been drawn if the clock was set back. Any that's open will do then.
-fn is_next_draw(db: State, week: Week, now: Moment) -> Bool {
-  next = calendar.next_to_close(now)
-  now < calendar.closes(week) and not db.draws.has(week) and (week == next or db.draws.has(next))
 }
 
 fn is_active(tx: Tx, member_id: Str) -> Bool { tx.members.get(member_id)?.disabled == false }
@@ -244,11 +238,11 @@ pub fn checks_wait_for_the_gauge(before: State, after: State) -> Bool {
   })
 }
 
-fn is_pass(db: State, number: Int) -> Bool {
+pub fn is_pass(db: State, number: Int) -> Bool {
   db.checks.get(number) is some(check) and check.readings.passes()
 }
 
-pub fn is_failure(db: State, number: Int) -> Bool {
+fn is_failure(db: State, number: Int) -> Bool {
   db.checks.get(number) is some(check) and not check.readings.passes()
 }
 

@@ -374,7 +374,7 @@ fn Team.new() -> Team {
 
 // Records a failure with these automatic entries, and returns the name of the rule that refuses it.
 // The other member's loan was cleared by the check before.
-fn Team.fail_and_enter(self, keys: [(Week, Text)]) -> Text? {
+fn Team.fail_and_enter(self, keys: [(Week, Text)], is_next_week_drawn: Bool = false) -> Text? {
   var before = State()
   for index, borrower_id in [@other_id, @borrower_id] {
     week = calendar.weeks_after(march_8, index - 1)
@@ -383,6 +383,11 @@ fn Team.fail_and_enter(self, keys: [(Week, Text)]) -> Text? {
     schedule.draw(edit before, week, 0, calendar.closes(week))
     loans.start(edit before, week, calendar.starts(week))
     loans.finish(edit before, week, calendar.starts(week))
+  }
+
+  if is_next_week_drawn {
+    before.entries.put((march_15, @other_id), Entry {})
+    schedule.draw(edit before, march_15, 0, calendar.closes(march_15))
   }
 
   first_broken_in(before, copy @tx, db => {
@@ -401,6 +406,16 @@ test "a failure enters each of its borrowers for the next week, and makes no oth
   expect team.fail_and_enter([]) == "a failure enters each of its borrowers who hasn't left"
   expect team.fail_and_enter([hers, (march_15, team.other_id)]) == only_borrowers
   expect team.fail_and_enter([hers, (date("2027-03-22"), team.borrower_id)]) == only_borrowers
+}
+
+test "if the clock is set back past a draw, a failure has to enter her for the week after" {
+  team = Team()
+  hers = (date("2027-03-22"), team.borrower_id)
+  later = (date("2027-03-29"), team.borrower_id)
+  expect team.fail_and_enter([hers], is_next_week_drawn: true) is none
+  expect team.fail_and_enter([later], is_next_week_drawn: true) == only_borrowers
+  expect team.fail_and_enter([], is_next_week_drawn: true)
+    == "a failure enters each of its borrowers who hasn't left"
 }
 
 test "a failure doesn't enter a borrower who has left" {

@@ -4,6 +4,7 @@ import fields
 import server/backend { Now, User }
 import ../share/calendar { Week }
 import ../share/odds
+import ./access
 import ./account
 import ./lottery { Stake }
 import ./standings
@@ -45,7 +46,7 @@ export query one(user: User, db: State, now: Now, week: Week) -> WeekOdds {
   }
 
   has_closed = calendar.is_week(week) and now >= calendar.closes(week)
-  if not has_closed and not calendar.open_weeks(now).has(week) {
+  if not has_closed and not access.open_weeks(db, now).has(week) {
     fail calls.not_found("There's no draw for that date.")
   }
 
