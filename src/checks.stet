@@ -41,6 +41,8 @@ fn put_in_doubt(edit db: State) -> List<Week> {
   }
 
   claim every week: Week { has_doubted_just(old db, db, result, week) }
+
+  // These follow from those above, and are in the terms that the proof of `State.rules` needs.
   claim every (week, loan) in (old db).loans.entries() {
     if rules.relies_on_latest_check(old db, week, loan) { db.loans.row(week)?.status == :in_doubt }
   }
