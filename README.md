@@ -2,7 +2,7 @@
 
 A weekly lottery for a cooperative's shared reference gauge. Members enter for the weeks that they can use, and the server draws each week as it closes. Losing earns an extra lot, and winning spends them. If a bench check finds that the gauge has drifted, everyone who borrowed it since its last good check is told, gets her lots back, and has priority for a repeat loan.
 
-SPEC.md is the brief, and NOTES.md has the rules and the open questions.
+SPEC.md is the brief, NOTES.md has the rules and the open questions, and REVIEWS.md says what a reviewer found.
 
 ## Trying it
     stet build
@@ -15,20 +15,21 @@ Open http://127.0.0.1:8080 and sign in. The admin is also a custodian. **Try sam
 ## What's proved
 **Every change** that the server can make is proved to keep these, apart from loading the sample. They're also checked as each change is saved.
 - Nobody enters or withdraws once a week has closed. A member enters and withdraws only herself.
-- Only the server draws, and only after closing. A draw has everyone who was entered, once, and nobody else. It's never changed or removed.
+- No member or custodian can make a draw, and none is made before closing. A draw has everyone who was entered, once, and nobody else. It's never changed or removed.
 - After an outage, draws and lapses happen in order, and before any handover, return or check.
 - Each draw reserves a loan for its winner, and only a custodian hands it over or takes it back.
 - No loan starts unless the latest bench check passed. Nor does one start outside its week, while another is out, or as the fourth since a check.
-- Only a custodian records a check, and not while the gauge is out. A check is never changed, and its sheet is recorded once.
-- A failed check puts in doubt every loan since the check before, and no other. It enters those borrowers, unless they're disabled, for the next week to close, and makes no other entry. Only the borrower can mark her notice as read.
+- Only a custodian records a check, and not while the gauge is out. A check is never changed, and no two have the same sheet number.
+- A failed check puts in doubt every loan since the check before, and no other. That includes a week that its winner spent her lots on, and didn't collect because she still had the gauge.
+- It enters those borrowers for the next week to close, unless they're disabled, and enters nobody else. Only the borrower can mark her notice as read.
 - A failed check while the gauge already stands failed changes no loan and no entry.
 - An uncollected loan lapses only after its week, and is refunded in just the cases that NOTES.md lists.
-- A loan that's in doubt or called off stays so.
+- A loan that's in doubt or called off stays so. No draw, check, handover or return is backdated.
 
 **Lots and refunds.**
 - A member's extra lots are her lost draws, less what she spent on wins that weren't refunded. So nobody is refunded twice, or has more extra lots than lost draws. She's owed one repeat loan for each loan in doubt, less those that she has used.
-- Neither count is ever below zero, and every draw has its loan, so neither of the panics in src/standings.stet can stop a draw.
-- Each entrant is drawn with just what she holds. She has one lot and her extra ones, and wins on exactly that many numbers. If an entrant has priority, those who have none get no lots. The drawn lot is a random number below the total.
+- Neither count is ever below zero.
+- Each entrant is drawn with just what she holds. She has one lot and her extra ones, and wins on exactly that many numbers. If an entrant has priority, those who have none get no lots. At a closing, the server picks one of the lots at random.
 
 **Job notes.**
 - Only its author can change one, and only `notes.one`, `notes.mine` and `notes.save` can look one up.
@@ -36,21 +37,22 @@ Open http://127.0.0.1:8080 and sign in. The admin is also a custodian. **Try sam
 
 **Figures.**
 - A check passes exactly when all three readings are within 0.050 bar.
-- The next week to close begins on a Monday, and closes within the coming seven days.
-- A chance is rounded by less than one point, and to 0% or 100% only when it's certain.
+- The next week to close begins on a Monday, and closes within the coming seven days. If the clock is set back past its draw, a later week that's still open takes its place.
+- A chance is rounded by less than one point. It's 0% only if she holds none of the lots, and 100% only if she holds them all. That's as things stand: new entries and earlier draws can change it.
 
 ### Where the proofs stop
-- They take Stet's store, its sign-in, its random numbers and the server's clock on trust.
+- They take Stet's store, its sign-in, its random numbers and the server's clock on trust. So too with what a custodian records: a loan that she leaves out, or a failure that she mistypes as a pass, puts nobody's work in doubt.
+- The rules take any change with nobody signed in for the server's own. If someone adds a route for visitors that draws a closed week, they won't stop it, or see that its lot is random. There's no such route today.
 - The sample skips the rules, which the store allows only before the first entry, draw or check. Its rows, and those that another build saved, are checked at run time for what the proofs about lots rest on (src/invariants.stet). A build doesn't start on rows that fail.
-- The rules and the code share the calendar, the roles' ranks, and the index that counts the loans since a check.
+- The rules and the code share the calendar, the search for the next open week, the roles' ranks, and the index that counts the loans since a check.
 - The proof about notes says nothing of timing, of panics, or of someone who can read the server's disk. Nor does it cover a route that gets a member's own note from `notes.one` and then copies it somewhere public.
 - That only a custodian sets someone else's name is checked at run time.
 
 ## What's only tested
 - That a rightful request succeeds and saves what was asked, and that each week does get drawn, even after a crash or an outage.
 - That entries close at noon on Friday, and that two lots win twice as often as one.
-- That each borrower's notices are shown and her mail is sent, and that the mail leaves out her note.
-- That the odds, lots, statements and results which members are sent match the proved counts.
+- That each borrower's notices are shown and her mail is sent, and what they say: until when she had the gauge, and whether she's entered. The mail leaves out her note.
+- That the weeks on offer are those that can be entered, and that the odds, lots, statements and results which members are sent match the proved counts.
 - Accounts, invitations and roles, and that a visitor sees nothing.
 - The sample, and everything on the page.
 

@@ -9,6 +9,7 @@ I read the brief, the code and the claims, and then tried these, in scenes and o
 - Screens left open over a closing and a Monday, odd readings and dates, and twenty years of draws among 50 members.
 
 ### Bugs
+All four are fixed, in the commits that follow this review.
 1. **A week that she won while she still had the gauge isn't refunded.** Ann borrows it for Mar 8–14, wins Mar 15–21 too, and keeps it until Mar 19. It fails on Mar 22. The brief gives her back what she spent, and NOTES.md owes her two repeat loans for two weeks' work. But Mar 15–21 stayed "Not collected", on her job note too, with no notice, refund or repeat loan.
 2. **A late borrower is told that less of her work is in doubt than is.** With the same loan, her notice and her mail should reach to Mar 19, since she may have used the gauge until then. Both named only the week of Mar 8.
 3. **The mail can say that she's entered when she isn't.** Ann is disabled when the failure is recorded, and is enabled before the relay takes her mail. It should say that she isn't entered, or she'll wait for a draw that she isn't in. It said "You're entered for the next draw".
