@@ -3,3 +3,4 @@ dl { display: grid; grid-template-columns: repeat(3, 1fr); gap: .5rem }
 dl > div { display: block }
 dt { color: var(--muted-foreground); font-size: .9rem }
 dd { margin: 0; font-size: 1.4rem; font-weight: 300; font-variant-numeric: tabular-nums }
+.doubted small { white-space: normal }
