@@ -35,6 +35,18 @@ test "a borrower gets one mail, after an outage too, and her note isn't in it" {
   })
 }
 
+test "a borrower who spent no extra lots is mailed that she spent none" {
+  play(() => {
+    (cass, ann) = (open_desk(), joined("ann"))
+    borrow(ann, cass, 1)
+    since = checkpoint()
+    record_sheet(cass, "B-2", drifted)
+    wait(1m)
+    expect last_as_reply(since.outgoing_calls("MAIL ann@example.com"))
+      .contains("You had spent no extra lots, and were given priority for a repeat loan.")
+  })
+}
+
 test "each loan in doubt is mailed to its borrower, even if she has left, and no other loan is" {
   play(() => {
     (cass, ann, bo, (cy, cy_id)) = (open_desk(), joined("ann"), joined("bo"), invited("cy"))
