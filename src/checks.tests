@@ -31,6 +31,19 @@ pub fn after_one_draw() -> (Rival, Rival) {
   if outcome(ann.client, 1).is_mine { (ann, bo) } else { (bo, ann) }
 }
 
+// Has `member` lose draws to `rival` until she holds `extra` extra lots, and returns the number of the
+// next week to close. Nobody collects the gauge for those weeks.
+pub fn earn_lots(member: TestClient, rival: TestClient, extra: Int) -> Int {
+  var number = 1
+  while holding(member).0 <= extra {
+    for entrant in [member, rival] { enter(entrant, number) }
+    close_week(number)
+    number += 1
+  }
+
+  number
+}
+
 test "a failure refunds a borrower, and she wins the next week ahead of everyone else" {
   play(() => {
     (cass, (other, borrower)) = (open_desk(), after_one_draw())

@@ -3,7 +3,7 @@ import server/scenarios { becomes_true, checkpoint, kill, last_as_reply, set_pee
 import ../share/bench { drifted, good }
 import ./account { joined }
 import ./chances
-import ./checks { after_one_draw }
+import ./checks { after_one_draw, earn_lots, holding }
 import ./desk { borrow, lend, open_desk, receive, record_sheet, win }
 import ./entries { enter, week, withdraw }
 import ./main { go_to, play }
@@ -44,6 +44,26 @@ test "a borrower who spent no extra lots is mailed that she spent none" {
     wait(1m)
     expect last_as_reply(since.outgoing_calls("MAIL ann@example.com"))
       .contains("You had spent no extra lots, and were given priority for a repeat loan.")
+  })
+}
+
+test "her mail and her notice both say what she really got back, however much she had spent"
+    with test_tabs {
+  play(() => {
+    (cass, ann, spent) = (open_desk(), joined("ann"), each(0..=3))
+    number = earn_lots(ann, joined("bo"), spent)
+    borrow(ann, cass, number)
+    since = checkpoint()
+    record_sheet(cass, "B-2", drifted)
+    wait(1m)
+
+    expect holding(ann) == (1 + spent, 1)
+    mailed = last_as_reply(since.outgoing_calls("MAIL")).body.lines()[4].replace(" the ", " your ")
+    for text in [ann.open_tab("/").texts(css(".doubt p"))[0], mailed] {
+      expect text.contains("You had spent no extra lots") == (spent == 0)
+      expect text.contains("You were given back your {spent} ") == (spent > 0)
+      expect text.contains("priority for a repeat loan.")
+    }
   })
 }
 
