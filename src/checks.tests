@@ -1,7 +1,7 @@
 import tasks
-import server/scenarios { TestClient, kill, move_clock, start }
+import server/scenarios { TestClient, kill, move_clock, start, wait }
 import ../share/bench { drifted, good }
-import ./account { joined }
+import ./account { joined, signed_in }
 import ./chances
 import ./desk { BenchSheet, borrow, lend, open_desk, receive, record_sheet, win }
 import ./entries { enter, week, withdraw }
@@ -31,17 +31,27 @@ pub fn after_one_draw() -> (Rival, Rival) {
   if outcome(ann.client, 1).is_mine { (ann, bo) } else { (bo, ann) }
 }
 
-// Has `member` lose draws to `rival` until she holds `extra` extra lots, and returns the number of the
-// next week to close. Nobody collects the gauge for those weeks.
-pub fn earn_lots(member: TestClient, rival: TestClient, extra: Int) -> Int {
-  var number = 1
-  while holding(member).0 <= extra {
-    for entrant in [member, rival] { enter(entrant, number) }
-    close_week(number)
-    number += 1
+// Members with these counts of extra lots, on the day that a scene begins. They earn them in the year
+// before, while the gauge is unchecked, so any week that they win meanwhile is refunded.
+pub fn joined_with_lots(wanted: [(Str, Int)]) -> List<TestClient> {
+  var number = -52
+  go_to(calendar.starts(week(number - 1)))
+  for name in ["rival"[..]] + wanted.map(it => it.0) { _ = joined(name) }
+  for (name, extra_lots) in wanted {
+    var losses = 0
+    while losses < extra_lots {
+      (member, rival) = (signed_in(name), signed_in("rival"))
+      enter(member, number)
+      enter(rival, number)
+      close_week(number)
+      if not outcome(member, number).is_mine { losses += 1 }
+      number += 1
+    }
   }
 
-  number
+  go_to(calendar.starts(week(0)) + 9h)
+  wait(3m)
+  wanted.map(it => signed_in(it.0))
 }
 
 test "a failure refunds a borrower, and she wins the next week ahead of everyone else" {

@@ -120,8 +120,17 @@ fn mail_text(found: Notice, advice: Str, site_url: Href) -> Text {
 
     You borrowed it in the week of {found.week}{overrun}. That was after its last good check, so the work that you did with it is in doubt.
 
-    You were given back the {found.lots_back.with_noun("extra lot", "extra lots")} that you spent, and priority for a repeat loan. {advice}
+    {amends(found.lots_back)} {advice}
 
     {link}
     """
+}
+
+fn amends(lots_back: Int) -> Text {
+  if lots_back == 0 {
+    return "You had spent no extra lots, and were given priority for a repeat loan."
+  }
+
+  spent = lots_back.with_noun("extra lot", "extra lots")
+  "You were given back the {spent} that you spent, and priority for a repeat loan."
 }

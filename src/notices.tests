@@ -3,7 +3,7 @@ import server/scenarios { becomes_true, checkpoint, kill, last_as_reply, set_pee
 import ../share/bench { drifted, good }
 import ./account { joined }
 import ./chances
-import ./checks { after_one_draw, earn_lots, holding }
+import ./checks { after_one_draw, holding, joined_with_lots }
 import ./desk { borrow, lend, open_desk, receive, record_sheet, win }
 import ./entries { enter, week, withdraw }
 import ./main { go_to, play }
@@ -50,9 +50,9 @@ test "a borrower who spent no extra lots is mailed that she spent none" {
 test "her mail and her notice both say what she really got back, however much she had spent"
     with test_tabs {
   play(() => {
-    (cass, ann, spent) = (open_desk(), joined("ann"), each(0..=3))
-    number = earn_lots(ann, joined("bo"), spent)
-    borrow(ann, cass, number)
+    spent = each(0..=3)
+    (ann, cass) = (joined_with_lots([("ann", spent)])[0], open_desk())
+    borrow(ann, cass, 1)
     since = checkpoint()
     record_sheet(cass, "B-2", drifted)
     wait(1m)
