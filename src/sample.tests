@@ -1,10 +1,13 @@
-import test_tabs
-import server/scenarios { TestClient, anonymous, as_user, move_clock, wait }
+import test_tabs { css }
+import server/scenarios {
+  TestClient, anonymous, as_user, becomes_true, move_clock, stored_rows, wait,
+}
 import ./account { joined, signed_in }
 import ./desk { open_desk }
 import ./entries { enter }
 import ./lots
 import ./main { play }
+import ./people { id_of }
 
 with scenarios
 
@@ -62,5 +65,22 @@ test "a custodian is offered the sample once, and a member never" with test_tabs
     tab.type("A password for the sample members", "a-password")
     tab.click("Load the sample")
     expect tab.is_visible("You'd hold 1 of 13 lots.") and not tab.is_visible("Try sample data")
+  })
+}
+
+test "the sample waits until an invitation is withdrawn, and the other steps stay on offer"
+    with test_tabs {
+  play(() => {
+    admin = signed_in("admin")
+    admin.send(Server.people.invite("Ann", "ann@example.com", :member))
+    tab = admin.open_tab("/")
+    expect not tab.has_text(css("main"), "sample")
+    expect tab.is_visible("Invite members") and tab.is_visible("Record the first check")
+    expect load_sample() fails e and e.message.contains("while yours is the only account")
+    expect admin.send(Server.people.list()).size == 2 and stored_rows("checks").is_empty()
+
+    admin.send(Server.people.withdraw(id_of(admin, "ann")))
+    expect becomes_true(10s, () => tab.is_visible("Try sample data"))
+    _ = load_sample()
   })
 }
