@@ -19,6 +19,11 @@ pub fn names_are_own(before: State, after: State, tx: Tx) -> Bool {
   is_by_custodian(tx) or after.names.all_changes(before.names, (id, _, _) => id == tx.user_id)
 }
 
+// Each account has a name from the moment that it's invited.
+pub fn has_no_other_account(db: State, tx: Tx) -> Bool {
+  db.names.keys_in(:all).all(id => id == tx.user_id)
+}
+
 pub type Notes = store.Table<(Text, Week), Private<Note>>
 
 pub fn notes_are_own(before: Notes, after: Notes, tx: Tx) -> Bool {

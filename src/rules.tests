@@ -348,6 +348,14 @@ test "a change can't escape the rules by calling itself the sample" {
   })
 }
 
+test "the sample is never loaded among real members" {
+  var db = State()
+  db.names.put(custodian.id, "Cass")
+  expect is_allowed(db, custodian, it => { it.has_sample = true })
+  db.names.put(each("ann", "zoe"), "Someone else")
+  expect breaks("among real members", db, custodian, it => { it.has_sample = true })
+}
+
 test "only its author can change a job note" {
   rule = "job note"
   anns = Private("ann", Note { text: "Dairy" })

@@ -7,7 +7,8 @@ import ./desk { open_desk }
 import ./entries { enter }
 import ./lots
 import ./main { play }
-import ./people { id_of }
+import ./people { id_of, invited }
+import ./roles { Role }
 
 with scenarios
 
@@ -82,5 +83,23 @@ test "the sample waits until an invitation is withdrawn, and the other steps sta
     admin.send(Server.people.withdraw(id_of(admin, "ann")))
     expect becomes_true(10s, () => tab.is_visible("Try sample data"))
     _ = load_sample()
+  })
+}
+
+test "any other account keeps the sample out, whatever its role and however it stands" {
+  play(() => {
+    (admin, role) = (signed_in("admin"), Role.all[each(0..Role.all.size)])
+    if each(true, false) {
+      _ = invited("ann", role)
+    } else {
+      admin.send(Server.people.invite("Ann", "ann@example.com", role))
+    }
+
+    if each(true, false) {
+      admin.send(Server.people.set_disabled(id_of(admin, "ann"), true))
+    }
+
+    expect load_sample() fails e and e.message.contains("while yours is the only account")
+    expect admin.send(Server.people.list()).size == 2
   })
 }
