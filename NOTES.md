@@ -50,5 +50,5 @@ The gauge:
 - A week that she didn't collect and wasn't refunded for counts as a loan if she still had the gauge as it began. So a failure puts it in doubt along with the earlier loan. It isn't one of the three loans between checks.
 - If the server was down at a closing, it makes the missed draws in order when it's back. No check or handover is recorded until it has caught up.
 - Disabling a member leaves her entries as they are, so that a custodian can't thin out a draw. A later failure doesn't enter her, and its mail tells her to ask a custodian if she wants the repeat loan.
-- A custodian can load sample members and a made-up history, but only before anyone has entered or any check is recorded. It's the one change that may be dated in the past, it involves only sample members, and it can't be undone.
+- A custodian can load sample members and a made-up history, but only before anyone has entered or any check is recorded, and while hers is the only account. An invitation counts as an account until it's withdrawn, and the other setting-up steps stay on offer meanwhile. It's the one change that may be dated in the past, it involves only sample members, and it can't be undone.
 - A new build doesn't start on data in which a draw lacks its loan, someone is in a draw twice or has spent what she didn't have, a check's number is skipped, or a loan began without a pass. Its log says which.

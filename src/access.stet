@@ -10,6 +10,11 @@ import ./state { Draw, Loan, Note, NoteText, State }
 
 pub fn is_custodian(user: User) -> Bool { user.role >= Role.custodian.rank() }
 
+// Even an invitation that hasn't been accepted is an account, and has a name.
+pub fn is_only_account(db: State, user_id: Str) -> Bool {
+  db.names.keys_in(:all).all(id => id == user_id)
+}
+
 // A week that has been drawn stays closed, even if the server's clock is set back.
 fn has_closed(db: State, week: Week, now: Moment) -> Bool {
   now >= calendar.closes(week) or db.draws.has(week)

@@ -31,8 +31,8 @@ pub fn after_one_draw() -> (Rival, Rival) {
   if outcome(ann.client, 1).is_mine { (ann, bo) } else { (bo, ann) }
 }
 
-// Members with these counts of extra lots, on the day that a scene begins. They earn them in the year
-// before, while the gauge is unchecked, so any week that they win meanwhile is refunded.
+// Members with these counts of extra lots, on the day that a scene begins. They earn them in the
+// year before, while the gauge is unchecked, so any week that they win meanwhile is refunded.
 pub fn joined_with_lots(wanted: [(Str, Int)]) -> List<TestClient> {
   var number = -52
   go_to(calendar.starts(week(number - 1)))

@@ -39,6 +39,7 @@ pub type Query =
   | everyones_lots
   | my_statement
   | unread_notices
+  | is_setting_up
   | may_load_sample
   | one_week(Week)
   | results
@@ -72,6 +73,7 @@ pub fn no_query_tells(
     :everyones_lots => agree(before, db, it => lots.everyone(user, it))
     :my_statement => agree(before, db, it => lots.my_statement(user, it))
     :unread_notices => agree(before, db, it => notices.unread(user, it))
+    :is_setting_up => agree(before, db, it => sample.is_setting_up(user, it))
     :may_load_sample => agree(before, db, it => sample.may_load(user, it))
     :one_week(week) => agree(before, db, it => weeks.one(user, it, now, week))
     :results => agree(before, db, it => weeks.results(user, it))

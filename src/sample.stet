@@ -14,8 +14,12 @@ import ./schedule
 import ./standings
 import ./state { Check, database, Entry, Note, State }
 
-export query may_load(user: User, db: State) -> Bool {
+export query is_setting_up(user: User, db: State) -> Bool {
   access.is_custodian(user) and db.is_unused()
+}
+
+export query may_load(user: User, db: State) -> Bool {
+  is_setting_up(user, db) and access.is_only_account(db, user.id)
 }
 
 // Every sample member signs in with `password`, so that the custodian can try the app as each.
@@ -29,6 +33,10 @@ Sample is backend.Change {
   fn save(self, _: Staff, edit db: State, edit tx: Tx) {
     if not db.is_unused() {
       fail calls.invalid("The sample can only be loaded before the first entry or bench check.")
+    }
+
+    if not access.is_only_account(db, tx.user_id) {
+      fail calls.invalid("The sample can only be loaded while yours is the only account.")
     }
 
     ids = add_members(edit db, edit tx, @password)

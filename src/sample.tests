@@ -2,8 +2,9 @@ import test_tabs { css }
 import server/scenarios {
   TestClient, anonymous, as_user, becomes_true, move_clock, stored_rows, wait,
 }
+import ../share/bench { good }
 import ./account { joined, signed_in }
-import ./desk { open_desk }
+import ./desk { record_sheet }
 import ./entries { enter }
 import ./lots
 import ./main { play }
@@ -44,13 +45,21 @@ test "the sample's lots come out as its story says, on any day of the week" {
   })
 }
 
-test "only a custodian loads the sample, and only before the draw is in use" {
+test "only a custodian loads the sample, and a member isn't offered it" with test_tabs {
   play(() => {
     ann = joined("ann")
     expect ann.send(Server.sample.load("a-password")) fails e and e.kind is :forbidden
+    tab = ann.open_tab("/")
+    expect not tab.is_visible("Try sample data") and not tab.is_visible("Set up the draw")
+  })
+}
+
+test "the sample is loaded only before the draw is in use" {
+  play(() => {
+    admin = signed_in("admin")
     match each(0..3) {
-      0 => enter(ann, 1)
-      1 => _ = open_desk()
+      0 => enter(admin, 1)
+      1 => record_sheet(admin, "B-1", good)
       else => _ = load_sample()
     }
 
@@ -58,9 +67,8 @@ test "only a custodian loads the sample, and only before the draw is in use" {
   })
 }
 
-test "a custodian is offered the sample once, and a member never" with test_tabs {
+test "a custodian is offered the sample once" with test_tabs {
   play(() => {
-    expect not joined("ann").open_tab("/").is_visible("Try sample data")
     tab = signed_in("admin").open_tab("/")
     tab.click("Try sample data")
     tab.type("A password for the sample members", "a-password")

@@ -158,8 +158,8 @@ pub State is saved_state.Stored {
     // A new table won't compile until it's listed here. Give it rules too.
     State { names: _, entries: _, draws: _, loans: _, checks: _, notes: _, has_sample } = after
 
-    // The sample is twelve past weeks in one change. It's the only change that the other rules don't
-    // judge, and it can't happen once there's an entry, a draw or a check for it to disturb.
+    // The sample is twelve past weeks in one change. It's the only change that the other rules
+    // don't judge, and it can't happen once there's an entry, a draw or a check for it to disturb.
     if has_sample and before.is_unused() {
       alone = tx.keeps_rule(
         "the sample is never loaded among real members",

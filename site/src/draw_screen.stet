@@ -16,7 +16,7 @@ view DrawScreen() at "/" in Shell {
   live mine = await Server.chances.mine()
   live unread = await Server.notices.unread()
   live status = await Server.gauge_report.status()
-  live is_new = await Server.sample.may_load()
+  live is_new = await Server.sample.is_setting_up()
 
   if @is_new { <FirstSteps/> }
   for notice in @unread { <DoubtNotice notice={notice}/> }

@@ -5,18 +5,22 @@ import ./layout { Field }
 
 pub view FirstSteps() {
   var is_asking = false
+  live may_load = Server.sample.may_load()
 
   <div class="card stack">
     <hgroup>
       <h2>"Set up the draw"</h2>
       <p>
-        "Invite the members, and record a first bench check so that loans can start. Or look around with sample data."
+        "Invite the members, and record a first bench check so that loans can start."
+        if @may_load == true { " Or look around with sample data." }
       </p>
     </hgroup>
     <div class="row">
       <a class="button glove" href="/people">"Invite members"</a>
       <a class="button glove" href="/gauge/check">"Record the first check"</a>
-      <button class="glove" on.click={@is_asking = true}>"Try sample data"</button>
+      if @may_load == true {
+        <button class="glove" on.click={@is_asking = true}>"Try sample data"</button>
+      }
     </div>
   </div>
   if @is_asking {
