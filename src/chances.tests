@@ -1,13 +1,15 @@
 // The first screen. In the sample, week 1 has Tomas's 5 lots, Ruth's 4, Joel's 2 and Amara's 1.
 import test_tabs { BrowserTab, css }
-import server/scenarios { becomes_true, wait }
+import server/scenarios { TestClient, becomes_true, wait }
+import ../share/bench { drifted }
 import ./account { joined }
 import ./checks { after_one_draw }
-import ./desk { lend, open_desk }
+import ./desk { borrow, lend, open_desk, record_sheet }
 import ./entries { enter, week }
 import ./main { go_to, play }
 import ./sample { load_sample, sample_member }
-import ./schedule { lots_in }
+import ./schedule { close_week, lots_in }
+import ./weeks { chances }
 
 with scenarios, test_tabs
 
@@ -81,5 +83,59 @@ test "the first screen follows a winner's loan, and tells a loser who won" {
     expect becomes_true(10s, () => won.is_visible("This week is yours"))
     lend(cass, 1)
     expect becomes_true(10s, () => won.is_visible("You have the gauge"))
+  })
+}
+
+// ## A later priority week
+
+const depends = "Depends on an earlier draw"
+
+// It's Mar 9. Ann is owed these repeat loans and is entered for weeks 2 and 3, and Bo only for 3.
+fn ann_and_bo_on_march_9(owed: Int) -> List<TestClient> {
+  go_to(calendar.starts(week(-1)))
+  (cass, ann, bo) = (open_desk(), joined("ann"), joined("bo"))
+  for number in 2 - owed..=1 { borrow(ann, cass, number) }
+  go_to(calendar.starts(week(1)) + 33h)
+  record_sheet(cass, "B-2", drifted)
+  enter(ann, 3)
+  enter(bo, 3)
+  [ann, bo]
+}
+
+fn first_later_week(member: TestClient) -> Text {
+  member.open_tab("/").texts(css(".week-row .about > *"))[..3].join(" | ")
+}
+
+test "a week whose priority may be used up before it shows no chances until that's settled" {
+  play(() => {
+    members = ann_and_bo_on_march_9(1)
+    for member in members {
+      expect first_later_week(member) == "Mar 22 – 28 | {depends} | You're in: 1 other entrant"
+      tab = member.open_tab("/weeks/2027-03-22")
+      expect chances(tab) == ["ann {depends}", "bo {depends}"]
+      expect not tab.is_visible("None in this draw")
+    }
+
+    close_week(2)
+    for member in members {
+      expect headline(member.open_tab("/")) == "50% You hold 1 of the 2 lots."
+      expect chances(member.open_tab("/weeks/2027-03-22")) == ["ann 50%", "bo 50%"]
+    }
+  })
+}
+
+test "a priority that will outlast the earlier draws still shows 100% and 0%" {
+  play(() => {
+    members = ann_and_bo_on_march_9(2)
+    expect members.map(member => first_later_week(member)) == [
+      "Mar 22 – 28 | 100% | You're in: 1 of 1 priority lots",
+      "Mar 22 – 28 | 0% | You're in: a priority draw for others",
+    ]
+    expect chances(members[1].open_tab("/weeks/2027-03-22")) == ["ann 100%", "bo 0%"]
+
+    close_week(2)
+    expect members.map(member => member.open_tab("/").texts(css(".dial strong"))[0])
+      == ["100%", "0%"]
+    expect chances(members[1].open_tab("/weeks/2027-03-22")) == ["ann 100%", "bo 0%"]
   })
 }

@@ -14,7 +14,7 @@ pub fn table_rows(tab: BrowserTab) -> List<Text> {
   })
 }
 
-fn chances(tab: BrowserTab) -> List<Text> {
+pub fn chances(tab: BrowserTab) -> List<Text> {
   table_rows(tab).map(row => "{row.cut('|').0.trim()}{row.cut_last('|').1 else ""}").sorted()
 }
 
