@@ -1,6 +1,7 @@
 // A member's own chances in each of the open weeks.
 import server/backend { Now, User }
 import ../share/calendar { Week }
+import ../share/odds
 import ./access
 import ./account
 import ./lottery
@@ -8,12 +9,14 @@ import ./standings { Standings }
 import ./state { State }
 
 // The figures are for the draw with her in it, so if she hasn't entered, they're what she'd get.
+// `percent` is none if it depends on an earlier draw.
 pub data Chance {
   key week: Week,
   is_entered: Bool,
   is_automatic: Bool,
   lots: Size,
   total: Size,
+  percent: Int?,
   others: Size,
   is_priority_draw: Bool,
 }
@@ -34,12 +37,14 @@ fn chance(db: State, held: Standings, member_id: Str, week: Week) -> Chance {
   others = held.stakes_in(db, week).filter(stake => stake.member_id != member_id)
   stakes = others + [hers]
   is_priority_draw = lottery.is_priority_draw(stakes)
+  (lots, total) = (hers.lots(is_priority_draw), lottery.drum(stakes).sum())
   Chance {
     week,
     is_entered: entry is not none,
     is_automatic: entry?.is_automatic == true,
-    lots: hers.lots(is_priority_draw),
-    total: lottery.drum(stakes).sum(),
+    lots,
+    total,
+    percent: odds.percent(lots, total),
     others: others.size,
     is_priority_draw,
   }

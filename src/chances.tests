@@ -1,14 +1,17 @@
 // The first screen. In the sample, week 1 has Tomas's 5 lots, Ruth's 4, Joel's 2 and Amara's 1.
 import test_tabs { BrowserTab, css }
+import server/backend { fake_user }
 import server/scenarios { TestClient, becomes_true, wait }
 import ../share/bench { drifted }
 import ./account { joined }
 import ./checks { after_one_draw }
 import ./desk { borrow, lend, open_desk, record_sheet }
 import ./entries { enter, week }
+import ./lottery
 import ./main { go_to, play }
 import ./sample { load_sample, sample_member }
 import ./schedule { close_week, lots_in }
+import ./state { Entry }
 import ./weeks { chances }
 
 with scenarios, test_tabs
@@ -138,4 +141,77 @@ test "a priority that will outlast the earlier draws still shows 100% and 0%" {
       == ["100%", "0%"]
     expect chances(members[1].open_tab("/weeks/2027-03-22")) == ["ann 100%", "bo 0%"]
   })
+}
+
+type Who = ann | bo | cy
+
+// `borrowers` had the loans that a failure put in doubt, and `entries` says who is entered for each
+// of weeks 1 to 4. With `is_closed`, week 1 has closed but hasn't been drawn.
+data Outlook { borrowers: [Who?; 3], entries: [[Bool; 3]; 4], is_closed: Bool, luck: [u8; 4] }
+
+fn Outlook.entrants(self, index: Int) -> List<Who> {
+  Who.all.filter(who => @entries[index][Int(who)])
+}
+
+fn Outlook.is_unsettled(self, index: Int, entrants: [Who]) -> Bool {
+  with_priority = entrants.filter(who => @borrowers.has(some(who)))
+  entrants.size >= 2 and not with_priority.is_empty() and with_priority.all(who => {
+    @entries[..index].count(entered => entered[Int(who)]) >= @borrowers.count(it => it == who)
+  })
+}
+
+fn Outlook.rows(self) -> State {
+  var db = State()
+  for index, borrower in @borrowers {
+    (who, won) = (borrower else continue, week(index - 3))
+    db.entries.put((won, who.name), Entry {})
+    schedule.draw(edit db, won, 0, calendar.closes(won))
+  }
+
+  for won in db.loans.keys_in(:all) {
+    _ = db.loans.update(won, loan => { loan.status = :in_doubt })
+  }
+
+  for index in 0..4 {
+    for who in @entrants(index) { db.entries.put((week(index + 1), who.name), Entry {}) }
+  }
+
+  db
+}
+
+fn Outlook.now(self) -> Moment {
+  calendar.closes(week(1)) - (if @is_closed { 0h } else { 1h })
+}
+
+fn Outlook.percents(self, db: State, index: Int) -> List<Int?> {
+  weeks.one(fake_user("ann"), db, @now(), week(index + 1)).entrants.map(it => it.percent)
+}
+
+test "chances are held back in just the weeks that are unsettled" (outlook: Outlook, viewer: Who) {
+  db = outlook.rows()
+  shown = mine(fake_user(viewer.name), db, outlook.now())
+  for index in 0..4 {
+    entrants = outlook.entrants(index)
+    is_unsettled = outlook.is_unsettled(index, entrants)
+    expect outlook.percents(db, index).all(percent => (percent is none) == is_unsettled)
+
+    if index == 0 and outlook.is_closed { continue }
+    hers = ([shown.next] + shown.later).first_where(it => it.week == week(index + 1))
+    with_her = entrants.filter(who => who != viewer) + [viewer]
+    expect hers is some(it) and (it.percent is none) == outlook.is_unsettled(index, with_her)
+  }
+}
+
+test "a 0% or a 100% comes true, however the draws before it go" (outlook: Outlook) {
+  before = outlook.rows()
+  var db = copy before
+  for index in 0..4 {
+    if outlook.entrants(index).is_empty() { continue }
+    drawn = week(index + 1)
+    lot = Int(outlook.luck[index]) % lottery.drum(standings.stakes(db, drawn)).sum()
+    schedule.draw(edit db, drawn, lot, calendar.closes(drawn))
+    for at, percent in outlook.percents(before, index) {
+      if percent is some(0 | 100) { expect outlook.percents(db, index)[at] == percent }
+    }
+  }
 }

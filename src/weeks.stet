@@ -12,7 +12,7 @@ import ./state { State }
 
 pub type LoanStatus = state.LoanStatus
 
-// On the page, lots are numbered from 1.
+// On the page, lots are numbered from 1. `percent` is none if it depends on an earlier draw.
 pub data Entrant {
   id: Text,
   name: Text,
@@ -20,7 +20,7 @@ pub data Entrant {
   has_priority: Bool,
   first_lot: Int,
   lots: Int,
-  percent: Int,
+  percent: Int?,
 }
 
 pub Entrant is fields.Fields

@@ -12,5 +12,6 @@
 .about h3 { font-size: 1.1rem; font-weight: 500 }
 .about small { width: 100%; color: var(--muted-foreground) }
 .figure { font-size: 1.7rem; font-weight: 300; line-height: 1.2; color: var(--muted-foreground) }
-.is-entered .figure { color: var(--foreground) }
+.unsettled { width: 100%; color: var(--muted-foreground) }
+.is-entered :is(.figure, .unsettled) { color: var(--foreground) }
 .last-loss { padding-block: .75rem }

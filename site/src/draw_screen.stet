@@ -1,6 +1,5 @@
 // The first screen, made to be read at arm's length and pressed with a glove.
 import ../../share/calendar
-import ../../share/odds
 import ../../src/chances { Chance }
 import ../../src/entries
 import ../../src/gauge_report
@@ -52,11 +51,13 @@ view NextDraw(chance: Chance) {
       </p>
       <h1>{words.week_span(chance.week)}</h1>
     </hgroup>
-    <Dial
-      percent={odds.percent(chance.lots, chance.total)}
-      caption={if chance.is_entered { "You're in" } else { "if you enter" }}
-      is_live={chance.is_entered}
-    />
+    if chance.percent is some(percent) {
+      <Dial
+        percent={percent}
+        caption={if chance.is_entered { "You're in" } else { "if you enter" }}
+        is_live={chance.is_entered}
+      />
+    }
     <p class="odds">{explanation(chance)}</p>
     if chance.is_automatic {
       <p>
@@ -70,6 +71,7 @@ view NextDraw(chance: Chance) {
 }
 
 fn explanation(chance: Chance) -> Text {
+  if chance.percent is none { return words.depends_on_earlier_draw }
   if chance.others == 0 { return "Nobody else has entered yet." }
   if chance.lots == 0 {
     return "A repeat loan comes first. Entering still earns you one more lot."
@@ -84,7 +86,11 @@ view WeekRow(chance: Chance) {
   <li class="week-row" class.is-entered={chance.is_entered}>
     <a class="about" href="/weeks/{chance.week}">
       <h3>{words.week_span(chance.week)}</h3>
-      <span class="figure">"{odds.percent(chance.lots, chance.total)}%"</span>
+      if chance.percent is some(percent) {
+        <span class="figure">"{percent}%"</span>
+      } else {
+        <span class="unsettled">{words.depends_on_earlier_draw}</span>
+      }
       <small>
         "{if chance.is_entered { "You're in" } else { "If you enter" }}: {summary(chance)}"
       </small>
@@ -94,6 +100,7 @@ view WeekRow(chance: Chance) {
 }
 
 fn summary(chance: Chance) -> Text {
+  if chance.percent is none { return chance.others.with_noun("other entrant", "other entrants") }
   if chance.others == 0 { return "nobody else yet" }
   if chance.lots == 0 { return "a priority draw for others" }
   "{chance.lots} of {chance.total} {if chance.is_priority_draw { "priority lots" } else { "lots" }}"

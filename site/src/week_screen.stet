@@ -13,6 +13,7 @@ view WeekScreen(week: Week) at "/weeks/{week}" in Shell {
   live note = await Server.notes.one(week)
   live closing = words.day_and_time(calendar.closes(week))
   live drawn_lot = if @odds.stage is :drawn(outcome) { some(outcome.lot) } else { none }
+  live is_unsettled = @odds.entrants.any(entrant => entrant.percent is none)
 
   <title>{words.week_span(week)}</title>
   <hgroup>
@@ -26,12 +27,16 @@ view WeekScreen(week: Week) at "/weeks/{week}" in Shell {
     </p>
   </hgroup>
   if @odds.stage is :drawn(outcome) { <Winner outcome={outcome}/> }
-  if @odds.entrants.any(entrant => entrant.has_priority) {
+  if @is_unsettled {
+    <p class="alert">
+      "Those who are owed a repeat loan may have won it before this week is drawn. If they all have, it's an ordinary draw."
+    </p>
+  } else if @odds.entrants.any(entrant => entrant.has_priority) {
     <p class="alert">
       "A priority draw: only those who are owed a repeat loan have lots in it. The others earn an extra lot."
     </p>
   }
-  <Entrants entrants={@odds.entrants} drawn_lot={@drawn_lot}/>
+  <Entrants entrants={@odds.entrants} drawn_lot={@drawn_lot} shows_lots={not @is_unsettled}/>
   if @odds.stage is not :closed or not @note.is_empty() {
     <section><NoteForm week={week} saved={@note}/></section>
   }
@@ -45,12 +50,12 @@ view Winner(outcome: Outcome) {
   </div>
 }
 
-view Entrants(entrants: List<Entrant>, drawn_lot: Int?) {
+view Entrants(entrants: List<Entrant>, drawn_lot: Int?, shows_lots: Bool) {
   live columns = [
     data_table.column("name", "Member"),
     data_table.column("lots", "Lots", cell_class: "wrap"),
     data_table.column("percent", "Chance", cell_class: "card-top"),
-  ]
+  ].filter(column => shows_lots or column.field != "lots")
   live table = data_table.table(entrants, entrant => copy entrant.id, @columns)
 
   <data_table.Table table={@table} label="Entrants" empty="There are no entries for this week.">
@@ -58,7 +63,11 @@ view Entrants(entrants: List<Entrant>, drawn_lot: Int?) {
       match field {
         "name" => <span class.mine={entrant.is_me}>{entrant.name}</span>
         "lots" => <LotTags entrant={entrant} drawn_lot={drawn_lot}/>
-        else => <span class="big-figure">"{entrant.percent}%"</span>
+        else => if entrant.percent is some(percent) {
+          <span class="big-figure">"{percent}%"</span>
+        } else {
+          <span>{words.depends_on_earlier_draw}</span>
+        }
       }
     }
   </data_table.Table>

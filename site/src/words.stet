@@ -29,6 +29,8 @@ pub fn day_and_time(at: Moment) -> Text {
 
 pub fn lots(count: Int) -> Text { count.with_noun("lot", "lots") }
 
+pub const depends_on_earlier_draw = "Depends on an earlier draw"
+
 pub fn sign(number: Int) -> Str {
   if number > 0 { "+" } else if number < 0 { "−" } else { "" }
 }
