@@ -10,9 +10,8 @@ The brief leaves these open. Each has the answer that the app gives today.
 - **What if a failure was a typing mistake?** It stands, since people have been told and may have acted. The page shows the verdict and asks before it's recorded. A passing check puts the gauge back in service.
 - **What if a pass was a typing mistake?** It stands too, and clears the loans before it. A failure that's recorded straight afterward tells nobody.
 - **What if the gauge comes back, or passes a check that was due, only at the end of her week?** She has spent her lots, since it could be lent as the week ended.
-- **Should a later week's odds allow for the draws before it?** They don't. Someone who is owed one repeat loan has priority in every week that she's entered for, so others see 0% in all of them until she wins one.
 
-REVIEWS.md has these three, and four smaller ones, for the owner to decide.
+REVIEWS.md has these two, and four smaller ones, for the owner to decide.
 
 ## Rules that always hold
 Who may see and do what:
@@ -40,6 +39,7 @@ The gauge:
 - A loan week runs from Monday to Sunday, in UTC. Entries close at 12:00 UTC on the Friday before, and the next six weeks are open. The page shows times by the device's clock.
 - If the server's clock is set back, a week that has been drawn stays closed. The open weeks, and the next week to close, then start from the first that hasn't been drawn.
 - The odds for a later week are as things stand, since each draw before it changes people's lots. A chance is shown as 0% or 100% only when she holds none of the lots, or all of them.
+- A priority week with two or more entrants shows "Depends on an earlier draw", in place of its chances and its lots, if everyone with priority in it is entered for at least as many earlier undrawn weeks as she's owed repeat loans. On the first screen, the viewer counts as an entrant.
 - The gauge is checked at 0, 100 and 200 bar. It passes if every reading is within 0.050 bar, and exactly 0.050 passes.
 - It needs a passing check before its first loan, and after every third loan. It can't be checked while it's out.
 - Each check names its bench sheet, and a sheet is recorded only once.

@@ -37,6 +37,7 @@ fn chance(db: State, held: Standings, member_id: Str, week: Week) -> Chance {
   others = held.stakes_in(db, week).filter(stake => stake.member_id != member_id)
   stakes = others + [hers]
   is_priority_draw = lottery.is_priority_draw(stakes)
+  is_unsettled = held.depends_on_earlier_draw(db, week, stakes)
   (lots, total) = (hers.lots(is_priority_draw), lottery.drum(stakes).sum())
   Chance {
     week,
@@ -44,7 +45,7 @@ fn chance(db: State, held: Standings, member_id: Str, week: Week) -> Chance {
     is_automatic: entry?.is_automatic == true,
     lots,
     total,
-    percent: odds.percent(lots, total),
+    percent: if is_unsettled { none } else { odds.percent(lots, total) },
     others: others.size,
     is_priority_draw,
   }

@@ -138,6 +138,18 @@ pub fn Standings.stakes_in(self, db: State, week: Week) -> List<Stake> {
   keys.map(((_, member_id)) => @stake(member_id))
 }
 
+// Whether everyone who has priority among a week's `entrants` could have used it up by then. If so,
+// a 0% or a 100% as things stand would mislead.
+pub fn Standings.depends_on_earlier_draw(self, db: State, week: Week, entrants: [Stake]) -> Bool {
+  if entrants.size < 2 or not lottery.is_priority_draw(entrants) { return false }
+
+  // A draw takes its week's entries with it, so these are all for undrawn weeks.
+  earlier = db.entries.keys_in(:all).filter(key => key.0 < week)
+  entrants.filter(stake => stake.has_priority).all(stake => {
+    earlier.count(key => key.1 == stake.member_id) >= @of(stake.member_id).repeats_owed
+  })
+}
+
 pub fn stakes(db: State, week: Week) -> List<Stake> {
   claim result.map(stake => stake.member_id) == db.entries.keys_in(:under(week)).map(key => key.1)
   claim result.all_distinct(stake => stake.member_id)

@@ -7,7 +7,7 @@ import ../share/odds
 import ./access
 import ./account
 import ./lottery { Stake }
-import ./standings
+import ./standings { Standings }
 import ./state { State }
 
 pub type LoanStatus = state.LoanStatus
@@ -51,10 +51,13 @@ export query one(user: User, db: State, now: Now, week: Week) -> WeekOdds {
   }
 
   stage: Stage = if has_closed { :closed } else { :open }
-  WeekOdds { week, stage, entrants: entrants(db, user, standings.stakes(db, week)) }
+  held = Standings(db)
+  stakes = held.stakes_in(db, week)
+  is_unsettled = held.depends_on_earlier_draw(db, week, stakes)
+  WeekOdds { week, stage, entrants: entrants(db, user, stakes, is_unsettled) }
 }
 
-fn entrants(db: State, user: User, stakes: [Stake]) -> List<Entrant> {
+fn entrants(db: State, user: User, stakes: [Stake], is_unsettled: Bool = false) -> List<Entrant> {
   lots = lottery.drum(stakes)
   List.filled_by(stakes.size, at => Entrant {
     id: stakes[at].member_id,
@@ -63,7 +66,7 @@ fn entrants(db: State, user: User, stakes: [Stake]) -> List<Entrant> {
     has_priority: stakes[at].has_priority,
     first_lot: lots[..at].sum() + 1,
     lots: lots[at],
-    percent: odds.percent(lots[at], lots.sum()),
+    percent: if is_unsettled { none } else { odds.percent(lots[at], lots.sum()) },
   })
 }
 
