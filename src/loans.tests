@@ -1,11 +1,12 @@
 // What happens to a win that never becomes a loan.
 import server/scenarios { TestClient, kill, move_clock, wait }
 import ../share/bench { drifted, good }
-import ./checks { after_one_draw, holding }
-import ./desk { borrow, lend, open_desk, record_sheet, win }
+import ./checks { after_one_draw, holding, joined_with_lots }
+import ./desk { borrow, lend, open_desk, receive, record_sheet, win }
 import ./entries { enter, week }
 import ./main { go_to, play }
 import ./lots
+import ./schedule { close_week }
 
 with scenarios
 
@@ -83,5 +84,48 @@ test "a repeat loan that she doesn't collect is lost only if she asked for that 
     go_to(calendar.closes(week(3)))
     end_of(3)
     expect holding(borrower) == (if has_asked { (1, 0) } else { (2, 1) })
+  })
+}
+
+// ## A gauge that's ready late
+
+const march_18 = calendar.starts(week(2)) + 72h
+
+// Ann has the gauge for week 1, after these earlier loans since its pass. Bo has won week 2 with
+// two extra lots. This returns the custodian and Bo.
+fn bo_waits_for_ann(earlier_loans: Int) -> (TestClient, TestClient) {
+  [ann, bo] = joined_with_lots([("ann", 0), ("bo", 2)]) else panic("two")
+  go_to(calendar.closes(week(1 - earlier_loans)) - 1h)
+  cass = open_desk()
+  for number in 1 - earlier_loans..1 { borrow(ann, cass, number) }
+  win(ann, 1)
+  lend(cass, 1)
+  enter(bo, 2)
+  close_week(2)
+  expect holding(bo) == (1, 0)
+  (cass, bo)
+}
+
+test "she gets them back if the gauge came back only after her Thursday had begun" {
+  play(() => {
+    (cass, bo) = bo_waits_for_ann(0)
+    (returned_at, bos_lots) = each((march_18 + 95h, 3), (march_18 + 1m, 3), (march_18, 1))
+    go_to(returned_at - 5s)
+    receive(cass, 1)
+    end_of(2)
+    expect holding(bo) == (bos_lots, 0)
+  })
+}
+
+test "she gets them back if the check that was due passed only after her Thursday had begun" {
+  play(() => {
+    (cass, bo) = bo_waits_for_ann(2)
+    go_to(calendar.ends(week(1)) - 12h)
+    receive(cass, 1)
+    (passed_at, bos_lots) = each((march_18 + 33h, 3), (march_18 - 39h, 1))
+    go_to(passed_at)
+    record_sheet(cass, "B-2", good)
+    end_of(2)
+    expect holding(bo) == (bos_lots, 0)
   })
 }
