@@ -191,7 +191,7 @@ pub fn lapses_are_fair(before: State, after: State, tx: Tx) -> Bool {
   })
 }
 
-// This and its helper read the rows themselves. If they called loans.stet or gauge.stet, a mistake
+// This and its helpers read the rows themselves. If they called loans.stet or gauge.stet, a mistake
 // there would be in the rule too.
 pub fn is_owed_refund(db: State, week: Week, loan: Loan) -> Bool {
   loans = db.loans.all().values()
@@ -206,6 +206,26 @@ pub fn is_owed_refund(db: State, week: Week, loan: Loan) -> Bool {
     or has_failure_from(db.checks.all().values(), monday)
     or (db.draws.get(week) is some(draw) and draw.drawn_at >= monday)
     or loan.is_automatic
+    or was_kept_waiting(db, week, loan)
+}
+
+// Whether the gauge was with someone else, or awaited a check, after her Thursday had begun. That's
+// no excuse if she had it herself that week.
+fn was_kept_waiting(db: State, week: Week, loan: Loan) -> Bool {
+  (loans, monday) = (db.loans.all().values(), calendar.starts(week))
+  if loans.any(other => other.borrower_id == loan.borrower_id and was_out_at(other, monday)) {
+    return false
+  }
+
+  thursday = monday + 72h
+  standing =
+    db.checks.all().values().find_last_where(check => check.at <= thursday) else return true
+  loans.any(other => was_out_at(other, thursday))
+    or db.loans.count_by(it => it.lent_under, standing + 1) >= 3
+}
+
+fn was_out_at(loan: Loan, moment: Moment) -> Bool {
+  loan.handover is some(handover) and loan.returned_at is some(back) and handover.at < moment < back
 }
 
 // Whether the check that stood at `moment` failed, or any since.

@@ -496,6 +496,31 @@ test "a lapsed loan is refunded if the gauge couldn't be lent, unless she had it
   expect not is_refunded(won_after_loans([("ann", :out), back, back]))
 }
 
+const thursday = monday + 72h
+
+fn return_earlier_loan(edit db: State, at: Moment) {
+  loans.finish(edit db, calendar.weeks_after(march_8, -1), at)
+}
+
+test "a lapsed loan is refunded if someone else had the gauge after Thursday began" {
+  (holder, is_late) = (each("ann", "bo"), each(true, false))
+  var db = won_after_loans([(holder, :out)])
+  return_earlier_loan(edit db, if is_late { thursday + 1ms } else { thursday })
+  expect is_refunded(db) == (is_late and holder == "bo")
+}
+
+test "a lapsed loan is refunded if a check was awaited after Thursday began, unless she'd had it" {
+  back = ("bo"[..], LoanStatus.returned)
+  has_had_it = each(true, false)
+  var third = won_after_loans([("ann", :out), back, back]), second = won_after_loans([back, back])
+  return_earlier_loan(edit third, if has_had_it { monday + 1ms } else { monday })
+  record(edit third, good, at: thursday + 1ms)
+  record(edit second, good, at: thursday + 1ms)
+  expect is_refunded(third) != has_had_it and not is_refunded(second)
+  expect is_refunded(won_with_checks([(good, thursday + 1ms)]))
+  expect not is_refunded(won_with_checks([(good, thursday), (good, thursday + 1h)]))
+}
+
 test "a lapsed loan is refunded if it was drawn late, or if a failure entered her" {
   (is_late, is_automatic) = (each(true, false), each(true, false))
   var db = State()

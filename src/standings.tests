@@ -9,6 +9,14 @@ import ./state { Check, Entry }
 
 type Member = ann | bo | cy | di
 
+// When in a week something is done.
+table Time           | since_monday: Duration | is_late: Bool {
+  wednesday          | 48h                    | false
+  as_thursday_begins | 72h                    | false
+  just_after         | 72h + 1ms              | true
+  sunday_night       | 167h                   | true
+}
+
 // `check_results` says whether each of the checks at the week's end passes. With `is_kept`, whoever
 // has the gauge doesn't bring it back that week, so there are none.
 data Plan {
@@ -16,6 +24,8 @@ data Plan {
   luck: u8,
   is_collected: Bool,
   is_kept: Bool,
+  returned: Time,
+  checked: Time,
   check_results: List<Bool>,
 }
 
@@ -80,12 +90,16 @@ fn run_week(edit db: State, edit ledger: Ledger, monday: Week, plan: Plan) {
   winner = loans.borrower_of(db, monday)
   spent = ledger.draw(entrants, winner)
 
-  midweek = calendar.starts(monday) + 48h
+  returned_at = calendar.starts(monday) + plan.returned.since_monday
+  checked_at = max(returned_at, calendar.starts(monday) + plan.checked.since_monday)
   had_it_on_monday = ledger.holder?.0 == winner
-  if not plan.is_kept { bring_back(edit db, edit ledger, midweek) }
+  var was_ready_in_time = ledger.may_lend()
+  if not plan.is_kept { bring_back(edit db, edit ledger, returned_at) }
+  if ledger.may_lend() and not plan.returned.is_late { was_ready_in_time = true }
+  is_checked_late = plan.checked.is_late or plan.returned.is_late
   is_lent = plan.is_collected and ledger.may_lend()
   if plan.is_collected {
-    expect (loans.start(edit db, monday, midweek) fails _) != is_lent
+    expect (loans.start(edit db, monday, returned_at) fails _) != is_lent
   }
 
   if is_lent {
@@ -94,14 +108,16 @@ fn run_week(edit db: State, edit ledger: Ledger, monday: Week, plan: Plan) {
     ledger.used_since_check.push((winner, spent.extra_lots))
   }
 
-  if not plan.is_kept { bring_back(edit db, edit ledger, midweek) }
+  if not plan.is_kept { bring_back(edit db, edit ledger, returned_at) }
   check_results: List<Bool> = if ledger.holder is none { plan.check_results } else { [] }
   has_stood_failed = ledger.is_failed or check_results.has(false)
-  for passes in check_results { run_check(edit db, edit ledger, passes, midweek) }
+  for passes in check_results { run_check(edit db, edit ledger, passes, checked_at) }
   if is_lent { return }
+  if ledger.may_lend() and not is_checked_late { was_ready_in_time = true }
 
   loans.lapse(edit db, monday)
-  if ledger.holder?.0 != winner and (has_stood_failed or not ledger.may_lend()) {
+  was_held = ledger.holder?.0 != winner and (has_stood_failed or not ledger.may_lend())
+  if was_held or not (was_ready_in_time or had_it_on_monday) {
     ledger.add(winner, spent.extra_lots, spent.repeats_owed)
   } else if had_it_on_monday and check_results.is_empty() {
     ledger.used_since_check.push((winner, spent.extra_lots))
