@@ -9,9 +9,8 @@ The brief leaves these open. Each has the answer that the app gives today.
 - **Is a week drawn while the gauge stands failed?** Yes, since it may be mended in time. If it isn't, the winner gets back what she spent.
 - **What if a failure was a typing mistake?** It stands, since people have been told and may have acted. The page shows the verdict and asks before it's recorded. A passing check puts the gauge back in service.
 - **What if a pass was a typing mistake?** It stands too, and clears the loans before it. A failure that's recorded straight afterward tells nobody.
-- **What if the gauge comes back, or passes a check that was due, only at the end of her week?** She has spent her lots, since it could be lent as the week ended.
 
-REVIEWS.md has these two, and four smaller ones, for the owner to decide.
+REVIEWS.md has this one, and four smaller ones, for the owner to decide.
 
 ## Rules that always hold
 Who may see and do what:
@@ -47,6 +46,7 @@ The gauge:
 - A failure enters its borrowers for the next week to close. They may withdraw, and they keep their priority in any week that they enter until they win.
 - A borrower is told of a failure by email, and by a notice that stays on her first screen until she says that she has read it. Everyone can see whether she has. If she brought the gauge back late, both say until when she had it. The mail says whether she's entered for the next draw, as things stand when it's sent.
 - A winner who doesn't collect the gauge has still spent her lots. She gets them back, with any priority, if the gauge stood failed during her week or couldn't be lent as it ended, if the server drew her week after it began, or if a failure had entered her for it. She gets nothing back if she still has the gauge from an earlier loan as her week ends.
+- She also gets them back if the gauge became ready to lend only after 00:00 UTC on her Thursday, because someone else had it or it awaited a check, even its first. That's not for a winner who had the gauge herself during that week. A week that has been settled isn't revisited.
 - A week that she didn't collect and wasn't refunded for counts as a loan if she still had the gauge as it began. So a failure puts it in doubt along with the earlier loan. It isn't one of the three loans between checks.
 - If the server was down at a closing, it makes the missed draws in order when it's back. No check or handover is recorded until it has caught up.
 - Disabling a member leaves her entries as they are, so that a custodian can't thin out a draw. A later failure doesn't enter her, and its mail tells her to ask a custodian if she wants the repeat loan.

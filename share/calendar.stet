@@ -13,6 +13,7 @@ const notice = 60h
 
 pub fn starts(week: Week) -> Moment { week.start_of_day() }
 pub fn ends(week: Week) -> Moment { starts(week) + week_length }
+pub fn thursday(week: Week) -> Moment { starts(week) + 72h }
 pub fn closes(week: Week) -> Moment { starts(week) - notice }
 
 pub fn is_week(date: time.Date) -> Bool { date.weekday() == 1 }

@@ -48,6 +48,20 @@ pub fn has_stood_failed_since(db: State, moment: Moment) -> Bool {
   false
 }
 
+// Whether, at a past moment, it was out on a loan that has since ended, or was due for a check.
+pub fn was_out_or_due_at(db: State, moment: Moment) -> Bool {
+  standing = db.checks.all().values().find_last_where(it => it.at <= moment) else return true
+  db.loans.count_by(it => it.lent_under, standing + 1) >= bench.loans_per_check
+    or db.loans.all().values().any(loan => was_out_at(loan, moment))
+}
+
+// Whether a member still had it, from a loan that has since ended, as a week began.
+pub fn was_kept_into(db: State, week: Week, member_id: Str) -> Bool {
+  db.loans.all()
+    .values()
+    .any(it => it.borrower_id == member_id and was_out_at(it, calendar.starts(week)))
+}
+
 // The weeks whose loans have started since the latest check.
 pub fn lent_since_check(db: State) -> List<Week> {
   claim result.size == db.loans.count_by(it => it.lent_under, db.checks.size())
@@ -76,11 +90,11 @@ pub fn handover_since_check(db: State, week: Week) -> Handover? {
 
   lent = db.loans.all_with_key(it => it.lent_under, db.checks.size()).values()
   lent.first_where(
-    it => it.borrower_id == loan.borrower_id and was_out_as_week_began(it, week)
+    it => it.borrower_id == loan.borrower_id and was_out_at(it, calendar.starts(week))
   )?.handover
 }
 
-fn was_out_as_week_began(loan: Loan, week: Week) -> Bool {
+fn was_out_at(loan: Loan, moment: Moment) -> Bool {
   (some(handover), some(returned_at)) = (loan.handover, loan.returned_at) else return false
-  handover.at < calendar.starts(week) < returned_at
+  handover.at < moment < returned_at
 }

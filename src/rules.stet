@@ -211,7 +211,7 @@ pub fn is_owed_refund(db: State, week: Week, loan: Loan) -> Bool {
 
 // Whether the gauge was with someone else, or awaited a check, after her Thursday had begun. That's
 // no excuse if she had it herself that week.
-fn was_kept_waiting(db: State, week: Week, loan: Loan) -> Bool {
+pub fn was_kept_waiting(db: State, week: Week, loan: Loan) -> Bool {
   (loans, monday) = (db.loans.all().values(), calendar.starts(week))
   if loans.any(other => other.borrower_id == loan.borrower_id and was_out_at(other, monday)) {
     return false

@@ -100,7 +100,10 @@ view WeekRow(chance: Chance) {
 }
 
 fn summary(chance: Chance) -> Text {
-  if chance.percent is none { return chance.others.with_noun("other entrant", "other entrants") }
+  if chance.percent is none {
+    return chance.others.with_noun("other entrant", "other entrants")
+  }
+
   if chance.others == 0 { return "nobody else yet" }
   if chance.lots == 0 { return "a priority draw for others" }
   "{chance.lots} of {chance.total} {if chance.is_priority_draw { "priority lots" } else { "lots" }}"
