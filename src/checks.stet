@@ -44,15 +44,11 @@ fn put_in_doubt(edit db: State) -> List<Week> {
 
   // These follow from those above, and are in the terms that the proof of `State.rules` needs.
   claim every (week, loan) in (old db).loans.entries() {
-    if rules.relies_on_latest_check(old db, week, loan) { db.loans.row(week)?.status == :in_doubt }
-  }
-
-  claim every week in result {
-    db.loans.row(week) is some(loan) and rules.has_borrowed_since_check(old db, loan.borrower_id)
+    if rules.is_open_to_doubt(old db, week, loan, db.checks.size()) { db.loans.row(week)?.status == :in_doubt }
   }
 
   claim if invariants.each_loan_followed_a_pass(old db) and not result.is_empty() {
-    rules.is_pass(old db, db.checks.size())
+    rules.is_good(old db, db.checks.size())
   }
 
   before = copy db

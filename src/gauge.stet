@@ -24,6 +24,32 @@ pub fn hold(db: State) -> Hold? {
 
 pub fn latest_check(db: State) -> Check? { db.checks.get(db.checks.size()) }
 
+// The number of the last check that was recorded as a pass, even if it has been corrected since.
+pub fn last_pass(db: State) -> Int? {
+  claim if result is some(number) { db.checks.row(number)?.readings.passes() == true }
+  claim every later in (result else 0) + 1..=db.checks.size() {
+    db.checks.row(later)?.readings.passes() != true
+  }
+
+  for number in reverse 1..=db.checks.size() {
+    if db.checks.get(number)?.readings.passes() == true { return number }
+  }
+
+  none
+}
+
+// The number of the last check before this one that's still good, or 0 if there's none.
+pub fn last_good_before(db: State, number: Int) -> Int {
+  claim result == 0 or (0 < result < number and rules.is_good(db, result))
+  claim every between in result + 1..number { not rules.is_good(db, between) }
+
+  for earlier in reverse 1..number {
+    if db.checks.get(earlier)?.is_good() == true { return earlier }
+  }
+
+  0
+}
+
 pub fn loan_out(db: State) -> (Week, Loan)? {
   claim if result is some((week, loan)) { db.loans.row(week) == loan and loan.status is :out }
   claim every week: Week {
@@ -73,12 +99,12 @@ pub fn lent_since_check(db: State) -> List<Week> {
 // earlier loan's if she never collected the gauge because she still had it.
 pub fn handover_since_check(db: State, week: Week) -> Handover? {
   claim (result is not none)
-    == (db.loans.row(week) is some(won) and rules.relies_on_latest_check(db, week, won))
+    == (db.loans.row(week) is some(won) and rules.is_open_to_doubt(db, week, won, db.checks.size()))
 
   claim if result is some(found) { found.check_number == db.checks.size() }
   claim if result is not none and db.loans.row(week)?.handover is some(own) { result == own }
   claim if result is not none and invariants.each_loan_followed_a_pass(db) {
-    rules.is_pass(db, db.checks.size())
+    rules.is_good(db, db.checks.size())
   }
 
   loan = try db.loans.get(week)

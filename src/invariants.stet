@@ -3,6 +3,7 @@
 import ../share/calendar { Week }
 import ./ledger
 import ./lottery { Stake }
+import ./rules
 import ./standings { Standings }
 import ./state { State }
 
@@ -11,6 +12,7 @@ pub spec fn is_valid(db: State) -> Bool {
     and nobody_is_drawn_twice(db)
     and nobody_is_overdrawn(db)
     and each_loan_followed_a_pass(db)
+    and no_doubt_is_missed(db)
 }
 
 // Each draw has a loan, which is its winner's, and there are no other loans.
@@ -48,6 +50,36 @@ pub fn checks_cover_loans(db: State) -> Bool {
       handover = loan.handover else return true
       db.checks.get(handover.check_number) is some(check) and check.readings.passes()
     })
+}
+
+// A loan is in doubt unless the check before it is still good, and so is the next, if there is one.
+pub spec fn no_doubt_is_missed(db: State) -> Bool {
+  every week: Week {
+    if db.loans.row(week) is some(loan) and loan.handover is some(handover) {
+      number = handover.check_number
+      is_cleared = number == db.checks.count_in(:all) or rules.is_good(db, number + 1)
+      loan.status is :in_doubt or (rules.is_good(db, number) and is_cleared)
+    }
+  }
+}
+
+pub fn doubts_cover_failures(db: State) -> Bool {
+  claim if result { no_doubt_is_missed(db) }
+
+  db.loans.all().values().all(loan => {
+    number = loan.handover?.check_number else return true
+    is_cleared = number == db.checks.size() or rules.is_good(db, number + 1)
+    loan.status is :in_doubt or (rules.is_good(db, number) and is_cleared)
+  })
+}
+
+// Whatever mix of failures and corrections has left the gauge failed, a loan that isn't in doubt has
+// a later check that's still good.
+pub proof fn failures_reach_the_last_good_check(db: State, week: Week) {
+  require is_valid(db) and not rules.is_good(db, db.checks.count_in(:all))
+  claim if db.loans.row(week) is some(loan) and loan.handover is some(handover) {
+    loan.status is :in_doubt or rules.is_good(db, handover.check_number + 1)
+  }
 }
 
 // Someone who was in one draw twice would be charged, and refunded, twice for it.

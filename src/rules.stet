@@ -6,6 +6,7 @@ import server/saved_state { Tx }
 import server/store
 import ../share/calendar { Week }
 import ./access
+import ./gauge
 import ./roles { Role }
 import ./standings
 import ./state { Check, Loan, LoanStatus, Note, State }
@@ -44,7 +45,8 @@ pub fn entries_are_in_time(before: State, after: State, tx: Tx) -> Bool {
 pub fn entries_are_own(before: State, after: State, tx: Tx) -> Bool {
   after.entries.all_changes(before.entries, ((week, member_id), was, entry) => {
     is_drawn = entry is none and after.draws.has(week)
-    is_for_repeat = was is none and entry?.is_automatic == true and adds_failure(before, after)
+    is_for_repeat =
+      was is none and entry?.is_automatic == true and doubted_since(before, after) is not none
     member_id == tx.user_id or is_drawn or is_for_repeat
   })
 }
@@ -54,16 +56,18 @@ pub fn failures_enter_only_borrowers(before: State, after: State, tx: Tx) -> Boo
   after.entries.all_changes(before.entries, ((week, member_id), _, entry) => {
     if entry?.is_automatic != true { return true }
 
-    adds_failure(before, after)
+    doubted_since(before, after) is not none
       and week == access.next_open(before.draws, tx.now)
       and is_active(tx, member_id)
-      and has_borrowed_since_check(before, member_id)
+      and is_newly_in_doubt(before, after, member_id)
   })
 }
 
-pub fn has_borrowed_since_check(db: State, member_id: Str) -> Bool {
-  db.loans.all().values().any(loan => {
-    loan.borrower_id == member_id and loan.handover?.check_number == db.checks.size()
+fn is_newly_in_doubt(before: State, after: State, member_id: Str) -> Bool {
+  before.loans.all().to_list().any(((week, loan)) => {
+    loan.borrower_id == member_id
+      and loan.status is not :in_doubt
+      and after.loans.get(week)?.status == :in_doubt
   })
 }
 
@@ -154,7 +158,7 @@ pub fn loans_start_after_a_pass(before: State, after: State) -> Bool {
     if was?.status == :uncollected and loan?.status == :in_doubt { return true }
 
     if loan?.status != :out or was?.status == :out { return loan?.handover == was?.handover }
-    is_pass(after, latest) and loan?.handover?.check_number == latest
+    is_good(after, latest) and loan?.handover?.check_number == latest
   })
 }
 
@@ -200,7 +204,7 @@ pub fn is_owed_refund(db: State, week: Week, loan: Loan) -> Bool {
   }
 
   (monday, latest) = (calendar.starts(week), db.checks.size())
-  needs_check = not is_pass(db, latest) or db.loans.count_by(it => it.lent_under, latest) >= 3
+  needs_check = not is_good(db, latest) or db.loans.count_by(it => it.lent_under, latest) >= 3
   loans.any(other => other.status is :out)
     or needs_check
     or has_failure_from(db.checks.all().values(), monday)
@@ -228,10 +232,11 @@ fn was_out_at(loan: Loan, moment: Moment) -> Bool {
   loan.handover is some(handover) and loan.returned_at is some(back) and handover.at < moment < back
 }
 
-// Whether the check that stood at `moment` failed, or any since.
+// Whether the check that stood at `moment` failed, or any since. A corrected pass counts, since the
+// gauge then stood failed until the next pass, which hadn't come by `moment`.
 pub fn has_failure_from(checks: [Check], moment: Moment) -> Bool {
   standing = checks.find_last_where(check => check.at <= moment) else 0
-  checks[standing..].any(check => not check.readings.passes())
+  checks[standing..].any(check => not check.readings.passes() or check.correction is not none)
 }
 
 // What a refund is decided by can't be backdated or changed.
@@ -250,9 +255,25 @@ pub fn records_are_honest(before: State, after: State, tx: Tx) -> Bool {
 
 // ## Checks
 
-pub fn checks_are_only_added(before: State, after: State, tx: Tx) -> Bool {
-  after.checks.all_changes(before.checks, (number, was, _) => {
-    was is none and number == before.checks.size() + 1 and is_by_custodian(tx)
+// A check that has been recorded can gain one correction, and nothing else.
+pub fn checks_are_only_added_to(before: State, after: State, tx: Tx) -> Bool {
+  after.checks.all_changes(before.checks, (number, was, check) => {
+    made = check else return false
+    is_new = was is none and number == before.checks.size() + 1 and made.correction is none
+    is_corrected = was == Check { ..made, correction: none } and made.correction is not none
+    is_by_custodian(tx) and (is_new or is_corrected)
+  })
+}
+
+pub fn corrections_fail_the_last_pass(before: State, after: State, tx: Tx) -> Bool {
+  after.checks.all_changes(before.checks, (number, _, check) => {
+    correction = check?.correction else return true
+    gauge.last_pass(before) == number
+      and not correction.readings.passes()
+      and correction.custodian_id == tx.user_id
+      and correction.at == tx.now
+      and correction.checks_so_far == before.checks.size()
+      and correction.checks_so_far == after.checks.size()
   })
 }
 
@@ -263,50 +284,62 @@ pub fn checks_wait_for_the_gauge(before: State, after: State) -> Bool {
   })
 }
 
-pub fn is_pass(db: State, number: Int) -> Bool {
-  db.checks.get(number) is some(check) and check.readings.passes()
+pub fn is_good(db: State, number: Int) -> Bool {
+  db.checks.get(number) is some(check) and check.readings.passes() and check.correction is none
 }
 
-fn is_failure(db: State, number: Int) -> Bool {
-  db.checks.get(number) is some(check) and not check.readings.passes()
-}
+fn is_failure(db: State, number: Int) -> Bool { db.checks.has(number) and not is_good(db, number) }
 
 fn adds_failure(before: State, after: State) -> Bool {
   number = before.checks.size() + 1
   not before.checks.has(number) and is_failure(after, number)
 }
 
+// If a change corrects a pass, or fails a gauge that had passed, this is the last good check's
+// number.
+fn doubted_since(before: State, after: State) -> Int? {
+  if gauge.last_pass(before) is some(number)
+      and is_good(before, number)
+      and not is_good(after, number) {
+    return gauge.last_good_before(before, number)
+  }
+
+  latest = before.checks.size()
+  if adds_failure(before, after) and is_good(before, latest) { latest } else { none }
+}
+
 pub fn doubts_follow_a_failure(before: State, after: State) -> Bool {
   after.loans.all_changes(before.loans, (week, was, loan) => {
     if loan?.status != :in_doubt or was?.status == :in_doubt { return true }
 
-    adds_failure(before, after)
+    doubted_since(before, after) is some(since)
       and was is some(earlier)
-      and relies_on_latest_check(before, week, earlier)
-      and loan?.handover?.check_number == before.checks.size()
+      and is_open_to_doubt(before, week, earlier, since)
+      and loan?.handover is some(handover)
+      and since <= handover.check_number <= before.checks.size()
   })
 }
 
-// This looks at every loan, so that it doesn't depend on the index that the change used.
+// This looks at every loan, so that it doesn't depend on how the change found them.
 pub fn failures_miss_nobody(before: State, after: State) -> Bool {
-  if not adds_failure(before, after) { return true }
+  since = doubted_since(before, after) else return true
   before.loans.all().to_list().all(((week, loan)) => {
-    not relies_on_latest_check(before, week, loan) or after.loans.get(week)?.status == :in_doubt
+    not is_open_to_doubt(before, week, loan, since) or after.loans.get(week)?.status == :in_doubt
   })
 }
 
-// Whether a week's winner has spent her lots on the gauge as it has been since the latest check.
-// If she still had it from an earlier loan, she needed no handover to use it.
-pub fn relies_on_latest_check(db: State, week: Week, loan: Loan) -> Bool {
+// Whether a week's winner has spent her lots on the gauge as it has been since check `since`, and
+// hasn't had them back. If she still had it from an earlier loan, she needed no handover to use it.
+pub fn is_open_to_doubt(db: State, week: Week, loan: Loan, since: Int) -> Bool {
   latest = db.checks.size()
-  if loan.handover is some(handover) { return handover.check_number == latest }
+  if loan.status is :in_doubt { return false }
+  if loan.handover is some(handover) { return since <= handover.check_number <= latest }
 
   loan.status is :uncollected and db.loans.all().values().any(earlier => {
     earlier.borrower_id == loan.borrower_id
       and earlier.handover is some(handover)
-      and handover.check_number == latest
-      and earlier.returned_at is some(returned_at)
-      and handover.at < calendar.starts(week) < returned_at
+      and since <= handover.check_number <= latest
+      and was_out_at(earlier, calendar.starts(week))
   })
 }
 

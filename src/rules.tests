@@ -9,7 +9,7 @@ import ./checks
 import ./loans
 import ./lottery { Stake }
 import ./schedule
-import ./state { Check, database, Draw, Entry, Handover, Loan, Note }
+import ./state { Check, Correction, database, Draw, Entry, Handover, Loan, Note }
 
 // Who makes a change, and when.
 data Actor { id: Text, role: Role = :member, now: Moment = Moment.epoch() }
@@ -320,14 +320,17 @@ test "a sheet is recorded once, however it's spelled" {
   })
 }
 
-// The other rules refuse every way of doing this to valid rows, so these have a loan that began
-// under the failure.
+// Valid rows leave such a failure no loan to refund, so these have one that began under the
+// failure.
 test "a failure that's recorded again refunds nobody" {
   var failed = won_after([drifted])
   expect is_allowed(failed, custodian, db => record(edit db, drifted))
   force_out(edit failed, 1)
   set_status(edit failed, :returned)
-  expect breaks("recorded again", failed, custodian, db => record(edit db, drifted))
+  expect breaks("recorded again", failed, custodian, db => {
+    record(edit db, drifted)
+    set_status(edit db, :in_doubt)
+  })
 }
 
 test "only a failure makes an entry for someone" {
@@ -366,6 +369,99 @@ test "only its author can change a job note" {
   expect is_allowed(State(), ann, db => db.set_note(key, anns))
   expect breaks(rule, State(), other, db => db.set_note(key, anns))
   expect breaks(rule, noted, other, db => db.set_note(key, none))
+}
+
+// ## Corrections
+
+fn next_correction(db: State) -> Correction {
+  Correction {
+    readings: drifted,
+    reason: "A slip",
+    custodian_id: custodian.id,
+    at: custodian.now,
+    checks_so_far: db.checks.size(),
+  }
+}
+
+// Corrects a check without any of the code's tests, and leaves the loans as they are.
+fn force_correction(edit db: State, number: Int) {
+  set_correction(edit db, number, next_correction(db))
+}
+
+fn set_correction(edit db: State, number: Int, correction: Correction?) {
+  _ = db.checks.update(number, check => { check.correction = correction })
+}
+
+test "only a custodian corrects a pass, once, and neither set of readings is ever changed" {
+  rule = "what she recorded is never changed"
+  var passed = won_after([good]), corrected = won_after([good])
+  expect is_allowed(passed, custodian, db => force_correction(edit db, 1))
+  expect breaks(rule, passed, ann, db => force_correction(edit db, 1))
+  expect breaks(rule, passed, custodian, db => {
+    force_correction(edit db, 1)
+    _ = db.checks.update(1, check => { check.readings = drifted })
+  })
+
+  force_correction(edit corrected, 1)
+  again: Correction? = each(none, Correction { ..next_correction(corrected), reason: "Another" })
+  expect breaks(rule, corrected, custodian, db => set_correction(edit db, 1, again))
+}
+
+test "only the last pass is corrected, even once failures or its own correction have followed it" {
+  rule = "only the last pass"
+  var checked = won_after([good, good, drifted])
+  expect is_allowed(checked, custodian, db => force_correction(edit db, 2))
+  if each(true, false) { force_correction(edit checked, 2) }
+  number = each(1, 3)
+  expect breaks(rule, checked, custodian, db => force_correction(edit db, number))
+}
+
+test "a correction fails, and isn't backdated or put in someone else's name" {
+  passed = won_after([good])
+  right = next_correction(passed)
+  wrong = each(
+    Correction { ..right, readings: good },
+    Correction { ..right, at: right.at - 1ms },
+    Correction { ..right, custodian_id: "ann" },
+    Correction { ..right, checks_so_far: 0 },
+  )
+
+  expect breaks("to a failure", passed, custodian, db => set_correction(edit db, 1, wrong))
+}
+
+test "a correction waits for the gauge to come back, and for an overdue draw" {
+  lent = won_after_loans([("bo", :out)])
+  expect breaks("while it's out", lent, custodian, db => force_correction(edit db, 1))
+
+  var behind = won_after([good])
+  behind.entries.put((march_15, "bo"), Entry {})
+  late = Actor { ..custodian, now: calendar.closes(march_15) + 1ms }
+  expect breaks("overdue", behind, late, db => {
+    set_correction(edit db, 1, Correction { ..next_correction(db), at: late.now })
+  })
+}
+
+test "a correction puts in doubt the loans on both sides of the pass, and none before those" {
+  later_passes = each(0..=2)
+  var returned = returned_under_check_1()
+  for _ in 0..later_passes { record(edit returned, good) }
+  leaving = first_broken(returned, custodian, db => force_correction(edit db, 1 + later_passes))
+  doubting = first_broken(returned, custodian, db => {
+    force_correction(edit db, 1 + later_passes)
+    set_status(edit db, :in_doubt)
+  })
+
+  if later_passes < 2 {
+    expect doubting is none and leaving?.contains("in doubt every loan") == true
+  } else {
+    expect leaving is none and doubting?.contains("in doubt only") == true
+  }
+}
+
+test "no loan starts on a pass that has been corrected" {
+  var corrected = won_after([good])
+  force_correction(edit corrected, 1)
+  expect breaks("stands failed", corrected, at_the_desk, db => force_out(edit db, 1))
 }
 
 // ## Whom a failure enters
@@ -624,4 +720,15 @@ test "even the sample can't skip a check's number, or lend the gauge without a p
     record(edit db, drifted)
     force_out(edit db, each(0, 1))
   }) == fault
+}
+
+test "even the sample can't leave a loan out of doubt beside a failure or a corrected pass" {
+  corrected = each(0..=2)
+  expect fault_in_sample(db => {
+    record(edit db, good)
+    force_out(edit db, 1)
+    set_status(edit db, :returned)
+    db.checks.put(2, next_check(db, if corrected == 0 { drifted } else { good }))
+    force_correction(edit db, corrected)
+  }) == "each loan is in doubt unless the checks on both sides are good"
 }

@@ -78,13 +78,30 @@ pub type SheetName = Text
 
 pub type Remark = Text where it.char_count() <= 300, "Keep the remark to 300 characters."
 
+pub type Reason = Text
+  where not it.is_blank() and it.char_count() <= 300, "Give a reason, in up to 300 characters."
+
+// The true readings of a failure that was mistyped as a pass. `checks_so_far` is how many checks
+// there were by then, which says whether it came before a later failure.
+pub data Correction {
+  readings: Readings,
+  reason: Reason,
+  custodian_id: Text,
+  at: Moment,
+  checks_so_far: Int,
+}
+
+// `readings` stay as they were first typed, so ask `is_good` whether it counts as a pass.
 pub data Check {
   sheet: SheetName,
   readings: Readings,
   remark: Remark,
   custodian_id: Text,
   at: Moment,
+  correction: Correction? = none,
 }
+
+pub fn Check.is_good(self) -> Bool { @readings.passes() and @correction is none }
 
 pub type NoteText = Text where it.char_count() <= 2_000, "Keep the note to 2,000 characters."
 
@@ -238,16 +255,28 @@ pub State is saved_state.Stored {
     proved require in_turn
 
     final_checks = tx.keeps_rule(
-      "only a custodian records a check, and it's never changed",
-      rules.checks_are_only_added(before, after, tx),
+      "only a custodian records a check or corrects it, and what she recorded is never changed",
+      rules.checks_are_only_added_to(before, after, tx),
     )
     proved require final_checks
+
+    true_corrections = tx.keeps_rule(
+      "only the last pass is corrected, to a failure, and the correction says by whom and when",
+      rules.corrections_fail_the_last_pass(before, after, tx),
+    )
+    proved require true_corrections
 
     on_bench = tx.keeps_rule(
       "the gauge isn't checked while it's out",
       rules.checks_wait_for_the_gauge(before, after),
     )
     proved require on_bench
+
+    refunds_once = tx.keeps_rule(
+      "a failure that's recorded again refunds and enters nobody",
+      rules.second_failures_do_nothing(before, after),
+    )
+    proved require refunds_once
 
     only_failures = tx.keeps_rule(
       "a failure puts in doubt only the loans since the last good check",
@@ -307,12 +336,8 @@ pub State is saved_state.Stored {
     )
     proved require own_notes
 
-    refunds_once = rules.second_failures_do_nothing(before, after)
-    tx.guard_rule("a failure that's recorded again refunds and enters nobody", refunds_once)
-
-    // These two rest on what's true of the rows that the change didn't touch.
+    // This rests on what's true of the rows that the change didn't touch.
     if not tx.skips_proof {
-      proved require if invariants.is_valid(before) { refunds_once }
       proof invariants.only_a_draw_spends(before, after)
       proved require if invariants.is_valid(before) { invariants.is_valid(after) }
     }
@@ -336,7 +361,10 @@ pub State is saved_state.Stored {
       has_passes,
     )
 
-    is_sound = has_loans and each_once and is_covered and has_passes
+    has_doubts = is_proved or invariants.doubts_cover_failures(after)
+    checks.guard_rule("each loan is in doubt unless the checks on both sides are good", has_doubts)
+
+    is_sound = has_loans and each_once and is_covered and has_passes and has_doubts
     proved require if invariants.is_valid(before) and checks.have_passed() and is_sound {
       invariants.is_valid(after)
     }
