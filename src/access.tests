@@ -3,6 +3,7 @@ import server/scenarios { anonymous }
 import server/two_worlds
 import ../share/bench { drifted, good }
 import ./account { joined, signed_in }
+import ./corrections { correct_check }
 import ./desk { borrow, record_sheet }
 import ./entries { enter, week, withdraw }
 import ./main { play }
@@ -59,7 +60,9 @@ fn set_up_users(name: Str) -> Customer {
   Customer {
     people: [user],
     staff: [copy admin, copy clerk],  // notes.tests checks that they can't see notes.
-    staff_only: ["/_calls/people/*", "/_calls/desk/*", "/_calls/sample/load"],
+    staff_only: [
+      "/_calls/people/*", "/_calls/desk/*", "/_calls/corrections/*", "/_calls/sample/load",
+    ],
     refused: [(signed_out, "/_calls/account/my_name"), (clerk, only_for_admins)],
     leavers: [(leaver, admin.new_call(Server.people.set_disabled(leaver_id, true)))],
   }
@@ -71,6 +74,7 @@ fn put_a_loan_in_doubt(user: scenarios.TestClient, admin: scenarios.TestClient, 
   write_note(user, number, "{name}'s job")
   borrow(user, admin, number)
   record_sheet(admin, "Fail {number}", drifted)
+  correct_check(admin, scenarios.stored_rows("checks").size - 1)
   withdraw(user, number + 1)
   user.send(Server.notices.mark_read(week(number)))
 }

@@ -1,15 +1,15 @@
-// Recording a bench check, and what a failed one does for the members who relied on the gauge.
+// Recording or correcting a bench check, and what a failed one does for the members who relied on
+// the gauge.
 import calls
 import unicode
 import server/backend { Tx }
 import ../share/calendar { Week }
 import ./access
 import ./gauge
-import ./invariants
 import ./loans
 import ./notices
 import ./rules
-import ./state { Check, Entry, Loan, State }
+import ./state { Check, Correction, Entry, Loan, State }
 
 pub fn check_new_sheet(db: State, sheet: Str) {
   claim fails == rules.has_sheet(db, sheet)
@@ -28,40 +28,47 @@ pub fn record(edit db: State, take check: Check) -> ignorable List<Week> {
   }
 
   // If the gauge already stood failed, no loan has started since, so there's nothing to do again.
-  doubted: List<Week> = if check.readings.passes() { [] } else { put_in_doubt(edit db) }
-  db.checks.insert(db.checks.size() + 1, check)
+  is_news = not check.readings.passes() and gauge.latest_check(db)?.is_good() == true
+  latest = db.checks.size()
+  doubted: List<Week> = if is_news { put_in_doubt(edit db, latest) } else { [] }
+  db.checks.insert(latest + 1, check)
+  doubted
+}
+
+// Strikes out a pass, and returns the weeks whose loans that has put in doubt.
+pub fn correct(edit db: State, number: Int, take correction: Correction) -> ignorable List<Week> {
+  check = db.checks.get(number) else panic("only a check that was recorded is corrected")
+  since = gauge.last_good_before(db, number)
+  doubted = put_in_doubt(edit db, since)
+  db.checks.put(number, Check { ..check, correction })
   doubted
 }
 
 // A loan's new status is itself the refund, and the debt of a repeat loan (see standings.stet).
-fn put_in_doubt(edit db: State) -> List<Week> {
+fn put_in_doubt(edit db: State, since: Int) -> List<Week> {
   claim db.differs_only_in_loans(old db)
   claim every week: Week {
-    result.has(week) == (gauge.handover_since_check(old db, week) is not none)
+    result.has(week) == (gauge.handover_since(old db, week, since) is not none)
   }
 
-  claim every week: Week { has_doubted_just(old db, db, result, week) }
+  claim every week: Week { has_doubted_just(old db, db, since, result, week) }
 
   // These follow from those above, and are in the terms that the proof of `State.rules` needs.
   claim every (week, loan) in (old db).loans.entries() {
-    if rules.is_open_to_doubt(old db, week, loan, db.checks.size()) { db.loans.row(week)?.status == :in_doubt }
-  }
-
-  claim if invariants.each_loan_followed_a_pass(old db) and not result.is_empty() {
-    rules.is_good(old db, db.checks.size())
+    if rules.is_open_to_doubt(old db, week, loan, since) { db.loans.row(week)?.status == :in_doubt }
   }
 
   before = copy db
-  weeks = db.loans.keys_in(:all).filter(week => gauge.handover_since_check(db, week) is not none)
+  weeks = gauge.open_to_doubt(db, since)
   for done, week in weeks {
-    invariant every other: Week { has_doubted_just(before, db, weeks[..done], other) }
+    invariant every other: Week { has_doubted_just(before, db, since, weeks[..done], other) }
 
     loan = before.loans.get(week) else panic("it has a handover")
     if loan.status is not (:returned | :uncollected) {
       panic("the gauge is on the bench, so its loans are over")
     }
 
-    handover = gauge.handover_since_check(before, week)
+    handover = gauge.handover_since(before, week, since)
     db.loans.put(week, Loan { ..loan, status: :in_doubt, handover })
   }
 
@@ -69,10 +76,16 @@ fn put_in_doubt(edit db: State) -> List<Week> {
 }
 
 // This week's loan has been put in doubt if it's one of `weeks`, and is otherwise as it was.
-spec fn has_doubted_just(before: State, after: State, weeks: [Week], week: Week) -> Bool {
+spec fn has_doubted_just(
+  before: State,
+  after: State,
+  since: Int,
+  weeks: [Week],
+  week: Week,
+) -> Bool {
   if not weeks.has(week) { return after.loans.row(week) == before.loans.row(week) }
 
-  handover = gauge.handover_since_check(before, week)
+  handover = gauge.handover_since(before, week, since)
   before.loans.row(week) is some(was)
     and was.status is :returned | :uncollected
     and after.loans.row(week) == Loan { ..was, status: :in_doubt, handover }

@@ -1,16 +1,42 @@
+import tasks
 import test_tabs { BrowserTab, css }
-import server/scenarios { TestClient, checkpoint, last_as_reply, wait }
-import ../share/bench { drifted, Readings }
+import server/scenarios { TestClient, checkpoint, last_as_reply, move_clock, stored_rows, wait }
+import ../share/bench { drifted, good }
 import ../share/calendar
+import ./account { joined }
 import ./checks { holding, joined_with_lots }
-import ./desk { borrow, lend, open_desk, receive, record_sheet }
-import ./entries { enter, week }
+import ./desk { borrow, lend, open_desk, receive, record_sheet, win }
+import ./entries { enter, week, withdraw }
 import ./main { go_to, play }
+import ./notices
+import ./people { invited }
+import ./schedule { close_week, lots_in, outcome }
 import ./weeks { chances }
 
 with scenarios, test_tabs
 
 const mistyped = Readings { ..drifted, at_200: 200.038 }
+const worse = Readings { ..drifted, at_200: 200.120 }
+
+fn seen_by(custodian: TestClient, number: Int) -> Seen<Preview> {
+  Seen.of(custodian.send(Server.corrections.preview(number)))
+}
+
+const true_sheet = TrueSheet { readings: drifted, reason: "Two digits were swapped." }
+
+pub fn correct_check(custodian: TestClient, number: Int, readings: Readings = drifted) {
+  written = TrueSheet { ..true_sheet, readings }
+  custodian.send(Server.corrections.correct(seen_by(custodian, number), written))
+}
+
+// The error that each of her notices gives.
+fn errors_told(member: TestClient) -> List<Text> {
+  member.send(Server.notices.unread()).map(notice => "{notice.error}")
+}
+
+fn saved() -> List<scenarios.StoredRow> {
+  ["checks", "loans", "entries", "draws"].flat_map(table => stored_rows(table))
+}
 
 // Ann spent two extra lots on week 1, B-2 was mistyped on Mar 13, and Bo spent one on week 2. It's
 // now Mar 18, and he still has the gauge.
@@ -26,6 +52,161 @@ fn cass_ann_and_bo() -> (TestClient, TestClient, TestClient) {
   go_to(calendar.starts(week(2)) + 82h)
   (cass, ann, bo)
 }
+
+test "a pass is corrected once, and no older one ever is" {
+  play(() => {
+    (cass, ann, bo) = cass_ann_and_bo()
+    receive(cass, 2)
+    expect correct_check(cass, 1) fails e and e.message.starts_with("Only the last pass")
+    correct_check(cass, 2)
+    expect holding(ann) == (3, 1) and holding(bo) == (2, 1)
+
+    before = saved()
+    expect correct_check(cass, 2) fails e and e.message == "That pass has already been corrected."
+    expect correct_check(cass, 1) fails e and e.message.starts_with("Only the last pass")
+    expect correct_check(cass, 3) fails e and e.kind is :not_found
+    expect saved() == before
+  })
+}
+
+test "a correction is refused while the gauge is out, from a member, if it passes, or with no reason" {
+  play(() => {
+    (cass, ann, _) = cass_ann_and_bo()
+    lent = saved()
+    expect correct_check(cass, 2) fails e and e.message.contains("Take it back before")
+    expect saved() == lent
+
+    receive(cass, 2)
+    (before, correcting) = (saved(), Server.corrections.correct(seen_by(cass, 2), true_sheet))
+    expect ann.send(correcting) fails e and e.kind is :forbidden
+    expect correct_check(cass, 2, readings: Readings { ..drifted, at_200: 200.050 }) fails e
+      and e.message.starts_with("Those readings pass.")
+
+    // The page's types can't hold these reasons, so they're put in the request's body.
+    call = cass.new_call(correcting)
+    with_reason = ["", " ", "é".repeat(301), "é".repeat(300)].map(reason => {
+      expect saved() == before
+      cass.post("/_calls/corrections/correct", call.body.replace(true_sheet.reason, reason))
+        .status()
+    })
+
+    expect with_reason == [400, 400, 400, 200]
+  })
+}
+
+test "a loan that a later failure has put in doubt is left alone" {
+  play(() => {
+    (cass, ann, bo) = cass_ann_and_bo()
+    receive(cass, 2)
+    since = checkpoint()
+    record_sheet(cass, "B-3", worse)
+    expect holding(ann) == (1, 0) and holding(bo) == (2, 1)
+    withdraw(bo, 3)
+    expect seen_by(cass, 2).value.borrowers == ["ann"]
+
+    correct_check(cass, 2)
+    wait(1m)
+    expect holding(ann) == (3, 1) and holding(bo) == (2, 1) and lots_in(cass, 3) == ["ann 3"]
+    expect errors_told(ann) == ["0.083"] and errors_told(bo) == ["0.120"]
+    for name in ["ann", "bo"] {
+      expect since.outgoing_calls("MAIL {name}@example.com").size == 1
+    }
+  })
+}
+
+test "a failure or another correction that follows one changes nothing for its borrowers" {
+  play(() => {
+    (cass, ann, bo) = cass_ann_and_bo()
+    receive(cass, 2)
+    correct_check(cass, 2)
+    wait(1m)
+    withdraw(bo, 3)
+    since = checkpoint()
+    if each(true, false) {
+      record_sheet(cass, "B-3", worse)
+    } else {
+      record_sheet(cass, "B-3", good)
+      correct_check(cass, 3, readings: worse)
+    }
+
+    wait(1m)
+    expect holding(ann) == (3, 1) and holding(bo) == (2, 1) and lots_in(cass, 3) == ["ann 3"]
+    expect errors_told(ann) == ["0.083"] and errors_told(bo) == ["0.083"]
+    expect since.outgoing_calls("MAIL").is_empty()
+  })
+}
+
+test "the gauge stands failed from the correction until a pass, which excuses that week's winner" {
+  play(() => {
+    (ann, cass) = (joined_with_lots([("ann", 1)])[0], open_desk())
+    win(ann, 1)
+    correct_check(cass, 1)
+    expect lend(cass, 1) fails e and e.message.starts_with("The gauge stands failed.")
+    record_sheet(cass, "B-2", good)
+    go_to(calendar.ends(week(1)))
+    expect holding(ann) == (2, 0)
+
+    win(ann, 3)
+    go_to(calendar.ends(week(3)))
+    expect holding(ann) == (1, 0)
+  })
+}
+
+test "a week that was settled before the correction stays as it was" {
+  play(() => {
+    (cass, ann) = (open_desk(), joined("ann"))
+    win(ann, 1)
+    go_to(calendar.ends(week(1)))
+    correct_check(cass, 1)
+    expect outcome(ann, 1).loan is :uncollected and holding(ann) == (1, 0)
+  })
+}
+
+test "a correction is refused if it would tell someone whom she hasn't seen" {
+  play(() => {
+    (cass, ann) = (open_desk(), joined("ann"))
+    late = Server.corrections.correct(seen_by(cass, 1), true_sheet)
+    borrow(ann, cass, 1)
+    expect cass.send(late) fails e and e.message.contains("Look again at who will be told.")
+  })
+}
+
+test "a correction that's sent just after a closing doesn't change that week's odds" {
+  play(() => {
+    (cass, ann, bo) = (open_desk(), joined("ann"), joined("bo"))
+    borrow(ann, cass, 1)
+    for member in [ann, bo] { enter(member, 2) }
+    go_to(calendar.closes(week(2)) - 1m)
+    move_clock(1m)
+    expect correct_check(cass, 1) fails e and e.message.contains("still settling")
+    wait(5s)
+    draws = stored_rows("draws")
+    correct_check(cass, 1)
+    expect lots_in(cass, 2) == ["ann 1", "bo 1"] and stored_rows("draws") == draws
+  })
+}
+
+test "two corrections and a failure at once, through crashes, refund a loan once" {
+  set_time_limit(5m)
+  play(() => {
+    (cass, (dee, _), ann) = (open_desk(), invited("dee", :custodian), joined("ann"))
+    borrow(ann, cass, 1)
+    simulate(() => {
+      _ = tasks.map_index(3, i => {
+        match i {
+          0 => correct_check(cass, 1)
+          1 => correct_check(dee, 1)
+          else => record_sheet(dee, "B-2", drifted)
+        } catch _ {}
+      })
+    })
+
+    correct_check(cass, 1) catch e { expect e.message == "That pass has already been corrected." }
+    expect holding(ann) == (1, 1) and errors_told(ann) == ["0.083"] and lots_in(ann, 2) == ["ann 1"]
+  })
+}
+
+// ## Through the page
 
 fn fill_in(tab: BrowserTab, at_200: Str, reason: Str) {
   tab.type("Reading at 0 bar", "0.010")

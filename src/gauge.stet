@@ -17,7 +17,7 @@ pub table Hold.reason(self) -> Str {
 
 pub fn hold(db: State) -> Hold? {
   check = latest_check(db) else return :unchecked
-  if not check.readings.passes() { return :failed }
+  if not check.is_good() { return :failed }
   if loan_out(db) is not none { return :on_loan }
   if lent_since_check(db).size >= bench.loans_per_check { :check_due } else { none }
 }
@@ -65,9 +65,9 @@ pub fn has_stood_failed_since(db: State, moment: Moment) -> Bool {
 
   checks = db.checks.all().values()
   for at, check in reverse checks {
-    invariant every later in checks[at..] { later.readings.passes() and later.at > moment }
+    invariant every later in checks[at..] { later.is_good() and later.at > moment }
 
-    if not check.readings.passes() { return true }
+    if not check.is_good() { return true }
     if check.at <= moment { return false }
   }
 
@@ -95,29 +95,41 @@ pub fn lent_since_check(db: State) -> List<Week> {
   db.loans.all_with_key(it => it.lent_under, db.checks.size()).keys()
 }
 
-// The handover by which a week's winner had the gauge, if that was since the latest check. It's an
-// earlier loan's if she never collected the gauge because she still had it.
-pub fn handover_since_check(db: State, week: Week) -> Handover? {
-  claim (result is not none)
-    == (db.loans.row(week) is some(won) and rules.is_open_to_doubt(db, week, won, db.checks.size()))
+// The weeks that would go in doubt if check `since` were the last good one.
+pub fn open_to_doubt(db: State, since: Int) -> List<Week> {
+  db.loans.keys_in(:all).filter(week => handover_since(db, week, since) is not none)
+}
 
-  claim if result is some(found) { found.check_number == db.checks.size() }
+// The handover by which a week's winner had the gauge, if that was since check `since` and her loan
+// isn't in doubt yet. It's an earlier loan's if she never collected it because she still had it.
+pub fn handover_since(db: State, week: Week, since: Int) -> Handover? {
+  claim (result is not none)
+    == (db.loans.row(week) is some(won) and rules.is_open_to_doubt(db, week, won, since))
+
+  claim if result is some(found) { since <= found.check_number <= db.checks.size() }
   claim if result is not none and db.loans.row(week)?.handover is some(own) { result == own }
-  claim if result is not none and invariants.each_loan_followed_a_pass(db) {
-    rules.is_good(db, db.checks.size())
+  claim if result is some(found) and invariants.each_loan_followed_a_pass(db) {
+    db.checks.row(found.check_number) is some(check) and check.readings.passes()
   }
 
-  loan = try db.loans.get(week)
+  (loan, latest) = (try db.loans.get(week), db.checks.size())
+  if loan.status is :in_doubt { return none }
   if loan.handover is some(own) {
-    return if own.check_number == db.checks.size() { own } else { none }
+    return if since <= own.check_number <= latest { own } else { none }
   }
 
   if loan.status is not :uncollected { return none }
 
-  lent = db.loans.all_with_key(it => it.lent_under, db.checks.size()).values()
+  lent = db.loans.all_by(it => it.lent_under).from(since).through(latest).values()
   lent.first_where(
     it => it.borrower_id == loan.borrower_id and was_out_at(it, calendar.starts(week))
   )?.handover
+}
+
+// The check that clears the loans that began under this one, or puts them in doubt. That's the
+// next, unless this one was corrected before there was a next.
+pub fn judge_of_loans(db: State, number: Int) -> Int {
+  if db.checks.get(number)?.correction?.checks_so_far == number { number } else { number + 1 }
 }
 
 fn was_out_at(loan: Loan, moment: Moment) -> Bool {

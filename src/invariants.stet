@@ -73,8 +73,8 @@ pub fn doubts_cover_failures(db: State) -> Bool {
   })
 }
 
-// Whatever mix of failures and corrections has left the gauge failed, a loan that isn't in doubt has
-// a later check that's still good.
+// Whatever mix of failures and corrections has left the gauge failed, a loan that isn't in doubt
+// has a later check that's still good.
 pub proof fn failures_reach_the_last_good_check(db: State, week: Week) {
   require is_valid(db) and not rules.is_good(db, db.checks.count_in(:all))
   claim if db.loans.row(week) is some(loan) and loan.handover is some(handover) {

@@ -10,6 +10,7 @@ import server/members { Member }
 import ../share/bench { Bar }
 import ../share/calendar { Week }
 import ./access
+import ./gauge
 import ./loans
 import ./mail_settings
 import ./state { database, State }
@@ -27,14 +28,14 @@ fn notice(db: State, week: Week) -> Notice? {
   loan = try db.loans.get(week)
   if loan.status is not :in_doubt { return none }
 
-  failure = try db.checks.get((try loan.handover).check_number + 1)
+  failure = try db.checks.get(gauge.judge_of_loans(db, (try loan.handover).check_number))
   lots_back = (try db.draws.get(week)).winner.extra_lots
   kept_until = loans.kept_until(week, loan)
   Notice {
     week,
     kept_until,
     found_at: failure.at,
-    error: failure.readings.worst_error(),
+    error: failure.true_readings().worst_error(),
     lots_back,
   }
 }

@@ -5,6 +5,7 @@ import server/backend { Now, Staff, Tx, User }
 import ../share/calendar { Week }
 import ./account
 import ./chances
+import ./corrections
 import ./desk
 import ./gauge_report
 import ./lots
@@ -34,6 +35,7 @@ pub type Query =
   | my_name
   | my_chances
   | bench_state(Staff)
+  | correction_preview(Staff, Int)
   | gauge_status
   | gauge_checks
   | everyones_lots
@@ -68,6 +70,8 @@ pub fn no_query_tells(
     :my_name => agree(before, db, it => account.my_name(user, it))
     :my_chances => agree(before, db, it => chances.mine(user, it, now))
     :bench_state(staff) => agree(before, db, it => desk.bench_state(staff, it))
+    :correction_preview(staff, number) =>
+      agree(before, db, it => corrections.preview(staff, it, number))
     :gauge_status => agree(before, db, it => gauge_report.status(user, it, now))
     :gauge_checks => agree(before, db, it => gauge_report.checks(user, it))
     :everyones_lots => agree(before, db, it => lots.everyone(user, it))

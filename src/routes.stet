@@ -4,6 +4,7 @@ import server/http
 import ./account
 import ./account_mail
 import ./chances
+import ./corrections
 import ./desk
 import ./entries
 import ./gauge_report
@@ -28,6 +29,7 @@ pub fn config() -> http.Config {
 pub fn add(edit router: backend.Router) {
   account.add_routes(edit router)
   chances.add_routes(edit router)
+  corrections.add_routes(edit router)
   desk.add_routes(edit router)
   entries.add_routes(edit router)
   gauge_report.add_routes(edit router)

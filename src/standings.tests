@@ -2,10 +2,11 @@
 // keep one, by adding and subtracting as things happen.
 import ../share/bench { drifted, good }
 import ./checks
+import ./corrections
 import ./entries { week }
 import ./loans
 import ./schedule
-import ./state { Check, Entry }
+import ./state { Check, Correction, Entry }
 
 type Member = ann | bo | cy | di
 
@@ -17,8 +18,10 @@ table Time           | since_monday: Duration | is_late: Bool {
   sunday_night       | 167h                   | true
 }
 
-// `check_results` says whether each of the checks at the week's end passes. With `is_kept`, whoever
-// has the gauge doesn't bring it back that week, so there are none.
+type BenchWork = pass | failure | correction
+
+// With `is_kept`, whoever has the gauge doesn't bring it back that week, so there's no
+// `bench_work`.
 data Plan {
   entrants: List<Member>,
   luck: u8,
@@ -26,7 +29,7 @@ data Plan {
   is_kept: Bool,
   returned: Time,
   checked: Time,
-  check_results: List<Bool>,
+  bench_work: List<BenchWork>,
 }
 
 data Ledger {
@@ -37,6 +40,10 @@ data Ledger {
   // Each week that someone paid for and had the gauge in, with the lots that she paid.
   used_since_check: List<(Text, Int)> = [],
   is_failed: Bool = false,
+
+  // The last pass, if it hasn't been corrected, and the weeks of use that it cleared.
+  last_pass: Int? = none,
+  cleared: List<(Text, Int)> = [],
 }
 
 // Returns what the winner spends.
@@ -75,11 +82,38 @@ fn run_check(edit db: State, edit ledger: Ledger, passes: Bool, at: Moment) {
   readings = if passes { good } else { drifted }
   checks.record(edit db, Check { sheet: "B", readings, remark: "", custodian_id: "cass", at })
 
-  ledger.is_failed = not passes
   ledger.loans_since_check = 0
-  for (id, spent) in replace(edit ledger.used_since_check, []) {
-    if not passes { ledger.add(id, spent, 1) }
+  if passes {
+    ledger.is_failed = false
+    ledger.last_pass = db.checks.size()
+    ledger.cleared = replace(edit ledger.used_since_check, [])
+  } else {
+    ledger.stand_failed()
   }
+}
+
+fn Ledger.stand_failed(edit self) {
+  @is_failed = true
+  for (id, spent) in replace(edit @used_since_check, []) { @add(id, spent, 1) }
+}
+
+fn run_correction(edit db: State, edit ledger: Ledger, at: Moment) {
+  allowed = db.checks.keys_in(:all).filter(number => corrections.refusal(db, number) is none)
+  expect allowed.size <= 1 and allowed.first() == ledger.last_pass
+
+  number = ledger.last_pass.take() else return
+  checks_so_far = db.checks.size()
+  correction = Correction {
+    readings: drifted,
+    reason: "A slip",
+    custodian_id: "cass",
+    at,
+    checks_so_far,
+  }
+
+  checks.correct(edit db, number, correction)
+  ledger.used_since_check.append(replace(edit ledger.cleared, []))
+  ledger.stand_failed()
 }
 
 fn run_week(edit db: State, edit ledger: Ledger, monday: Week, plan: Plan) {
@@ -109,9 +143,18 @@ fn run_week(edit db: State, edit ledger: Ledger, monday: Week, plan: Plan) {
   }
 
   if not plan.is_kept { bring_back(edit db, edit ledger, returned_at) }
-  check_results: List<Bool> = if ledger.holder is none { plan.check_results } else { [] }
-  has_stood_failed = ledger.is_failed or check_results.has(false)
-  for passes in check_results { run_check(edit db, edit ledger, passes, checked_at) }
+  bench_work: List<BenchWork> = if ledger.holder is none { plan.bench_work } else { [] }
+  var has_stood_failed = ledger.is_failed
+  for work in bench_work {
+    if work is :correction {
+      run_correction(edit db, edit ledger, checked_at)
+    } else {
+      run_check(edit db, edit ledger, work is :pass, checked_at)
+    }
+
+    if ledger.is_failed { has_stood_failed = true }
+  }
+
   if is_lent { return }
   if ledger.may_lend() and not is_checked_late { was_ready_in_time = true }
 
@@ -119,8 +162,13 @@ fn run_week(edit db: State, edit ledger: Ledger, monday: Week, plan: Plan) {
   was_held = ledger.holder?.0 != winner and (has_stood_failed or not ledger.may_lend())
   if was_held or not (was_ready_in_time or had_it_on_monday) {
     ledger.add(winner, spent.extra_lots, spent.repeats_owed)
-  } else if had_it_on_monday and check_results.is_empty() {
-    ledger.used_since_check.push((winner, spent.extra_lots))
+  } else if had_it_on_monday {
+    // She had it before any of this week's passes, and only the last of those can be corrected.
+    match bench_work.count(work => work is :pass) {
+      0 => ledger.used_since_check.push((winner, spent.extra_lots))
+      1 => ledger.cleared.push((winner, spent.extra_lots))
+      else => {}
+    }
   }
 }
 

@@ -103,6 +103,8 @@ pub data Check {
 
 pub fn Check.is_good(self) -> Bool { @readings.passes() and @correction is none }
 
+pub fn Check.true_readings(self) -> Readings { @correction?.readings else @readings }
+
 pub type NoteText = Text where it.char_count() <= 2_000, "Keep the note to 2,000 characters."
 
 pub data Note { text: NoteText }
