@@ -5,8 +5,9 @@ import ../share/bench { drifted, good }
 import ../share/calendar
 import ./account { joined }
 import ./checks { holding, joined_with_lots }
-import ./desk { borrow, lend, open_desk, receive, record_sheet, win }
+import ./desk { BenchSheet, borrow, lend, open_desk, receive, record_sheet, win }
 import ./entries { enter, week, withdraw }
+import ./gauge_report
 import ./main { go_to, play }
 import ./notices
 import ./people { invited }
@@ -207,6 +208,65 @@ test "two corrections and a failure at once, through crashes, refund a loan once
 }
 
 // ## Through the page
+
+test "every member sees both sets of readings, and who corrected them, when and why" {
+  play(() => {
+    (cass, ann, _) = cass_ann_and_bo()
+    receive(cass, 2)
+    correct_check(invited("dee", :custodian).0, 2)
+    tab = ann.open_tab("/gauge")
+    expect tab.texts(css(".check > .row .badge")) == ["Corrected: failed", "Passed"]
+    expect tab.texts(css(".check dd"))[..3] == ["+0.010", "+0.044", "+0.083"]
+    expect tab.texts(css(".corrected > *")) == [
+      "Corrected by dee on Mar 18, 2027, 10:00 AM",
+      "First typed as a pass: 0.010, 100.044 and 200.038 bar",
+      "True readings: 0.010, 100.044 and 200.083 bar",
+      "Reason: Two digits were swapped.",
+    ]
+    expect tab.is_visible("Sheet B-2, recorded by cass")
+
+    // The tolerance is 45 units, so 0.083 bar is 74, where 0.044 would be 39.
+    expect tab.attribute(css(".drift .failed"), "cy") == "-74"
+  })
+}
+
+test "each loan in doubt is listed once, under the check that put it there" {
+  play(() => {
+    (cass, ann, _) = cass_ann_and_bo()
+    receive(cass, 2)
+    fails_first = each(true, false)
+    if fails_first { record_sheet(cass, "B-3", worse) }
+    correct_check(cass, 2)
+    if not fails_first { record_sheet(cass, "B-3", worse) }
+    listed = ann.send(Server.gauge_report.checks())
+      .map(it => it.loans.map(loan => copy loan.borrower).join(" "))
+    expect listed == (if fails_first { ["bo", "ann", ""] } else { ["", "ann bo", ""] })
+  })
+}
+
+test "a pass from a screen that's behind doesn't clear a correction that it hasn't seen" {
+  play(() => {
+    cass = open_desk()
+    seen = Seen.of(cass.send(Server.desk.bench_state()))
+    correct_check(cass, 1)
+    late = Server.desk.record_check(seen, BenchSheet { sheet: "B-2", readings: good })
+    expect cass.send(late) fails e and e.message.starts_with("The gauge has been lent or checked")
+  })
+}
+
+test "a failure after a correction doesn't promise to tell its borrowers again" {
+  play(() => {
+    (cass, ann) = (open_desk(), joined("ann"))
+    borrow(ann, cass, 1)
+    correct_check(cass, 1)
+    tab = cass.open_tab("/gauge/check")
+    desk.fill_in(tab, "B-2", "200.12")
+    expect tab.has_text(
+      css("dialog"),
+      "+0.120 bar. It already stands failed, so nobody will be told",
+    )
+  })
+}
 
 fn fill_in(tab: BrowserTab, at_200: Str, reason: Str) {
   tab.type("Reading at 0 bar", "0.010")

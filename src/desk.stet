@@ -21,12 +21,14 @@ export mutation take_back(_: Staff, edit db: State, edit tx: Tx, week: Week) {
 }
 
 // What a check's verdict would bear on. `borrowers` has a name for each loan since the last check.
-pub data Bench { checks_so_far: Int, borrowers: List<Text> }
+// If that check has been corrected, they're all in doubt already.
+pub data Bench { checks_so_far: Int, is_corrected: Bool, borrowers: List<Text> }
 
 fn Bench.new(db: State) -> Bench {
   borrowers =
     gauge.lent_since_check(db).map(week => account.name_of(db, loans.borrower_of(db, week)))
-  Bench { checks_so_far: db.checks.size(), borrowers }
+  is_corrected = gauge.latest_check(db)?.correction is not none
+  Bench { checks_so_far: db.checks.size(), is_corrected, borrowers }
 }
 
 export query bench_state(_: Staff, db: State) -> Bench { Bench(db) }

@@ -142,7 +142,7 @@ test "a failure that's sent just after a closing doesn't change that week's odds
 
 // ## Through the page
 
-fn fill_in(tab: BrowserTab, sheet: Str, at_200: Str) {
+pub fn fill_in(tab: BrowserTab, sheet: Str, at_200: Str) {
   tab.type("Bench sheet number", sheet)
   tab.type("Reading at 0 bar", "-0.01")
   tab.type("Reading at 100 bar", "100.02")

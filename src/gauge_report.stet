@@ -37,7 +37,9 @@ export query status(user: User, db: State, now: Now) -> Status {
   }
 }
 
-// `loans` are those between the check before and this one, which it clears or puts in doubt.
+pub data CorrectionRow { first_typed: Readings, custodian: Text, at: Moment, reason: Text }
+
+// `readings` are the true ones, and `loans` are those that this check clears or puts in doubt.
 pub data CheckRow {
   key number: Int,
   at: Moment,
@@ -45,6 +47,7 @@ pub data CheckRow {
   custodian: Text,
   readings: Readings,
   remark: Text,
+  correction: CorrectionRow?,
   loans: List<LoanRow>,
 }
 
@@ -55,10 +58,22 @@ export query checks(user: User, db: State) -> List<CheckRow> {
     at: check.at,
     sheet: check.sheet,
     custodian: account.name_of(db, check.custodian_id),
-    readings: check.readings,
+    readings: check.true_readings(),
     remark: check.remark,
-    loans: loan_rows(db, user, db.loans.all_with_key(it => it.lent_under, number - 1).keys()),
+    correction: check.correction.map(it => CorrectionRow {
+      first_typed: check.readings,
+      custodian: account.name_of(db, it.custodian_id),
+      at: it.at,
+      reason: it.reason,
+    }),
+    loans: loan_rows(db, user, judged_by(db, number)),
   })
+}
+
+fn judged_by(db: State, number: Int) -> List<Week> {
+  [number - 1, number]
+    .filter(under => gauge.judge_of_loans(db, under) == number)
+    .flat_map(under => db.loans.all_with_key(it => it.lent_under, under).keys())
 }
 
 fn loan_rows(db: State, user: User, weeks: [Week]) -> List<LoanRow> {

@@ -4,3 +4,4 @@ dl > div { display: block }
 dt { color: var(--muted-foreground); font-size: .9rem }
 dd { margin: 0; font-size: 1.4rem; font-weight: 300; font-variant-numeric: tabular-nums }
 .doubted small { white-space: normal }
+.corrected { display: grid; gap: .25rem }

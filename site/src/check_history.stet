@@ -1,7 +1,7 @@
 // The bench checks so far, and whose work each failure put in doubt.
 import locale
-import ../../share/bench
-import ../../src/gauge_report { CheckRow }
+import ../../share/bench { Readings }
+import ../../src/gauge_report { CheckRow, CorrectionRow }
 import ./drift_chart { DriftChart }
 import ./words
 
@@ -37,7 +37,7 @@ view CheckCard(check: CheckRow) {
     <div class="row">
       <h3>"Check {check.number} · {locale.moment_date(check.at)}"</h3>
       <span class="badge end" class.success={@passes} class.danger={not @passes}>
-        if @passes { "Passed" } else { "Failed" }
+        if @passes { "Passed" } else if check.correction is none { "Failed" } else { "Corrected: failed" }
       </span>
     </div>
     <dl>
@@ -49,8 +49,20 @@ view CheckCard(check: CheckRow) {
       }
     </dl>
     if not check.remark.is_blank() { <p class="note-text">{check.remark}</p> }
+    if check.correction is some(correction) {
+      <Corrected correction={correction} true_readings={check.readings}/>
+    }
     if not @passes and not check.loans.is_empty() { <Doubted check={check}/> }
     <small class="muted">"Sheet {check.sheet}, recorded by {check.custodian}"</small>
+  </div>
+}
+
+view Corrected(correction: CorrectionRow, true_readings: Readings) {
+  <div class="corrected">
+    <h4>"Corrected by {correction.custodian} on {locale.date_time(correction.at)}"</h4>
+    <p>"First typed as a pass: " <del>{words.readings(correction.first_typed)}</del></p>
+    <p>"True readings: {words.readings(true_readings)}"</p>
+    <p class="note-text">"Reason: {correction.reason}"</p>
   </div>
 }
 

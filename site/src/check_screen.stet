@@ -68,6 +68,7 @@ fn confirm_verdict(readings: Readings, on_bench: Bench) -> Bool {
 }
 
 fn consequence(on_bench: Bench) -> Text {
+  if on_bench.is_corrected { return "It already stands failed, so nobody will be told again." }
   if on_bench.borrowers.is_empty() { return "Nobody has borrowed it since its last check." }
   names = locale.list(Map.of(on_bench.borrowers, name => (copy name, true)).keys())
   "{names} will be told that their work is in doubt, refunded, and given priority."

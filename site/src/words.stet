@@ -1,7 +1,7 @@
 // How the screens write dates and counts.
 import locale
 import time
-import ../../share/bench { Bar }
+import ../../share/bench { Bar, Readings }
 import ../../share/calendar { Week }
 
 fn sunday(week: Week) -> time.Date { week.plus_days(6) else week }
@@ -36,3 +36,5 @@ pub fn sign(number: Int) -> Str {
 }
 
 pub fn error(bar: Bar) -> Text { "{sign(bar.units)}{bar.abs()}" }
+
+pub fn readings(shown: Readings) -> Text { "{shown.at_0}, {shown.at_100} and {shown.at_200} bar" }
