@@ -284,6 +284,7 @@ test "correcting a pass tells and refunds those who borrowed the gauge before it
     tab.click("Correct this pass")
     fill_in(tab, "200.083", "Two digits were swapped.")
     expect tab.has_text(css("dialog"), "Its worst error is +0.083 bar. ann and bo will be told")
+    tab.set_network(each(:ok, :lost_reply(1)))
     tab.click("Record the correction")
     wait(1m)
 
@@ -296,5 +297,55 @@ test "correcting a pass tells and refunds those who borrowed the gauge before it
       expect notice.contains("On Mar 13, 2027, it was out by +0.083 bar")
       expect mails.size == 1 and last_as_reply(mails).contains("It was out by 0.083 bar")
     }
+  })
+}
+
+test "only a custodian is offered a correction, of the last pass, while the gauge is in" {
+  play(() => {
+    (cass, ann, _) = cass_ann_and_bo()
+    (office, yard) = (cass.open_tab("/gauge"), ann.open_tab("/gauge"))
+    expect not office.is_visible("Correct this pass")
+    receive(cass, 2)
+    record_sheet(cass, "B-3", worse)
+    wait(5s)
+    expect office.count(css(".check a")) == 1 and not yard.is_visible("Correct this pass")
+    office.click("Correct this pass")
+    expect office.is_visible("Sheet B-2 was typed as 0.010, 100.044 and 200.038 bar.")
+
+    correct_check(cass, 2)
+    wait(5s)
+    expect office.is_visible("That pass has already been corrected.")
+    office.click("Go to the gauge")
+    yard.visit("/gauge/correct/2")
+    expect not office.is_visible("Correct this pass") and yard.count(css("form")) == 0
+  })
+}
+
+test "the form explains a mistake, and corrects nothing until she confirms" {
+  play(() => {
+    tab = open_desk().open_tab("/gauge/correct/1")
+    before = saved()
+    fill_in(tab, "200.050", "A slip")
+    expect tab.is_visible("Those readings pass. A pass can only be corrected to a failure.")
+    fill_in(tab, "200.083", " ")
+    expect tab.is_visible("Give a reason, in up to 300 characters.")
+    fill_in(tab, "200.083", "A slip")
+    expect tab.has_text(css("dialog"), "It puts no more work in doubt, so nobody will be told.")
+    tab.press("escape")
+    expect saved() == before
+  })
+}
+
+test "a loan that's made while her question is open isn't put in doubt unseen" {
+  play(() => {
+    (cass, ann) = (open_desk(), joined("ann"))
+    win(ann, 1)
+    tab = cass.open_tab("/gauge/correct/1")
+    fill_in(tab, "200.083", "A slip")
+    lend(cass, 1)
+    receive(cass, 1)
+    wait(5s)
+    if tab.is_visible("Record the correction") { tab.click("Record the correction") }
+    expect holding(ann) == (1, 0)
   })
 }

@@ -2,7 +2,9 @@
 import server/backend { Now, User }
 import ../share/bench { Readings }
 import ../share/calendar { Week }
+import ./access
 import ./account
+import ./corrections
 import ./gauge { Hold }
 import ./loans
 import ./state { LoanStatus, State }
@@ -48,6 +50,7 @@ pub data CheckRow {
   readings: Readings,
   remark: Text,
   correction: CorrectionRow?,
+  may_correct: Bool,
   loans: List<LoanRow>,
 }
 
@@ -66,6 +69,7 @@ export query checks(user: User, db: State) -> List<CheckRow> {
       at: it.at,
       reason: it.reason,
     }),
+    may_correct: access.is_custodian(user) and corrections.refusal(db, number) is none,
     loans: loan_rows(db, user, judged_by(db, number)),
   })
 }

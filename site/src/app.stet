@@ -5,6 +5,7 @@ import site
 import ./layout { Entrance, Layout }
 import ./account_screen
 import ./check_screen
+import ./correction_screen
 import ./draw_screen
 import ./gauge_screen
 import ./lots_screen

@@ -5,3 +5,4 @@ dt { color: var(--muted-foreground); font-size: .9rem }
 dd { margin: 0; font-size: 1.4rem; font-weight: 300; font-variant-numeric: tabular-nums }
 .doubted small { white-space: normal }
 .corrected { display: grid; gap: .25rem }
+.corrected p { margin: 0 }

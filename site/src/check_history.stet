@@ -37,7 +37,13 @@ view CheckCard(check: CheckRow) {
     <div class="row">
       <h3>"Check {check.number} · {locale.moment_date(check.at)}"</h3>
       <span class="badge end" class.success={@passes} class.danger={not @passes}>
-        if @passes { "Passed" } else if check.correction is none { "Failed" } else { "Corrected: failed" }
+        if @passes {
+          "Passed"
+        } else if check.correction is none {
+          "Failed"
+        } else {
+          "Corrected: failed"
+        }
       </span>
     </div>
     <dl>
@@ -54,13 +60,16 @@ view CheckCard(check: CheckRow) {
     }
     if not @passes and not check.loans.is_empty() { <Doubted check={check}/> }
     <small class="muted">"Sheet {check.sheet}, recorded by {check.custodian}"</small>
+    if check.may_correct {
+      <a class="button glove" href="/gauge/correct/{check.number}">"Correct this pass"</a>
+    }
   </div>
 }
 
 view Corrected(correction: CorrectionRow, true_readings: Readings) {
   <div class="corrected">
     <h4>"Corrected by {correction.custodian} on {locale.date_time(correction.at)}"</h4>
-    <p>"First typed as a pass: " <del>{words.readings(correction.first_typed)}</del></p>
+    <p>"First typed as a pass: {words.readings(correction.first_typed)}"</p>
     <p>"True readings: {words.readings(true_readings)}"</p>
     <p class="note-text">"Reason: {correction.reason}"</p>
   </div>

@@ -29,21 +29,7 @@ view CheckScreen() at "/gauge/check" in Shell {
   </hgroup>
   <form class="card" on.submit={await record(form)}>
     <Field label="Bench sheet number" name="sheet" required autocomplete="off"/>
-    <Field label="Reading at 0 bar" name="readings.at_0" required autocomplete="off"/>
-    <Field
-      label="Reading at 100 bar"
-      name="readings.at_100"
-      inputmode="decimal"
-      required
-      autocomplete="off"
-    />
-    <Field
-      label="Reading at 200 bar"
-      name="readings.at_200"
-      inputmode="decimal"
-      required
-      autocomplete="off"
-    />
+    <ReadingFields/>
     <Field label="Remark, which every member can read" name="remark" autocomplete="off"/>
     <footer>
       <button class="glove primary">"Review the verdict"</button>
@@ -52,7 +38,25 @@ view CheckScreen() at "/gauge/check" in Shell {
   </form>
 }
 
-// A check can't be changed afterward, so a slip of the finger has to be caught here.
+pub view ReadingFields() {
+  <Field label="Reading at 0 bar" name="readings.at_0" required autocomplete="off"/>
+  <Field
+    label="Reading at 100 bar"
+    name="readings.at_100"
+    inputmode="decimal"
+    required
+    autocomplete="off"
+  />
+  <Field
+    label="Reading at 200 bar"
+    name="readings.at_200"
+    inputmode="decimal"
+    required
+    autocomplete="off"
+  />
+}
+
+// Only the last pass can be corrected afterward, so a slip of the finger should be caught here.
 fn confirm_verdict(readings: Readings, on_bench: Bench) -> Bool {
   worst = "Its worst error is {words.error(readings.worst_error())} bar."
   if readings.passes() {
@@ -68,8 +72,15 @@ fn confirm_verdict(readings: Readings, on_bench: Bench) -> Bool {
 }
 
 fn consequence(on_bench: Bench) -> Text {
-  if on_bench.is_corrected { return "It already stands failed, so nobody will be told again." }
-  if on_bench.borrowers.is_empty() { return "Nobody has borrowed it since its last check." }
-  names = locale.list(Map.of(on_bench.borrowers, name => (copy name, true)).keys())
+  if on_bench.is_corrected {
+    return "It already stands failed, so nobody will be told again."
+  }
+
+  who_will_be_told(on_bench.borrowers) else "Nobody has borrowed it since its last check."
+}
+
+pub fn who_will_be_told(borrowers: [Text]) -> Text? {
+  if borrowers.is_empty() { return none }
+  names = locale.list(Map.of(borrowers, name => (copy name, true)).keys())
   "{names} will be told that their work is in doubt, refunded, and given priority."
 }
