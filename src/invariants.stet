@@ -57,7 +57,7 @@ pub spec fn no_doubt_is_missed(db: State) -> Bool {
   every week: Week {
     if db.loans.row(week) is some(loan) and loan.handover is some(handover) {
       number = handover.check_number
-      is_cleared = number == db.checks.count_in(:all) or rules.is_good(db, number + 1)
+      is_cleared = number >= db.checks.size() or rules.is_good(db, number + 1)
       loan.status is :in_doubt or (rules.is_good(db, number) and is_cleared)
     }
   }
@@ -68,7 +68,7 @@ pub fn doubts_cover_failures(db: State) -> Bool {
 
   db.loans.all().values().all(loan => {
     number = loan.handover?.check_number else return true
-    is_cleared = number == db.checks.size() or rules.is_good(db, number + 1)
+    is_cleared = number >= db.checks.size() or rules.is_good(db, number + 1)
     loan.status is :in_doubt or (rules.is_good(db, number) and is_cleared)
   })
 }
@@ -76,9 +76,10 @@ pub fn doubts_cover_failures(db: State) -> Bool {
 // Whatever mix of failures and corrections has left the gauge failed, a loan that isn't in doubt
 // has a later check that's still good.
 pub proof fn failures_reach_the_last_good_check(db: State, week: Week) {
-  require is_valid(db) and not rules.is_good(db, db.checks.count_in(:all))
+  require is_valid(db) and not rules.is_good(db, db.checks.size())
   claim if db.loans.row(week) is some(loan) and loan.handover is some(handover) {
-    loan.status is :in_doubt or rules.is_good(db, handover.check_number + 1)
+    number = handover.check_number
+    loan.status is :in_doubt or (number < db.checks.size() and rules.is_good(db, number + 1))
   }
 }
 
