@@ -1,13 +1,7 @@
 # Notes
 
 ## Open questions
-The brief leaves these open. Each has the answer that the app gives today.
-
-- **Which lots does winning spend?** The extra ones. Everyone always has one lot of her own, so a borrower who won with no extra lots gets none back, though she is still owed a repeat loan.
-- **Is the priority draw a draw of its own?** No, since there's one gauge and each week is drawn once. Any week entered by someone who is owed a repeat loan is drawn among just those members. The others who entered it have lost, and earn a lot.
-- **What if one member has two loans in doubt?** She has two weeks' work to redo, so she gets both loans' lots back and is owed two repeat loans.
-- **Is a week drawn while the gauge stands failed?** Yes, since it may be mended in time. If it isn't, the winner gets back what she spent.
-- **What if a failure was a typing mistake?** It stands, since people have been told and may have acted. The page shows the verdict and asks before it's recorded. A passing check puts the gauge back in service.
+There are none.
 
 ## Rules that always hold
 Who may see and do what:
@@ -20,13 +14,13 @@ The draw:
 - Nobody enters or withdraws once a week has closed.
 - Each week is drawn once, by the server, among those entered at closing. Nobody can redraw it or change its result.
 - Every lot in a draw has the same chance.
-- Every lost draw earns one extra lot, and winning spends them all.
+- Every lost draw earns one extra lot, and winning spends all her extra ones. She always keeps one lot of her own.
 - Nobody's extra lots, or the repeat loans that she's owed, ever go below zero.
-- While someone who is owed a repeat loan is entered, nobody else can win that week.
+- While someone who is owed a repeat loan is entered, nobody else can win that week. The priority draw is that week's one draw, so the others who entered have lost, and earn a lot.
 
 The gauge:
 - Each draw reserves a loan, which goes only to its winner, and only one loan is out at a time.
-- No loan starts while the gauge stands failed.
+- No loan starts while the gauge stands failed. Weeks are still drawn, since it may be mended in time.
 - What a custodian recorded is never changed or erased. A correction is kept beside the readings as first typed, and changes no draw's result.
 - After a failure or a correction, every loan since the last check that's still good is in doubt. Neither puts any other loan in doubt. Each of those borrowers is told, gets her spent lots back, and is owed a repeat loan.
 - Nobody is refunded twice for one loan, by any mix of failures, corrections and uncollected weeks.
@@ -36,19 +30,22 @@ The gauge:
 - If the server's clock is set back, a week that has been drawn stays closed. The open weeks, and the next week to close, then start from the first that hasn't been drawn.
 - The odds for a later week are as things stand, since each draw before it changes people's lots. A chance is shown as 0% or 100% only when she holds none of the lots, or all of them.
 - A priority week with two or more entrants shows "Depends on an earlier draw", in place of its chances and its lots, if everyone with priority in it is entered for at least as many earlier undrawn weeks as she's owed repeat loans. On the first screen, the viewer counts as an entrant.
-- The gauge is checked at 0, 100 and 200 bar. It passes if every reading is within 0.050 bar, and exactly 0.050 passes.
+- The gauge is checked at 0, 100 and 200 bar. It passes if every reading is within 0.050 bar, and exactly 0.050 passes. A reading has to be from -10 to 250 bar.
 - It needs a passing check before its first loan, and after every third loan. It can't be checked while it's out.
 - Each check names its bench sheet, and a sheet is recorded only once.
-- A custodian can correct the last pass that was recorded to a failure, once, even if failures or loans have followed it. She gives the true readings, which must fail, and a reason of up to 300 characters, and confirms after seeing who will be told. The gauge mustn't be out.
+- A failure stands even if it was mistyped, since people have been told and may have acted. The page shows the verdict and asks before it's recorded, and a passing check puts the gauge back in service.
+- A custodian can correct the last pass that was recorded to a failure, once, even if failures or loans have followed it. She gives the true readings, which must fail, and a reason of up to 300 characters, and confirms after seeing who will be told. The gauge mustn't be out. An older pass stands.
 - A correction does all that a failure does, for the loans on both sides of that pass. Their notices give the true error, and the day of the check. A loan that's already in doubt is left alone, and so is its notice.
 - The gauge stands failed from the moment of a correction until a new check passes. So a week that ended before it isn't refunded as one in which the gauge stood failed.
 - The gauge is handed over only during the week that was won.
+- A member with two loans in doubt gets both loans' lots back, and is owed two repeat loans. One who had spent no extra lots gets none back, but is still owed a repeat loan, and her notice and mail say so.
 - A failure enters its borrowers for the next week to close. They may withdraw, and they keep their priority in any week that they enter until they win.
 - A borrower is told of a failure by email, and by a notice that stays on her first screen until she says that she has read it. Everyone can see whether she has. If she brought the gauge back late, both say until when she had it. The mail says whether she's entered for the next draw, as things stand when it's sent.
 - A winner who doesn't collect the gauge has still spent her lots. She gets them back, with any priority, if the gauge stood failed during her week or couldn't be lent as it ended, if the server drew her week after it began, or if a failure had entered her for it. She gets nothing back if she still has the gauge from an earlier loan as her week ends.
 - She also gets them back if the gauge became ready to lend only after 00:00 UTC on her Thursday, because someone else had it or it awaited a check, even its first. That's not for a winner who had the gauge herself during that week. A week that has been settled isn't revisited.
 - A week that she didn't collect and wasn't refunded for counts as a loan if she still had the gauge as it began. So a failure puts it in doubt along with the earlier loan. It isn't one of the three loans between checks.
-- If the server was down at a closing, it makes the missed draws in order when it's back. No check, correction or handover is recorded until it has caught up.
-- Disabling a member leaves her entries as they are, so that a custodian can't thin out a draw. A later failure doesn't enter her, and its mail tells her to ask a custodian if she wants the repeat loan.
+- If the server was down at a closing, it makes the missed draws in order when it's back. No check, correction or handover is recorded until it has caught up. An outage alone doesn't refund a week that was drawn in time.
+- Disabling a member leaves her entries as they are, so that a custodian can't thin out a draw, and she can still win. A later failure doesn't enter her, and its mail tells her to ask a custodian if she wants the repeat loan.
+- Two members can have the same name.
 - A custodian can load sample members and a made-up history, but only before anyone has entered or any check is recorded, and while hers is the only account. An invitation counts as an account until it's withdrawn, and the other setting-up steps stay on offer meanwhile. It's the one change that may be dated in the past, it involves only sample members, and it can't be undone.
 - A new build doesn't start on data in which a draw lacks its loan, someone is in a draw twice or has spent what she didn't have, a check's number is skipped, a loan began without a pass, or a loan that should be in doubt isn't. Its log says which.

@@ -1,30 +1,40 @@
 # Reference Gauge Draw
 
-A weekly lottery for a cooperative's shared reference gauge. Members enter for the weeks that they can use, and the server draws each week as it closes. Losing earns an extra lot, and winning spends them. If a bench check finds that the gauge has drifted, everyone who borrowed it since its last good check is told, gets her lots back, and has priority for a repeat loan.
+A weekly lottery for a cooperative's shared reference gauge. Members enter for the weeks that they can use, and the server draws each week as it closes. Losing earns an extra lot, and winning spends them. If a bench check finds that the gauge has drifted, everyone who borrowed it since its last good check is told, gets her lots back, and has priority for a repeat loan. A custodian who mistyped a failure as a pass can correct it, with the same effect.
 
-SPEC.md is the brief, NOTES.md has the rules and the open questions, and REVIEWS.md says what a reviewer found.
+SPEC.md is the brief, NOTES.md has the rules, and REVIEWS.md says what a reviewer found.
 
 ## Trying it
     stet build
     ADMIN_EMAIL=you@example.com ADMIN_PASSWORD=choose-your-own SMTP=log tmp/main
 
-Open http://127.0.0.1:8080 and sign in. The admin is also a custodian. **Try sample data** adds seven members and twelve weeks of history, and you can then sign in as ines, tomas, amara, wei, ruth, joel or sofia, each @sample.example. `SMTP=log` prints the mail, and to start over, remove the folder data/.
+Open http://127.0.0.1:8080 and sign in. The admin is also a custodian. While hers is the only account, **Try sample data** adds seven members and twelve weeks of history, and you can then sign in as ines, tomas, amara, wei, ruth, joel or sofia, each @sample.example. `SMTP=log` prints the mail, and to start over, remove the folder data/.
 
 `stet run --watch` serves it while you work, and `stet test` runs the tests. Both need Node 22.15 or later.
+
+## Limits
+- Only the last pass can be corrected. Older passes stand, and so does a failure or a correction that was mistyped.
+- An outage alone refunds no week, even if the server was down for all of it. The exception is a week that it drew only after that week had begun.
+- A disabled member can win a week that she had entered.
+- Names needn't be unique, and a handover shows only a name.
+- Readings run from -10 to 250 bar. For a gauge that's further out, record a failure within that range, and put the true figure in the remark.
 
 ## What's proved
 **Every change** that the server can make is proved to keep these, apart from loading the sample. They're also checked as each change is saved.
 - Nobody enters or withdraws once a week has closed. A member enters and withdraws only herself.
 - No member or custodian can make a draw, and none is made before closing. A draw has everyone who was entered, once, and nobody else. It's never changed or removed.
-- After an outage, draws and lapses happen in order, and before any handover, return or check.
+- After an outage, draws and lapses happen in order, and before any handover, return, check or correction.
 - Each draw reserves a loan for its winner, and only a custodian hands it over or takes it back.
-- No loan starts unless the latest bench check passed. Nor does one start outside its week, while another is out, or as the fourth since a check.
-- Only a custodian records a check, and not while the gauge is out. A check is never changed, and no two have the same sheet number.
-- A failed check puts in doubt every loan since the check before, and no other. That includes a week that its winner spent her lots on, and didn't collect because she still had the gauge.
-- It enters those borrowers for the next week to close, unless they're disabled, and enters nobody else. Only the borrower can mark her notice as read.
+- No loan starts unless the latest bench check passed and hasn't been corrected. Nor does one start outside its week, while another is out, or as the fourth since a check.
+- Only a custodian records or corrects a check, and not while the gauge is out. What she recorded is never changed or erased, and no two checks have the same sheet number.
+- Only the last pass is corrected, only once, and only to readings that fail. The correction is saved in the name of whoever made it.
+- After a failure or a correction, every loan since the last check that's still good is in doubt, and no other has been put in doubt. That includes a week that its winner spent her lots on, and didn't collect because she still had the gauge.
+- Either one enters the borrowers whom it has just put in doubt for the next week to close, unless they're disabled, and enters nobody else. Only the borrower can mark her notice as read.
 - A failed check while the gauge already stands failed changes no loan and no entry.
 - An uncollected loan lapses only after its week, and is refunded in just the cases that NOTES.md lists.
-- A loan that's in doubt or called off stays so. No draw, check, handover or return is backdated.
+- A loan that's in doubt or called off stays so. No draw, check, correction, handover or return is backdated.
+
+**The sample** is never loaded while anyone else is listed by name. That each account and invitation has a name is only tested.
 
 **Lots and refunds.**
 - A member's extra lots are her lost draws, less what she spent on wins that weren't refunded. So nobody is refunded twice, or has more extra lots than lost draws. She's owed one repeat loan for each loan in doubt, less those that she has used.
@@ -41,25 +51,27 @@ Open http://127.0.0.1:8080 and sign in. The admin is also a custodian. **Try sam
 - A chance is rounded by less than one point. It's 0% only if she holds none of the lots, and 100% only if she holds them all. That's as things stand: new entries and earlier draws can change it.
 
 ### Where the proofs stop
-- They take Stet's store, its sign-in, its random numbers and the server's clock on trust. So too with what a custodian records: a loan that she leaves out, or a failure that she mistypes as a pass, puts nobody's work in doubt.
+- They take Stet's store, its sign-in, its random numbers and the server's clock on trust. So too with what a custodian records: a loan that she leaves out, or a failure that she mistypes as a pass and doesn't correct, puts nobody's work in doubt.
 - The rules take any change with nobody signed in for the server's own. If someone adds a route for visitors that draws a closed week, they won't stop it, or see that its lot is random. There's no such route today.
-- The sample skips the rules, which the store allows only before the first entry, draw or check. Its rows, and those that another build saved, are checked at run time for what the proofs about lots rest on (src/invariants.stet). A build doesn't start on rows that fail.
-- The rules and the code share the calendar, the search for the next open week, the roles' ranks, and the index that counts the loans since a check.
+- The sample skips the other rules, which the store allows only before the first entry, draw or check. Its rows, and those that another build saved, are checked at run time for what the proofs about lots rest on (src/invariants.stet). A build doesn't start on rows that fail.
+- The rules and the code share the calendar, the searches for the next open week, the last pass and the last good check, the roles' ranks, and the index that counts the loans since a check.
 - The proof about notes says nothing of timing, of panics, or of someone who can read the server's disk. Nor does it cover a route that gets a member's own note from `notes.one` and then copies it somewhere public.
 - That only a custodian sets someone else's name is checked at run time.
 
 ## What's only tested
 - That a rightful request succeeds and saves what was asked, and that each week does get drawn, even after a crash or an outage.
 - That entries close at noon on Friday, and that two lots win twice as often as one.
-- That each borrower's notices are shown and her mail is sent, and what they say: until when she had the gauge, and whether she's entered. The mail leaves out her note.
+- That each borrower's notices are shown and her mail is sent, and what they say: the error, until when she had the gauge, what she got back, and whether she's entered. The mail leaves out her note.
 - That the weeks on offer are those that can be entered, and that the odds, lots, statements and results which members are sent match the proved counts.
+- Which weeks show "Depends on an earlier draw", and that any other 0% or 100% outlasts the draws before it.
+- That a custodian is shown who will be told before she corrects a pass, and that members see both sets of readings.
 - Accounts, invitations and roles, and that a visitor sees nothing.
 - The sample, and everything on the page.
 
 src/rules.tests breaks each rule on purpose, and src/standings.tests compares the lots with a plain ledger over generated seasons.
 
 ## The code
-Start at src/state.stet, which has the data and names the rules that src/rules.stet spells out. No balance of lots is saved: src/standings.stet counts it from the draws and loans, so a refund is a loan's status and not a payment. src/ledger.stet says what that count should be, and src/invariants.stet what's always true of the rows. src/lottery.stet and src/schedule.stet make the draws, and src/checks.stet handles a failure. The screens are in site/src/, and share/ has the closing times and the tolerance.
+Start at src/state.stet, which has the data and names the rules that src/rules.stet spells out. No balance of lots is saved: src/standings.stet counts it from the draws and loans, so a refund is a loan's status and not a payment. src/ledger.stet says what that count should be, and src/invariants.stet what's always true of the rows. src/lottery.stet and src/schedule.stet make the draws, and src/checks.stet handles a failure, or a correction that src/corrections.stet has allowed. The screens are in site/src/, and share/ has the closing times and the tolerance.
 
 The page uses Stet's look, data_table, dialog, toasts, avatar and icons. The dial and the drift chart are SVG of its own, since there's no part for charts. It leaves relative_time, because a closing needs an exact time, and tabs, because each screen has its own address.
 

@@ -16,7 +16,7 @@ All four are fixed, in the commits that follow this review.
 4. **If the clock is set back past a draw, a failure enters nobody.** README.md named this gap. Mar 15–21 is drawn, the clock goes back an hour, and a failure is recorded. The brief puts its borrower in a priority draw, so she should be entered for Mar 22–28. She wasn't, and her first screen offered the drawn week at 100%.
 
 ### For the owner to decide
-The brief doesn't settle these. I saw each happen, and the app still does so.
+The brief doesn't settle these. I saw each happen, and the owner has since decided them. 1 to 4 are mended, apart from the outage in 2, and README.md gives the rest as limits.
 1. **A pass that was mistyped hides the drift.** If a failure is recorded straight after it, nobody is told or refunded, since no loan came between the two. A custodian could be allowed to strike out a pass.
 2. **A winner can lose her lots for a week that she could hardly have used.** She does if the last borrower brings the gauge back at 23:00 on Sunday, or if the server is down for her whole week. A week in which the gauge stood failed for an hour is refunded. Any week in which it was held up could be.
 3. **A later week's 0% isn't certain.** Ann is owed one repeat loan, and is entered for the next two weeks. Bo is shown 0% for the second, though Ann will use her priority on the first, and he then has 50%. He may not enter. The screen could say "depends on an earlier draw".

@@ -53,7 +53,7 @@ fn put_in_doubt(edit db: State, since: Int) -> List<Week> {
 
   claim every week: Week { has_doubted_just(old db, db, since, result, week) }
 
-  // These follow from those above, and are in the terms that the proof of `State.rules` needs.
+  // This follows from those above, and is in the terms that the proof of `State.rules` needs.
   claim every (week, loan) in (old db).loans.entries() {
     if rules.is_open_to_doubt(old db, week, loan, since) { db.loans.row(week)?.status == :in_doubt }
   }
