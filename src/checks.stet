@@ -53,9 +53,14 @@ fn put_in_doubt(edit db: State, since: Int) -> List<Week> {
 
   claim every week: Week { has_doubted_just(old db, db, since, result, week) }
 
-  // This follows from those above, and is in the terms that the proof of `State.rules` needs.
+  // These follow from those above, and are in the terms that the proof of `State.rules` needs.
   claim every (week, loan) in (old db).loans.entries() {
     if rules.is_open_to_doubt(old db, week, loan, since) { db.loans.row(week)?.status == :in_doubt }
+  }
+
+  claim every week in result {
+    db.loans.row(week) is some(loan)
+      and rules.is_newly_in_doubt((old db).loans, db.loans, loan.borrower_id)
   }
 
   before = copy db
@@ -70,6 +75,15 @@ fn put_in_doubt(edit db: State, since: Int) -> List<Week> {
 
     handover = gauge.handover_since(before, week, since)
     db.loans.put(week, Loan { ..loan, status: :in_doubt, handover })
+  }
+
+  prove every week in weeks {
+    before.loans.row(week) is some(was)
+      and before.loans.entries().has((week, was))
+      and was.status is not :in_doubt
+      and db.loans.row(week) is some(loan)
+      and loan.status is :in_doubt
+      and loan.borrower_id == was.borrower_id
   }
 
   weeks

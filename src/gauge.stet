@@ -120,12 +120,14 @@ pub fn handover_since(db: State, week: Week, since: Int) -> Handover? {
 
   if loan.status is not :uncollected { return none }
 
-  db.loans.all().values().first_where(it => {
-    it.borrower_id == loan.borrower_id
-      and it.handover is some(earlier)
-      and since <= earlier.check_number <= latest
-      and was_out_at(it, calendar.starts(week))
-  })?.handover
+  db.loans.all()
+    .values()
+    .first_where(it => {
+      it.borrower_id == loan.borrower_id
+        and it.handover is some(earlier)
+        and since <= earlier.check_number <= latest
+        and was_out_at(it, calendar.starts(week))
+    })?.handover
 }
 
 // The check that clears the loans that began under this one, or puts them in doubt. That's the

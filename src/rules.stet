@@ -9,7 +9,7 @@ import ./access
 import ./gauge
 import ./roles { Role }
 import ./standings
-import ./state { Check, Loan, LoanStatus, Note, State }
+import ./state { Check, Loan, LoanIndexes, LoanStatus, Note, State }
 
 fn is_by_custodian(tx: Tx) -> Bool { tx.role >= Role.custodian.rank() }
 
@@ -59,15 +59,17 @@ pub fn failures_enter_only_borrowers(before: State, after: State, tx: Tx) -> Boo
     doubted_since(before, after) is not none
       and week == access.next_open(before.draws, tx.now)
       and is_active(tx, member_id)
-      and is_newly_in_doubt(before, after, member_id)
+      and is_newly_in_doubt(before.loans, after.loans, member_id)
   })
 }
 
-fn is_newly_in_doubt(before: State, after: State, member_id: Str) -> Bool {
-  before.loans.all().to_list().any(((week, loan)) => {
+pub type Loans = store.Table<Week, Loan, store.InMemory, LoanIndexes>
+
+pub fn is_newly_in_doubt(before: Loans, after: Loans, member_id: Str) -> Bool {
+  before.all().to_list().any(((week, loan)) => {
     loan.borrower_id == member_id
       and loan.status is not :in_doubt
-      and after.loans.get(week)?.status == :in_doubt
+      and after.get(week)?.status == :in_doubt
   })
 }
 
