@@ -1,7 +1,9 @@
 # Notes
 
 ## Open questions
-There are none.
+The ticket on standbys doesn't settle these. Each says what the program does today.
+- **Should a standby be refunded for a hold-up that was over before she took the week?** She is, if she then doesn't collect it, since her loan is under all the rules for a winner's. So it counts that the week was drawn late, that the gauge stood failed earlier in it, or that it was ready only after Thursday began.
+- **Should an open offer hold back a later week's 0%?** It doesn't. A standby who takes a week uses a repeat loan, which can make a later priority draw an ordinary one, but "Depends on an earlier draw" goes only by draws.
 
 ## Rules that always hold
 Who may see and do what:
@@ -15,11 +17,18 @@ The draw:
 - Each week is drawn once, by the server, among those entered at closing. Nobody can redraw it or change its result.
 - Every lot in a draw has the same chance.
 - Every lost draw earns one extra lot, and winning spends all her extra ones. She always keeps one lot of her own.
+- Each draw also puts all its losers in order, as standbys. Those with priority come first. Within each group, each place is drawn among those left, by the lots that they held at closing. Nobody can change the order.
 - Nobody's extra lots, or the repeat loans that she's owed, ever go below zero.
 - While someone who is owed a repeat loan is entered, nobody else can win that week. The priority draw is that week's one draw, so the others who entered have lost, and earn a lot.
 
+Giving a week up:
+- A week goes only to its winner or, once she has given it up, to the first standby who hasn't declined or run out of time. Nobody, not even a custodian, can give up, take or decline for another member.
+- Giving up is final. Nothing later refunds the winner for that week, and it never counts as her loan.
+- A standby who takes a week spends all the extra lots that she then holds, and one repeat loan if she's owed any. She can't give it up in turn.
+- What a member spent comes back at most once, and only to her.
+
 The gauge:
-- Each draw reserves a loan, which goes only to its winner, and only one loan is out at a time.
+- Each draw reserves a loan, and only one loan is out at a time.
 - No loan starts while the gauge stands failed. Weeks are still drawn, since it may be mended in time.
 - What a custodian recorded is never changed or erased. A correction is kept beside the readings as first typed, and changes no draw's result.
 - After a failure or a correction, every loan since the last check that's still good is in doubt. Neither puts any other loan in doubt. Each of those borrowers is told, gets her spent lots back, and is owed a repeat loan.
@@ -37,14 +46,22 @@ The gauge:
 - A custodian can correct the last pass that was recorded to a failure, once, even if failures or loans have followed it. She gives the true readings, which must fail, and a reason of up to 300 characters, and confirms after seeing who will be told. The gauge mustn't be out. An older pass stands.
 - A correction does all that a failure does, for the loans on both sides of that pass. Their notices give the true error, and the day of the check. A loan that's already in doubt is left alone, and so is its notice.
 - The gauge stands failed from the moment of a correction until a new check passes. So a week that ended before it isn't refunded as one in which the gauge stood failed.
-- The gauge is handed over only during the week that was won.
+- The gauge is handed over only during the week that was won, and only if the week still belongs to the member whom the custodian was shown.
 - A member with two loans in doubt gets both loans' lots back, and is owed two repeat loans. One who had spent no extra lots gets none back, but is still owed a repeat loan, and her notice and mail say so.
 - A failure enters its borrowers for the next week to close. They may withdraw, and they keep their priority in any week that they enter until they win.
 - A borrower is told of a failure by email, and by a notice that stays on her first screen until she says that she has read it. Everyone can see whether she has. If she brought the gauge back late, both say until when she had it. The mail says whether she's entered for the next draw, as things stand when it's sent.
 - A winner who doesn't collect the gauge has still spent her lots. She gets them back, with any priority, if the gauge stood failed during her week or couldn't be lent as it ended, if the server drew her week after it began, or if a failure had entered her for it. She gets nothing back if she still has the gauge from an earlier loan as her week ends.
 - She also gets them back if the gauge became ready to lend only after 00:00 UTC on her Thursday, because someone else had it or it awaited a check, even its first. That's not for a winner who had the gauge herself during that week. A week that has been settled isn't revisited.
 - A week that she didn't collect and wasn't refunded for counts as a loan if she still had the gauge as it began. So a failure puts it in doubt along with the earlier loan. It isn't one of the three loans between checks.
-- If the server was down at a closing, it makes the missed draws in order when it's back. No check, correction or handover is recorded until it has caught up. An outage alone doesn't refund a week that was drawn in time.
+- A winner is mailed that she has won. She can give the week up on its page, until its handover or its end, even while she has the gauge from an earlier loan.
+- Giving up refunds her lots and any priority, at once, only if a failure had entered her for the week, it was drawn after it began, or the gauge stands failed as she gives it up. A gauge that only awaits a check hasn't failed. She's shown which before she confirms, and is asked again if that has changed.
+- A week that's given up is offered to one standby at a time, by mail and on her first screen, with her deadline and what she'd spend. If that changes before she takes it, she's asked again. Every member sees the order, whose offer is open and who took the week.
+- An offer runs out after 24 hours, or as the week ends if that's sooner, and at the deadline it's too late. If she declines, which costs nothing, or it runs out, the next standby's offer is made at once. After an outage, its 24 hours start when the server makes it.
+- Offers go on while the gauge stands failed. A disabled standby isn't skipped, and her offer runs out.
+- If nobody takes a week, it shows as "Given up" and has no loan. A week that was drawn before there were standbys is offered to nobody.
+- A week that a standby has taken is under all the rules for a winner's, and any refund is of what she spent to take it. Having been entered by a failure earns her none.
+- A mail that was held up goes by how things stand as it's sent. An offer that has closed by then isn't mailed, and a winner is told that she can give her week up only if she still can.
+- If the server was down at a closing, it makes the missed draws in order when it's back. No check, correction or handover is recorded, and nobody gives up or takes a week, until it has caught up. An outage alone doesn't refund a week that was drawn in time.
 - Disabling a member leaves her entries as they are, so that a custodian can't thin out a draw, and she can still win. A later failure doesn't enter her, and its mail tells her to ask a custodian if she wants the repeat loan.
 - Two members can have the same name.
 - A custodian can load sample members and a made-up history, but only before anyone has entered or any check is recorded, and while hers is the only account. An invitation counts as an account until it's withdrawn, and the other setting-up steps stay on offer meanwhile. It's the one change that may be dated in the past, it involves only sample members, and it can't be undone.
