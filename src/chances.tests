@@ -165,7 +165,7 @@ fn Outlook.rows(self) -> State {
   for index, borrower in @borrowers {
     (who, won) = (borrower else continue, week(index - 3))
     db.entries.put((won, who.name), Entry {})
-    schedule.draw(edit db, won, 0, calendar.closes(won))
+    schedule.draw(edit db, won, 0, calendar.closes(won), _ => 0)
   }
 
   for won in db.loans.keys_in(:all) {
@@ -209,7 +209,7 @@ test "a 0% or a 100% comes true, however the draws before it go" (outlook: Outlo
     if outlook.entrants(index).is_empty() { continue }
     drawn = week(index + 1)
     lot = Int(outlook.luck[index]) % lottery.drum(standings.stakes(db, drawn)).sum()
-    schedule.draw(edit db, drawn, lot, calendar.closes(drawn))
+    schedule.draw(edit db, drawn, lot, calendar.closes(drawn), _ => 0)
     for at, percent in outlook.percents(before, index) {
       if percent is some(0 | 100) { expect outlook.percents(db, index)[at] == percent }
     }

@@ -1,4 +1,5 @@
-// One week's lottery: how many lots each entrant has in the drum, and whose a drawn lot is.
+// One week's lottery: how many lots each entrant has in the drum, whose a drawn lot is, and the
+// order of its standbys.
 
 // What one entrant brings to a draw. She has priority if she's owed a repeat loan.
 pub data Stake { member_id: Text, extra_lots: u32 = 0, has_priority: Bool = false }
@@ -53,4 +54,23 @@ pub fn winner(stakes: [Stake], lot: Size) -> Stake? {
   claim if holder(drum(stakes), lot) is some(at) { result == stakes[at] }
 
   stakes[try holder(drum(stakes), lot)]
+}
+
+// Puts a draw's losers in order, by drawing each place as the week was drawn, among those who are
+// left. `pick` is given a count of lots, and chooses one of them.
+pub fn standby_order(take losers: List<Stake>, pick: fn(Size) -> Size) -> List<Stake> {
+  claim result.size == losers.size
+  claim every stake in losers { result.has(stake) }
+  claim every place in 1..result.size {
+    result[place - 1].has_priority or not result[place].has_priority
+  }
+
+  var left = losers, order = List<Stake>()
+  while not left.is_empty() {
+    lots = drum(left)
+    at = holder(lots, pick(lots.sum())) else panic("the lot is one of those in the drum")
+    order.push(left.remove(at))
+  }
+
+  order
 }

@@ -9,7 +9,7 @@ import ./access
 import ./gauge
 import ./roles { Role }
 import ./standings
-import ./state { Check, Loan, LoanIndexes, LoanStatus, Note, State }
+import ./state { Check, Draw, Loan, LoanIndexes, LoanStatus, Note, State }
 
 fn is_by_custodian(tx: Tx) -> Bool { tx.role >= Role.custodian.rank() }
 
@@ -117,6 +117,16 @@ pub fn draws_reserve_loans(before: State, after: State) -> Bool {
     borrower_id = draw?.winner.member_id else return false
     is_automatic = before.entries.get((week, borrower_id))?.is_automatic == true
     after.loans.get(week) == Loan { borrower_id, is_automatic, status: :reserved }
+  })
+}
+
+pub fn draws_order_their_losers(before: State, after: State) -> Bool {
+  after.draws.all_changes(before.draws, (_, _, draw) => {
+    Draw { stakes, winner, standbys, .. } = draw else return false
+    losers = stakes.filter(stake => stake.member_id != winner.member_id)
+    standbys.size == losers.size
+      and losers.all(stake => standbys.has(stake))
+      and standbys.is_sorted_by(stake => not stake.has_priority)
   })
 }
 

@@ -77,7 +77,7 @@ fn ann_and_bo_entered() -> State {
 }
 
 // Ann wins.
-fn draw(edit db: State) { schedule.draw(edit db, march_8, 0, server.now) }
+fn draw(edit db: State) { schedule.draw(edit db, march_8, 0, server.now, _ => 0) }
 
 fn rig(edit db: State, take stakes: List<Stake>, lot: Size) {
   winner = lottery.winner(stakes, lot) else panic("the test chose a lot that's there")
@@ -145,6 +145,52 @@ test "each draw reserves a loan for its winner, which is automatic only if her e
   expect breaks("reserves a loan", ann_and_bo_entered(), server, db => {
     draw(edit db)
     if loan is some(wrong) { db.loans.put(march_8, wrong) } else { db.loans.remove(march_8) }
+  })
+}
+
+fn set_standbys(edit db: State, take standbys: List<Stake>) {
+  made = db.draws.get(march_8) else panic("it's drawn")
+  db.draws.put(march_8, Draw { ..made, standbys })
+}
+
+test "a draw's standbys are just its losers, and nobody changes their order" {
+  cys_stake = Stake { member_id: "cy" }
+  var db = ann_and_bo_entered()
+  add_entry(edit db, "cy")
+  wrong: List<List<Stake>> = [
+    [],
+    [bos_stake, bos_stake],
+    [anns_stake, bos_stake],
+    [bos_stake, cys_stake, anns_stake],
+  ]
+
+  for standbys in wrong {
+    expect breaks("are its losers", db, server, it => {
+      draw(edit it)
+      set_standbys(edit it, standbys)
+    })
+  }
+
+  draw(edit db)
+  expect breaks("never redrawn", db, each(server, custodian), it => {
+    set_standbys(edit it, [cys_stake, bos_stake])
+  })
+}
+
+test "a standby with priority comes before one with none" {
+  var db = State()
+  for index, id in ["ann", "cy"] {
+    week = calendar.weeks_after(march_8, index - 2)
+    db.entries.put((week, id), Entry {})
+    schedule.draw(edit db, week, 0, calendar.closes(week), _ => 0)
+    db.loans.put(week, Loan { borrower_id: id, status: :in_doubt })
+  }
+
+  for id in ["ann", "bo", "cy"] { add_entry(edit db, id) }
+  expect is_allowed(db, server, draw)
+  expect breaks("priority come first", db, server, it => {
+    draw(edit it)
+    set_standbys(edit it, [bos_stake, Stake { member_id: "cy", has_priority: true }])
   })
 }
 
@@ -484,14 +530,14 @@ fn Team.fail_and_enter(self, keys: [(Week, Text)], is_next_week_drawn: Bool = fa
     week = calendar.weeks_after(march_8, index - 1)
     record(edit before, good)
     before.entries.put((week, borrower_id), Entry {})
-    schedule.draw(edit before, week, 0, calendar.closes(week))
+    schedule.draw(edit before, week, 0, calendar.closes(week), _ => 0)
     loans.start(edit before, week, calendar.starts(week))
     loans.finish(edit before, week, calendar.starts(week))
   }
 
   if is_next_week_drawn {
     before.entries.put((march_15, @other_id), Entry {})
-    schedule.draw(edit before, march_15, 0, calendar.closes(march_15))
+    schedule.draw(edit before, march_15, 0, calendar.closes(march_15), _ => 0)
   }
 
   first_broken_in(before, copy @tx, db => {
@@ -622,7 +668,7 @@ test "a lapsed loan is refunded if it was drawn late, or if a failure entered he
   var db = State()
   record(edit db, good)
   db.entries.put((march_8, "ann"), Entry { is_automatic })
-  schedule.draw(edit db, march_8, 0, if is_late { monday } else { monday - 1ms })
+  schedule.draw(edit db, march_8, 0, if is_late { monday } else { monday - 1ms }, _ => 0)
   expect is_refunded(db) == (is_late or is_automatic)
 }
 
@@ -664,7 +710,7 @@ test "a draw, a lapse, a handover and a check each wait for an earlier draw" {
     rule,
     undrawn,
     at_weeks_end,
-    db => schedule.draw(edit db, march_15, 0, at_weeks_end.now),
+    db => schedule.draw(edit db, march_15, 0, at_weeks_end.now, _ => 0),
   )
   expect breaks(rule, behind, at_weeks_end, db => loans.lapse(edit db, march_8))
   expect breaks(rule, behind, late, db => loans.start(edit db, march_8, late.now))
@@ -676,9 +722,14 @@ test "a draw waits for an earlier loan to lapse, since that may be a refund" {
   late = Actor { ..server, now: calendar.closes(march_22) }
   var behind = won_after([drifted])
   behind.entries.put((march_22, "ann"), Entry {})
-  expect breaks("overdue", behind, late, db => schedule.draw(edit db, march_22, 0, late.now))
+  expect breaks(
+    "overdue",
+    behind,
+    late,
+    db => schedule.draw(edit db, march_22, 0, late.now, _ => 0),
+  )
   loans.lapse(edit behind, march_8)
-  expect is_allowed(behind, late, db => schedule.draw(edit db, march_22, 0, late.now))
+  expect is_allowed(behind, late, db => schedule.draw(edit db, march_22, 0, late.now, _ => 0))
 }
 
 // ## Rows that no proof covers

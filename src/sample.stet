@@ -94,7 +94,7 @@ fn draw(edit db: State, cast: Cast, week: Week, story: PastWeek) {
   (stakes, winner_id) = (standings.stakes(db, week), cast.id(story.winner))
   place = stakes.find_where(stake => stake.member_id == winner_id) else panic("she has entered")
   her_last_lot = lottery.drum(stakes)[..=place].sum() - 1
-  schedule.draw(edit db, week, her_last_lot, calendar.closes(week))
+  schedule.draw(edit db, week, her_last_lot, calendar.closes(week), _ => 0)
   db.set_note((winner_id, week), Private(winner_id, Note { text: story.winner.job }))
 }
 

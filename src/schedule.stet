@@ -25,7 +25,7 @@ pub fn add_jobs(edit router: backend.Router) {
 
 fn draw_at_closing(edit db: State, edit tx: Tx, entry: (Week, Text)) {
   // The lot is one random number, which could have been any of those in the drum.
-  claim before draw(drawn_from, drawn_week, lot, _) {
+  claim before draw(drawn_from, drawn_week, lot, _, _) {
     last Random.below(count) returned picked
       and picked == lot
       and count == lottery.drum(standings.stakes(drawn_from, drawn_week)).sum()
@@ -33,11 +33,12 @@ fn draw_at_closing(edit db: State, edit tx: Tx, entry: (Week, Text)) {
 
   (week, _) = entry
   wait_for_turn(db, calendar.closes(week), tx.now)
-  draw(edit db, week, Random.below(lottery.drum(standings.stakes(db, week)).sum()), tx.now)
+  lot = Random.below(lottery.drum(standings.stakes(db, week)).sum())
+  draw(edit db, week, lot, tx.now, count => Random.below(count))
 }
 
-// Gives the week to whoever holds `lot`.
-pub fn draw(edit db: State, week: Week, lot: Size, now: Moment) {
+// Gives the week to whoever holds `lot`. `pick` chooses the lot for each standby's place.
+pub fn draw(edit db: State, week: Week, lot: Size, now: Moment, pick: fn(Size) -> Size) {
   claim db.draws.differs_only_at((old db).draws, week)
   claim db.draws.row(week) is some(made) and made.stakes == standings.stakes(old db, week)
   claim if invariants.is_valid(old db) { invariants.nobody_is_overdrawn(db) }
@@ -45,8 +46,9 @@ pub fn draw(edit db: State, week: Week, lot: Size, now: Moment) {
   stakes = standings.stakes(db, week)
   winner = lottery.winner(stakes, lot) else panic("the lot is one of those in the drum")
   is_automatic = db.entries.get((week, winner.member_id))?.is_automatic == true
+  standbys = lottery.standby_order(stakes.filter(it => it.member_id != winner.member_id), pick)
   db.loans.insert(week, Loan { borrower_id: winner.member_id, is_automatic })
-  db.draws.insert(week, Draw { drawn_at: now, stakes, lot, winner })
+  db.draws.insert(week, Draw { drawn_at: now, stakes, lot, winner, standbys })
   for stake in stakes {
     invariant every key: (Week, Text) {
       db.entries.row(key) == (old db).entries.row(key)

@@ -90,10 +90,15 @@ test "losing earns a lot and winning spends them, in order, even after weeks of 
     wait(3m)
 
     var lots = Map.of(["ann", "bo", "cy"], name => (Text(name), 1))
+    var spent = List<(Text, Int)>()
     for number in 1..=4 {
+      // A week that's drawn late is refunded as it ends, which is between the next two draws.
+      if spent.get(number - 3) is some((name, count)) { lots.get_or_insert(name, 0) += count }
       expect lots_in(members[0], number) == lots.map((name, count) => "{name} {count}")
+      winner = outcome(members[0], number).winner
+      spent.push((winner, lots[winner] - 1))
       for name in lots.keys() { lots.get_or_insert(name, 0) += 1 }
-      lots[outcome(members[0], number).winner] = 1
+      lots[winner] = 1
     }
   })
 }
@@ -138,7 +143,7 @@ fn two_lots_against_one() -> State {
     for id in ["ann", "bo"] { db.entries.put((week(number), id), state.Entry {}) }
   }
 
-  draw(edit db, week(1), 1, calendar.closes(week(1)))
+  draw(edit db, week(1), 1, calendar.closes(week(1)), _ => 0)
   db
 }
 
@@ -152,6 +157,37 @@ test "two lots win about twice as often as one" {
 
   // That's nearly six standard deviations either way.
   expect 1_850 < anns_wins < 2_150
+}
+
+// Ann, Bo and Cy have entered week 3, with 3, 2 and 1 lots.
+fn three_two_and_one() -> State {
+  var db = State()
+  entrants: List<List<Text>> = [["ann", "di"], ["ann", "bo", "di"], ["ann", "bo", "cy"]]
+  for index, ids in entrants {
+    for id in ids { db.entries.put((week(index + 1), id), state.Entry {}) }
+  }
+
+  draw(edit db, week(1), 1, calendar.closes(week(1)), _ => 0)
+  draw(edit db, week(2), 3, calendar.closes(week(2)), _ => 0)
+  loans.lapse(edit db, week(1))
+  db
+}
+
+test "with 3, 2 and 1 lots, Ann wins half, and Bo is first standby in two thirds of those" {
+  entered = three_two_and_one()
+  var anns_wins = 0, bo_first = 0
+  for _ in 0..6_000 {
+    var db = copy entered, tx = saved_state.fake_tx("", calendar.closes(week(3)))
+    draw_at_closing(edit db, edit tx, (week(3), "ann"))
+    made = db.draws.get(week(3)) else panic("it was drawn")
+    if made.winner.member_id != "ann" { continue }
+    anns_wins += 1
+    if made.standbys[0].member_id == "bo" { bo_first += 1 }
+  }
+
+  // Each is about six standard deviations either way.
+  expect 2_770 < anns_wins < 3_230
+  expect (bo_first - anns_wins * 2 / 3).abs() < 155
 }
 
 test "a custodian can't slip a check in between a closing and its draw" {

@@ -120,7 +120,7 @@ fn run_week(edit db: State, edit ledger: Ledger, monday: Week, plan: Plan) {
   entrants = Set.of(plan.entrants.map(member => Text(member.name)))
   for id in entrants { db.entries.put((monday, id), Entry {}) }
   lot = Int(plan.luck) % lottery.drum(stakes(db, monday)).sum()
-  schedule.draw(edit db, monday, lot, calendar.closes(monday))
+  schedule.draw(edit db, monday, lot, calendar.closes(monday), _ => 0)
   winner = loans.borrower_of(db, monday)
   spent = ledger.draw(entrants, winner)
 

@@ -24,8 +24,14 @@ pub EntryIndexes is store.Indexes<(Week, Text), Entry> {
   fn add_keys(edit self, key: (Week, Text), _entry: Entry) { @closes.add(calendar.closes(key.0)) }
 }
 
-pub data Draw { drawn_at: Moment, stakes: List<Stake>, lot: Size, winner: Stake }
-  where lottery.winner(stakes, lot) == winner
+// `standbys` are its losers, in order. A week that was drawn before there were standbys has none.
+pub data Draw {
+  drawn_at: Moment,
+  stakes: List<Stake>,
+  lot: Size,
+  winner: Stake,
+  standbys: List<Stake> = [],
+} where lottery.winner(stakes, lot) == winner
 
 // `is_refunded` says whether the winner has got back what she spent.
 pub table LoanStatus | is_refunded: Bool {
@@ -231,6 +237,12 @@ pub State is saved_state.Stored {
       rules.draws_reserve_loans(before, after),
     )
     proved require reserved
+
+    standbys = tx.keeps_rule(
+      "a draw's standbys are its losers, and those with priority come first",
+      rules.draws_order_their_losers(before, after),
+    )
+    proved require standbys
 
     to_winners = tx.keeps_rule(
       "a week's loan goes only to its winner",

@@ -25,7 +25,16 @@ pub data Entrant {
 
 pub Entrant is fields.Fields
 
-pub data Outcome { drawn_at: Moment, lot: Int, winner: Text, is_mine: Bool, loan: LoanStatus }
+pub data Standby { key id: Text, name: Text, is_me: Bool }
+
+pub data Outcome {
+  drawn_at: Moment,
+  lot: Int,
+  winner: Text,
+  is_mine: Bool,
+  loan: LoanStatus,
+  standbys: List<Standby>,
+}
 
 // A week is `closed` for the moment until it's drawn, and for good if nobody entered.
 pub data Stage = open | closed | drawn(Outcome)
@@ -40,6 +49,7 @@ export query one(user: User, db: State, now: Now, week: Week) -> WeekOdds {
       winner: account.name_of(db, draw.winner.member_id),
       is_mine: draw.winner.member_id == user.id,
       loan: standings.loan_status(db, week),
+      standbys: draw.standbys.map(stake => standby(db, user, stake.member_id)),
     }
 
     return WeekOdds { week, stage: :drawn(outcome), entrants: entrants(db, user, draw.stakes) }
@@ -55,6 +65,10 @@ export query one(user: User, db: State, now: Now, week: Week) -> WeekOdds {
   stakes = held.stakes_in(db, week)
   is_unsettled = held.depends_on_earlier_draw(db, week, stakes)
   WeekOdds { week, stage, entrants: entrants(db, user, stakes, is_unsettled) }
+}
+
+fn standby(db: State, user: User, id: Str) -> Standby {
+  Standby { id, name: account.name_of(db, id), is_me: id == user.id }
 }
 
 fn entrants(db: State, user: User, stakes: [Stake], is_unsettled: Bool = false) -> List<Entrant> {

@@ -42,6 +42,18 @@ test "a drawn week keeps the odds that it closed with, and marks the winner's lo
   })
 }
 
+test "every member sees a drawn week's standbys, with those who had priority first" {
+  play(() => {
+    tab = load_sample().open_tab("/weeks/2027-02-22")
+    standbys = tab.texts(css(".standbys li"))
+    expect standbys[..2].sorted() == ["Ines Duarte", "Wei Chen"] and standbys[2..] == ["Ruth Adler"]
+    his = sample_member("joel").open_tab("/weeks/2027-02-22")
+    expect his.texts(css(".standbys li")) == standbys
+    his.visit("/weeks/2027-03-08")
+    expect not his.is_visible("Standbys")
+  })
+}
+
 test "the only lot in a draw is lot 1, and a member's own name is marked" {
   play(() => {
     (ann, bo) = (joined("ann"), joined("bo"))

@@ -37,6 +37,9 @@ view WeekScreen(week: Week) at "/weeks/{week}" in Shell {
     </p>
   }
   <Entrants entrants={@odds.entrants} drawn_lot={@drawn_lot} shows_lots={not @is_unsettled}/>
+  if @odds.stage is :drawn(outcome) and not outcome.standbys.is_empty() {
+    <section><Standbys outcome={outcome}/></section>
+  }
   if @odds.stage is not :closed or not @note.is_empty() {
     <section><NoteForm week={week} saved={@note}/></section>
   }
@@ -48,6 +51,18 @@ view Winner(outcome: Outcome) {
     <p>"{if outcome.is_mine { "You" } else { outcome.winner }} won, with lot {outcome.lot}."</p>
     <LoanBadge status={outcome.loan}/>
   </div>
+}
+
+view Standbys(outcome: Outcome) {
+  <hgroup>
+    <h2>"Standbys"</h2>
+    <p>"Drawn with the week. If the winner gives it up, it's offered to them in this order."</p>
+  </hgroup>
+  <ol class="standbys">
+    for standby in outcome.standbys {
+      <li><span class.mine={standby.is_me}>{standby.name}</span></li>
+    }
+  </ol>
 }
 
 view Entrants(entrants: List<Entrant>, drawn_lot: Int?, shows_lots: Bool) {
