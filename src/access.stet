@@ -44,9 +44,14 @@ pub fn check_open(db: State, week: Week, now: Moment) {
   }
 }
 
-// Returns none unless the user won that week.
+pub fn has_won(db: State, member_id: Str, week: Week) -> Bool {
+  db.draws.get(week)?.winner.member_id == member_id
+}
+
+// Returns none unless that week's loan is the user's. A week that she gave up isn't.
 pub fn own_loan(db: State, user: User, week: Week) -> Loan? {
-  if db.loans.get(week) is some(loan) and loan.borrower_id == user.id { loan } else { none }
+  loan = try db.loans.get(week)
+  if loan.borrower_id == user.id and loan.status is not :given_up { loan } else { none }
 }
 
 // Returns none if the note is someone else's, whatever the user's role.

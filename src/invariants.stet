@@ -123,8 +123,10 @@ pub fn standings_are_covered(db: State) -> Bool {
 // Without a draw, lots could only be lost by taking a refund back.
 pub proof fn only_a_draw_spends(before: State, after: State) {
   spec keeps_refunds = every week: Week {
-    was = before.loans.row(week)?.status
-    was is not some(:in_doubt | :called_off) or after.loans.row(week)?.status == was
+    (was, loan) = (before.loans.row(week), after.loans.row(week))
+    is_refunded = was?.status is some(:in_doubt | :called_off)
+    (not is_refunded or (loan?.status == was?.status and loan?.release == was?.release))
+      and (was?.release is none or loan?.release?.is_refunded == was?.release?.is_refunded)
   }
 
   claim if identical(after.draws, before.draws) and keeps_refunds and nobody_is_overdrawn(before) {
@@ -143,10 +145,8 @@ pub proof fn a_draw_spends_what_is_held(before: State, after: State, week: Week)
 
   draw = after.draws.row(week) else return
   earlier = before.draws.entries()
-  status = after.loans.row(week)?.status
-  prove every (other, _) in earlier {
-    after.loans.row(other)?.status == before.loans.row(other)?.status
-  }
+  loan = after.loans.row(week)
+  prove every (other, _) in earlier { after.loans.row(other) == before.loans.row(other) }
 
   prove every id: Text {
     ledger.lots_over(earlier, after, id) == ledger.extra_lots(before, id)
@@ -158,11 +158,11 @@ pub proof fn a_draw_spends_what_is_held(before: State, after: State, week: Week)
 
   prove every id: Text {
     ledger.extra_lots(after, id)
-      == ledger.lots_over(earlier, after, id) + ledger.lots_from(draw, status, id)
+      == ledger.lots_over(earlier, after, id) + ledger.lots_from(draw, loan, id)
   }
 
   prove every id: Text {
     ledger.repeats_owed(after, id)
-      == ledger.repeats_over(earlier, after, id) + ledger.repeats_from(draw, status, id)
+      == ledger.repeats_over(earlier, after, id) + ledger.repeats_from(draw, loan, id)
   }
 }

@@ -2,7 +2,7 @@
 // is proved to agree with it, so don't have the two share any code.
 import ../share/calendar { Week }
 import ./lottery { Stake }
-import ./state { Draw, LoanStatus, State }
+import ./state { Draw, Loan, State }
 
 pub spec fn extra_lots(db: State, id: Text) -> Int { lots_over(db.draws.entries(), db, id) }
 pub spec fn repeats_owed(db: State, id: Text) -> Int { repeats_over(db.draws.entries(), db, id) }
@@ -14,11 +14,11 @@ pub spec fn is_held(db: State, stake: Stake) -> Bool {
 }
 
 pub spec fn lots_over(draws: [(Week, Draw)], db: State, id: Text) -> Int {
-  draws.sum(((week, draw)) => lots_from(draw, db.loans.row(week)?.status, id))
+  draws.sum(((week, draw)) => lots_from(draw, db.loans.row(week), id))
 }
 
 pub spec fn repeats_over(draws: [(Week, Draw)], db: State, id: Text) -> Int {
-  draws.sum(((week, draw)) => repeats_from(draw, db.loans.row(week)?.status, id))
+  draws.sum(((week, draw)) => repeats_from(draw, db.loans.row(week), id))
 }
 
 pub spec fn has_lost(draw: Draw, id: Text) -> Bool {
@@ -26,19 +26,22 @@ pub spec fn has_lost(draw: Draw, id: Text) -> Bool {
 }
 
 // A lost draw earns a lot. A win spends her extra ones, and a refund gives back just those.
-pub spec fn lots_from(draw: Draw, loan: LoanStatus?, id: Text) -> Int {
+pub spec fn lots_from(draw: Draw, loan: Loan?, id: Text) -> Int {
   earned = if has_lost(draw, id) { 1 } else { 0 }
   spent = if draw.winner.member_id == id { Int(draw.winner.extra_lots) } else { 0 }
-  refunded = if loan is some(:in_doubt | :called_off) { spent } else { 0 }
+  is_back = loan?.release?.is_refunded else (loan?.status is some(:in_doubt | :called_off))
+  refunded = if is_back { spent } else { 0 }
   earned - spent + refunded
 }
 
-// A loan in doubt earns a repeat loan. A win with priority uses one, unless it's called off.
-pub spec fn repeats_from(draw: Draw, loan: LoanStatus?, id: Text) -> Int {
+// A loan in doubt earns a repeat loan. A win with priority uses one, unless it's called off, or
+// refunded as she gives it up.
+pub spec fn repeats_from(draw: Draw, loan: Loan?, id: Text) -> Int {
   if draw.winner.member_id != id { return 0 }
 
-  earned = if loan is some(:in_doubt) { 1 } else { 0 }
-  used = if draw.winner.has_priority and loan is not some(:called_off) { 1 } else { 0 }
+  earned = if loan?.release is none and loan?.status == :in_doubt { 1 } else { 0 }
+  is_back = loan?.release?.is_refunded else (loan?.status == :called_off)
+  used = if draw.winner.has_priority and not is_back { 1 } else { 0 }
   earned - used
 }
 

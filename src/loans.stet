@@ -20,6 +20,7 @@ pub fn start(edit db: State, week: Week, now: Moment) {
     fail calls.invalid("That loan has already been handed over.")
   }
 
+  if loan.status is :given_up { fail calls.invalid("That week has been given up.") }
   if now < calendar.starts(week) { fail calls.invalid("That week hasn't begun yet.") }
   if now >= calendar.ends(week) or loan.status is not :reserved {
     fail calls.invalid("That week is over.")

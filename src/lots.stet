@@ -36,8 +36,9 @@ export query my_statement(user: User, db: State) -> List<Line> {
     }
 
     lines.push(Line { week, event: :won, lots: -Int(stake.extra_lots) })
-    status = standings.loan_status(db, week)
-    if status.is_refunded {
+    loan = standings.loan_of(db, week)
+    if loan.release?.is_refunded else loan.status.is_refunded {
+      status: LoanStatus = if loan.release is none { loan.status } else { :given_up }
       lines.push(Line { week, event: :refunded(status), lots: stake.extra_lots })
     }
   }

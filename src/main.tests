@@ -3,17 +3,38 @@ import server/scenarios
 import ./account { joined, signed_in }          // so that stet eval has them
 import ./sample { load_sample, sample_member }  // and these
 
-// Starts the server and runs a scene. Put any settings that the server needs here, as in "LIMIT=5".
-pub fn play(scene: fn()) {
-  settings: [Str] = [
+// Starts the server and runs a scene.
+pub fn play(scene: fn()) { scenarios.run(main, settings: scene_settings(), scene) }
+
+// The same, but the first lot is always drawn. So whoever joined first wins, unless another has
+// priority, and the standbys are in the order that they joined.
+pub fn play_rigged(scene: fn()) {
+  scenarios.run(rigged_main, settings: scene_settings(), scene)
+}
+
+fn rigged_main() -> u8 {
+  with Random = FirstLot {} { main() }
+}
+
+shared type FirstLot {}
+
+FirstLot is Random {
+  forward bytes
+
+  fn below(self, count: Int) -> Int {
+    if count <= 100 { 0 } else { Random.below(count) }
+  }
+}
+
+// Put any settings that the server needs here, as in "LIMIT=5".
+fn scene_settings() -> List<Text> {
+  [
     "ADMIN_EMAIL=admin@example.com",
     "ADMIN_PASSWORD=a-password",
     "SMTP={scenarios.mail_relay_address("smtp")}",
     "MAIL_FROM=app@example.com",
     "SITE_URL=https://app.example",
   ]
-
-  scenarios.run(main, settings: settings, scene)
 }
 
 // Moves the clock on to `moment`, and gives the server's jobs five seconds to notice.

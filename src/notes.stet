@@ -8,7 +8,7 @@ import ./state { Note, State }
 
 pub type NoteText = state.NoteText
 
-// `loan` is how her loan stands, if she won that week.
+// `loan` is how her loan stands, if that week is hers.
 pub data JobNote { key week: Week, text: NoteText, loan: state.LoanStatus? }
 
 export query one(user: User, db: State, week: Week) -> NoteText { access.own_note(db, user, week) }

@@ -8,6 +8,7 @@ import ./chances
 import ./corrections
 import ./desk
 import ./gauge_report
+import ./giving_up
 import ./lots
 import ./notes { NoteText }
 import ./notices
@@ -38,6 +39,7 @@ pub type Query =
   | correction_preview(Staff, Int)
   | gauge_status
   | gauge_checks
+  | terms_for_giving_up(Week)
   | everyones_lots
   | my_statement
   | unread_notices
@@ -74,6 +76,7 @@ pub fn no_query_tells(
       agree(before, db, it => corrections.preview(staff, it, number))
     :gauge_status => agree(before, db, it => gauge_report.status(user, it, now))
     :gauge_checks => agree(before, db, it => gauge_report.checks(user, it))
+    :terms_for_giving_up(week) => agree(before, db, it => giving_up.terms(user, it, now, week))
     :everyones_lots => agree(before, db, it => lots.everyone(user, it))
     :my_statement => agree(before, db, it => lots.my_statement(user, it))
     :unread_notices => agree(before, db, it => notices.unread(user, it))

@@ -8,6 +8,7 @@ import ./corrections
 import ./desk
 import ./entries
 import ./gauge_report
+import ./giving_up
 import ./lots
 import ./notes
 import ./notices
@@ -33,6 +34,7 @@ pub fn add(edit router: backend.Router) {
   desk.add_routes(edit router)
   entries.add_routes(edit router)
   gauge_report.add_routes(edit router)
+  giving_up.add_routes(edit router)
   lots.add_routes(edit router)
   notes.add_routes(edit router)
   notices.add_routes(edit router)

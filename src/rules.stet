@@ -139,14 +139,15 @@ pub fn loans_go_to_winners(before: State, after: State) -> Bool {
   })
 }
 
-// Who may take a loan from one status to another.
-type Mover = custodian | server | nobody
+// Who may take a loan from one status to another. `weeks_are_given_up_fairly` says which member.
+type Mover = custodian | server | member | nobody
 
 table mover(from: LoanStatus, to: LoanStatus) -> Mover {
   :reserved                 | :out                        => :custodian
   :out                      | :returned                   => :custodian
   :returned or :uncollected | :in_doubt                   => :custodian
   :reserved                 | :uncollected or :called_off => :server
+  :reserved                 | :given_up                   => :member
   _                         | _                           => :nobody
 }
 
@@ -157,6 +158,7 @@ pub fn loans_move_in_order(before: State, after: State, tx: Tx) -> Bool {
     match mover(from, to) {
       :custodian => is_by_custodian(tx)
       :server => is_by_server(tx)
+      :member => (was?.release is none) and (loan?.release is not none)
       :nobody => from == to
     }
   })
@@ -190,6 +192,32 @@ pub fn notices_are_read_by_borrowers(before: State, after: State, tx: Tx) -> Boo
     if loan?.is_notice_read != true or was?.is_notice_read == true { return true }
 
     was?.status == :in_doubt and was?.borrower_id == tx.user_id
+  })
+}
+
+// ## Weeks that are given up
+
+pub fn weeks_are_given_up_fairly(before: State, after: State, tx: Tx) -> Bool {
+  after.loans.all_changes(before.loans, (week, was, loan) => {
+    if was?.release is not none { return true }
+
+    release = loan?.release else return true
+    (some(won), some(draw)) = (was, before.draws.get(week)) else return false
+    is_owed = won.is_automatic
+      or draw.drawn_at >= calendar.starts(week)
+      or is_failure(before, before.checks.size())
+
+    draw.winner.member_id == tx.user_id
+      and won.status is :reserved
+      and tx.now < calendar.ends(week)
+      and release.is_refunded == is_owed
+      and loan == Loan { ..won, status: :given_up, release }
+  })
+}
+
+pub fn releases_are_final(before: State, after: State) -> Bool {
+  after.loans.all_changes(before.loans, (_, was, loan) => {
+    was?.release is none or loan?.release?.is_refunded == was?.release?.is_refunded
   })
 }
 

@@ -9,7 +9,7 @@ import ./checks
 import ./loans
 import ./lottery { Stake }
 import ./schedule
-import ./state { Check, Correction, database, Draw, Entry, Handover, Loan, Note }
+import ./state { Check, Correction, database, Draw, Entry, Handover, Loan, Note, Release }
 
 // Who makes a change, and when.
 data Actor { id: Text, role: Role = :member, now: Moment = Moment.epoch() }
@@ -584,7 +584,7 @@ const at_weeks_end = Actor { ..server, now: calendar.ends(march_8) }
 fn is_refunded(won: State) -> Bool {
   var lapsed = copy won
   loans.lapse(edit lapsed, march_8)
-  is_called_off = standings.loan_status(lapsed, march_8) is :called_off
+  is_called_off = standings.loan_of(lapsed, march_8).status is :called_off
   expect is_allowed(won, at_weeks_end, db => loans.lapse(edit db, march_8))
   expect breaks("a lapsed loan", won, at_weeks_end, db => {
     set_status(edit db, if is_called_off { :uncollected } else { :called_off })
@@ -696,6 +696,58 @@ test "a handover and a return are dated as they happen, and stay so" {
   expect breaks(rule, lent, later, db => {
     _ = db.loans.update(march_8, loan => { loan.returned_at = later.now })
   })
+}
+
+// ## Weeks that are given up
+
+const friday = calendar.closes(march_8) + 3h
+const ann_on_friday = Actor { ..ann, now: friday }
+
+// Gives Ann's week up without any of the code's tests.
+fn force_release(edit db: State, is_refunded: Bool = false) {
+  _ = db.loans.update(march_8, loan => {
+    loan.status = :given_up
+    loan.release = Release { is_refunded }
+  })
+}
+
+test "only its winner gives a week up, and only before its handover or its end" {
+  rule = "only its winner gives"
+  var won = won_after([good])
+  expect is_allowed(won, ann_on_friday, db => force_release(edit db))
+  other = Actor { ..each(bo, custodian, server), now: friday }
+  expect breaks(rule, won, other, db => force_release(edit db))
+  expect breaks(rule, won, Actor { ..ann, now: at_weeks_end.now }, db => force_release(edit db))
+  expect breaks("only moves forward", won, ann_on_friday, db => set_status(edit db, :given_up))
+  force_out(edit won, 1)
+  expect breaks(rule, won, ann_on_friday, db => force_release(edit db))
+}
+
+test "giving up is refunded just if a failure entered her, it was drawn late, or the gauge has failed" {
+  (is_automatic, is_late) = (each(true, false), each(true, false))
+  results: List<Readings> = each([], [good], [good, drifted], [drifted, good])
+  var db = State()
+  db.entries.put((march_8, "ann"), Entry { is_automatic })
+  schedule.draw(edit db, march_8, 0, if is_late { monday } else { monday - 1ms }, _ => 0)
+  for readings in results { record(edit db, readings) }
+
+  (is_owed, her) =
+    (is_automatic or is_late or results.last() == drifted, Actor { ..ann, now: monday })
+  expect is_allowed(db, her, it => force_release(edit it, is_owed))
+  expect breaks("just if she's owed it", db, her, it => force_release(edit it, not is_owed))
+}
+
+test "giving up is final" {
+  var db = won_after([good])
+  force_release(edit db)
+  expect breaks("is final", db, ann_on_friday, it => force_release(edit it, true))
+  expect breaks("is final", db, ann_on_friday, it => it.loans.put(march_8, Loan {
+    borrower_id: "ann",
+  }))
+
+  status: LoanStatus = each(:out, :in_doubt, :called_off)
+  actor = each(at_the_desk, at_weeks_end)
+  expect breaks("only moves forward", db, actor, it => set_status(edit it, status))
 }
 
 // ## After an outage

@@ -4,7 +4,7 @@ import ../share/calendar { Week }
 import ./invariants
 import ./ledger
 import ./lottery { Stake }
-import ./state { Draw, LoanStatus, State }
+import ./state { Draw, Loan, LoanStatus, State }
 
 pub data Standing { extra_lots: Int = 0, repeats_owed: Int = 0 }
 
@@ -12,7 +12,7 @@ pub data Standing { extra_lots: Int = 0, repeats_owed: Int = 0 }
 // her loan stands, or none if she lost.
 fn effect(stake: Stake, won: LoanStatus?) -> Standing {
   claim if won is none { result.extra_lots == 1 and result.repeats_owed == 0 }
-  claim if won is some(:reserved | :out | :returned | :uncollected) {
+  claim if won is some(:reserved | :out | :returned | :uncollected | :given_up) {
     stake.extra_lots + result.extra_lots == 0
   }
 
@@ -29,15 +29,21 @@ fn effect(stake: Stake, won: LoanStatus?) -> Standing {
   match status {
     :in_doubt => Standing { repeats_owed: 1 - repeats_used }
     :called_off => Standing {}
-    :reserved | :out | :returned | :uncollected => Standing {
+    :reserved | :out | :returned | :uncollected | :given_up => Standing {
       extra_lots: -Int(stake.extra_lots),
       repeats_owed: -repeats_used,
     }
   }
 }
 
-pub fn loan_status(db: State, week: Week) -> LoanStatus {
-  db.loans.get(week)?.status else panic("each draw reserves a loan")
+pub fn loan_of(db: State, week: Week) -> Loan {
+  db.loans.get(week) else panic("each draw reserves a loan")
+}
+
+// How a week stands for its winner. Once she has given it up, that never changes.
+fn winners_status(loan: Loan) -> LoanStatus {
+  release = loan.release else return loan.status
+  if release.is_refunded { :called_off } else { :given_up }
 }
 
 pub type Standings { by_member: Map<Text, Standing> }
@@ -64,24 +70,25 @@ pub fn Standings.new(db: State) -> Standings {
       }
     }
 
-    held.add_week(draw, loan_status(db, week))
+    held.add_week(draw, loan_of(db, week))
   }
 
   held
 }
 
-fn Standings.add_week(edit self, draw: Draw, status: LoanStatus) {
+fn Standings.add_week(edit self, draw: Draw, loan: Loan) {
   spec is_each_once = draw.stakes.all_distinct(stake => stake.member_id)
   claim if is_each_once {
-    every id: Text { has_added(old self, self, draw, status, id) }
+    every id: Text { has_added(old self, self, draw, loan, id) }
   }
 
+  status = winners_status(loan)
   for done, stake in draw.stakes {
     invariant if is_each_once {
       every id: Text {
         is_done = any earlier in draw.stakes[..done] { earlier.member_id == id }
         if is_done {
-          has_added(old self, self, draw, status, id)
+          has_added(old self, self, draw, loan, id)
         } else {
           @of(id) == (old self).of(id)
         }
@@ -95,15 +102,9 @@ fn Standings.add_week(edit self, draw: Draw, status: LoanStatus) {
   }
 }
 
-spec fn has_added(
-  was: Standings,
-  now: Standings,
-  draw: Draw,
-  status: LoanStatus,
-  id: Text,
-) -> Bool {
-  now.of(id).extra_lots == was.of(id).extra_lots + ledger.lots_from(draw, status, id)
-    and now.of(id).repeats_owed == was.of(id).repeats_owed + ledger.repeats_from(draw, status, id)
+spec fn has_added(was: Standings, now: Standings, draw: Draw, loan: Loan, id: Text) -> Bool {
+  now.of(id).extra_lots == was.of(id).extra_lots + ledger.lots_from(draw, loan, id)
+    and now.of(id).repeats_owed == was.of(id).repeats_owed + ledger.repeats_from(draw, loan, id)
 }
 
 pub fn Standings.of(self, member_id: Str) -> Standing { @by_member.get(member_id) else Standing {} }
@@ -163,6 +164,6 @@ pub fn stakes(db: State, week: Week) -> List<Stake> {
 // No saved rows can reach either of this file's panics, which would stop every later draw.
 pub proof fn valid_rows_reach_no_panic(db: State, week: Week, id: Text) {
   require invariants.is_valid(db)
-  claim if db.draws.row(week) is not none { loan_status(db, week) returns _ }
+  claim if db.draws.row(week) is not none { loan_of(db, week) returns _ }
   claim if Standings(db) returns held { held.stake(id) returns _ }
 }

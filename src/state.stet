@@ -33,7 +33,7 @@ pub data Draw {
   standbys: List<Stake> = [],
 } where lottery.winner(stakes, lot) == winner
 
-// `is_refunded` says whether the winner has got back what she spent.
+// `is_refunded` says whether the loan's borrower has got back what she spent.
 pub table LoanStatus | is_refunded: Bool {
   reserved           | false
   out                | false
@@ -41,10 +41,14 @@ pub table LoanStatus | is_refunded: Bool {
   in_doubt           | true
   uncollected        | false
   called_off         | true
+  given_up           | false
 }
 
 // `check_number` is the passing check that the gauge went out under.
 pub data Handover { at: Moment, check_number: Int }
+
+// The winner has given her week up. From then on, only `is_refunded` says what she got back.
+pub data Release { is_refunded: Bool }
 
 // Each draw reserves one of these for its winner. If she never collects it because she still has
 // the gauge from an earlier loan, a failure gives it that loan's handover as it puts both in doubt.
@@ -55,6 +59,7 @@ pub data Loan {
   handover: Handover? = none,
   returned_at: Moment? = none,
   is_notice_read: Bool = false,  // for a loan that's in doubt
+  release: Release? = none,
 }
 
 pub data LoanIndexes {
@@ -249,6 +254,15 @@ pub State is saved_state.Stored {
       rules.loans_go_to_winners(before, after),
     )
     proved require to_winners
+
+    by_winners = tx.keeps_rule(
+      "only its winner gives a week up, in time, and she's refunded just if she's owed it",
+      rules.weeks_are_given_up_fairly(before, after, tx),
+    )
+    proved require by_winners
+
+    final_releases = tx.keeps_rule("giving up is final", rules.releases_are_final(before, after))
+    proved require final_releases
 
     in_order = tx.keeps_rule(
       "a loan only moves forward, and only by whoever may move it",

@@ -48,7 +48,7 @@ export query one(user: User, db: State, now: Now, week: Week) -> WeekOdds {
       lot: draw.lot + 1,
       winner: account.name_of(db, draw.winner.member_id),
       is_mine: draw.winner.member_id == user.id,
-      loan: standings.loan_status(db, week),
+      loan: standings.loan_of(db, week).status,
       standbys: draw.standbys.map(stake => standby(db, user, stake.member_id)),
     }
 
@@ -107,7 +107,7 @@ export query results(user: User, db: State) -> List<WeekResult> {
       is_priority_draw,
       percent: odds.percent(draw.winner.lots(is_priority_draw), lottery.drum(draw.stakes).sum()),
       entrants: draw.stakes.size,
-      loan: standings.loan_status(db, week),
+      loan: standings.loan_of(db, week).status,
     }
   })
 }

@@ -8,6 +8,7 @@ pub table label(status: LoanStatus) -> Str {
   :in_doubt    => "In doubt"
   :uncollected => "Not collected"
   :called_off  => "Called off"
+  :given_up    => "Given up"
 }
 
 pub view LoanBadge(status: LoanStatus) {

@@ -69,5 +69,6 @@ table describe(event: Event) -> Str {
   :lost                => "Lost the draw"
   :won                 => "Won the draw"
   :refunded(:in_doubt) => "Refund: the gauge had drifted"
+  :refunded(:given_up) => "Refund: you gave the week up"
   :refunded(_)         => "Refund: the loan was called off"
 }
