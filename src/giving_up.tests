@@ -1,3 +1,4 @@
+import test_tabs { css }
 import server/scenarios { TestClient, kill, move_clock, start, wait }
 import ../share/bench { drifted, good }
 import ./account { joined, signed_in }
@@ -166,5 +167,48 @@ test "she isn't held to terms that she wasn't shown" {
     expect ann.send(Server.giving_up.confirm(seen)) fails e
       and e.message.contains("since you looked")
     expect outcome(ann, 2).loan is :reserved
+  })
+}
+
+// ## Through the page
+
+test "she's shown what she'd get back before she confirms, and nobody else has the button"
+    with test_tabs {
+  play_rigged(() => {
+    Cast { cass, ann, .. } = ann_has_won()
+    is_failed = each(false, true)
+    if is_failed { record_sheet(cass, "B-2", drifted) }
+    expect not cass.open_tab("/weeks/2027-03-15").is_visible("Give it up")
+
+    tab = ann.open_tab("/")
+    tab.click(css(".own-loan", showing: "open this to give it up"))
+    tab.click("Give it up")
+    told = if is_failed { "You would get back" } else { "You wouldn't get back" }
+    expect tab.has_text(css("dialog"), "{told} what you spent: 2 extra lots.")
+    tab.click("Keep it")
+    expect outcome(ann, 2).loan is :reserved
+
+    tab.click("Give it up")
+    tab.set_network(:lost_reply(1))
+    tab.click("Give up the week")
+    wait(45s)
+    expect not tab.is_visible("Give it up") and outcome(ann, 2).loan is :given_up
+    tab.visit("/lots")
+    expect tab.is_visible("Refund: you gave the week up") == is_failed
+    expect tab.is_visible(if is_failed { "You hold 3 lots" } else { "You hold 1 lot" })
+  })
+}
+
+test "if the gauge is mended while her question is open, she's asked again" with test_tabs {
+  play_rigged(() => {
+    Cast { cass, ann, .. } = ann_has_won()
+    record_sheet(cass, "B-2", drifted)
+    tab = ann.open_tab("/weeks/2027-03-15")
+    tab.click("Give it up")
+    record_sheet(cass, "B-3", good)
+    wait(5s)
+    tab.click("Give up the week")
+    expect outcome(ann, 2).loan is :reserved and tab.screen().contains("since you looked")
+    expect tab.has_text(css(".give-up"), "You wouldn't get back")
   })
 }

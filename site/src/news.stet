@@ -70,7 +70,11 @@ pub view GaugeNews(status: Status) {
 view OwnLoan(loan: LoanRow?, headline: Str, advice: Str) {
   if loan is some(own) and own.is_mine {
     <a class="card callout own-loan" href="/weeks/{own.week}">
-      <hgroup><h2>{headline}</h2> <p>"{words.week_span(own.week)}. {advice}"</p></hgroup>
+      <hgroup>
+        <h2>{headline}</h2>
+        <p>"{words.week_span(own.week)}. {advice}"</p>
+        if own.status is :reserved { <p>"If you can't use it, open this to give it up."</p> }
+      </hgroup>
     </a>
   }
 }

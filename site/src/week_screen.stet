@@ -1,8 +1,10 @@
 // One week: everyone's odds, and the result once it's drawn.
 import extra/data_table
 import ../../share/calendar { Week }
+import ../../src/giving_up
 import ../../src/notes
 import ../../src/weeks { Entrant, Outcome }
+import ./give_up_card { GiveUpCard }
 import ./layout { Shell }
 import ./loan_badge { LoanBadge }
 import ./note_form { NoteForm }
@@ -11,6 +13,7 @@ import ./words
 view WeekScreen(week: Week) at "/weeks/{week}" in Shell {
   live odds = await Server.weeks.one(week)
   live note = await Server.notes.one(week)
+  live terms = await Server.giving_up.terms(week)
   live closing = words.day_and_time(calendar.closes(week))
   live drawn_lot = if @odds.stage is :drawn(outcome) { some(outcome.lot) } else { none }
   live is_unsettled = @odds.entrants.any(entrant => entrant.percent is none)
@@ -27,6 +30,7 @@ view WeekScreen(week: Week) at "/weeks/{week}" in Shell {
     </p>
   </hgroup>
   if @odds.stage is :drawn(outcome) { <Winner outcome={outcome}/> }
+  if @terms is some(terms) { <GiveUpCard terms={terms}/> }
   if @is_unsettled {
     <p class="alert">
       "Those who are owed a repeat loan may have won it before this week is drawn. If they all have, it's an ordinary draw."
