@@ -1,11 +1,8 @@
 // Telling a borrower that her work is in doubt, on her first screen and by email.
 import calls
-import error
-import smtp
 import time
 import server/backend { Tx, User }
 import server/jobs
-import server/mail
 import server/members { Member }
 import ../share/bench { Bar }
 import ../share/calendar { Week }
@@ -13,6 +10,7 @@ import ./access
 import ./gauge
 import ./loans
 import ./mail_settings
+import ./member_mail
 import ./state { database, State }
 
 pub data Notice {
@@ -63,9 +61,7 @@ pub inline fn queue_mail(edit tx: Tx, borrower_id: Str, week: Week) {
 }
 
 pub fn add_jobs(edit router: backend.Router) {
-  // This has to arrive, so it's tried until it does, even if mail isn't set up yet.
-  options = jobs.Options { give_up: :not_ever }
-  router.background(() => Mails {}.run_calls(database, :one_peer, send, options))
+  router.background(() => Mails {}.run_calls(database, :one_peer, send, member_mail.until_sent))
 }
 
 fn send(job: jobs.Job<Text>) {
@@ -74,18 +70,8 @@ fn send(job: jobs.Job<Text>) {
   (some(loan), some(found)) =
     (db.loans.get(week), notice(db, week)) else panic("a doubt is never lifted")
   borrower = database.members().get(loan.borrower_id) else return
-  address = smtp.Address.parse_international(borrower.name)
-    else fail jobs.give_up(error.other("the borrower's address can't be mailed"))
-
-  mailer = mail_settings.mailer()
-  message = smtp.Mail {
-    sender: smtp.Mailbox { name: "Reference Gauge Draw", address: mailer.sender },
-    to: [smtp.Mailbox { name: "", address }],
-    subject: mail_subject(found),
-    text: mail_text(found, next_step(db, borrower, Clock.now()), mail_settings.site_url()),
-  }
-
-  jobs.require_sent(mail.try_send_smtp(mailer.relay, job.idempotency_key, message))
+  text = mail_text(found, next_step(db, borrower, Clock.now()), mail_settings.site_url())
+  member_mail.send(job, borrower, mail_subject(found), text)
 }
 
 fn mail_subject(found: Notice) -> Text {

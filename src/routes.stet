@@ -17,6 +17,7 @@ import ./reset
 import ./sample
 import ./schedule
 import ./state { database }
+import ./week_mail
 import ./weeks
 
 // To keep one user from filling the server, add `calls_per_tenant` (`stet doc OVERLOAD`).
@@ -44,6 +45,7 @@ pub fn add(edit router: backend.Router) {
   weeks.add_routes(edit router)
   notices.add_jobs(edit router)
   schedule.add_jobs(edit router)
+  week_mail.add_jobs(edit router)
   backend.add_sign_out(edit router, database)
   router.background(() => account_mail.send_codes(database))
   router.background(() => account_mail.send_links(database))

@@ -12,6 +12,7 @@ import ./lottery
 import ./rules
 import ./standings
 import ./state { database, Draw, Loan, State }
+import ./week_mail
 
 pub fn add_jobs(edit router: backend.Router) {
   router.background(() => {
@@ -35,6 +36,7 @@ fn draw_at_closing(edit db: State, edit tx: Tx, entry: (Week, Text)) {
   wait_for_turn(db, calendar.closes(week), tx.now)
   lot = Random.below(lottery.drum(standings.stakes(db, week)).sum())
   draw(edit db, week, lot, tx.now, count => Random.below(count))
+  week_mail.queue_win(edit tx, loans.borrower_of(db, week), week)
 }
 
 // Gives the week to whoever holds `lot`. `pick` chooses the lot for each standby's place.

@@ -1,0 +1,51 @@
+import server/scenarios {
+  Checkpoint, checkpoint, kill, last_as_reply, Reply, set_peer, start, wait,
+}
+import ./giving_up { Cast, give_up }
+import ./main { play_rigged }
+import ./notes { write_note }
+import ./schedule { close_week }
+
+with scenarios
+
+// How many mails Ann, Bo and Cy have been sent.
+pub fn mail_counts(since: Checkpoint) -> List<Int> {
+  wait(10s)
+  ["ann", "bo", "cy"].map(name => Int(since.outgoing_calls("MAIL {name}@example.com").size))
+}
+
+pub fn last_mail(since: Checkpoint, name: Str) -> Reply {
+  last_as_reply(since.outgoing_calls("MAIL {name}@example.com"))
+}
+
+test "only the winner is mailed, once, and her note isn't in it" {
+  play_rigged(() => {
+    cast = Cast([3, 2, 1])
+    cast.enter_all(2)
+    write_note(cast.ann, 2, "Boiler house")
+    since = checkpoint()
+    close_week(2)
+    expect mail_counts(since) == [1, 0, 0] and since.places_reached("Boiler house").is_empty()
+
+    sent = last_mail(since, "ann")
+    expect sent.header("subject") == "You've won the week of 2027-03-15"
+    expect sent.contains("you can give it up")
+      and sent.contains("https://app.example/weeks/2027-03-15")
+  })
+}
+
+test "a winner's mail outlasts an outage, and doesn't invite her to give the week up twice" {
+  play_rigged(() => {
+    cast = Cast([3, 2, 1])
+    cast.enter_all(2)
+    set_peer("smtp", :down)
+    close_week(2)
+    give_up(cast.ann, 2)
+    kill()
+    set_peer("smtp", :ok)
+    since = checkpoint()
+    start([])
+    wait(5m)
+    expect mail_counts(since)[0] == 1 and not last_mail(since, "ann").contains("give it up")
+  })
+}
