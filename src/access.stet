@@ -6,7 +6,7 @@ import server/private_rows { Private }
 import server/store
 import ../share/calendar { Week }
 import ./roles { Role }
-import ./state { Draw, Loan, Note, NoteText, State }
+import ./state { Draw, Loan, Note, NoteText, Offer, State }
 
 pub fn is_custodian(user: User) -> Bool { user.role >= Role.custodian.rank() }
 
@@ -46,6 +46,18 @@ pub fn check_open(db: State, week: Week, now: Moment) {
 
 pub fn has_won(db: State, member_id: Str, week: Week) -> Bool {
   db.draws.get(week)?.winner.member_id == member_id
+}
+
+// Whose offer of this week is the current one, even if it has only just run out.
+pub fn offered_to(db: State, week: Week) -> Text? {
+  offer = try db.loans.get(week)?.offer()
+  db.draws.get(week)?.standbys.get(offer.place)?.member_id
+}
+
+// Returns none unless the offer of this week is hers, and she's in time to answer it.
+pub fn own_offer(db: State, member_id: Str, week: Week, now: Moment) -> Offer? {
+  offer = try db.loans.get(week)?.offer()
+  if offered_to(db, week) == member_id and now < offer.deadline { offer } else { none }
 }
 
 // Returns none unless that week's loan is the user's. A week that she gave up isn't.

@@ -4,9 +4,11 @@ import server/backend { Now, Tx, User }
 import ../share/calendar { Week }
 import ./access
 import ./gauge
+import ./offers
 import ./schedule
 import ./standings
 import ./state { Loan, Release, State }
+import ./week_mail
 
 // Why she can't give this week up now, or none if she can.
 pub fn refusal(db: State, member_id: Str, week: Week, now: Moment) -> Text? {
@@ -46,12 +48,18 @@ export mutation confirm(user: User, edit db: State, edit tx: Tx, seen: Seen<Term
   week = seen.value.week
   if refusal(db, user.id, week, tx.now) is some(why) { fail calls.invalid(why) }
 
-  current = Terms(db, week)
   seen.check_unchanged(
-    current,
+    Terms(db, week),
     message: "The gauge has been checked since you looked. See what you'd get back now.",
   )
 
-  release = Release { is_refunded: current.is_refunded }
+  release_week(edit db, week, tx.now)
+  week_mail.queue_offer(edit tx, db, week)
+}
+
+// Gives the week up, and offers it to the first standby.
+pub fn release_week(edit db: State, week: Week, now: Moment) {
+  fate = offers.offer_to(db, week, 0, now)
+  release = Release { is_refunded: Terms(db, week).is_refunded, fate }
   db.loans.put(week, Loan { ..standings.loan_of(db, week), status: :given_up, release })
 }

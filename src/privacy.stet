@@ -12,6 +12,7 @@ import ./giving_up
 import ./lots
 import ./notes { NoteText }
 import ./notices
+import ./offers
 import ./sample
 import ./state { State }
 import ./weeks
@@ -43,6 +44,7 @@ pub type Query =
   | everyones_lots
   | my_statement
   | unread_notices
+  | my_offers
   | is_setting_up
   | may_load_sample
   | one_week(Week)
@@ -80,6 +82,7 @@ pub fn no_query_tells(
     :everyones_lots => agree(before, db, it => lots.everyone(user, it))
     :my_statement => agree(before, db, it => lots.my_statement(user, it))
     :unread_notices => agree(before, db, it => notices.unread(user, it))
+    :my_offers => agree(before, db, it => offers.mine(user, it, now))
     :is_setting_up => agree(before, db, it => sample.is_setting_up(user, it))
     :may_load_sample => agree(before, db, it => sample.may_load(user, it))
     :one_week(week) => agree(before, db, it => weeks.one(user, it, now, week))

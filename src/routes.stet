@@ -12,6 +12,7 @@ import ./giving_up
 import ./lots
 import ./notes
 import ./notices
+import ./offers
 import ./people
 import ./reset
 import ./sample
@@ -39,11 +40,13 @@ pub fn add(edit router: backend.Router) {
   lots.add_routes(edit router)
   notes.add_routes(edit router)
   notices.add_routes(edit router)
+  offers.add_routes(edit router)
   people.add_routes(edit router)
   reset.add_routes(edit router)
   sample.add_routes(edit router)
   weeks.add_routes(edit router)
   notices.add_jobs(edit router)
+  offers.add_jobs(edit router)
   schedule.add_jobs(edit router)
   week_mail.add_jobs(edit router)
   backend.add_sign_out(edit router, database)

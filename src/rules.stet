@@ -9,7 +9,7 @@ import ./access
 import ./gauge
 import ./roles { Role }
 import ./standings
-import ./state { Check, Draw, Loan, LoanIndexes, LoanStatus, Note, State }
+import ./state { Check, Draw, Fate, Loan, LoanIndexes, LoanStatus, Note, Offer, State }
 
 fn is_by_custodian(tx: Tx) -> Bool { tx.role >= Role.custodian.rank() }
 
@@ -219,6 +219,31 @@ pub fn releases_are_final(before: State, after: State) -> Bool {
   after.loans.all_changes(before.loans, (_, was, loan) => {
     was?.release is none or loan?.release?.is_refunded == was?.release?.is_refunded
   })
+}
+
+pub fn offers_go_in_order(before: State, after: State, tx: Tx) -> Bool {
+  after.loans.all_changes(before.loans, (week, was, loan) => {
+    fate = loan?.release?.fate else return true
+    earlier = was?.release?.fate else return fate == offer_made(before, week, 0, tx.now)
+    if fate == earlier { return true }
+
+    :offered(offer) = earlier else return false
+    standby = before.draws.get(week)?.standbys.get(offer.place) else return false
+    may_end = if tx.now < offer.deadline {
+      standby.member_id == tx.user_id
+    } else {
+      is_by_server(tx)
+    }
+
+    may_end and fate == offer_made(before, week, offer.place + 1, tx.now)
+  })
+}
+
+fn offer_made(db: State, week: Week, place: Size, now: Moment) -> Fate {
+  has_standby = db.draws.get(week) is some(draw) and place < draw.standbys.size
+  if not has_standby or now >= calendar.ends(week) { return :untaken }
+
+  :offered(Offer { place, deadline: min(now + 24h, calendar.ends(week)) })
 }
 
 // ## Loans that lapse

@@ -8,6 +8,7 @@ import ../share/calendar { date }
 import ./checks
 import ./loans
 import ./lottery { Stake }
+import ./offers
 import ./schedule
 import ./state { Check, Correction, database, Draw, Entry, Handover, Loan, Note, Release }
 
@@ -704,10 +705,11 @@ const friday = calendar.closes(march_8) + 3h
 const ann_on_friday = Actor { ..ann, now: friday }
 
 // Gives Ann's week up without any of the code's tests.
-fn force_release(edit db: State, is_refunded: Bool = false) {
+fn force_release(edit db: State, is_refunded: Bool = false, now: Moment = friday) {
+  fate = offers.offer_to(db, march_8, 0, now)
   _ = db.loans.update(march_8, loan => {
     loan.status = :given_up
-    loan.release = Release { is_refunded }
+    loan.release = Release { is_refunded, fate }
   })
 }
 
@@ -748,6 +750,67 @@ test "giving up is final" {
   status: LoanStatus = each(:out, :in_doubt, :called_off)
   actor = each(at_the_desk, at_weeks_end)
   expect breaks("only moves forward", db, actor, it => set_status(edit it, status))
+}
+
+// Ann has given her week up at `now`, and it's offered to Bo. Cy is next.
+fn on_offer(now: Moment = friday) -> State {
+  var db = ann_and_bo_entered()
+  add_entry(edit db, "cy")
+  draw(edit db)
+  record(edit db, good)
+  force_release(edit db, now: now)
+  db
+}
+
+fn set_fate(edit db: State, fate: Fate) {
+  _ = db.loans.update(march_8, loan => { loan.release = Release { is_refunded: false, fate } })
+}
+
+const in_turn = "each standby in turn"
+
+test "the first offer is the first standby's, for 24 hours" {
+  wrong: Fate = each(
+    :untaken,
+    :offered(Offer { place: 1, deadline: friday + 24h }),
+    :offered(Offer { place: 0, deadline: friday + 23h }),
+  )
+
+  expect breaks(in_turn, won_after([good]), ann_on_friday, db => {
+    force_release(edit db)
+    set_fate(edit db, wrong)
+  })
+}
+
+test "only its standby ends an offer before its deadline, and only the server from then on" {
+  (actor, is_late) = (each(ann, bo, custodian, server, Actor { id: "cy" }), each(true, false))
+  now = friday + 24h - (if is_late { 0ms } else { 1ms })
+  broken =
+    first_broken(on_offer(), Actor { ..actor, now }, db => offers.move_on(edit db, march_8, now))
+  if actor == (if is_late { server } else { bo }) {
+    expect broken is none
+  } else {
+    expect broken?.contains(in_turn) == true
+  }
+}
+
+test "no standby is skipped, and no offer is stretched or comes back" {
+  var db = on_offer()
+  his = Actor { ..bo, now: friday + 1h }
+  wrong: Fate = each(:untaken, :offered(Offer { place: 0, deadline: friday + 25h }))
+  expect breaks(in_turn, db, his, it => set_fate(edit it, wrong))
+  set_fate(edit db, :untaken)
+  expect breaks(in_turn, db, his, it => force_release(edit it, now: his.now))
+}
+
+test "no offer outlasts its week" {
+  (late, end) = (at_weeks_end.now - 1h, at_weeks_end.now)
+  var db = on_offer(late)
+  expect db.loans.get(march_8)?.offer()?.deadline == end
+  expect breaks(in_turn, db, at_weeks_end, it => {
+    set_fate(edit it, :offered(Offer { place: 1, deadline: each(end, end + 24h) }))
+  })
+
+  expect is_allowed(db, at_weeks_end, it => offers.move_on(edit it, march_8, end))
 }
 
 // ## After an outage

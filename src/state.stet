@@ -47,8 +47,14 @@ pub table LoanStatus | is_refunded: Bool {
 // `check_number` is the passing check that the gauge went out under.
 pub data Handover { at: Moment, check_number: Int }
 
+// `place` is the standby's in the draw's order, from 0.
+pub data Offer { place: Size, deadline: Moment }
+
+// What has become of a week that was given up.
+pub data Fate = untaken | offered(Offer)
+
 // The winner has given her week up. From then on, only `is_refunded` says what she got back.
-pub data Release { is_refunded: Bool }
+pub data Release { is_refunded: Bool, fate: Fate }
 
 // Each draw reserves one of these for its winner. If she never collects it because she still has
 // the gauge from an earlier loan, a failure gives it that loan's handover as it puts both in doubt.
@@ -62,12 +68,21 @@ pub data Loan {
   release: Release? = none,
 }
 
+pub fn Loan.offer(self) -> Offer? {
+  if @status is :given_up and @release?.fate is some(:offered(open)) { open } else { none }
+}
+
+// This tells the two due indexes apart.
+pub data OfferEnds {}
+
 pub data LoanIndexes {
   out: store.Index<Bool>,
   lent_under: store.Index<Int>,
   reserved: store.Index<Week>,
   lapses: store.Due,
   unread_by: store.Index<Text>,
+  offered: store.Index<Week>,
+  offer_ends: store.Due<OfferEnds>,
 }
 
 pub LoanIndexes is store.Indexes<Week, Loan> {
@@ -75,6 +90,11 @@ pub LoanIndexes is store.Indexes<Week, Loan> {
     if loan.status is :reserved {
       @reserved.add(week)
       @lapses.add(calendar.ends(week))
+    }
+
+    if loan.offer() is some(offer) {
+      @offered.add(week)
+      @offer_ends.add(offer.deadline)
     }
 
     if loan.status is :out { @out.add_unique(true) }  // There's only one gauge.
@@ -263,6 +283,12 @@ pub State is saved_state.Stored {
 
     final_releases = tx.keeps_rule("giving up is final", rules.releases_are_final(before, after))
     proved require final_releases
+
+    offers = tx.keeps_rule(
+      "a week is offered to each standby in turn, and only she answers before her deadline",
+      rules.offers_go_in_order(before, after, tx),
+    )
+    proved require offers
 
     in_order = tx.keeps_rule(
       "a loan only moves forward, and only by whoever may move it",
