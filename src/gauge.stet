@@ -100,8 +100,9 @@ pub fn open_to_doubt(db: State, since: Int) -> List<Week> {
   db.loans.keys_in(:all).filter(week => handover_since(db, week, since) is not none)
 }
 
-// The handover by which a week's winner had the gauge, if that was since check `since` and her loan
-// isn't in doubt yet. It's an earlier loan's if she never collected it because she still had it.
+// The handover by which a week's borrower had the gauge, if that was since check `since` and her
+// loan isn't in doubt yet. It's an earlier loan's if she never collected it because she still had
+// it.
 pub fn handover_since(db: State, week: Week, since: Int) -> Handover? {
   claim (result is not none)
     == (db.loans.row(week) is some(won) and rules.is_open_to_doubt(db, week, won, since))

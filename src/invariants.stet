@@ -5,7 +5,7 @@ import ./ledger
 import ./lottery { Stake }
 import ./rules
 import ./standings { Standings }
-import ./state { State }
+import ./state { Draw, Loan, State }
 
 pub spec fn is_valid(db: State) -> Bool {
   each_draw_has_its_loan(db)
@@ -15,18 +15,22 @@ pub spec fn is_valid(db: State) -> Bool {
     and no_doubt_is_missed(db)
 }
 
-// Each draw has a loan, which is its winner's, and there are no other loans.
+// Each draw has a loan, and there are no other loans. It's in the name of the standby who spent
+// her lots to take it, or else its winner's.
 pub spec fn each_draw_has_its_loan(db: State) -> Bool {
-  every week: Week {
-    db.loans.row(week)?.borrower_id == db.draws.row(week)?.winner.member_id
-  }
+  every week: Week { is_its_loan(db.draws.row(week), db.loans.row(week)) }
 }
 
 pub fn loans_match_draws(db: State) -> Bool {
   claim if result { each_draw_has_its_loan(db) }
 
   weeks = db.draws.keys_in(:all) + db.loans.keys_in(:all)
-  weeks.all(week => db.loans.get(week)?.borrower_id == db.draws.get(week)?.winner.member_id)
+  weeks.all(week => is_its_loan(db.draws.get(week), db.loans.get(week)))
+}
+
+fn is_its_loan(draw: Draw?, loan: Loan?) -> Bool {
+  (some(made), some(it)) = (draw, loan) else return draw is none and loan is none
+  it.borrower_id == (it.taken_with()?.member_id else made.winner.member_id)
 }
 
 // The code and the rules both take the count of checks for the latest one's number.
@@ -120,13 +124,14 @@ pub fn standings_are_covered(db: State) -> Bool {
   Standings(db).has_nothing_below_zero()
 }
 
-// Without a draw, lots could only be lost by taking a refund back.
-pub proof fn only_a_draw_spends(before: State, after: State) {
+// Unless a week is drawn or taken, lots could only be lost by taking a refund back.
+pub proof fn only_a_new_loan_spends(before: State, after: State) {
   spec keeps_refunds = every week: Week {
     (was, loan) = (before.loans.row(week), after.loans.row(week))
     is_refunded = was?.status is some(:in_doubt | :called_off)
     (not is_refunded or (loan?.status == was?.status and loan?.release == was?.release))
       and (was?.release is none or loan?.release?.is_refunded == was?.release?.is_refunded)
+      and loan?.taken_with() == was?.taken_with()
   }
 
   claim if identical(after.draws, before.draws) and keeps_refunds and nobody_is_overdrawn(before) {
@@ -140,7 +145,9 @@ pub proof fn a_draw_spends_what_is_held(before: State, after: State, week: Week)
   require after.draws.differs_only_at(before.draws, week)
   require after.loans.differs_only_at(before.loans, week)
 
-  spec is_fair = after.draws.row(week) is some(made) and ledger.is_held(before, made.winner)
+  spec is_fair = after.draws.row(week) is some(made)
+    and ledger.is_held(before, made.winner)
+    and after.loans.row(week)?.release is none
   claim if nobody_is_overdrawn(before) and is_fair { nobody_is_overdrawn(after) }
 
   draw = after.draws.row(week) else return

@@ -25,8 +25,16 @@ pub spec fn has_lost(draw: Draw, id: Text) -> Bool {
   draw.winner.member_id != id and any stake in draw.stakes { stake.member_id == id }
 }
 
-// A lost draw earns a lot. A win spends her extra ones, and a refund gives back just those.
 pub spec fn lots_from(draw: Draw, loan: Loan?, id: Text) -> Int {
+  lots_from_draw(draw, loan, id) + lots_from_taking(loan, id)
+}
+
+pub spec fn repeats_from(draw: Draw, loan: Loan?, id: Text) -> Int {
+  repeats_from_draw(draw, loan, id) + repeats_from_taking(loan, id)
+}
+
+// A lost draw earns a lot. A win spends her extra ones, and a refund gives back just those.
+pub spec fn lots_from_draw(draw: Draw, loan: Loan?, id: Text) -> Int {
   earned = if has_lost(draw, id) { 1 } else { 0 }
   spent = if draw.winner.member_id == id { Int(draw.winner.extra_lots) } else { 0 }
   is_back = loan?.release?.is_refunded else (loan?.status is some(:in_doubt | :called_off))
@@ -36,7 +44,7 @@ pub spec fn lots_from(draw: Draw, loan: Loan?, id: Text) -> Int {
 
 // A loan in doubt earns a repeat loan. A win with priority uses one, unless it's called off, or
 // refunded as she gives it up.
-pub spec fn repeats_from(draw: Draw, loan: Loan?, id: Text) -> Int {
+pub spec fn repeats_from_draw(draw: Draw, loan: Loan?, id: Text) -> Int {
   if draw.winner.member_id != id { return 0 }
 
   earned = if loan?.release is none and loan?.status == :in_doubt { 1 } else { 0 }
@@ -45,11 +53,31 @@ pub spec fn repeats_from(draw: Draw, loan: Loan?, id: Text) -> Int {
   earned - used
 }
 
+// Taking a week spends her extra lots, and a refund gives back just those.
+pub spec fn lots_from_taking(loan: Loan?, id: Text) -> Int {
+  some(:taken(stake)) = loan?.release?.fate else return 0
+  is_back = loan?.status is some(:in_doubt | :called_off)
+  if stake.member_id == id and not is_back { -Int(stake.extra_lots) } else { 0 }
+}
+
+pub spec fn repeats_from_taking(loan: Loan?, id: Text) -> Int {
+  some(:taken(stake)) = loan?.release?.fate else return 0
+  earned = if loan?.status == :in_doubt { 1 } else { 0 }
+  used = if stake.has_priority and loan?.status != :called_off { 1 } else { 0 }
+  if stake.member_id == id { earned - used } else { 0 }
+}
+
+// Whose loan a week is. Once its winner has given it up, it's nobody's until a standby takes it.
+pub spec fn is_borrower(draw: Draw, loan: Loan?, id: Text) -> Bool {
+  fate = loan?.release?.fate else return draw.winner.member_id == id
+  fate is :taken(stake) and stake.member_id == id
+}
+
 // However the loans stand, she never has more extra lots than the draws that she has lost, and is
 // never owed more repeats than she has loans in doubt.
 pub proof fn refunds_make_nothing(db: State, id: Text) {
   claim extra_lots(db, id) <= db.draws.entries().count(((_, draw)) => has_lost(draw, id))
   claim repeats_owed(db, id) <= db.draws.entries().count(((week, draw)) => {
-    draw.winner.member_id == id and db.loans.row(week)?.status == :in_doubt
+    is_borrower(draw, db.loans.row(week), id) and db.loans.row(week)?.status == :in_doubt
   })
 }

@@ -21,7 +21,7 @@ export query everyone(user: User, db: State) -> List<Holding> {
   })
 }
 
-pub data Event = lost | won | refunded(LoanStatus)
+pub data Event = lost | won | took | refunded(LoanStatus)
 pub data Line { week: Week, event: Event, lots: Int }
 
 // The latest week comes first. A refund is listed under the week that it's for.
@@ -30,16 +30,22 @@ export query my_statement(user: User, db: State) -> List<Line> {
   for row in db.draws.all() {
     (week, draw) = (row.key(), row.value())
     stake = draw.stakes.first_where(it => it.member_id == user.id) else continue
-    if draw.winner.member_id != user.id {
+    loan = standings.loan_of(db, week)
+    if draw.winner.member_id == user.id {
+      lines.push(Line { week, event: :won, lots: -Int(stake.extra_lots) })
+      if loan.release?.is_refunded == true {
+        lines.push(Line { week, event: :refunded(:given_up), lots: stake.extra_lots })
+      }
+    } else {
       lines.push(Line { week, event: :lost, lots: 1 })
-      continue
     }
 
-    lines.push(Line { week, event: :won, lots: -Int(stake.extra_lots) })
-    loan = standings.loan_of(db, week)
-    if loan.release?.is_refunded else loan.status.is_refunded {
-      status: LoanStatus = if loan.release is none { loan.status } else { :given_up }
-      lines.push(Line { week, event: :refunded(status), lots: stake.extra_lots })
+    if loan.borrower_id != user.id { continue }
+
+    spent = Int((loan.taken_with() else stake).extra_lots)
+    if loan.taken_with() is not none { lines.push(Line { week, event: :took, lots: -spent }) }
+    if loan.status.is_refunded {
+      lines.push(Line { week, event: :refunded(loan.status), lots: spent })
     }
   }
 

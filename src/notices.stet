@@ -27,7 +27,7 @@ fn notice(db: State, week: Week) -> Notice? {
   if loan.status is not :in_doubt { return none }
 
   failure = try db.checks.get(gauge.judge_of_loans(db, (try loan.handover).check_number))
-  lots_back = (try db.draws.get(week)).winner.extra_lots
+  lots_back = (loan.taken_with() else (try db.draws.get(week)).winner).extra_lots
   kept_until = loans.kept_until(week, loan)
   Notice {
     week,

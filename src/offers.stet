@@ -1,12 +1,13 @@
 // A week that has been given up is offered to its standbys, one at a time.
-import calls
+import calls { Seen }
 import error
 import server/backend { Now, Tx, User }
 import server/jobs
 import ../share/calendar { Week }
 import ./access
+import ./invariants
+import ./schedule
 import ./standings
-import ./standings { Standings }
 import ./state { database, Fate, Loan, Offer, Release, State }
 import ./week_mail
 
@@ -28,12 +29,22 @@ pub fn move_on(edit db: State, week: Week, now: Moment) {
   db.loans.put(week, Loan { ..loan, release: Release { ..release, fate } })
 }
 
+// Makes the week's loan hers, which is what spends her lots (see standings.stet).
+pub fn give_to(edit db: State, week: Week, standby_id: Str) {
+  claim if invariants.is_valid(old db) { invariants.nobody_is_overdrawn(db) }
+
+  loan = standings.loan_of(db, week)
+  (some(release), some(_)) = (loan.release, loan.offer()) else panic("it's on offer")
+  fate: Fate = :taken(standings.stake_of(db, standby_id))
+  db.loans.put(week, Loan { borrower_id: standby_id, release: Release { ..release, fate } })
+}
+
 // An offer as its standby sees it, with what she'd spend if she took it now.
 pub data OpenOffer { key week: Week, deadline: Moment, extra_lots: Int, has_priority: Bool }
 
 pub fn open_to(db: State, member_id: Str, week: Week, now: Moment) -> OpenOffer? {
   deadline = (try access.own_offer(db, member_id, week, now)).deadline
-  stake = Standings(db).stake(member_id)
+  stake = standings.stake_of(db, member_id)
   OpenOffer { week, deadline, extra_lots: stake.extra_lots, has_priority: stake.has_priority }
 }
 
@@ -42,6 +53,18 @@ export query mine(user: User, db: State, now: Now) -> List<OpenOffer> {
 }
 
 const not_open = "You have no open offer of that week."
+
+export mutation accept(user: User, edit db: State, edit tx: Tx, seen: Seen<OpenOffer>) {
+  schedule.check_caught_up(db, tx.now)
+  week = seen.value.week
+  current = open_to(db, user.id, week, tx.now) else fail calls.invalid(not_open)
+  seen.check_unchanged(
+    current,
+    message: "Your lots have changed since you looked. See what you'd spend now.",
+  )
+
+  give_to(edit db, week, user.id)
+}
 
 export mutation decline(user: User, edit db: State, edit tx: Tx, week: Week) {
   if access.own_offer(db, user.id, week, tx.now) is none { fail calls.invalid(not_open) }

@@ -3,6 +3,7 @@ import ../share/bench { drifted }
 import ./desk { lend, record_sheet }
 import ./entries { week }
 import ./giving_up { ann_has_won, Cast, give_up, march }
+import ./gauge_report
 import ./main { go_to, play_rigged }
 import ./people { id_of }
 import ./schedule { outcome }
@@ -21,12 +22,43 @@ fn Cast.open_offers(self) -> List<Text> {
 
 pub fn say_no(member: TestClient, number: Int) { member.send(Server.offers.decline(week(number))) }
 
+// A caller who has no offer makes one up.
+pub fn say_yes(member: TestClient, number: Int) {
+  made_up = OpenOffer {
+    week: week(number),
+    deadline: march(31, 0),
+    extra_lots: 0,
+    has_priority: false,
+  }
+
+  shown = offers_to(member).first_where(it => it.week == week(number)) else made_up
+  member.send(Server.offers.accept(Seen.of(shown)))
+}
+
 // Ann gives Mar 15–21 up at 15:00 on Mar 12.
 fn ann_has_given_up() -> Cast {
   cast = ann_has_won()
   go_to(march(12, 15))
   give_up(cast.ann, 2)
   cast
+}
+
+test "case 1: the first standby takes the week, spends his lots and is handed the gauge" {
+  play_rigged(() => {
+    cast = ann_has_won()
+    go_to(march(12, 15))
+    since = checkpoint()
+    give_up(cast.ann, 2)
+    expect cast.open_offers() == ["bo 03-13T15:00"] and offers_to(cast.bo)[0].extra_lots == 2
+    expect mail_counts(since) == [0, 1, 0] and cast.lots() == [1, 3, 2]
+
+    say_yes(cast.bo, 2)
+    expect cast.lots() == [1, 1, 2] and cast.open_offers().is_empty()
+    go_to(march(15, 9))
+    lend(cast.cass, 2)
+    expect cast.cass.send(Server.gauge_report.status()).out?.borrower == "bo"
+    expect mail_counts(since) == [0, 1, 0]
+  })
 }
 
 test "case 2: an offer runs out, the next standby declines, and the week has no loan" {
@@ -37,6 +69,7 @@ test "case 2: an offer runs out, the next standby declines, and the week has no 
 
     since = checkpoint()
     go_to(offers_to(cast.bo)[0].deadline)
+    expect say_yes(cast.bo, 2) fails e and e.message == not_open
     expect say_no(cast.bo, 2) fails e and e.message == not_open
     expect cast.open_offers() == ["cy 03-14T15:00"] and mail_counts(since) == [0, 0, 1]
 

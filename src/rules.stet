@@ -134,20 +134,30 @@ pub fn draws_order_their_losers(before: State, after: State) -> Bool {
 
 pub fn loans_go_to_winners(before: State, after: State) -> Bool {
   after.loans.all_changes(before.loans, (week, was, loan) => {
-    borrower_id = loan?.borrower_id else return false
-    was?.borrower_id == borrower_id or after.draws.get(week)?.winner.member_id == borrower_id
+    it = loan else return false
+    if is_being_taken(was, loan) { return it.taken_with()?.member_id == it.borrower_id }
+
+    if was is some(earlier) { return earlier.borrower_id == it.borrower_id }
+
+    after.draws.get(week)?.winner.member_id == it.borrower_id
   })
 }
 
-// Who may take a loan from one status to another. `weeks_are_given_up_fairly` says which member.
-type Mover = custodian | server | member | nobody
+fn is_being_taken(was: Loan?, loan: Loan?) -> Bool {
+  was?.taken_with() is none and loan?.taken_with() is not none
+}
+
+// Who may take a loan from one status to another. The rules for weeks that are given up say who the
+// winner and the standby are.
+type Mover = custodian | server | winner | standby | nobody
 
 table mover(from: LoanStatus, to: LoanStatus) -> Mover {
   :reserved                 | :out                        => :custodian
   :out                      | :returned                   => :custodian
   :returned or :uncollected | :in_doubt                   => :custodian
   :reserved                 | :uncollected or :called_off => :server
-  :reserved                 | :given_up                   => :member
+  :reserved                 | :given_up                   => :winner
+  :given_up                 | :reserved                   => :standby
   _                         | _                           => :nobody
 }
 
@@ -158,7 +168,8 @@ pub fn loans_move_in_order(before: State, after: State, tx: Tx) -> Bool {
     match mover(from, to) {
       :custodian => is_by_custodian(tx)
       :server => is_by_server(tx)
-      :member => (was?.release is none) and (loan?.release is not none)
+      :winner => (was?.release is none) and (loan?.release is not none)
+      :standby => is_being_taken(was, loan)
       :nobody => from == to
     }
   })
@@ -229,6 +240,12 @@ pub fn offers_go_in_order(before: State, after: State, tx: Tx) -> Bool {
 
     :offered(offer) = earlier else return false
     standby = before.draws.get(week)?.standbys.get(offer.place) else return false
+    if fate is :taken(stake) {
+      return tx.now < offer.deadline
+        and standby.member_id == tx.user_id
+        and stake.member_id == tx.user_id
+    }
+
     may_end = if tx.now < offer.deadline {
       standby.member_id == tx.user_id
     } else {
@@ -236,6 +253,17 @@ pub fn offers_go_in_order(before: State, after: State, tx: Tx) -> Bool {
     }
 
     may_end and fate == offer_made(before, week, offer.place + 1, tx.now)
+  })
+}
+
+// Nothing of the winner's loan carries over, so having been entered by a failure earns no refund.
+pub fn takers_spend_what_is_held(before: State, after: State) -> Bool {
+  after.loans.all_changes(before.loans, (_, was, loan) => {
+    if not is_being_taken(was, loan) { return true }
+
+    borrower_id = loan?.borrower_id else return false
+    loan == Loan { borrower_id, release: loan?.release }
+      and loan?.taken_with() == standings.stake_of(before, borrower_id)
   })
 }
 
@@ -312,7 +340,7 @@ pub fn records_are_honest(before: State, after: State, tx: Tx) -> Bool {
       (some(from), some(to)) = (was, loan) else return true
       goes_out = from.status is not :out and to.status is :out
       comes_back = from.status is :out and to.status is not :out
-      to.is_automatic == from.is_automatic
+      (to.is_automatic == from.is_automatic or is_being_taken(was, loan))
         and (not goes_out or to.handover?.at == tx.now)
         and to.returned_at == (if comes_back { some(tx.now) } else { from.returned_at })
     })
@@ -393,7 +421,7 @@ pub fn failures_miss_nobody(before: State, after: State) -> Bool {
   })
 }
 
-// Whether a week's winner has spent her lots on the gauge as it has been since check `since`, and
+// Whether a week's borrower has spent her lots on the gauge as it has been since check `since`, and
 // hasn't had them back. If she still had it from an earlier loan, she needed no handover to use it.
 pub fn is_open_to_doubt(db: State, week: Week, loan: Loan, since: Int) -> Bool {
   latest = db.checks.size()

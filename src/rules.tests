@@ -813,7 +813,63 @@ test "no offer outlasts its week" {
   expect is_allowed(db, at_weeks_end, it => offers.move_on(edit it, march_8, end))
 }
 
+fn take_as(edit db: State, id: Str) { offers.give_to(edit db, march_8, id) }
+
+const bo_on_friday = Actor { ..bo, now: friday }
+
+test "only the standby whose offer is open takes a week, and only for herself" {
+  (db, deadline) = (on_offer(), friday + 24h)
+  expect is_allowed(db, Actor { ..bo, now: deadline - 1ms }, it => take_as(edit it, "bo"))
+  expect breaks(in_turn, db, Actor { ..bo, now: deadline }, it => take_as(edit it, "bo"))
+  expect breaks(in_turn, db, bo_on_friday, it => take_as(edit it, "cy"))
+
+  other = Actor { ..each(ann, custodian, server, Actor { id: "cy" }), now: friday }
+  expect breaks(in_turn, db, other, it => take_as(edit it, each("bo", other.id)))
+  expect breaks("only to its winner", db, bo_on_friday, it => {
+    take_as(edit it, "bo")
+    _ = it.loans.update(march_8, loan => { loan.borrower_id = "cy" })
+  })
+}
+
+test "a standby spends just what she holds, and no failure has entered her for the week" {
+  rule = "spends just what she holds"
+  wrong = each(
+    bos_stake,
+    Stake { ..bos_stake, extra_lots: 2 },
+    Stake { ..bos_stake, extra_lots: 1, has_priority: true },
+  )
+  expect breaks(rule, on_offer(), bo_on_friday, db => {
+    take_as(edit db, "bo")
+    set_fate(edit db, :taken(wrong))
+  })
+
+  expect breaks(rule, on_offer(), bo_on_friday, db => {
+    take_as(edit db, "bo")
+    _ = db.loans.update(march_8, loan => { loan.is_automatic = true })
+  })
+}
+
+test "a week that has been taken isn't given up again, or taken back by its winner" {
+  var db = on_offer()
+  expect breaks("only moves forward", db, ann_on_friday, it => set_status(edit it, :reserved))
+  take_as(edit db, "bo")
+  expect breaks("only moves forward", db, bo_on_friday, it => set_status(edit it, :given_up))
+  expect breaks(in_turn, db, bo_on_friday, it => set_fate(edit it, :taken(bos_stake)))
+  expect breaks("only to its winner", db, ann_on_friday, it => {
+    _ = it.loans.update(march_8, loan => { loan.borrower_id = "ann" })
+  })
+}
+
 // ## After an outage
+
+test "giving up and taking wait for an overdue draw" {
+  now = calendar.closes(march_15) + 1ms
+  var won = won_after([good]), offered = on_offer(now - 1h)
+  won.entries.put((march_15, "bo"), Entry {})
+  offered.entries.put((march_15, "bo"), Entry {})
+  expect breaks("overdue", won, Actor { ..ann, now }, db => force_release(edit db, now: now))
+  expect breaks("overdue", offered, Actor { ..bo, now }, db => take_as(edit db, "bo"))
+}
 
 test "a draw, a lapse, a handover and a check each wait for an earlier draw" {
   rule = "overdue draws and lapses come first"
@@ -860,7 +916,7 @@ fn fault_in_sample(make_edit: fn(edit State)) -> Text? {
 }
 
 test "even the sample can't have a draw without its loan, or a loan without its draw" {
-  fault = "the loans are those of the draws' winners"
+  fault = "the loans are those of the draws' winners, or their takers"
   expect fault_in_sample(_ => {}) is none
   expect fault_in_sample(db => db.loans.remove(march_8)) == fault
   expect fault_in_sample(db => db.draws.remove(march_8)) == fault

@@ -87,7 +87,8 @@ fn wait_for_turn(db: State, due: Moment, now: Moment) {
   }
 }
 
-// A custodian's work waits for any step that's overdue, so that she can't change its outcome.
+// A custodian's work, and giving up or taking a week, wait for any step that's overdue, so that
+// they can't change its outcome.
 pub fn check_caught_up(db: State, now: Moment) {
   if next_due(db) is some(due) and due <= now {
     fail calls.invalid("The server is still settling a week. Try again in a minute.")

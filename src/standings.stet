@@ -8,8 +8,8 @@ import ./state { Draw, Loan, LoanStatus, State }
 
 pub data Standing { extra_lots: Int = 0, repeats_owed: Int = 0 }
 
-// What one week has done to the standing of a member who brought `stake` to its draw. `won` is how
-// her loan stands, or none if she lost.
+// What one week has done to the standing of a member who brought `stake` to its draw, or took it
+// with that. `won` is how her loan stands, or none if she lost.
 fn effect(stake: Stake, won: LoanStatus?) -> Standing {
   claim if won is none { result.extra_lots == 1 and result.repeats_owed == 0 }
   claim if won is some(:reserved | :out | :returned | :uncollected | :given_up) {
@@ -70,7 +70,9 @@ pub fn Standings.new(db: State) -> Standings {
       }
     }
 
-    held.add_week(draw, loan_of(db, week))
+    loan = loan_of(db, week)
+    held.add_week(draw, loan)
+    if loan.taken_with() is some(stake) { held.add(stake.member_id, effect(stake, loan.status)) }
   }
 
   held
@@ -96,15 +98,20 @@ fn Standings.add_week(edit self, draw: Draw, loan: Loan) {
     }
 
     change = effect(stake, if stake.member_id == draw.winner.member_id { status } else { none })
-    edit standing = @by_member.get_or_insert(stake.member_id, Standing {})
-    standing.extra_lots += change.extra_lots
-    standing.repeats_owed += change.repeats_owed
+    @add(stake.member_id, change)
   }
 }
 
+fn Standings.add(edit self, member_id: Str, change: Standing) {
+  edit standing = @by_member.get_or_insert(member_id, Standing {})
+  standing.extra_lots += change.extra_lots
+  standing.repeats_owed += change.repeats_owed
+}
+
 spec fn has_added(was: Standings, now: Standings, draw: Draw, loan: Loan, id: Text) -> Bool {
-  now.of(id).extra_lots == was.of(id).extra_lots + ledger.lots_from(draw, loan, id)
-    and now.of(id).repeats_owed == was.of(id).repeats_owed + ledger.repeats_from(draw, loan, id)
+  now.of(id).extra_lots == was.of(id).extra_lots + ledger.lots_from_draw(draw, loan, id)
+    and now.of(id).repeats_owed
+      == was.of(id).repeats_owed + ledger.repeats_from_draw(draw, loan, id)
 }
 
 pub fn Standings.of(self, member_id: Str) -> Standing { @by_member.get(member_id) else Standing {} }
@@ -159,6 +166,14 @@ pub fn stakes(db: State, week: Week) -> List<Stake> {
   }
 
   Standings(db).stakes_in(db, week)
+}
+
+// What she would spend on a week that she took now.
+pub fn stake_of(db: State, member_id: Str) -> Stake {
+  claim result.member_id == member_id
+  claim if invariants.nobody_is_drawn_twice(db) { ledger.is_held(db, result) }
+
+  Standings(db).stake(member_id)
 }
 
 // No saved rows can reach either of this file's panics, which would stop every later draw.

@@ -50,17 +50,19 @@ pub data Handover { at: Moment, check_number: Int }
 // `place` is the standby's in the draw's order, from 0.
 pub data Offer { place: Size, deadline: Moment }
 
-// What has become of a week that was given up.
-pub data Fate = untaken | offered(Offer)
+// What has become of a week that was given up. A standby who takes it spends the stake that she
+// holds then.
+pub data Fate = untaken | offered(Offer) | taken(Stake)
 
 // The winner has given her week up. From then on, only `is_refunded` says what she got back.
 pub data Release { is_refunded: Bool, fate: Fate }
 
-// Each draw reserves one of these for its winner. If she never collects it because she still has
-// the gauge from an earlier loan, a failure gives it that loan's handover as it puts both in doubt.
+// Each draw reserves one of these for its winner, and it's reserved again for a standby who takes
+// it. If its borrower never collects it because she still has the gauge from an earlier loan, a
+// failure gives it that loan's handover as it puts both in doubt.
 pub data Loan {
   borrower_id: Text,
-  is_automatic: Bool = false,  // as her entry was
+  is_automatic: Bool = false,  // as the winner's entry was, and false once it's taken
   status: LoanStatus = :reserved,
   handover: Handover? = none,
   returned_at: Moment? = none,
@@ -70,6 +72,10 @@ pub data Loan {
 
 pub fn Loan.offer(self) -> Offer? {
   if @status is :given_up and @release?.fate is some(:offered(open)) { open } else { none }
+}
+
+pub fn Loan.taken_with(self) -> Stake? {
+  if @release?.fate is some(:taken(stake)) { stake } else { none }
 }
 
 // This tells the two due indexes apart.
@@ -270,7 +276,7 @@ pub State is saved_state.Stored {
     proved require standbys
 
     to_winners = tx.keeps_rule(
-      "a week's loan goes only to its winner",
+      "a week's loan goes only to its winner, or to the standby who takes it",
       rules.loans_go_to_winners(before, after),
     )
     proved require to_winners
@@ -289,6 +295,12 @@ pub State is saved_state.Stored {
       rules.offers_go_in_order(before, after, tx),
     )
     proved require offers
+
+    takers_pay = tx.keeps_rule(
+      "a standby who takes a week spends just what she holds",
+      rules.takers_spend_what_is_held(before, after),
+    )
+    proved require takers_pay
 
     in_order = tx.keeps_rule(
       "a loan only moves forward, and only by whoever may move it",
@@ -392,7 +404,7 @@ pub State is saved_state.Stored {
 
     // This rests on what's true of the rows that the change didn't touch.
     if not tx.skips_proof {
-      proof invariants.only_a_draw_spends(before, after)
+      proof invariants.only_a_new_loan_spends(before, after)
       proved require if invariants.is_valid(before) { invariants.is_valid(after) }
     }
   }
@@ -404,7 +416,7 @@ pub State is saved_state.Stored {
     // read then.
     is_proved = before.draws.size() > 0
     has_loans = is_proved or invariants.loans_match_draws(after)
-    checks.guard_rule("the loans are those of the draws' winners", has_loans)
+    checks.guard_rule("the loans are those of the draws' winners, or their takers", has_loans)
     each_once = is_proved or invariants.entrants_are_distinct(after)
     checks.guard_rule("nobody is in one draw twice", each_once)
     is_covered = is_proved or (has_loans and invariants.standings_are_covered(after))
