@@ -23,11 +23,11 @@ pub data Cast { cass: TestClient, di: TestClient, ann: TestClient, bo: TestClien
 // the gauge has passed.
 pub fn Cast.new(lots: [Int]) -> Cast {
   go_to(calendar.starts(week(-12)))
-  [di, ann, bo, cy] = ["di", "ann", "bo", "cy"].map(name => joined(name)) else panic("four")
+  for name in ["di", "ann", "bo", "cy"] { _ = joined(name) }
   for losses in 1..(lots.max() else 1) {
-    enter(di, losses - 12)
-    for index, member in [ann, bo, cy] {
-      if losses < lots[index] { enter(member, losses - 12) }
+    enter(signed_in("di"), losses - 12)
+    for index, name in ["ann", "bo", "cy"] {
+      if losses < lots[index] { enter(signed_in(name), losses - 12) }
     }
 
     close_week(losses - 12)

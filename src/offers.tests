@@ -1,12 +1,19 @@
-import server/scenarios { checkpoint, kill, move_clock, set_peer, start, TestClient, wait }
-import ../share/bench { drifted }
-import ./desk { lend, record_sheet }
-import ./entries { week }
-import ./giving_up { ann_has_won, Cast, give_up, march }
+import tasks
+import server/scenarios {
+  checkpoint, kill, move_clock, set_peer, start, stored_rows, TestClient, wait,
+}
+import ../share/bench { drifted, good }
+import ./checks { holding }
+import ./corrections { correct_check }
+import ./desk { borrow, lend, receive, record_sheet, win }
+import ./entries { enter, week, withdraw }
+import ./giving_up { ann_has_won, Cast, give_up, march, terms_of }
 import ./gauge_report
 import ./main { go_to, play_rigged }
+import ./notes { write_note }
+import ./notices
 import ./people { id_of }
-import ./schedule { outcome }
+import ./schedule { close_week, lots_in, outcome }
 import ./week_mail { last_mail, mail_counts }
 
 with scenarios
@@ -144,6 +151,211 @@ test "an offer that has closed while the relay was down isn't mailed" {
     set_peer("smtp", :ok)
     wait(15m)
     expect mail_counts(since) == [0, 0, 1]
+  })
+}
+
+fn notices_to(member: TestClient) -> List<Text> {
+  member.send(Server.notices.unread()).map(notice => "{notice.week} {notice.lots_back}")
+}
+
+test "case 3: a failure or a correction refunds and tells the standby, and not the winner" {
+  play_rigged(() => {
+    // With 4 lots, Bo spends more than Ann did.
+    bos_lots = each(3, 4)
+    cast = Cast([3, bos_lots - 1, 1])
+    Cast { cass, ann, bo, .. } = cast
+    cast.enter_all(2)
+    close_week(2)
+    since = checkpoint()
+    for member in [ann, bo] { write_note(member, 2, "Boiler house") }
+    give_up(ann, 2)
+    wait(10s)
+    say_yes(bo, 2)
+    go_to(march(15, 9))
+    lend(cass, 2)
+    go_to(march(18, 9))
+    receive(cass, 2)
+
+    failed = checkpoint()
+    is_mistyped = each(false, true)
+    record_sheet(cass, "B-2", if is_mistyped { good } else { drifted })
+    if is_mistyped { correct_check(cass, 2) }
+    expect mail_counts(failed) == [0, 1, 0] and since.places_reached("Boiler house").is_empty()
+    expect last_mail(failed, "bo").contains("the {bos_lots - 1} extra lots that you spent")
+    expect notices_to(bo) == ["2027-03-15 {bos_lots - 1}"] and notices_to(ann).is_empty()
+    expect holding(bo) == (bos_lots, 1) and holding(ann) == (1, 0)
+    expect lots_in(cass, 3) == ["bo {bos_lots}"]
+    expect cass.send(Server.gauge_report.checks())[0].loans.map(it => it.borrower) == ["bo"]
+    expect bo.send(Server.notes.mine())[0].loan == :in_doubt
+    expect ann.send(Server.notes.mine())[0].loan is none
+  })
+}
+
+test "case 4: nobody answers out of turn, for another member or twice" {
+  play_rigged(() => {
+    Cast { cass, ann, bo, cy, .. } = ann_has_given_up()
+    his = Seen.of(offers_to(bo)[0])
+    offered = stored_rows("loans")
+    for other in [cy, cass, ann] {
+      expect other.send(Server.offers.accept(his)) fails e and e.message == not_open
+      expect say_no(other, 2) fails e and e.message == not_open
+    }
+
+    expect give_up(ann, 2) fails _ and stored_rows("loans") == offered
+
+    say_yes(bo, 2)
+    taken = stored_rows("loans")
+    expect bo.send(Server.offers.accept(his)) fails e and e.message == not_open
+    expect say_no(bo, 2) fails e and e.message == not_open
+    expect give_up(bo, 2) fails e and e.message == "Only a week's winner can give it up."
+    expect give_up(ann, 2) fails e and e.message == "You've already given that week up."
+    expect stored_rows("loans") == taken
+  })
+}
+
+test "case 5: a winner whom a failure entered is refunded, but not a standby who then takes it" {
+  play_rigged(() => {
+    cast = Cast([3, 2, 9])
+    Cast { cass, ann, bo, .. } = cast
+    borrow(ann, cass, 1)
+    borrow(bo, cass, 2)
+    record_sheet(cass, "B-2", drifted)
+    record_sheet(cass, "B-3", good)
+    enter(cast.cy, 3)
+    expect [ann, bo, cast.cy].map(holding) == [(3, 1), (2, 1), (9, 0)]
+    close_week(3)
+    expect outcome(cass, 3).standbys.map(it => it.name) == ["bo", "cy"]
+
+    expect terms_of(ann, 3).is_refunded and terms_of(ann, 3).has_priority
+    give_up(ann, 3)
+    expect holding(ann) == (3, 1) and offers_to(bo)[0].has_priority
+    say_yes(bo, 3)
+    expect holding(bo) == (1, 0)
+    go_to(march(29, 9))
+    expect holding(bo) == (1, 0) and holding(ann) == (3, 1)
+    expect outcome(cass, 3).loan is :uncollected
+  })
+}
+
+// Ann has given Mar 15–21 up at 10:00 on Mar 19, and Bo is about to lose the next week to Di.
+fn offered_before_a_draw() -> Cast {
+  cast = ann_has_won()
+  for member in [cast.di, cast.bo] { enter(member, 3) }
+  go_to(march(19, 10))
+  give_up(cast.ann, 2)
+  cast
+}
+
+test "case 6: he spends what he holds as he takes it, and gets just that back" {
+  play_rigged(() => {
+    cast = offered_before_a_draw()
+    go_to(march(19, 13))
+    expect cast.lots() == [1, 4, 2]
+    say_yes(cast.bo, 2)
+    expect cast.lots() == [1, 1, 2]
+    go_to(march(19, 14))
+    record_sheet(cast.cass, "B-2", drifted)
+    go_to(march(22, 9))
+    expect holding(cast.bo) == (4, 0) and holding(cast.ann) == (1, 0)
+    expect notices_to(cast.bo).is_empty()
+  })
+}
+
+test "an overdue draw comes before he takes it, and he isn't charged more than he was shown" {
+  play_rigged(() => {
+    cast = offered_before_a_draw()
+    taking = Server.offers.accept(Seen.of(offers_to(cast.bo)[0]))
+    go_to(march(19, 11))
+    move_clock(1h)
+    expect cast.bo.send(taking) fails e and e.message.contains("still settling")
+    wait(5s)
+    expect cast.bo.send(taking) fails e and e.message.starts_with("Your lots have changed")
+    expect cast.lots() == [1, 4, 2]
+  })
+}
+
+test "case 7: a week that she gave up isn't her loan, though she had the gauge in it" {
+  play_rigged(() => {
+    cast = Cast([1, 2, 1])
+    Cast { cass, ann, .. } = cast
+    win(ann, 1)
+    lend(cass, 1)
+    cast.enter_all(2)
+    go_to(march(12, 15))
+    give_up(ann, 2)
+    for standby in [cast.bo, cast.cy] { say_no(standby, 2) }
+    go_to(march(16, 9))
+    receive(cass, 1)
+    go_to(march(each(17, 23), 9))
+    record_sheet(cass, "B-2", drifted)
+    expect notices_to(ann) == ["2027-03-08 0"] and holding(ann) == (1, 1)
+    expect outcome(cass, 2).loan is :given_up
+  })
+}
+
+test "a week that a standby took and kept the gauge into goes in doubt with her earlier loan" {
+  play_rigged(() => {
+    cast = Cast([3, 2, 1])
+    Cast { cass, bo, .. } = cast
+    win(bo, 1)
+    lend(cass, 1)
+    cast.enter_all(2)
+    close_week(2)
+    give_up(cast.ann, 2)
+    say_yes(bo, 2)
+    go_to(march(19, 9))
+    receive(cass, 1)
+    go_to(march(22, 9))
+    expect holding(bo) == (1, 0)
+    record_sheet(cass, "B-2", drifted)
+    expect notices_to(bo) == ["2027-03-08 1", "2027-03-15 1"]
+    expect holding(bo) == (3, 2) and holding(cast.ann) == (1, 0)
+  })
+}
+
+test "a standby who is offered two weeks at once pays with the same lots only once" {
+  play_rigged(() => {
+    cast = Cast([1, 2, 1])
+    for number in [2, 3] { cast.enter_all(number) }
+    close_week(2)
+    close_week(3)
+    for number in [2, 3] { give_up(cast.ann, number) }
+    both = offers_to(cast.bo)
+    expect both.map(it => it.extra_lots) == [3, 3]
+
+    replies = tasks.map_index(2, i => cast.bo.post_call(Server.offers.accept(Seen.of(both[i]))))
+    expect replies.count(reply => reply.status() == 200) == 1 and holding(cast.bo) == (1, 0)
+    [other] = offers_to(cast.bo) else panic("one is left")
+    expect other.extra_lots == 0
+    cast.bo.send(Server.offers.accept(Seen.of(other)))
+    expect holding(cast.bo) == (1, 0)
+  })
+}
+
+test "if two standbys answer at once, through crashes, the week and the lots go to one at most" {
+  set_time_limit(3m)
+  play_rigged(() => {
+    cast = ann_has_given_up()
+    taking = Server.offers.accept(Seen.of(offers_to(cast.bo)[0]))
+    done = simulate(() => tasks.map_index(4, i => {
+      _ = match i {
+        0 => say_no(cast.bo, 2)
+        1 | 2 => cast.bo.send(taking)
+        else => cast.cy.send(taking)
+      } catch _ {
+        return false
+      }
+
+      true
+    }))
+
+    wait(2m)
+    is_taken = outcome(cast.cass, 2).loan is :reserved
+    expect done.count(it => it) <= 1 and not done[3]
+    if done[0] { expect offers_to(cast.cy).size == 1 }
+    if done[1] or done[2] { expect is_taken }
+    expect cast.lots() == [1, if is_taken { 1 } else { 3 }, 2]
+    expect cast.open_offers().size == (if is_taken { 0 } else { 1 })
   })
 }
 
