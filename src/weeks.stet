@@ -27,6 +27,9 @@ pub Entrant is fields.Fields
 
 pub data Standby { key id: Text, name: Text, is_me: Bool }
 
+// What has become of a week that its winner gave up.
+pub data GivenUp = untaken | offered(standby: Standby, deadline: Moment) | taken(Standby)
+
 pub data Outcome {
   drawn_at: Moment,
   lot: Int,
@@ -34,6 +37,7 @@ pub data Outcome {
   is_mine: Bool,
   loan: LoanStatus,
   standbys: List<Standby>,
+  given_up: GivenUp?,
 }
 
 // A week is `closed` for the moment until it's drawn, and for good if nobody entered.
@@ -50,6 +54,7 @@ export query one(user: User, db: State, now: Now, week: Week) -> WeekOdds {
       is_mine: draw.winner.member_id == user.id,
       loan: standings.loan_of(db, week).status,
       standbys: draw.standbys.map(stake => standby(db, user, stake.member_id)),
+      given_up: given_up(db, user, week),
     }
 
     return WeekOdds { week, stage: :drawn(outcome), entrants: entrants(db, user, draw.stakes) }
@@ -69,6 +74,17 @@ export query one(user: User, db: State, now: Now, week: Week) -> WeekOdds {
 
 fn standby(db: State, user: User, id: Str) -> Standby {
   Standby { id, name: account.name_of(db, id), is_me: id == user.id }
+}
+
+fn given_up(db: State, user: User, week: Week) -> GivenUp? {
+  match (try standings.loan_of(db, week).release).fate {
+    :untaken => :untaken
+    :taken(stake) => :taken(standby(db, user, stake.member_id))
+    :offered(offer) => {
+      id = access.offered_to(db, week) else panic("an offer is made to a standby")
+      :offered(standby(db, user, id), offer.deadline)
+    }
+  }
 }
 
 fn entrants(db: State, user: User, stakes: [Stake], is_unsettled: Bool = false) -> List<Entrant> {
@@ -93,6 +109,7 @@ pub data WeekResult {
   percent: Int,
   entrants: Int,
   loan: LoanStatus,
+  given_up: GivenUp?,
 }
 
 pub WeekResult is fields.Fields
@@ -108,6 +125,7 @@ export query results(user: User, db: State) -> List<WeekResult> {
       percent: odds.percent(draw.winner.lots(is_priority_draw), lottery.drum(draw.stakes).sum()),
       entrants: draw.stakes.size,
       loan: standings.loan_of(db, week).status,
+      given_up: given_up(db, user, week),
     }
   })
 }

@@ -1,8 +1,10 @@
 import test_tabs { BrowserTab, css }
-import server/scenarios
+import server/scenarios { wait }
 import ./account { joined }
 import ./desk { win }
-import ./main { play }
+import ./giving_up { ann_has_won, give_up, march }
+import ./main { go_to, play, play_rigged }
+import ./offers { say_no, say_yes }
 import ./sample { load_sample, sample_member }
 
 with scenarios, test_tabs
@@ -74,6 +76,46 @@ test "the results list each week's winner, her chance, and what became of her lo
       "Feb 15 – 21, 2027 | Tomas Berg | 57% | 2 | Called off",
       "Feb 8 – 14, 2027 | Ines Duarte | 63% | 3 | In doubt",
     ]
+  })
+}
+
+test "the results and the week's page keep its winner, and follow it once she has given it up" {
+  play_rigged(() => {
+    cast = ann_has_won()
+    go_to(march(12, 15))
+    (results, page) = (cast.cass.open_tab("/results"), cast.cass.open_tab("/weeks/2027-03-15"))
+    expect table_rows(results)[0] == "Mar 15 – 21, 2027 | ann | 50% | 3 | To collect"
+
+    give_up(cast.ann, 2)
+    wait(5s)
+    expect table_rows(results)[0]
+      .ends_with("ann · gave it up, and it's offered to bo | 50% | 3 | On offer")
+    expect page.has_text(
+      css(".given-up"),
+      "ann gave it up. It's offered to bo until Sat, Mar 13 at 3:00",
+    )
+    expect page.texts(css(".standbys li")) == ["bo Has the offer", "cy"]
+
+    say_no(cast.bo, 2)
+    wait(5s)
+    expect page.texts(css(".standbys li")) == ["bo", "cy Has the offer"]
+
+    if each(true, false) {
+      say_yes(cast.cy, 2)
+      wait(5s)
+      expect table_rows(results)[0]
+        .ends_with("ann · gave it up, and cy took it | 50% | 3 | To collect")
+      expect page.is_visible("ann gave it up. cy took it.")
+      expect page.texts(css(".standbys li")) == ["bo", "cy Took it"]
+    } else {
+      say_no(cast.cy, 2)
+      wait(5s)
+      expect table_rows(results)[0].ends_with("ann · gave it up | 50% | 3 | Given up")
+      expect page.is_visible("ann gave it up. Nobody took it.") and page.is_visible("Given up")
+    }
+
+    expect page.is_visible("ann won, with lot 1.")
+    expect chances(page) == ["ann 50%", "bo 33%", "cy 17%"]
   })
 }
 

@@ -1,5 +1,5 @@
 // How a loan stands, in a word or two.
-import ../../src/weeks { LoanStatus }
+import ../../src/weeks { GivenUp, LoanStatus }
 
 pub table label(status: LoanStatus) -> Str {
   :reserved    => "To collect"
@@ -11,8 +11,8 @@ pub table label(status: LoanStatus) -> Str {
   :given_up    => "Given up"
 }
 
-pub view LoanBadge(status: LoanStatus) {
+pub view LoanBadge(status: LoanStatus, given_up: GivenUp? = none) {
   <span class="badge" class.primary={status is :reserved | :out} class.danger={status is :in_doubt}>
-    {label(status)}
+    if given_up is some(:offered(_, _)) { "On offer" } else { {label(status)} }
   </span>
 }

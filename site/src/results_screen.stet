@@ -1,6 +1,6 @@
 // Every draw so far.
 import extra/data_table
-import ../../src/weeks
+import ../../src/weeks { GivenUp }
 import ./layout { Shell }
 import ./loan_badge { LoanBadge }
 import ./words
@@ -9,7 +9,7 @@ view ResultsScreen() at "/results" in Shell {
   live results = await Server.weeks.results()
   live columns = [
     data_table.column("week", "Week"),
-    data_table.column("winner", "Winner"),
+    data_table.column("winner", "Winner", cell_class: "wrap"),
     data_table.column("percent", "Chance"),
     data_table.column("entrants", "Entered", cell_class: "wide-only"),
     data_table.column("loan", "Loan", cell_class: "card-top"),
@@ -31,12 +31,23 @@ view ResultsScreen() at "/results" in Shell {
         "winner" => {
           <span class.mine={result.is_mine}>{result.winner}</span>
           if result.is_priority_draw { <span class="muted">" · priority"</span> }
+          if result.given_up is some(given_up) {
+            <span class="muted">" · {sequel(given_up)}"</span>
+          }
         }
         "percent" => "{result.percent}%"
         "entrants" => "{result.entrants}"
-        else => <LoanBadge status={result.loan}/>
+        else => <LoanBadge status={result.loan} given_up={result.given_up}/>
       }
     }
   </data_table.Table>
   if @table.page_count > 1 { <data_table.Footer table={@table}/> }
+}
+
+fn sequel(given_up: GivenUp) -> Text {
+  match given_up {
+    :untaken => "gave it up"
+    :offered(standby, _) => "gave it up, and it's offered to {standby.name}"
+    :taken(standby) => "gave it up, and {standby.name} took it"
+  }
 }

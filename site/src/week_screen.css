@@ -4,4 +4,5 @@
 .winner { display: flex; flex-wrap: wrap; align-items: center; gap: 1rem }
 .winner .lot { font-size: 1.7rem; font-weight: 400 }
 .winner p { flex: 1 1 10rem; margin: 0; font-size: 1.5rem }
+.winner p.given-up { flex-basis: 100%; font-size: 1.2rem }
 .standbys { font-size: 1.3rem; line-height: 2 }

@@ -3,7 +3,7 @@ import extra/data_table
 import ../../share/calendar { Week }
 import ../../src/giving_up
 import ../../src/notes
-import ../../src/weeks { Entrant, Outcome }
+import ../../src/weeks { Entrant, GivenUp, Outcome, Standby }
 import ./give_up_card { GiveUpCard }
 import ./layout { Shell }
 import ./loan_badge { LoanBadge }
@@ -53,8 +53,21 @@ view Winner(outcome: Outcome) {
   <div class="card winner">
     <span class="lot is-drawn" aria-hidden="true">{outcome.lot}</span>
     <p>"{if outcome.is_mine { "You" } else { outcome.winner }} won, with lot {outcome.lot}."</p>
-    <LoanBadge status={outcome.loan}/>
+    <LoanBadge status={outcome.loan} given_up={outcome.given_up}/>
+    if outcome.given_up is some(given_up) {
+      <p class="given-up">
+        "{if outcome.is_mine { "You" } else { outcome.winner }} gave it up. {sequel(given_up)}"
+      </p>
+    }
   </div>
+}
+
+fn sequel(given_up: GivenUp) -> Text {
+  match given_up {
+    :untaken => "Nobody took it."
+    :taken(standby) => "{if standby.is_me { "You" } else { standby.name }} took it."
+    :offered(standby, deadline) => "It's offered to {if standby.is_me { "you" } else { standby.name }} until {words.day_and_time(deadline)}."
+  }
 }
 
 view Standbys(outcome: Outcome) {
@@ -64,9 +77,22 @@ view Standbys(outcome: Outcome) {
   </hgroup>
   <ol class="standbys">
     for standby in outcome.standbys {
-      <li><span class.mine={standby.is_me}>{standby.name}</span></li>
+      <li>
+        <span class.mine={standby.is_me}>{standby.name}</span>
+        if badge_for(standby, outcome.given_up) is some(label) {
+          " " <span class="badge primary">{label}</span>
+        }
+      </li>
     }
   </ol>
+}
+
+fn badge_for(standby: Standby, given_up: GivenUp?) -> Text? {
+  match given_up {
+    some(:offered(other, _)) if other == standby => "Has the offer"
+    some(:taken(other)) if other == standby => "Took it"
+    else => none
+  }
 }
 
 view Entrants(entrants: List<Entrant>, drawn_lot: Int?, shows_lots: Bool) {
