@@ -5,6 +5,7 @@ import ../share/odds
 import ./access
 import ./account
 import ./lottery
+import ./standings
 import ./standings { Standings }
 import ./state { State }
 
@@ -21,7 +22,7 @@ pub data Chance {
   is_priority_draw: Bool,
 }
 
-pub data Loss { week: Week, winner: Text }
+pub data Loss { week: Week, winner: Text, is_given_up: Bool }
 
 pub data Chances { next: Chance, later: List<Chance>, last_loss: Loss? }
 
@@ -51,11 +52,18 @@ fn chance(db: State, held: Standings, member_id: Str, week: Week) -> Chance {
   }
 }
 
-// The latest draw, if she entered it and lost.
+// The latest draw, if she entered it and lost, and hasn't taken its week since.
 fn last_loss(db: State, member_id: Str) -> Loss? {
   [(week, draw)] = db.draws.all().reversed().limit(1).to_list() else return none
   has_entered = draw.stakes.any(stake => stake.member_id == member_id)
-  if not has_entered or draw.winner.member_id == member_id { return none }
+  loan = standings.loan_of(db, week)
+  if not has_entered or member_id == draw.winner.member_id or member_id == loan.borrower_id {
+    return none
+  }
 
-  Loss { week, winner: account.name_of(db, draw.winner.member_id) }
+  Loss {
+    week,
+    winner: account.name_of(db, draw.winner.member_id),
+    is_given_up: loan.release is not none,
+  }
 }

@@ -13,12 +13,13 @@ pub data LoanRow {
   key week: Week,
   borrower: Text,
   is_mine: Bool,
+  is_taken: Bool,  // by a standby
   status: LoanStatus,
   kept_until: Moment?,
   is_notice_read: Bool,
 }
 
-// `to_collect` is this week's winner, and `upcoming` is next week's once that's drawn.
+// `to_collect` is this week's loan, and `upcoming` is next week's once that's drawn.
 pub data Status {
   hold: Hold?,
   out: LoanRow?,
@@ -87,6 +88,7 @@ fn loan_rows(db: State, user: User, weeks: [Week]) -> List<LoanRow> {
       week,
       borrower: account.name_of(db, loan.borrower_id),
       is_mine: loan.borrower_id == user.id,
+      is_taken: loan.taken_with() is not none,
       status: loan.status,
       kept_until: loans.kept_until(week, loan),
       is_notice_read: loan.is_notice_read,

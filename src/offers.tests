@@ -1,4 +1,5 @@
 import tasks
+import test_tabs { css }
 import server/scenarios {
   checkpoint, kill, move_clock, set_peer, start, stored_rows, TestClient, wait,
 }
@@ -368,4 +369,49 @@ test "case 8: a week that was drawn with no standbys is given up, and offered to
   expect giving_up.refusal(db, "ann", week(2), march(12, 15)) is none
   giving_up.release_week(edit db, week(2), march(12, 15))
   expect standings.loan_of(db, week(2)).release == Release { is_refunded: false, fate: :untaken }
+}
+
+// ## Through the page
+
+test "an offer reaches his first screen with its terms, and he takes it once if the reply is lost"
+    with test_tabs {
+  play_rigged(() => {
+    cast = ann_has_won()
+    go_to(march(12, 15))
+    (his, hers) = (cast.bo.open_tab("/"), cast.cy.open_tab("/"))
+    give_up(cast.ann, 2)
+    wait(5s)
+    expect his.is_visible("You're offered Mar 15 – 21") and hers.count(css(".offer")) == 0
+    expect his.has_text(css(".offer"), "Answer before Sat, Mar 13 at 3:00")
+    expect his.has_text(css(".offer"), "You'd spend 2 extra lots.")
+    expect his.texts(css(".offer button.glove")) == ["Take it", "No thanks"]
+
+    his.set_network(:lost_reply(1))
+    his.click("Take it, Mar 15 – 21")
+    wait(45s)
+    expect his.is_visible("Next week is yours") and his.count(css(".offer, .last-loss")) == 0
+    expect not his.has_text(css(".own-loan"), "give it up")
+    expect cast.ann.open_tab("/").count(css(".own-loan")) == 0
+    expect hers.is_visible("ann won Mar 15 – 21 and gave it up. Losing earned you one more lot.")
+    expect cast.cass.open_tab("/gauge").texts(css(".callout :is(p, h2)"))
+      == ["Next week's standby · Mar 15 – 21", "bo"]
+
+    his.visit("/lots")
+    expect his.texts(css(".statement div > span"))[..2]
+      == ["Took the week as a standby", "Lost the draw"]
+    expect his.texts(css(".statement .big-figure")) == ["−2", "+1", "+1"]
+  })
+}
+
+test "an offer leaves his screen for the next standby's, if he declines or it runs out"
+    with test_tabs {
+  play_rigged(() => {
+    cast = ann_has_given_up()
+    go_to(march(13, 15) - 1m)
+    (his, hers) = (cast.bo.open_tab("/"), cast.cy.open_tab("/"))
+    if each(true, false) { his.click("No thanks, Mar 15 – 21") }
+    wait(2m)
+    expect his.count(css(".offer")) == 0
+      and hers.has_text(css(".offer"), "You'd spend 1 extra lot.")
+  })
 }

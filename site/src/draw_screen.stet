@@ -4,21 +4,24 @@ import ../../src/chances { Chance }
 import ../../src/entries
 import ../../src/gauge_report
 import ../../src/notices
+import ../../src/offers
 import ../../src/sample
 import ./dial { Dial }
 import ./first_steps { FirstSteps }
 import ./layout { Shell }
-import ./news { DoubtNotice, GaugeNews }
+import ./news { DoubtNotice, GaugeNews, OfferCard }
 import ./words
 
 view DrawScreen() at "/" in Shell {
   live mine = await Server.chances.mine()
   live unread = await Server.notices.unread()
+  live offered = await Server.offers.mine()
   live status = await Server.gauge_report.status()
   live is_new = await Server.sample.is_setting_up()
 
   if @is_new { <FirstSteps/> }
   for notice in @unread { <DoubtNotice notice={notice}/> }
+  for offer in @offered { <OfferCard offer={offer}/> }
   <GaugeNews status={@status}/>
   <div class="halves">
     <NextDraw key={@mine.next.week} chance={@mine.next}/>
@@ -32,7 +35,11 @@ view DrawScreen() at "/" in Shell {
       </ul>
       if @mine.last_loss is some(loss) {
         <a class="last-loss" href="/weeks/{loss.week}">
-          "{words.week_span(loss.week)} went to {loss.winner}, so you earned one more lot."
+          if loss.is_given_up {
+            "{loss.winner} won {words.week_span(loss.week)} and gave it up. Losing earned you one more lot."
+          } else {
+            "{words.week_span(loss.week)} went to {loss.winner}, so you earned one more lot."
+          }
         </a>
       }
     </div>

@@ -55,7 +55,7 @@ view Loans(status: Status, is_custodian: Bool) {
     </LoanCard>
   }
   if status.to_collect is some(loan) {
-    <LoanCard key={loan.week} loan={loan} caption="This week's winner">
+    <LoanCard key={loan.week} loan={loan} caption="This week's {title(loan)}">
       if status.hold is not none {
         <span class="badge warning">"Waiting for the gauge"</span>
       } else if is_custodian {
@@ -64,10 +64,14 @@ view Loans(status: Status, is_custodian: Bool) {
     </LoanCard>
   }
   if status.upcoming is some(loan) {
-    <LoanCard loan={loan} caption="Next week's winner">
+    <LoanCard loan={loan} caption="Next week's {title(loan)}">
       <span class="badge">"From Monday"</span>
     </LoanCard>
   }
+}
+
+fn title(loan: LoanRow) -> Str {
+  if loan.is_taken { "standby" } else { "winner" }
 }
 
 view LoanCard(loan: LoanRow, caption: Str, children: view()) {

@@ -1,9 +1,13 @@
-// What a member has to know before her chances: work in doubt, her own loan, and a failed gauge.
+// What a member has to know before her chances: work in doubt, an offer, her own loan, and a failed
+// gauge.
+import calls
 import locale
 import ../../share/bench
+import ../../share/cost
 import ../../src/gauge_report { LoanRow, Status }
 import ../../src/notes
 import ../../src/notices { Notice }
+import ../../src/offers { OpenOffer }
 import ./words
 
 pub view DoubtNotice(notice: Notice) {
@@ -38,6 +42,35 @@ fn amends(lots_back: Int) -> Text {
   "You were given back your {words.lots(lots_back)}, and priority for a repeat loan."
 }
 
+pub view OfferCard(offer: OpenOffer) {
+  live decision = calls.deciding_on(offer)
+  live span = words.week_span(offer.week)
+
+  <div class="card callout offer">
+    <hgroup>
+      <h2>"You're offered {@span}"</h2>
+      <p>"Its winner gave it up. Answer before {words.day_and_time(offer.deadline)}."</p>
+      <p>
+        "You'd spend {cost.text(offer.extra_lots, offer.has_priority)}. Declining costs nothing."
+      </p>
+    </hgroup>
+    <button
+      class="glove primary"
+      aria-label="Take it, {@span}"
+      on.click={await Server.offers.accept(@decision.seen)}
+    >
+      "Take it"
+    </button>
+    <button
+      class="glove"
+      aria-label="No thanks, {@span}"
+      on.click={await Server.offers.decline(offer.week)}
+    >
+      "No thanks"
+    </button>
+  </div>
+}
+
 pub view GaugeNews(status: Status) {
   if status.hold == :failed {
     <p class="alert danger">
@@ -62,7 +95,9 @@ pub view GaugeNews(status: Status) {
   />
   <OwnLoan
     loan={status.upcoming}
-    headline="You've won next week"
+    headline={
+      if status.upcoming?.is_taken == true { "Next week is yours" } else { "You've won next week" }
+    }
     advice="Your loan can start on Monday."
   />
 }
@@ -73,7 +108,9 @@ view OwnLoan(loan: LoanRow?, headline: Str, advice: Str) {
       <hgroup>
         <h2>{headline}</h2>
         <p>"{words.week_span(own.week)}. {advice}"</p>
-        if own.status is :reserved { <p>"If you can't use it, open this to give it up."</p> }
+        if own.status is :reserved and not own.is_taken {
+          <p>"If you can't use it, open this to give it up."</p>
+        }
       </hgroup>
     </a>
   }
