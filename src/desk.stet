@@ -10,9 +10,13 @@ import ./loans
 import ./schedule
 import ./state { Check, Remark, SheetName, State }
 
-export mutation hand_over(_: Staff, edit db: State, edit tx: Tx, week: Week) {
+// `borrower_id` is the member whom she was shown, since a week can pass to a standby meanwhile.
+export mutation hand_over(_: Staff, edit db: State, edit tx: Tx, week: Week, borrower_id: Text) {
   schedule.check_caught_up(db, tx.now)
   loans.start(edit db, week, tx.now)
+  if loans.borrower_of(db, week) != borrower_id {
+    fail calls.invalid("That week has passed to a standby. Look again at whose it is.")
+  }
 }
 
 export mutation take_back(_: Staff, edit db: State, edit tx: Tx, week: Week) {

@@ -3,6 +3,7 @@ import server/scenarios { stored_rows, TestClient, wait }
 import ../share/bench { drifted, good }
 import ./account { joined }
 import ./entries { enter, week }
+import ./gauge_report
 import ./main { go_to, play }
 import ./people { invited }
 import ./schedule { close_week }
@@ -29,7 +30,8 @@ pub fn win(member: TestClient, number: Int) {
 }
 
 pub fn lend(custodian: TestClient, number: Int) {
-  custodian.send(Server.desk.hand_over(week(number)))
+  shown = custodian.send(Server.gauge_report.status()).to_collect
+  custodian.send(Server.desk.hand_over(week(number), shown?.borrower_id else ""))
 }
 
 pub fn receive(custodian: TestClient, number: Int) {

@@ -11,6 +11,7 @@ import ./state { LoanStatus, State }
 
 pub data LoanRow {
   key week: Week,
+  borrower_id: Text,
   borrower: Text,
   is_mine: Bool,
   is_taken: Bool,  // by a standby
@@ -86,6 +87,7 @@ fn loan_rows(db: State, user: User, weeks: [Week]) -> List<LoanRow> {
     loan = db.loans.get(week) else panic("an index found it")
     LoanRow {
       week,
+      borrower_id: loan.borrower_id,
       borrower: account.name_of(db, loan.borrower_id),
       is_mine: loan.borrower_id == user.id,
       is_taken: loan.taken_with() is not none,

@@ -110,7 +110,9 @@ test "she gets them back if the gauge came back only after her Thursday had begu
   play(() => {
     (cass, bo) = bo_waits_for_ann(0)
     (returned_at, bos_lots) = each((march_18 + 95h, 3), (march_18 + 1m, 3), (march_18, 1))
-    go_to(returned_at - 5s)
+
+    // A request takes up to 1 ms to arrive. rules.tests tries the very moment, and 1 ms after it.
+    go_to(returned_at - 5s - 1ms)
     receive(cass, 1)
     end_of(2)
     expect holding(bo) == (bos_lots, 0)

@@ -415,3 +415,25 @@ test "an offer leaves his screen for the next standby's, if he declines or it ru
       and hers.has_text(css(".offer"), "You'd spend 1 extra lot.")
   })
 }
+
+test "a handover that the custodian began for the winner doesn't start the standby's loan"
+    with test_tabs {
+  play_rigged(() => {
+    Cast { cass, ann, bo, .. } = ann_has_won()
+    go_to(march(15, 9))
+    office = cass.open_tab("/gauge")
+    office.click("Hand over")
+    expect office.is_visible("Hand the gauge to ann?")
+    late = Server.desk.hand_over(week(2), id_of(cass, "ann"))
+    give_up(ann, 2)
+    say_yes(bo, 2)
+    expect cass.send(late) fails e and e.message.starts_with("That week has passed to a standby.")
+    wait(5s)
+    expect outcome(cass, 2).loan is :reserved and not office.is_visible("Start the loan")
+
+    office.click("Hand over")
+    expect office.is_visible("Hand the gauge to bo?")
+    office.click("Start the loan")
+    expect office.is_visible("The gauge is with bo")
+  })
+}

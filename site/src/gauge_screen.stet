@@ -55,7 +55,7 @@ view Loans(status: Status, is_custodian: Bool) {
     </LoanCard>
   }
   if status.to_collect is some(loan) {
-    <LoanCard key={loan.week} loan={loan} caption="This week's {title(loan)}">
+    <LoanCard key="{loan.week} {loan.borrower_id}" loan={loan} caption="This week's {title(loan)}">
       if status.hold is not none {
         <span class="badge warning">"Waiting for the gauge"</span>
       } else if is_custodian {
@@ -87,7 +87,7 @@ view LoanCard(loan: LoanRow, caption: Str, children: view()) {
 // Neither step can be undone, so each asks first.
 fn hand_over(loan: LoanRow) {
   if await dialog.confirm("Hand the gauge to {loan.borrower}?", accept: "Start the loan") {
-    await Server.desk.hand_over(loan.week)
+    await Server.desk.hand_over(loan.week, loan.borrower_id)
   }
 }
 
