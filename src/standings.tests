@@ -1,10 +1,13 @@
 // Plays generated seasons, and compares the standings with a ledger that's kept as a person would
 // keep one, by adding and subtracting as things happen.
 import ../share/bench { drifted, good }
+import ./access
 import ./checks
 import ./corrections
 import ./entries { week }
+import ./giving_up
 import ./loans
+import ./offers
 import ./schedule
 import ./state { Check, Correction, Entry }
 
@@ -20,11 +23,15 @@ table Time           | since_monday: Duration | is_late: Bool {
 
 type BenchWork = pass | failure | correction
 
-// With `is_kept`, whoever has the gauge doesn't bring it back that week, so there's no
-// `bench_work`.
+type Answer = takes | declines | is_silent
+
+// If there are `answers`, the winner gives the week up at its closing, and they're the standbys'.
+// Any standby who is left says nothing. With `is_kept`, whoever has the gauge doesn't bring it back
+// that week, so there's no `bench_work`.
 data Plan {
   entrants: List<Member>,
   luck: u8,
+  answers: List<Answer>?,
   is_collected: Bool,
   is_kept: Bool,
   returned: Time,
@@ -55,12 +62,16 @@ fn Ledger.draw(edit self, entrants: Set<Text>, winner: Str) -> Standing {
     if id != winner { @add(id, 1, 0) }
   }
 
+  @spend(winner)
+}
+
+fn Ledger.spend(edit self, id: Str) -> Standing {
   spent = Standing {
-    extra_lots: @held[winner].extra_lots,
-    repeats_owed: min(1, @held[winner].repeats_owed),
+    extra_lots: @held[id].extra_lots,
+    repeats_owed: min(1, @held[id].repeats_owed),
   }
 
-  @add(winner, -spent.extra_lots, -spent.repeats_owed)
+  @add(id, -spent.extra_lots, -spent.repeats_owed)
   spent
 }
 
@@ -116,30 +127,72 @@ fn run_correction(edit db: State, edit ledger: Ledger, at: Moment) {
   ledger.stand_failed()
 }
 
+// Returns the standby who takes the week, if any does, and what she spends.
+fn run_offers(
+  edit db: State,
+  edit ledger: Ledger,
+  monday: Week,
+  answers: [Answer],
+) -> (Text, Standing)? {
+  var now = calendar.closes(monday)
+  giving_up.release_week(edit db, monday, now)
+  standbys = db.draws.get(monday)?.standbys else []
+  for place, standby in standbys {
+    id = standby.member_id
+    for member in Member.all {
+      expect (access.own_offer(db, member.name, monday, now) is not none) == (member.name == id)
+    }
+
+    match answers.get(place) else :is_silent {
+      :takes => {
+        offers.give_to(edit db, monday, id)
+        return (id, ledger.spend(id))
+      }
+      :declines => {}
+      :is_silent => now += 24h
+    }
+
+    offers.move_on(edit db, monday, now)
+  }
+
+  expect access.offered_to(db, monday) is none
+  none
+}
+
 fn run_week(edit db: State, edit ledger: Ledger, monday: Week, plan: Plan) {
   entrants = Set.of(plan.entrants.map(member => Text(member.name)))
   for id in entrants { db.entries.put((monday, id), Entry {}) }
   lot = Int(plan.luck) % lottery.drum(stakes(db, monday)).sum()
-  schedule.draw(edit db, monday, lot, calendar.closes(monday), _ => 0)
+  schedule.draw(edit db, monday, lot, calendar.closes(monday), count => Int(plan.luck) % count)
   winner = loans.borrower_of(db, monday)
-  spent = ledger.draw(entrants, winner)
+  won_with = ledger.draw(entrants, winner)
+  var paid: (Text, Standing)? = (winner, won_with)
+  if plan.answers is some(answers) {
+    if ledger.is_failed {
+      ledger.add(winner, won_with.extra_lots, won_with.repeats_owed)
+    }
+
+    paid = run_offers(edit db, edit ledger, monday, answers)
+  }
+
+  (borrower, spent) = paid else (Text("nobody"), Standing {})
 
   returned_at = calendar.starts(monday) + plan.returned.since_monday
   checked_at = max(returned_at, calendar.starts(monday) + plan.checked.since_monday)
-  had_it_on_monday = ledger.holder?.0 == winner
+  had_it_on_monday = ledger.holder?.0 == borrower
   var was_ready_in_time = ledger.may_lend()
   if not plan.is_kept { bring_back(edit db, edit ledger, returned_at) }
   if ledger.may_lend() and not plan.returned.is_late { was_ready_in_time = true }
   is_checked_late = plan.checked.is_late or plan.returned.is_late
-  is_lent = plan.is_collected and ledger.may_lend()
+  is_lent = paid is not none and plan.is_collected and ledger.may_lend()
   if plan.is_collected {
     expect (loans.start(edit db, monday, returned_at) fails _) != is_lent
   }
 
   if is_lent {
-    ledger.holder = (winner, monday)
+    ledger.holder = (borrower, monday)
     ledger.loans_since_check += 1
-    ledger.used_since_check.push((winner, spent.extra_lots))
+    ledger.used_since_check.push((borrower, spent.extra_lots))
   }
 
   if not plan.is_kept { bring_back(edit db, edit ledger, returned_at) }
@@ -155,18 +208,18 @@ fn run_week(edit db: State, edit ledger: Ledger, monday: Week, plan: Plan) {
     if ledger.is_failed { has_stood_failed = true }
   }
 
-  if is_lent { return }
+  if is_lent or paid is none { return }
   if ledger.may_lend() and not is_checked_late { was_ready_in_time = true }
 
   loans.lapse(edit db, monday)
-  was_held = ledger.holder?.0 != winner and (has_stood_failed or not ledger.may_lend())
+  was_held = ledger.holder?.0 != borrower and (has_stood_failed or not ledger.may_lend())
   if was_held or not (was_ready_in_time or had_it_on_monday) {
-    ledger.add(winner, spent.extra_lots, spent.repeats_owed)
+    ledger.add(borrower, spent.extra_lots, spent.repeats_owed)
   } else if had_it_on_monday {
     // She had it before any of this week's passes, and only the last of those can be corrected.
     match bench_work.count(work => work is :pass) {
-      0 => ledger.used_since_check.push((winner, spent.extra_lots))
-      1 => ledger.cleared.push((winner, spent.extra_lots))
+      0 => ledger.used_since_check.push((borrower, spent.extra_lots))
+      1 => ledger.cleared.push((borrower, spent.extra_lots))
       else => {}
     }
   }
