@@ -6,10 +6,13 @@ import ./account { joined, signed_in }
 import ./corrections { correct_check }
 import ./desk { borrow, record_sheet }
 import ./entries { enter, week, withdraw }
-import ./main { play }
+import ./giving_up { give_up }
+import ./main { play, play_rigged }
 import ./notes { write_note }
 import ./notices
+import ./offers { say_no, say_yes }
 import ./people { id_of, invited }
+import ./schedule { close_week }
 
 // This fails if a user can see or change what's another's, or use what's only for staff. It finds
 // each export by itself. What every member is meant to see is listed here.
@@ -21,10 +24,46 @@ test "each route keeps users apart" with scenarios {
     :shared("/_calls/gauge_report/*"),
     :shared("/_calls/lots/everyone"),
     :shared("/_calls/weeks/*"),
+
+    // These need a set-up of their own, which the next test has.
+    :untested("POST /_calls/giving_up/confirm"),
+    :untested("POST /_calls/offers/accept"),
+    :untested("POST /_calls/offers/decline"),
   ])
 }
 
-// The test above lets a `:shared` route send anything. This one plays a scene twice, changing only
+test "nobody gives up, takes or declines a week for another" with scenarios {
+  set_time_limit(5m)
+  access_test.run(play_rigged, pass_a_week_on, [
+    :untested("/_calls/account/*"),
+    :untested("/_calls/chances/*"),
+    :untested("/_calls/corrections/*"),
+    :untested("/_calls/desk/*"),
+    :untested("/_calls/entries/*"),
+    :untested("/_calls/gauge_report/*"),
+    :untested("/_calls/lots/*"),
+    :untested("/_calls/notes/*"),
+    :untested("/_calls/notices/*"),
+    :untested("/_calls/people/*"),
+    :untested("/_calls/reset/*"),
+    :untested("/_calls/sample/*"),
+    :untested("/_calls/weeks/*"),
+  ])
+}
+
+// The scene is rigged, so the first of them wins, and the others stand by in order.
+fn pass_a_week_on(name: Str) -> Customer {
+  people = ["won", "first", "second"].map(place => joined("{place}-{name}"))
+  number = scenarios.stored_rows("draws").size + 1
+  for member in people { enter(member, number) }
+  close_week(number)
+  give_up(people[0], number)
+  say_no(people[1], number)
+  say_yes(people[2], number)
+  Customer { people }
+}
+
+// The first test lets a `:shared` route send anything. This one plays a scene twice, changing only
 // a secret, and fails if any route then sends an outsider something different.
 test "only staff can tell what a member's email address is" with scenarios {
   set_time_limit(5m)
