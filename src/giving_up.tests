@@ -208,7 +208,7 @@ test "if the gauge is mended while her question is open, she's asked again" with
     record_sheet(cass, "B-3", good)
     wait(5s)
     tab.click("Give up the week")
-    expect outcome(ann, 2).loan is :reserved and tab.screen().contains("since you looked")
+    expect outcome(ann, 2).loan is :reserved and tab.screen().contains("this has changed since")
     expect tab.has_text(css(".give-up"), "You wouldn't get back")
   })
 }

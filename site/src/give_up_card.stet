@@ -1,28 +1,32 @@
 // A winner's button for giving her week up, with what she would and wouldn't get back.
-import calls { Seen }
+import calls
 import widgets/dialog
 import ../../share/cost
 import ../../src/giving_up { Terms }
 import ./words
 
 pub view GiveUpCard(terms: Terms) {
+  live decision = calls.deciding_on(terms)
+
   <div class="card callout give-up">
     <hgroup><h2>"Can't use this week?"</h2> <p>{consequence(terms)}</p></hgroup>
-    <button class="glove" on.click={await give_up(terms)}>"Give it up"</button>
+    <button
+      class="glove"
+      on.click={if await is_sure(terms) { await Server.giving_up.confirm(@decision.seen) }}
+    >
+      "Give it up"
+    </button>
   </div>
 }
 
-// This sends the terms that the question showed, even if the screen behind it has moved on.
-fn give_up(take terms: Terms) {
-  is_sure = await dialog.confirm(
+fn is_sure(terms: Terms) -> Bool {
+  await dialog.confirm(
     "Give up {words.week_span(terms.week)}?",
     detail: "{consequence(terms)} This can't be undone.",
     accept: "Give up the week",
     decline: "Keep it",
     is_destructive: true,
   )
-
-  if is_sure { await Server.giving_up.confirm(Seen.of(terms)) }
 }
 
 fn consequence(terms: Terms) -> Text {
