@@ -137,6 +137,15 @@ pub proof fn only_a_new_loan_spends(before: State, after: State) {
   claim if identical(after.draws, before.draws) and keeps_refunds and nobody_is_overdrawn(before) {
     nobody_is_overdrawn(after)
   }
+
+  if not keeps_refunds { return }
+  prove every id: Text {
+    every (week, draw) in before.draws.entries() {
+      (was, loan) = (before.loans.row(week), after.loans.row(week))
+      ledger.lots_from(draw, was, id) <= ledger.lots_from(draw, loan, id)
+        and ledger.repeats_from(draw, was, id) <= ledger.repeats_from(draw, loan, id)
+    }
+  }
 }
 
 // A draw takes from its winner just what she holds, and from nobody else.

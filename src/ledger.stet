@@ -81,3 +81,24 @@ pub proof fn refunds_make_nothing(db: State, id: Text) {
     is_borrower(draw, db.loans.row(week), id) and db.loans.row(week)?.status == :in_doubt
   })
 }
+
+// Whatever becomes of a week, it leaves nobody better off in lots than losing it would have, and a
+// member who neither won it nor took it just where losing leaves her.
+pub proof fn refunds_go_to_who_spent(draw: Draw, loan: Loan, id: Text) {
+  spec earned = if has_lost(draw, id) { 1 } else { 0 }
+  claim lots_from(draw, loan, id) <= earned
+  claim if draw.winner.member_id != id and not is_borrower(draw, loan, id) {
+    lots_from(draw, loan, id) == earned and repeats_from(draw, loan, id) == 0
+  }
+}
+
+// Once she has given a week up, nothing that becomes of its loan changes what the winner holds.
+pub proof fn giving_up_settles_it(draw: Draw, loan: Loan, later: Loan) {
+  require loan.release is not none and later.release?.is_refunded == loan.release?.is_refunded
+
+  spec id = draw.winner.member_id
+  claim if not is_borrower(draw, loan, id) and not is_borrower(draw, later, id) {
+    lots_from(draw, later, id) == lots_from(draw, loan, id)
+      and repeats_from(draw, later, id) == repeats_from(draw, loan, id)
+  }
+}

@@ -58,15 +58,23 @@ pub fn winner(stakes: [Stake], lot: Size) -> Stake? {
 
 // Puts a draw's losers in order, by drawing each place as the week was drawn, among those who are
 // left. `pick` is given a count of lots, and chooses one of them.
-pub fn standby_order(take losers: List<Stake>, pick: fn(Size) -> Size) -> List<Stake> {
+pub fn standby_order(losers: [Stake], pick: fn(Size) -> Size) -> List<Stake> {
   claim result.size == losers.size
   claim every stake in losers { result.has(stake) }
   claim every place in 1..result.size {
     result[place - 1].has_priority or not result[place].has_priority
   }
 
-  var left = losers, order = List<Stake>()
+  var left: List<Stake> = losers, order = List<Stake>()
   while not left.is_empty() {
+    invariant order.size + left.size == losers.size
+    invariant every stake in losers { order.has(stake) or left.has(stake) }
+    invariant every place in 1..order.size {
+      order[place - 1].has_priority or not order[place].has_priority
+    }
+
+    invariant if order.last()?.has_priority == false { not is_priority_draw(left) }
+
     lots = drum(left)
     at = holder(lots, pick(lots.sum())) else panic("the lot is one of those in the drum")
     order.push(left.remove(at))

@@ -36,7 +36,13 @@ pub fn give_to(edit db: State, week: Week, standby_id: Str) {
   loan = standings.loan_of(db, week)
   (some(release), some(_)) = (loan.release, loan.offer()) else panic("it's on offer")
   fate: Fate = :taken(standings.stake_of(db, standby_id))
-  db.loans.put(week, Loan { borrower_id: standby_id, release: Release { ..release, fate } })
+  db.loans.put(week, Loan {
+    ..loan,
+    borrower_id: standby_id,
+    is_automatic: false,
+    status: :reserved,
+    release: Release { ..release, fate },
+  })
 }
 
 // An offer as its standby sees it, with what she'd spend if she took it now.

@@ -239,31 +239,26 @@ pub fn offers_go_in_order(before: State, after: State, tx: Tx) -> Bool {
     if fate == earlier { return true }
 
     :offered(offer) = earlier else return false
-    standby = before.draws.get(week)?.standbys.get(offer.place) else return false
+    is_hers = before.draws.get(week)?.standbys.get(offer.place)?.member_id == tx.user_id
     if fate is :taken(stake) {
-      return tx.now < offer.deadline
-        and standby.member_id == tx.user_id
-        and stake.member_id == tx.user_id
+      return tx.now < offer.deadline and is_hers and stake.member_id == tx.user_id
     }
 
-    may_end = if tx.now < offer.deadline {
-      standby.member_id == tx.user_id
-    } else {
-      is_by_server(tx)
-    }
+    may_end = if tx.now < offer.deadline { is_hers } else { is_by_server(tx) }
 
     may_end and fate == offer_made(before, week, offer.place + 1, tx.now)
   })
 }
 
-// Nothing of the winner's loan carries over, so having been entered by a failure earns no refund.
+// She chose to take it, so her loan isn't automatic, whoever a failure had entered.
 pub fn takers_spend_what_is_held(before: State, after: State) -> Bool {
   after.loans.all_changes(before.loans, (_, was, loan) => {
     if not is_being_taken(was, loan) { return true }
 
-    borrower_id = loan?.borrower_id else return false
-    loan == Loan { borrower_id, release: loan?.release }
-      and loan?.taken_with() == standings.stake_of(before, borrower_id)
+    it = loan else return false
+    it.status is :reserved
+      and not it.is_automatic
+      and it.taken_with() == standings.stake_of(before, it.borrower_id)
   })
 }
 

@@ -61,8 +61,16 @@ pub fn Standings.new(db: State) -> Standings {
   }
 
   var held = Standings { by_member: Map() }
-  draws = db.draws.all().to_list()
-  for done, (week, draw) in draws {
+  weeks = db.draws.all().keys()
+  spec draws = db.draws.entries()
+  spec listed = draws.map(row => row.0)
+  prove every week in weeks { listed.has(week) }
+  prove every week in listed { weeks.has(week) }
+  proof same_members_sorted(weeks, listed, (a, b) => a < b)
+  prove weeks == listed
+
+  // This reads one draw at a time, which is quicker than copying them all.
+  for done, week in weeks {
     invariant if invariants.nobody_is_drawn_twice(db) {
       every id: Text {
         held.of(id).extra_lots == ledger.lots_over(draws[..done], db, id)
@@ -70,15 +78,35 @@ pub fn Standings.new(db: State) -> Standings {
       }
     }
 
+    draw = db.draws.get(week) else panic("it was just listed")
+    prove identical(draws[done], (week, draw))
     loan = loan_of(db, week)
+    prove identical(db.loans.row(week), some(loan))
     held.add_week(draw, loan)
-    if loan.taken_with() is some(stake) { held.add(stake.member_id, effect(stake, loan.status)) }
+  }
+
+  prove draws.size <= u32.max_value()
+  prove every id: Text { ledger.extra_lots(db, id) <= draws.size } by {
+    ledger.refunds_make_nothing(db, id)
   }
 
   held
 }
 
 fn Standings.add_week(edit self, draw: Draw, loan: Loan) {
+  claim if draw.stakes.all_distinct(stake => stake.member_id) {
+    every id: Text {
+      @of(id).extra_lots == (old self).of(id).extra_lots + ledger.lots_from(draw, loan, id)
+        and @of(id).repeats_owed
+          == (old self).of(id).repeats_owed + ledger.repeats_from(draw, loan, id)
+    }
+  }
+
+  @add_draw(draw, loan)
+  if loan.taken_with() is some(stake) { @add(stake.member_id, effect(stake, loan.status)) }
+}
+
+fn Standings.add_draw(edit self, draw: Draw, loan: Loan) {
   spec is_each_once = draw.stakes.all_distinct(stake => stake.member_id)
   claim if is_each_once {
     every id: Text { has_added(old self, self, draw, loan, id) }
