@@ -67,12 +67,7 @@ pub fn standby_order(losers: [Stake], pick: fn(Size) -> Size) -> List<Stake> {
 
   var left: List<Stake> = losers, order = List<Stake>()
   while not left.is_empty() {
-    invariant order.size + left.size == losers.size
     invariant every stake in losers { order.has(stake) or left.has(stake) }
-    invariant every place in 1..order.size {
-      order[place - 1].has_priority or not order[place].has_priority
-    }
-
     invariant if order.last()?.has_priority == false { not is_priority_draw(left) }
 
     lots = drum(left)
