@@ -1,15 +1,13 @@
 # Notes
 
 ## Open questions
-The ticket on standbys doesn't settle these. Each says what the program does today.
-- **Should a standby be refunded for a hold-up that was over before she took the week?** She is, if she then doesn't collect it, since her loan is under all the rules for a winner's. So it counts that the week was drawn late, that the gauge stood failed earlier in it, or that it was ready only after Thursday began.
-- **Should an open offer hold back a later week's 0%?** It doesn't. A standby who takes a week uses a repeat loan, which can make a later priority draw an ordinary one, but "Depends on an earlier draw" goes only by draws.
+- **Should the quality file's copy of a recall sheet have every borrower's job note?** It doesn't. The ticket asks for each loan's note "where there's one to show", and the brief lets members see only their own. So a sheet has just the notes of whoever opened it, and a borrower has to print her own copy if the file needs hers.
 
 ## Rules that always hold
 Who may see and do what:
 - A visitor sees nothing but the sign-in. People join by invitation, so that nobody gets more chances by making more accounts.
-- A member sees everyone's lots, odds and results, and every bench check. She enters and withdraws only herself.
-- Only its author can read or change a job note, or tell that there is one. That holds against custodians and admins too.
+- A member sees everyone's lots, odds and results, and every bench check and recall sheet. She enters and withdraws only herself.
+- Only its author can read or change a job note, or tell that there is one. That holds against custodians and admins too, and on a recall sheet.
 - A custodian is a member who also hands the gauge over, takes it back, records bench checks, corrects a mistyped pass, and invites or disables members. An admin is a custodian who also gives out roles.
 
 The draw:
@@ -33,12 +31,14 @@ The gauge:
 - What a custodian recorded is never changed or erased. A correction is kept beside the readings as first typed, and changes no draw's result.
 - After a failure or a correction, every loan since the last check that's still good is in doubt. Neither puts any other loan in doubt. Each of those borrowers is told, gets her spent lots back, and is owed a repeat loan.
 - Nobody is refunded twice for one loan, by any mix of failures, corrections and uncollected weeks.
+- A recall sheet lists each loan that its check put in doubt, once, and no other.
+- Opening or printing a recall sheet changes nothing, and doesn't mark a notice as read.
 
 ## Other rules
 - A loan week runs from Monday to Sunday, in UTC. Entries close at 12:00 UTC on the Friday before, and the next six weeks are open. The page shows times by the device's clock.
 - If the server's clock is set back, a week that has been drawn stays closed. The open weeks, and the next week to close, then start from the first that hasn't been drawn.
 - The odds for a later week are as things stand, since each draw before it changes people's lots. A chance is shown as 0% or 100% only when she holds none of the lots, or all of them.
-- A priority week with two or more entrants shows "Depends on an earlier draw", in place of its chances and its lots, if everyone with priority in it is entered for at least as many earlier undrawn weeks as she's owed repeat loans. On the first screen, the viewer counts as an entrant.
+- A priority week with two or more entrants shows "Depends on an earlier draw", in place of its chances and its lots, if everyone with priority in it is entered for at least as many earlier undrawn weeks as she's owed repeat loans. On the first screen, the viewer counts as an entrant. It goes only by draws, and not by an open offer.
 - The gauge is checked at 0, 100 and 200 bar. It passes if every reading is within 0.050 bar, and exactly 0.050 passes. A reading has to be from -10 to 250 bar.
 - It needs a passing check before its first loan, and after every third loan. It can't be checked while it's out.
 - Each check names its bench sheet, and a sheet is recorded only once.
@@ -50,6 +50,10 @@ The gauge:
 - A member with two loans in doubt gets both loans' lots back, and is owed two repeat loans. One who had spent no extra lots gets none back, but is still owed a repeat loan, and her notice and mail say so.
 - A failure enters its borrowers for the next week to close. They may withdraw, and they keep their priority in any week that they enter until they win.
 - A borrower is told of a failure by email, and by a notice that stays on her first screen until she says that she has read it. Everyone can see whether she has. If she brought the gauge back late, both say until when she had it. The mail says whether she's entered for the next draw, as things stand when it's sent.
+- Each failed or corrected check has a recall sheet, which is linked from the Gauge screen. It gives the check's sheet number, its day, who recorded it, its true errors and the tolerance, any correction's day and reason, and the last check before it that's still good, or "None". A member who asks for any other check's is told that there's none.
+- A recall sheet has a line for each loan under the check's "Work in doubt", oldest first, with its week, its borrower, the days of its handover and return, and whether she has read her notice. A week that she kept the gauge into says "Kept from an earlier loan" in place of the days. A line has a job note only if both the loan and the note are the viewer's.
+- A recall sheet shows things as they stand, and gives the day. Like every screen, it follows changes while it's open, and its day moves on with them. If the pass before a failure is corrected afterwards, the failure's sheet names an earlier good check, but the loans before that pass are on the corrected check's sheet.
+- A recall sheet prints black on white, without the app's menus or buttons, and with nothing cut off.
 - A winner who doesn't collect the gauge has still spent her lots. She gets them back, with any priority, if the gauge stood failed during her week or couldn't be lent as it ended, if the server drew her week after it began, or if a failure had entered her for it. She gets nothing back if she still has the gauge from an earlier loan as her week ends.
 - She also gets them back if the gauge became ready to lend only after 00:00 UTC on her Thursday, because someone else had it or it awaited a check, even its first. That's not for a winner who had the gauge herself during that week. A week that has been settled isn't revisited.
 - A week that she didn't collect and wasn't refunded for counts as a loan if she still had the gauge as it began. So a failure puts it in doubt along with the earlier loan. It isn't one of the three loans between checks.
@@ -59,7 +63,7 @@ The gauge:
 - An offer runs out after 24 hours, or as the week ends if that's sooner, and at the deadline it's too late. If she declines, which costs nothing, or it runs out, the next standby's offer is made at once. After an outage, its 24 hours start when the server makes it.
 - Offers go on while the gauge stands failed. A disabled standby isn't skipped, and her offer runs out.
 - If nobody takes a week, it shows as "Given up" and has no loan. A week that was drawn before there were standbys is offered to nobody.
-- A week that a standby has taken is under all the rules for a winner's, and any refund is of what she spent to take it. Having been entered by a failure earns her none.
+- A week that a standby has taken is under all the rules for a winner's, and any refund is of what she spent to take it. A hold-up counts even if it was over before she took the week. Having been entered by a failure earns her none.
 - A mail that was held up goes by how things stand as it's sent. An offer that has closed by then isn't mailed, and a winner is told that she can give her week up only if she still can.
 - If the server was down at a closing, it makes the missed draws in order when it's back. No check, correction or handover is recorded, and nobody gives up or takes a week, until it has caught up. An outage alone doesn't refund a week that was drawn in time.
 - Disabling a member leaves her entries as they are, so that a custodian can't thin out a draw, and she can still win. A later failure doesn't enter her, and its mail tells her to ask a custodian if she wants the repeat loan.
