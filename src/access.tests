@@ -23,6 +23,7 @@ test "each route keeps users apart" with scenarios {
     :shared("/_calls/reset/*"),
     :shared("/_calls/gauge_report/*"),
     :shared("/_calls/lots/everyone"),
+    :shared("/_calls/recall_sheet/one"),
     :shared("/_calls/weeks/*"),
 
     // These need a set-up of their own, which the next test has.
@@ -45,6 +46,7 @@ test "nobody gives up, takes or declines a week for another" with scenarios {
     :untested("/_calls/notes/*"),
     :untested("/_calls/notices/*"),
     :untested("/_calls/people/*"),
+    :untested("/_calls/recall_sheet/*"),
     :untested("/_calls/reset/*"),
     :untested("/_calls/sample/*"),
     :untested("/_calls/weeks/*"),

@@ -137,6 +137,13 @@ pub fn judge_of_loans(db: State, number: Int) -> Int {
   if db.checks.get(number)?.correction?.checks_so_far == number { number } else { number + 1 }
 }
 
+// The weeks whose loans this check clears or puts in doubt, oldest first.
+pub fn judged_by(db: State, number: Int) -> List<Week> {
+  [number - 1, number]
+    .filter(under => judge_of_loans(db, under) == number)
+    .flat_map(under => db.loans.all_with_key(it => it.lent_under, under).keys())
+}
+
 fn was_out_at(loan: Loan, moment: Moment) -> Bool {
   (some(handover), some(returned_at)) = (loan.handover, loan.returned_at) else return false
   handover.at < moment < returned_at

@@ -72,14 +72,8 @@ export query checks(user: User, db: State) -> List<CheckRow> {
       reason: it.reason,
     }),
     may_correct: access.is_custodian(user) and corrections.refusal(db, number) is none,
-    loans: loan_rows(db, user, judged_by(db, number)),
+    loans: loan_rows(db, user, gauge.judged_by(db, number)),
   })
-}
-
-fn judged_by(db: State, number: Int) -> List<Week> {
-  [number - 1, number]
-    .filter(under => gauge.judge_of_loans(db, under) == number)
-    .flat_map(under => db.loans.all_with_key(it => it.lent_under, under).keys())
 }
 
 fn loan_rows(db: State, user: User, weeks: [Week]) -> List<LoanRow> {

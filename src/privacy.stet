@@ -13,6 +13,7 @@ import ./lots
 import ./notes { NoteText }
 import ./notices
 import ./offers
+import ./recall_sheet
 import ./sample
 import ./state { State }
 import ./weeks
@@ -45,6 +46,7 @@ pub type Query =
   | my_statement
   | unread_notices
   | my_offers
+  | one_recall_sheet(Int)
   | is_setting_up
   | may_load_sample
   | one_week(Week)
@@ -83,6 +85,7 @@ pub fn no_query_tells(
     :my_statement => agree(before, db, it => lots.my_statement(user, it))
     :unread_notices => agree(before, db, it => notices.unread(user, it))
     :my_offers => agree(before, db, it => offers.mine(user, it, now))
+    :one_recall_sheet(number) => agree(before, db, it => recall_sheet.one(it, now, number))
     :is_setting_up => agree(before, db, it => sample.is_setting_up(user, it))
     :may_load_sample => agree(before, db, it => sample.may_load(user, it))
     :one_week(week) => agree(before, db, it => weeks.one(user, it, now, week))

@@ -14,6 +14,7 @@ import ./notes
 import ./notices
 import ./offers
 import ./people
+import ./recall_sheet
 import ./reset
 import ./sample
 import ./schedule
@@ -42,6 +43,7 @@ pub fn add(edit router: backend.Router) {
   notices.add_routes(edit router)
   offers.add_routes(edit router)
   people.add_routes(edit router)
+  recall_sheet.add_routes(edit router)
   reset.add_routes(edit router)
   sample.add_routes(edit router)
   weeks.add_routes(edit router)

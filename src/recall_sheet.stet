@@ -1,0 +1,64 @@
+// The one page that says what a failed check found, and whose work it put in doubt. It's the same
+// for every member, so it has no job notes. The page adds the viewer's own.
+import calls
+import fields
+import server/backend { Now }
+import ../share/bench { Readings }
+import ../share/calendar { Week }
+import ./account
+import ./gauge
+import ./state { State }
+
+pub data Held { from: Moment, until: Moment }
+
+// `held` is none for a week that she kept the gauge into from an earlier loan.
+pub data Line { key week: Week, borrower: Text, held: Held?, is_notice_read: Bool }
+
+pub Line is fields.Fields
+
+pub data Corrected { at: Moment, reason: Text }
+
+pub data GoodCheck { sheet: Text, at: Moment }
+
+// `readings` are the true ones, and the oldest line comes first.
+pub data RecallSheet {
+  as_of: Moment,
+  sheet: Text,
+  at: Moment,
+  custodian: Text,
+  readings: Readings,
+  correction: Corrected?,
+  last_good: GoodCheck?,
+  lines: List<Line>,
+}
+
+export query one(db: State, now: Now, number: Int) -> RecallSheet {
+  check = db.checks.get(number) else fail no_sheet()
+  if check.is_good() { fail no_sheet() }
+
+  last_good = db.checks.get(gauge.last_good_before(db, number))
+  RecallSheet {
+    as_of: now,
+    sheet: check.sheet,
+    at: check.at,
+    custodian: account.name_of(db, check.custodian_id),
+    readings: check.true_readings(),
+    correction: check.correction.map(it => Corrected { at: it.at, reason: it.reason }),
+    last_good: last_good.map(it => GoodCheck { sheet: it.sheet, at: it.at }),
+    lines: gauge.judged_by(db, number).map(week => Line(db, week)),
+  }
+}
+
+fn no_sheet() -> calls.CallError { calls.not_found("There's no recall sheet for that check.") }
+
+// A week that she kept the gauge into has the earlier loan's handover, and no return of its own.
+fn Line.new(db: State, week: Week) -> Line {
+  loan = db.loans.get(week) else panic("an index found it")
+  handover = loan.handover else panic("the index goes by its handover")
+  Line {
+    week,
+    borrower: account.name_of(db, loan.borrower_id),
+    held: loan.returned_at.map(until => Held { from: handover.at, until }),
+    is_notice_read: loan.is_notice_read,
+  }
+}
