@@ -308,7 +308,8 @@ test "only a custodian is offered a correction, of the last pass, while the gaug
     receive(cass, 2)
     record_sheet(cass, "B-3", worse)
     wait(5s)
-    expect office.count(css(".check a")) == 1 and not yard.is_visible("Correct this pass")
+    expect office.texts(css(".check a")) == ["Recall sheet", "Correct this pass"]
+    expect not yard.is_visible("Correct this pass")
     office.click("Correct this pass")
     expect office.is_visible("Sheet B-2 was typed as 0.010, 100.044 and 200.038 bar.")
 

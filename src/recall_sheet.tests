@@ -1,12 +1,20 @@
-import server/scenarios { TestClient, anonymous }
+import test_tabs { BrowserTab, css }
+import server/scenarios { TestClient, anonymous, wait }
 import ../share/bench { drifted, good }
-import ./account { joined }
-import ./corrections { correct_check }
-import ./desk { borrow, open_desk, record_sheet }
-import ./entries { withdraw }
-import ./main { play }
+import ../share/calendar
+import ./account { joined, sign_in_by_form, signed_in }
+import ./corrections { TrueSheet, correct_check }
+import ./desk { borrow, lend, open_desk, receive, record_sheet, win }
+import ./entries { enter, week, withdraw }
+import ./giving_up { give_up, march }
+import ./main { go_to, play, play_rigged }
+import ./notices
+import ./offers { say_yes }
+import ./people { invited }
+import ./schedule { close_week }
+import ./weeks { table_rows }
 
-with scenarios
+with scenarios, test_tabs
 
 // The weeks and borrowers on a check's sheet, as in "03-08 ann".
 fn listed(member: TestClient, number: Int) -> List<Text> {
@@ -58,5 +66,219 @@ test "a good check has no sheet, nor has one that doesn't exist, and a visitor g
     }
 
     expect listed(anonymous(), each(1, 2, 3)) fails e and e.kind is :signed_out
+  })
+}
+
+// ## The ticket's cases
+
+// Has the gauge out from one day of March to another, on that week's loan.
+fn lend_between(cass: TestClient, number: Int, from: Int, until: Int) {
+  go_to(march(from, 9))
+  lend(cass, number)
+  go_to(march(until, 10))
+  receive(cass, number)
+}
+
+// One member has the gauge from Mar 8 to 12, and one from Mar 16 to 18. Cass checks it on Mar 19.
+fn two_loans_and_a_check(
+  cass: TestClient,
+  first: TestClient,
+  second: TestClient,
+  readings: Readings = drifted,
+) {
+  win(first, 1)
+  enter(second, 2)
+  lend_between(cass, 1, 8, 12)
+  lend_between(cass, 2, 16, 18)
+  go_to(march(19, 9))
+  record_sheet(cass, "B-2", readings)
+  go_to(march(20, 9))
+}
+
+fn findings(tab: BrowserTab) -> List<Text> {
+  tab.texts(css(".recall :is(hgroup p, .findings :is(h2, p, dd))"))
+}
+
+const anns_line = "Mar 8 – 14, 2027 | ann | Mar 8, 2027 to Mar 12, 2027 | Not read yet"
+const bos_line = "Mar 15 – 21, 2027 | bo | Mar 16, 2027 to Mar 18, 2027 | Not read yet"
+
+test "case 1: every member sees the check, the last good one, and each loan in doubt" {
+  play(() => {
+    (cass, ann, bo, cy) = (open_desk(), joined("ann"), joined("bo"), joined("cy"))
+    two_loans_and_a_check(cass, ann, bo)
+    for member in [cass, cy] {
+      tab = member.open_tab("/gauge")
+      expect tab.texts(css(".check a[href*=recall]")) == ["Recall sheet"]
+      tab.click("Recall sheet for B-2")
+      expect tab.address() == "/gauge/recall/2"
+      expect findings(tab) == [
+        "The reference gauge, as things stand on Mar 20, 2027",
+        "Sheet B-2 of Mar 19, 2027",
+        "Recorded by cass",
+        "+0.010",
+        "+0.044",
+        "+0.083",
+        "Errors are in bar. The tolerance is 0.050 bar.",
+        "Last good check: B-1 of Mar 1, 2027",
+      ]
+      expect table_rows(tab) == [anns_line, bos_line]
+    }
+  })
+}
+
+test "case 1: a line says when its notice has been read, and the sheet's day moves on with it" {
+  play(() => {
+    (cass, ann, bo) = (open_desk(), joined("ann"), joined("bo"))
+    two_loans_and_a_check(cass, ann, bo)
+    tab = cass.open_tab("/gauge/recall/2")
+    go_to(march(21, 9))
+    bo.send(Server.notices.mark_read(week(2)))
+    wait(1m)
+    expect table_rows(tab) == [anns_line, bos_line.replace("Not read yet", "Notice read")]
+    expect findings(tab)[0].ends_with("Mar 21, 2027")
+  })
+}
+
+test "a sheet that's opened again gives the new day, though nothing has changed" {
+  play(() => {
+    cass = open_desk()
+    record_sheet(cass, "B-2", drifted)
+    tab = cass.open_tab("/gauge/recall/2")
+    tab.click("Gauge")
+    go_to(march(2, 9))
+    if each(true, false) { tab.click("Recall sheet for B-2") } else { tab.back() }
+    expect findings(tab)[0].ends_with("Mar 2, 2027")
+  })
+}
+
+// Cy joined first, so she wins Mar 15–21. She gives it up, and Bo takes it.
+fn bo_stands_in_for_cy() -> (TestClient, TestClient, TestClient) {
+  (cass, cy, ann, bo) = (open_desk(), joined("cy"), joined("ann"), joined("bo"))
+  win(ann, 1)
+  for member in [cy, bo] { enter(member, 2) }
+  lend_between(cass, 1, 8, 12)
+  close_week(2)
+  give_up(cy, 2)
+  say_yes(bo, 2)
+  lend_between(cass, 2, 16, 18)
+  go_to(march(19, 9))
+  record_sheet(cass, "B-2", drifted)
+  (cass, bo, cy)
+}
+
+test "case 3: a week that a standby took is on the sheet in his name" {
+  play_rigged(() => {
+    tab = bo_stands_in_for_cy().0.open_tab("/gauge/recall/2")
+    expect table_rows(tab) == [anns_line, bos_line]
+  })
+}
+
+test "case 4: a week that she kept the gauge into has no days of its own" {
+  play(() => {
+    (cass, ann) = (open_desk(), joined("ann"))
+    win(ann, 1)
+    enter(ann, 2)
+    lend_between(cass, 1, 8, 23)
+    go_to(march(24, 9))
+    record_sheet(cass, "B-2", drifted)
+    expect table_rows(ann.open_tab("/gauge/recall/2")) == [
+      "Mar 8 – 14, 2027 | ann | Mar 8, 2027 to Mar 23, 2027 | Not read yet",
+      "Mar 15 – 21, 2027 | ann | Kept from an earlier loan | Not read yet",
+    ]
+  })
+}
+
+test "a sheet has every line, though there are more than a table's usual page" {
+  play(() => {
+    (cass, ann) = (open_desk(), joined("ann"))
+    win(ann, 1)
+    lend(cass, 1)
+
+    // A session doesn't last that long, so they sign in again.
+    for number in 2..=30 { win(signed_in("ann"), number) }
+    go_to(calendar.ends(week(30)))
+    receive(signed_in("cass"), 1)
+    record_sheet(signed_in("cass"), "B-2", drifted)
+    rows = table_rows(signed_in("ann").open_tab("/gauge/recall/2"))
+    expect rows.size == 30 and rows[29].starts_with("Sep 27 – Oct 3, 2027 | ann | Kept")
+  })
+}
+
+const no_such_sheet = "There's no recall sheet for that check."
+
+test "case 5: a corrected pass has a sheet, with its true errors and the loans on both sides" {
+  play(() => {
+    (cass, ann, bo, cy) = (open_desk(), joined("ann"), joined("bo"), joined("cy"))
+    enter(cy, 3)
+    two_loans_and_a_check(cass, ann, bo, readings: Readings { ..drifted, at_200: 200.038 })
+    expect not ann.open_tab("/gauge").is_visible("Recall sheet")
+    expect ann.open_tab("/gauge/recall/2").is_visible(no_such_sheet)
+
+    lend_between(cass, 3, 22, 24)
+    go_to(march(25, 9))
+    seen = calls.Seen.of(cass.send(Server.corrections.preview(2)))
+    cass.send(Server.corrections.correct(seen, TrueSheet {
+      readings: drifted,
+      reason: "Digits swapped",
+    }))
+
+    tab = ann.open_tab("/gauge")
+    tab.click("Recall sheet for B-2")
+    expect findings(tab)[1..] == [
+      "Sheet B-2 of Mar 19, 2027",
+      "Recorded by cass",
+      "+0.010",
+      "+0.044",
+      "+0.083",
+      "Errors are in bar. The tolerance is 0.050 bar.",
+      "Corrected on Mar 25, 2027. Reason: Digits swapped",
+      "Last good check: B-1 of Mar 1, 2027",
+    ]
+    expect table_rows(tab) == [
+      anns_line,
+      bos_line,
+      "Mar 22 – 28, 2027 | cy | Mar 22, 2027 to Mar 24, 2027 | Not read yet",
+    ]
+  })
+}
+
+test "case 6: a second failure put no work in doubt, and the first keeps its lines" {
+  play(() => {
+    (cass, ann, bo) = (open_desk(), joined("ann"), joined("bo"))
+    two_loans_and_a_check(cass, ann, bo)
+    record_sheet(cass, "B-3", drifted)
+    tab = ann.open_tab("/gauge")
+    tab.click("Recall sheet for B-3")
+    expect tab.is_visible("Last good check: B-1 of Mar 1, 2027")
+    expect tab.is_visible("This check put no work in doubt.") and table_rows(tab).is_empty()
+    tab.visit("/gauge/recall/2")
+    expect table_rows(tab) == [anns_line, bos_line]
+    expect not tab.is_visible("This check put no work in doubt.")
+  })
+}
+
+test "case 6: the very first check has no good one before it" {
+  play(() => {
+    (cass, _) = invited("cass", :custodian)
+    record_sheet(cass, "B-1", drifted)
+    tab = cass.open_tab("/gauge/recall/1")
+    expect tab.is_visible("Last good check: None")
+    expect tab.is_visible("This check put no work in doubt.")
+  })
+}
+
+test "case 7: a member is told when there's no sheet, and a visitor sees only the sign-in" {
+  play(() => {
+    (cass, ann, bo) = (open_desk(), joined("ann"), joined("bo"))
+    two_loans_and_a_check(cass, ann, bo)
+    for number in [1, 3] {
+      expect ann.open_tab("/gauge/recall/{number}").is_visible(no_such_sheet)
+    }
+
+    tab = anonymous().open_tab("/gauge/recall/2")
+    expect tab.screen().replace("at /gauge/recall/2", "at /") == anonymous().open_tab("/").screen()
+    expect not tab.received_text().contains("B-2")
+    sign_in_by_form(tab, "bo", "a-password")
+    expect table_rows(tab) == [anns_line, bos_line]
   })
 }

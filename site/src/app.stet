@@ -11,6 +11,7 @@ import ./gauge_screen
 import ./lots_screen
 import ./notes_screen
 import ./people_screen
+import ./recall_screen
 import ./reset_screens
 import ./results_screen
 import ./sign_in { SignInForm }

@@ -46,24 +46,37 @@ view CheckCard(check: CheckRow) {
         }
       </span>
     </div>
-    <dl>
-      for index, error in check.readings.errors() key index {
-        <div>
-          <dt>"At {bench.test_pressures[index]} bar"</dt>
-          <dd class.danger={not bench.is_within_tolerance(error)}>{words.error(error)}</dd>
-        </div>
-      }
-    </dl>
+    <Errors readings={check.readings}/>
     if not check.remark.is_blank() { <p class="note-text">{check.remark}</p> }
     if check.correction is some(correction) {
       <Corrected correction={correction} true_readings={check.readings}/>
     }
     if not @passes and not check.loans.is_empty() { <Doubted check={check}/> }
     <small class="muted">"Sheet {check.sheet}, recorded by {check.custodian}"</small>
+    if not @passes {
+      <a
+        class="button glove"
+        href="/gauge/recall/{check.number}"
+        aria-label="Recall sheet for {check.sheet}"
+      >
+        "Recall sheet"
+      </a>
+    }
     if check.may_correct {
       <a class="button glove" href="/gauge/correct/{check.number}">"Correct this pass"</a>
     }
   </div>
+}
+
+pub view Errors(readings: Readings) {
+  <dl>
+    for index, error in readings.errors() key index {
+      <div>
+        <dt>"At {bench.test_pressures[index]} bar"</dt>
+        <dd class.danger={not bench.is_within_tolerance(error)}>{words.error(error)}</dd>
+      </div>
+    }
+  </dl>
 }
 
 view Corrected(correction: CorrectionRow, true_readings: Readings) {
@@ -86,7 +99,7 @@ view Doubted(check: CheckRow) {
           </small>
         </div>
         <span class="badge end" class.warning={not loan.is_notice_read}>
-          if loan.is_notice_read { "Notice read" } else { "Not read yet" }
+          {words.notice_status(loan.is_notice_read)}
         </span>
       </li>
     }

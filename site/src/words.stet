@@ -38,3 +38,7 @@ pub fn sign(number: Int) -> Str {
 pub fn error(bar: Bar) -> Text { "{sign(bar.units)}{bar.abs()}" }
 
 pub fn readings(shown: Readings) -> Text { "{shown.at_0}, {shown.at_100} and {shown.at_200} bar" }
+
+pub fn notice_status(is_read: Bool) -> Str {
+  if is_read { "Notice read" } else { "Not read yet" }
+}
