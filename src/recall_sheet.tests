@@ -8,6 +8,7 @@ import ./desk { borrow, lend, open_desk, receive, record_sheet, win }
 import ./entries { enter, week, withdraw }
 import ./giving_up { give_up, march }
 import ./main { go_to, play, play_rigged }
+import ./notes { write_note }
 import ./notices
 import ./offers { say_yes }
 import ./people { invited }
@@ -113,7 +114,7 @@ test "case 1: every member sees the check, the last good one, and each loan in d
       expect tab.address() == "/gauge/recall/2"
       expect findings(tab) == [
         "The reference gauge, as things stand on Mar 20, 2027",
-        "Sheet B-2 of Mar 19, 2027",
+        "Failed check: B-2 of Mar 19, 2027",
         "Recorded by cass",
         "+0.010",
         "+0.044",
@@ -148,6 +149,68 @@ test "a sheet that's opened again gives the new day, though nothing has changed"
     go_to(march(2, 9))
     if each(true, false) { tab.click("Recall sheet for B-2") } else { tab.back() }
     expect findings(tab)[0].ends_with("Mar 2, 2027")
+  })
+}
+
+// It's 2,000 characters, and its second line has nowhere to break.
+const long_note = "{"Dairy, PT-200. ".repeat(120)}\n{"7".repeat(195)}end."
+
+// Both loans are Ann's, and each has a note.
+fn cass_and_ann_with_notes() -> (TestClient, TestClient) {
+  (cass, ann) = (open_desk(), joined("ann"))
+  two_loans_and_a_check(cass, ann, ann)
+  write_note(ann, 1, "Boiler 3, PT-101")
+  write_note(ann, 2, long_note)
+  (cass, ann)
+}
+
+test "case 2: each of her lines has its note, whole, and as it now stands" {
+  play(() => {
+    (_, ann) = cass_and_ann_with_notes()
+    write_note(ann, 3, "Next week's job")
+    tab = ann.open_tab("/gauge/recall/2")
+    expect long_note.char_count() == 2_000
+    expect table_rows(tab) == [
+      anns_line,
+      "Job note: Boiler 3, PT-101",
+      bos_line.replace("bo", "ann"),
+      "Job note: {long_note.replace(" \n", " ")}",
+    ]
+
+    write_note(ann, 1, "Boiler 4, PT-101", seen: "Boiler 3, PT-101")
+    wait(5s)
+    expect table_rows(tab)[1] == "Job note: Boiler 4, PT-101"
+  })
+}
+
+// Nothing is wider than its box, and the long note's row has room for every line of it.
+fn expect_nothing_cut_off(tab: BrowserTab) {
+  // This skips .recall itself, since a data table's padding hangs out into the page's margin.
+  expect not tab.overflows_horizontally(css("html, .recall *"))
+  note = tab.bounding_boxes(css(".job-note"))[1]
+  expect note.height > 400.0 and note.y + note.height <= tab.bounding_box(css(".recall > small")).y
+  expect tab.has_text(css(".job-note"), "{"7".repeat(195)}end.")
+}
+
+test "case 2: a long note fits on a phone" {
+  play(() => {
+    tab = cass_and_ann_with_notes().1.open_tab("/gauge/recall/2")
+    tab.resize(each(320, 390), 800)
+    expect_nothing_cut_off(tab)
+  })
+}
+
+test "nobody else's sheet has her notes, or shows that she has any" {
+  play(() => {
+    (cass, ann, bo) = (open_desk(), joined("ann"), joined("bo"))
+    two_loans_and_a_check(cass, ann, bo)
+    others = [bo, cass, signed_in("admin")]
+    without = others.map(it => it.open_tab("/gauge/recall/2").screen())
+    write_note(ann, 1, "Boiler 3")
+    for index, other in others {
+      tab = other.open_tab("/gauge/recall/2")
+      expect tab.screen() == without[index] and not tab.received_text().contains("Boiler")
+    }
   })
 }
 
@@ -204,6 +267,20 @@ test "a sheet has every line, though there are more than a table's usual page" {
   })
 }
 
+test "her note for a week that she lost or gave up isn't put on its borrower's line" {
+  play_rigged(() => {
+    (_, bo, cy) = bo_stands_in_for_cy()
+    for number in [1, 2] {
+      write_note(bo, number, "Bo's job {number}")
+      write_note(cy, number, "Cy's job {number}")
+    }
+
+    expect table_rows(cy.open_tab("/gauge/recall/2")) == [anns_line, bos_line]
+    expect table_rows(bo.open_tab("/gauge/recall/2"))
+      == [anns_line, bos_line, "Job note: Bo's job 2"]
+  })
+}
+
 const no_such_sheet = "There's no recall sheet for that check."
 
 test "case 5: a corrected pass has a sheet, with its true errors and the loans on both sides" {
@@ -225,7 +302,7 @@ test "case 5: a corrected pass has a sheet, with its true errors and the loans o
     tab = ann.open_tab("/gauge")
     tab.click("Recall sheet for B-2")
     expect findings(tab)[1..] == [
-      "Sheet B-2 of Mar 19, 2027",
+      "Failed check: B-2 of Mar 19, 2027",
       "Recorded by cass",
       "+0.010",
       "+0.044",

@@ -1,14 +1,16 @@
 // A failed check's recall sheet, for the quality file and for its borrowers' customers.
 import locale
 import extra/data_table { Query }
-import ../../src/recall_sheet { Line, RecallSheet }
 import ../../share/bench
+import ../../src/notes { JobNote }
+import ../../src/recall_sheet { Line, RecallSheet }
 import ./check_history { Errors }
 import ./layout { Shell }
 import ./words
 
 view RecallScreen(number: Int) at "/gauge/recall/{number}" in Shell {
   live recall = await Server.recall_sheet.one(number)
+  live my_notes = await Server.notes.mine()
 
   <title>"Recall sheet for {@recall.sheet}"</title>
   <article class="stack recall">
@@ -23,14 +25,15 @@ view RecallScreen(number: Int) at "/gauge/recall/{number}" in Shell {
     if @recall.lines.is_empty() {
       <p>"This check put no work in doubt."</p>
     } else {
-      <Lines lines={@recall.lines}/>
+      <Lines lines={@recall.lines} my_notes={@my_notes}/>
+      <small class="muted">"Job notes are private, so only a borrower's own copy has hers."</small>
     }
   </article>
 }
 
 view Findings(recall: RecallSheet) {
   <div class="card stack findings">
-    <h2>"Sheet {recall.sheet} of {locale.moment_date(recall.at)}"</h2>
+    <h2>"Failed check: {recall.sheet} of {locale.moment_date(recall.at)}"</h2>
     <p>"Recorded by {recall.custodian}"</p>
     <Errors readings={recall.readings}/>
     <p>"Errors are in bar. The tolerance is {bench.tolerance} bar."</p>
@@ -50,7 +53,7 @@ view Findings(recall: RecallSheet) {
   </div>
 }
 
-view Lines(lines: List<Line>) {
+view Lines(lines: List<Line>, my_notes: List<JobNote>) {
   live columns = [
     data_table.column("week", "Week", sortable: false),
     data_table.column("borrower", "Borrower", sortable: false, cell_class: "wrap"),
@@ -63,15 +66,27 @@ view Lines(lines: List<Line>) {
     data_table.table(lines, line => "{line.week}", @columns, Query { page_size: lines.size })
 
   <data_table.Table table={@table} label="Work in doubt">
-    view cell(line, field) {
-      match field {
-        "week" => "{words.week_with_year(line.week)}"
-        "borrower" => "{line.borrower}"
-        "days" => "{days(line)}"
-        else => "{words.notice_status(line.is_notice_read)}"
+    view row(index, row) {
+      <data_table.TableRow table={@table} index={index} row={row} cell={Cell}/>
+
+      // She may have a note for a week that she lost or gave up, which isn't about that loan.
+      if my_notes.first_where(it => it.week == row.record.week and it.loan is not none)
+          is some(note) {
+        <tr class="job-note">
+          <td colspan={@columns.size} class="note-text">"Job note: {note.text}"</td>
+        </tr>
       }
     }
   </data_table.Table>
+}
+
+view Cell(line: Line, field: Text) {
+  match field {
+    "week" => "{words.week_with_year(line.week)}"
+    "borrower" => "{line.borrower}"
+    "days" => "{days(line)}"
+    else => "{words.notice_status(line.is_notice_read)}"
+  }
 }
 
 fn days(line: Line) -> Text {
