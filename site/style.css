@@ -39,6 +39,13 @@ main.flow.entrance { max-width: 28rem; padding-block-start: 7vh }
   .toasts { --toasts-inset: auto 1rem 5rem auto }
 }
 
+/* A recall sheet is printed by itself. */
+@media print {
+  body:has(.recall) :is(.shell > header, .toasts) { display: none }
+  main.flow:has(.recall) { padding-block: 0 }
+  :root:has(.recall), :root:has(.recall) body { background: white }
+}
+
 .sign-in { width: 100%; max-width: 24rem; margin-inline: auto }
 .signed-out { visibility: hidden }
 .sign-in-again { width: 26rem; border: 0; background: none; box-shadow: none }

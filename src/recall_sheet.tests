@@ -1,5 +1,5 @@
 import test_tabs { BrowserTab, css }
-import server/scenarios { TestClient, anonymous, wait }
+import server/scenarios { TestClient, anonymous, stored_rows, wait }
 import ../share/bench { drifted, good }
 import ../share/calendar
 import ./account { joined, sign_in_by_form, signed_in }
@@ -140,6 +140,25 @@ test "case 1: a line says when its notice has been read, and the sheet's day mov
   })
 }
 
+test "case 1: opening and printing a sheet changes nothing, and leaves his notice unread" {
+  play(() => {
+    (cass, ann, bo) = (open_desk(), joined("ann"), joined("bo"))
+    two_loans_and_a_check(cass, ann, bo)
+    before = saved()
+    tab = bo.open_tab("/gauge/recall/2")
+    tab.click("Print")
+    tab.set_printing(true)
+    tab.set_printing(false)
+    wait(1m)
+    expect saved() == before and table_rows(tab) == [anns_line, bos_line]
+    expect bo.send(Server.notices.unread()).map(it => it.week) == [week(2)]
+  })
+}
+
+fn saved() -> List<scenarios.StoredRow> {
+  ["names", "entries", "draws", "loans", "checks", "notes"].flat_map(table => stored_rows(table))
+}
+
 test "a sheet that's opened again gives the new day, though nothing has changed" {
   play(() => {
     cass = open_desk()
@@ -197,6 +216,20 @@ test "case 2: a long note fits on a phone" {
     tab = cass_and_ann_with_notes().1.open_tab("/gauge/recall/2")
     tab.resize(each(320, 390), 800)
     expect_nothing_cut_off(tab)
+  })
+}
+
+test "case 2: a printout has the whole sheet, and none of the app's menus or buttons" {
+  play(() => {
+    tab = cass_and_ann_with_notes().1.open_tab("/gauge/recall/2")
+    tab.resize(718, 1047)  // A4, less its margins
+    on_screen = (findings(tab), table_rows(tab))
+    expect tab.is_visible("Print") and tab.is_visible("Your account")
+
+    tab.set_printing(true)
+    expect_nothing_cut_off(tab)
+    expect (findings(tab), table_rows(tab)) == on_screen
+    expect tab.texts(css("nav, a, button")).is_empty()
   })
 }
 
@@ -357,5 +390,30 @@ test "case 7: a member is told when there's no sheet, and a visitor sees only th
     expect not tab.received_text().contains("B-2")
     sign_in_by_form(tab, "bo", "a-password")
     expect table_rows(tab) == [anns_line, bos_line]
+  })
+}
+
+test "the longest name, sheet number, reason and errors fit on a phone and on paper" {
+  play(() => {
+    (cass, ann) = (open_desk(), joined("ann"))
+    win(ann, 1)
+    enter(ann, 2)
+    lend_between(cass, 1, 8, 23)
+    record_sheet(cass, "W".repeat(30), good)
+    seen = calls.Seen.of(cass.send(Server.corrections.preview(2)))
+    cass.send(Server.corrections.correct(seen, TrueSheet {
+      readings: Readings { at_0: 250, at_100: -10, at_200: -10 },
+      reason: "W".repeat(300),
+    }))
+
+    _ = ann.send(Server.account.rename(calls.Edit.of("ann", "W".repeat(100))))
+    write_note(ann, 1, "Boiler 3, PT-101")
+    write_note(ann, 2, long_note)
+    tab = ann.open_tab("/gauge/recall/2")
+    tab.resize(320, 800)
+    expect_nothing_cut_off(tab)
+    tab.resize(718, 1047)
+    tab.set_printing(true)
+    expect_nothing_cut_off(tab)
   })
 }

@@ -19,6 +19,7 @@ view RecallScreen(number: Int) at "/gauge/recall/{number}" in Shell {
         <h1>"Recall sheet"</h1>
         <p>"The reference gauge, as things stand on {locale.moment_date(@recall.as_of)}"</p>
       </hgroup>
+      <button class="glove primary end" on.click={Window.print()}>"Print"</button>
     </header>
     <Findings recall={@recall}/>
     <h2>"Work in doubt"</h2>
