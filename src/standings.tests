@@ -1,5 +1,5 @@
-// Plays generated seasons, and compares the standings with a ledger that's kept as a person would
-// keep one, by adding and subtracting as things happen.
+// Plays generated seasons, and compares the standings and the recall sheets with a ledger that's
+// kept as a person would keep one, by adding and subtracting as things happen.
 import ../share/bench { drifted, good }
 import ./access
 import ./checks
@@ -8,6 +8,7 @@ import ./entries { week }
 import ./giving_up
 import ./loans
 import ./offers
+import ./recall_sheet
 import ./schedule
 import ./state { Check, Correction, Entry }
 
@@ -39,18 +40,22 @@ data Plan {
   bench_work: List<BenchWork>,
 }
 
+// A week that someone paid for and had the gauge in, with the lots that she paid.
+data Use { week: Week, id: Text, spent: Int, is_kept: Bool }
+
 data Ledger {
   held: Map<Text, Standing> = Map(),
   holder: (Text, Week)? = none,
   loans_since_check: Int = 0,
-
-  // Each week that someone paid for and had the gauge in, with the lots that she paid.
-  used_since_check: List<(Text, Int)> = [],
+  used_since_check: List<Use> = [],
   is_failed: Bool = false,
 
   // The last pass, if it hasn't been corrected, and the weeks of use that it cleared.
   last_pass: Int? = none,
-  cleared: List<(Text, Int)> = [],
+  cleared: List<Use> = [],
+
+  // What each failed or corrected check put in doubt, by its number.
+  recalled: Map<Int, List<Use>> = Map(),
 }
 
 // Returns what the winner spends.
@@ -99,13 +104,14 @@ fn run_check(edit db: State, edit ledger: Ledger, passes: Bool, at: Moment) {
     ledger.last_pass = db.checks.size()
     ledger.cleared = replace(edit ledger.used_since_check, [])
   } else {
-    ledger.stand_failed()
+    ledger.stand_failed(db.checks.size())
   }
 }
 
-fn Ledger.stand_failed(edit self) {
+fn Ledger.stand_failed(edit self, number: Int) {
   @is_failed = true
-  for (id, spent) in replace(edit @used_since_check, []) { @add(id, spent, 1) }
+  @recalled[number] = @used_since_check.sorted_by(it => it.week)
+  for used in replace(edit @used_since_check, []) { @add(used.id, used.spent, 1) }
 }
 
 fn run_correction(edit db: State, edit ledger: Ledger, at: Moment) {
@@ -124,7 +130,7 @@ fn run_correction(edit db: State, edit ledger: Ledger, at: Moment) {
 
   checks.correct(edit db, number, correction)
   ledger.used_since_check.append(replace(edit ledger.cleared, []))
-  ledger.stand_failed()
+  ledger.stand_failed(number)
 }
 
 // Returns the standby who takes the week, if any does, and what she spends.
@@ -176,6 +182,7 @@ fn run_week(edit db: State, edit ledger: Ledger, monday: Week, plan: Plan) {
   }
 
   (borrower, spent) = paid else (Text("nobody"), Standing {})
+  used = Use { week: monday, id: borrower, spent: spent.extra_lots, is_kept: false }
 
   returned_at = calendar.starts(monday) + plan.returned.since_monday
   checked_at = max(returned_at, calendar.starts(monday) + plan.checked.since_monday)
@@ -192,7 +199,7 @@ fn run_week(edit db: State, edit ledger: Ledger, monday: Week, plan: Plan) {
   if is_lent {
     ledger.holder = (borrower, monday)
     ledger.loans_since_check += 1
-    ledger.used_since_check.push((borrower, spent.extra_lots))
+    ledger.used_since_check.push(used)
   }
 
   if not plan.is_kept { bring_back(edit db, edit ledger, returned_at) }
@@ -218,8 +225,8 @@ fn run_week(edit db: State, edit ledger: Ledger, monday: Week, plan: Plan) {
   } else if had_it_on_monday {
     // She had it before any of this week's passes, and only the last of those can be corrected.
     match bench_work.count(work => work is :pass) {
-      0 => ledger.used_since_check.push((borrower, spent.extra_lots))
-      1 => ledger.cleared.push((borrower, spent.extra_lots))
+      0 => ledger.used_since_check.push(Use { ..used, is_kept: true })
+      1 => ledger.cleared.push(Use { ..used, is_kept: true })
       else => {}
     }
   }
@@ -238,4 +245,32 @@ test "the standings match a ledger that's kept by hand" (season: List<Plan>) {
       expect counted.of(id) == held and held.extra_lots >= 0 and held.repeats_owed >= 0
     }
   }
+}
+
+test "each recall sheet lists what the ledger says that its check put in doubt" (
+  season: List<Plan>,
+) {
+  var db = State(), ledger = Ledger {}
+  for member in Member.all {
+    ledger.add(member.name, 0, 0)
+    db.names.put(member.name, member.name)
+  }
+
+  run_check(edit db, edit ledger, true, Moment.epoch())
+  for number, plan in season {
+    if plan.entrants.is_empty() { continue }
+    run_week(edit db, edit ledger, week(number), plan)
+    for check in 1..=db.checks.size() { expect_sheet(db, check, ledger.recalled.get(check)) }
+  }
+}
+
+fn expect_sheet(db: State, number: Int, recalled: List<Use>?) {
+  uses = recalled else {
+    expect recall_sheet.one(db, Moment.epoch(), number) fails _
+    return
+  }
+
+  lines = recall_sheet.one(db, Moment.epoch(), number).lines
+  expect lines.map(it => (it.week, copy it.borrower, it.held is none))
+    == uses.map(it => (it.week, copy it.id, it.is_kept))
 }
