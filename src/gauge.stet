@@ -139,9 +139,31 @@ pub fn judge_of_loans(db: State, number: Int) -> Int {
 
 // The weeks whose loans this check clears or puts in doubt, oldest first.
 pub fn judged_by(db: State, number: Int) -> List<Week> {
-  [number - 1, number]
-    .filter(under => judge_of_loans(db, under) == number)
-    .flat_map(under => db.loans.all_with_key(it => it.lent_under, under).keys())
+  claim result.all_distinct(week => week)
+  claim every week: Week { result.has(week) == is_judged_by(db, number, week) }
+
+  judged_under(db, number, number - 1) + judged_under(db, number, number)
+}
+
+// A loan is judged by the check that followed its handover. But if the pass that it went out under
+// was corrected before any followed, it's judged by that one.
+pub spec fn is_judged_by(db: State, number: Int, week: Week) -> Bool {
+  under = db.loans.row(week)?.handover?.check_number else return false
+  was_corrected_first = db.checks.row(under)?.correction?.checks_so_far == under
+  if was_corrected_first { number == under } else { number == under + 1 }
+}
+
+// The weeks that check `number` judges, among those that began under check `under`.
+fn judged_under(db: State, number: Int, under: Int) -> List<Week> {
+  claim result.all_distinct(week => week)
+  claim every week: Week {
+    result.has(week)
+      == (db.loans.row(week)?.handover?.check_number == under
+        and judge_of_loans(db, under) == number)
+  }
+
+  if judge_of_loans(db, under) != number { return [] }
+  db.loans.all_with_key(it => it.lent_under, under).keys()
 }
 
 fn was_out_at(loan: Loan, moment: Moment) -> Bool {

@@ -7,6 +7,8 @@ import ../share/bench { Readings }
 import ../share/calendar { Week }
 import ./account
 import ./gauge
+import ./invariants
+import ./rules
 import ./state { State }
 
 pub data Held { from: Moment, until: Moment }
@@ -33,6 +35,19 @@ pub data RecallSheet {
 }
 
 export query one(db: State, now: Now, number: Int) -> RecallSheet {
+  claim succeeds == (db.checks.row(number) is not none and not rules.is_good(db, number))
+  claim if succeeds {
+    every week: Week {
+      result.lines.any(it => it.week == week) == gauge.is_judged_by(db, number, week)
+    }
+  }
+
+  // Nobody tells a customer twice about one job, or recalls work that isn't in doubt.
+  claim if succeeds { result.lines.all_distinct(it => it.week) }
+  claim if succeeds and invariants.is_valid(db) {
+    every line in result.lines { db.loans.row(line.week)?.status == :in_doubt }
+  }
+
   check = db.checks.get(number) else fail no_sheet()
   if check.is_good() { fail no_sheet() }
 
