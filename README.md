@@ -1,6 +1,6 @@
 # Reference Gauge Draw
 
-A weekly lottery for a cooperative's shared reference gauge. Members enter for the weeks that they can use, and the server draws each week as it closes. Losing earns an extra lot, and winning spends them. If a bench check finds that the gauge has drifted, everyone who borrowed it since its last good check is told, gets her lots back, and has priority for a repeat loan. A custodian who mistyped a failure as a pass can correct it, with the same effect. A winner who can't use her week can give it up, and it's then offered to that draw's losers, one at a time, in an order that was drawn with it.
+A weekly lottery for a cooperative's shared reference gauge. Members enter for the weeks that they can use, and the server draws each week as it closes. Losing earns an extra lot, and winning spends them. If a bench check finds that the gauge has drifted, everyone who borrowed it since its last good check is told, gets her lots back, and has priority for a repeat loan. A custodian who mistyped a failure as a pass can correct it, with the same effect. Each failed or corrected check has a recall sheet, which any member can open and print. A winner who can't use her week can give it up, and it's then offered to that draw's losers, one at a time, in an order that was drawn with it.
 
 SPEC.md is the brief, NOTES.md has the rules, and REVIEWS.md says what a reviewer found.
 
@@ -10,13 +10,14 @@ SPEC.md is the brief, NOTES.md has the rules, and REVIEWS.md says what a reviewe
 
 Open http://127.0.0.1:8080 and sign in. The admin is also a custodian. While hers is the only account, **Try sample data** adds seven members and twelve weeks of history, and you can then sign in as ines, tomas, amara, wei, ruth, joel or sofia, each @sample.example. `SMTP=log` prints the mail, and to start over, remove the folder data/.
 
-`stet run --watch` serves it while you work, and `stet test` runs the tests. Both need Node 22.15 or later.
+`stet run --watch` serves it while you work, and `stet test` runs the tests. Both need Node 22.15 or later, and the tests of the recall sheet's layout need Chromium.
 
 ## Limits
 - Only the last pass can be corrected. Older passes stand, and so does a failure or a correction that was mistyped.
 - An outage alone refunds no week, even if the server was down for all of it. The exception is a week that it drew only after that week had begun.
 - A disabled member can win a week that she had entered. As a standby, she holds up an offer until it runs out.
 - An offer's 24 hours run even while the server or the mail is down.
+- A recall sheet has only the job notes of whoever opened it.
 - Names needn't be unique, and a handover shows only a name.
 - Readings run from -10 to 250 bar. For a gauge that's further out, record a failure within that range, and put the true figure in the remark.
 
@@ -46,6 +47,11 @@ Open http://127.0.0.1:8080 and sign in. The admin is also a custodian. While her
 - A week's refunds reach nobody but its winner and the standby who took it, and neither gets back more lots than she spent. Once the winner has given it up, nothing that becomes of its loan changes what she holds.
 - Each entrant is drawn with just what she holds. She has one lot and her extra ones, and wins on exactly that many numbers. If an entrant has priority, those who have none get no lots. At a closing, the server picks one of the lots at random.
 
+**Recall sheets,** as the server sends them.
+- A check has one just if it failed or was corrected. Opening it is a query, which can't change anything.
+- It lists the loans that began between the check before and this one, and no others. If a pass is corrected before any check has followed it, the loans since then are on its sheet too, and not on the next one's. A week that she kept the gauge into counts as beginning with the earlier loan.
+- Every loan on it is in doubt, and none is on it twice. That they're just the ones which went in doubt as that check was recorded or corrected is only tested.
+
 **Job notes.**
 - Only its author can change one, and only `notes.one`, `notes.mine` and `notes.save` can look one up.
 - Writing, changing or removing a note makes no difference to the reply or the refusal that anyone else gets from those three, or from the other queries that src/privacy.stet lists. That goes for custodians and admins too.
@@ -73,13 +79,14 @@ Open http://127.0.0.1:8080 and sign in. The admin is also a custodian. While her
 - That the weeks on offer are those that can be entered, and that the odds, lots, statements and results which members are sent match the proved counts.
 - Which weeks show "Depends on an earlier draw", and that any other 0% or 100% outlasts the draws before it. A standby who uses her priority to take a week can still change it.
 - That a custodian is shown who will be told before she corrects a pass, and that members see both sets of readings.
+- The rest of a recall sheet: its figures, names and days, the order of its lines, which of the viewer's notes it shows, that it fits a phone and paper, and that printing it changes nothing. That it prints black on white, and runs on over several pages, was only checked by hand, in Chromium.
 - Accounts, invitations and roles, and that a visitor sees nothing.
 - The sample, and everything on the page.
 
-src/rules.tests breaks each rule on purpose, and src/standings.tests compares the lots with a plain ledger over generated seasons.
+src/rules.tests breaks each rule on purpose, and src/standings.tests compares the lots and the recall sheets with a plain ledger over generated seasons.
 
 ## The code
-Start at src/state.stet, which has the data and names the rules that src/rules.stet spells out. No balance of lots is saved: src/standings.stet counts it from the draws and loans, so a refund is a fact about a loan and not a payment. src/ledger.stet says what that count should be, and src/invariants.stet what's always true of the rows. src/lottery.stet and src/schedule.stet make the draws, and src/checks.stet handles a failure, or a correction that src/corrections.stet has allowed. src/giving_up.stet and src/offers.stet pass a week on, which is saved as its loan's `release`. The screens are in site/src/, and share/ has the closing times and the tolerance.
+Start at src/state.stet, which has the data and names the rules that src/rules.stet spells out. No balance of lots is saved: src/standings.stet counts it from the draws and loans, so a refund is a fact about a loan and not a payment. src/ledger.stet says what that count should be, and src/invariants.stet what's always true of the rows. src/lottery.stet and src/schedule.stet make the draws, and src/checks.stet handles a failure, or a correction that src/corrections.stet has allowed. src/recall_sheet.stet reports either one, and the page adds the viewer's notes. src/giving_up.stet and src/offers.stet pass a week on, which is saved as its loan's `release`. The screens are in site/src/, and share/ has the closing times and the tolerance.
 
 The page uses Stet's look, data_table, dialog, toasts, avatar and icons. The dial and the drift chart are SVG of its own, since there's no part for charts. It leaves relative_time, because a closing needs an exact time, and tabs, because each screen has its own address.
 
