@@ -41,9 +41,9 @@ main.flow.entrance { max-width: 28rem; padding-block-start: 7vh }
 
 /* A recall sheet is printed by itself. */
 @media print {
-  body:has(.recall) :is(.shell > header, .toasts) { display: none }
+  .shell > header:has(~ main > .recall) { display: none }
   main.flow:has(.recall) { padding-block: 0 }
-  :root:has(.recall), :root:has(.recall) body { background: white }
+  :root:has(.recall), body:has(.recall) { background: white }
 }
 
 .sign-in { width: 100%; max-width: 24rem; margin-inline: auto }
