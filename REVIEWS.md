@@ -24,3 +24,32 @@ The brief doesn't settle these. I saw each happen, and the owner has since decid
 5. **A disabled member can win a week,** which nobody else can then have. Removing her entries would let a custodian thin out a draw.
 6. **Two members can have the same name,** and the custodian is shown only a name at a handover. Names could be made unique.
 7. **A gauge that reads below −10 or above 250 bar can't be recorded as it read.** The custodian has to fail it with a figure in that range, and put the true one in the remark.
+
+## 2027-01-08: a second review, after corrections, standbys and recall sheets
+I read the brief, the code and the claims, and then tried these, in scenes and on the built server. None showed a fault but those below.
+- A stranger at a recall sheet, a member at a correction, odd addresses, and a custodian who invites or withdraws someone else's account.
+- Eight corrections at once, eight requests to give one week up, a lost reply, a double press, a kill, and data from the build before corrections.
+- A gauge that's kept into the next week, with the check on different days. Offers on a Sunday night, and while the mail is down.
+- Recall sheets in eight locales and two far time zones, on a phone, and printed in dark mode, offline and on small paper. Chromium's PDF was pure black on white.
+- Readings at the tolerance and oddly typed, and 450 random steps on the page.
+
+### Bugs
+Dates are in 2027, and the gauge passed on Mar 1.
+1. **A week that she kept the gauge into is left out of the recall, if the gauge fails during that week.** Ann wins Mar 8–14 and Mar 15–21, with the notes "Boiler" and "Dairy". She has the gauge from Mar 8 to Mar 19, with no second handover, and it fails its check on Mar 19.
+   - Right: both weeks are in doubt, since she did both jobs with the drifted gauge. README.md called that proved for any week that she "didn't collect because she still had the gauge". It's what happens if the same check is recorded on Mar 22: two lines on the recall sheet, both notes, and two repeat loans.
+   - Seen: only Mar 8–14 is in doubt. Her notice and the sheet do say that she had the gauge until Mar 19, but neither has the Dairy job, and she's owed one repeat loan. From Mar 22 her Notes screen marks Dairy "Called off", and not "In doubt". So the sheet that she tells her customers from misses a job.
+   - It's also left out when the check comes after that week, if hers was the third loan since a check. I saw that with Mar 22–28 and Mar 29–Apr 4, a return on Apr 2 and a failure on Apr 5. NOTES.md allows this case, since it excepts a week that was refunded, but the job is missed just the same.
+2. **The first screen promises a priority that he no longer has.** Bo borrows Mar 8–14, and loses Mar 15–21 to Ann. The gauge fails on Mar 15, which enters him for Mar 22–28, and passes on Mar 16. Ann gives her week up, and Bo takes it, which spends his repeat loan.
+   - Right: Mar 22–28 is now an ordinary entry for him, so the screen shouldn't say that he has priority.
+   - Seen: it still says "If you can't use this week, withdraw, and you'll keep your priority." He withdraws, and has none. His lots and his 50% are shown rightly.
+3. **A long name runs off the top bar.** This one is only ugly. With "Maria-Magdalena Wojciechowska-Featherstonehaugh", 47 of the 100 characters allowed, the bar should fit. At 800, 900 and 1,024 pixels the page scrolls sideways, and at 1,024 I saw the name and the app's title cut off.
+
+### For the owner to decide
+Each follows the rules as they're written, and I saw each happen.
+1. **A mistyped pass can't be corrected once the mended gauge has passed.** Ann borrows it, B-2 is mistyped as a pass, B-3 fails, and B-4 passes. Ann is never told, and B-3's recall sheet says "This check put no work in doubt", with B-2 as the last good check. That older passes stand is settled, but the quality file now says so too.
+2. **A winner who is kept waiting loses her lots if she gives up, and keeps them if she does nothing.** Di brings the gauge back on the Friday of Ann's week. Ann ends with 1 lot if she then gives the week up, and 3 if she lets it lapse. She's warned of the first but not told of the second, and the rule pays her to keep the week from its standbys.
+3. **A standby can miss her whole offer while the mail is down.** After 25 hours with no relay, Bo's offer had passed to Cy, and he was never mailed that he'd had one.
+4. **A standby can spend everything on a week's last hour.** Ann gives up at 23:00 on her Sunday. Bo takes it, can't collect it by midnight, and loses his 2 extra lots. His offer gives its deadline, but doesn't say that the loan ends then too.
+5. **A borrower can change the name on a recall sheet.** Ann renames herself "cass" after the failure, and her line then names "cass", like the custodian. The sheet has nothing else to tell them apart.
+6. **Two copies of one recall sheet can give different days,** since each goes by its device's time zone, and doesn't name it. One handover was on Mar 7 in Honolulu, before its week of Mar 8–14, and on Mar 8 in Kiritimati.
+7. **The quality file's copy has no other borrower's job notes.** That's the open question in NOTES.md.
