@@ -27,14 +27,15 @@ Open http://127.0.0.1:8080 and sign in. The admin is also a custodian. While her
 - No member or custodian can make a draw, and none is made before closing. A draw has everyone who was entered, once, and nobody else. Its standbys are just its losers, and those with priority come first. It's never changed or removed, and so neither is their order.
 - After an outage, draws and lapses happen in order, and before any handover, return, check or correction, and before anyone gives up or takes a week.
 - Each draw reserves a loan for its winner, and only a custodian hands it over or takes it back. It passes to nobody else but a standby who takes it.
-- Only its winner gives a week up, once, and before its handover or its end. She's refunded then in just the three cases that NOTES.md lists. Until a standby takes it, the week isn't handed over, called off or put in doubt.
+- Only its winner gives a week up, once, and before its handover or its end. She's refunded just if a failure had entered her for it, it was drawn after it began, or the gauge stands failed. Until a standby takes it, the week isn't handed over, called off or put in doubt.
 - A week that's given up is offered to each standby in order, for 24 hours from when the offer is made or until the week ends. Before the deadline only she can take it or pass it on. From then on nobody can take that offer, and only the server passes it on.
-- A standby who takes a week spends just what she holds, and can't give it up. Her loan is under the same rules as a winner's, but never counts as one that a failure entered her for.
+- A standby who takes a week spends just what she holds, and can't give it up. Her loan is under the same rules as a winner's, but having been entered by a failure earns her no refund.
 - No loan starts unless the latest bench check passed and hasn't been corrected. Nor does one start outside its week, while another is out, or as the fourth since a check.
 - Only a custodian records or corrects a check, and not while the gauge is out. What she recorded is never changed or erased, and no two checks have the same sheet number.
 - Only the last pass is corrected, only once, and only to readings that fail. The correction is saved in the name of whoever made it.
-- After a failure or a correction, every loan since the last check that's still good is in doubt, and no other has been put in doubt. That includes a week that its borrower spent her lots on, and didn't collect because she still had the gauge.
-- Either one enters the borrowers whom it has just put in doubt for the next week to close, unless they're disabled, and enters nobody else. Only the borrower can mark her notice as read.
+- After a failure or a correction, every loan since the last check that's still good is in doubt, and no other has been put in doubt.
+- So is a week that she won and didn't collect because she still had the gauge. That's proved only if the week was over by then, and wasn't refunded. Otherwise it isn't put in doubt, and its job note is on no recall sheet (see REVIEWS.md).
+- A failure or a correction enters the borrowers whom it has just put in doubt for the next week to close, unless they're disabled. It enters nobody else. Only the borrower can mark her notice as read.
 - A failed check while the gauge already stands failed changes no loan and no entry.
 - An uncollected loan lapses only after its week, and is refunded in just the cases that NOTES.md lists.
 - A loan that's in doubt or called off stays so. No draw, check, correction, handover or return is backdated.
@@ -49,12 +50,13 @@ Open http://127.0.0.1:8080 and sign in. The admin is also a custodian. While her
 
 **Recall sheets,** as the server sends them.
 - A check has one just if it failed or was corrected. Opening it is a query, which can't change anything.
-- It lists the loans that began between the check before and this one, and no others. If a pass is corrected before any check has followed it, the loans since then are on its sheet too, and not on the next one's. A week that she kept the gauge into counts as beginning with the earlier loan.
-- Every loan on it is in doubt, and none is on it twice. That they're just the ones which went in doubt as that check was recorded or corrected is only tested.
+- It lists the loans that were handed over between the check before and this one. If a pass is corrected while it's still the latest check, the loans since that pass are on its sheet too, and not on the next one's.
+- Every loan on it is in doubt, and none is on it twice.
+- That they're exactly the loans which this check put in doubt is only tested. So is which sheet has a week that she kept the gauge into.
 
 **Job notes.**
-- Only its author can change one, and only `notes.one`, `notes.mine` and `notes.save` can look one up.
-- Writing, changing or removing a note makes no difference to the reply or the refusal that anyone else gets from those three, or from the other queries that src/privacy.stet lists. That goes for custodians and admins too.
+- Only its author can change one. The server looks a note up only to show it to her, or to save it.
+- Nobody else can read a note, or tell that there is one, from the server's answers to the calls that src/privacy.stet lists. That goes for custodians and admins too.
 
 **Figures.**
 - A check passes exactly when all three readings are within 0.050 bar.
@@ -79,7 +81,7 @@ Open http://127.0.0.1:8080 and sign in. The admin is also a custodian. While her
 - That the weeks on offer are those that can be entered, and that the odds, lots, statements and results which members are sent match the proved counts.
 - Which weeks show "Depends on an earlier draw", and that any other 0% or 100% outlasts the draws before it. A standby who uses her priority to take a week can still change it.
 - That a custodian is shown who will be told before she corrects a pass, and that members see both sets of readings.
-- The rest of a recall sheet: its figures, names and days, the order of its lines, which of the viewer's notes it shows, that it fits a phone and paper, and that printing it changes nothing. That it prints black on white, and runs on over several pages, was only checked by hand, in Chromium.
+- The rest of a recall sheet: its figures, names and days, the order of its lines, which of the viewer's notes it shows, that it fits a phone and paper, and that the page marks no notice as read when it's opened or printed. That it prints black on white, and runs on over several pages, was only checked by hand, in Chromium.
 - Accounts, invitations and roles, and that a visitor sees nothing.
 - The sample, and everything on the page.
 
