@@ -53,3 +53,40 @@ Each follows the rules as they're written, and I saw each happen.
 5. **A borrower can change the name on a recall sheet.** Ann renames herself "cass" after the failure, and her line then names "cass", like the custodian. The sheet has nothing else to tell them apart.
 6. **Two copies of one recall sheet can give different days,** since each goes by its device's time zone, and doesn't name it. One handover was on Mar 7 in Honolulu, before its week of Mar 8–14, and on Mar 8 in Kiritimati.
 7. **The quality file's copy has no other borrower's job notes.** That's the open question in NOTES.md.
+
+## 2027-01-08: a third review, of what the second didn't try
+The code is as the second review saw it, so its three bugs still stand. I tried these, in scenes and on the built server with Chromium. None showed a fault but those below.
+- Invitations to odd addresses through an SMTP relay, a deleted invitation's link, ADMIN_EMAIL set to a member's address, and plain HTTP under a router's name.
+- A member disabled with her screen open, a sign-out in another tab and then Back, eight tabs at once, and a session that ends while a check is being typed.
+- A failure recorded while the disk refuses writes. After a restart it was saved once, and its borrower was mailed.
+- One note from two devices, offline, and at 2,000 characters. Back while a dialog is open, and a withdrawal that arrives after closing.
+- 51 entrants, a table whose last page empties or whose sorted column goes, screens 320 pixels wide, and the form for a check in eight languages.
+- A gauge that's kept for six weeks, or into a week that she takes as a standby, or before a pass that's corrected later.
+
+I couldn't try README.md's backup, since this toolchain lacks the tool that `stet deploy` needs.
+
+### Bugs
+Dates are in 2027, and the gauge passed on Mar 1. The first is a new way into a known bug, and the rest are small.
+1. **A recall also misses a job if a failure had entered her for the week that she kept the gauge into.** This is a third way into the second review's bug 1. Ann borrows Mar 8–14, and wins Mar 15–21. After that draw the gauge fails, which enters her for Mar 22–28, and then passes. She wins that week too, with the note "Dairy", and has the gauge from Mar 15 to Mar 26. It fails again on Mar 29.
+   - Right: Dairy is in doubt, since she did it with the drifted gauge. NOTES.md excepts a week that was refunded, but the brief wants her told of that work.
+   - Seen: the recall sheet has only Mar 15–21, though it gives the return on Mar 26. Dairy isn't on it, and her Notes screen marks it "Called off".
+2. **On a German, Spanish or Brazilian device, an ordinary reading is refused with either decimal mark.** With the browser in de-DE, Cass records 0,010, 100,044 and 200,083, and then tries 0.010, 100.044 and 200.083.
+   - Right: one of those is taken. The app shows readings to three decimals, and 200083 is far outside the -10 to 250 bar that it allows.
+   - Seen: both times, the last two fields say "That could be two numbers", as in "Write 200083 or 200,0830." The first of those is then refused as out of range, so she has to add a fourth decimal. Passing readings such as 99,998 are refused too. In es-ES and pt-BR, 200,083 and 200.083 are both refused, and in fr-FR only the first is.
+3. **A disabled member is mailed that she can do what she can't.** Ann and Bo enter Mar 8–14. Cass disables Ann, who then wins.
+   - Right: NOTES.md says that "a winner is told that she can give her week up only if she still can". The mail about a failure tells a disabled member to ask a custodian.
+   - Seen: her mail says "If you can't use it, you can give it up here", and signing in there gives "That account has been disabled." If Ann gives the week up while Bo is disabled, he's likewise mailed "You can take the week until 12:00 UTC on 2027-03-06".
+4. **On a phone, "Your note is saved." can cover the button and take its tap.** At 390 by 800 pixels, Wei saves his note as "one", "two" and then "three", all within five seconds, so this will be rare.
+   - Right: "three" is saved, or he can see that it wasn't.
+   - Seen: the first message covers the foot of "Save note", and two cover nearly all of it. His third tap lands on one. The field has "three" above "Your note is saved.", and the server has "two".
+
+### For the owner to decide
+Each follows the rules as they're written, and I saw each happen.
+1. **A known drift can't be announced while the gauge is out.** Cass finds that B-2 was mistyped as a pass while Bo has the gauge. She's told to take it back first, and his screen has no warning, so he goes on working with it. Ann, who had it before, isn't told until then either.
+2. **A handover that wasn't recorded in its week can never be added.** Ann uses the gauge in Mar 15–21, and on Mar 22 Cass is told "That week is over." Ann loses her extra lot. The gauge fails that day, and its sheet says "This check put no work in doubt." README.md names this gap.
+3. **A borrower can lose her priority in the first week after the gauge is mended.** It fails on Mar 8, and Ann wins Mar 15–21 with her repeat loan while it stands failed. She gets that back only on Mar 22, after Mar 22–28 has been drawn. She had entered it, but as an ordinary entrant, and Bo won.
+4. **Being late earns repeat loans.** Ann wins six weeks, and keeps the gauge through all of them. That counts as 1 of the 3 loans between checks, and a failure then owes her six repeat loans. Or she brings it back at 08:00 on Monday, and takes that week as a standby at 23:00 on its Sunday. She never collects it, and a failure owes her two.
+5. **A mistyped failure stays wrong.** Cass types 200.83 for 200.083. The check then gives +0.830 for good, ten times the true error, and that's the figure for its recall sheet. That the failure stands is settled, but its readings could be corrected to others that fail.
+6. **A clock that's wrongly ahead for ten minutes can cost six weeks.** With the server a year ahead, all six open weeks were drawn and called off. Once the clock was right, the gauge was "ready to lend", but the first week that anyone could enter was Apr 19–25.
+7. **No screen gives the hour at which a loan starts or ends.** At 09:00 on her Monday in Sydney, Ann is told "You've won next week" and "Your loan can start on Monday". In Los Angeles, a return at 18:00 on her Sunday is late, and her notice says "Mar 8 – 14, and until Mar 14, 2027".
+8. **An invitation doesn't say what it's to.** Its subject is "You're invited", and it has a link to choose a password, with no name of the app, the cooperative or the custodian. It's the only way to join, and could be taken for phishing.
