@@ -1,18 +1,20 @@
 import test_tabs { BrowserTab, css }
-import server/scenarios { TestClient, anonymous, stored_rows, wait }
+import server/scenarios { TestClient, anonymous, checkpoint, stored_rows, wait }
 import ../share/bench { drifted, good }
 import ../share/calendar
 import ./account { joined, sign_in_by_form, signed_in }
+import ./checks { holding }
 import ./corrections { TrueSheet, correct_check }
 import ./desk { borrow, lend, open_desk, receive, record_sheet, win }
 import ./entries { enter, week, withdraw }
-import ./giving_up { give_up, march }
+import ./giving_up { Cast, give_up, march }
 import ./main { go_to, play, play_rigged }
 import ./notes { write_note }
 import ./notices
 import ./offers { say_yes }
 import ./people { invited }
-import ./schedule { close_week }
+import ./schedule { close_week, lots_in, outcome }
+import ./week_mail { mail_counts }
 import ./weeks { table_rows }
 
 with scenarios, test_tabs
@@ -415,5 +417,126 @@ test "the longest name, sheet number, reason and errors fit on a phone and on pa
     tab.resize(718, 1047)
     tab.set_printing(true)
     expect_nothing_cut_off(tab)
+  })
+}
+
+// ## A week that she kept the gauge into
+
+// Ann holds 3 lots, wins Mar 8–14 and Mar 15–21, and is handed the gauge on Mar 8.
+fn ann_wins_two_weeks() -> Cast {
+  cast = Cast([3, 1, 1])
+  for index, job in ["Boiler", "Dairy"] { write_note(cast.ann, index + 1, job) }
+  win(cast.ann, 1)
+  lend(cast.cass, 1)
+  enter(cast.ann, 2)
+  close_week(2)
+  cast
+}
+
+// Each of her job notes, and how its loan stands.
+fn jobs_of(member: TestClient) -> List<Text> {
+  member.open_tab("/notes").texts(css(".note :is(.badge, p)"))
+}
+
+fn told_of(member: TestClient) -> List<Week> {
+  member.send(Server.notices.unread()).map(it => it.week)
+}
+
+test "a failure puts the week that she kept the gauge into in doubt, though it's still running" {
+  play_rigged(() => {
+    Cast { cass, ann, .. } = ann_wins_two_weeks()
+    go_to(march(19, 9))
+    receive(cass, 1)
+    go_to(march(19, 10))
+    since = checkpoint()
+    record_sheet(cass, "B-2", drifted)
+    expect told_of(ann) == [week(1), week(2)] and holding(ann) == (3, 2)
+    expect mail_counts(since) == [2, 0, 0]
+    expect table_rows(ann.open_tab("/gauge/recall/2")) == [
+      "Mar 8 – 14, 2027 | ann | Mar 8, 2027 to Mar 19, 2027 | Not read yet",
+      "Job note: Boiler",
+      "Mar 15 – 21, 2027 | ann | Kept from an earlier loan | Not read yet",
+      "Job note: Dairy",
+    ]
+
+    go_to(march(20, 9))
+    record_sheet(cass, "B-3", good)
+    refusal = "That week is in doubt, since the gauge was kept into it."
+    expect lend(cass, 2) fails e and e.message == refusal
+    expect give_up(ann, 2) fails e and e.message == refusal
+    expect ann.open_tab("/").count(css(".own-loan")) == 0
+    expect not ann.open_tab("/weeks/{week(2)}").is_visible("Give it up")
+    expect cass.open_tab("/gauge").texts(css(".condition, .callout"))
+      == ["It has had 0 of the 3 loans that are allowed between checks."]
+
+    go_to(march(22, 9))
+    expect jobs_of(ann) == ["In doubt", "Dairy", "In doubt", "Boiler"]
+  })
+}
+
+test "so does a failure or a correction after that week was called off, and a pass doesn't" {
+  play(() => {
+    (cass_at_first, bo, cy) = (open_desk(), joined("bo"), joined("cy"))
+    borrow(bo, cass_at_first, 1)
+    borrow(cy, cass_at_first, 2)
+
+    // A session from Mar 1 wouldn't last into April.
+    (cass, ann) = (signed_in("cass"), joined("ann"))
+    win(ann, 3)
+    enter(ann, 4)
+    lend_between(cass, 3, 22, 33)
+    go_to(calendar.ends(week(4)) + 9h)
+    expect outcome(ann, 4).loan is :called_off
+
+    if each(true, false) {
+      record_sheet(cass, "B-2", drifted)
+    } else {
+      record_sheet(cass, "B-2", good)
+      expect outcome(ann, 4).loan is :called_off and holding(ann) == (1, 0)
+      correct_check(cass, 2)
+    }
+
+    expect listed(cass, 2) == ["03-08 bo", "03-15 cy", "03-22 ann", "03-29 ann"]
+    expect told_of(ann) == [week(3), week(4)] and holding(ann) == (1, 2)
+  })
+}
+
+test "a called-off week goes in doubt without giving back her lots or her priority again" {
+  play_rigged(() => {
+    Cast { cass, ann, .. } = Cast([3, 1, 1])
+    win(ann, 1)
+    enter(ann, 2)
+    lend_between(cass, 1, 8, 10)
+    go_to(march(13, 9))
+    record_sheet(cass, "B-2", drifted)
+    record_sheet(cass, "B-3", good)
+    write_note(ann, 3, "Dairy")
+    lend_between(cass, 2, 15, 26)
+    expect lots_in(cass, 3) == ["ann 3"] and holding(ann) == (1, 0)
+
+    go_to(march(29, 9))
+    expect jobs_of(ann) == ["Called off", "Dairy"] and holding(ann) == (3, 1)
+    record_sheet(cass, "B-4", drifted)
+    expect listed(cass, 4) == ["03-15 ann", "03-22 ann"]
+    expect jobs_of(ann) == ["In doubt", "Dairy"] and holding(ann) == (3, 2)
+  })
+}
+
+test "a week that she gave up, or that began after she brought the gauge back, isn't in doubt" {
+  play_rigged(() => {
+    Cast { cass, ann, .. } = ann_wins_two_weeks()
+    if each(true, false) {
+      go_to(march(17, 9))
+      give_up(ann, 2)
+      go_to(march(19, 9))
+    } else {
+      go_to(march(14, 9))
+    }
+
+    receive(cass, 1)
+    go_to(march(19, 10))
+    record_sheet(cass, "B-2", drifted)
+    expect listed(cass, 2) == ["03-08 ann"] and told_of(ann) == [week(1)]
+    expect holding(ann) == (3, 1)
   })
 }
