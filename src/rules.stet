@@ -416,6 +416,23 @@ pub fn failures_miss_nobody(before: State, after: State) -> Bool {
   })
 }
 
+// This starts from each loan that goes in doubt, so it holds however `is_open_to_doubt` is worded.
+// A week with a handover of its own is a loan like any other.
+pub fn kept_weeks_follow_their_loan(before: State, after: State) -> Bool {
+  after.loans.all_changes(before.loans, (_, was, loan) => {
+    earlier = was else return true
+    if loan?.status != :in_doubt or earlier.status is :in_doubt { return true }
+
+    before.loans.all().to_list().all(((week, later)) => {
+      is_kept = later.borrower_id == earlier.borrower_id
+        and later.handover is none
+        and was_out_at(earlier, calendar.starts(week))
+
+      not is_kept or later.status is :given_up or after.loans.get(week)?.status == :in_doubt
+    })
+  })
+}
+
 // Whether a week's borrower has spent her lots on the gauge as it has been since check `since`, and
 // hasn't had them back. If she still had it from an earlier loan, she needed no handover to use it.
 pub fn is_open_to_doubt(db: State, week: Week, loan: Loan, since: Int) -> Bool {

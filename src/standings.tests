@@ -40,7 +40,7 @@ data Plan {
   bench_work: List<BenchWork>,
 }
 
-// A week that someone paid for and had the gauge in, with the lots that she paid.
+// A week that was someone's and that she had the gauge in, with the lots that she paid.
 data Use { week: Week, id: Text, spent: Int, is_kept: Bool }
 
 data Ledger {
@@ -53,6 +53,9 @@ data Ledger {
   // The last pass, if it hasn't been corrected, and the weeks of use that it cleared.
   last_pass: Int? = none,
   cleared: List<Use> = [],
+
+  // What each week that was called off has given back.
+  refunds: Map<Week, Standing> = Map(),
 
   // What each failed or corrected check put in doubt, by its number.
   recalled: Map<Int, List<Use>> = Map(),
@@ -111,7 +114,10 @@ fn run_check(edit db: State, edit ledger: Ledger, passes: Bool, at: Moment) {
 fn Ledger.stand_failed(edit self, number: Int) {
   @is_failed = true
   @recalled[number] = @used_since_check.sorted_by(it => it.week)
-  for used in replace(edit @used_since_check, []) { @add(used.id, used.spent, 1) }
+  for used in replace(edit @used_since_check, []) {
+    back = @refunds.get(used.week) else Standing {}
+    @add(used.id, used.spent - back.extra_lots, 1 - back.repeats_owed)
+  }
 }
 
 fn run_correction(edit db: State, edit ledger: Ledger, at: Moment) {
@@ -200,6 +206,8 @@ fn run_week(edit db: State, edit ledger: Ledger, monday: Week, plan: Plan) {
     ledger.holder = (borrower, monday)
     ledger.loans_since_check += 1
     ledger.used_since_check.push(used)
+  } else if had_it_on_monday {
+    ledger.used_since_check.push(Use { ..used, is_kept: true })
   }
 
   if not plan.is_kept { bring_back(edit db, edit ledger, returned_at) }
@@ -215,24 +223,24 @@ fn run_week(edit db: State, edit ledger: Ledger, monday: Week, plan: Plan) {
     if ledger.is_failed { has_stood_failed = true }
   }
 
-  if is_lent or paid is none { return }
+  is_recalled = ledger.recalled.any((_, uses) => uses.any(it => it.week == monday))
+  if is_recalled { expect db.loans.get(monday)?.status == :in_doubt }
+  if is_lent or is_recalled or paid is none { return }
   if ledger.may_lend() and not is_checked_late { was_ready_in_time = true }
 
   loans.lapse(edit db, monday)
   was_held = ledger.holder?.0 != borrower and (has_stood_failed or not ledger.may_lend())
   if was_held or not (was_ready_in_time or had_it_on_monday) {
     ledger.add(borrower, spent.extra_lots, spent.repeats_owed)
-  } else if had_it_on_monday {
-    // She had it before any of this week's passes, and only the last of those can be corrected.
-    match bench_work.count(work => work is :pass) {
-      0 => ledger.used_since_check.push(Use { ..used, is_kept: true })
-      1 => ledger.cleared.push(Use { ..used, is_kept: true })
-      else => {}
-    }
+    ledger.refunds[monday] = spent
   }
 }
 
 test "the standings match a ledger that's kept by hand" (season: List<Plan>) {
+  compare_standings(season)
+}
+
+fn compare_standings(season: [Plan]) {
   var db = State(), ledger = Ledger {}
   for member in Member.all { ledger.add(member.name, 0, 0) }
   run_check(edit db, edit ledger, true, Moment.epoch())
@@ -250,6 +258,10 @@ test "the standings match a ledger that's kept by hand" (season: List<Plan>) {
 test "each recall sheet lists what the ledger says that its check put in doubt" (
   season: List<Plan>,
 ) {
+  compare_sheets(season)
+}
+
+fn compare_sheets(season: [Plan]) {
   var db = State(), ledger = Ledger {}
   for member in Member.all {
     ledger.add(member.name, 0, 0)
@@ -273,4 +285,37 @@ fn expect_sheet(db: State, number: Int, recalled: List<Use>?) {
   lines = recall_sheet.one(db, Moment.epoch(), number).lines
   expect lines.map(it => (it.week, copy it.borrower, it.held is none))
     == uses.map(it => (it.week, copy it.id, it.is_kept))
+}
+
+// Only `member` enters, and she collects the gauge and brings it back.
+fn plain_loan(member: Member, take bench_work: List<BenchWork> = []) -> Plan {
+  Plan {
+    entrants: [member],
+    luck: 0,
+    answers: none,
+    is_collected: true,
+    is_kept: false,
+    returned: :wednesday,
+    checked: :wednesday,
+    bench_work,
+  }
+}
+
+// Few of the seasons above have anyone keep the gauge into a week of her own.
+test "so do seasons in which Ann keeps the gauge into her next week, whatever follows" (
+  kept: Plan,
+  later: [Plan; 2],
+) {
+  var season = List<Plan>()
+  if each(true, false) {
+    // She's then owed a repeat loan for each of the two weeks that she's about to win.
+    season.extend([plain_loan(:ann), plain_loan(:ann, [:failure, :pass])])
+  }
+
+  for _ in 0..each(0, 2) { season.push(plain_loan(:bo)) }
+  season.push(Plan { ..plain_loan(:ann), is_kept: true })
+  season.push(Plan { ..kept, entrants: [:ann] })
+  season.extend(later)
+  compare_standings(season)
+  compare_sheets(season)
 }

@@ -356,6 +356,12 @@ pub State is saved_state.Stored {
     )
     proved require nobody_missed
 
+    kept_weeks = tx.keeps_rule(
+      "a loan goes in doubt with each week that she kept the gauge into, and didn't give up",
+      rules.kept_weeks_follow_their_loan(before, after),
+    )
+    proved require kept_weeks
+
     only_borrowers = tx.keeps_rule(
       "a failure enters only its borrowers, for the next week to close",
       rules.failures_enter_only_borrowers(before, after, tx),
