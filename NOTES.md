@@ -29,8 +29,9 @@ The gauge:
 - Each draw reserves a loan, and only one loan is out at a time.
 - No loan starts while the gauge stands failed. Weeks are still drawn, since it may be mended in time.
 - What a custodian recorded is never changed or erased. A correction is kept beside the readings as first typed, and changes no draw's result.
-- After a failure or a correction, every loan since the last check that's still good is in doubt. Neither puts any other loan in doubt. Each of those borrowers is told, gets her spent lots back, and is owed a repeat loan.
-- Nobody is refunded twice for one loan, by any mix of failures, corrections and uncollected weeks.
+- After a failure or a correction, every loan since the last check that's still good is in doubt. Each of those borrowers is told, gets her spent lots back, and is owed a repeat loan.
+- When a loan goes in doubt, so does every week of hers that she kept the gauge into from it, and didn't give up. Nothing else is put in doubt.
+- Nobody is refunded twice for one loan, by any mix of failures, corrections, and uncollected or called-off weeks.
 - A recall sheet lists each loan that its check put in doubt, once, and no other.
 - Opening or printing a recall sheet changes nothing, and doesn't mark a notice as read.
 
@@ -55,9 +56,11 @@ The gauge:
 - A recall sheet shows things as they stand, and gives the day. Like every screen, it follows changes while it's open, and its day moves on with them. If the pass before a failure is corrected afterwards, the failure's sheet names an earlier good check, but the loans before that pass are on the corrected check's sheet.
 - A recall sheet prints black on white, without the app's menus or buttons, and with nothing cut off.
 - A winner who doesn't collect the gauge has still spent her lots. She gets them back, with any priority, if the gauge stood failed during her week or couldn't be lent as it ended, if the server drew her week after it began, or if a failure had entered her for it. She gets nothing back if she still has the gauge from an earlier loan as her week ends.
-- She also gets them back if the gauge became ready to lend only after 00:00 UTC on her Thursday, because someone else had it or it awaited a check, even its first. That's not for a winner who had the gauge herself during that week. A week that has been settled isn't revisited.
-- A week that she didn't collect and wasn't refunded for counts as a loan if she still had the gauge as it began. So a failure puts it in doubt along with the earlier loan. It isn't one of the three loans between checks.
-- A winner is mailed that she has won. She can give the week up on its page, until its handover or its end, even while she has the gauge from an earlier loan.
+- She also gets them back if the gauge became ready to lend only after 00:00 UTC on her Thursday, because someone else had it or it awaited a check, even its first. That's not for a winner who had the gauge herself during that week. Whether a week is called off is settled once, as it ends.
+- A week that she won or took, and hasn't collected, counts as a loan if she still had the gauge as it began. So a failure or a correction puts it in doubt along with the earlier loan, whether it's running, uncollected or called off, and it gets its own notice, mail and line. It can then no longer be handed over or given up. It isn't one of the three loans between checks.
+- That's the only way that a called-off week changes. She gets no lots back again, and it earns her a repeat loan only if she didn't spend one on it, since that one has come back. Its notice, its mail and her statement give its one refund.
+- A failure or a correction that's already recorded isn't revisited. If a loan is in doubt and a week that she kept the gauge into from it isn't, that week stays out of doubt, and a new build still starts on such data.
+- A winner is mailed that she has won. She can give the week up on its page, until it's handed over, ends or goes in doubt, even while she has the gauge from an earlier loan.
 - Giving up refunds her lots and any priority, at once, only if a failure had entered her for the week, it was drawn after it began, or the gauge stands failed as she gives it up. A gauge that only awaits a check hasn't failed. She's shown which before she confirms, and is asked again if that has changed.
 - A week that's given up is offered to one standby at a time, by mail and on her first screen, with her deadline and what she'd spend. If that changes before she takes it, she's asked again. Every member sees the order, whose offer is open and who took the week.
 - An offer runs out after 24 hours, or as the week ends if that's sooner, and at the deadline it's too late. If she declines, which costs nothing, or it runs out, the next standby's offer is made at once. After an outage, its 24 hours start when the server makes it.

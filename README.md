@@ -33,18 +33,19 @@ Open http://127.0.0.1:8080 and sign in. The admin is also a custodian. While her
 - No loan starts unless the latest bench check passed and hasn't been corrected. Nor does one start outside its week, while another is out, or as the fourth since a check.
 - Only a custodian records or corrects a check, and not while the gauge is out. What she recorded is never changed or erased, and no two checks have the same sheet number.
 - Only the last pass is corrected, only once, and only to readings that fail. The correction is saved in the name of whoever made it.
-- After a failure or a correction, every loan since the last check that's still good is in doubt, and no other has been put in doubt.
-- So is a week that she won and didn't collect because she still had the gauge. That's proved only if the week was over by then, and wasn't refunded. Otherwise it isn't put in doubt, and its job note is on no recall sheet (see REVIEWS.md).
+- After a failure or a correction, every loan since the last check that's still good is in doubt.
+- When a loan goes in doubt, so does each week of hers that began while she still had the gauge from it, and that she hasn't collected or given up. That holds whether the week is running, uncollected or called off. Nothing else is put in doubt, so a failure that's already recorded isn't revisited.
 - A failure or a correction enters the borrowers whom it has just put in doubt for the next week to close, unless they're disabled. It enters nobody else. Only the borrower can mark her notice as read.
 - A failed check while the gauge already stands failed changes no loan and no entry.
 - An uncollected loan lapses only after its week, and is refunded in just the cases that NOTES.md lists.
-- A loan that's in doubt or called off stays so. No draw, check, correction, handover or return is backdated.
+- A loan that's in doubt stays so, and is never handed over or given up afterwards. One that's called off stays so, unless it goes in doubt as a week that she kept the gauge into. No draw, check, correction, handover or return is backdated.
 
 **The sample** is never loaded while anyone else is listed by name. That each account and invitation has a name is only tested.
 
 **Lots and refunds.**
 - A member's extra lots are her lost draws, less what she spent on weeks that she won or took, and that weren't refunded. So nobody is refunded twice, or has more extra lots than lost draws. She's owed one repeat loan for each loan in doubt, less those that she has used.
 - Neither count is ever below zero.
+- A called-off week that goes in doubt gives back no more lots. It earns her a repeat loan just if its refund didn't include one.
 - A week's refunds reach nobody but its winner and the standby who took it, and neither gets back more lots than she spent. Once the winner has given it up, nothing that becomes of its loan changes what she holds.
 - Each entrant is drawn with just what she holds. She has one lot and her extra ones, and wins on exactly that many numbers. If an entrant has priority, those who have none get no lots. At a closing, the server picks one of the lots at random.
 
@@ -76,6 +77,7 @@ Open http://127.0.0.1:8080 and sign in. The admin is also a custodian. While her
 - That entries close at noon on Friday, and that two lots win twice as often as one.
 - That each place among the standbys is drawn at random, in proportion to their lots.
 - That a winner and a standby are mailed, and what those mails say. That each is shown her terms first, and isn't held to others.
+- That a week which she kept the gauge into doesn't bring the next check forward.
 - That a handover is refused if the week has passed to a standby since the custodian looked.
 - That each borrower's notices are shown and her mail is sent, and what they say: the error, until when she had the gauge, what she got back, and whether she's entered. The mail leaves out her note.
 - That the weeks on offer are those that can be entered, and that the odds, lots, statements and results which members are sent match the proved counts.

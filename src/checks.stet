@@ -44,7 +44,8 @@ pub fn correct(edit db: State, number: Int, take correction: Correction) -> igno
   doubted
 }
 
-// A loan's new status is itself the refund, and the debt of a repeat loan (see standings.stet).
+// A loan's new status is itself the refund, and the debt of a repeat loan (see standings.stet). It
+// replaces the old one, so a week that was called off isn't refunded again.
 fn put_in_doubt(edit db: State, since: Int) -> List<Week> {
   claim db.differs_only_in_loans(old db)
   claim every week: Week {
@@ -58,6 +59,14 @@ fn put_in_doubt(edit db: State, since: Int) -> List<Week> {
     if rules.is_open_to_doubt(old db, week, loan, since) { db.loans.row(week)?.status == :in_doubt }
   }
 
+  claim every first in result {
+    every (week, later) in (old db).loans.entries() {
+      if (old db).loans.row(first) is some(earlier) and rules.is_kept_into(earlier, week, later) {
+        db.loans.row(week)?.status == :in_doubt
+      }
+    }
+  }
+
   claim every week in result {
     db.loans.row(week) is some(loan)
       and rules.is_newly_in_doubt((old db).loans, db.loans, loan.borrower_id)
@@ -69,8 +78,8 @@ fn put_in_doubt(edit db: State, since: Int) -> List<Week> {
     invariant every other: Week { has_doubted_just(before, db, since, weeks[..done], other) }
 
     loan = before.loans.get(week) else panic("it has a handover")
-    if loan.status is not (:returned | :uncollected) {
-      panic("the gauge is on the bench, so its loans are over")
+    if loan.status is :out | :given_up {
+      panic("the gauge is on the bench, and a week that's given up has no handover")
     }
 
     handover = gauge.handover_since(before, week, since)
@@ -101,7 +110,7 @@ spec fn has_doubted_just(
 
   handover = gauge.handover_since(before, week, since)
   before.loans.row(week) is some(was)
-    and was.status is :returned | :uncollected
+    and was.status is not (:out | :given_up | :in_doubt)
     and after.loans.row(week) == Loan { ..was, status: :in_doubt, handover }
 }
 

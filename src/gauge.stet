@@ -101,8 +101,8 @@ pub fn open_to_doubt(db: State, since: Int) -> List<Week> {
 }
 
 // The handover by which a week's borrower had the gauge, if that was since check `since` and her
-// loan isn't in doubt yet. It's an earlier loan's if she never collected it because she still had
-// it.
+// loan isn't in doubt yet. It's an earlier loan's if she hasn't collected it, but still had it as
+// the week began. That loan mustn't be in doubt yet either, since a failure isn't revisited.
 pub fn handover_since(db: State, week: Week, since: Int) -> Handover? {
   claim (result is not none)
     == (db.loans.row(week) is some(won) and rules.is_open_to_doubt(db, week, won, since))
@@ -119,12 +119,13 @@ pub fn handover_since(db: State, week: Week, since: Int) -> Handover? {
     return if since <= own.check_number <= latest { own } else { none }
   }
 
-  if loan.status is not :uncollected { return none }
+  if loan.status is :given_up { return none }
 
   db.loans.all()
     .values()
     .first_where(it => {
       it.borrower_id == loan.borrower_id
+        and it.status is not :in_doubt
         and it.handover is some(earlier)
         and since <= earlier.check_number <= latest
         and was_out_at(it, calendar.starts(week))

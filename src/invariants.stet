@@ -129,7 +129,8 @@ pub proof fn only_a_new_loan_spends(before: State, after: State) {
   spec keeps_refunds = every week: Week {
     (was, loan) = (before.loans.row(week), after.loans.row(week))
     is_refunded = was?.status is some(:in_doubt | :called_off)
-    (not is_refunded or (loan?.status == was?.status and loan?.release == was?.release))
+    stays_so = loan?.status == was?.status or loan?.status == :in_doubt
+    (not is_refunded or (stays_so and loan?.release == was?.release))
       and (was?.release is none or loan?.release?.is_refunded == was?.release?.is_refunded)
       and loan?.taken_with() == was?.taken_with()
   }

@@ -92,6 +92,18 @@ pub proof fn refunds_go_to_who_spent(draw: Draw, loan: Loan, id: Text) {
   }
 }
 
+// A week that was called off has already given back what she spent. If it then goes in doubt, she
+// gets no more lots, and a repeat loan only if that refund didn't include one.
+pub proof fn a_called_off_week_is_refunded_once(draw: Draw, loan: Loan, id: Text) {
+  require loan.status is :called_off
+
+  spec doubted = Loan { ..loan, status: :in_doubt }
+  spec had_priority = (loan.taken_with() else draw.winner).has_priority
+  spec earned = if is_borrower(draw, loan, id) and not had_priority { 1 } else { 0 }
+  claim lots_from(draw, doubted, id) == lots_from(draw, loan, id)
+  claim repeats_from(draw, doubted, id) == repeats_from(draw, loan, id) + earned
+}
+
 // Once she has given a week up, nothing that becomes of its loan changes what the winner holds.
 pub proof fn giving_up_settles_it(draw: Draw, loan: Loan, later: Loan) {
   require loan.release is not none and later.release?.is_refunded == loan.release?.is_refunded

@@ -14,8 +14,11 @@ pub fn kept_until(week: Week, loan: Loan) -> Moment? {
   if loan.returned_at is some(at) and at >= calendar.ends(week) { at } else { none }
 }
 
+pub const kept_in_doubt = "That week is in doubt, since the gauge was kept into it."
+
 pub fn start(edit db: State, week: Week, now: Moment) {
   var loan = db.loans.get(week) else fail calls.not_found("Nobody has won that week.")
+  if loan.is_kept_in_doubt() { fail calls.invalid(kept_in_doubt) }
   if loan.handover is not none {
     fail calls.invalid("That loan has already been handed over.")
   }

@@ -464,10 +464,14 @@ test "a failure puts the week that she kept the gauge into in doubt, though it's
     refusal = "That week is in doubt, since the gauge was kept into it."
     expect lend(cass, 2) fails e and e.message == refusal
     expect give_up(ann, 2) fails e and e.message == refusal
-    expect ann.open_tab("/").count(css(".own-loan")) == 0
+
+    // The failure entered her for Mar 22–28.
+    expect ann.open_tab("/").texts(css(".own-loan h2")) == ["You've won next week"]
     expect not ann.open_tab("/weeks/{week(2)}").is_visible("Give it up")
-    expect cass.open_tab("/gauge").texts(css(".condition, .callout"))
-      == ["It has had 0 of the 3 loans that are allowed between checks."]
+    expect cass.open_tab("/gauge").texts(css(".condition, .callout p")) == [
+      "It has had 0 of the 3 loans that are allowed between checks.",
+      "Next week's winner · Mar 22 – 28",
+    ]
 
     go_to(march(22, 9))
     expect jobs_of(ann) == ["In doubt", "Dairy", "In doubt", "Boiler"]

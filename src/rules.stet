@@ -155,6 +155,7 @@ table mover(from: LoanStatus, to: LoanStatus) -> Mover {
   :reserved                 | :out                        => :custodian
   :out                      | :returned                   => :custodian
   :returned or :uncollected | :in_doubt                   => :custodian
+  :reserved or :called_off  | :in_doubt                   => :custodian
   :reserved                 | :uncollected or :called_off => :server
   :reserved                 | :given_up                   => :winner
   :given_up                 | :reserved                   => :standby
@@ -180,7 +181,8 @@ pub fn loans_start_after_a_pass(before: State, after: State) -> Bool {
   latest = after.checks.size()
   after.loans.all_changes(before.loans, (_, was, loan) => {
     // `doubts_follow_a_failure` judges the handover that such a loan is given.
-    if was?.status == :uncollected and loan?.status == :in_doubt { return true }
+    is_doubted = was?.status != :in_doubt and loan?.status == :in_doubt
+    if is_doubted and was?.handover is none { return true }
 
     if loan?.status != :out or was?.status == :out { return loan?.handover == was?.handover }
     is_good(after, latest) and loan?.handover?.check_number == latest
@@ -417,31 +419,37 @@ pub fn failures_miss_nobody(before: State, after: State) -> Bool {
 }
 
 // This starts from each loan that goes in doubt, so it holds however `is_open_to_doubt` is worded.
-// A week with a handover of its own is a loan like any other.
 pub fn kept_weeks_follow_their_loan(before: State, after: State) -> Bool {
   after.loans.all_changes(before.loans, (_, was, loan) => {
     earlier = was else return true
     if loan?.status != :in_doubt or earlier.status is :in_doubt { return true }
 
     before.loans.all().to_list().all(((week, later)) => {
-      is_kept = later.borrower_id == earlier.borrower_id
-        and later.handover is none
-        and was_out_at(earlier, calendar.starts(week))
-
-      not is_kept or later.status is :given_up or after.loans.get(week)?.status == :in_doubt
+      not is_kept_into(earlier, week, later) or after.loans.get(week)?.status == :in_doubt
     })
   })
 }
 
-// Whether a week's borrower has spent her lots on the gauge as it has been since check `since`, and
-// hasn't had them back. If she still had it from an earlier loan, she needed no handover to use it.
+// Whether a week is hers, and began while she still had the gauge from `earlier`. One with a
+// handover of its own is a loan like any other.
+pub fn is_kept_into(earlier: Loan, week: Week, loan: Loan) -> Bool {
+  loan.borrower_id == earlier.borrower_id
+    and loan.status is not :given_up
+    and loan.handover is none
+    and was_out_at(earlier, calendar.starts(week))
+}
+
+// Whether a week's borrower has had the gauge as it has been since check `since`, and isn't in
+// doubt for it yet. If she still had it from an earlier loan, she needed no handover to use it, and
+// the week goes in doubt at the same moment as that loan, or never.
 pub fn is_open_to_doubt(db: State, week: Week, loan: Loan, since: Int) -> Bool {
   latest = db.checks.size()
   if loan.status is :in_doubt { return false }
   if loan.handover is some(handover) { return since <= handover.check_number <= latest }
 
-  loan.status is :uncollected and db.loans.all().values().any(earlier => {
+  loan.status is not :given_up and db.loans.all().values().any(earlier => {
     earlier.borrower_id == loan.borrower_id
+      and earlier.status is not :in_doubt
       and earlier.handover is some(handover)
       and since <= handover.check_number <= latest
       and was_out_at(earlier, calendar.starts(week))

@@ -325,26 +325,53 @@ test "no other loan is put in doubt, and a doubt is never lifted" {
   expect breaks("only moves forward", doubted, custodian, db => set_status(edit db, :returned))
 }
 
-// Ann has left her week uncollected, and the loan of the week before came back at `returned_at`.
-fn uncollected_after(borrower_id: Str, returned_at: Moment) -> State {
+// Ann hasn't collected her week, and the loan of the week before came back at `returned_at`.
+fn uncollected_after(borrower_id: Str, returned_at: Moment, status: LoanStatus) -> State {
   var db = won_after_loans([(borrower_id, :out)])
   loans.finish(edit db, calendar.weeks_after(march_8, -1), returned_at)
-  set_status(edit db, :uncollected)
+  set_status(edit db, status)
   db
 }
 
+// Gives Ann's week the handover of check 1, as a failure would if she had kept the gauge into it.
+fn force_doubt(edit db: State) {
+  force_out(edit db, 1)
+  set_status(edit db, :in_doubt)
+}
+
 test "an uncollected week is put in doubt if she still had the gauge in it, and only then" {
-  kept = uncollected_after("ann", monday + 1ms)
+  status: LoanStatus = each(:reserved, :uncollected, :called_off)
+  kept = uncollected_after("ann", monday + 1ms, status)
+  expect is_allowed(kept, custodian, db => record(edit db, drifted))
+  expect breaks("in doubt only", kept, custodian, force_doubt)
   expect breaks("in doubt every loan", kept, custodian, db => {
     record(edit db, drifted)
-    db.loans.put(march_8, Loan { borrower_id: "ann", status: :uncollected })
+    db.loans.put(march_8, Loan { borrower_id: "ann", status })
   })
 
-  unused = each(uncollected_after("ann", monday), uncollected_after("bo", monday + 1ms))
-  expect breaks("in doubt only", unused, custodian, db => {
+  (holder, returned_at) = each(("ann"[..], monday), ("bo"[..], monday + 1ms))
+  expect breaks("in doubt only", uncollected_after(holder, returned_at, status), custodian, db => {
     record(edit db, drifted)
-    force_out(edit db, 1)
-    set_status(edit db, :in_doubt)
+    force_doubt(edit db)
+  })
+}
+
+// The rule before this one refuses such a change first, so this asks the rule itself.
+test "a loan doesn't go in doubt without a week that she kept the gauge into, unless she gave it up" {
+  status: LoanStatus = each(:reserved, :uncollected, :called_off, :given_up)
+  before = uncollected_after("ann", monday + 1ms, status)
+  var after = copy before
+  record(edit after, drifted)
+  expect kept_weeks_follow_their_loan(before, after)
+  after.loans.put(march_8, Loan { borrower_id: "ann", status })
+  expect kept_weeks_follow_their_loan(before, after) == (status is :given_up)
+}
+
+test "a called-off week changes in no other way" {
+  db = uncollected_after("ann", monday + 1ms, :called_off)
+  status: LoanStatus = each(:reserved, :out, :returned, :uncollected, :given_up)
+  expect breaks("only moves forward", db, each(ann, custodian, server), it => {
+    set_status(edit it, status)
   })
 }
 
@@ -503,6 +530,21 @@ test "a correction puts in doubt the loans on both sides of the pass, and none b
   } else {
     expect leaving is none and doubting?.contains("in doubt only") == true
   }
+}
+
+test "a correction doesn't revisit a kept week that an earlier failure left out" {
+  status: LoanStatus = each(:reserved, :uncollected, :called_off)
+  var missed = uncollected_after("ann", monday + 1ms, status)
+  record(edit missed, drifted)
+  missed.loans.put(march_8, Loan { borrower_id: "ann", status })
+  expect is_allowed(missed, custodian, db => {
+    expect checks.correct(edit db, 1, next_correction(missed)).is_empty()
+  })
+
+  expect breaks("in doubt only", missed, custodian, db => {
+    force_correction(edit db, 1)
+    force_doubt(edit db)
+  })
 }
 
 test "no loan starts on a pass that has been corrected" {
@@ -953,4 +995,18 @@ test "even the sample can't leave a loan out of doubt beside a failure or a corr
     db.checks.put(2, next_check(db, if corrected == 0 { drifted } else { good }))
     force_correction(edit db, corrected)
   }) == "each loan is in doubt unless the checks on both sides are good"
+}
+
+test "rows in which a failure left out a week that she kept the gauge into are still accepted" {
+  march_1 = calendar.weeks_after(march_8, -1)
+  status: LoanStatus = each(:reserved, :called_off)
+  expect fault_in_sample(db => {
+    record(edit db, good)
+    db.entries.put((march_1, "ann"), Entry {})
+    schedule.draw(edit db, march_1, 0, calendar.closes(march_1), _ => 0)
+    loans.start(edit db, march_1, calendar.starts(march_1))
+    loans.finish(edit db, march_1, thursday)
+    record(edit db, drifted)
+    db.loans.put(march_8, Loan { borrower_id: "ann", status })
+  }) is none
 }
