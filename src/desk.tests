@@ -1,7 +1,7 @@
-import test_tabs { BrowserTab, css }
+import test_tabs { BrowserTab, css, open_blank_tab }
 import server/scenarios { stored_rows, TestClient, wait }
 import ../share/bench { drifted, good }
-import ./account { joined }
+import ./account { joined, sign_in_by_form }
 import ./entries { enter, week }
 import ./gauge_report
 import ./main { go_to, play }
@@ -183,5 +183,76 @@ test "the form explains a mistake, and records nothing" with test_tabs {
     expect tab.is_visible("That sheet is already recorded, as check 1.")
     expect stored_rows("checks").size == 1
     expect not joined("ann").open_tab("/gauge/check").is_visible("Bench sheet number")
+  })
+}
+
+// ## Readings in any language
+
+const languages = ["de-DE", "es-ES", "pt-BR", "fr-FR", "en-GB"]
+
+// Cass opens the form for check B-2, or for correcting B-1, and fills in all but its readings.
+fn open_form(language: Str, is_correction: Bool) -> BrowserTab {
+  tab = open_blank_tab()
+  tab.set_language(language)
+  tab.visit(if is_correction { "/gauge/correct/1" } else { "/gauge/check" })
+  sign_in_by_form(tab, "cass", "a-password")
+  if is_correction {
+    tab.type("Reason, which every member can read", "A slip")
+  } else {
+    tab.type("Bench sheet number", "B-2")
+  }
+
+  tab
+}
+
+fn review(tab: BrowserTab, typed: [Str]) {
+  for index, text in typed {
+    tab.type("Reading at {bench.test_pressures[index]} bar", text)
+  }
+
+  tab.click(css("form .primary"))
+}
+
+fn latest_readings(member: TestClient) -> Readings {
+  member.send(Server.gauge_report.checks())[0].readings
+}
+
+test "a failure is recorded, or a pass corrected, with either decimal mark" with test_tabs {
+  play(() => {
+    (cass, is_correction) = (open_desk(), each(false, true))
+    tab = open_form(languages[each(0..languages.size)], is_correction)
+    review(tab, each(["0,010"[..], "100,044", "200,083"], ["0.010"[..], "100.044", "200.083"]))
+    expect tab.has_text(css("dialog"), "Its worst error is +0.083 bar.")
+    tab.click(if is_correction { "Record the correction" } else { "Record the failure" })
+    expect tab.is_visible("The gauge stands failed") and latest_readings(cass) == drifted
+  })
+}
+
+test "a comma never separates thousands, so 200,000 passes" with test_tabs {
+  play(() => {
+    cass = open_desk()
+    tab = open_form(languages[each(0..languages.size)], false)
+    review(tab, ["-0,010", "99,998", "200,000"])
+    tab.click("Record the pass")
+    expect latest_readings(cass) == Readings { at_0: -0.010, at_100: 99.998, at_200: 200 }
+  })
+}
+
+test "a fourth decimal, a reading out of range and a second mark are each refused at their field"
+    with test_tabs {
+  play(() => {
+    cass = open_desk()
+    tab = open_form(languages[each(0..languages.size)], each(false, true))
+    for (text, advice) in [
+      ("200,0834"[..], "at most 3 decimal places"[..]),
+      ("250,001", "from -10 to 250 bar"),
+      ("1.200,5", "a plain number"),
+    ] {
+      review(tab, ["0,010", "100,044", text])
+      expect tab.count(css(".field-error")) == 1 and tab.count(css("dialog")) == 0
+      expect tab.has_text(css("label:has([name='readings.at_200']) + .field-error"), advice)
+    }
+
+    expect stored_rows("checks").size == 1 and latest_readings(cass) == good
   })
 }
