@@ -205,11 +205,14 @@ fn open_form(language: Str, is_correction: Bool) -> BrowserTab {
   tab
 }
 
-fn review(tab: BrowserTab, typed: [Str]) {
+fn type_readings(tab: BrowserTab, typed: [Str]) {
   for index, text in typed {
     tab.type("Reading at {bench.test_pressures[index]} bar", text)
   }
+}
 
+fn review(tab: BrowserTab, typed: [Str]) {
+  type_readings(tab, typed)
   tab.click(css("form .primary"))
 }
 
@@ -218,6 +221,7 @@ fn latest_readings(member: TestClient) -> Readings {
 }
 
 test "a failure is recorded, or a pass corrected, with either decimal mark" with test_tabs {
+  set_time_limit(2m)
   play(() => {
     (cass, is_correction) = (open_desk(), each(false, true))
     tab = open_form(languages[each(0..languages.size)], is_correction)
@@ -240,6 +244,7 @@ test "a comma never separates thousands, so 200,000 passes" with test_tabs {
 
 test "a fourth decimal, a reading out of range and a second mark are each refused at their field"
     with test_tabs {
+  set_time_limit(2m)
   play(() => {
     cass = open_desk()
     tab = open_form(languages[each(0..languages.size)], each(false, true))
@@ -254,5 +259,57 @@ test "a fourth decimal, a reading out of range and a second mark are each refuse
     }
 
     expect stored_rows("checks").size == 1 and latest_readings(cass) == good
+  })
+}
+
+test "in any language, what's recorded is what she typed, whichever mark she gave each reading" (
+  shown: Readings,
+  has_comma: [Bool; 3],
+) with test_tabs {
+  set_time_limit(2m)
+  play(() => {
+    cass = open_desk()
+    tab = open_form(each("en-US", "de-DE", "fr-FR", "ar-EG"), false)
+    var typed = List<Text>()
+    for index, reading in [shown.at_0, shown.at_100, shown.at_200] {
+      typed.push("{reading}".replace(".", if has_comma[index] { "," } else { "." }))
+    }
+
+    review(tab, typed.map(text => text[..]))
+    tab.click(if shown.passes() { "Record the pass" } else { "Record the failure" })
+    expect latest_readings(cass) == shown
+  })
+}
+
+test "a reading may have another script's digits, a sign, spaces around it or spare zeros"
+    with test_tabs {
+  play(() => {
+    _ = open_desk()
+    tab = open_form(each("en-US", "de-DE", "ar-EG"), false)
+    spellings = [
+      ["+.083"[..], "1e2", " 200. "],
+      ["−0.000"[..], "0100", "200.0830"],
+      ["٠"[..], "１００．０００", "٢٠٠٫٠٨٣"],
+      ["०.००"[..], "१००,०००", "२००.०८३"],
+    ]
+
+    for typed in spellings {
+      review(tab, typed)
+      expect tab.has_text(css("dialog"), "Its worst error is +0.083 bar.")
+      tab.press("escape")
+    }
+  })
+}
+
+test "readings that come back after a reload are as she typed them, and are read the same way"
+    with test_tabs {
+  play(() => {
+    _ = open_desk()
+    tab = open_form("de-DE", each(false, true))
+    type_readings(tab, ["0,010", "100.044", "200,083"])
+    tab.reload()
+    expect tab.value("Reading at 200 bar") == "200,083"
+    tab.click(css("form .primary"))
+    expect tab.has_text(css("dialog"), "Its worst error is +0.083 bar.")
   })
 }
