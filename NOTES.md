@@ -40,7 +40,7 @@ The gauge:
 - If the server's clock is set back, a week that has been drawn stays closed. The open weeks, and the next week to close, then start from the first that hasn't been drawn.
 - The odds for a later week are as things stand, since each draw before it changes people's lots. A chance is shown as 0% or 100% only when she holds none of the lots, or all of them.
 - A priority week with two or more entrants shows "Depends on an earlier draw", in place of its chances and its lots, if everyone with priority in it is entered for at least as many earlier undrawn weeks as she's owed repeat loans. On the first screen, the viewer counts as an entrant. It goes only by draws, and not by an open offer.
-- The gauge is checked at 0, 100 and 200 bar. It passes if every reading is within 0.050 bar, and exactly 0.050 passes. A reading has to be from -10 to 250 bar.
+- The gauge is checked at 0, 100 and 200 bar. It passes if every reading is within 0.050 bar, and exactly 0.050 passes. A reading has to be from -10 to 250 bar, with up to three decimals. In every language, its decimal mark is one point or one comma, and neither ever separates thousands.
 - It needs a passing check before its first loan, and after every third loan. It can't be checked while it's out.
 - Each check names its bench sheet, and a sheet is recorded only once.
 - A failure stands even if it was mistyped, since people have been told and may have acted. The page shows the verdict and asks before it's recorded, and a passing check puts the gauge back in service.

@@ -84,6 +84,7 @@ Open http://127.0.0.1:8080 and sign in. The admin is also a custodian. While her
 - Which weeks show "Depends on an earlier draw", and that any other 0% or 100% outlasts the draws before it. A standby who uses her priority to take a week can still change it.
 - That a custodian is shown who will be told before she corrects a pass, and that members see both sets of readings.
 - The rest of a recall sheet: its figures, names and days, the order of its lines, which of the viewer's notes it shows, that it fits a phone and paper, and that the page marks no notice as read when it's opened or printed. That it prints black on white, and runs on over several pages, was only checked by hand, in Chromium.
+- That a reading takes a point or a comma in any language, and is recorded as it was typed.
 - Accounts, invitations and roles, and that a visitor sees nothing.
 - The sample, and everything on the page.
 

@@ -7,7 +7,7 @@ import ./checks
 import ./gauge
 import ./loans
 import ./schedule
-import ./state { Correction, Reason, State }
+import ./state { Correction, State }
 
 // Why this check can't be corrected now, or none if it can.
 pub fn refusal(db: State, number: Int) -> Text? {
@@ -48,6 +48,8 @@ fn Preview.new(db: State, number: Int) -> Preview {
 }
 
 export query preview(_: Staff, db: State, number: Int) -> Preview { Preview(db, number) }
+
+pub type Reason = state.Reason
 
 pub data TrueSheet { readings: Readings, reason: Reason }
 

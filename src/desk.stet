@@ -8,7 +8,7 @@ import ./checks
 import ./gauge
 import ./loans
 import ./schedule
-import ./state { Check, Remark, SheetName, State }
+import ./state { Check, State }
 
 // `borrower_id` is the member whom she was shown, since a week can pass to a standby meanwhile.
 export mutation hand_over(_: Staff, edit db: State, edit tx: Tx, week: Week, borrower_id: Text) {
@@ -36,6 +36,9 @@ fn Bench.new(db: State) -> Bench {
 }
 
 export query bench_state(_: Staff, db: State) -> Bench { Bench(db) }
+
+pub type SheetName = state.SheetName
+pub type Remark = state.Remark
 
 pub data BenchSheet { sheet: SheetName, readings: Readings, remark: Remark = "" }
 

@@ -252,6 +252,7 @@ test "a fourth decimal, a reading out of range and a second mark are each refuse
       ("200,0834"[..], "at most 3 decimal places"[..]),
       ("250,001", "from -10 to 250 bar"),
       ("1.200,5", "a plain number"),
+      ("", "This is required."),
     ] {
       review(tab, ["0,010", "100,044", text])
       expect tab.count(css(".field-error")) == 1 and tab.count(css("dialog")) == 0

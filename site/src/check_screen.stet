@@ -5,15 +5,17 @@ import router
 import widgets/dialog
 import widgets/toasts
 import ../../share/bench { Readings }
-import ../../src/desk { Bench, BenchSheet }
+import ../../src/desk { Bench, BenchSheet, Remark, SheetName }
 import ./layout { Field, Shell }
+import ./reading_fields { ReadingFields, TypedReadings }
 import ./words
 
 view CheckScreen() at "/gauge/check" in Shell {
   live on_bench = await Server.desk.bench_state()
   live decision = calls.deciding_on(@on_bench)
 
-  fn record(written: BenchSheet) {
+  fn record(sheet: SheetName, readings: TypedReadings, remark: Remark) {
+    written = BenchSheet { sheet, readings: readings.in_bar(), remark }
     if not await confirm_verdict(written.readings, @on_bench) { return }
     await Server.desk.record_check(@decision.seen, written)
     toasts.show("The check is recorded.", kind: :success)
@@ -36,24 +38,6 @@ view CheckScreen() at "/gauge/check" in Shell {
       <button class="glove" type="button" on.click={router.push("/gauge")}>"Cancel"</button>
     </footer>
   </form>
-}
-
-pub view ReadingFields() {
-  <Field label="Reading at 0 bar" name="readings.at_0" required autocomplete="off"/>
-  <Field
-    label="Reading at 100 bar"
-    name="readings.at_100"
-    inputmode="decimal"
-    required
-    autocomplete="off"
-  />
-  <Field
-    label="Reading at 200 bar"
-    name="readings.at_200"
-    inputmode="decimal"
-    required
-    autocomplete="off"
-  />
 }
 
 // Only the last pass can be corrected afterward, so a slip of the finger should be caught here.

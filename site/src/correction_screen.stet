@@ -4,16 +4,18 @@ import router
 import widgets/dialog
 import widgets/toasts
 import ../../share/bench { Readings }
-import ../../src/corrections { TrueSheet }
-import ./check_screen { ReadingFields, who_will_be_told }
+import ../../src/corrections { Reason, TrueSheet }
+import ./check_screen { who_will_be_told }
 import ./layout { Field, Shell }
+import ./reading_fields { ReadingFields, TypedReadings }
 import ./words
 
 view CorrectionScreen(number: Int) at "/gauge/correct/{number}" in Shell {
   live preview = await Server.corrections.preview(number)
   live decision = calls.deciding_on(@preview)
 
-  fn correct(written: TrueSheet) {
+  fn correct(readings: TypedReadings, reason: Reason) {
+    written = TrueSheet { readings: readings.in_bar(), reason }
     if written.readings.passes() {
       fail calls.invalid("Those readings pass. A pass can only be corrected to a failure.")
     }
