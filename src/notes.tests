@@ -71,3 +71,23 @@ test "she writes a note on a week's screen, and finds it beside how that loan st
     expect cass.open_tab("/weeks/{week(1)}").value("Job note") == ""
   })
 }
+
+test "on a phone, three quick saves are all saved, and no message covers the button"
+    with test_tabs {
+  play(() => {
+    ann = joined("ann")
+    enter(ann, 1)
+    tab = ann.open_tab("/weeks/{week(1)}")
+    tab.resize(390, 800)
+    for text in ["one", "two", "three"] {
+      tab.type("Job note", text)
+      tab.tap("Save note")
+      button = tab.bounding_box("Save note")
+      messages = tab.bounding_boxes(css(":not(:has(*))", text: "Your note is saved."))
+      expect not messages.any(message => message.overlaps(button))
+    }
+
+    tab.reload()
+    expect tab.value("Job note") == "three"
+  })
+}
