@@ -91,3 +91,31 @@ test "on a phone, three quick saves are all saved, and no message covers the but
     expect tab.value("Job note") == "three"
   })
 }
+
+// Her name's form is the only other that stays on the screen once it's saved.
+test "a form says that it's saved only while that's true, and never on top of a control"
+    with test_tabs {
+  set_time_limit(2m)
+  play(() => {
+    (address, field, what) = each(
+      ("/weeks/2027-03-08"[..], "Job note"[..], "note"[..]),
+      ("/account"[..], "Your name, as other members see it"[..], "name"[..]),
+    )
+
+    tab = joined("ann").open_tab(address)
+    (width, height) = each((320, 568), (390, 800), (800, 390), (1280, 800))
+    tab.resize(width, height)
+    message = css(":not(:has(*))", text: "Your {what} is saved.")
+    for text in ["one", "two", "three", "four"] {
+      tab.type(field, text)
+      expect tab.count(message) == 0
+      tab.tap("Save {what}")
+      shown = tab.bounding_box(message)
+      expect 0.0 <= shown.y and shown.y + shown.height <= F64(height)
+      expect not tab.bounding_boxes(css("a, button, input, textarea")).any(it => it.overlaps(shown))
+    }
+
+    tab.reload()
+    expect tab.value(field) == "four"
+  })
+}
