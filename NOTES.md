@@ -71,5 +71,6 @@ The gauge:
 - If the server was down at a closing, it makes the missed draws in order when it's back. No check, correction or handover is recorded, and nobody gives up or takes a week, until it has caught up. An outage alone doesn't refund a week that was drawn in time.
 - Disabling a member leaves her entries as they are, so that a custodian can't thin out a draw, and she can still win. A later failure doesn't enter her, and its mail tells her to ask a custodian if she wants the repeat loan.
 - Two members can have the same name.
+- "Your note is saved." and "Your name is saved." stand under their fields, and only while the field has what's saved. They never cover a button or move it.
 - A custodian can load sample members and a made-up history, but only before anyone has entered or any check is recorded, and while hers is the only account. An invitation counts as an account until it's withdrawn, and the other setting-up steps stay on offer meanwhile. It's the one change that may be dated in the past, it involves only sample members, and it can't be undone.
 - A new build doesn't start on data in which a draw lacks its loan or that's in the wrong name, someone is in a draw twice or has spent what she didn't have, a check's number is skipped, a loan began without a pass, or a loan that should be in doubt isn't. Its log says which.

@@ -10,7 +10,7 @@ SPEC.md is the brief, NOTES.md has the rules, and REVIEWS.md says what a reviewe
 
 Open http://127.0.0.1:8080 and sign in. The admin is also a custodian. While hers is the only account, **Try sample data** adds seven members and twelve weeks of history, and you can then sign in as ines, tomas, amara, wei, ruth, joel or sofia, each @sample.example. `SMTP=log` prints the mail, and to start over, remove the folder data/.
 
-`stet run --watch` serves it while you work, and `stet test` runs the tests. Both need Node 22.15 or later, and the tests of the recall sheet's layout need Chromium.
+`stet run --watch` serves it while you work, and `stet test` runs the tests. Both need Node 22.15 or later, and the tests of layout need Chromium.
 
 ## Limits
 - Only the last pass can be corrected. Older passes stand, and so does a failure or a correction that was mistyped.
@@ -85,6 +85,7 @@ Open http://127.0.0.1:8080 and sign in. The admin is also a custodian. While her
 - That a custodian is shown who will be told before she corrects a pass, and that members see both sets of readings.
 - The rest of a recall sheet: its figures, names and days, the order of its lines, which of the viewer's notes it shows, that it fits a phone and paper, and that the page marks no notice as read when it's opened or printed. That it prints black on white, and runs on over several pages, was only checked by hand, in Chromium.
 - That a reading takes a point or a comma in any language, and is recorded as it was typed.
+- That the message for a saved note or name covers no control, and isn't shown beside unsaved text.
 - Accounts, invitations and roles, and that a visitor sees nothing.
 - The sample, and everything on the page.
 
@@ -93,7 +94,7 @@ src/rules.tests breaks each rule on purpose, and src/standings.tests compares th
 ## The code
 Start at src/state.stet, which has the data and names the rules that src/rules.stet spells out. No balance of lots is saved: src/standings.stet counts it from the draws and loans, so a refund is a fact about a loan and not a payment. src/ledger.stet says what that count should be, and src/invariants.stet what's always true of the rows. src/lottery.stet and src/schedule.stet make the draws, and src/checks.stet handles a failure, or a correction that src/corrections.stet has allowed. src/recall_sheet.stet reports either one, and the page adds the viewer's notes. src/giving_up.stet and src/offers.stet pass a week on, which is saved as its loan's `release`. The screens are in site/src/, and share/ has the closing times and the tolerance.
 
-The page uses Stet's look, data_table, dialog, toasts, avatar and icons. The dial and the drift chart are SVG of its own, since there's no part for charts. It leaves relative_time, because a closing needs an exact time, and tabs, because each screen has its own address.
+The page uses Stet's look, data_table, dialog, toasts, avatar and icons. The dial and the drift chart are SVG of its own, since there's no part for charts. It leaves relative_time, because a closing needs an exact time, and tabs, because each screen has its own address. The forms for a note and a name leave toasts, which would cover their buttons on a phone.
 
 ## Putting it online
 Stet's pages are experimental.

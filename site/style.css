@@ -26,6 +26,9 @@ button.glove, .button.glove, .confirm-buttons button { min-height: 3.75rem; font
 main.flow > section { border-color: var(--border) }
 .alert { max-width: none }
 
+/* It takes up the form's gap, so that the button stays in sight on a phone. */
+.saved-line { min-height: 1lh; margin-block: var(--spacing) calc(-4 * var(--spacing)) }
+
 main.flow.entrance { max-width: 28rem; padding-block-start: 7vh }
 .wordmark { display: grid; justify-items: center; gap: .5rem; font-size: 1.5rem; color: var(--primary-text) }
 .wordmark svg { width: 3.5rem; height: 3.5rem; stroke-width: 1.25 }

@@ -109,6 +109,9 @@ test "a form says that it's saved only while that's true, and never on top of a 
     for text in ["one", "two", "three", "four"] {
       tab.type(field, text)
       expect tab.count(message) == 0
+
+      // She scrolls to the button, since it may start out behind a phone's navigation.
+      tab.scroll_by(field, 0.0, tab.bounding_box("Save {what}").y - F64(height) / 2.0)
       tab.tap("Save {what}")
       shown = tab.bounding_box(message)
       expect 0.0 <= shown.y and shown.y + shown.height <= F64(height)

@@ -1,8 +1,7 @@
 // A user's own account.
 import editing { Draft }
-import widgets/toasts
 import ../../src/account
-import ./layout { Field, Shell }
+import ./layout { Field, SavedLine, Shell }
 
 view AccountScreen() at "/account" in Shell {
   live is_custodian = await Server.account.is_custodian()
@@ -19,17 +18,22 @@ view AccountScreen() at "/account" in Shell {
 
 view NameForm(saved: account.UserName) {
   var draft = Draft.of(saved)
+  var has_saved = false
 
   <form
     class="card"
     edits={edit @draft}
     key={1}
     on.submit={
+      @has_saved = false
       await Server.account.rename(form)
-      toasts.show("Your name is saved.", kind: :success)
+      @has_saved = true
     }
   >
-    <Field label="Your name, as other members see it" value={edit @draft} required/>
+    <div>
+      <Field label="Your name, as other members see it" value={edit @draft} required/>
+      <SavedLine text="Your name is saved." is_shown={@has_saved and @draft.text() == saved}/>
+    </div>
     <button class="glove">"Save name"</button>
   </form>
 }

@@ -67,3 +67,11 @@ view NavLink(section: Str, children: view(), ...a) {
 // An input and its label. If what's typed is refused, Stet puts the reason after the label, inside
 // the div.
 pub view Field(label: Str, ...input) {<div><label>{label} <input .../></label></div>}
+
+// For a form that stays on the screen once it's saved, where a toast could cover its button. It
+// keeps its room while it's empty, so that the button doesn't move either.
+pub view SavedLine(text: Str, is_shown: Bool) {
+  <p class="saved-line success" role="status">
+    if is_shown { {text} }
+  </p>
+}

@@ -1,19 +1,21 @@
 // A member's own job note for one week.
 import editing { Draft }
 import icons { Icon }
-import widgets/toasts
 import ../../share/calendar { Week }
 import ../../src/notes { NoteText }
+import ./layout { SavedLine }
 
 pub view NoteForm(week: Week, saved: NoteText) {
   var draft = Draft.of(saved)
+  var has_saved = false
 
   <form
     edits={edit @draft}
     key={week}
     on.submit={
+      @has_saved = false
       await Server.notes.save(week, form)
-      toasts.show("Your note is saved.", kind: :success)
+      @has_saved = true
     }
   >
     <hgroup>
@@ -30,6 +32,7 @@ pub view NoteForm(week: Week, saved: NoteText) {
         placeholder="Site, instruments, certificate numbers"
         value={edit @draft}
       ></textarea>
+      <SavedLine text="Your note is saved." is_shown={@has_saved and @draft.text() == saved}/>
     </div>
     <footer><button class="glove">"Save note"</button></footer>
   </form>
