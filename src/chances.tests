@@ -2,13 +2,15 @@
 import test_tabs { BrowserTab, css }
 import server/backend { fake_user }
 import server/scenarios { TestClient, becomes_true, wait }
-import ../share/bench { drifted }
+import ../share/bench { drifted, good }
 import ./account { joined }
 import ./checks { after_one_draw }
 import ./desk { borrow, lend, open_desk, record_sheet }
 import ./entries { enter, week }
+import ./giving_up { give_up, march }
 import ./lottery
-import ./main { go_to, play }
+import ./main { go_to, play, play_rigged }
+import ./offers { say_yes }
 import ./sample { load_sample, sample_member }
 import ./schedule { close_week, lots_in }
 import ./state { Entry }
@@ -86,6 +88,37 @@ test "the first screen follows a winner's loan, and tells a loser who won" {
     expect becomes_true(10s, () => won.is_visible("This week is yours"))
     lend(cass, 1)
     expect becomes_true(10s, () => won.is_visible("You have the gauge"))
+  })
+}
+
+// ## An entry that a failure made
+
+const keeps_priority = "you'll keep your priority"
+
+// Bo has had this many loans, and has lost Mar 15–21 to Ann. The gauge has failed on Mar 15, which
+// entered him for Mar 22–28, and passed on Mar 16.
+fn cass_ann_and_bo(loans: Int) -> (TestClient, TestClient, TestClient) {
+  go_to(calendar.starts(week(-1)))
+  (cass, ann, bo) = (open_desk(), joined("ann"), joined("bo"))
+  for number in 2 - loans..=1 { borrow(bo, cass, number) }
+  for member in [ann, bo] { enter(member, 2) }
+  go_to(march(15, 9))
+  record_sheet(cass, "B-2", drifted)
+  go_to(march(16, 9))
+  record_sheet(cass, "B-3", good)
+  (cass, ann, bo)
+}
+
+test "once he has spent his repeat loan as a standby, he isn't told that he'll keep his priority" {
+  play_rigged(() => {
+    (_, ann, bo) = cass_ann_and_bo(1)
+    expect bo.open_tab("/").has_text(css(".next-draw"), keeps_priority)
+    give_up(ann, 2)
+    say_yes(bo, 2)
+    tab = bo.open_tab("/")
+    expect tab.has_text(css(".next-draw"), "The failed check entered you.")
+    expect not tab.has_text(css(".next-draw"), keeps_priority)
+    expect tab.is_visible("Withdraw from Mar 22 – 28")
   })
 }
 
