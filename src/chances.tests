@@ -3,16 +3,16 @@ import test_tabs { BrowserTab, css }
 import server/backend { fake_user }
 import server/scenarios { TestClient, becomes_true, wait }
 import ../share/bench { drifted, good }
-import ./account { joined }
+import ./account { joined, signed_in }
 import ./checks { after_one_draw }
-import ./desk { borrow, lend, open_desk, record_sheet }
-import ./entries { enter, week }
+import ./desk { borrow, lend, open_desk, receive, record_sheet }
+import ./entries { enter, week, withdraw }
 import ./giving_up { give_up, march }
 import ./lottery
 import ./main { go_to, play, play_rigged }
-import ./offers { say_yes }
+import ./offers { say_no, say_yes }
 import ./sample { load_sample, sample_member }
-import ./schedule { close_week, lots_in }
+import ./schedule { close_week, lots_in, outcome }
 import ./state { Entry }
 import ./weeks { chances }
 
@@ -119,6 +119,32 @@ test "once he has spent his repeat loan as a standby, he isn't told that he'll k
     expect tab.has_text(css(".next-draw"), "The failed check entered you.")
     expect not tab.has_text(css(".next-draw"), keeps_priority)
     expect tab.is_visible("Withdraw from Mar 22 – 28")
+  })
+}
+
+type Sequel = declines | borrows | borrows_and_it_fails_again
+
+test "whatever he does meanwhile, he's promised his priority just if withdrawing leaves him one" {
+  play_rigged(() => {
+    (cass, ann, bo) = cass_ann_and_bo(each(1, 2))
+    sequel = Sequel.all[each(0..Sequel.all.size)]
+    give_up(ann, 2)
+    if sequel is :declines {
+      say_no(bo, 2)
+    } else {
+      say_yes(bo, 2)
+      lend(cass, 2)
+      receive(cass, 2)
+    }
+
+    if sequel is :borrows_and_it_fails_again { record_sheet(cass, "B-4", drifted) }
+
+    // Ann wins any rigged draw in which he has no priority.
+    is_promised = bo.open_tab("/").has_text(css(".next-draw"), keeps_priority)
+    withdraw(bo, 3)
+    for member in [ann, bo] { enter(member, 4) }
+    close_week(4)
+    expect is_promised == outcome(signed_in("bo"), 4).is_mine
   })
 }
 

@@ -136,6 +136,28 @@ test "whatever happens while a mail waits, it says that she's entered just if sh
   })
 }
 
+test "a disabled borrower's mail holds out a repeat loan just if she's still owed one" {
+  play(() => {
+    (cass, (ann, ann_id)) = (open_desk(), invited("ann"))
+    borrow(ann, cass, 1)
+    if each(true, false) { borrow(ann, cass, 2) }
+    set_peer("smtp", :down)
+    record_sheet(cass, "B-2", drifted)
+    if each(true, false) {
+      go_to(calendar.closes(ann.send(Server.chances.mine()).next.week))
+    }
+
+    is_owed = holding(ann).1 > 0
+    cass.send(Server.people.set_disabled(ann_id, true))
+
+    since = checkpoint()
+    set_peer("smtp", :ok)
+    wait(15m)
+    sent = last_as_reply(since.outgoing_calls("MAIL").filter(it => it.contains("in doubt")))
+    expect sent.contains("Your account is disabled") and sent.contains("that loan") == is_owed
+  })
+}
+
 // Brings the relay back, and returns the text of the mail that was waiting for it.
 fn held_up_mail() -> Text {
   since = checkpoint()
