@@ -9,6 +9,7 @@ Who may see and do what:
 - A member sees everyone's lots, odds and results, and every bench check and recall sheet. She enters and withdraws only herself.
 - Only its author can read or change a job note, or tell that there is one. That holds against custodians and admins too, and on a recall sheet.
 - A custodian is a member who also hands the gauge over, takes it back, records bench checks, corrects a mistyped pass, and invites or disables members. An admin is a custodian who also gives out roles.
+- No screen or mail promises a member a priority or a choice that she doesn't have.
 
 The draw:
 - Nobody enters or withdraws once a week has closed.
@@ -23,7 +24,7 @@ Giving a week up:
 - A week goes only to its winner or, once she has given it up, to the first standby who hasn't declined or run out of time. Nobody, not even a custodian, can give up, take or decline for another member.
 - Giving up is final. Nothing later refunds the winner for that week, and it never counts as her loan.
 - A standby who takes a week spends all the extra lots that she then holds, and one repeat loan if she's owed any. She can't give it up in turn.
-- What a member spent comes back at most once, and only to her.
+- What a member spent on a week comes back at most once, and only to her.
 
 The gauge:
 - Each draw reserves a loan, and only one loan is out at a time.
@@ -49,7 +50,7 @@ The gauge:
 - The gauge stands failed from the moment of a correction until a new check passes. So a week that ended before it isn't refunded as one in which the gauge stood failed.
 - The gauge is handed over only during the week that was won, and only if the week still belongs to the member whom the custodian was shown.
 - A member with two loans in doubt gets both loans' lots back, and is owed two repeat loans. One who had spent no extra lots gets none back, but is still owed a repeat loan, and her notice and mail say so.
-- A failure enters its borrowers for the next week to close. They may withdraw, and they keep their priority in any week that they enter until they win.
+- A failure enters its borrowers for the next week to close. They may withdraw, and they keep their priority in any week that they enter until they win or take one. The first screen says that the failed check entered her, and that she'll keep her priority only while she's owed a repeat loan. Her entry stays even if she has spent it.
 - A borrower is told of a failure by email, and by a notice that stays on her first screen until she says that she has read it. Everyone can see whether she has. If she brought the gauge back late, both say until when she had it. The mail says whether she's entered for the next draw, as things stand when it's sent.
 - Each failed or corrected check has a recall sheet, which is linked from the Gauge screen. It gives the check's sheet number, its day, who recorded it, its true errors and the tolerance, any correction's day and reason, and the last check before it that's still good, or "None". A member who asks for any other check's is told that there's none.
 - A recall sheet has a line for each loan under the check's "Work in doubt", oldest first, with its week, its borrower, the days of its handover and return, and whether she has read her notice. A week that she kept the gauge into says "Kept from an earlier loan" in place of the days. A line has a job note only if both the loan and the note are the viewer's.
@@ -69,7 +70,7 @@ The gauge:
 - A week that a standby has taken is under all the rules for a winner's, and any refund is of what she spent to take it. A hold-up counts even if it was over before she took the week. Having been entered by a failure earns her none.
 - A mail that was held up goes by how things stand as it's sent. An offer that has closed by then isn't mailed, and a winner is told that she can give her week up only if she still can.
 - If the server was down at a closing, it makes the missed draws in order when it's back. No check, correction or handover is recorded, and nobody gives up or takes a week, until it has caught up. An outage alone doesn't refund a week that was drawn in time.
-- Disabling a member leaves her entries as they are, so that a custodian can't thin out a draw, and she can still win. A later failure doesn't enter her, and its mail tells her to ask a custodian if she wants the repeat loan.
+- Disabling a member leaves her entries as they are, so that a custodian can't thin out a draw, and she can still win. A later failure doesn't enter her, and its mail tells her to ask a custodian if she wants the repeat loan, or just to sign in if she's no longer owed one.
 - Two members can have the same name.
 - "Your note is saved." and "Your name is saved." stand under their fields, and only while the field has what's saved. They never cover a button or move it.
 - A custodian can load sample members and a made-up history, but only before anyone has entered or any check is recorded, and while hers is the only account. An invitation counts as an account until it's withdrawn, and the other setting-up steps stay on offer meanwhile. It's the one change that may be dated in the past, it involves only sample members, and it can't be undone.

@@ -80,6 +80,7 @@ Open http://127.0.0.1:8080 and sign in. The admin is also a custodian. While her
 - That a week which she kept the gauge into doesn't bring the next check forward.
 - That a handover is refused if the week has passed to a standby since the custodian looked.
 - That each borrower's notices are shown and her mail is sent, and what they say: the error, until when she had the gauge, what she got back, and whether she's entered. The mail leaves out her note.
+- That the first screen and the mail promise her a priority only while she's owed a repeat loan.
 - That the weeks on offer are those that can be entered, and that the odds, lots, statements and results which members are sent match the proved counts.
 - Which weeks show "Depends on an earlier draw", and that any other 0% or 100% outlasts the draws before it. A standby who uses her priority to take a week can still change it.
 - That a custodian is shown who will be told before she corrects a pass, and that members see both sets of readings.

@@ -15,6 +15,7 @@ pub data Chance {
   key week: Week,
   is_entered: Bool,
   is_automatic: Bool,
+  has_priority: Bool,
   lots: Size,
   total: Size,
   percent: Int?,
@@ -44,6 +45,7 @@ fn chance(db: State, held: Standings, member_id: Str, week: Week) -> Chance {
     week,
     is_entered: entry is not none,
     is_automatic: entry?.is_automatic == true,
+    has_priority: hers.has_priority,
     lots,
     total,
     percent: if is_unsettled { none } else { odds.percent(lots, total) },

@@ -11,6 +11,7 @@ import ./gauge
 import ./loans
 import ./mail_settings
 import ./member_mail
+import ./standings
 import ./state { database, State }
 
 pub data Notice {
@@ -82,7 +83,9 @@ fn mail_subject(found: Notice) -> Text {
 // A mail can wait for days, so this goes by how things stand as it's sent.
 fn next_step(db: State, borrower: Member, now: Moment) -> Text {
   if borrower.disabled {
-    return "Your account is disabled, so ask a custodian to enable it if you'd like that loan:"
+    is_owed = standings.stake_of(db, borrower.id).has_priority
+    wish = if is_owed { "that loan" } else { "to sign in" }
+    return "Your account is disabled, so ask a custodian to enable it if you'd like {wish}:"
   }
 
   next = access.next_open(db.draws, now)

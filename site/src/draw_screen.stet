@@ -68,7 +68,8 @@ view NextDraw(chance: Chance) {
     <p class="odds">{explanation(chance)}</p>
     if chance.is_automatic {
       <p>
-        "The failed check entered you. If you can't use this week, withdraw, and you'll keep your priority."
+        "The failed check entered you. If you can't use this week, withdraw"
+        if chance.has_priority { ", and you'll keep your priority." } else { "." }
       </p>
     }
     <EntryButton chance={chance} is_main={true}/>
