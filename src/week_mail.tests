@@ -1,9 +1,11 @@
 import server/scenarios {
   Checkpoint, checkpoint, kill, last_as_reply, Reply, set_peer, start, wait,
 }
+import ./entries { enter }
 import ./giving_up { Cast, give_up }
 import ./main { play_rigged }
 import ./notes { write_note }
+import ./people { id_of }
 import ./schedule { close_week }
 
 with scenarios
@@ -47,5 +49,47 @@ test "a winner's mail outlasts an outage, and doesn't invite her to give the wee
     start([])
     wait(5m)
     expect mail_counts(since)[0] == 1 and not last_mail(since, "ann").contains("give it up")
+  })
+}
+
+// ## A disabled member
+
+const ask_a_custodian = "Your account is disabled, so ask a custodian to enable it"
+
+fn Cast.set_disabled(self, name: Str, is_disabled: Bool) {
+  @cass.send(Server.people.set_disabled(id_of(@cass, name), is_disabled))
+}
+
+// Ann and Bo have entered Mar 8–14, which she's going to win.
+fn ann_and_bo_entered() -> Cast {
+  cast = Cast([1, 1, 1])
+  for member in [cast.ann, cast.bo] { enter(member, 1) }
+  cast
+}
+
+test "a disabled winner is told of her win, and to ask a custodian" {
+  play_rigged(() => {
+    ann_and_bo_entered().set_disabled("ann", true)
+    since = checkpoint()
+    close_week(1)
+    sent = last_mail(since, "ann")
+    expect sent.header("subject") == "You've won the week of 2027-03-08"
+    expect sent.contains("You won the draw") and sent.contains(ask_a_custodian)
+    expect not sent.contains("give it up")
+  })
+}
+
+test "a disabled standby is told of his offer and its deadline, and to ask a custodian" {
+  play_rigged(() => {
+    cast = ann_and_bo_entered()
+    cast.set_disabled("bo", true)
+    close_week(1)
+    since = checkpoint()
+    give_up(cast.ann, 1)
+    wait(10s)
+    sent = last_mail(since, "bo")
+    expect sent.header("subject") == "You're offered the week of 2027-03-08"
+    expect sent.contains("until 12:00 UTC on 2027-03-06") and sent.contains(ask_a_custodian)
+    expect not sent.contains("You can take the week")
   })
 }
