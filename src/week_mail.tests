@@ -1,10 +1,12 @@
 import server/scenarios {
   Checkpoint, checkpoint, kill, last_as_reply, Reply, set_peer, start, wait,
 }
+import ./account { signed_in }
 import ./entries { enter }
 import ./giving_up { Cast, give_up }
 import ./main { play_rigged }
 import ./notes { write_note }
+import ./offers { say_yes }
 import ./people { id_of }
 import ./schedule { close_week }
 
@@ -91,5 +93,30 @@ test "a disabled standby is told of his offer and its deadline, and to ask a cus
     expect sent.header("subject") == "You're offered the week of 2027-03-08"
     expect sent.contains("until 12:00 UTC on 2027-03-06") and sent.contains(ask_a_custodian)
     expect not sent.contains("You can take the week")
+  })
+}
+
+type Mail = win | win_that_she_gave_up | offer
+
+test "however a mail is held up, it says what she can do just if she can sign in as it's sent" {
+  play_rigged(() => {
+    (cast, mail) = (ann_and_bo_entered(), Mail.all[each(0..Mail.all.size)])
+    name = if mail is :offer { "bo" } else { "ann" }
+    set_peer("smtp", :down)
+    if mail is not :win_that_she_gave_up and each(true, false) { cast.set_disabled(name, true) }
+    close_week(1)
+    if mail is not :win { give_up(cast.ann, 1) }
+    is_disabled = each(true, false)
+    cast.set_disabled(name, is_disabled)
+
+    since = checkpoint()
+    set_peer("smtp", :ok)
+    wait(15m)
+    text = last_mail(since, name).body.lower_ascii()
+    expect text.contains(ask_a_custodian.lower_ascii()) == is_disabled
+    expect text.contains("you can") != is_disabled
+    expect text.contains("declining") == (mail is :offer and not is_disabled)
+    if text.contains("give it up") { give_up(signed_in(name), 1) }
+    if text.contains("take the week") { say_yes(signed_in(name), 1) }
   })
 }
