@@ -69,6 +69,7 @@ The gauge:
 - If nobody takes a week, it shows as "Given up" and has no loan. A week that was drawn before there were standbys is offered to nobody.
 - A week that a standby has taken is under all the rules for a winner's, and any refund is of what she spent to take it. A hold-up counts even if it was over before she took the week. Having been entered by a failure earns her none.
 - A mail that was held up goes by how things stand as it's sent. An offer that has closed by then isn't mailed, and a winner is told that she can give her week up only if she still can.
+- A disabled winner or standby is still mailed the win, or the offer and its deadline. In place of what she could do, the mail says that her account is disabled, and to ask a custodian to enable it.
 - If the server was down at a closing, it makes the missed draws in order when it's back. No check, correction or handover is recorded, and nobody gives up or takes a week, until it has caught up. An outage alone doesn't refund a week that was drawn in time.
 - Disabling a member leaves her entries as they are, so that a custodian can't thin out a draw, and she can still win. A later failure doesn't enter her, and its mail tells her to ask a custodian if she wants the repeat loan, or just to sign in if she's no longer owed one.
 - Two members can have the same name.

@@ -76,7 +76,7 @@ Open http://127.0.0.1:8080 and sign in. The admin is also a custodian. While her
 - That a rightful request succeeds and saves what was asked, and that each week does get drawn, and each offer does run out, even after a crash or an outage.
 - That entries close at noon on Friday, and that two lots win twice as often as one.
 - That each place among the standbys is drawn at random, in proportion to their lots.
-- That a winner and a standby are mailed, and what those mails say. That each is shown her terms first, and isn't held to others.
+- That a winner and a standby are mailed, and what those mails say, even to a disabled member. That each is shown her terms first, and isn't held to others.
 - That a week which she kept the gauge into doesn't bring the next check forward.
 - That a handover is refused if the week has passed to a standby since the custodian looked.
 - That each borrower's notices are shown and her mail is sent, and what they say: the error, until when she had the gauge, what she got back, and whether she's entered. The mail leaves out her note.

@@ -85,7 +85,7 @@ fn next_step(db: State, borrower: Member, now: Moment) -> Text {
   if borrower.disabled {
     is_owed = standings.stake_of(db, borrower.id).has_priority
     wish = if is_owed { "that loan" } else { "to sign in" }
-    return "Your account is disabled, so ask a custodian to enable it if you'd like {wish}:"
+    return "{member_mail.ask_a_custodian} if you'd like {wish}:"
   }
 
   next = access.next_open(db.draws, now)

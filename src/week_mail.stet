@@ -42,7 +42,9 @@ fn send_win(job: jobs.Job<Text>) {
   draw = db.draws.get(week) else panic("a draw is never removed")
   winner = database.members().get(draw.winner.member_id) else return
   link: Href = "{mail_settings.site_url()}/weeks/{week}"
-  advice = if giving_up.refusal(db, winner.id, week, Clock.now()) is none {
+  advice: Text = if winner.disabled {
+    "{member_mail.ask_a_custodian}. The week's page is here:"
+  } else if giving_up.refusal(db, winner.id, week, Clock.now()) is none {
     "If you can't use it, you can give it up here:"
   } else {
     "You can see what has become of it here:"
@@ -65,10 +67,18 @@ fn send_offer(job: jobs.Job<Text>) {
   offer = offers.open_to(database.state(), id, week, Clock.now()) else return
   standby = database.members().get(id) else return
   link: Href = "{mail_settings.site_url()}/"
+  deadline = "{clock_time(offer.deadline)} UTC on {time.date(offer.deadline)}"
+  price = "As things stand, you'd spend {cost.text(offer.extra_lots, offer.has_priority)}."
+  terms = if standby.disabled {
+    "The offer is open until {deadline}. {member_mail.ask_a_custodian} if you'd like the week. {price}"
+  } else {
+    "You can take the week until {deadline}. {price} Declining costs nothing."
+  }
+
   text = """
     The winner of the week of {week} has given up the reference gauge, and you're the next standby.
 
-    You can take the week until {clock_time(offer.deadline)} UTC on {time.date(offer.deadline)}. As things stand, you'd spend {cost.text(offer.extra_lots, offer.has_priority)}. Declining costs nothing.
+    {terms}
 
     {link}
     """
