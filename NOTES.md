@@ -1,7 +1,7 @@
 # Notes
 
 ## Open questions
-- **Should the quality file's copy of a recall sheet have every borrower's job note?** It doesn't. The ticket asks for each loan's note "where there's one to show", and the brief lets members see only their own. So a sheet has just the notes of whoever opened it, and a borrower has to print her own copy if the file needs hers.
+None.
 
 ## Rules that always hold
 Who may see and do what:
@@ -53,7 +53,7 @@ The gauge:
 - A failure enters its borrowers for the next week to close. They may withdraw, and they keep their priority in any week that they enter until they win or take one. The first screen says that the failed check entered her, and that she'll keep her priority only while she's owed a repeat loan. Her entry stays even if she has spent it.
 - A borrower is told of a failure by email, and by a notice that stays on her first screen until she says that she has read it. Everyone can see whether she has. If she brought the gauge back late, both say until when she had it. The mail says whether she's entered for the next draw, as things stand when it's sent.
 - Each failed or corrected check has a recall sheet, which is linked from the Gauge screen. It gives the check's sheet number, its day, who recorded it, its true errors and the tolerance, any correction's day and reason, and the last check before it that's still good, or "None". A member who asks for any other check's is told that there's none.
-- A recall sheet has a line for each loan under the check's "Work in doubt", oldest first, with its week, its borrower, the days of its handover and return, and whether she has read her notice. A week that she kept the gauge into says "Kept from an earlier loan" in place of the days. A line has a job note only if both the loan and the note are the viewer's.
+- A recall sheet has a line for each loan under the check's "Work in doubt", oldest first, with its week, its borrower, the days of its handover and return, and whether she has read her notice. A week that she kept the gauge into says "Kept from an earlier loan" in place of the days. A line has a job note only if both the loan and the note are the viewer's, so the custodian's copy has nobody else's either.
 - A recall sheet shows things as they stand, and gives the day. Like every screen, it follows changes while it's open, and its day moves on with them. If the pass before a failure is corrected afterwards, the failure's sheet names an earlier good check, but the loans before that pass are on the corrected check's sheet.
 - A recall sheet prints black on white, without the app's menus or buttons, and with nothing cut off.
 - A winner who doesn't collect the gauge has still spent her lots. She gets them back, with any priority, if the gauge stood failed during her week or couldn't be lent as it ended, if the server drew her week after it began, or if a failure had entered her for it. She gets nothing back if she still has the gauge from an earlier loan as her week ends.

@@ -13,11 +13,27 @@ Open http://127.0.0.1:8080 and sign in. The admin is also a custodian. While her
 `stet run --watch` serves it while you work, and `stet test` runs the tests. Both need Node 22.15 or later, and the tests of layout need Chromium.
 
 ## Limits
-- Only the last pass can be corrected. Older passes stand, and so does a failure or a correction that was mistyped.
+These can cost a member a warning, or make it late or wrong:
+- Only the last pass can be corrected. Once the mended gauge has passed, the borrowers before a mistyped pass can't be told, and a recall sheet names that pass as the last good check.
+- A pass can't be corrected while the gauge is out. Until it's back, the app warns neither the member who is using it nor those who had it before.
+- A handover that wasn't recorded in its week can never be added. The week counts as not collected, so she can lose her lots for it, and a failure misses her work.
+- A failure or a correction that was mistyped stands, and its notices and recall sheet keep the wrong error.
+- A recall sheet's days go by the device's time zone, which it doesn't name, so two copies can differ by a day. It names each borrower as she now calls herself.
+- Failures and corrections aren't revisited. One that an earlier build recorded may have left out a week that she kept the gauge into. Its sheet still gives the day that she brought the gauge back.
+
+These can cost her lots or her priority:
+- A winner who was kept waiting for the gauge is refunded if she lets her week lapse, but not if she gives it up. She's told only the second.
+- A standby can spend all that she holds on a week's last hour, and gets nothing back just because it was too late to collect. Her offer doesn't say that the loan ends with the week.
+- An offer's 24 hours run even while the server or the mail is down, so a standby may never hear of hers.
+- A priority that she spent on a week that's called off comes back only as that week ends. The next week has been drawn by then, so she has none in it.
+- No screen gives the hour at which a loan starts or ends, which is 00:00 UTC on Monday. Far from UTC, she can miss the end of her week, or be late without knowing.
+- A member who keeps the gauge through several weeks of her own is owed a repeat loan for each if it fails, and so comes before the others that many times.
 - An outage alone refunds no week, even if the server was down for all of it. The exception is a week that it drew only after that week had begun.
+- If the server's clock is wrongly ahead, even briefly, the weeks that it passes are drawn and settled for good, and a winner who had yet to collect can lose what she spent.
+
+And besides:
 - A disabled member can win a week that she had entered. As a standby, she holds up an offer until it runs out.
-- An offer's 24 hours run even while the server or the mail is down.
-- A recall sheet has only the job notes of whoever opened it.
+- A recall sheet has only the job notes of whoever opened it, even the custodian's copy for the quality file.
 - Names needn't be unique, and a handover shows only a name.
 - Readings run from -10 to 250 bar. For a gauge that's further out, record a failure within that range, and put the true figure in the remark.
 

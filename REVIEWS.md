@@ -34,7 +34,7 @@ I read the brief, the code and the claims, and then tried these, in scenes and o
 - Readings at the tolerance and oddly typed, and 450 random steps on the page.
 
 ### Bugs
-Dates are in 2027, and the gauge passed on Mar 1.
+Dates are in 2027, and the gauge passed on Mar 1. The first two have since been fixed, and the third hasn't.
 1. **A week that she kept the gauge into is left out of the recall, if the gauge fails during that week.** Ann wins Mar 8–14 and Mar 15–21, with the notes "Boiler" and "Dairy". She has the gauge from Mar 8 to Mar 19, with no second handover, and it fails its check on Mar 19.
    - Right: both weeks are in doubt, since she did both jobs with the drifted gauge. README.md called that proved for any week that she "didn't collect because she still had the gauge". It's what happens if the same check is recorded on Mar 22: two lines on the recall sheet, both notes, and two repeat loans.
    - Seen: only Mar 8–14 is in doubt. Her notice and the sheet do say that she had the gauge until Mar 19, but neither has the Dairy job, and she's owed one repeat loan. From Mar 22 her Notes screen marks Dairy "Called off", and not "In doubt". So the sheet that she tells her customers from misses a job.
@@ -45,14 +45,14 @@ Dates are in 2027, and the gauge passed on Mar 1.
 3. **A long name runs off the top bar.** This one is only ugly. With "Maria-Magdalena Wojciechowska-Featherstonehaugh", 47 of the 100 characters allowed, the bar should fit. At 800, 900 and 1,024 pixels the page scrolls sideways, and at 1,024 I saw the name and the app's title cut off.
 
 ### For the owner to decide
-Each follows the rules as they're written, and I saw each happen.
+Each follows the rules as they're written, and I saw each happen. The owner has since settled them as the program stands, and README.md gives as limits those that could cost a member her lots, her priority or a warning.
 1. **A mistyped pass can't be corrected once the mended gauge has passed.** Ann borrows it, B-2 is mistyped as a pass, B-3 fails, and B-4 passes. Ann is never told, and B-3's recall sheet says "This check put no work in doubt", with B-2 as the last good check. That older passes stand is settled, but the quality file now says so too.
 2. **A winner who is kept waiting loses her lots if she gives up, and keeps them if she does nothing.** Di brings the gauge back on the Friday of Ann's week. Ann ends with 1 lot if she then gives the week up, and 3 if she lets it lapse. She's warned of the first but not told of the second, and the rule pays her to keep the week from its standbys.
 3. **A standby can miss her whole offer while the mail is down.** After 25 hours with no relay, Bo's offer had passed to Cy, and he was never mailed that he'd had one.
 4. **A standby can spend everything on a week's last hour.** Ann gives up at 23:00 on her Sunday. Bo takes it, can't collect it by midnight, and loses his 2 extra lots. His offer gives its deadline, but doesn't say that the loan ends then too.
 5. **A borrower can change the name on a recall sheet.** Ann renames herself "cass" after the failure, and her line then names "cass", like the custodian. The sheet has nothing else to tell them apart.
 6. **Two copies of one recall sheet can give different days,** since each goes by its device's time zone, and doesn't name it. One handover was on Mar 7 in Honolulu, before its week of Mar 8–14, and on Mar 8 in Kiritimati.
-7. **The quality file's copy has no other borrower's job notes.** That's the open question in NOTES.md.
+7. **The quality file's copy has no other borrower's job notes.** That was the open question in NOTES.md.
 
 ## 2027-01-08: a third review, of what the second didn't try
 The code is as the second review saw it, so its three bugs still stand. I tried these, in scenes and on the built server with Chromium. None showed a fault but those below.
@@ -66,7 +66,7 @@ The code is as the second review saw it, so its three bugs still stand. I tried 
 I couldn't try README.md's backup, since this toolchain lacks the tool that `stet deploy` needs.
 
 ### Bugs
-Dates are in 2027, and the gauge passed on Mar 1. The first is a new way into a known bug, and the rest are small.
+Dates are in 2027, and the gauge passed on Mar 1. The first is a new way into a known bug, and the rest are small. All four have since been fixed.
 1. **A recall also misses a job if a failure had entered her for the week that she kept the gauge into.** This is a third way into the second review's bug 1. Ann borrows Mar 8–14, and wins Mar 15–21. After that draw the gauge fails, which enters her for Mar 22–28, and then passes. She wins that week too, with the note "Dairy", and has the gauge from Mar 15 to Mar 26. It fails again on Mar 29.
    - Right: Dairy is in doubt, since she did it with the drifted gauge. NOTES.md excepts a week that was refunded, but the brief wants her told of that work.
    - Seen: the recall sheet has only Mar 15–21, though it gives the return on Mar 26. Dairy isn't on it, and her Notes screen marks it "Called off".
@@ -81,7 +81,7 @@ Dates are in 2027, and the gauge passed on Mar 1. The first is a new way into a 
    - Seen: the first message covers the foot of "Save note", and two cover nearly all of it. His third tap lands on one. The field has "three" above "Your note is saved.", and the server has "two".
 
 ### For the owner to decide
-Each follows the rules as they're written, and I saw each happen.
+Each follows the rules as they're written, and I saw each happen. The owner has since settled them as the program stands, and README.md gives as limits those that could cost a member her lots, her priority or a warning.
 1. **A known drift can't be announced while the gauge is out.** Cass finds that B-2 was mistyped as a pass while Bo has the gauge. She's told to take it back first, and his screen has no warning, so he goes on working with it. Ann, who had it before, isn't told until then either.
 2. **A handover that wasn't recorded in its week can never be added.** Ann uses the gauge in Mar 15–21, and on Mar 22 Cass is told "That week is over." Ann loses her extra lot. The gauge fails that day, and its sheet says "This check put no work in doubt." README.md names this gap.
 3. **A borrower can lose her priority in the first week after the gauge is mended.** It fails on Mar 8, and Ann wins Mar 15–21 with her repeat loan while it stands failed. She gets that back only on Mar 22, after Mar 22–28 has been drawn. She had entered it, but as an ordinary entrant, and Bo won.
