@@ -263,14 +263,22 @@ test "a fourth decimal, a reading out of range and a second mark are each refuse
   })
 }
 
+table Language | tag: Str {
+  english      | "en-US"
+  german       | "de-DE"
+  french       | "fr-FR"
+  arabic       | "ar-EG"
+}
+
 test "in any language, what's recorded is what she typed, whichever mark she gave each reading" (
   shown: Readings,
   has_comma: [Bool; 3],
+  language: Language,
 ) with test_tabs {
   set_time_limit(2m)
   play(() => {
     cass = open_desk()
-    tab = open_form(each("en-US", "de-DE", "fr-FR", "ar-EG"), false)
+    tab = open_form(language.tag, false)
     var typed = List<Text>()
     for index, reading in [shown.at_0, shown.at_100, shown.at_200] {
       typed.push("{reading}".replace(".", if has_comma[index] { "," } else { "." }))
