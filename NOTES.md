@@ -50,7 +50,7 @@ The gauge:
 - The gauge stands failed from the moment of a correction until a new check passes. So a week that ended before it isn't refunded as one in which the gauge stood failed.
 - The gauge is handed over only during the week that was won, and only if the week still belongs to the member whom the custodian was shown.
 - A member with two loans in doubt gets both loans' lots back, and is owed two repeat loans. One who had spent no extra lots gets none back, but is still owed a repeat loan, and her notice and mail say so.
-- A failure enters its borrowers for the next week to close. They may withdraw, and they keep their priority in any week that they enter until they win or take one. The first screen says that the failed check entered her, and that she'll keep her priority only while she's owed a repeat loan. Her entry stays even if she has spent it.
+- A failure enters its borrowers for the next week to close. They may withdraw, and they keep their priority in any week that they enter until they win or take one. The first screen says that the failed check entered her. It adds that she'll keep her priority only if she's owed a repeat loan, and her entry stays even if she isn't. A notice and its mail go on saying what she was given at the time.
 - A borrower is told of a failure by email, and by a notice that stays on her first screen until she says that she has read it. Everyone can see whether she has. If she brought the gauge back late, both say until when she had it. The mail says whether she's entered for the next draw, as things stand when it's sent.
 - Each failed or corrected check has a recall sheet, which is linked from the Gauge screen. It gives the check's sheet number, its day, who recorded it, its true errors and the tolerance, any correction's day and reason, and the last check before it that's still good, or "None". A member who asks for any other check's is told that there's none.
 - A recall sheet has a line for each loan under the check's "Work in doubt", oldest first, with its week, its borrower, the days of its handover and return, and whether she has read her notice. A week that she kept the gauge into says "Kept from an earlier loan" in place of the days. A line has a job note only if both the loan and the note are the viewer's, so the custodian's copy has nobody else's either.
