@@ -2,7 +2,7 @@
 
 A weekly lottery for a cooperative's shared reference gauge. Members enter for the weeks that they can use, and the server draws each week as it closes. Losing earns an extra lot, and winning spends them. If a bench check finds that the gauge has drifted, everyone who borrowed it since its last good check is told, gets her lots back, and has priority for a repeat loan. A custodian who mistyped a failure as a pass can correct it, with the same effect. Each failed or corrected check has a recall sheet, which any member can open and print. A winner who can't use her week can give it up, and it's then offered to that draw's losers, one at a time, in an order that was drawn with it.
 
-SPEC.md is the brief, NOTES.md has the rules, and REVIEWS.md says what a reviewer found.
+SPEC.md is the brief, and NOTES.md has the rules.
 
 ## Trying it
     stet build
@@ -34,7 +34,9 @@ These can cost her lots or her priority:
 And besides:
 - A disabled member can win a week that she had entered. As a standby, she holds up an offer until it runs out.
 - A recall sheet has only the job notes of whoever opened it, even the custodian's copy for the quality file.
+- A recall sheet leaves out the check's remark, which is only on the Gauge screen.
 - Names needn't be unique, and a handover shows only a name.
+- A long name can run off the top bar.
 - Readings run from -10 to 250 bar. For a gauge that's further out, record a failure within that range, and put the true figure in the remark.
 
 ## What's proved
