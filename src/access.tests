@@ -2,17 +2,14 @@ import server/access_test { Customer }
 import server/scenarios { anonymous }
 import server/two_worlds
 import ../share/bench { drifted, good }
-import ./account { joined, signed_in }
-import ./corrections { correct_check }
-import ./desk { borrow, record_sheet }
-import ./entries { enter, week, withdraw }
-import ./giving_up { give_up }
+import ./helpers/accounts { id_of, invited, joined, signed_in }
+import ./helpers/clock { close_week, week }
+import ./helpers/steps {
+  borrow, correct_check, enter, give_up, record_sheet, say_no, say_yes, withdraw, write_note,
+}
 import ./main { play, play_rigged }
-import ./notes { write_note }
 import ./notices
-import ./offers { say_no, say_yes }
-import ./people { id_of, invited }
-import ./schedule { close_week }
+import ./people
 
 // This fails if a user can see or change what's another's, or use what's only for staff. It finds
 // each export by itself. What every member is meant to see is listed here.

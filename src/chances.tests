@@ -3,18 +3,18 @@ import test_tabs { BrowserTab, css }
 import server/backend { fake_user }
 import server/scenarios { TestClient, becomes_true, wait }
 import ../share/bench { drifted, good }
-import ./account { joined, signed_in }
-import ./checks { after_one_draw }
-import ./desk { borrow, lend, open_desk, receive, record_sheet }
-import ./entries { enter, week, withdraw }
-import ./giving_up { give_up, march }
+import ./helpers/accounts { joined, load_sample, sample_member, signed_in }
+import ./helpers/clock { close_week, go_to, march, week }
+import ./helpers/shown { chances, lots_in, outcome }
+import ./helpers/steps {
+  borrow, enter, give_up, lend, open_desk, receive, record_sheet, say_no, say_yes, withdraw,
+}
+import ./helpers/stories { after_one_draw }
 import ./lottery
-import ./main { go_to, play, play_rigged }
-import ./offers { say_no, say_yes }
-import ./sample { load_sample, sample_member }
-import ./schedule { close_week, lots_in, outcome }
+import ./main { play, play_rigged }
+import ./schedule
 import ./state { Entry }
-import ./weeks { chances }
+import ./weeks
 
 with scenarios, test_tabs
 

@@ -1,58 +1,17 @@
 import tasks
 import server/scenarios { TestClient, kill, move_clock, start, wait }
 import ../share/bench { drifted, good }
-import ./account { joined, signed_in }
 import ./chances
-import ./desk { BenchSheet, borrow, lend, open_desk, receive, record_sheet, win }
-import ./entries { enter, week, withdraw }
 import ./gauge_report
-import ./lots
-import ./main { go_to, play }
-import ./people { invited }
-import ./schedule { close_week, lots_in, outcome }
+import ./helpers/accounts { invited, joined }
+import ./helpers/clock { close_week, go_to, week }
+import ./helpers/shown { holding, lots_in, outcome }
+import ./helpers/steps { borrow, enter, lend, open_desk, receive, record_sheet, win, withdraw }
+import ./helpers/stories { after_one_draw }
+import ./main { play }
+import ./people
 
 with scenarios
-
-// Her lots, and the repeat loans that she's owed.
-pub fn holding(member: TestClient) -> (Int, Int) {
-  mine = member.send(Server.lots.everyone()).first_where(it => it.is_me) else panic("she's listed")
-  expect mine.lots == 1 + member.send(Server.lots.my_statement()).sum(line => line.lots)
-  (mine.lots, mine.repeats_owed)
-}
-
-pub data Rival { client: TestClient, name: Text }
-
-// Two members enter week 1, and this returns its winner and then its loser, who has an extra lot.
-pub fn after_one_draw() -> (Rival, Rival) {
-  [ann, bo] = ["ann", "bo"].map(name => Rival { client: joined(name), name }) else panic("two")
-  enter(ann.client, 1)
-  enter(bo.client, 1)
-  close_week(1)
-  if outcome(ann.client, 1).is_mine { (ann, bo) } else { (bo, ann) }
-}
-
-// Members with these counts of extra lots, on the day that a scene begins. They earn them in the
-// year before, while the gauge is unchecked, so any week that they win meanwhile is refunded.
-pub fn joined_with_lots(wanted: [(Str, Int)]) -> List<TestClient> {
-  var number = -52
-  go_to(calendar.starts(week(number - 1)))
-  for name in ["rival"[..]] + wanted.map(it => it.0) { _ = joined(name) }
-  for (name, extra_lots) in wanted {
-    var losses = 0
-    while losses < extra_lots {
-      (member, rival) = (signed_in(name), signed_in("rival"))
-      enter(member, number)
-      enter(rival, number)
-      close_week(number)
-      if not outcome(member, number).is_mine { losses += 1 }
-      number += 1
-    }
-  }
-
-  go_to(calendar.starts(week(0)) + 9h)
-  wait(3m)
-  wanted.map(it => signed_in(it.0))
-}
 
 test "a failure refunds a borrower, and she wins the next week ahead of everyone else" {
   play(() => {

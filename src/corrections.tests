@@ -3,16 +3,17 @@ import test_tabs { BrowserTab, css }
 import server/scenarios { TestClient, checkpoint, last_as_reply, move_clock, stored_rows, wait }
 import ../share/bench { drifted, good }
 import ../share/calendar
-import ./account { joined }
-import ./checks { holding, joined_with_lots }
-import ./desk { BenchSheet, borrow, lend, open_desk, receive, record_sheet, win }
-import ./entries { enter, week, withdraw }
+import ./desk { BenchSheet }
 import ./gauge_report
-import ./main { go_to, play }
+import ./helpers/accounts { invited, joined }
+import ./helpers/clock { go_to, week }
+import ./helpers/shown { chances, holding, lots_in, outcome }
+import ./helpers/steps {
+  borrow, correct_check, enter, lend, open_desk, receive, record_sheet, true_sheet, win, withdraw,
+}
+import ./helpers/stories { joined_with_lots }
+import ./main { play }
 import ./notices
-import ./people { invited }
-import ./schedule { close_week, lots_in, outcome }
-import ./weeks { chances }
 
 with scenarios, test_tabs
 
@@ -21,13 +22,6 @@ const worse = Readings { ..drifted, at_200: 200.120 }
 
 fn seen_by(custodian: TestClient, number: Int) -> Seen<Preview> {
   Seen.of(custodian.send(Server.corrections.preview(number)))
-}
-
-const true_sheet = TrueSheet { readings: drifted, reason: "Two digits were swapped." }
-
-pub fn correct_check(custodian: TestClient, number: Int, readings: Readings = drifted) {
-  written = TrueSheet { ..true_sheet, readings }
-  custodian.send(Server.corrections.correct(seen_by(custodian, number), written))
 }
 
 // The error that each of her notices gives.

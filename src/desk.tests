@@ -1,49 +1,14 @@
 import test_tabs { BrowserTab, css, open_blank_tab }
 import server/scenarios { stored_rows, TestClient, wait }
 import ../share/bench { drifted, good }
-import ./account { joined, sign_in_by_form }
-import ./entries { enter, week }
 import ./gauge_report
-import ./main { go_to, play }
-import ./people { invited }
-import ./schedule { close_week }
+import ./helpers/accounts { invited, joined, sign_in_by_form }
+import ./helpers/clock { close_week, go_to, week }
+import ./helpers/shown { lots_in }
+import ./helpers/steps { borrow, enter, lend, open_desk, receive, record_sheet, win }
+import ./main { play }
 
 with scenarios
-
-pub fn record_sheet(custodian: TestClient, sheet: SheetName, readings: Readings) {
-  seen = Seen.of(custodian.send(Server.desk.bench_state()))
-  custodian.send(Server.desk.record_check(seen, BenchSheet { sheet, readings }))
-}
-
-// Invites Cass as the custodian, and has her pass the gauge.
-pub fn open_desk() -> TestClient {
-  (cass, _) = invited("cass", :custodian)
-  record_sheet(cass, "B-1", good)
-  cass
-}
-
-// Has `member` win a week that nobody else has entered, and moves on to its Monday.
-pub fn win(member: TestClient, number: Int) {
-  enter(member, number)
-  close_week(number)
-  go_to(calendar.starts(week(number)) + 8h)
-}
-
-pub fn lend(custodian: TestClient, number: Int) {
-  shown = custodian.send(Server.gauge_report.status()).to_collect
-  custodian.send(Server.desk.hand_over(week(number), shown?.borrower_id else ""))
-}
-
-pub fn receive(custodian: TestClient, number: Int) {
-  custodian.send(Server.desk.take_back(week(number)))
-}
-
-// A whole loan, from the entry to the return.
-pub fn borrow(member: TestClient, custodian: TestClient, number: Int) {
-  win(member, number)
-  lend(custodian, number)
-  receive(custodian, number)
-}
 
 test "a loan is handed over once, in its own week, and taken back once" {
   play(() => {
@@ -138,7 +103,7 @@ test "a failure that's sent just after a closing doesn't change that week's odds
     expect record_sheet(cass, "B-2", drifted) fails e and e.message.contains("still settling")
     wait(5s)
     record_sheet(cass, "B-2", drifted)
-    expect schedule.lots_in(cass, 2) == ["ann 1", "bo 1"]
+    expect lots_in(cass, 2) == ["ann 1", "bo 1"]
   })
 }
 

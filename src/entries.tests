@@ -1,18 +1,9 @@
 import server/scenarios { TestClient, anonymous, move_clock, stored_rows }
 import ../share/calendar { date }
-import ./account { joined }
+import ./helpers/accounts { joined }
+import ./helpers/clock { week }
+import ./helpers/steps { enter, withdraw }
 import ./main { play }
-
-// A scene begins on Monday 1 March 2027, so week 1 is the first that can be entered.
-pub fn week(number: Int) -> Week { calendar.weeks_after(date("2027-03-01"), number) }
-
-pub fn enter(member: TestClient, number: Int) {
-  member.send(Server.entries.set_entered(week(number), true))
-}
-
-pub fn withdraw(member: TestClient, number: Int) {
-  member.send(Server.entries.set_entered(week(number), false))
-}
 
 test "entering twice is one entry, and withdrawing takes only your own" with scenarios {
   play(() => {

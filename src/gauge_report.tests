@@ -1,13 +1,11 @@
 import test_tabs { css }
 import server/scenarios { becomes_true, wait }
 import ../share/bench { drifted }
-import ./account { joined }
-import ./desk { open_desk, record_sheet, win }
-import ./entries { enter, week }
+import ./helpers/accounts { joined, load_sample, sample_member }
+import ./helpers/clock { close_week, week }
+import ./helpers/steps { enter, open_desk, record_sheet, win }
 import ./main { play }
 import ./notices
-import ./sample { load_sample, sample_member }
-import ./schedule { close_week }
 
 with scenarios, test_tabs
 

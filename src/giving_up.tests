@@ -1,76 +1,15 @@
 import test_tabs { css }
 import server/scenarios { TestClient, kill, move_clock, start, wait }
 import ../share/bench { drifted, good }
-import ./account { joined, signed_in }
-import ./checks { holding }
-import ./desk { lend, open_desk, receive, record_sheet, win }
-import ./entries { enter, week }
+import ./helpers/accounts { joined }
+import ./helpers/clock { go_to, march, week }
+import ./helpers/shown { holding, outcome, terms_of }
+import ./helpers/steps { enter, give_up, lend, record_sheet, win }
+import ./helpers/stories { ann_has_won, Cast }
 import ./lots
-import ./main { go_to, play_rigged }
-import ./schedule { close_week, lots_in, outcome }
+import ./main { play_rigged }
 
 with scenarios
-
-// A day of March 2027, and an hour in UTC.
-pub fn march(day: Int, hour: Int) -> Moment {
-  calendar.starts(week(0)) + 24h * (day - 1) + 1h * hour
-}
-
-// Di joined first, so in a rigged scene she beats the others whenever she enters.
-pub data Cast { cass: TestClient, di: TestClient, ann: TestClient, bo: TestClient, cy: TestClient }
-
-// Ann, Bo and Cy have these counts of lots, from losing to Di last year. It's Monday 1 March, and
-// the gauge has passed.
-pub fn Cast.new(lots: [Int]) -> Cast {
-  go_to(calendar.starts(week(-12)))
-  for name in ["di", "ann", "bo", "cy"] { _ = joined(name) }
-  for losses in 1..(lots.max() else 1) {
-    enter(signed_in("di"), losses - 12)
-    for index, name in ["ann", "bo", "cy"] {
-      if losses < lots[index] { enter(signed_in(name), losses - 12) }
-    }
-
-    close_week(losses - 12)
-  }
-
-  go_to(march(1, 9))
-  wait(1m)
-  Cast {
-    cass: open_desk(),
-    di: signed_in("di"),
-    ann: signed_in("ann"),
-    bo: signed_in("bo"),
-    cy: signed_in("cy"),
-  }
-}
-
-pub fn Cast.enter_all(self, number: Int) {
-  for member in [@ann, @bo, @cy] { enter(member, number) }
-}
-
-// The lots that Ann, Bo and Cy hold.
-pub fn Cast.lots(self) -> List<Int> { [@ann, @bo, @cy].map(member => holding(member).0) }
-
-// The ticket's usual start. Ann has won Mar 15–21 with 3 lots, against Bo's 2 and Cy's 1.
-pub fn ann_has_won() -> Cast {
-  cast = Cast([3, 2, 1])
-  cast.enter_all(2)
-  close_week(2)
-  expect lots_in(cast.cass, 2) == ["ann 3", "bo 2", "cy 1"] and cast.lots() == [1, 3, 2]
-  expect outcome(cast.cass, 2).standbys.map(it => it.name) == ["bo", "cy"]
-  cast
-}
-
-pub fn terms_of(member: TestClient, number: Int) -> Terms {
-  member.send(Server.giving_up.terms(week(number))) else panic("she can give it up")
-}
-
-// A caller who is shown no terms makes some up.
-pub fn give_up(member: TestClient, number: Int) {
-  made_up = Terms { week: week(number), extra_lots: 2, has_priority: false, is_refunded: false }
-  shown = member.send(Server.giving_up.terms(week(number))) else made_up
-  member.send(Server.giving_up.confirm(Seen.of(shown)))
-}
 
 test "her lots stay spent, there's no handover, and no later failure refunds her" {
   play_rigged(() => {

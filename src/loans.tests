@@ -1,12 +1,12 @@
 // What happens to a win that never becomes a loan.
 import server/scenarios { TestClient, kill, move_clock, wait }
 import ../share/bench { drifted, good }
-import ./checks { after_one_draw, holding, joined_with_lots }
-import ./desk { borrow, lend, open_desk, receive, record_sheet, win }
-import ./entries { enter, week }
-import ./main { go_to, play }
+import ./helpers/clock { close_week, go_to, week }
+import ./helpers/shown { holding }
+import ./helpers/steps { borrow, enter, lend, open_desk, receive, record_sheet, win }
+import ./helpers/stories { after_one_draw, joined_with_lots }
 import ./lots
-import ./schedule { close_week }
+import ./main { play }
 
 with scenarios
 

@@ -1,8 +1,8 @@
 import test_tabs { css }
 import server/scenarios
+import ./helpers/accounts { load_sample, sample_member }
+import ./helpers/shown { table_rows }
 import ./main { play }
-import ./sample { load_sample, sample_member }
-import ./weeks { table_rows }
 
 with scenarios, test_tabs
 

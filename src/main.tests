@@ -1,7 +1,7 @@
-// Scenes run the real main on a simulated network, disk and clock.
+// Scenes run the real main on a simulated network, disk and clock. Their other helpers are in
+// helpers/.
 import server/scenarios
-import ./account { joined, signed_in }          // so that stet eval has them
-import ./sample { load_sample, sample_member }  // and these
+import ./helpers/accounts { joined, load_sample, sample_member, signed_in }  // for stet eval
 
 // Starts the server and runs a scene.
 pub fn play(scene: fn()) { scenarios.run(main, settings: scene_settings(), scene) }
@@ -35,10 +35,4 @@ fn scene_settings() -> List<Text> {
     "MAIL_FROM=app@example.com",
     "SITE_URL=https://app.example",
   ]
-}
-
-// Moves the clock on to `moment`, and gives the server's jobs five seconds to notice.
-pub fn go_to(moment: Moment) {
-  scenarios.move_clock(moment - Moment.from_ms(scenarios.checkpoint().at))
-  scenarios.wait(5s)
 }

@@ -2,16 +2,12 @@ import test_tabs { css }
 import server/scenarios { TestClient, anonymous }
 import server/two_worlds
 import ../share/bench { drifted }
-import ./account { joined, signed_in }
-import ./desk { borrow, open_desk, record_sheet }
-import ./entries { enter, week }
+import ./helpers/accounts { joined, signed_in }
+import ./helpers/clock { week }
+import ./helpers/steps { borrow, enter, open_desk, record_sheet, write_note }
 import ./main { play }
 
 with scenarios
-
-pub fn write_note(member: TestClient, number: Int, text: NoteText, seen: NoteText = "") {
-  _ = member.send(Server.notes.save(week(number), Edit.of(seen, text)))
-}
 
 test "each member has her own note for a week, and a blank one is removed" {
   play(() => {

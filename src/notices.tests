@@ -1,15 +1,16 @@
 import test_tabs { css }
 import server/scenarios { becomes_true, checkpoint, kill, last_as_reply, set_peer, start, wait }
 import ../share/bench { drifted, good }
-import ./account { joined }
 import ./chances
-import ./checks { after_one_draw, holding, joined_with_lots }
-import ./desk { borrow, lend, open_desk, receive, record_sheet, win }
-import ./entries { enter, week, withdraw }
-import ./main { go_to, play }
-import ./notes { write_note }
-import ./people { invited }
-import ./schedule { close_week, lots_in }
+import ./helpers/accounts { invited, joined }
+import ./helpers/clock { close_week, go_to, week }
+import ./helpers/shown { holding, lots_in }
+import ./helpers/steps {
+  borrow, enter, lend, open_desk, receive, record_sheet, win, withdraw, write_note,
+}
+import ./helpers/stories { after_one_draw, joined_with_lots }
+import ./main { play }
+import ./people
 
 with scenarios
 

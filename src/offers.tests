@@ -4,18 +4,22 @@ import server/scenarios {
   checkpoint, kill, move_clock, set_peer, start, stored_rows, TestClient, wait,
 }
 import ../share/bench { drifted, good }
-import ./checks { holding }
-import ./corrections { correct_check }
-import ./desk { borrow, lend, receive, record_sheet, win }
-import ./entries { enter, week, withdraw }
-import ./giving_up { ann_has_won, Cast, give_up, march, terms_of }
+import ./desk
 import ./gauge_report
-import ./main { go_to, play_rigged }
-import ./notes { write_note }
+import ./giving_up
+import ./helpers/accounts { id_of }
+import ./helpers/clock { close_week, go_to, march, week }
+import ./helpers/mailbox { last_mail, mail_counts }
+import ./helpers/shown { holding, lots_in, outcome, terms_of }
+import ./helpers/steps {
+  borrow, correct_check, enter, give_up, lend, receive, record_sheet, say_no, say_yes, win,
+  write_note,
+}
+import ./helpers/stories { ann_has_won, Cast }
+import ./main { play_rigged }
+import ./notes
 import ./notices
-import ./people { id_of }
-import ./schedule { close_week, lots_in, outcome }
-import ./week_mail { last_mail, mail_counts }
+import ./people
 
 with scenarios
 
@@ -26,21 +30,6 @@ fn Cast.open_offers(self) -> List<Text> {
   [("ann"[..], @ann), ("bo", @bo), ("cy", @cy)].flat_map(((name, member)) => {
     offers_to(member).map(offer => Text("{name} {"{offer.deadline}"[5..16]}"))
   })
-}
-
-pub fn say_no(member: TestClient, number: Int) { member.send(Server.offers.decline(week(number))) }
-
-// A caller who has no offer makes one up.
-pub fn say_yes(member: TestClient, number: Int) {
-  made_up = OpenOffer {
-    week: week(number),
-    deadline: march(31, 0),
-    extra_lots: 0,
-    has_priority: false,
-  }
-
-  shown = offers_to(member).first_where(it => it.week == week(number)) else made_up
-  member.send(Server.offers.accept(Seen.of(shown)))
 }
 
 // Ann gives Mar 15–21 up at 15:00 on Mar 12.

@@ -2,20 +2,18 @@ import test_tabs { BrowserTab, css }
 import server/scenarios { TestClient, anonymous, checkpoint, stored_rows, wait }
 import ../share/bench { drifted, good }
 import ../share/calendar
-import ./account { joined, sign_in_by_form, signed_in }
-import ./checks { holding }
-import ./corrections { TrueSheet, correct_check }
-import ./desk { borrow, lend, open_desk, receive, record_sheet, win }
-import ./entries { enter, week, withdraw }
-import ./giving_up { Cast, give_up, march }
-import ./main { go_to, play, play_rigged }
-import ./notes { write_note }
+import ./corrections { TrueSheet }
+import ./helpers/accounts { invited, joined, sign_in_by_form, signed_in }
+import ./helpers/clock { close_week, go_to, march, week }
+import ./helpers/mailbox { mail_counts }
+import ./helpers/shown { holding, lots_in, outcome, table_rows }
+import ./helpers/steps {
+  borrow, correct_check, enter, give_up, lend, lend_between, open_desk, receive, record_sheet,
+  say_yes, win, withdraw, write_note,
+}
+import ./helpers/stories { Cast }
+import ./main { play, play_rigged }
 import ./notices
-import ./offers { say_yes }
-import ./people { invited }
-import ./schedule { close_week, lots_in, outcome }
-import ./week_mail { mail_counts }
-import ./weeks { table_rows }
 
 with scenarios, test_tabs
 
@@ -73,14 +71,6 @@ test "a good check has no sheet, nor has one that doesn't exist, and a visitor g
 }
 
 // ## The ticket's cases
-
-// Has the gauge out from one day of March to another, on that week's loan.
-fn lend_between(cass: TestClient, number: Int, from: Int, until: Int) {
-  go_to(march(from, 9))
-  lend(cass, number)
-  go_to(march(until, 10))
-  receive(cass, number)
-}
 
 // One member has the gauge from Mar 8 to 12, and one from Mar 16 to 18. Cass checks it on Mar 19.
 fn two_loans_and_a_check(

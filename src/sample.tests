@@ -3,27 +3,14 @@ import server/scenarios {
   TestClient, anonymous, as_user, becomes_true, move_clock, stored_rows, wait,
 }
 import ../share/bench { good }
-import ./account { joined, signed_in }
-import ./desk { record_sheet }
-import ./entries { enter }
+import ./helpers/accounts { id_of, invited, joined, load_sample, sample_member, signed_in }
+import ./helpers/steps { enter, record_sheet }
 import ./lots
 import ./main { play }
-import ./people { id_of, invited }
+import ./people
 import ./roles { Role }
 
 with scenarios
-
-// Loads the sample, and returns the admin who did so.
-pub fn load_sample() -> TestClient {
-  admin = signed_in("admin")
-  admin.send(Server.sample.load("a-password"))
-  admin
-}
-
-pub fn sample_member(name: Str) -> TestClient {
-  signing_in = Server.account.sign_in("{name}@sample.example", "a-password")
-  as_user(name).with_login(anonymous().post_call(signing_in))
-}
 
 // These figures were worked out by hand from the story.
 test "the sample's lots come out as its story says, on any day of the week" {

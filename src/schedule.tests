@@ -1,25 +1,15 @@
 import tasks
 import server/scenarios { TestClient, kill, move_clock, start, wait }
-import ./account { joined }
 import ./chances
-import ./entries { enter, week, withdraw }
-import ./main { go_to, play }
-import ./notes { write_note }
+import ./entries
+import ./helpers/accounts { joined }
+import ./helpers/clock { close_week, go_to, week }
+import ./helpers/shown { lots_in, outcome }
+import ./helpers/steps { enter, withdraw, write_note }
+import ./main { play }
 import ./weeks { Outcome }
 
 with scenarios
-
-pub fn close_week(number: Int) { go_to(calendar.closes(week(number))) }
-
-pub fn outcome(member: TestClient, number: Int) -> Outcome {
-  :drawn(found) = member.send(Server.weeks.one(week(number))).stage else panic("it isn't drawn")
-  found
-}
-
-// Each entrant's name and lots, as in "ann 2".
-pub fn lots_in(member: TestClient, number: Int) -> List<Text> {
-  member.send(Server.weeks.one(week(number))).entrants.map(it => "{it.name} {it.lots}").sorted()
-}
 
 test "a week is drawn at closing, among those who are still entered" {
   play(() => {

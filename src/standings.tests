@@ -4,8 +4,8 @@ import ../share/bench { drifted, good }
 import ./access
 import ./checks
 import ./corrections
-import ./entries { week }
 import ./giving_up
+import ./helpers/clock { week }
 import ./loans
 import ./offers
 import ./recall_sheet

@@ -1,26 +1,15 @@
 import server/scenarios {
   Checkpoint, checkpoint, kill, last_as_reply, Reply, set_peer, start, wait,
 }
-import ./account { signed_in }
-import ./entries { enter }
-import ./giving_up { Cast, give_up }
+import ./helpers/accounts { id_of, signed_in }
+import ./helpers/clock { close_week }
+import ./helpers/mailbox { last_mail, mail_counts }
+import ./helpers/steps { enter, give_up, say_yes, write_note }
+import ./helpers/stories { Cast }
 import ./main { play_rigged }
-import ./notes { write_note }
-import ./offers { say_yes }
-import ./people { id_of }
-import ./schedule { close_week }
+import ./people
 
 with scenarios
-
-// How many mails Ann, Bo and Cy have been sent.
-pub fn mail_counts(since: Checkpoint) -> List<Int> {
-  wait(10s)
-  ["ann", "bo", "cy"].map(name => Int(since.outgoing_calls("MAIL {name}@example.com").size))
-}
-
-pub fn last_mail(since: Checkpoint, name: Str) -> Reply {
-  last_as_reply(since.outgoing_calls("MAIL {name}@example.com"))
-}
 
 test "only the winner is mailed, once, and her note isn't in it" {
   play_rigged(() => {

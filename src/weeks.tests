@@ -1,24 +1,13 @@
 import test_tabs { BrowserTab, css }
 import server/scenarios { wait }
-import ./account { joined }
-import ./desk { win }
-import ./giving_up { ann_has_won, give_up, march }
-import ./main { go_to, play, play_rigged }
-import ./offers { say_no, say_yes }
-import ./sample { load_sample, sample_member }
+import ./helpers/accounts { joined, load_sample, sample_member }
+import ./helpers/clock { go_to, march }
+import ./helpers/shown { chances, table_rows }
+import ./helpers/steps { give_up, say_no, say_yes, win }
+import ./helpers/stories { ann_has_won }
+import ./main { play, play_rigged }
 
 with scenarios, test_tabs
-
-// Each row of the table on the screen, with its cells joined by bars.
-pub fn table_rows(tab: BrowserTab) -> List<Text> {
-  List.filled_by(tab.count(css("tbody tr")), index => {
-    tab.texts(css("tbody tr:nth-child({index + 1}) > *")).join(" | ")
-  })
-}
-
-pub fn chances(tab: BrowserTab) -> List<Text> {
-  table_rows(tab).map(row => "{row.cut('|').0.trim()}{row.cut_last('|').1 else ""}").sorted()
-}
 
 test "an open week shows everyone's odds, and numbers each lot once" {
   play(() => {

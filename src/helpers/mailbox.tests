@@ -1,0 +1,21 @@
+// Reading the mail that the server has sent.
+import server/scenarios { becomes_true, Checkpoint, last_as_reply, Reply, wait }
+
+pub fn last_mail(since: Checkpoint, name: Str) -> Reply {
+  last_as_reply(since.outgoing_calls("MAIL {name}@example.com"))
+}
+
+// How many mails Ann, Bo and Cy have been sent.
+pub fn mail_counts(since: Checkpoint) -> List<Int> {
+  wait(10s)
+  ["ann", "bo", "cy"].map(name => Int(since.outgoing_calls("MAIL {name}@example.com").size))
+}
+
+// Returns the code in the newest mail to them, which starts with that or with a link that ends in
+// it.
+pub fn mailed_code(name: Str, since: Checkpoint) -> Text {
+  to_them: Text = "MAIL {name.lower_ascii()}@example.com"
+  expect becomes_true(20s, () => not since.outgoing_calls(to_them).is_empty())
+  line = copy last_as_reply(since.outgoing_calls(to_them)).body.lines()[0]
+  Text(line.cut('#').1 else line)
+}
