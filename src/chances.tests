@@ -97,7 +97,7 @@ const keeps_priority = "you'll keep your priority"
 
 // Bo has had this many loans, and has lost Mar 15–21 to Ann. The gauge has failed on Mar 15, which
 // entered him for Mar 22–28, and passed on Mar 16.
-fn cass_ann_and_bo(loans: Int) -> (TestClient, TestClient, TestClient) {
+fn bo_entered_by_a_failure(loans: Int) -> (TestClient, TestClient, TestClient) {
   go_to(calendar.starts(week(-1)))
   (cass, ann, bo) = (open_desk(), joined("ann"), joined("bo"))
   for number in 2 - loans..=1 { borrow(bo, cass, number) }
@@ -111,7 +111,7 @@ fn cass_ann_and_bo(loans: Int) -> (TestClient, TestClient, TestClient) {
 
 test "once he has spent his repeat loan as a standby, he isn't told that he'll keep his priority" {
   play_rigged(() => {
-    (_, ann, bo) = cass_ann_and_bo(1)
+    (_, ann, bo) = bo_entered_by_a_failure(1)
     expect bo.open_tab("/").has_text(css(".next-draw"), keeps_priority)
     give_up(ann, 2)
     say_yes(bo, 2)
@@ -126,7 +126,7 @@ type Sequel = declines | borrows | borrows_and_it_fails_again
 
 test "whatever he does meanwhile, he's promised his priority just if withdrawing leaves him one" {
   play_rigged(() => {
-    (cass, ann, bo) = cass_ann_and_bo(each(1, 2))
+    (cass, ann, bo) = bo_entered_by_a_failure(each(1, 2))
     sequel = Sequel.all[each(0..Sequel.all.size)]
     give_up(ann, 2)
     if sequel is :declines {

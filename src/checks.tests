@@ -1,11 +1,11 @@
 import tasks
-import server/scenarios { TestClient, kill, move_clock, start, wait }
+import server/scenarios { kill, move_clock, start }
 import ../share/bench { drifted, good }
 import ./chances
 import ./gauge_report
 import ./helpers/accounts { invited, joined }
 import ./helpers/clock { close_week, go_to, week }
-import ./helpers/shown { holding, lots_in, outcome }
+import ./helpers/shown { holding, lots_in, notices_to, outcome }
 import ./helpers/steps { borrow, enter, lend, open_desk, receive, record_sheet, win, withdraw }
 import ./helpers/stories { after_one_draw }
 import ./main { play }
@@ -54,7 +54,7 @@ test "a failure refunds a week that she won while she still had the gauge" {
     go_to(calendar.ends(week(2)))
     record_sheet(cass, "B-2", drifted)
     expect outcome(ann, 2).loan is :in_doubt and holding(ann) == (1, 2)
-    expect ann.send(Server.notices.unread()).map(it => it.week) == [week(1), week(2)]
+    expect notices_to(ann) == ["03-08 0.083 +0", "03-15 0.083 +0"]
     expect cass.send(Server.gauge_report.checks())[0].loans.map(it => it.week) == [week(1), week(2)]
   })
 }

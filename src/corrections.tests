@@ -1,19 +1,19 @@
 import tasks
 import test_tabs { BrowserTab, css }
-import server/scenarios { TestClient, checkpoint, last_as_reply, move_clock, stored_rows, wait }
+import server/scenarios { TestClient, checkpoint, move_clock, stored_rows, wait }
 import ../share/bench { drifted, good }
 import ../share/calendar
 import ./desk { BenchSheet }
 import ./gauge_report
 import ./helpers/accounts { invited, joined }
 import ./helpers/clock { go_to, week }
-import ./helpers/shown { chances, holding, lots_in, outcome }
+import ./helpers/mailbox { all_mail, last_mail, mail_counts }
+import ./helpers/shown { chances, holding, lots_in, notices_to, outcome, saved_rows }
 import ./helpers/steps {
   borrow, correct_check, enter, lend, open_desk, receive, record_sheet, true_sheet, win, withdraw,
 }
-import ./helpers/stories { joined_with_lots }
+import ./helpers/stories { Cast }
 import ./main { play }
-import ./notices
 
 with scenarios, test_tabs
 
@@ -24,20 +24,11 @@ fn seen_by(custodian: TestClient, number: Int) -> Seen<Preview> {
   Seen.of(custodian.send(Server.corrections.preview(number)))
 }
 
-// The error that each of her notices gives.
-fn errors_told(member: TestClient) -> List<Text> {
-  member.send(Server.notices.unread()).map(notice => "{notice.error}")
-}
-
-fn saved() -> List<scenarios.StoredRow> {
-  ["checks", "loans", "entries", "draws"].flat_map(table => stored_rows(table))
-}
-
 // Ann spent two extra lots on week 1, B-2 was mistyped on Mar 13, and Bo spent one on week 2. It's
 // now Mar 18, and he still has the gauge.
-fn cass_ann_and_bo() -> (TestClient, TestClient, TestClient) {
-  [ann, bo] = joined_with_lots([("ann", 2), ("bo", 1)]) else panic("two")
-  cass = open_desk()
+fn lent_after_a_mistyped_pass() -> Cast {
+  cast = Cast([3, 2, 1])
+  Cast { cass, ann, bo, .. } = cast
   borrow(ann, cass, 1)
   enter(bo, 2)
   go_to(calendar.starts(week(1)) + 130h)
@@ -45,34 +36,34 @@ fn cass_ann_and_bo() -> (TestClient, TestClient, TestClient) {
   go_to(calendar.starts(week(2)) + 8h)
   lend(cass, 2)
   go_to(calendar.starts(week(2)) + 82h)
-  (cass, ann, bo)
+  cast
 }
 
 test "a pass is corrected once, and no older one ever is" {
   play(() => {
-    (cass, ann, bo) = cass_ann_and_bo()
+    Cast { cass, ann, bo, .. } = lent_after_a_mistyped_pass()
     receive(cass, 2)
     expect correct_check(cass, 1) fails e and e.message.starts_with("Only the last pass")
     correct_check(cass, 2)
     expect holding(ann) == (3, 1) and holding(bo) == (2, 1)
 
-    before = saved()
+    before = saved_rows()
     expect correct_check(cass, 2) fails e and e.message == "That pass has already been corrected."
     expect correct_check(cass, 1) fails e and e.message.starts_with("Only the last pass")
     expect correct_check(cass, 3) fails e and e.kind is :not_found
-    expect saved() == before
+    expect saved_rows() == before
   })
 }
 
 test "a correction is refused while the gauge is out, from a member, if it passes, or with no reason" {
   play(() => {
-    (cass, ann, _) = cass_ann_and_bo()
-    lent = saved()
+    Cast { cass, ann, .. } = lent_after_a_mistyped_pass()
+    lent = saved_rows()
     expect correct_check(cass, 2) fails e and e.message.contains("Take it back before")
-    expect saved() == lent
+    expect saved_rows() == lent
 
     receive(cass, 2)
-    (before, correcting) = (saved(), Server.corrections.correct(seen_by(cass, 2), true_sheet))
+    (before, correcting) = (saved_rows(), Server.corrections.correct(seen_by(cass, 2), true_sheet))
     expect ann.send(correcting) fails e and e.kind is :forbidden
     expect correct_check(cass, 2, readings: Readings { ..drifted, at_200: 200.050 }) fails e
       and e.message.starts_with("Those readings pass.")
@@ -80,7 +71,7 @@ test "a correction is refused while the gauge is out, from a member, if it passe
     // The page's types can't hold these reasons, so they're put in the request's body.
     call = cass.new_call(correcting)
     with_reason = ["", " ", "é".repeat(301), "é".repeat(300)].map(reason => {
-      expect saved() == before
+      expect saved_rows() == before
       cass.post("/_calls/corrections/correct", call.body.replace(true_sheet.reason, reason))
         .status()
     })
@@ -91,7 +82,7 @@ test "a correction is refused while the gauge is out, from a member, if it passe
 
 test "a loan that a later failure has put in doubt is left alone" {
   play(() => {
-    (cass, ann, bo) = cass_ann_and_bo()
+    Cast { cass, ann, bo, .. } = lent_after_a_mistyped_pass()
     receive(cass, 2)
     since = checkpoint()
     record_sheet(cass, "B-3", worse)
@@ -102,16 +93,14 @@ test "a loan that a later failure has put in doubt is left alone" {
     correct_check(cass, 2)
     wait(1m)
     expect holding(ann) == (3, 1) and holding(bo) == (2, 1) and lots_in(cass, 3) == ["ann 3"]
-    expect errors_told(ann) == ["0.083"] and errors_told(bo) == ["0.120"]
-    for name in ["ann", "bo"] {
-      expect since.outgoing_calls("MAIL {name}@example.com").size == 1
-    }
+    expect notices_to(ann) == ["03-08 0.083 +2"] and notices_to(bo) == ["03-15 0.120 +1"]
+    expect mail_counts(since) == [1, 1, 0]
   })
 }
 
 test "a failure or another correction that follows one changes nothing for its borrowers" {
   play(() => {
-    (cass, ann, bo) = cass_ann_and_bo()
+    Cast { cass, ann, bo, .. } = lent_after_a_mistyped_pass()
     receive(cass, 2)
     correct_check(cass, 2)
     wait(1m)
@@ -126,14 +115,14 @@ test "a failure or another correction that follows one changes nothing for its b
 
     wait(1m)
     expect holding(ann) == (3, 1) and holding(bo) == (2, 1) and lots_in(cass, 3) == ["ann 3"]
-    expect errors_told(ann) == ["0.083"] and errors_told(bo) == ["0.083"]
-    expect since.outgoing_calls("MAIL").is_empty()
+    expect notices_to(ann) == ["03-08 0.083 +2"] and notices_to(bo) == ["03-15 0.083 +1"]
+    expect all_mail(since).is_empty()
   })
 }
 
 test "the gauge stands failed from the correction until a pass, which excuses that week's winner" {
   play(() => {
-    (ann, cass) = (joined_with_lots([("ann", 1)])[0], open_desk())
+    Cast { cass, ann, .. } = Cast([2, 1, 1])
     win(ann, 1)
     correct_check(cass, 1)
     expect lend(cass, 1) fails e and e.message.starts_with("The gauge stands failed.")
@@ -197,7 +186,8 @@ test "two corrections and a failure at once, through crashes, refund a loan once
     })
 
     correct_check(cass, 1) catch e { expect e.message == "That pass has already been corrected." }
-    expect holding(ann) == (1, 1) and errors_told(ann) == ["0.083"] and lots_in(ann, 2) == ["ann 1"]
+    expect holding(ann) == (1, 1) and lots_in(ann, 2) == ["ann 1"]
+    expect notices_to(ann) == ["03-08 0.083 +0"]
   })
 }
 
@@ -205,7 +195,7 @@ test "two corrections and a failure at once, through crashes, refund a loan once
 
 test "every member sees both sets of readings, and who corrected them, when and why" {
   play(() => {
-    (cass, ann, _) = cass_ann_and_bo()
+    Cast { cass, ann, .. } = lent_after_a_mistyped_pass()
     receive(cass, 2)
     correct_check(invited("dee", :custodian).0, 2)
     tab = ann.open_tab("/gauge")
@@ -226,7 +216,7 @@ test "every member sees both sets of readings, and who corrected them, when and 
 
 test "each loan in doubt is listed once, under the check that put it there" {
   play(() => {
-    (cass, ann, _) = cass_ann_and_bo()
+    Cast { cass, ann, .. } = lent_after_a_mistyped_pass()
     receive(cass, 2)
     fails_first = each(true, false)
     if fails_first { record_sheet(cass, "B-3", worse) }
@@ -272,7 +262,7 @@ fn fill_in(tab: BrowserTab, at_200: Str, reason: Str) {
 
 test "correcting a pass tells and refunds those who borrowed the gauge before it and after it" {
   play(() => {
-    (cass, ann, bo) = cass_ann_and_bo()
+    Cast { cass, ann, bo, .. } = lent_after_a_mistyped_pass()
     receive(cass, 2)
     (tab, since) = (cass.open_tab("/gauge"), checkpoint())
     tab.click("Correct this pass")
@@ -285,18 +275,18 @@ test "correcting a pass tells and refunds those who borrowed the gauge before it
     expect tab.is_visible("The gauge stands failed")
     expect holding(ann) == (3, 1) and holding(bo) == (2, 1)
     expect chances(bo.open_tab("/weeks/2027-03-22")) == ["ann 60%", "bo 40%"]
+    expect mail_counts(since) == [1, 1, 0]
     for (name, member) in [("ann", ann), ("bo", bo)] {
       [notice] = member.open_tab("/").texts(css(".doubt p")) else panic("she has one notice")
-      mails = since.outgoing_calls("MAIL {name}@example.com")
       expect notice.contains("On Mar 13, 2027, it was out by +0.083 bar")
-      expect mails.size == 1 and last_as_reply(mails).contains("It was out by 0.083 bar")
+      expect last_mail(since, name).contains("It was out by 0.083 bar")
     }
   })
 }
 
 test "only a custodian is offered a correction, of the last pass, while the gauge is in" {
   play(() => {
-    (cass, ann, _) = cass_ann_and_bo()
+    Cast { cass, ann, .. } = lent_after_a_mistyped_pass()
     (office, yard) = (cass.open_tab("/gauge"), ann.open_tab("/gauge"))
     expect not office.is_visible("Correct this pass")
     receive(cass, 2)
@@ -319,7 +309,7 @@ test "only a custodian is offered a correction, of the last pass, while the gaug
 test "the form explains a mistake, and corrects nothing until she confirms" {
   play(() => {
     tab = open_desk().open_tab("/gauge/correct/1")
-    before = saved()
+    before = saved_rows()
     fill_in(tab, "200.050", "A slip")
     expect tab.is_visible("Those readings pass. A pass can only be corrected to a failure.")
     fill_in(tab, "200.083", " ")
@@ -327,7 +317,7 @@ test "the form explains a mistake, and corrects nothing until she confirms" {
     fill_in(tab, "200.083", "A slip")
     expect tab.has_text(css("dialog"), "It puts no more work in doubt, so nobody will be told.")
     tab.press("escape")
-    expect saved() == before
+    expect saved_rows() == before
   })
 }
 

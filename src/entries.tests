@@ -1,4 +1,4 @@
-import server/scenarios { TestClient, anonymous, move_clock, stored_rows }
+import server/scenarios { anonymous, move_clock, stored_rows }
 import ../share/calendar { date }
 import ./helpers/accounts { joined }
 import ./helpers/clock { week }

@@ -1,5 +1,5 @@
 import test_tabs { css }
-import server/scenarios { TestClient, kill, move_clock, start, wait }
+import server/scenarios { kill, move_clock, start, wait }
 import ../share/bench { drifted, good }
 import ./helpers/accounts { joined }
 import ./helpers/clock { go_to, march, week }

@@ -1,10 +1,12 @@
 // What happens to a win that never becomes a loan.
+import sim
 import server/scenarios { TestClient, kill, move_clock, wait }
 import ../share/bench { drifted, good }
+import ./helpers/accounts { signed_in }
 import ./helpers/clock { close_week, go_to, week }
 import ./helpers/shown { holding }
 import ./helpers/steps { borrow, enter, lend, open_desk, receive, record_sheet, win }
-import ./helpers/stories { after_one_draw, joined_with_lots }
+import ./helpers/stories { after_one_draw, Cast }
 import ./lots
 import ./main { play }
 
@@ -94,19 +96,20 @@ const march_18 = calendar.starts(week(2)) + 72h
 // Ann has the gauge for week 1, after these earlier loans since its pass. Bo has won week 2 with
 // two extra lots. This returns the custodian and Bo.
 fn bo_waits_for_ann(earlier_loans: Int) -> (TestClient, TestClient) {
-  [ann, bo] = joined_with_lots([("ann", 0), ("bo", 2)]) else panic("two")
-  go_to(calendar.closes(week(1 - earlier_loans)) - 1h)
-  cass = open_desk()
+  Cast { cass, ann, bo, .. } = Cast([1, 3, 1], now: calendar.closes(week(1 - earlier_loans)) - 1h)
   for number in 1 - earlier_loans..1 { borrow(ann, cass, number) }
   win(ann, 1)
   lend(cass, 1)
   enter(bo, 2)
   close_week(2)
   expect holding(bo) == (1, 0)
-  (cass, bo)
+
+  // A session from February wouldn't last to the end of his week.
+  (cass, signed_in("bo"))
 }
 
 test "she gets them back if the gauge came back only after her Thursday had begun" {
+  sim.set_max_delay(0ms)  // It depends on the very millisecond of a return.
   play(() => {
     (cass, bo) = bo_waits_for_ann(0)
     (returned_at, bos_lots) = each((march_18 + 95h, 3), (march_18 + 1m, 3), (march_18, 1))

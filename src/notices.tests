@@ -1,14 +1,15 @@
 import test_tabs { css }
-import server/scenarios { becomes_true, checkpoint, kill, last_as_reply, set_peer, start, wait }
+import server/scenarios { checkpoint, kill, set_peer, start, wait }
 import ../share/bench { drifted, good }
 import ./chances
 import ./helpers/accounts { invited, joined }
 import ./helpers/clock { close_week, go_to, week }
-import ./helpers/shown { holding, lots_in }
+import ./helpers/mailbox { all_mail, last_mail, mail_counts, restore_relay }
+import ./helpers/shown { holding, lots_in, notices_to }
 import ./helpers/steps {
   borrow, enter, lend, open_desk, receive, record_sheet, win, withdraw, write_note,
 }
-import ./helpers/stories { after_one_draw, joined_with_lots }
+import ./helpers/stories { after_one_draw, Cast }
 import ./main { play }
 import ./people
 
@@ -28,8 +29,8 @@ test "a borrower gets one mail, after an outage too, and her note isn't in it" {
     start([])
     wait(5m)
 
-    expect since.outgoing_calls("MAIL").size == 1
-    sent = last_as_reply(since.outgoing_calls("MAIL {borrower.name}@example.com"))
+    expect all_mail(since).size == 1
+    sent = last_mail(since, borrower.name)
     expect sent.header("subject") == "Your work in the week of 2027-03-15 is in doubt"
     expect sent.contains("out by 0.083 bar") and sent.contains("the 1 extra lot that you spent")
     expect since.places_reached("Boiler house").is_empty()
@@ -43,7 +44,7 @@ test "a borrower who spent no extra lots is mailed that she spent none" {
     since = checkpoint()
     record_sheet(cass, "B-2", drifted)
     wait(1m)
-    expect last_as_reply(since.outgoing_calls("MAIL ann@example.com"))
+    expect last_mail(since, "ann")
       .contains("You had spent no extra lots, and were given priority for a repeat loan.")
   })
 }
@@ -52,14 +53,14 @@ test "her mail and her notice both say what she really got back, however much sh
     with test_tabs {
   play(() => {
     spent = each(0..=3)
-    (ann, cass) = (joined_with_lots([("ann", spent)])[0], open_desk())
+    Cast { cass, ann, .. } = Cast([1 + spent, 1, 1])
     borrow(ann, cass, 1)
     since = checkpoint()
     record_sheet(cass, "B-2", drifted)
     wait(1m)
 
     expect holding(ann) == (1 + spent, 1)
-    mailed = last_as_reply(since.outgoing_calls("MAIL")).body.lines()[4].replace(" the ", " your ")
+    mailed = last_mail(since, "ann").body.lines()[4].replace(" the ", " your ")
     for text in [ann.open_tab("/").texts(css(".doubt p"))[0], mailed] {
       expect text.contains("You had spent no extra lots") == (spent == 0)
       expect text.contains("You were given back your {spent} ") == (spent > 0)
@@ -81,12 +82,8 @@ test "each loan in doubt is mailed to its borrower, even if she has left, and no
     record_sheet(cass, "B-3", drifted)
     wait(1m)
 
-    mailed = ["ann", "bo", "cy"].map(name => since.outgoing_calls("MAIL {name}@example.com").size)
-    expect mailed == [0, 2, 1]
-    is_told_of_entry = ["bo", "cy"].map(name => {
-      last_as_reply(since.outgoing_calls("MAIL {name}@example.com")).contains("You're entered")
-    })
-
+    expect mail_counts(since) == [0, 2, 1]
+    is_told_of_entry = ["bo", "cy"].map(name => last_mail(since, name).contains("You're entered"))
     expect is_told_of_entry == [true, false]
   })
 }
@@ -100,7 +97,7 @@ test "a borrower who is enabled before her mail goes isn't told that the failure
     record_sheet(cass, "B-2", drifted)
     cass.send(Server.people.set_disabled(ann_id, false))
     expect lots_in(cass, 2).is_empty()
-    expect held_up_mail().contains("You aren't entered for the next draw")
+    expect last_mail(restore_relay(), "ann").contains("You aren't entered for the next draw")
   })
 }
 
@@ -129,7 +126,7 @@ test "whatever happens while a mail waits, it says that she's entered just if sh
     }
 
     // Nobody else enters, so any entrant that the custodian is shown is Ann.
-    text = held_up_mail()
+    text = last_mail(restore_relay(), "ann", about: "in doubt").body
     next = cass.send(Server.chances.mine()).next
     is_in = next.others == 1 and meanwhile is not :she_is_disabled
     expect text.contains("You're entered") == is_in
@@ -151,20 +148,9 @@ test "a disabled borrower's mail holds out a repeat loan just if she's still owe
     is_owed = holding(ann).1 > 0
     cass.send(Server.people.set_disabled(ann_id, true))
 
-    since = checkpoint()
-    set_peer("smtp", :ok)
-    wait(15m)
-    sent = last_as_reply(since.outgoing_calls("MAIL").filter(it => it.contains("in doubt")))
+    sent = last_mail(restore_relay(), "ann", about: "in doubt")
     expect sent.contains("Your account is disabled") and sent.contains("that loan") == is_owed
   })
-}
-
-// Brings the relay back, and returns the text of the mail that was waiting for it.
-fn held_up_mail() -> Text {
-  since = checkpoint()
-  set_peer("smtp", :ok)
-  expect becomes_true(15m, () => not since.outgoing_calls("MAIL").is_empty())
-  copy last_as_reply(since.outgoing_calls("MAIL")).body
 }
 
 test "each of her loans has a notice, which still shows the failure once the gauge is mended" {
@@ -173,9 +159,7 @@ test "each of her loans has a notice, which still shows the failure once the gau
     for number in [2, 3] { borrow(borrower.client, cass, number) }
     record_sheet(cass, "B-2", drifted)
     record_sheet(cass, "B-3", good)
-    shown = borrower.client.send(Server.notices.unread())
-    expect shown.map(it => "{it.week} {it.error} {it.lots_back}")
-      == ["2027-03-15 0.083 1", "2027-03-22 0.083 0"]
+    expect notices_to(borrower.client) == ["03-15 0.083 +1", "03-22 0.083 +0"]
   })
 }
 
@@ -192,7 +176,7 @@ test "a borrower who brought the gauge back late is told so" with test_tabs {
     expect ann.open_tab("/")
       .has_text(css(".doubt"), "You had the gauge for Mar 8 – 14, and until Mar 19, 2027. On")
 
-    sent = last_as_reply(since.outgoing_calls("MAIL"))
+    sent = last_mail(since, "ann")
     expect sent.header("subject") == "Your work from 2027-03-08 to 2027-03-19 is in doubt"
     expect sent.contains("in the week of 2027-03-08, and had it until 2027-03-19.")
     expect cass.open_tab("/gauge").has_text(css(".doubted"), "Mar 8 – 14, and until Mar 19, 2027")
@@ -220,7 +204,7 @@ test "her notice and her mail reach to the end of her week, or to her return if 
     wait(1m)
 
     shown = ann.open_tab("/").texts(css(".doubt p"))[0]
-    sent = last_as_reply(since.outgoing_calls("MAIL"))
+    sent = last_mail(since, "ann")
     last_day = max(14, Int(time.date(returned_at).day))
     expect last_day_in(shown.cut('.').0) == last_day
     expect last_day_in(sent.header("subject")) == last_day
@@ -236,10 +220,10 @@ test "a notice stays until its own borrower has read it" {
     expect ann.send(reading) fails e and e.message == "That loan isn't in doubt."
     record_sheet(cass, "B-2", drifted)
     expect cass.send(reading) fails e and e.message == "That isn't your loan."
-    expect cass.send(Server.notices.unread()).is_empty()
-    expect ann.send(Server.notices.unread()).map(it => it.week) == [week(1)]
+    expect notices_to(cass).is_empty()
+    expect notices_to(ann) == ["03-08 0.083 +0"]
     ann.send(reading)
-    expect ann.send(Server.notices.unread()).is_empty()
+    expect notices_to(ann).is_empty()
   })
 }
 

@@ -9,8 +9,8 @@ import ./gauge_report
 import ./giving_up
 import ./helpers/accounts { id_of }
 import ./helpers/clock { close_week, go_to, march, week }
-import ./helpers/mailbox { last_mail, mail_counts }
-import ./helpers/shown { holding, lots_in, outcome, terms_of }
+import ./helpers/mailbox { last_mail, mail_counts, restore_relay }
+import ./helpers/shown { holding, lots_in, notices_to, outcome, terms_of }
 import ./helpers/steps {
   borrow, correct_check, enter, give_up, lend, receive, record_sheet, say_no, say_yes, win,
   write_note,
@@ -18,7 +18,6 @@ import ./helpers/steps {
 import ./helpers/stories { ann_has_won, Cast }
 import ./main { play_rigged }
 import ./notes
-import ./notices
 import ./people
 
 with scenarios
@@ -137,15 +136,8 @@ test "an offer that has closed while the relay was down isn't mailed" {
     set_peer("smtp", :down)
     give_up(cast.ann, 2)
     say_no(cast.bo, 2)
-    since = checkpoint()
-    set_peer("smtp", :ok)
-    wait(15m)
-    expect mail_counts(since) == [0, 0, 1]
+    expect mail_counts(restore_relay()) == [0, 0, 1]
   })
-}
-
-fn notices_to(member: TestClient) -> List<Text> {
-  member.send(Server.notices.unread()).map(notice => "{notice.week} {notice.lots_back}")
 }
 
 test "case 3: a failure or a correction refunds and tells the standby, and not the winner" {
@@ -172,7 +164,7 @@ test "case 3: a failure or a correction refunds and tells the standby, and not t
     if is_mistyped { correct_check(cass, 2) }
     expect mail_counts(failed) == [0, 1, 0] and since.places_reached("Boiler house").is_empty()
     expect last_mail(failed, "bo").contains("the {bos_lots - 1} extra lots that you spent")
-    expect notices_to(bo) == ["2027-03-15 {bos_lots - 1}"] and notices_to(ann).is_empty()
+    expect notices_to(bo) == ["03-15 0.083 +{bos_lots - 1}"] and notices_to(ann).is_empty()
     expect holding(bo) == (bos_lots, 1) and holding(ann) == (1, 0)
     expect lots_in(cass, 3) == ["bo {bos_lots}"]
     expect cass.send(Server.gauge_report.checks())[0].loans.map(it => it.borrower) == ["bo"]
@@ -278,7 +270,7 @@ test "case 7: a week that she gave up isn't her loan, though she had the gauge i
     receive(cass, 1)
     go_to(march(each(17, 23), 9))
     record_sheet(cass, "B-2", drifted)
-    expect notices_to(ann) == ["2027-03-08 0"] and holding(ann) == (1, 1)
+    expect notices_to(ann) == ["03-08 0.083 +0"] and holding(ann) == (1, 1)
     expect outcome(cass, 2).loan is :given_up
   })
 }
@@ -298,7 +290,7 @@ test "a week that a standby took and kept the gauge into goes in doubt with her 
     go_to(march(22, 9))
     expect holding(bo) == (1, 0)
     record_sheet(cass, "B-2", drifted)
-    expect notices_to(bo) == ["2027-03-08 1", "2027-03-15 1"]
+    expect notices_to(bo) == ["03-08 0.083 +1", "03-15 0.083 +1"]
     expect holding(bo) == (3, 2) and holding(cast.ann) == (1, 0)
   })
 }

@@ -1,12 +1,12 @@
 import test_tabs { BrowserTab, css }
-import server/scenarios { TestClient, anonymous, checkpoint, stored_rows, wait }
+import server/scenarios { TestClient, anonymous, checkpoint, wait }
 import ../share/bench { drifted, good }
 import ../share/calendar
 import ./corrections { TrueSheet }
 import ./helpers/accounts { invited, joined, sign_in_by_form, signed_in }
 import ./helpers/clock { close_week, go_to, march, week }
 import ./helpers/mailbox { mail_counts }
-import ./helpers/shown { holding, lots_in, outcome, table_rows }
+import ./helpers/shown { holding, lots_in, notices_to, outcome, saved_rows, table_rows }
 import ./helpers/steps {
   borrow, correct_check, enter, give_up, lend, lend_between, open_desk, receive, record_sheet,
   say_yes, win, withdraw, write_note,
@@ -136,19 +136,15 @@ test "case 1: opening and printing a sheet changes nothing, and leaves his notic
   play(() => {
     (cass, ann, bo) = (open_desk(), joined("ann"), joined("bo"))
     two_loans_and_a_check(cass, ann, bo)
-    before = saved()
+    before = saved_rows()
     tab = bo.open_tab("/gauge/recall/2")
     tab.click("Print")
     tab.set_printing(true)
     tab.set_printing(false)
     wait(1m)
-    expect saved() == before and table_rows(tab) == [anns_line, bos_line]
-    expect bo.send(Server.notices.unread()).map(it => it.week) == [week(2)]
+    expect saved_rows() == before and table_rows(tab) == [anns_line, bos_line]
+    expect notices_to(bo) == ["03-15 0.083 +0"]
   })
-}
-
-fn saved() -> List<scenarios.StoredRow> {
-  ["names", "entries", "draws", "loans", "checks", "notes"].flat_map(table => stored_rows(table))
 }
 
 test "a sheet that's opened again gives the new day, though nothing has changed" {
@@ -428,10 +424,6 @@ fn jobs_of(member: TestClient) -> List<Text> {
   member.open_tab("/notes").texts(css(".note :is(.badge, p)"))
 }
 
-fn told_of(member: TestClient) -> List<Week> {
-  member.send(Server.notices.unread()).map(it => it.week)
-}
-
 test "a failure puts the week that she kept the gauge into in doubt, though it's still running" {
   play_rigged(() => {
     Cast { cass, ann, .. } = ann_wins_two_weeks()
@@ -440,7 +432,7 @@ test "a failure puts the week that she kept the gauge into in doubt, though it's
     go_to(march(19, 10))
     since = checkpoint()
     record_sheet(cass, "B-2", drifted)
-    expect told_of(ann) == [week(1), week(2)] and holding(ann) == (3, 2)
+    expect notices_to(ann) == ["03-08 0.083 +2", "03-15 0.083 +0"] and holding(ann) == (3, 2)
     expect mail_counts(since) == [2, 0, 0]
     expect table_rows(ann.open_tab("/gauge/recall/2")) == [
       "Mar 8 – 14, 2027 | ann | Mar 8, 2027 to Mar 19, 2027 | Not read yet",
@@ -491,7 +483,7 @@ test "so does a failure or a correction after that week was called off, and a pa
     }
 
     expect listed(cass, 2) == ["03-08 bo", "03-15 cy", "03-22 ann", "03-29 ann"]
-    expect told_of(ann) == [week(3), week(4)] and holding(ann) == (1, 2)
+    expect notices_to(ann) == ["03-22 0.083 +0", "03-29 0.083 +0"] and holding(ann) == (1, 2)
   })
 }
 
@@ -530,7 +522,7 @@ test "a week that she gave up, or that began after she brought the gauge back, i
     receive(cass, 1)
     go_to(march(19, 10))
     record_sheet(cass, "B-2", drifted)
-    expect listed(cass, 2) == ["03-08 ann"] and told_of(ann) == [week(1)]
+    expect listed(cass, 2) == ["03-08 ann"] and notices_to(ann) == ["03-08 0.083 +2"]
     expect holding(ann) == (3, 1)
   })
 }

@@ -1,7 +1,5 @@
 import test_tabs { css }
-import server/scenarios {
-  TestClient, anonymous, as_user, becomes_true, move_clock, stored_rows, wait,
-}
+import server/scenarios { becomes_true, move_clock, stored_rows, wait }
 import ../share/bench { good }
 import ./helpers/accounts { id_of, invited, joined, load_sample, sample_member, signed_in }
 import ./helpers/steps { enter, record_sheet }

@@ -1,5 +1,5 @@
 import tasks
-import server/scenarios { TestClient, kill, move_clock, start, wait }
+import server/scenarios { kill, move_clock, start, wait }
 import ./chances
 import ./entries
 import ./helpers/accounts { joined }
@@ -7,7 +7,7 @@ import ./helpers/clock { close_week, go_to, week }
 import ./helpers/shown { lots_in, outcome }
 import ./helpers/steps { enter, withdraw, write_note }
 import ./main { play }
-import ./weeks { Outcome }
+import ./weeks
 
 with scenarios
 

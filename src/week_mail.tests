@@ -1,9 +1,7 @@
-import server/scenarios {
-  Checkpoint, checkpoint, kill, last_as_reply, Reply, set_peer, start, wait,
-}
+import server/scenarios { checkpoint, kill, set_peer, start, wait }
 import ./helpers/accounts { id_of, signed_in }
 import ./helpers/clock { close_week }
-import ./helpers/mailbox { last_mail, mail_counts }
+import ./helpers/mailbox { last_mail, mail_counts, restore_relay }
 import ./helpers/steps { enter, give_up, say_yes, write_note }
 import ./helpers/stories { Cast }
 import ./main { play_rigged }
@@ -98,10 +96,7 @@ test "however a mail is held up, it says what she can do just if she can sign in
     is_disabled = each(true, false)
     cast.set_disabled(name, is_disabled)
 
-    since = checkpoint()
-    set_peer("smtp", :ok)
-    wait(15m)
-    text = last_mail(since, name).body.lower_ascii()
+    text = last_mail(restore_relay(), name).body.lower_ascii()
     expect text.contains(ask_a_custodian.lower_ascii()) == is_disabled
     expect text.contains("you can") != is_disabled
     expect text.contains("declining") == (mail is :offer and not is_disabled)

@@ -1,4 +1,4 @@
-import test_tabs { BrowserTab, css }
+import test_tabs { css }
 import server/scenarios { wait }
 import ./helpers/accounts { joined, load_sample, sample_member }
 import ./helpers/clock { go_to, march }

@@ -1,8 +1,9 @@
 // Reading back what the server and the page show.
 import test_tabs { BrowserTab, css }
-import server/scenarios { TestClient }
+import server/scenarios { stored_rows, StoredRow, TestClient }
 import ../giving_up { Terms }
 import ../lots
+import ../notices
 import ../weeks { Outcome }
 import ./clock { week }
 
@@ -25,6 +26,17 @@ pub fn lots_in(member: TestClient, number: Int) -> List<Text> {
 
 pub fn terms_of(member: TestClient, number: Int) -> Terms {
   member.send(Server.giving_up.terms(week(number))) else panic("she can give it up")
+}
+
+// Each of her unread notices, with its week, the gauge's error and the lots that she got back, as
+// in "03-08 0.083 +2".
+pub fn notices_to(member: TestClient) -> List<Text> {
+  member.send(Server.notices.unread()).map(it => "{"{it.week}"[5..]} {it.error} +{it.lots_back}")
+}
+
+// Compare these before and after something that should change nothing.
+pub fn saved_rows() -> List<StoredRow> {
+  ["names", "entries", "draws", "loans", "checks", "notes"].flat_map(table => stored_rows(table))
 }
 
 // ## On a screen

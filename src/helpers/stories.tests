@@ -6,31 +6,45 @@ import ./clock { close_week, go_to, march, week }
 import ./shown { holding, lots_in, outcome }
 import ./steps { enter, open_desk }
 
-// Di joined first, so in a rigged scene she beats the others whenever she enters.
+// Cass is the custodian. Di joined first, so in a rigged scene she beats the others whenever she
+// enters.
 pub data Cast { cass: TestClient, di: TestClient, ann: TestClient, bo: TestClient, cy: TestClient }
 
-// Ann, Bo and Cy have these counts of lots, from losing to Di last year. It's Monday 1 March, and
-// the gauge has passed.
-pub fn Cast.new(lots: [Int]) -> Cast {
-  go_to(calendar.starts(week(-12)))
+// Ann, Bo and Cy hold these counts of lots, and the gauge has just passed, on sheet B-1.
+pub fn Cast.new(lots: [Int], now: Moment = march(1, 9)) -> Cast {
+  go_to(calendar.starts(week(-53)))
   for name in ["di", "ann", "bo", "cy"] { _ = joined(name) }
-  for losses in 1..(lots.max() else 1) {
-    enter(signed_in("di"), losses - 12)
-    for index, name in ["ann", "bo", "cy"] {
-      if losses < lots[index] { enter(signed_in(name), losses - 12) }
-    }
+  lose_draws(["ann", "bo", "cy"], lots.map(count => count - 1))
 
-    close_week(losses - 12)
-  }
-
-  go_to(march(1, 9))
-  wait(1m)
+  go_to(now)
+  wait(3m)
   Cast {
     cass: open_desk(),
     di: signed_in("di"),
     ann: signed_in("ann"),
     bo: signed_in("bo"),
     cy: signed_in("cy"),
+  }
+}
+
+// Has each member enter last year's draws, against Di, until she has lost that many. The gauge is
+// still unchecked, so any week that she wins meanwhile is refunded.
+fn lose_draws(names: [Str], take losses_left: List<Int>) {
+  var number = -52
+  while losses_left.any(left => left > 0) {
+    di = signed_in("di")
+    enter(di, number)
+    for index, name in names {
+      if losses_left[index] > 0 { enter(signed_in(name), number) }
+    }
+
+    close_week(number)
+    winner = outcome(di, number).winner
+    for index, name in names {
+      if losses_left[index] > 0 and name != winner { losses_left[index] -= 1 }
+    }
+
+    number += 1
   }
 }
 
@@ -41,7 +55,7 @@ pub fn Cast.enter_all(self, number: Int) {
 // The lots that Ann, Bo and Cy hold.
 pub fn Cast.lots(self) -> List<Int> { [@ann, @bo, @cy].map(member => holding(member).0) }
 
-// The ticket's usual start. Ann has won Mar 15–21 with 3 lots, against Bo's 2 and Cy's 1.
+// Ann has won Mar 15–21 with 3 lots, against Bo's 2 and Cy's 1.
 pub fn ann_has_won() -> Cast {
   cast = Cast([3, 2, 1])
   cast.enter_all(2)
@@ -49,29 +63,6 @@ pub fn ann_has_won() -> Cast {
   expect lots_in(cast.cass, 2) == ["ann 3", "bo 2", "cy 1"] and cast.lots() == [1, 3, 2]
   expect outcome(cast.cass, 2).standbys.map(it => it.name) == ["bo", "cy"]
   cast
-}
-
-// Members with these counts of extra lots, on the day that a scene begins. They earn them in the
-// year before, while the gauge is unchecked, so any week that they win meanwhile is refunded.
-pub fn joined_with_lots(wanted: [(Str, Int)]) -> List<TestClient> {
-  var number = -52
-  go_to(calendar.starts(week(number - 1)))
-  for name in ["rival"[..]] + wanted.map(it => it.0) { _ = joined(name) }
-  for (name, extra_lots) in wanted {
-    var losses = 0
-    while losses < extra_lots {
-      (member, rival) = (signed_in(name), signed_in("rival"))
-      enter(member, number)
-      enter(rival, number)
-      close_week(number)
-      if not outcome(member, number).is_mine { losses += 1 }
-      number += 1
-    }
-  }
-
-  go_to(calendar.starts(week(0)) + 9h)
-  wait(3m)
-  wanted.map(it => signed_in(it.0))
 }
 
 pub data Rival { client: TestClient, name: Text }
