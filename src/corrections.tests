@@ -1,5 +1,5 @@
 import tasks
-import test_tabs { BrowserTab, css }
+import test_tabs { css }
 import server/scenarios { TestClient, checkpoint, move_clock, stored_rows, wait }
 import ../share/bench { drifted, good }
 import ../share/calendar
@@ -7,6 +7,7 @@ import ./desk { BenchSheet }
 import ./gauge_report
 import ./helpers/accounts { invited, joined }
 import ./helpers/clock { go_to, week }
+import ./helpers/forms { review_check, review_correction }
 import ./helpers/mailbox { all_mail, last_mail, mail_counts }
 import ./helpers/shown { chances, holding, lots_in, notices_to, outcome, saved_rows }
 import ./helpers/steps {
@@ -244,20 +245,12 @@ test "a failure after a correction doesn't promise to tell its borrowers again" 
     borrow(ann, cass, 1)
     correct_check(cass, 1)
     tab = cass.open_tab("/gauge/check")
-    desk.fill_in(tab, "B-2", "200.12")
+    review_check(tab, "B-2", "200.12")
     expect tab.has_text(
       css("dialog"),
       "+0.120 bar. It already stands failed, so nobody will be told",
     )
   })
-}
-
-fn fill_in(tab: BrowserTab, at_200: Str, reason: Str) {
-  tab.type("Reading at 0 bar", "0.010")
-  tab.type("Reading at 100 bar", "100.044")
-  tab.type("Reading at 200 bar", at_200)
-  tab.type("Reason, which every member can read", reason)
-  tab.click("Review the correction")
 }
 
 test "correcting a pass tells and refunds those who borrowed the gauge before it and after it" {
@@ -266,7 +259,7 @@ test "correcting a pass tells and refunds those who borrowed the gauge before it
     receive(cass, 2)
     (tab, since) = (cass.open_tab("/gauge"), checkpoint())
     tab.click("Correct this pass")
-    fill_in(tab, "200.083", "Two digits were swapped.")
+    review_correction(tab, "200.083", "Two digits were swapped.")
     expect tab.has_text(css("dialog"), "Its worst error is +0.083 bar. ann and bo will be told")
     tab.set_network(each(:ok, :lost_reply(1)))
     tab.click("Record the correction")
@@ -310,11 +303,11 @@ test "the form explains a mistake, and corrects nothing until she confirms" {
   play(() => {
     tab = open_desk().open_tab("/gauge/correct/1")
     before = saved_rows()
-    fill_in(tab, "200.050", "A slip")
+    review_correction(tab, "200.050", "A slip")
     expect tab.is_visible("Those readings pass. A pass can only be corrected to a failure.")
-    fill_in(tab, "200.083", " ")
+    review_correction(tab, "200.083", " ")
     expect tab.is_visible("Give a reason, in up to 300 characters.")
-    fill_in(tab, "200.083", "A slip")
+    review_correction(tab, "200.083", "A slip")
     expect tab.has_text(css("dialog"), "It puts no more work in doubt, so nobody will be told.")
     tab.press("escape")
     expect saved_rows() == before
@@ -326,7 +319,7 @@ test "a loan that's made while her question is open isn't put in doubt unseen" {
     (cass, ann) = (open_desk(), joined("ann"))
     win(ann, 1)
     tab = cass.open_tab("/gauge/correct/1")
-    fill_in(tab, "200.083", "A slip")
+    review_correction(tab, "200.083", "A slip")
     lend(cass, 1)
     receive(cass, 1)
     wait(5s)

@@ -4,6 +4,7 @@ import ../share/bench { drifted, good }
 import ./gauge_report
 import ./helpers/accounts { invited, joined, sign_in_by_form }
 import ./helpers/clock { close_week, go_to, week }
+import ./helpers/forms { review_check, type_readings }
 import ./helpers/shown { lots_in }
 import ./helpers/steps { borrow, enter, lend, open_desk, receive, record_sheet, win }
 import ./main { play }
@@ -109,14 +110,6 @@ test "a failure that's sent just after a closing doesn't change that week's odds
 
 // ## Through the page
 
-pub fn fill_in(tab: BrowserTab, sheet: Str, at_200: Str) {
-  tab.type("Bench sheet number", sheet)
-  tab.type("Reading at 0 bar", "-0.01")
-  tab.type("Reading at 100 bar", "100.02")
-  tab.type("Reading at 200 bar", at_200)
-  tab.click("Review the verdict")
-}
-
 test "the form says whom a failure affects, and records it once if the reply is lost"
     with test_tabs {
   play(() => {
@@ -124,7 +117,7 @@ test "the form says whom a failure affects, and records it once if the reply is 
     for index, member in [ann, bo, ann] { borrow(member, cass, index + 1) }
     tab = cass.open_tab("/gauge")
     tab.click("Record a bench check")
-    fill_in(tab, "B-2", "199.93")
+    review_check(tab, "B-2", "199.93")
     expect tab.has_text(css("dialog"), "Its worst error is −0.070 bar. ann and bo will be told")
     tab.set_network(:lost_reply(1))
     tab.click("Record the failure")
@@ -139,11 +132,11 @@ test "the form says whom a failure affects, and records it once if the reply is 
 test "the form explains a mistake, and records nothing" with test_tabs {
   play(() => {
     tab = open_desk().open_tab("/gauge/check")
-    fill_in(tab, "B-2", "2000")
+    review_check(tab, "B-2", "2000")
     expect tab.is_visible("Enter what the gauge shows, from -10 to 250 bar.")
-    fill_in(tab, "B-2", "20.01")
+    review_check(tab, "B-2", "20.01")
     tab.press("escape")
-    fill_in(tab, "B-1", "200.01")
+    review_check(tab, "B-1", "200.01")
     tab.click("Record the pass")
     expect tab.is_visible("That sheet is already recorded, as check 1.")
     expect stored_rows("checks").size == 1
@@ -168,12 +161,6 @@ fn open_form(language: Str, is_correction: Bool) -> BrowserTab {
   }
 
   tab
-}
-
-fn type_readings(tab: BrowserTab, typed: [Str]) {
-  for index, text in typed {
-    tab.type("Reading at {bench.test_pressures[index]} bar", text)
-  }
 }
 
 fn review(tab: BrowserTab, typed: [Str]) {
