@@ -39,7 +39,7 @@ fn ann_has_given_up() -> Cast {
   cast
 }
 
-test "case 1: the first standby takes the week, spends his lots and is handed the gauge" {
+test "the first standby takes the week, spends his lots and is handed the gauge" {
   play_rigged(() => {
     cast = ann_has_won()
     go_to(march(12, 15))
@@ -57,7 +57,7 @@ test "case 1: the first standby takes the week, spends his lots and is handed th
   })
 }
 
-test "case 2: an offer runs out, the next standby declines, and the week has no loan" {
+test "an offer runs out, the next standby declines, and the week has no loan" {
   play_rigged(() => {
     cast = ann_has_given_up()
     go_to(march(13, 15) - 1m)
@@ -78,7 +78,7 @@ test "case 2: an offer runs out, the next standby declines, and the week has no 
   })
 }
 
-test "case 2: after an outage, the next offer's 24 hours start when the server makes it" {
+test "after an outage, the next offer's 24 hours start when the server makes it" {
   play_rigged(() => {
     cast = ann_has_given_up()
     go_to(march(12, 16))
@@ -140,7 +140,7 @@ test "an offer that has closed while the relay was down isn't mailed" {
   })
 }
 
-test "case 3: a failure or a correction refunds and tells the standby, and not the winner" {
+test "a failure or a correction refunds and tells the standby, and not the winner" {
   play_rigged(() => {
     // With 4 lots, Bo spends more than Ann did.
     bos_lots = each(3, 4)
@@ -173,7 +173,7 @@ test "case 3: a failure or a correction refunds and tells the standby, and not t
   })
 }
 
-test "case 4: nobody answers out of turn, for another member or twice" {
+test "nobody answers out of turn, for another member or twice" {
   play_rigged(() => {
     Cast { cass, ann, bo, cy, .. } = ann_has_given_up()
     his = Seen.of(offers_to(bo)[0])
@@ -195,7 +195,7 @@ test "case 4: nobody answers out of turn, for another member or twice" {
   })
 }
 
-test "case 5: a winner whom a failure entered is refunded, but not a standby who then takes it" {
+test "a winner whom a failure entered is refunded, but not a standby who then takes it" {
   play_rigged(() => {
     cast = Cast([3, 2, 9])
     Cast { cass, ann, bo, .. } = cast
@@ -228,7 +228,7 @@ fn offered_before_a_draw() -> Cast {
   cast
 }
 
-test "case 6: he spends what he holds as he takes it, and gets just that back" {
+test "a standby spends what he holds as he takes a week, and gets just that back" {
   play_rigged(() => {
     cast = offered_before_a_draw()
     go_to(march(19, 13))
@@ -256,7 +256,7 @@ test "an overdue draw comes before he takes it, and he isn't charged more than h
   })
 }
 
-test "case 7: a week that she gave up isn't her loan, though she had the gauge in it" {
+test "a week that she gave up isn't her loan, though she had the gauge in it" {
   play_rigged(() => {
     cast = Cast([1, 2, 1])
     Cast { cass, ann, .. } = cast
@@ -341,7 +341,7 @@ test "if two standbys answer at once, through crashes, the week and the lots go 
   })
 }
 
-test "case 8: a week that was drawn with no standbys is given up, and offered to nobody" {
+test "a week that was drawn with no standbys is given up, and offered to nobody" {
   var db = State()
   for id in ["ann", "bo"] { db.entries.put((week(2), id), state.Entry {}) }
   schedule.draw(edit db, week(2), 0, march(12, 12), _ => 0)

@@ -70,7 +70,7 @@ test "a good check has no sheet, nor has one that doesn't exist, and a visitor g
   })
 }
 
-// ## The ticket's cases
+// ## Through the page
 
 // One member has the gauge from Mar 8 to 12, and one from Mar 16 to 18. Cass checks it on Mar 19.
 fn two_loans_and_a_check(
@@ -95,7 +95,7 @@ fn findings(tab: BrowserTab) -> List<Text> {
 const anns_line = "Mar 8 – 14, 2027 | ann | Mar 8, 2027 to Mar 12, 2027 | Not read yet"
 const bos_line = "Mar 15 – 21, 2027 | bo | Mar 16, 2027 to Mar 18, 2027 | Not read yet"
 
-test "case 1: every member sees the check, the last good one, and each loan in doubt" {
+test "every member sees the check, the last good one, and each loan in doubt" {
   play(() => {
     (cass, ann, bo, cy) = (open_desk(), joined("ann"), joined("bo"), joined("cy"))
     two_loans_and_a_check(cass, ann, bo)
@@ -119,7 +119,7 @@ test "case 1: every member sees the check, the last good one, and each loan in d
   })
 }
 
-test "case 1: a line says when its notice has been read, and the sheet's day moves on with it" {
+test "a line says when its notice has been read, and the sheet's day moves on with it" {
   play(() => {
     (cass, ann, bo) = (open_desk(), joined("ann"), joined("bo"))
     two_loans_and_a_check(cass, ann, bo)
@@ -132,7 +132,7 @@ test "case 1: a line says when its notice has been read, and the sheet's day mov
   })
 }
 
-test "case 1: opening and printing a sheet changes nothing, and leaves his notice unread" {
+test "opening and printing a sheet changes nothing, and leaves his notice unread" {
   play(() => {
     (cass, ann, bo) = (open_desk(), joined("ann"), joined("bo"))
     two_loans_and_a_check(cass, ann, bo)
@@ -171,7 +171,7 @@ fn cass_and_ann_with_notes() -> (TestClient, TestClient) {
   (cass, ann)
 }
 
-test "case 2: each of her lines has its note, whole, and as it now stands" {
+test "each of her lines has its note, whole, and as it now stands" {
   play(() => {
     (_, ann) = cass_and_ann_with_notes()
     write_note(ann, 3, "Next week's job")
@@ -199,7 +199,7 @@ fn expect_nothing_cut_off(tab: BrowserTab) {
   expect tab.has_text(css(".job-note"), "{"7".repeat(195)}end.")
 }
 
-test "case 2: a long note fits on a phone" {
+test "a long note fits on a phone" {
   play(() => {
     tab = cass_and_ann_with_notes().1.open_tab("/gauge/recall/2")
     tab.resize(each(320, 390), 800)
@@ -207,7 +207,7 @@ test "case 2: a long note fits on a phone" {
   })
 }
 
-test "case 2: a printout has the whole sheet, and none of the app's menus or buttons" {
+test "a printout has the whole sheet, and none of the app's menus or buttons" {
   play(() => {
     tab = cass_and_ann_with_notes().1.open_tab("/gauge/recall/2")
     tab.resize(718, 1047)  // A4, less its margins
@@ -250,14 +250,14 @@ fn bo_stands_in_for_cy() -> (TestClient, TestClient, TestClient) {
   (cass, bo, cy)
 }
 
-test "case 3: a week that a standby took is on the sheet in his name" {
+test "a week that a standby took is on the sheet in his name" {
   play_rigged(() => {
     tab = bo_stands_in_for_cy().0.open_tab("/gauge/recall/2")
     expect table_rows(tab) == [anns_line, bos_line]
   })
 }
 
-test "case 4: a week that she kept the gauge into has no days of its own" {
+test "a week that she kept the gauge into has no days of its own" {
   play(() => {
     (cass, ann) = (open_desk(), joined("ann"))
     win(ann, 1)
@@ -304,7 +304,7 @@ test "her note for a week that she lost or gave up isn't put on its borrower's l
 
 const no_such_sheet = "There's no recall sheet for that check."
 
-test "case 5: a corrected pass has a sheet, with its true errors and the loans on both sides" {
+test "a corrected pass has a sheet, with its true errors and the loans on both sides" {
   play(() => {
     (cass, ann, bo, cy) = (open_desk(), joined("ann"), joined("bo"), joined("cy"))
     enter(cy, 3)
@@ -314,11 +314,7 @@ test "case 5: a corrected pass has a sheet, with its true errors and the loans o
 
     lend_between(cass, 3, 22, 24)
     go_to(march(25, 9))
-    seen = calls.Seen.of(cass.send(Server.corrections.preview(2)))
-    cass.send(Server.corrections.correct(seen, TrueSheet {
-      readings: drifted,
-      reason: "Digits swapped",
-    }))
+    correct_check(cass, 2)
 
     tab = ann.open_tab("/gauge")
     tab.click("Recall sheet for B-2")
@@ -329,7 +325,7 @@ test "case 5: a corrected pass has a sheet, with its true errors and the loans o
       "+0.044",
       "+0.083",
       "Errors are in bar. The tolerance is 0.050 bar.",
-      "Corrected on Mar 25, 2027. Reason: Digits swapped",
+      "Corrected on Mar 25, 2027. Reason: Two digits were swapped.",
       "Last good check: B-1 of Mar 1, 2027",
     ]
     expect table_rows(tab) == [
@@ -340,7 +336,7 @@ test "case 5: a corrected pass has a sheet, with its true errors and the loans o
   })
 }
 
-test "case 6: a second failure put no work in doubt, and the first keeps its lines" {
+test "a second failure put no work in doubt, and the first keeps its lines" {
   play(() => {
     (cass, ann, bo) = (open_desk(), joined("ann"), joined("bo"))
     two_loans_and_a_check(cass, ann, bo)
@@ -355,7 +351,7 @@ test "case 6: a second failure put no work in doubt, and the first keeps its lin
   })
 }
 
-test "case 6: the very first check has no good one before it" {
+test "the very first check has no good one before it" {
   play(() => {
     (cass, _) = invited("cass", :custodian)
     record_sheet(cass, "B-1", drifted)
@@ -365,7 +361,7 @@ test "case 6: the very first check has no good one before it" {
   })
 }
 
-test "case 7: a member is told when there's no sheet, and a visitor sees only the sign-in" {
+test "a member is told when there's no sheet, and a visitor sees only the sign-in" {
   play(() => {
     (cass, ann, bo) = (open_desk(), joined("ann"), joined("bo"))
     two_loans_and_a_check(cass, ann, bo)

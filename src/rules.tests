@@ -39,6 +39,7 @@ const ann = Actor { id: "ann" }
 const bo = Actor { id: "bo" }
 const custodian = Actor { id: "cus", role: :custodian }
 const march_8 = date("2027-03-08")
+const march_15 = date("2027-03-15")
 
 fn add_entry(edit db: State, id: Str) { db.entries.put((march_8, id), Entry {}) }
 
@@ -217,6 +218,17 @@ fn won_after(results: [Readings]) -> State {
   var db = ann_and_bo_entered()
   draw(edit db)
   for readings in results { record(edit db, readings) }
+  db
+}
+
+// Ann has won, and these loans of earlier weeks have started since the only check.
+fn won_after_loans(earlier: [(Str, LoanStatus)]) -> State {
+  var db = won_after([good])
+  handover = Handover { at: Moment.epoch(), check_number: 1 }
+  for index, (borrower_id, status) in earlier {
+    db.loans.put(calendar.weeks_after(march_8, -1 - index), Loan { borrower_id, status, handover })
+  }
+
   db
 }
 
@@ -407,6 +419,8 @@ test "a failure that's recorded again refunds nobody" {
   })
 }
 
+const only_borrowers = "a failure enters only its borrowers, for the next week to close"
+
 test "only a failure makes an entry for someone" {
   automatic = Entry { is_automatic: true }
   expect breaks(
@@ -589,9 +603,6 @@ fn Team.fail_and_enter(self, keys: [(Week, Text)], is_next_week_drawn: Bool = fa
   })
 }
 
-const only_borrowers = "a failure enters only its borrowers, for the next week to close"
-const march_15 = date("2027-03-15")
-
 test "a failure enters each of its borrowers for the next week, and makes no other entry" {
   team = Team()
   hers = (march_15, team.borrower_id)
@@ -639,17 +650,6 @@ fn is_refunded(won: State) -> Bool {
 fn won_with_checks(results: [(Readings, Moment)]) -> State {
   var db = won_after([])
   for (readings, at) in results { record(edit db, readings, at: at) }
-  db
-}
-
-// Ann has won, and these loans of earlier weeks have started since the only check.
-fn won_after_loans(earlier: [(Str, LoanStatus)]) -> State {
-  var db = won_after([good])
-  handover = Handover { at: Moment.epoch(), check_number: 1 }
-  for index, (borrower_id, status) in earlier {
-    db.loans.put(calendar.weeks_after(march_8, -1 - index), Loan { borrower_id, status, handover })
-  }
-
   db
 }
 
