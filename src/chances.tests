@@ -5,9 +5,9 @@ import server/scenarios { TestClient, becomes_true, wait }
 import ../share/bench { drifted, good }
 import ./helpers/accounts { joined, load_sample, sample_member, signed_in }
 import ./helpers/clock { close_week, go_to, march, week }
-import ./helpers/shown { chances, lots_in, outcome }
+import ./helpers/shown { chances, lots_in, outcome, table_rows }
 import ./helpers/steps {
-  borrow, enter, give_up, lend, open_desk, receive, record_sheet, say_no, say_yes, withdraw,
+  borrow, enter, give_up, lend, open_desk, receive, record_sheet, say_no, say_yes, win, withdraw,
 }
 import ./helpers/stories { after_one_draw }
 import ./lottery
@@ -88,6 +88,42 @@ test "the first screen follows a winner's loan, and tells a loser who won" {
     expect becomes_true(10s, () => won.is_visible("This week is yours"))
     lend(cass, 1)
     expect becomes_true(10s, () => won.is_visible("You have the gauge"))
+  })
+}
+
+test "a winner is told when the gauge isn't ready, and when it is, and may still not collect it" {
+  play(() => {
+    (cass, bo) = (open_desk(), joined("bo"))
+    for number in 1..=3 { borrow(bo, cass, number) }
+    ann = joined("ann")
+    win(ann, 4)
+    tab = ann.open_tab("/")
+    expect tab.texts(css(".own-loan :is(h2, p)"))[..2]
+      == ["This week is yours", "Mar 29 – Apr 4. The gauge isn't ready yet."]
+    expect ann.open_tab("/gauge").is_visible("The gauge is due for a check")
+
+    record_sheet(cass, "B-2", good)
+    wait(5s)
+    expect tab.is_visible("Mar 29 – Apr 4. Collect the gauge from the custodian.")
+    tab.click(css(".own-loan"))
+    expect tab.is_visible("You spent no extra lots on it, so there's nothing to get back.")
+    expect tab.is_visible("Give it up")
+
+    go_to(calendar.ends(week(4)) + 9h)
+    expect table_rows(ann.open_tab("/results"))[0]
+      == "Mar 29 – Apr 4, 2027 | ann | 100% | 1 | Not collected"
+  })
+}
+
+test "a priority draw tells her that she comes first, and him why he can't win" {
+  play(() => {
+    (cass, ann, bo) = (open_desk(), joined("ann"), joined("bo"))
+    borrow(ann, cass, 1)
+    record_sheet(cass, "B-2", drifted)
+    enter(bo, 2)
+    expect headline(ann.open_tab("/")) == "100% You're owed a repeat loan, so you come first."
+    expect headline(bo.open_tab("/"))
+      == "0% A repeat loan comes first. Entering still earns you one more lot."
   })
 }
 

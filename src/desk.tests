@@ -6,7 +6,7 @@ import ./helpers/accounts { invited, joined, sign_in_by_form }
 import ./helpers/clock { close_week, go_to, week }
 import ./helpers/forms { review_check, type_readings }
 import ./helpers/shown { lots_in }
-import ./helpers/steps { borrow, enter, lend, open_desk, receive, record_sheet, win }
+import ./helpers/steps { borrow, enter, give_up, lend, open_desk, receive, record_sheet, win }
 import ./main { play }
 
 with scenarios
@@ -24,6 +24,19 @@ test "a loan is handed over once, in its own week, and taken back once" {
     receive(cass, 1)
     expect lend(cass, 1) fails e and e.message == "That loan has already been handed over."
     expect receive(cass, 1) fails e and e.message == "The gauge isn't out on that loan."
+  })
+}
+
+test "if the clock is set back to before a week that has lapsed, it can't be lent or given up" {
+  play(() => {
+    (cass, ann) = (open_desk(), joined("ann"))
+    win(ann, 1)
+    go_to(calendar.ends(week(1)))
+    go_to(calendar.starts(week(1)) + 1h)
+    expect lend(cass, 1) fails e and e.message == "That week is over."
+    go_to(calendar.starts(week(1)) - 1h)
+    expect lend(cass, 1) fails e and e.message == "That week hasn't begun yet."
+    expect give_up(ann, 1) fails e and e.message == "That week is over."
   })
 }
 

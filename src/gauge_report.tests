@@ -1,6 +1,6 @@
-import test_tabs { css }
+import test_tabs { BrowserTab, css }
 import server/scenarios { becomes_true, wait }
-import ../share/bench { drifted }
+import ../share/bench { drifted, good }
 import ./helpers/accounts { joined, load_sample, sample_member }
 import ./helpers/clock { close_week, week }
 import ./helpers/steps { enter, open_desk, record_sheet, win }
@@ -61,5 +61,22 @@ test "each check shows its errors, and a failure shows whose work it put in doub
     expect tab.count(css(".drift circle")) == 5
     expect tab.attribute(css(".drift .failed"), "cx") == "298"
     expect tab.attribute(css(".drift .failed"), "cy") == "-72"
+  })
+}
+
+fn checks_listed(tab: BrowserTab) -> List<Int> {
+  tab.texts(css(".check h3")).filter_map(heading => heading.words().list()[1].to_int())
+}
+
+test "the latest five checks are listed until she asks for more, and the latest ten are charted" {
+  play(() => {
+    cass = open_desk()
+    for number in 2..=11 { record_sheet(cass, "B-{number}", good) }
+    tab = cass.open_tab("/gauge")
+    expect checks_listed(tab) == [11, 10, 9, 8, 7] and tab.count(css(".drift circle")) == 10
+    expect tab.texts(css(".drift text:not(.scale)")).join(" ") == "2 3 4 5 6 7 8 9 10 11"
+    tab.click("Show earlier checks")
+    expect checks_listed(tab) == [11, 10, 9, 8, 7, 6, 5, 4, 3, 2, 1]
+    expect not tab.is_visible("Show earlier checks")
   })
 }

@@ -5,7 +5,8 @@ import ../share/calendar
 import ./corrections { TrueSheet }
 import ./helpers/accounts { invited, joined, sign_in_by_form, signed_in }
 import ./helpers/clock { close_week, go_to, march, week }
-import ./helpers/mailbox { mail_counts }
+import ./helpers/forms { review_correction }
+import ./helpers/mailbox { last_mail, mail_counts }
 import ./helpers/shown { holding, lots_in, notices_to, outcome, saved_rows, table_rows }
 import ./helpers/steps {
   borrow, correct_check, enter, give_up, lend, lend_between, open_desk, receive, record_sheet,
@@ -483,24 +484,72 @@ test "so does a failure or a correction after that week was called off, and a pa
   })
 }
 
+// A failure has entered Ann for Mar 22–28, and she has won it with 3 lots. She had the gauge from
+// Mar 15 to Mar 26, so she never collected that week. It's now Mar 29, and it has been called off.
+fn kept_into_a_called_off_week() -> Cast {
+  cast = Cast([3, 1, 1])
+  Cast { cass, ann, .. } = cast
+  win(ann, 1)
+  enter(ann, 2)
+  lend_between(cass, 1, 8, 10)
+  go_to(march(13, 9))
+  record_sheet(cass, "B-2", drifted)
+  record_sheet(cass, "B-3", good)
+  write_note(ann, 3, "Dairy")
+  lend_between(cass, 2, 15, 26)
+  expect lots_in(cass, 3) == ["ann 3"] and holding(ann) == (1, 0)
+  go_to(march(29, 9))
+  cast
+}
+
 test "a called-off week goes in doubt without giving back her lots or her priority again" {
   play_rigged(() => {
-    Cast { cass, ann, .. } = Cast([3, 1, 1])
-    win(ann, 1)
-    enter(ann, 2)
-    lend_between(cass, 1, 8, 10)
-    go_to(march(13, 9))
-    record_sheet(cass, "B-2", drifted)
-    record_sheet(cass, "B-3", good)
-    write_note(ann, 3, "Dairy")
-    lend_between(cass, 2, 15, 26)
-    expect lots_in(cass, 3) == ["ann 3"] and holding(ann) == (1, 0)
-
-    go_to(march(29, 9))
+    Cast { cass, ann, .. } = kept_into_a_called_off_week()
     expect jobs_of(ann) == ["Called off", "Dairy"] and holding(ann) == (3, 1)
     record_sheet(cass, "B-4", drifted)
     expect listed(cass, 4) == ["03-15 ann", "03-22 ann"]
     expect jobs_of(ann) == ["In doubt", "Dairy"] and holding(ann) == (3, 2)
+  })
+}
+
+test "her statement, her notice and her mail then put its one refund down to the drift" {
+  play_rigged(() => {
+    Cast { cass, ann, .. } = kept_into_a_called_off_week()
+    before = ann.open_tab("/lots").texts(css(".statement li"))
+    expect before[0] == "Refund: the loan was called off Mar 22 – 28, 2027 +2"
+    expect before.count(line => line.starts_with("Refund") and line.contains("Mar 22 – 28")) == 1
+
+    since = checkpoint()
+    record_sheet(cass, "B-4", drifted)
+    wait(1m)
+    tab = ann.open_tab("/lots")
+    expect tab.is_visible("You hold 3 lots")
+    expect tab.texts(css(".statement li")).filter(line => line.contains("Mar 22 – 28"))
+      == ["Refund: the gauge had drifted Mar 22 – 28, 2027 +2", "Won the draw Mar 22 – 28, 2027 −2"]
+
+    expect tab.texts(css(".statement li"))[0].starts_with("Refund: the gauge had drifted Mar 22")
+    tab.visit("/")
+    expect tab.has_text(css(".doubt", showing: "Mar 22 – 28"), "You were given back your 2 lots,")
+    expect last_mail(since, "ann", about: "week of 2027-03-22 is in doubt")
+      .contains("You were given back the 2 extra lots that you spent,")
+  })
+}
+
+test "a correction names her once, tells her of both weeks, and keeps the second from starting" {
+  play_rigged(() => {
+    Cast { cass, ann, .. } = ann_wins_two_weeks()
+    go_to(march(19, 9))
+    receive(cass, 1)
+    record_sheet(cass, "B-2", good)
+    tab = cass.open_tab("/gauge/correct/2")
+    review_correction(tab, "200.083", "A slip")
+    expect tab.has_text(css("dialog"), "bar. ann will be told that their work is in doubt")
+    tab.click("Record the correction")
+    expect notices_to(ann) == ["03-08 0.083 +2", "03-15 0.083 +0"] and holding(ann) == (3, 2)
+
+    record_sheet(cass, "B-3", good)
+    expect lend(cass, 2) fails e
+      and e.message == "That week is in doubt, since the gauge was kept into it."
   })
 }
 

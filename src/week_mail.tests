@@ -1,8 +1,8 @@
 import server/scenarios { checkpoint, kill, set_peer, start, wait }
 import ./helpers/accounts { id_of, signed_in }
 import ./helpers/clock { close_week }
-import ./helpers/mailbox { last_mail, mail_counts, restore_relay }
-import ./helpers/steps { enter, give_up, say_yes, write_note }
+import ./helpers/mailbox { all_mail, last_mail, mail_counts, restore_relay }
+import ./helpers/steps { enter, give_up, lend, say_yes, win, write_note }
 import ./helpers/stories { Cast }
 import ./main { play_rigged }
 import ./people
@@ -38,6 +38,24 @@ test "a winner's mail outlasts an outage, and doesn't invite her to give the wee
     start([])
     wait(5m)
     expect mail_counts(since)[0] == 1 and not last_mail(since, "ann").contains("give it up")
+  })
+}
+
+test "a winner's mail that's held up until her handover only links to the week's page" {
+  play_rigged(() => {
+    Cast { cass, ann, .. } = Cast([1, 1, 1])
+    set_peer("smtp", :down)
+    win(ann, 1)
+    lend(cass, 1)
+    since = restore_relay()
+    sent = last_mail(since, "ann")
+    expect all_mail(since).size == 1
+    expect sent.header("subject") == "You've won the week of 2027-03-08"
+    expect sent.body.lines().filter(line => not line.is_blank()) == [
+      "You won the draw for the reference gauge, for the week of 2027-03-08.",
+      "You can see what has become of it here:",
+      "https://app.example/weeks/2027-03-08",
+    ]
   })
 }
 
