@@ -59,35 +59,6 @@ pub fn loan_out(db: State) -> (Week, Loan)? {
   db.loans.find(it => it.out, true)
 }
 
-// Whether it has stood failed at any time from `moment` until now.
-pub fn has_stood_failed_since(db: State, moment: Moment) -> Bool {
-  claim result == rules.has_failure_from(db.checks.all().values(), moment)
-
-  checks = db.checks.all().values()
-  for at, check in reverse checks {
-    invariant every later in checks[at..] { later.is_good() and later.at > moment }
-
-    if not check.is_good() { return true }
-    if check.at <= moment { return false }
-  }
-
-  false
-}
-
-// Whether, at a past moment, it was out on a loan that has since ended, or was due for a check.
-pub fn was_out_or_due_at(db: State, moment: Moment) -> Bool {
-  standing = db.checks.all().values().find_last_where(it => it.at <= moment) else return true
-  db.loans.count_by(it => it.lent_under, standing + 1) >= bench.loans_per_check
-    or db.loans.all().values().any(loan => was_out_at(loan, moment))
-}
-
-// Whether a member still had it, from a loan that has since ended, as a week began.
-pub fn was_kept_into(db: State, week: Week, member_id: Str) -> Bool {
-  db.loans.all()
-    .values()
-    .any(it => it.borrower_id == member_id and was_out_at(it, calendar.starts(week)))
-}
-
 // The weeks whose loans have started since the latest check.
 pub fn lent_since_check(db: State) -> List<Week> {
   claim result.size == db.loans.count_by(it => it.lent_under, db.checks.size())
@@ -128,7 +99,7 @@ pub fn handover_since(db: State, week: Week, since: Int) -> Handover? {
         and it.status is not :in_doubt
         and it.handover is some(earlier)
         and since <= earlier.check_number <= latest
-        and was_out_at(it, calendar.starts(week))
+        and it.was_out_at(calendar.starts(week))
     })?.handover
 }
 
@@ -165,9 +136,4 @@ fn judged_under(db: State, number: Int, under: Int) -> List<Week> {
 
   if judge_of_loans(db, under) != number { return [] }
   db.loans.all_with_key(it => it.lent_under, under).keys()
-}
-
-fn was_out_at(loan: Loan, moment: Moment) -> Bool {
-  (some(handover), some(returned_at)) = (loan.handover, loan.returned_at) else return false
-  handover.at < moment < returned_at
 }

@@ -1,4 +1,4 @@
-// The steps of a week's loan.
+// Handing the gauge over for a week, and taking it back.
 import calls
 import ../share/calendar { Week }
 import ./gauge
@@ -43,32 +43,4 @@ pub fn finish(edit db: State, week: Week, now: Moment) {
   loan.status = :returned
   loan.returned_at = now
   db.loans.put(week, loan)
-}
-
-// Closes a loan whose week has ended without a handover.
-pub fn lapse(edit db: State, week: Week) {
-  var loan = db.loans.get(week) else panic("a loan that's due is there")
-  if loan.status is not :reserved { panic("only a reserved loan is due to lapse") }
-
-  loan.status = if is_excused(db, week, loan) { :called_off } else { :uncollected }
-  db.loans.put(week, loan)
-}
-
-// Nobody loses her lots for a week that she could hardly have used, or didn't ask for.
-fn is_excused(db: State, week: Week, loan: Loan) -> Bool {
-  claim if rules.is_owed_refund(db, week, loan) returns is_owed { result == is_owed }
-
-  if gauge.loan_out(db) is some((_, earlier)) { return earlier.borrower_id != loan.borrower_id }
-
-  monday = calendar.starts(week)
-  was_drawn_late = db.draws.get(week) is some(draw) and draw.drawn_at >= monday
-  was_held = gauge.hold(db) is not none or gauge.has_stood_failed_since(db, monday)
-  loan.is_automatic or was_drawn_late or was_held or was_ready_late(db, week, loan)
-}
-
-fn was_ready_late(db: State, week: Week, loan: Loan) -> Bool {
-  claim result == rules.was_kept_waiting(db, week, loan)
-
-  gauge.was_out_or_due_at(db, calendar.thursday(week))
-    and not gauge.was_kept_into(db, week, loan.borrower_id)
 }

@@ -285,8 +285,8 @@ pub fn lapses_are_fair(before: State, after: State, tx: Tx) -> Bool {
   })
 }
 
-// This and its helpers read the rows themselves. If they called loans.stet or gauge.stet, a mistake
-// there would be in the rule too.
+// This and its helpers read the rows themselves. If they called lapses.stet or gauge.stet, a
+// mistake there would be in the rule too.
 pub fn is_owed_refund(db: State, week: Week, loan: Loan) -> Bool {
   loans = db.loans.all().values()
   if loans.any(other => other.status is :out and other.borrower_id == loan.borrower_id) {

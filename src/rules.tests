@@ -6,6 +6,7 @@ import server/private_rows { Private }
 import ../share/bench { drifted, good, Readings }
 import ../share/calendar { date }
 import ./checks
+import ./lapses
 import ./loans
 import ./lottery { Stake }
 import ./offers
@@ -633,13 +634,13 @@ test "a failure doesn't enter a borrower who has left" {
 
 const at_weeks_end = Actor { ..server, now: calendar.ends(march_8) }
 
-// Expects the rules to allow just one way of closing Ann's loan, which `loans.lapse` takes, and
+// Expects the rules to allow just one way of closing Ann's loan, which `lapses.lapse` takes, and
 // returns whether that's a refund.
 fn is_refunded(won: State) -> Bool {
   var lapsed = copy won
-  loans.lapse(edit lapsed, march_8)
+  lapses.lapse(edit lapsed, march_8)
   is_called_off = standings.loan_of(lapsed, march_8).status is :called_off
-  expect is_allowed(won, at_weeks_end, db => loans.lapse(edit db, march_8))
+  expect is_allowed(won, at_weeks_end, db => lapses.lapse(edit db, march_8))
   expect breaks("a lapsed loan", won, at_weeks_end, db => {
     set_status(edit db, if is_called_off { :uncollected } else { :called_off })
   })
@@ -659,7 +660,7 @@ test "a loan doesn't lapse until its week has ended" {
     "a lapsed loan",
     won_after([each(good, drifted)]),
     early,
-    db => loans.lapse(edit db, march_8),
+    db => lapses.lapse(edit db, march_8),
   )
 }
 
@@ -925,7 +926,7 @@ test "a draw, a lapse, a handover and a check each wait for an earlier draw" {
     at_weeks_end,
     db => schedule.draw(edit db, march_15, 0, at_weeks_end.now, _ => 0),
   )
-  expect breaks(rule, behind, at_weeks_end, db => loans.lapse(edit db, march_8))
+  expect breaks(rule, behind, at_weeks_end, db => lapses.lapse(edit db, march_8))
   expect breaks(rule, behind, late, db => loans.start(edit db, march_8, late.now))
   expect breaks(rule, behind, late, db => record(edit db, drifted, at: late.now))
 }
@@ -941,7 +942,7 @@ test "a draw waits for an earlier loan to lapse, since that may be a refund" {
     late,
     db => schedule.draw(edit db, march_22, 0, late.now, _ => 0),
   )
-  loans.lapse(edit behind, march_8)
+  lapses.lapse(edit behind, march_8)
   expect is_allowed(behind, late, db => schedule.draw(edit db, march_22, 0, late.now, _ => 0))
 }
 

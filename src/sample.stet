@@ -7,6 +7,7 @@ import ../share/calendar { Week }
 import ./access
 import ./checks
 import ./gauge
+import ./lapses
 import ./loans
 import ./lottery
 import ./sample_story { PastCheck, PastWeek, Technician }
@@ -77,7 +78,7 @@ fn replay(edit db: State, cast: Cast, first_open: Week) {
       record_check(edit db, cast, week, check)
     }
 
-    if not is_lent { loans.lapse(edit db, week) }
+    if not is_lent { lapses.lapse(edit db, week) }
   }
 
   for index, entrants in sample_story.coming {

@@ -7,6 +7,7 @@ import server/jobs
 import server/saved_state { Tx }
 import ../share/calendar { Week }
 import ./invariants
+import ./lapses
 import ./loans
 import ./lottery
 import ./rules
@@ -65,7 +66,7 @@ pub fn draw(edit db: State, week: Week, lot: Size, now: Moment, pick: fn(Size) -
 
 fn lapse_at_end(edit db: State, edit tx: Tx, week: Week) {
   wait_for_turn(db, calendar.ends(week), tx.now)
-  loans.lapse(edit db, week)
+  lapses.lapse(edit db, week)
 }
 
 // When the earliest of the work that's still to do is due.

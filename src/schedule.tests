@@ -6,6 +6,7 @@ import ./helpers/accounts { joined }
 import ./helpers/clock { close_week, go_to, week }
 import ./helpers/shown { lots_in, outcome }
 import ./helpers/steps { enter, withdraw, write_note }
+import ./lapses
 import ./main { play }
 import ./weeks
 
@@ -159,7 +160,7 @@ fn three_two_and_one() -> State {
 
   draw(edit db, week(1), 1, calendar.closes(week(1)), _ => 0)
   draw(edit db, week(2), 3, calendar.closes(week(2)), _ => 0)
-  loans.lapse(edit db, week(1))
+  lapses.lapse(edit db, week(1))
   db
 }
 

@@ -6,6 +6,7 @@ import ./checks
 import ./corrections
 import ./giving_up
 import ./helpers/clock { week }
+import ./lapses
 import ./loans
 import ./offers
 import ./recall_sheet
@@ -228,7 +229,7 @@ fn run_week(edit db: State, edit ledger: Ledger, monday: Week, plan: Plan) {
   if is_lent or is_recalled or paid is none { return }
   if ledger.may_lend() and not is_checked_late { was_ready_in_time = true }
 
-  loans.lapse(edit db, monday)
+  lapses.lapse(edit db, monday)
   was_held = ledger.holder?.0 != borrower and (has_stood_failed or not ledger.may_lend())
   if was_held or not (was_ready_in_time or had_it_on_monday) {
     ledger.add(borrower, spent.extra_lots, spent.repeats_owed)

@@ -81,6 +81,12 @@ pub fn Loan.taken_with(self) -> Stake? {
   if @release?.fate is some(:taken(stake)) { stake } else { none }
 }
 
+// Whether she had the gauge from this loan at a past moment, and has since brought it back.
+pub fn Loan.was_out_at(self, moment: Moment) -> Bool {
+  (some(handover), some(returned_at)) = (@handover, @returned_at) else return false
+  handover.at < moment < returned_at
+}
+
 // This tells the two due indexes apart.
 pub data OfferEnds {}
 

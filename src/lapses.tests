@@ -1,4 +1,5 @@
 // What happens to a win that never becomes a loan.
+import calls
 import sim
 import server/scenarios { TestClient, kill, move_clock, wait }
 import ../share/bench { drifted, good }
