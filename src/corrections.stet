@@ -4,6 +4,7 @@ import server/backend { Staff, Tx }
 import ../share/bench { Readings }
 import ./account
 import ./checks
+import ./doubts
 import ./gauge
 import ./loans
 import ./schedule
@@ -15,7 +16,7 @@ pub fn refusal(db: State, number: Int) -> Text? {
     return "That pass has already been corrected."
   }
 
-  if gauge.last_pass(db) != number {
+  if checks.last_pass(db) != number {
     return "Only the last pass that was recorded can be corrected."
   }
 
@@ -37,7 +38,7 @@ pub data Preview {
 
 fn Preview.new(db: State, number: Int) -> Preview {
   check = db.checks.get(number) else fail calls.not_found("There's no such check.")
-  weeks = gauge.open_to_doubt(db, gauge.last_good_before(db, number))
+  weeks = doubts.open_to_doubt(db, checks.last_good_before(db, number))
   Preview {
     number,
     sheet: check.sheet,
@@ -81,5 +82,5 @@ export mutation correct(
   }
 
   doubted = checks.correct(edit db, number, correction)
-  checks.recall(edit db, edit tx, doubted)
+  doubts.recall(edit db, edit tx, doubted)
 }

@@ -5,6 +5,7 @@ import ../share/bench { Readings }
 import ../share/calendar { Week }
 import ./account
 import ./checks
+import ./doubts
 import ./gauge
 import ./loans
 import ./schedule
@@ -59,5 +60,5 @@ export mutation record_check(
 
   check = Check { sheet, readings, remark, custodian_id: tx.user_id, at: tx.now }
   doubted = checks.record(edit db, check)
-  if not readings.passes() { checks.recall(edit db, edit tx, doubted) }
+  if not readings.passes() { doubts.recall(edit db, edit tx, doubted) }
 }

@@ -5,6 +5,7 @@ import ../share/calendar { Week }
 import ./access
 import ./account
 import ./corrections
+import ./doubts
 import ./gauge { Hold }
 import ./loans
 import ./state { LoanStatus, State }
@@ -72,7 +73,7 @@ export query checks(user: User, db: State) -> List<CheckRow> {
       reason: it.reason,
     }),
     may_correct: access.is_custodian(user) and corrections.refusal(db, number) is none,
-    loans: loan_rows(db, user, gauge.judged_by(db, number)),
+    loans: loan_rows(db, user, doubts.cleared_or_doubted_by(db, number)),
   })
 }
 

@@ -2,7 +2,6 @@
 import calls
 import ../share/calendar { Week }
 import ./gauge
-import ./rules
 import ./state { Handover, Loan, State }
 
 pub fn borrower_of(db: State, week: Week) -> Text {

@@ -7,7 +7,7 @@ import server/members { Member }
 import ../share/bench { Bar }
 import ../share/calendar { Week }
 import ./access
-import ./gauge
+import ./doubts
 import ./loans
 import ./mail_settings
 import ./member_mail
@@ -27,7 +27,8 @@ fn notice(db: State, week: Week) -> Notice? {
   loan = try db.loans.get(week)
   if loan.status is not :in_doubt { return none }
 
-  failure = try db.checks.get(gauge.judge_of_loans(db, (try loan.handover).check_number))
+  failure =
+    try db.checks.get(doubts.check_that_clears_or_doubts(db, (try loan.handover).check_number))
   lots_back = (loan.taken_with() else (try db.draws.get(week)).winner).extra_lots
   kept_until = loans.kept_until(week, loan)
   Notice {

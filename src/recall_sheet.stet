@@ -6,7 +6,8 @@ import server/backend { Now }
 import ../share/bench { Readings }
 import ../share/calendar { Week }
 import ./account
-import ./gauge
+import ./checks
+import ./doubts
 import ./invariants
 import ./rules
 import ./state { State }
@@ -38,7 +39,7 @@ export query one(db: State, now: Now, number: Int) -> RecallSheet {
   claim succeeds == (db.checks.row(number) is not none and not rules.is_good(db, number))
   claim if succeeds {
     every week: Week {
-      result.lines.any(it => it.week == week) == gauge.is_judged_by(db, number, week)
+      result.lines.any(it => it.week == week) == doubts.is_cleared_or_doubted_by(db, number, week)
     }
   }
 
@@ -51,7 +52,7 @@ export query one(db: State, now: Now, number: Int) -> RecallSheet {
   check = db.checks.get(number) else fail no_sheet()
   if check.is_good() { fail no_sheet() }
 
-  last_good = db.checks.get(gauge.last_good_before(db, number))
+  last_good = db.checks.get(checks.last_good_before(db, number))
   RecallSheet {
     as_of: now,
     sheet: check.sheet,
@@ -60,7 +61,7 @@ export query one(db: State, now: Now, number: Int) -> RecallSheet {
     readings: check.true_readings(),
     correction: check.correction.map(it => Corrected { at: it.at, reason: it.reason }),
     last_good: last_good.map(it => GoodCheck { sheet: it.sheet, at: it.at }),
-    lines: gauge.judged_by(db, number).map(week => Line(db, week)),
+    lines: doubts.cleared_or_doubted_by(db, number).map(week => Line(db, week)),
   }
 }
 

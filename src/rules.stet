@@ -6,7 +6,7 @@ import server/saved_state { Tx }
 import server/store
 import ../share/calendar { Week }
 import ./access
-import ./gauge
+import ./checks
 import ./roles { Role }
 import ./standings
 import ./state { Check, Draw, Fate, Loan, LoanIndexes, LoanStatus, Note, Offer, State }
@@ -195,7 +195,7 @@ pub fn loans_start_in_turn(before: State, after: State, tx: Tx) -> Bool {
 
     calendar.starts(week) <= tx.now < calendar.ends(week)
       and after.loans.all().to_list().all(((other, it)) => other == week or it.status != :out)
-      and after.loans.count_by(it => it.lent_under, after.checks.size()) <= 3
+      and after.loans.count_by(it => it.lent_after_check, after.checks.size()) <= 3
   })
 }
 
@@ -294,7 +294,7 @@ pub fn is_owed_refund(db: State, week: Week, loan: Loan) -> Bool {
   }
 
   (monday, latest) = (calendar.starts(week), db.checks.size())
-  needs_check = not is_good(db, latest) or db.loans.count_by(it => it.lent_under, latest) >= 3
+  needs_check = not is_good(db, latest) or db.loans.count_by(it => it.lent_after_check, latest) >= 3
   loans.any(other => other.status is :out)
     or needs_check
     or has_failure_from(db.checks.all().values(), monday)
@@ -315,7 +315,7 @@ pub fn was_kept_waiting(db: State, week: Week, loan: Loan) -> Bool {
   standing =
     db.checks.all().values().find_last_where(check => check.at <= thursday) else return true
   loans.any(other => was_out_at(other, thursday))
-    or db.loans.count_by(it => it.lent_under, standing + 1) >= 3
+    or db.loans.count_by(it => it.lent_after_check, standing + 1) >= 3
 }
 
 fn was_out_at(loan: Loan, moment: Moment) -> Bool {
@@ -358,7 +358,7 @@ pub fn checks_are_only_added_to(before: State, after: State, tx: Tx) -> Bool {
 pub fn corrections_fail_the_last_pass(before: State, after: State, tx: Tx) -> Bool {
   after.checks.all_changes(before.checks, (number, _, check) => {
     correction = check?.correction else return true
-    gauge.last_pass(before) == number
+    checks.last_pass(before) == number
       and not correction.readings.passes()
       and correction.custodian_id == tx.user_id
       and correction.at == tx.now
@@ -388,10 +388,10 @@ fn adds_failure(before: State, after: State) -> Bool {
 // If a change corrects a pass, or fails a gauge that had passed, this is the last good check's
 // number.
 fn doubted_since(before: State, after: State) -> Int? {
-  if gauge.last_pass(before) is some(number)
+  if checks.last_pass(before) is some(number)
       and is_good(before, number)
       and not is_good(after, number) {
-    return gauge.last_good_before(before, number)
+    return checks.last_good_before(before, number)
   }
 
   latest = before.checks.size()

@@ -306,7 +306,7 @@ test "only a custodian records a check, and it's never changed" {
   expect breaks(rule, failed, custodian, db => db.checks.remove(1))
 }
 
-fn returned_under_check_1() -> State {
+fn returned_after_check_1() -> State {
   var db = won_after([good])
   force_out(edit db, 1)
   set_status(edit db, :returned)
@@ -314,7 +314,7 @@ fn returned_under_check_1() -> State {
 }
 
 test "a failure puts in doubt every loan since the last good check" {
-  returned = returned_under_check_1()
+  returned = returned_after_check_1()
   expect is_allowed(returned, custodian, db => record(edit db, drifted))
   expect breaks(
     "in doubt every loan",
@@ -326,7 +326,7 @@ test "a failure puts in doubt every loan since the last good check" {
 
 test "no other loan is put in doubt, and a doubt is never lifted" {
   rule = "in doubt only"
-  var cleared = returned_under_check_1(), doubted = returned_under_check_1()
+  var cleared = returned_after_check_1(), doubted = returned_after_check_1()
   expect breaks(rule, cleared, custodian, db => set_status(edit db, :in_doubt))
   record(edit cleared, good)
   expect breaks(rule, cleared, custodian, db => {
@@ -394,7 +394,7 @@ fn mark_read(edit db: State) {
 
 test "only its borrower marks a notice as read, and not before there is one" {
   rule = "marks a notice as read"
-  var doubted = returned_under_check_1()
+  var doubted = returned_after_check_1()
   expect breaks(rule, doubted, ann, mark_read)
   record(edit doubted, drifted)
   expect is_allowed(doubted, ann, mark_read)
@@ -407,7 +407,7 @@ test "a sheet is recorded once, however it's spelled" {
   })
 }
 
-// Valid rows leave such a failure no loan to refund, so these have one that began under the
+// Valid rows leave such a failure no loan to refund, so these have one that began after the
 // failure.
 test "a failure that's recorded again refunds nobody" {
   var failed = won_after([drifted])
@@ -532,7 +532,7 @@ test "a correction waits for the gauge to come back, and for an overdue draw" {
 
 test "a correction puts in doubt the loans on both sides of the pass, and none before those" {
   later_passes = each(0..=2)
-  var returned = returned_under_check_1()
+  var returned = returned_after_check_1()
   for _ in 0..later_passes { record(edit returned, good) }
   leaving = first_broken(returned, custodian, db => force_correction(edit db, 1 + later_passes))
   doubting = first_broken(returned, custodian, db => {

@@ -44,7 +44,7 @@ pub table LoanStatus | is_refunded: Bool {
   given_up           | false
 }
 
-// `check_number` is the passing check that the gauge went out under.
+// `check_number` is that of the last check before the handover, which passed.
 pub data Handover { at: Moment, check_number: Int }
 
 // `place` is the standby's in the draw's order, from 0.
@@ -92,7 +92,7 @@ pub data OfferEnds {}
 
 pub data LoanIndexes {
   out: store.Index<Bool>,
-  lent_under: store.Index<Int>,
+  lent_after_check: store.Index<Int>,
   reserved: store.Index<Week>,
   lapses: store.Due,
   unread_by: store.Index<Text>,
@@ -114,7 +114,7 @@ pub LoanIndexes is store.Indexes<Week, Loan> {
 
     if loan.status is :out { @out.add_unique(true) }  // There's only one gauge.
     if loan.status is :in_doubt and not loan.is_notice_read { @unread_by.add(loan.borrower_id) }
-    if loan.handover is some(handover) { @lent_under.add(handover.check_number) }
+    if loan.handover is some(handover) { @lent_after_check.add(handover.check_number) }
   }
 }
 
