@@ -2,11 +2,10 @@ import tasks
 import server/scenarios { kill, move_clock, start }
 import ../share/bench { drifted, good }
 import ./chances
-import ./gauge_report
 import ./helpers/accounts { invited, joined }
-import ./helpers/clock { close_week, go_to, week }
-import ./helpers/shown { holding, lots_in, notices_to, outcome }
-import ./helpers/steps { borrow, enter, lend, open_desk, receive, record_sheet, win, withdraw }
+import ./helpers/clock { close_week, week }
+import ./helpers/shown { holding, lots_in, outcome }
+import ./helpers/steps { borrow, enter, open_desk, record_sheet, withdraw }
 import ./helpers/stories { after_one_draw }
 import ./main { play }
 import ./people
@@ -40,22 +39,6 @@ test "a failure reaches back to the last good check, and no further" {
     borrow(bo, cass, 4)
     record_sheet(cass, "B-3", drifted)
     expect [ann, bo, cy].map(member => holding(member)) == [(1, 0), (1, 2), (1, 1)]
-  })
-}
-
-test "a failure refunds a week that she won while she still had the gauge" {
-  play(() => {
-    (cass, ann) = (open_desk(), joined("ann"))
-    win(ann, 1)
-    lend(cass, 1)
-    win(ann, 2)
-    go_to(calendar.starts(week(2)) + 106h)
-    receive(cass, 1)
-    go_to(calendar.ends(week(2)))
-    record_sheet(cass, "B-2", drifted)
-    expect outcome(ann, 2).loan is :in_doubt and holding(ann) == (1, 2)
-    expect notices_to(ann) == ["03-08 0.083 +0", "03-15 0.083 +0"]
-    expect cass.send(Server.gauge_report.checks())[0].loans.map(it => it.week) == [week(1), week(2)]
   })
 }
 

@@ -4,6 +4,7 @@ import server/backend { Tx }
 import ../share/calendar { Week }
 import ./access
 import ./invariants
+import ./kept_weeks
 import ./loans
 import ./notices
 import ./rules
@@ -17,8 +18,7 @@ pub fn open_to_doubt(db: State, since: Int) -> List<Week> {
 }
 
 // The handover by which a week's borrower had the gauge, if that was since check `since` and her
-// loan isn't in doubt yet. It's an earlier loan's if she hasn't collected it, but still had it as
-// the week began. That loan mustn't be in doubt yet either, since a failure isn't revisited.
+// loan isn't in doubt yet. For a kept week, it's an earlier loan's.
 fn handover_since(db: State, week: Week, since: Int) -> Handover? {
   claim (result is not none)
     == (db.loans.row(week) is some(won) and rules.is_open_to_doubt(db, week, won, since))
@@ -29,23 +29,11 @@ fn handover_since(db: State, week: Week, since: Int) -> Handover? {
     db.checks.row(found.check_number) is some(check) and check.readings.passes()
   }
 
-  (loan, latest) = (try db.loans.get(week), db.checks.size())
+  loan = try db.loans.get(week)
   if loan.status is :in_doubt { return none }
-  if loan.handover is some(own) {
-    return if since <= own.check_number <= latest { own } else { none }
-  }
 
-  if loan.status is :given_up { return none }
-
-  db.loans.all()
-    .values()
-    .first_where(it => {
-      it.borrower_id == loan.borrower_id
-        and it.status is not :in_doubt
-        and it.handover is some(earlier)
-        and since <= earlier.check_number <= latest
-        and it.was_out_at(calendar.starts(week))
-    })?.handover
+  own = loan.handover else return kept_weeks.earlier_handover(db, week, loan, since)
+  if since <= own.check_number <= db.checks.size() { own } else { none }
 }
 
 // A loan's new status is itself the refund, and the debt of a repeat loan (see standings.stet). It
@@ -65,7 +53,7 @@ pub fn put_in_doubt(edit db: State, since: Int) -> List<Week> {
 
   claim every first in result {
     every (week, later) in (old db).loans.entries() {
-      if (old db).loans.row(first) is some(earlier) and rules.is_kept_into(earlier, week, later) {
+      if (old db).loans.row(first) is some(earlier) and rules.is_kept_week(earlier, week, later) {
         db.loans.row(week)?.status == :in_doubt
       }
     }

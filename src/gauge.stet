@@ -31,7 +31,8 @@ pub fn loan_out(db: State) -> (Week, Loan)? {
   db.loans.find(it => it.out, true)
 }
 
-// The weeks whose loans have started since the latest check.
+// The weeks whose handover came after the latest check. Once that check has been corrected, they
+// include any kept weeks that went in doubt with them.
 pub fn lent_since_check(db: State) -> List<Week> {
   claim result.size == db.loans.count_by(it => it.lent_after_check, db.checks.size())
 

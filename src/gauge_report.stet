@@ -17,7 +17,7 @@ pub data LoanRow {
   is_mine: Bool,
   is_taken: Bool,  // by a standby
   status: LoanStatus,
-  kept_until: Moment?,
+  kept_until: Moment?,  // if she brought the gauge back late
   is_notice_read: Bool,
 }
 
@@ -87,7 +87,7 @@ fn loan_rows(db: State, user: User, weeks: [Week]) -> List<LoanRow> {
       is_mine: loan.borrower_id == user.id,
       is_taken: loan.taken_with() is not none,
       status: loan.status,
-      kept_until: loans.kept_until(week, loan),
+      kept_until: loans.late_return(week, loan),
       is_notice_read: loan.is_notice_read,
     }
   })

@@ -17,10 +17,7 @@ pub fn refusal(db: State, member_id: Str, week: Week, now: Moment) -> Text? {
 
   loan = standings.loan_of(db, week)
   if loan.release is not none { return "You've already given that week up." }
-  if loan.is_kept_in_doubt() { return loans.kept_in_doubt }
-  if loan.handover is not none { return "That loan has already been handed over." }
-  if now >= calendar.ends(week) or loan.status is not :reserved { return "That week is over." }
-  none
+  loans.obstacle(week, loan, now).map(why => Text(why.reason()))
 }
 
 // What she spent on the week, and whether giving it up now would bring that back.

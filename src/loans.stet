@@ -2,6 +2,7 @@
 import calls
 import ../share/calendar { Week }
 import ./gauge
+import ./kept_weeks
 import ./state { Handover, Loan, State }
 
 pub fn borrower_of(db: State, week: Week) -> Text {
@@ -9,25 +10,37 @@ pub fn borrower_of(db: State, week: Week) -> Text {
 }
 
 // When the gauge came back, if that was after the loan's week.
-pub fn kept_until(week: Week, loan: Loan) -> Moment? {
+pub fn late_return(week: Week, loan: Loan) -> Moment? {
   if loan.returned_at is some(at) and at >= calendar.ends(week) { at } else { none }
 }
 
-pub const kept_in_doubt = "That week is in doubt, since the gauge was kept into it."
+// Why a week can no longer be handed over, or given up.
+pub type Obstacle = doubted_as_kept | handed_over | given_up | over
+
+pub table Obstacle.reason(self) -> Str {
+  :doubted_as_kept => "That week is in doubt, since the gauge was kept into it."
+  :handed_over     => "That loan has already been handed over."
+  :given_up        => "That week has been given up."
+  :over            => "That week is over."
+}
+
+pub fn obstacle(week: Week, loan: Loan, now: Moment) -> Obstacle? {
+  if kept_weeks.is_in_doubt(loan) { return :doubted_as_kept }
+  if loan.handover is not none { return :handed_over }
+  if loan.status is :given_up { return :given_up }
+  if now >= calendar.ends(week) or loan.status is not :reserved { :over } else { none }
+}
 
 pub fn start(edit db: State, week: Week, now: Moment) {
   var loan = db.loans.get(week) else fail calls.not_found("Nobody has won that week.")
-  if loan.is_kept_in_doubt() { fail calls.invalid(kept_in_doubt) }
-  if loan.handover is not none {
-    fail calls.invalid("That loan has already been handed over.")
+  in_the_way = obstacle(week, loan, now)
+
+  // If the clock has been set back, even a week that has lapsed may not have begun.
+  if now < calendar.starts(week) and in_the_way is none | some(:over) {
+    fail calls.invalid("That week hasn't begun yet.")
   }
 
-  if loan.status is :given_up { fail calls.invalid("That week has been given up.") }
-  if now < calendar.starts(week) { fail calls.invalid("That week hasn't begun yet.") }
-  if now >= calendar.ends(week) or loan.status is not :reserved {
-    fail calls.invalid("That week is over.")
-  }
-
+  if in_the_way is some(why) { fail calls.invalid(why.reason()) }
   if gauge.hold(db) is some(hold) { fail calls.invalid(hold.reason()) }
 
   loan.status = :out

@@ -16,7 +16,7 @@ import ./state { database, State }
 
 pub data Notice {
   key week: Week,
-  kept_until: Moment?,
+  kept_until: Moment?,  // if she brought the gauge back late
   found_at: Moment,
   error: Bar,
   lots_back: Int,
@@ -30,10 +30,9 @@ fn notice(db: State, week: Week) -> Notice? {
   failure =
     try db.checks.get(doubts.check_that_clears_or_doubts(db, (try loan.handover).check_number))
   lots_back = (loan.taken_with() else (try db.draws.get(week)).winner).extra_lots
-  kept_until = loans.kept_until(week, loan)
   Notice {
     week,
-    kept_until,
+    kept_until: loans.late_return(week, loan),
     found_at: failure.at,
     error: failure.true_readings().worst_error(),
     lots_back,

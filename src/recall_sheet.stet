@@ -9,12 +9,13 @@ import ./account
 import ./checks
 import ./doubts
 import ./invariants
+import ./kept_weeks
 import ./rules
-import ./state { State }
+import ./state { Loan, State }
 
 pub data Held { from: Moment, until: Moment }
 
-// `held` is none for a week that she kept the gauge into from an earlier loan.
+// `held` is none for a kept week.
 pub data Line { key week: Week, borrower: Text, held: Held?, is_notice_read: Bool }
 
 pub Line is fields.Fields
@@ -67,14 +68,18 @@ export query one(db: State, now: Now, number: Int) -> RecallSheet {
 
 fn no_sheet() -> calls.CallError { calls.not_found("There's no recall sheet for that check.") }
 
-// A week that she kept the gauge into has the earlier loan's handover, and no return of its own.
 fn Line.new(db: State, week: Week) -> Line {
   loan = db.loans.get(week) else panic("an index found it")
-  handover = loan.handover else panic("the index goes by its handover")
   Line {
     week,
     borrower: account.name_of(db, loan.borrower_id),
-    held: loan.returned_at.map(until => Held { from: handover.at, until }),
+    held: if kept_weeks.is_in_doubt(loan) { none } else { Held(loan) },
     is_notice_read: loan.is_notice_read,
   }
+}
+
+fn Held.new(loan: Loan) -> Held {
+  (some(handover), some(until)) = (loan.handover, loan.returned_at)
+    else panic("a loan that's in doubt was handed over, and has come back")
+  Held { from: handover.at, until }
 }

@@ -152,14 +152,13 @@ fn is_being_taken(was: Loan?, loan: Loan?) -> Bool {
 type Mover = custodian | server | winner | standby | nobody
 
 table mover(from: LoanStatus, to: LoanStatus) -> Mover {
-  :reserved                 | :out                        => :custodian
-  :out                      | :returned                   => :custodian
-  :returned or :uncollected | :in_doubt                   => :custodian
-  :reserved or :called_off  | :in_doubt                   => :custodian
-  :reserved                 | :uncollected or :called_off => :server
-  :reserved                 | :given_up                   => :winner
-  :given_up                 | :reserved                   => :standby
-  _                         | _                           => :nobody
+  :reserved | :out                        => :custodian
+  :out      | :returned                   => :custodian
+  :reserved or :returned or :uncollected or :called_off | :in_doubt => :custodian
+  :reserved | :uncollected or :called_off => :server
+  :reserved | :given_up                   => :winner
+  :given_up | :reserved                   => :standby
+  _         | _                           => :nobody
 }
 
 pub fn loans_move_in_order(before: State, after: State, tx: Tx) -> Bool {
@@ -180,9 +179,7 @@ pub fn loans_move_in_order(before: State, after: State, tx: Tx) -> Bool {
 pub fn loans_start_after_a_pass(before: State, after: State) -> Bool {
   latest = after.checks.size()
   after.loans.all_changes(before.loans, (_, was, loan) => {
-    // `doubts_follow_a_failure` judges the handover that such a loan is given.
-    is_doubted = was?.status != :in_doubt and loan?.status == :in_doubt
-    if is_doubted and was?.handover is none { return true }
+    if is_doubted_as_kept(was, loan) { return true }
 
     if loan?.status != :out or was?.status == :out { return loan?.handover == was?.handover }
     is_good(after, latest) and loan?.handover?.check_number == latest
@@ -418,30 +415,8 @@ pub fn failures_miss_nobody(before: State, after: State) -> Bool {
   })
 }
 
-// This starts from each loan that goes in doubt, so it holds however `is_open_to_doubt` is worded.
-pub fn kept_weeks_follow_their_loan(before: State, after: State) -> Bool {
-  after.loans.all_changes(before.loans, (_, was, loan) => {
-    earlier = was else return true
-    if loan?.status != :in_doubt or earlier.status is :in_doubt { return true }
-
-    before.loans.all().to_list().all(((week, later)) => {
-      not is_kept_into(earlier, week, later) or after.loans.get(week)?.status == :in_doubt
-    })
-  })
-}
-
-// Whether a week is hers, and began while she still had the gauge from `earlier`. One with a
-// handover of its own is a loan like any other.
-pub fn is_kept_into(earlier: Loan, week: Week, loan: Loan) -> Bool {
-  loan.borrower_id == earlier.borrower_id
-    and loan.status is not :given_up
-    and loan.handover is none
-    and was_out_at(earlier, calendar.starts(week))
-}
-
 // Whether a week's borrower has had the gauge as it has been since check `since`, and isn't in
-// doubt for it yet. If she still had it from an earlier loan, she needed no handover to use it, and
-// the week goes in doubt at the same moment as that loan, or never.
+// doubt for it yet. A kept week counts only while its earlier loan does.
 pub fn is_open_to_doubt(db: State, week: Week, loan: Loan, since: Int) -> Bool {
   latest = db.checks.size()
   if loan.status is :in_doubt { return false }
@@ -453,6 +428,34 @@ pub fn is_open_to_doubt(db: State, week: Week, loan: Loan, since: Int) -> Bool {
       and earlier.handover is some(handover)
       and since <= handover.check_number <= latest
       and was_out_at(earlier, calendar.starts(week))
+  })
+}
+
+// ## Kept weeks, which kept_weeks.stet explains
+
+// Whether `week` is a kept week, and `earlier` is the loan that she kept the gauge from.
+pub fn is_kept_week(earlier: Loan, week: Week, loan: Loan) -> Bool {
+  loan.borrower_id == earlier.borrower_id
+    and loan.status is not :given_up
+    and loan.handover is none
+    and was_out_at(earlier, calendar.starts(week))
+}
+
+// Whether a change puts a week in doubt that had no handover. `doubts_follow_a_failure` allows that
+// only of a kept week, and says which handover it may be given.
+fn is_doubted_as_kept(was: Loan?, loan: Loan?) -> Bool {
+  was?.handover is none and was?.status != :in_doubt and loan?.status == :in_doubt
+}
+
+// This starts from each loan that goes in doubt, so it holds however `is_open_to_doubt` is worded.
+pub fn kept_weeks_follow_their_loan(before: State, after: State) -> Bool {
+  after.loans.all_changes(before.loans, (_, was, loan) => {
+    earlier = was else return true
+    if loan?.status != :in_doubt or earlier.status is :in_doubt { return true }
+
+    before.loans.all().to_list().all(((week, later)) => {
+      not is_kept_week(earlier, week, later) or after.loans.get(week)?.status == :in_doubt
+    })
   })
 }
 

@@ -58,8 +58,7 @@ pub data Fate = untaken | offered(Offer) | taken(Stake)
 pub data Release { is_refunded: Bool, fate: Fate }
 
 // Each draw reserves one of these for its winner, and it's reserved again for a standby who takes
-// it. If its borrower hasn't collected it, but still had the gauge from an earlier loan as the week
-// began, a failure gives it that loan's handover as it puts both in doubt.
+// it. One that's in doubt may have another loan's `handover` (see kept_weeks.stet).
 pub data Loan {
   borrower_id: Text,
   is_automatic: Bool = false,  // as the winner's entry was, and false once it's taken
@@ -73,9 +72,6 @@ pub data Loan {
 pub fn Loan.offer(self) -> Offer? {
   if @status is :given_up and @release?.fate is some(:offered(open)) { open } else { none }
 }
-
-// Whether it went in doubt with an earlier loan, and has no handover or return of its own.
-pub fn Loan.is_kept_in_doubt(self) -> Bool { @status is :in_doubt and @returned_at is none }
 
 pub fn Loan.taken_with(self) -> Stake? {
   if @release?.fate is some(:taken(stake)) { stake } else { none }

@@ -14,8 +14,8 @@ pub fn week_span(week: Week) -> Text {
 }
 
 // A loan's week, and when it came back if that was later.
-pub fn loan_span(week: Week, kept_until: Moment?) -> Text {
-  at = kept_until else return week_span(week)
+pub fn loan_span(week: Week, late_return: Moment?) -> Text {
+  at = late_return else return week_span(week)
   "{week_span(week)}, and until {locale.moment_date(at)}"
 }
 

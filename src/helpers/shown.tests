@@ -4,6 +4,7 @@ import server/scenarios { stored_rows, StoredRow, TestClient }
 import ../giving_up { Terms }
 import ../lots
 import ../notices
+import ../recall_sheet
 import ../weeks { Outcome }
 import ./clock { week }
 
@@ -32,6 +33,11 @@ pub fn terms_of(member: TestClient, number: Int) -> Terms {
 // in "03-08 0.083 +2".
 pub fn notices_to(member: TestClient) -> List<Text> {
   member.send(Server.notices.unread()).map(it => "{"{it.week}"[5..]} {it.error} +{it.lots_back}")
+}
+
+// The weeks and borrowers on a check's recall sheet, as in "03-08 ann".
+pub fn recalled_by(member: TestClient, number: Int) -> List<Text> {
+  member.send(Server.recall_sheet.one(number)).lines.map(it => "{"{it.week}"[5..]} {it.borrower}")
 }
 
 // Compare these before and after something that should change nothing.
