@@ -4,8 +4,8 @@ import ../share/calendar { Week }
 import ../share/odds
 import ./access
 import ./account
+import ./loans
 import ./lottery
-import ./standings
 import ./standings { Standings }
 import ./state { State }
 
@@ -58,7 +58,7 @@ fn chance(db: State, held: Standings, member_id: Str, week: Week) -> Chance {
 fn last_loss(db: State, member_id: Str) -> Loss? {
   [(week, draw)] = db.draws.all().reversed().limit(1).to_list() else return none
   has_entered = draw.stakes.any(stake => stake.member_id == member_id)
-  loan = standings.loan_of(db, week)
+  loan = loans.loan_of(db, week)
   if not has_entered or member_id == draw.winner.member_id or member_id == loan.borrower_id {
     return none
   }

@@ -7,7 +7,6 @@ import ./gauge
 import ./loans
 import ./offers
 import ./schedule
-import ./standings
 import ./state { Loan, Release, State }
 import ./week_mail
 
@@ -15,7 +14,7 @@ import ./week_mail
 pub fn refusal(db: State, member_id: Str, week: Week, now: Moment) -> Text? {
   if not access.has_won(db, member_id, week) { return "Only a week's winner can give it up." }
 
-  loan = standings.loan_of(db, week)
+  loan = loans.loan_of(db, week)
   if loan.release is not none { return "You've already given that week up." }
   loans.obstacle(week, loan, now).map(why => Text(why.reason()))
 }
@@ -25,7 +24,7 @@ pub data Terms { week: Week, extra_lots: Int, has_priority: Bool, is_refunded: B
 
 fn Terms.new(db: State, week: Week) -> Terms {
   draw = db.draws.get(week) else panic("she has won it")
-  is_refunded = standings.loan_of(db, week).is_automatic
+  is_refunded = loans.loan_of(db, week).is_automatic
     or draw.drawn_at >= calendar.starts(week)
     or gauge.hold(db) == :failed
 
@@ -60,5 +59,5 @@ export mutation confirm(user: User, edit db: State, edit tx: Tx, seen: Seen<Term
 pub fn release_week(edit db: State, week: Week, now: Moment) {
   fate = offers.offer_to(db, week, 0, now)
   release = Release { is_refunded: Terms(db, week).is_refunded, fate }
-  db.loans.put(week, Loan { ..standings.loan_of(db, week), status: :given_up, release })
+  db.loans.put(week, Loan { ..loans.loan_of(db, week), status: :given_up, release })
 }

@@ -1,13 +1,15 @@
-// Handing the gauge over for a week, and taking it back.
+// A week's loan: finding it, handing the gauge over, and taking it back.
 import calls
 import ../share/calendar { Week }
 import ./gauge
 import ./kept_weeks
 import ./state { Handover, Loan, State }
 
-pub fn borrower_of(db: State, week: Week) -> Text {
-  db.loans.get(week)?.borrower_id else panic("the week came from its loan")
+pub fn loan_of(db: State, week: Week) -> Loan {
+  db.loans.get(week) else panic("each draw reserves a loan")
 }
+
+pub fn borrower_of(db: State, week: Week) -> Text { loan_of(db, week).borrower_id }
 
 // When the gauge came back, if that was after the loan's week.
 pub fn late_return(week: Week, loan: Loan) -> Moment? {

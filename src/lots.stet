@@ -2,9 +2,10 @@
 import fields
 import server/backend { User }
 import ../share/calendar { Week }
-import ./standings
+import ./loans
+import ./spending { Refund, Spending }
 import ./standings { Standings }
-import ./state { LoanStatus, State }
+import ./state { State }
 
 pub data Holding { key id: Text, name: Text, is_me: Bool, lots: Int, repeats_owed: Int }
 
@@ -21,7 +22,7 @@ export query everyone(user: User, db: State) -> List<Holding> {
   })
 }
 
-pub data Event = lost | won | took | refunded(LoanStatus)
+pub data Event = lost | won | took | refunded(Refund)
 pub data Line { week: Week, event: Event, lots: Int }
 
 // The latest week comes first. A refund is listed under the week that it's for.
@@ -29,25 +30,25 @@ export query my_statement(user: User, db: State) -> List<Line> {
   var lines = List<Line>()
   for row in db.draws.all() {
     (week, draw) = (row.key(), row.value())
-    stake = draw.stakes.first_where(it => it.member_id == user.id) else continue
-    loan = standings.loan_of(db, week)
+    if not draw.stakes.any(it => it.member_id == user.id) { continue }
+
+    loan = loans.loan_of(db, week)
     if draw.winner.member_id == user.id {
-      lines.push(Line { week, event: :won, lots: -Int(stake.extra_lots) })
-      if loan.release?.is_refunded == true {
-        lines.push(Line { week, event: :refunded(:given_up), lots: stake.extra_lots })
-      }
+      add_spending(edit lines, week, :won, spending.by_winner(draw, loan))
     } else {
       lines.push(Line { week, event: :lost, lots: 1 })
     }
 
-    if loan.borrower_id != user.id { continue }
-
-    spent = Int((loan.taken_with() else stake).extra_lots)
-    if loan.taken_with() is not none { lines.push(Line { week, event: :took, lots: -spent }) }
-    if loan.status.is_refunded {
-      lines.push(Line { week, event: :refunded(loan.status), lots: spent })
+    if spending.by_standby(loan) is some(spent) and spent.stake.member_id == user.id {
+      add_spending(edit lines, week, :took, spent)
     }
   }
 
   lines.reversed()
+}
+
+fn add_spending(edit lines: List<Line>, week: Week, event: Event, spent: Spending) {
+  lots = Int(spent.stake.extra_lots)
+  lines.push(Line { week, event, lots: -lots })
+  if spent.refund is some(why) { lines.push(Line { week, event: :refunded(why), lots }) }
 }

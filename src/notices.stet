@@ -11,6 +11,7 @@ import ./doubts
 import ./loans
 import ./mail_settings
 import ./member_mail
+import ./spending
 import ./standings
 import ./state { database, State }
 
@@ -29,13 +30,13 @@ fn notice(db: State, week: Week) -> Notice? {
 
   failure =
     try db.checks.get(doubts.check_that_clears_or_doubts(db, (try loan.handover).check_number))
-  lots_back = (loan.taken_with() else (try db.draws.get(week)).winner).extra_lots
+  spent = spending.by_borrower(try db.draws.get(week), loan)
   Notice {
     week,
     kept_until: loans.late_return(week, loan),
     found_at: failure.at,
     error: failure.true_readings().worst_error(),
-    lots_back,
+    lots_back: spent.stake.extra_lots,
   }
 }
 

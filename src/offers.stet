@@ -6,6 +6,7 @@ import server/jobs
 import ../share/calendar { Week }
 import ./access
 import ./invariants
+import ./loans
 import ./schedule
 import ./standings
 import ./state { database, Fate, Loan, Offer, Release, State }
@@ -23,7 +24,7 @@ pub fn offer_to(db: State, week: Week, place: Size, now: Moment) -> Fate {
 
 // Ends the current offer, and makes the next.
 pub fn move_on(edit db: State, week: Week, now: Moment) {
-  loan = standings.loan_of(db, week)
+  loan = loans.loan_of(db, week)
   (some(release), some(offer)) = (loan.release, loan.offer()) else panic("it's on offer")
   fate = offer_to(db, week, offer.place + 1, now)
   db.loans.put(week, Loan { ..loan, release: Release { ..release, fate } })
@@ -33,7 +34,7 @@ pub fn move_on(edit db: State, week: Week, now: Moment) {
 pub fn give_to(edit db: State, week: Week, standby_id: Str) {
   claim if invariants.is_valid(old db) { invariants.nobody_is_overdrawn(db) }
 
-  loan = standings.loan_of(db, week)
+  loan = loans.loan_of(db, week)
   (some(release), some(_)) = (loan.release, loan.offer()) else panic("it's on offer")
   fate: Fate = :taken(standings.stake_of(db, standby_id))
   db.loans.put(week, Loan {
@@ -87,7 +88,7 @@ pub fn add_jobs(edit router: backend.Router) {
 
 // The next offer counts from now and not from the deadline, so an outage costs its standby nothing.
 fn run_out(edit db: State, edit tx: Tx, week: Week) {
-  offer = standings.loan_of(db, week).offer() else panic("only an offer is due to run out")
+  offer = loans.loan_of(db, week).offer() else panic("only an offer is due to run out")
   if tx.now < offer.deadline { fail error.other("offers: this offer hasn't run out yet") }
 
   move_on(edit db, week, tx.now)

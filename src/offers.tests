@@ -16,6 +16,7 @@ import ./helpers/steps {
   write_note,
 }
 import ./helpers/stories { ann_has_won, Cast }
+import ./loans
 import ./main { play_rigged }
 import ./notes
 import ./people
@@ -349,7 +350,7 @@ test "a week that was drawn with no standbys is given up, and offered to nobody"
 
   expect giving_up.refusal(db, "ann", week(2), march(12, 15)) is none
   giving_up.release_week(edit db, week(2), march(12, 15))
-  expect standings.loan_of(db, week(2)).release == Release { is_refunded: false, fate: :untaken }
+  expect loans.loan_of(db, week(2)).release == Release { is_refunded: false, fate: :untaken }
 }
 
 // ## Through the page

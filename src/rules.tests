@@ -639,7 +639,7 @@ const at_weeks_end = Actor { ..server, now: calendar.ends(march_8) }
 fn is_refunded(won: State) -> Bool {
   var lapsed = copy won
   lapses.lapse(edit lapsed, march_8)
-  is_called_off = standings.loan_of(lapsed, march_8).status is :called_off
+  is_called_off = loans.loan_of(lapsed, march_8).status is :called_off
   expect is_allowed(won, at_weeks_end, db => lapses.lapse(edit db, march_8))
   expect breaks("a lapsed loan", won, at_weeks_end, db => {
     set_status(edit db, if is_called_off { :uncollected } else { :called_off })

@@ -3,47 +3,30 @@
 import ../share/calendar { Week }
 import ./invariants
 import ./ledger
+import ./loans
 import ./lottery { Stake }
-import ./state { Draw, Loan, LoanStatus, State }
+import ./spending { Spending }
+import ./state { Draw, Loan, State }
 
 pub data Standing { extra_lots: Int = 0, repeats_owed: Int = 0 }
 
-// What one week has done to the standing of a member who brought `stake` to its draw, or took it
-// with that. `won` is how her loan stands, or none if she lost.
-fn effect(stake: Stake, won: LoanStatus?) -> Standing {
-  claim if won is none { result.extra_lots == 1 and result.repeats_owed == 0 }
-  claim if won is some(:reserved | :out | :returned | :uncollected | :given_up) {
-    stake.extra_lots + result.extra_lots == 0
+// What one week has done to the standing of a member who won it or took it. `spent` is none if she
+// lost its draw.
+fn effect(spent: Spending?) -> Standing {
+  claim if spent is none { result.extra_lots == 1 and result.repeats_owed == 0 }
+  claim if spent is some(it) and it.refund is none { it.stake.extra_lots + result.extra_lots == 0 }
+  claim if spent?.refund is some(:called_off | :given_up) { result == Standing {} }
+  claim if spent is some(it) and it.refund == :in_doubt {
+    result.extra_lots == 0 and result.repeats_owed == (if it.stake.has_priority { 0 } else { 1 })
   }
 
-  claim if won is some(:called_off) { result == Standing {} }
-  claim if won is some(:in_doubt) {
-    result.extra_lots == 0 and result.repeats_owed == (if stake.has_priority { 0 } else { 1 })
-  }
-
-  // Whatever becomes of a win, it never leaves her more lots than she had, or takes more.
-  claim if won is not none { -Int(stake.extra_lots) <= result.extra_lots <= 0 }
-
-  status = won else return Standing { extra_lots: 1 }
+  Spending { stake, refund } = spent else return Standing { extra_lots: 1 }
   repeats_used = if stake.has_priority { 1 } else { 0 }
-  match status {
-    :in_doubt => Standing { repeats_owed: 1 - repeats_used }
-    :called_off => Standing {}
-    :reserved | :out | :returned | :uncollected | :given_up => Standing {
-      extra_lots: -Int(stake.extra_lots),
-      repeats_owed: -repeats_used,
-    }
+  match refund {
+    none => Standing { extra_lots: -Int(stake.extra_lots), repeats_owed: -repeats_used }
+    some(:called_off | :given_up) => Standing {}
+    some(:in_doubt) => Standing { repeats_owed: 1 - repeats_used }
   }
-}
-
-pub fn loan_of(db: State, week: Week) -> Loan {
-  db.loans.get(week) else panic("each draw reserves a loan")
-}
-
-// How a week stands for its winner. Once she has given it up, that never changes.
-fn winners_status(loan: Loan) -> LoanStatus {
-  release = loan.release else return loan.status
-  if release.is_refunded { :called_off } else { :given_up }
 }
 
 pub type Standings { by_member: Map<Text, Standing> }
@@ -80,7 +63,7 @@ pub fn Standings.new(db: State) -> Standings {
 
     draw = db.draws.get(week) else panic("it was just listed")
     prove identical(draws[done], (week, draw))
-    loan = loan_of(db, week)
+    loan = loans.loan_of(db, week)
     prove identical(db.loans.row(week), some(loan))
     held.add_week(draw, loan)
   }
@@ -103,7 +86,7 @@ fn Standings.add_week(edit self, draw: Draw, loan: Loan) {
   }
 
   @add_draw(draw, loan)
-  if loan.taken_with() is some(stake) { @add(stake.member_id, effect(stake, loan.status)) }
+  if spending.by_standby(loan) is some(spent) { @add(spent.stake.member_id, effect(spent)) }
 }
 
 fn Standings.add_draw(edit self, draw: Draw, loan: Loan) {
@@ -112,7 +95,7 @@ fn Standings.add_draw(edit self, draw: Draw, loan: Loan) {
     every id: Text { has_added(old self, self, draw, loan, id) }
   }
 
-  status = winners_status(loan)
+  (winning, losing) = (effect(spending.by_winner(draw, loan)), effect(none))
   for done, stake in draw.stakes {
     invariant if is_each_once {
       every id: Text {
@@ -125,8 +108,7 @@ fn Standings.add_draw(edit self, draw: Draw, loan: Loan) {
       }
     }
 
-    change = effect(stake, if stake.member_id == draw.winner.member_id { status } else { none })
-    @add(stake.member_id, change)
+    @add(stake.member_id, if stake.member_id == draw.winner.member_id { winning } else { losing })
   }
 }
 
@@ -204,9 +186,9 @@ pub fn stake_of(db: State, member_id: Str) -> Stake {
   Standings(db).stake(member_id)
 }
 
-// No saved rows can reach either of this file's panics, which would stop every later draw.
+// No saved rows can reach either of these two panics, which would stop every later draw.
 pub proof fn valid_rows_reach_no_panic(db: State, week: Week, id: Text) {
   require invariants.is_valid(db)
-  claim if db.draws.row(week) is not none { loan_of(db, week) returns _ }
+  claim if db.draws.row(week) is not none { loans.loan_of(db, week) returns _ }
   claim if Standings(db) returns held { held.stake(id) returns _ }
 }

@@ -33,16 +33,7 @@ pub data Draw {
   standbys: List<Stake> = [],
 } where lottery.winner(stakes, lot) == winner
 
-// `is_refunded` says whether the loan's borrower has got back what she spent.
-pub table LoanStatus | is_refunded: Bool {
-  reserved           | false
-  out                | false
-  returned           | false
-  in_doubt           | true
-  uncollected        | false
-  called_off         | true
-  given_up           | false
-}
+pub type LoanStatus = reserved | out | returned | in_doubt | uncollected | called_off | given_up
 
 // `check_number` is that of the last check before the handover, which passed.
 pub data Handover { at: Moment, check_number: Int }

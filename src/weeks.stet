@@ -6,6 +6,7 @@ import ../share/calendar { Week }
 import ../share/odds
 import ./access
 import ./account
+import ./loans
 import ./lottery { Stake }
 import ./standings { Standings }
 import ./state { State }
@@ -52,7 +53,7 @@ export query one(user: User, db: State, now: Now, week: Week) -> WeekOdds {
       lot: draw.lot + 1,
       winner: account.name_of(db, draw.winner.member_id),
       is_mine: draw.winner.member_id == user.id,
-      loan: standings.loan_of(db, week).status,
+      loan: loans.loan_of(db, week).status,
       standbys: draw.standbys.map(stake => standby(db, user, stake.member_id)),
       given_up: given_up(db, user, week),
     }
@@ -77,7 +78,7 @@ fn standby(db: State, user: User, id: Str) -> Standby {
 }
 
 fn given_up(db: State, user: User, week: Week) -> GivenUp? {
-  match (try standings.loan_of(db, week).release).fate {
+  match (try loans.loan_of(db, week).release).fate {
     :untaken => :untaken
     :taken(stake) => :taken(standby(db, user, stake.member_id))
     :offered(offer) => {
@@ -124,7 +125,7 @@ export query results(user: User, db: State) -> List<WeekResult> {
       is_priority_draw,
       percent: odds.percent(draw.winner.lots(is_priority_draw), lottery.drum(draw.stakes).sum()),
       entrants: draw.stakes.size,
-      loan: standings.loan_of(db, week).status,
+      loan: loans.loan_of(db, week).status,
       given_up: given_up(db, user, week),
     }
   })

@@ -66,10 +66,10 @@ view Statement(lines: List<Line>) {
 }
 
 table describe(event: Event) -> Str {
-  :lost                => "Lost the draw"
-  :won                 => "Won the draw"
-  :took                => "Took the week as a standby"
-  :refunded(:in_doubt) => "Refund: the gauge had drifted"
-  :refunded(:given_up) => "Refund: you gave the week up"
-  :refunded(_)         => "Refund: the loan was called off"
+  :lost                  => "Lost the draw"
+  :won                   => "Won the draw"
+  :took                  => "Took the week as a standby"
+  :refunded(:in_doubt)   => "Refund: the gauge had drifted"
+  :refunded(:given_up)   => "Refund: you gave the week up"
+  :refunded(:called_off) => "Refund: the loan was called off"
 }
