@@ -3,7 +3,7 @@ import calls { Edit }
 import server/backend { Password, Session, User }
 import ../share/joining { anyone_may_join }
 import ./access
-import ./account_mail
+import ./mail/account_mail
 import ./roles { Role }
 import ./state { database, State }
 

@@ -6,7 +6,7 @@ import ./access
 import ./invariants
 import ./kept_weeks
 import ./loans
-import ./notices
+import ./mail/week_mail
 import ./rules
 import ./state { Entry, Handover, Loan, State }
 
@@ -111,7 +111,7 @@ spec fn has_doubted_just(
 // Tells the borrowers of these weeks that their work is in doubt, and puts them in the next draw.
 pub fn recall(edit db: State, edit tx: Tx, weeks: [Week]) {
   for week in weeks {
-    notices.queue_mail(edit tx, loans.borrower_of(db, week), week)
+    week_mail.queue_doubt(edit tx, loans.borrower_of(db, week), week)
   }
 
   next = access.next_open(db.draws, tx.now)

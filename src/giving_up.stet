@@ -5,10 +5,10 @@ import ../share/calendar { Week }
 import ./access
 import ./gauge
 import ./loans
+import ./mail/week_mail
 import ./offers
 import ./schedule
 import ./state { Loan, Release, State }
-import ./week_mail
 
 // Why she can't give this week up now, or none if she can.
 pub fn refusal(db: State, member_id: Str, week: Week, now: Moment) -> Text? {

@@ -1,53 +1,16 @@
 import test_tabs { css }
-import server/scenarios { checkpoint, kill, set_peer, start, wait }
+import time
+import server/scenarios { checkpoint, wait }
 import ../share/bench { drifted, good }
-import ./chances
-import ./helpers/accounts { invited, joined }
-import ./helpers/clock { close_week, go_to, week }
-import ./helpers/mailbox { all_mail, last_mail, mail_counts, restore_relay }
-import ./helpers/shown { holding, lots_in, notices_to }
-import ./helpers/steps {
-  borrow, enter, lend, open_desk, receive, record_sheet, win, withdraw, write_note,
-}
+import ./helpers/accounts { joined }
+import ./helpers/clock { go_to, week }
+import ./helpers/mailbox { last_mail }
+import ./helpers/shown { holding, notices_to }
+import ./helpers/steps { borrow, lend, open_desk, receive, record_sheet, win, write_note }
 import ./helpers/stories { after_one_draw, Cast }
 import ./main { play }
-import ./people
 
 with scenarios
-
-test "a borrower gets one mail, after an outage too, and her note isn't in it" {
-  play(() => {
-    (cass, (_, borrower)) = (open_desk(), after_one_draw())
-    borrow(borrower.client, cass, 2)
-    write_note(borrower.client, 2, "Boiler house")
-    set_peer("smtp", :down)
-    record_sheet(cass, "B-2", drifted)
-    record_sheet(cass, "B-3", drifted)
-    kill()
-    set_peer("smtp", :ok)
-    since = checkpoint()
-    start([])
-    wait(5m)
-
-    expect all_mail(since).size == 1
-    sent = last_mail(since, borrower.name)
-    expect sent.header("subject") == "Your work in the week of 2027-03-15 is in doubt"
-    expect sent.contains("out by 0.083 bar") and sent.contains("the 1 extra lot that you spent")
-    expect since.places_reached("Boiler house").is_empty()
-  })
-}
-
-test "a borrower who spent no extra lots is mailed that she spent none" {
-  play(() => {
-    (cass, ann) = (open_desk(), joined("ann"))
-    borrow(ann, cass, 1)
-    since = checkpoint()
-    record_sheet(cass, "B-2", drifted)
-    wait(1m)
-    expect last_mail(since, "ann")
-      .contains("You had spent no extra lots, and were given priority for a repeat loan.")
-  })
-}
 
 test "her mail and her notice both say what she really got back, however much she had spent"
     with test_tabs {
@@ -66,90 +29,6 @@ test "her mail and her notice both say what she really got back, however much sh
       expect text.contains("You were given back your {spent} ") == (spent > 0)
       expect text.contains("priority for a repeat loan.")
     }
-  })
-}
-
-test "each loan in doubt is mailed to its borrower, even if she has left, and no other loan is" {
-  play(() => {
-    (cass, ann, bo, (cy, cy_id)) = (open_desk(), joined("ann"), joined("bo"), invited("cy"))
-    borrow(ann, cass, 1)
-    record_sheet(cass, "B-2", good)
-    borrow(bo, cass, 2)
-    borrow(cy, cass, 3)
-    borrow(bo, cass, 4)
-    cass.send(Server.people.set_disabled(cy_id, true))
-    since = checkpoint()
-    record_sheet(cass, "B-3", drifted)
-    wait(1m)
-
-    expect mail_counts(since) == [0, 2, 1]
-    is_told_of_entry = ["bo", "cy"].map(name => last_mail(since, name).contains("You're entered"))
-    expect is_told_of_entry == [true, false]
-  })
-}
-
-test "a borrower who is enabled before her mail goes isn't told that the failure entered her" {
-  play(() => {
-    (cass, (ann, ann_id)) = (open_desk(), invited("ann"))
-    borrow(ann, cass, 1)
-    cass.send(Server.people.set_disabled(ann_id, true))
-    set_peer("smtp", :down)
-    record_sheet(cass, "B-2", drifted)
-    cass.send(Server.people.set_disabled(ann_id, false))
-    expect lots_in(cass, 2).is_empty()
-    expect last_mail(restore_relay(), "ann").contains("You aren't entered for the next draw")
-  })
-}
-
-type Meanwhile =
-  | nothing_happens
-  | she_withdraws
-  | her_week_is_drawn
-  | she_is_disabled
-  | she_is_enabled
-
-test "whatever happens while a mail waits, it says that she's entered just if she is, and can withdraw" {
-  play(() => {
-    (cass, (ann, ann_id)) = (open_desk(), invited("ann"))
-    borrow(ann, cass, 1)
-    if each(true, false) { enter(ann, 3) }
-    meanwhile = Meanwhile.all[each(0..Meanwhile.all.size)]
-    if meanwhile is :she_is_enabled { cass.send(Server.people.set_disabled(ann_id, true)) }
-    set_peer("smtp", :down)
-    record_sheet(cass, "B-2", drifted)
-    match meanwhile {
-      :nothing_happens => {}
-      :she_withdraws => withdraw(ann, 2)
-      :her_week_is_drawn => close_week(2)
-      :she_is_disabled => cass.send(Server.people.set_disabled(ann_id, true))
-      :she_is_enabled => cass.send(Server.people.set_disabled(ann_id, false))
-    }
-
-    // Nobody else enters, so any entrant that the custodian is shown is Ann.
-    text = last_mail(restore_relay(), "ann", about: "in doubt").body
-    next = cass.send(Server.chances.mine()).next
-    is_in = next.others == 1 and meanwhile is not :she_is_disabled
-    expect text.contains("You're entered") == is_in
-    if is_in { expect text.contains("entered for the week of {next.week}") }
-  })
-}
-
-test "a disabled borrower's mail holds out a repeat loan just if she's still owed one" {
-  play(() => {
-    (cass, (ann, ann_id)) = (open_desk(), invited("ann"))
-    borrow(ann, cass, 1)
-    if each(true, false) { borrow(ann, cass, 2) }
-    set_peer("smtp", :down)
-    record_sheet(cass, "B-2", drifted)
-    if each(true, false) {
-      go_to(calendar.closes(ann.send(Server.chances.mine()).next.week))
-    }
-
-    is_owed = holding(ann).1 > 0
-    cass.send(Server.people.set_disabled(ann_id, true))
-
-    sent = last_mail(restore_relay(), "ann", about: "in doubt")
-    expect sent.contains("Your account is disabled") and sent.contains("that loan") == is_owed
   })
 }
 

@@ -7,10 +7,10 @@ import ../share/calendar { Week }
 import ./access
 import ./invariants
 import ./loans
+import ./mail/week_mail
 import ./schedule
 import ./standings
 import ./state { database, Fate, Loan, Offer, Release, State }
-import ./week_mail
 
 const time_to_answer = 24h
 

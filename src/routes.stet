@@ -2,7 +2,6 @@
 import server/backend
 import server/http
 import ./account
-import ./account_mail
 import ./chances
 import ./corrections
 import ./desk
@@ -10,6 +9,8 @@ import ./entries
 import ./gauge_report
 import ./giving_up
 import ./lots
+import ./mail/account_mail
+import ./mail/week_mail
 import ./notes
 import ./notices
 import ./offers
@@ -19,7 +20,6 @@ import ./reset
 import ./sample
 import ./schedule
 import ./state { database }
-import ./week_mail
 import ./weeks
 
 // To keep one user from filling the server, add `calls_per_tenant` (`stet doc OVERLOAD`).
@@ -47,7 +47,6 @@ pub fn add(edit router: backend.Router) {
   reset.add_routes(edit router)
   sample.add_routes(edit router)
   weeks.add_routes(edit router)
-  notices.add_jobs(edit router)
   offers.add_jobs(edit router)
   schedule.add_jobs(edit router)
   week_mail.add_jobs(edit router)

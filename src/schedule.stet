@@ -10,10 +10,10 @@ import ./invariants
 import ./lapses
 import ./loans
 import ./lottery
+import ./mail/week_mail
 import ./rules
 import ./standings
 import ./state { database, Draw, Loan, State }
-import ./week_mail
 
 pub fn add_jobs(edit router: backend.Router) {
   router.background(() => {
