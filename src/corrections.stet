@@ -2,6 +2,7 @@
 import calls { Seen }
 import server/backend { Staff, Tx }
 import ../share/bench { Readings }
+import ../share/wording
 import ./account
 import ./checks
 import ./doubts
@@ -64,9 +65,7 @@ export mutation correct(
   schedule.check_caught_up(db, tx.now)
   (number, TrueSheet { readings, reason }) = (seen.value.number, written)
   if refusal(db, number) is some(why) { fail calls.invalid(why) }
-  if readings.passes() {
-    fail calls.invalid("Those readings pass. A pass can only be corrected to a failure.")
-  }
+  if readings.passes() { fail calls.invalid(wording.correction_must_fail) }
 
   seen.check_unchanged(
     Preview(db, number),

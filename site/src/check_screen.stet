@@ -1,6 +1,5 @@
 // The custodian's form for a bench check.
 import calls
-import locale
 import router
 import widgets/dialog
 import widgets/toasts
@@ -42,7 +41,7 @@ view CheckScreen() at "/gauge/check" in Shell {
 
 // Only the last pass can be corrected afterward, so a slip of the finger should be caught here.
 fn confirm_verdict(readings: Readings, on_bench: Bench) -> Bool {
-  worst = "Its worst error is {words.error(readings.worst_error())} bar."
+  worst = words.worst_error(readings)
   if readings.passes() {
     return await dialog.confirm("The gauge passes", detail: worst, accept: "Record the pass")
   }
@@ -60,11 +59,5 @@ fn consequence(on_bench: Bench) -> Text {
     return "It already stands failed, so nobody will be told again."
   }
 
-  who_will_be_told(on_bench.borrowers) else "Nobody has borrowed it since its last check."
-}
-
-pub fn who_will_be_told(borrowers: [Text]) -> Text? {
-  if borrowers.is_empty() { return none }
-  names = locale.list(Map.of(borrowers, name => (copy name, true)).keys())
-  "{names} will be told that their work is in doubt, refunded, and given priority."
+  words.who_will_be_told(on_bench.borrowers) else "Nobody has borrowed it since its last check."
 }

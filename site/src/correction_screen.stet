@@ -4,8 +4,8 @@ import router
 import widgets/dialog
 import widgets/toasts
 import ../../share/bench { Readings }
+import ../../share/wording
 import ../../src/corrections { Reason, TrueSheet }
-import ./check_screen { who_will_be_told }
 import ./layout { Field, Shell }
 import ./reading_fields { ReadingFields, TypedReadings }
 import ./words
@@ -16,9 +16,7 @@ view CorrectionScreen(number: Int) at "/gauge/correct/{number}" in Shell {
 
   fn correct(readings: TypedReadings, reason: Reason) {
     written = TrueSheet { readings: readings.in_bar(), reason }
-    if written.readings.passes() {
-      fail calls.invalid("Those readings pass. A pass can only be corrected to a failure.")
-    }
+    if written.readings.passes() { fail calls.invalid(wording.correction_must_fail) }
 
     if not await confirm_failure(written.readings, @preview.borrowers) { return }
     await Server.corrections.correct(@decision.seen, written)
@@ -50,8 +48,9 @@ view CorrectionScreen(number: Int) at "/gauge/correct/{number}" in Shell {
 }
 
 fn confirm_failure(readings: Readings, borrowers: List<Text>) -> Bool {
-  worst = "Its worst error is {words.error(readings.worst_error())} bar."
-  told = who_will_be_told(borrowers) else "It puts no more work in doubt, so nobody will be told."
+  worst = words.worst_error(readings)
+  told =
+    words.who_will_be_told(borrowers) else "It puts no more work in doubt, so nobody will be told."
   await dialog.confirm(
     "The gauge will stand failed",
     detail: "{worst} {told} This can't be undone.",

@@ -1,7 +1,7 @@
 // A winner's button for giving her week up, with what she would and wouldn't get back.
 import calls
 import widgets/dialog
-import ../../share/cost
+import ../../share/wording
 import ../../src/giving_up { Terms }
 import ./words
 
@@ -34,6 +34,6 @@ fn consequence(terms: Terms) -> Text {
     return "You spent no extra lots on it, so there's nothing to get back."
   }
 
-  spent = cost.text(terms.extra_lots, terms.has_priority)
+  spent = wording.cost(terms.extra_lots, terms.has_priority)
   "You {if terms.is_refunded { "would" } else { "wouldn't" }} get back what you spent: {spent}."
 }

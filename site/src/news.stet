@@ -3,7 +3,7 @@
 import calls
 import locale
 import ../../share/bench
-import ../../share/cost
+import ../../share/wording
 import ../../src/gauge_report { LoanRow, Status }
 import ../../src/notes
 import ../../src/notices { Notice }
@@ -18,7 +18,7 @@ pub view DoubtNotice(notice: Notice) {
     <hgroup>
       <h2>"Your work is in doubt"</h2>
       <p>
-        "You had the gauge for {@span}. On {locale.moment_date(notice.found_at)}, it was out by {words.error(notice.error)} bar, against a tolerance of {bench.tolerance}. {amends(notice.lots_back)}"
+        "You had the gauge for {@span}. On {locale.moment_date(notice.found_at)}, it was out by {words.error(notice.error)} bar, against a tolerance of {bench.tolerance}. {wording.amends_on_screen(notice.lots_back)}"
       </p>
       if @note is some(text) and not text.is_empty() {
         <p class="note-text">"Your note: {text}"</p>
@@ -34,14 +34,6 @@ pub view DoubtNotice(notice: Notice) {
   </div>
 }
 
-fn amends(lots_back: Int) -> Text {
-  if lots_back == 0 {
-    return "You had spent no extra lots, and were given priority for a repeat loan."
-  }
-
-  "You were given back your {words.lots(lots_back)}, and priority for a repeat loan."
-}
-
 pub view OfferCard(offer: OpenOffer) {
   live decision = calls.deciding_on(offer)
   live span = words.week_span(offer.week)
@@ -51,7 +43,7 @@ pub view OfferCard(offer: OpenOffer) {
       <h2>"You're offered {@span}"</h2>
       <p>"Its winner gave it up. Answer before {words.day_and_time(offer.deadline)}."</p>
       <p>
-        "You'd spend {cost.text(offer.extra_lots, offer.has_priority)}. Declining costs nothing."
+        "You'd spend {wording.cost(offer.extra_lots, offer.has_priority)}. Declining costs nothing."
       </p>
     </hgroup>
     <button

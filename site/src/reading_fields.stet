@@ -29,6 +29,7 @@ pub fn TypedReadings.in_bar(self) -> Readings {
   Readings { at_0: @at_0.bar, at_100: @at_100.bar, at_200: @at_200.bar }
 }
 
+// A `where` can't name its message, so this repeats Reading's, and a test keeps the two alike.
 pub type TypedReading = TypedBar
   where Reading.of(it.bar) is not none, "Enter what the gauge shows, from -10 to 250 bar."
 

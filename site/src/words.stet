@@ -1,4 +1,4 @@
-// How the screens write dates and counts.
+// Words that several screens share. Those that the server uses too are in share/wording.stet.
 import locale
 import time
 import ../../share/bench { Bar, Readings }
@@ -38,6 +38,17 @@ pub fn sign(number: Int) -> Str {
 pub fn error(bar: Bar) -> Text { "{sign(bar.units)}{bar.abs()}" }
 
 pub fn readings(shown: Readings) -> Text { "{shown.at_0}, {shown.at_100} and {shown.at_200} bar" }
+
+pub fn worst_error(shown: Readings) -> Text {
+  "Its worst error is {error(shown.worst_error())} bar."
+}
+
+// Names each borrower once, however many loans she has had.
+pub fn who_will_be_told(borrowers: [Text]) -> Text? {
+  if borrowers.is_empty() { return none }
+  names = locale.list(Map.of(borrowers, name => (copy name, true)).keys())
+  "{names} will be told that their work is in doubt, refunded, and given priority."
+}
 
 pub fn notice_status(is_read: Bool) -> Str {
   if is_read { "Notice read" } else { "Not read yet" }

@@ -4,7 +4,7 @@ import time
 import server/members { Member }
 import ../../share/bench
 import ../../share/calendar { Week }
-import ../../share/cost
+import ../../share/wording
 import ../access
 import ../giving_up
 import ../notices { Notice }
@@ -44,7 +44,7 @@ pub fn offer(db: State, standby: Member, week: Week, now: Moment) -> Letter? {
   open = try offers.open_to(db, standby.id, week, now)
   link: Href = "{mail_settings.site_url()}/"
   deadline = "{clock_time(open.deadline)} UTC on {time.date(open.deadline)}"
-  price = "As things stand, you'd spend {cost.text(open.extra_lots, open.has_priority)}."
+  price = "As things stand, you'd spend {wording.cost(open.extra_lots, open.has_priority)}."
   terms = if standby.disabled {
     "The offer is open until {deadline}. {ask_a_custodian} if you'd like the week. {price}"
   } else {
@@ -82,7 +82,7 @@ pub fn doubt(db: State, borrower: Member, week: Week, now: Moment) -> Letter {
 
     You borrowed it in the week of {week}{overrun}. That was after its last good check, so the work that you did with it is in doubt.
 
-    {amends(found.lots_back)} {next_step(db, borrower, now)}
+    {wording.amends_by_mail(found.lots_back)} {next_step(db, borrower, now)}
 
     {link}
     """
@@ -108,13 +108,4 @@ fn next_step(db: State, borrower: Member, now: Moment) -> Text {
   } else {
     "You aren't entered for the next draw. You can see your chances, and enter, here:"
   }
-}
-
-fn amends(lots_back: Int) -> Text {
-  if lots_back == 0 {
-    return "You had spent no extra lots, and were given priority for a repeat loan."
-  }
-
-  spent = lots_back.with_noun("extra lot", "extra lots")
-  "You were given back the {spent} that you spent, and priority for a repeat loan."
 }
