@@ -55,4 +55,3 @@ main.flow.entrance { max-width: 28rem; padding-block-start: 7vh }
 .sign-in-again[open] { display: grid; gap: 1rem }
 .sign-in-again > .row { order: -1 }
 .sign-in-again::backdrop { background: var(--background) }
-fieldset[name=code] { display: contents }

@@ -1,12 +1,8 @@
 import test_tabs { open_tab }
-import server/scenarios { Reply, anonymous, checkpoint }
+import server/scenarios { anonymous, checkpoint, wait }
 import ./helpers/accounts { joined, sign_in_by_form, signed_in }
-import ./helpers/mailbox { mailed_code }
+import ./helpers/mailbox { all_mail }
 import ./main { play }
-
-fn post_join(name: Str, code: Text?) -> Reply {
-  anonymous().post_call(Server.account.join(name, "{name}@example.com", "a-password", code))
-}
 
 test "signing in takes the right password, which its owner can change" with scenarios, test_tabs {
   play(() => {
@@ -22,22 +18,17 @@ test "signing in takes the right password, which its owner can change" with scen
   })
 }
 
-test "nobody joins without the code that was mailed to their address" with scenarios {
-  play(() => {
-    since = checkpoint()
-    _ = post_join("ann", none)
-    code = if anyone_may_join { mailed_code("ann", since) } else { "" }
-    refusal = if anyone_may_join { "That code is wrong" } else { "You need an invitation" }
-    expect post_join("bo", code).contains(refusal)
-    expect anonymous().send(Server.account.sign_in("bo@example.com", "a-password")) fails _
-  })
-}
-
-// The other tests follow `anyone_may_join`, so they'd pass if it were turned on.
 test "nobody joins without an invitation, since a second account is a second chance"
     with scenarios {
   play(() => {
-    expect post_join("ann", none).contains("You need an invitation to join.")
+    since = checkpoint()
+    code = each("null", `""`, `"123456"`)
+    body = `{"name":"Bo","email":"bo@example.com","password":"a-password","code":` + code + "}"
+    reply = anonymous().post("/_calls/account/join", body)
+    expect reply.status() == 403 and reply.text_at("message") == "You need an invitation to join."
+    expect anonymous().send(Server.account.sign_in("bo@example.com", "a-password")) fails _
+    wait(1m)
+    expect all_mail(since).is_empty()
   })
 }
 

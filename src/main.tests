@@ -26,7 +26,6 @@ FirstLot is Random {
   }
 }
 
-// Put any settings that the server needs here, as in "LIMIT=5".
 fn scene_settings() -> List<Text> {
   [
     "ADMIN_EMAIL=admin@example.com",

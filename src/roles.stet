@@ -4,7 +4,7 @@ import calls
 
 pub type Role = member | custodian | admin
 
-// The gap is for roles that you add later, since a saved rank can't change its meaning.
+// Each account's rank is saved, so these numbers can't change.
 pub table Role.rank(self) -> Int {
   :member    => 0
   :custodian => 1

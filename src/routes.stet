@@ -22,7 +22,6 @@ import ./schedule
 import ./state { database }
 import ./weeks
 
-// To keep one user from filling the server, add `calls_per_tenant` (`stet doc OVERLOAD`).
 pub fn config() -> http.Config {
   http.Config {
     logged_params: ["id"],  // The log shows each mutation's id, so it mustn't be a secret.
@@ -51,7 +50,6 @@ pub fn add(edit router: backend.Router) {
   schedule.add_jobs(edit router)
   week_mail.add_jobs(edit router)
   backend.add_sign_out(edit router, database)
-  router.background(() => account_mail.send_codes(database))
   router.background(() => account_mail.send_links(database))
 }
 
