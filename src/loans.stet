@@ -27,6 +27,9 @@ pub table Obstacle.reason(self) -> Str {
 }
 
 pub fn obstacle(week: Week, loan: Loan, now: Moment) -> Obstacle? {
+  claim (result is none)
+    == (loan.status is :reserved and loan.handover is none and now < calendar.ends(week))
+
   if kept_weeks.is_in_doubt(loan) { return :doubted_as_kept }
   if loan.handover is not none { return :handed_over }
   if loan.status is :given_up { return :given_up }
