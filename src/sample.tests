@@ -1,7 +1,9 @@
 import test_tabs { css }
-import server/scenarios { becomes_true, move_clock, stored_rows, wait }
+import server/scenarios { anonymous, becomes_true, move_clock, stored_rows, wait }
 import ../share/bench { good }
-import ./helpers/accounts { id_of, invited, joined, load_sample, sample_member, signed_in }
+import ./helpers/accounts {
+  id_of, invited, joined, load_sample, sample_member, sign_in_by_form, signed_in,
+}
 import ./helpers/steps { enter, record_sheet }
 import ./lots
 import ./main { play }
@@ -59,6 +61,28 @@ test "a custodian is offered the sample once" with test_tabs {
     tab.type("A password for the sample members", "a-password")
     tab.click("Load the sample")
     expect tab.is_visible("You'd hold 1 of 13 lots.") and not tab.is_visible("Try sample data")
+  })
+}
+
+test "README.md's example goes as it says, on any day of the week" with test_tabs {
+  play(() => {
+    move_clock(each(0h, 99h, 158h))
+    tab = anonymous().open_tab("/")
+    sign_in_by_form(tab, "admin", "a-password")
+    tab.click("Try sample data")
+    tab.type("A password for the sample members", "sample-password")
+    tab.click("Load the sample")
+    expect tab.texts(css(".dial strong, .odds")) == ["8%", "You'd hold 1 of 13 lots."]
+    tab.click(css(".next-draw button", text: "Enter"))
+    expect tab.texts(css(".dial strong, .odds")) == ["8%", "You hold 1 of the 13 lots."]
+    expect tab.has_text(css(".dial"), "You're in")
+
+    tab.click("Your account")
+    tab.click("Sign out")
+    tab.type("Email", "ines@sample.example")
+    tab.type("Password", "sample-password")
+    tab.click("Sign in")
+    expect tab.is_visible("Your work is in doubt")
   })
 }
 
