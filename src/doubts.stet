@@ -196,5 +196,5 @@ fn those_lent_after(db: State, number: Int, pass: Int) -> List<Week> {
   }
 
   if check_that_clears_or_doubts(db, pass) != number { return [] }
-  db.loans.all_with_key(it => it.lent_after_check, pass).keys()
+  db.loans.all_with_key(it => it.lent_after, pass).keys()
 }

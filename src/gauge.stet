@@ -34,7 +34,7 @@ pub fn loan_out(db: State) -> (Week, Loan)? {
 // The weeks whose handover came after the latest check. Once that check has been corrected, they
 // include any kept weeks that went in doubt with them.
 pub fn lent_since_check(db: State) -> List<Week> {
-  claim result.size == db.loans.count_by(it => it.lent_after_check, db.checks.size())
+  claim result.size == db.loans.count_by(it => it.lent_after, db.checks.size())
 
-  db.loans.all_with_key(it => it.lent_after_check, db.checks.size()).keys()
+  db.loans.all_with_key(it => it.lent_after, db.checks.size()).keys()
 }

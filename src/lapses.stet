@@ -52,7 +52,7 @@ fn has_stood_failed_since(db: State, moment: Moment) -> Bool {
 // check.
 fn was_out_or_due_at(db: State, moment: Moment) -> Bool {
   standing = db.checks.all().values().find_last_where(it => it.at <= moment) else return true
-  db.loans.count_by(it => it.lent_after_check, standing + 1) >= bench.loans_per_check
+  db.loans.count_by(it => it.lent_after, standing + 1) >= bench.loans_per_check
     or db.loans.all().values().any(loan => loan.was_out_at(moment))
 }
 

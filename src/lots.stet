@@ -39,7 +39,7 @@ export query my_statement(user: User, db: State) -> List<Line> {
       lines.push(Line { week, event: :lost, lots: 1 })
     }
 
-    if spending.by_standby(loan) is some(spent) and spent.stake.member_id == user.id {
+    if loan.borrower_id == user.id and spending.by_standby(loan) is some(spent) {
       add_spending(edit lines, week, :took, spent)
     }
   }

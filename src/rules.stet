@@ -192,7 +192,7 @@ pub fn loans_start_in_turn(before: State, after: State, tx: Tx) -> Bool {
 
     calendar.starts(week) <= tx.now < calendar.ends(week)
       and after.loans.all().to_list().all(((other, it)) => other == week or it.status != :out)
-      and after.loans.count_by(it => it.lent_after_check, after.checks.size()) <= 3
+      and after.loans.count_by(it => it.lent_after, after.checks.size()) <= 3
   })
 }
 
@@ -291,7 +291,7 @@ pub fn is_owed_refund(db: State, week: Week, loan: Loan) -> Bool {
   }
 
   (monday, latest) = (calendar.starts(week), db.checks.size())
-  needs_check = not is_good(db, latest) or db.loans.count_by(it => it.lent_after_check, latest) >= 3
+  needs_check = not is_good(db, latest) or db.loans.count_by(it => it.lent_after, latest) >= 3
   loans.any(other => other.status is :out)
     or needs_check
     or has_failure_from(db.checks.all().values(), monday)
@@ -312,7 +312,7 @@ pub fn was_kept_waiting(db: State, week: Week, loan: Loan) -> Bool {
   standing =
     db.checks.all().values().find_last_where(check => check.at <= thursday) else return true
   loans.any(other => was_out_at(other, thursday))
-    or db.loans.count_by(it => it.lent_after_check, standing + 1) >= 3
+    or db.loans.count_by(it => it.lent_after, standing + 1) >= 3
 }
 
 fn was_out_at(loan: Loan, moment: Moment) -> Bool {

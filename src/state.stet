@@ -79,7 +79,7 @@ pub data OfferEnds {}
 
 pub data LoanIndexes {
   out: store.Index<Bool>,
-  lent_after_check: store.Index<Int>,
+  lent_after: store.Index<Int>,  // by the number of the check before the handover
   reserved: store.Index<Week>,
   lapses: store.Due,
   unread_by: store.Index<Text>,
@@ -101,7 +101,7 @@ pub LoanIndexes is store.Indexes<Week, Loan> {
 
     if loan.status is :out { @out.add_unique(true) }  // There's only one gauge.
     if loan.status is :in_doubt and not loan.is_notice_read { @unread_by.add(loan.borrower_id) }
-    if loan.handover is some(handover) { @lent_after_check.add(handover.check_number) }
+    if loan.handover is some(handover) { @lent_after.add(handover.check_number) }
   }
 }
 
