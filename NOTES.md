@@ -54,7 +54,7 @@ Refunds:
   For a standby, a hold-up counts even if it was over before she took the week.
 
 Checks and corrections:
-- The gauge is checked at 0, 100 and 200 bar. A reading has up to three decimals. In every language, its decimal mark is one point or one comma, and neither ever separates thousands.
+- The gauge is checked at 0, 100 and 200 bar, and an error of exactly 0.050 passes. A reading has up to three decimals. In every language, its decimal mark is one point or one comma, and neither ever separates thousands.
 - The gauge needs a passing check before its first loan, after every third loan, and after a failure. It can't be checked while it's out.
 - Each check names its bench sheet, and a sheet is recorded only once. The page shows the verdict, and asks before it's recorded.
 - The last pass can be corrected once, even if failures or loans have followed it. The custodian gives the true readings, which must fail, and a reason of up to 300 characters, and confirms after seeing who will be told.
